@@ -1,0 +1,17 @@
+// The ways that a client may write money.
+
+pub type DecimalMark = point | comma
+pub type GroupMark = comma | point | space | apostrophe
+
+// How the digits are written. The last group before the decimal mark always has three digits, and
+// `group_size` is for those before it. Every format also allows an amount with no grouping.
+pub table Format | group_mark: GroupMark | decimal_mark: DecimalMark | group_size: Int
+    | example: Str {
+  comma_point      | :comma      | :point | 3 | "1,234,567.89"
+  point_comma      | :point      | :comma | 3 | "1.234.567,89"
+  space_point      | :space      | :point | 3 | "1 234 567.89"
+  space_comma      | :space      | :comma | 3 | "1 234 567,89"
+  apostrophe_point | :apostrophe | :point | 3 | "1'234'567.89"
+  apostrophe_comma | :apostrophe | :comma | 3 | "1'234'567,89"
+  indian           | :comma      | :point | 2 | "12,34,567.89"
+}
