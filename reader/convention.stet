@@ -15,3 +15,12 @@ pub table Format | group_mark: GroupMark | decimal_mark: DecimalMark | group_siz
   apostrophe_comma | :apostrophe | :comma | 3 | "1'234'567,89"
   indian           | :comma      | :point | 2 | "12,34,567.89"
 }
+
+// Why an entry can't be read.
+pub table Problem | message: Str {
+  blank           | "it's blank"
+  no_digits       | "it has no digits"
+  bad_number      | "its digits and separators fit no format"
+  bad_symbol      | "it has an unknown word or symbol, or two currencies"
+  bad_sign        | "it has two signs, or an unmatched parenthesis"
+}
