@@ -17,10 +17,12 @@ pub table Format | group_mark: GroupMark | decimal_mark: DecimalMark | group_siz
 }
 
 // Why an entry can't be read.
-pub table Problem | message: Str {
-  blank           | "it's blank"
-  no_digits       | "it has no digits"
-  bad_number      | "its digits and separators fit no format"
-  bad_symbol      | "it has an unknown word or symbol, or two currencies"
-  bad_sign        | "it has two signs, or an unmatched parenthesis"
+pub table Problem  | message: Str {
+  blank            | "it's blank"
+  no_digits        | "it has no digits"
+  bad_number       | "its digits and separators fit no format"
+  bad_symbol       | "it has an unknown word or symbol, or two currencies"
+  bad_sign         | "it has two signs, or an unmatched parenthesis"
+  fraction_of_cent | "it isn't a whole number of cents"
+  too_large        | "it has more cents than an Int can hold"
 }
