@@ -16,6 +16,29 @@ pub table Format | group_mark: GroupMark | decimal_mark: DecimalMark | group_siz
   indian           | :comma      | :point | 2 | "12,34,567.89"
 }
 
+// How an amount is marked as negative.
+pub table Negative | example: Str {
+  leading_minus    | "-5"
+  trailing_minus   | "5-"
+  parentheses      | "(5)"
+  credit           | "5 CR"  // DR is positive, as in a ledger.
+  debit            | "5 DR"  // CR is positive, as on a bank statement.
+}
+
+// The choices that remain for each part of a convention. A list with one item is settled, and an
+// empty one means that nothing is known.
+pub data Convention {
+  formats: List<Format> = [],
+  negatives: List<Negative> = [],
+  currencies: List<Text> = [],
+}
+
+// Returns none unless all the formats have the same one.
+pub fn Convention.decimal_mark(self) -> DecimalMark? {
+  mark = (try @formats.first()).decimal_mark
+  if @formats.all(format => format.decimal_mark == mark) { mark } else { none }
+}
+
 // Why an entry can't be read.
 pub table Problem  | message: Str {
   blank            | "it's blank"

@@ -1,14 +1,35 @@
 // Works out what an entry's marks say about its convention, and where its digits are.
 
-import ./convention { Problem }
+import ./convention { Negative, Problem }
 import ./currencies { Currency }
 import ./marks { Mark }
 import ./number { Fit }
 
 pub type Sign = unsigned | leading_minus | trailing_minus | parentheses | credit | debit
 
+// What a sign multiplies an amount by in each style, or none if it doesn't belong to that style.
+pub table factor(sign: Sign, style: Negative) -> Factor? {
+  :unsigned       | _               => 1
+  :leading_minus  | :leading_minus  => -1
+  :trailing_minus | :trailing_minus => -1
+  :parentheses    | :parentheses    => -1
+  :credit         | :credit         => -1
+  :credit         | :debit          => 1
+  :debit          | :credit         => 1
+  :debit          | :debit          => -1
+  _               | _               => none
+}
+
+pub type Factor = Int where it == 1 or it == -1
+
 // All that an entry says about how its client writes money.
 pub data Clue { fit: Fit, sign: Sign, currency: Currency? }
+
+pub fn Clue.fits_negative(self, style: Negative) -> Bool { factor(@sign, style) is not none }
+
+pub fn Clue.fits_currency(self, name: Str) -> Bool {
+  if @currency is some(at) { currencies.names[at] == name } else { true }
+}
 
 // The number is at `start..end`. `decimal_at` is `end` if it has no decimal mark, and also if it
 // may have none, as with 1,234.
