@@ -1,4 +1,4 @@
-// The ways that a client may write money.
+// The ways that a client may write money, and what can come of reading an entry.
 
 pub type DecimalMark = point | comma
 pub type GroupMark = comma | point | space | apostrophe
@@ -39,6 +39,15 @@ pub fn Convention.decimal_mark(self) -> DecimalMark? {
   if @formats.all(format => format.decimal_mark == mark) { mark } else { none }
 }
 
+// The three parts of a convention, each of which is worked out by itself.
+pub type Part = format | negative | currency
+
+pub type Reading =
+  | cents(Int)
+  | doubtful(Part)  // The source doesn't settle a part that this entry's value depends on.
+  | conflict(Part)  // The entry fits none of the surviving conventions.
+  | unreadable(Problem)
+
 // Why an entry can't be read.
 pub table Problem  | message: Str {
   blank            | "it's blank"
@@ -48,4 +57,21 @@ pub table Problem  | message: Str {
   bad_sign         | "it has two signs, or an unmatched parenthesis"
   fraction_of_cent | "it isn't a whole number of cents"
   too_large        | "it has more cents than an Int can hold"
+}
+
+pub Reading is Shown {
+  fn text(self) -> Text {
+    match self {
+      :cents(cents) => "{cents} cents"
+      :doubtful(part) => "in doubt: the source doesn't settle its {noun(part)}"
+      :conflict(part) => "in conflict: its {noun(part)} isn't the source's"
+      :unreadable(problem) => "unreadable: {problem.message}"
+    }
+  }
+}
+
+table noun(part: Part) -> Str {
+  :format   => "number format"
+  :negative => "sign style"
+  :currency => "currency"
 }

@@ -1,0 +1,58 @@
+test "the three clients of SPEC.md" {
+  expect read(["1.234,50"]).readings == [:cents(123_450)]
+  expect read(["(1,234.50)"]).readings == [:cents(-123_450)]
+
+  report = read(["1 234,50 CR"])
+  expect report.readings == [:cents(-123_450)]
+  expect report.convention == Convention { formats: [:space_comma], negatives: [:credit] }
+}
+
+test "1,234 is in doubt until something settles the decimal mark" {
+  expect read(["1,234", "1,000", "7"]).readings
+    == [:doubtful(:format), :doubtful(:format), :cents(700)]
+  expect read(["1,234", "0.50"]).readings == [:cents(123_400), :cents(50)]
+  expect read(["1,230-", "0,50"]).readings == [:cents(-123), :cents(50)]
+  expect read(["1,234"], Convention { formats: [:comma_point] }).readings == [:cents(123_400)]
+}
+
+test "1,234 isn't rounded when the comma is a decimal mark" {
+  expect read(["1,234", "0,50"]).readings == [:unreadable(:fraction_of_cent), :cents(50)]
+}
+
+test "one entry with the other decimal mark keeps 1.234 in doubt" {
+  entries: List<Str> = ["1,50", "2,50", "3.50", "1.234"]
+  expect read(entries).readings
+    == [:cents(150), :cents(250), :conflict(:format), :doubtful(:format)]
+  expect read(entries, Convention { formats: [:point_comma] }).readings[3] == :cents(123_400)
+}
+
+test "a tie converts only what both sides agree on" {
+  expect read(["1,50", "2.50", "3"]).readings
+    == [:doubtful(:format), :doubtful(:format), :cents(300)]
+  expect read(["1-", "(2)"]).readings == [:doubtful(:negative), :doubtful(:negative)]
+  expect read(["$1", "€2"]).readings == [:doubtful(:currency), :doubtful(:currency)]
+}
+
+test "a stray sign style or currency is a conflict" {
+  expect read(["1-", "2-", "(3)"]).readings[2] == :conflict(:negative)
+  expect read(["€1", "2 €", "$3"]).readings[2] == :conflict(:currency)
+}
+
+test "CR and DR" {
+  expect read(["1 CR", "2 DR", "3"]).readings == [:cents(-100), :cents(200), :cents(300)]
+  expect read(["2 DR", "3"]).readings == [:doubtful(:negative), :cents(300)]
+
+  bank = Convention { negatives: [:debit] }
+  expect read(["1 CR", "2 DR"], bank).readings == [:cents(100), :cents(-200)]
+}
+
+test "an unreadable entry isn't zero, and has no vote" {
+  expect read(["", "-", "1.50k", "1,234"]).readings
+    == [:unreadable(:blank), :unreadable(:no_digits), :unreadable(:bad_symbol), :doubtful(:format)]
+}
+
+test "a source with no entries rules nothing out" {
+  report = read([])
+  expect report.readings.is_empty()
+  expect report.convention == Convention { formats: Format.all, negatives: Negative.all }
+}

@@ -1,0 +1,79 @@
+// Decides whether an entry may be converted, now that its source's convention has been chosen.
+
+import ./convention { Convention, Part, Reading }
+import ./digits { Magnitude }
+import ./layout { Clue, Factor }
+import ./vote { Verdict }
+
+// What to do with every entry that gave the same clue.
+pub type Ruling = convert(Conversion) | doubtful(Part) | conflict(Part)
+
+// `is_thousandths` is for an entry such as 1,234 whose separator turned out to be a decimal mark.
+pub data Conversion { factor: Factor, is_thousandths: Bool }
+
+// How many of one part's surviving choices an entry fits.
+pub type Standing = fits_all | fits_some | fits_none
+
+pub fn standing(clue: Clue, survivors: Convention, part: Part) -> Standing {
+  match part {
+    :format => standing_among(survivors.formats, format => clue.fit.has(format))
+    :negative => standing_among(survivors.negatives, style => clue.fits_negative(style))
+    :currency => {
+      if clue.currency is none { return :fits_all }
+      standing_among(survivors.currencies, name => clue.fits_currency(name))
+    }
+  }
+}
+
+inline fn standing_among<T>(choices: [T], fits: fn(T) -> Bool) -> Standing {
+  if not choices.any(fits) {
+    :fits_none
+  } else if choices.all(fits) {
+    :fits_all
+  } else {
+    :fits_some
+  }
+}
+
+pub fn rule(clue: Clue, verdict: Verdict) -> Ruling {
+  survivors = verdict.survivors
+  for part in Part.all {
+    if standing(clue, survivors, part) == :fits_none { return :conflict(part) }
+  }
+
+  is_whole = survivors.formats.all(format => clue.fit.as_whole.has(format))
+  is_decimal = survivors.formats.all(format => clue.fit.as_decimal.has(format))
+  if is_whole == is_decimal { return :doubtful(:format) }
+
+  // A wrong guess here would be out by a factor of 1,000, so a majority isn't enough.
+  if clue.fit.is_ambiguous() and verdict.is_decimal_mark_disputed { return :doubtful(:format) }
+
+  is_positive = survivors.negatives.all(style => layout.factor(clue.sign, style) == 1)
+  is_negative = survivors.negatives.all(style => layout.factor(clue.sign, style) == -1)
+  if is_positive == is_negative { return :doubtful(:negative) }
+  if standing(clue, survivors, :currency) == :fits_some { return :doubtful(:currency) }
+
+  :convert(Conversion {
+    factor: if is_negative { -1 } else { 1 },
+    is_thousandths: is_decimal and clue.fit.is_ambiguous(),
+  })
+}
+
+// `unsigned` is the entry's magnitude in cents, or else why its digits couldn't be read.
+pub inline fn Ruling.apply(self, unsigned: Reading) -> Reading {
+  match self {
+    :doubtful(part) => :doubtful(part)
+    :conflict(part) => :conflict(part)
+    :convert(conversion) => if unsigned is :cents(cents) {
+      conversion.apply(cents)
+    } else {
+      unsigned
+    }
+  }
+}
+
+inline fn Conversion.apply(self, magnitude: Magnitude) -> Reading {
+  if not @is_thousandths { return :cents(magnitude * @factor) }
+  if magnitude % 1000 != 0 { return :unreadable(:fraction_of_cent) }
+  :cents(magnitude / 1000 * @factor)
+}
