@@ -56,3 +56,32 @@ test "a source with no entries rules nothing out" {
   expect report.readings.is_empty()
   expect report.convention == Convention { formats: Format.all, negatives: Negative.all }
 }
+
+test "the report names the entries that prove the convention, and those that conflict" {
+  report = read(["12", "1.234,50", "7,50-", "n/a", "3.50", "8 €"])
+  expect report.proofs(:format) == [1, 2]
+  expect report.proofs(:negative) == [2]
+  expect report.proofs(:currency) == [5]
+  expect report.conflicts() == [4]
+}
+
+test "neither side of a tie is a proof or a conflict" {
+  report = read(["1,50", "2.50"])
+  expect report.proofs(:format).is_empty() and report.conflicts().is_empty()
+}
+
+test "all_cents gives every value or none" {
+  expect read(["1,50", "2-"]).all_cents() == [150, -200]
+  expect read(["1", "", "1,234"]).all_cents() fails Unconverted {
+    position: 1,
+    reading: :unreadable(:blank),
+  }
+}
+
+test "a reading explains itself" {
+  expect "{Reading.cents(-5)}" == "-5 cents"
+  expect "{Reading.doubtful(:negative)}" == "in doubt: the source doesn't settle its sign style"
+  expect "{Reading.conflict(:currency)}" == "in conflict: its currency isn't the source's"
+  expect "{Unconverted { position: 3, reading: :unreadable(:blank) }}"
+    == "the entry at position 3 is unreadable: it's blank"
+}

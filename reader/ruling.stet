@@ -1,6 +1,6 @@
 // Decides whether an entry may be converted, now that its source's convention has been chosen.
 
-import ./convention { Convention, Part, Reading }
+import ./convention { Convention, Format, Part, Reading }
 import ./digits { Magnitude }
 import ./layout { Clue, Factor }
 import ./vote { Verdict }
@@ -12,9 +12,9 @@ pub type Ruling = convert(Conversion) | doubtful(Part) | conflict(Part)
 pub data Conversion { factor: Factor, is_thousandths: Bool }
 
 // How many of one part's surviving choices an entry fits.
-pub type Standing = fits_all | fits_some | fits_none
+type Standing = fits_all | fits_some | fits_none
 
-pub fn standing(clue: Clue, survivors: Convention, part: Part) -> Standing {
+fn standing(clue: Clue, survivors: Convention, part: Part) -> Standing {
   match part {
     :format => standing_among(survivors.formats, format => clue.fit.has(format))
     :negative => standing_among(survivors.negatives, style => clue.fits_negative(style))
@@ -33,6 +33,16 @@ inline fn standing_among<T>(choices: [T], fits: fn(T) -> Bool) -> Standing {
   } else {
     :fits_some
   }
+}
+
+pub fn is_proof(clue: Clue, survivors: Convention, part: Part) -> Bool {
+  rules_something_out = match part {
+    :format => Format.all.any(format => not clue.fit.has(format))
+    :negative => clue.sign != :unsigned
+    :currency => clue.currency is not none
+  }
+
+  rules_something_out and standing(clue, survivors, part) == :fits_all
 }
 
 pub fn rule(clue: Clue, verdict: Verdict) -> Ruling {
