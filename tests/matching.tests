@@ -1,0 +1,41 @@
+import amounts { Convention, Part, Report }
+import ./plain { Outcome }
+
+pub fn outcome_of(report: Report) -> Outcome {
+  Outcome {
+    readings: report.readings,
+    convention: report.convention,
+    proofs: Part.all.map(part => report.proofs(part)),
+    conflicts: report.conflicts(),
+  }
+}
+
+pub fn expect_match(entries: [Str], known: Convention = Convention {}) {
+  expect outcome_of(amounts.read(entries, known)) == plain.read(entries, known)
+}
+
+test "every short entry matches the plain parser" {
+  pieces = ["", "0", "1", "230", ".", ",", " ", "-", "$", "kr"]
+  first = each(pieces)
+  for second in pieces {
+    for third in pieces {
+      for fourth in pieces { expect_match(["{first}{second}{third}{fourth}"]) }
+    }
+  }
+}
+
+test "every source of three telling entries matches the plain parser" {
+  entries = [
+    "1,230", "1.230", "1 230", "1,5", "1.5-", "1,234.50 CR", "1.234,50 DR", "($1,23,456)", "7 €",
+    "?",
+  ]
+
+  first = each(entries)
+  for second in entries {
+    for third in entries { expect_match([first, second, third]) }
+  }
+}
+
+test "any text matches the plain parser" (entries: List<Text>, known: Convention) {
+  expect_match(entries.map(entry => entry[..]), known)
+}

@@ -1,0 +1,215 @@
+// The plain parser that the package has to match. It tries each convention on each entry's text,
+// and shares no code with the package, only its public types and its list of currencies.
+
+import amounts { Convention, Format, Negative, Part, Problem, Reading }
+import ../reader/currencies
+
+pub data Outcome {
+  readings: List<Reading>,
+  convention: Convention,
+  proofs: List<List<Int>>,  // One list for each Part.
+  conflicts: List<Int>,
+}
+
+// `signs` has the signs as they're written, with N for the number, as in "(N)".
+data Entry { number: Text, signs: Text, currency: Text? }
+type Parsed = entry(Entry) | malformed(Problem)
+
+// A number's digits, on each side of its decimal mark.
+data Digits { whole: Text, fraction: Text }
+
+const digit = ascii_set("0123456789")
+
+fn parse(written: Str) -> Entry fails Problem {
+  var text = copy written
+  for space in ["\u{a0}", "\u{2009}", "\u{202f}"] { text = text.replace(space, " ") }
+  text = text.replace("\u{2019}", "'").replace("\u{2013}", "-").replace("\u{2212}", "-")
+  if text.trim_chars(ascii_set(" \t\r\n")).is_empty() { fail :blank }
+
+  var start = text.find_in(digit) else fail :no_digits
+  end = 1 + (text.bytes.find_last_where(byte => byte.is_digit()) else never)
+  if start > 0 and text[start - 1] is '.' | ',' {
+    if text[..start - 1].char_list().last()
+        is not some('a'..='z' | 'A'..='Z' | '/' | '\u{c0}'..='\u{7ff}') {
+      start -= 1
+    }
+  }
+
+  number = text[start..end]
+  if Format.all.all(format => digits_in(number, format) is none) { fail :bad_number }
+
+  (sign_before, currency_before) = parse_side(text[..start])
+  (sign_after, currency_after) = parse_side(text[end..])
+  if currency_before is not none and currency_after is not none { fail :bad_symbol }
+  signs = "{sign_before}N{sign_after}"
+  if Negative.all.all(style => sign_in(signs, style) is none) { fail :bad_sign }
+  Entry { number, signs, currency: currency_before else currency_after }
+}
+
+fn parse_side(text: Str) -> (Text, Text?) fails Problem {
+  var spaced = text.replace("\t", " ").replace("\r", " ").replace("\n", " ")
+  for mark in ["-", "+", "(", ")", ",", "'"] { spaced = spaced.replace(mark, " {mark} ") }
+
+  var sign = "", currency: Text? = none
+  for word in spaced.split(' ').filter(word => not word.is_empty()) {
+    if word[0] is '.' | ',' | '\'' { fail :bad_number }
+    if ["-", "+", "(", ")", "CR", "CR.", "DR", "DR."].has(word.upper_ascii()) {
+      if not sign.is_empty() { fail :bad_sign }
+      sign = word.upper_ascii().replace(".", "")
+    } else {
+      if currency is not none or not currencies.names.has(word) { fail :bad_symbol }
+      currency = word
+    }
+  }
+
+  (sign, currency)
+}
+
+// The group mark and the decimal mark.
+table marks_of(format: Format) -> (u8, u8) {
+  :comma_point or :indian => (',', '.')
+  :point_comma            => ('.', ',')
+  :space_point            => (' ', '.')
+  :space_comma            => (' ', ',')
+  :apostrophe_point       => ('\'', '.')
+  :apostrophe_comma       => ('\'', ',')
+}
+
+// Takes the group marks out, and accepts the number if the format would put them back in their
+// places.
+fn digits_in(number: Str, format: Format) -> Digits? {
+  (group_mark, decimal_mark) = marks_of(format)
+  (grouped, after_mark) = number.bytes.cut(decimal_mark)
+  whole = grouped.filter(byte => byte != group_mark)
+  fraction = after_mark else ""
+  if not concat([whole, fraction]).all(byte => byte.is_digit()) { return none }
+
+  var regrouped = List<u8>()
+  for at, byte in whole {
+    left = whole.size - at
+    starts_group = if format == :indian { left >= 3 and left % 2 == 1 } else { left % 3 == 0 }
+    if at > 0 and starts_group { regrouped.push(group_mark) }
+    regrouped.push(byte)
+  }
+
+  if grouped != whole and (grouped != regrouped or grouped.starts_with(['0', group_mark])) {
+    return none
+  }
+
+  Digits { whole: whole.utf8_lossy(), fraction: fraction.utf8_lossy() }
+}
+
+fn sign_in(signs: Str, style: Negative) -> Int? {
+  match signs {
+    "N" | "+N" | "N+" => 1
+    "-N" if style == :leading_minus => -1
+    "N-" if style == :trailing_minus => -1
+    "(N)" if style == :parentheses => -1
+    "CRN" | "NCR" if style is :credit | :debit => if style == :credit { -1 } else { 1 }
+    "DRN" | "NDR" if style is :credit | :debit => if style == :debit { -1 } else { 1 }
+    else => none
+  }
+}
+
+fn value_of(digits: Digits, sign: Int) -> Reading {
+  fraction = digits.fraction.trim_end_chars("0").pad_end(2, '0')
+  if fraction.size > 2 { return :unreadable(:fraction_of_cent) }
+  cents = "{digits.whole}{fraction}".to_int() else return :unreadable(:too_large)
+  :cents(sign * cents)
+}
+
+pub fn read(texts: [Str], known: Convention) -> Outcome {
+  parsed = texts.map(text => (Parsed.entry(parse(text))) catch problem { :malformed(problem) })
+  entries = parsed.filter_map(one => if one is :entry(entry) { entry } else { none })
+
+  formats = Format.all.filter(format => known.formats.is_empty() or known.formats.has(format))
+  var styles =
+    Negative.all.filter(style => known.negatives.is_empty() or known.negatives.has(style))
+  if styles.has(:credit) and entries.any(entry => entry.signs.contains("CR")) {
+    styles.retain(style => style != :debit)
+  }
+
+  seen = entries.filter_map(entry => entry.currency)
+  names = Set.of(if known.currencies.is_empty() { seen } else { known.currencies }).keys().sorted()
+  convention = Convention {
+    formats: winners(
+      formats,
+      format => entries.count(entry => digits_in(entry.number, format) is not none),
+    ),
+    negatives: winners(
+      styles,
+      style => entries.count(entry => sign_in(entry.signs, style) is not none),
+    ),
+    currencies: winners(names, name => entries.count(entry => entry.currency == name)),
+  }
+
+  // The decimal marks that some entry can't do without.
+  shown = entries.filter_map(entry => {
+    fitting = formats.filter(format => digits_in(entry.number, format) is not none)
+    only(fitting.map(format => marks_of(format).1))
+  })
+
+  var outcome = Outcome { readings: [], convention, proofs: [[], [], []], conflicts: [] }
+  for position, one in parsed {
+    match one {
+      :malformed(problem) => outcome.readings.push(:unreadable(problem))
+      :entry(entry) => {
+        reading = judge(entry, convention, shown)
+        outcome.readings.push(reading)
+        if reading is :conflict(_) { outcome.conflicts.push(position) }
+        for part in Part.all {
+          if proves(entry, convention, part) { outcome.proofs[Int(part)].push(position) }
+        }
+      }
+    }
+  }
+
+  outcome
+}
+
+fn winners<T: Copy + Owned>(choices: [T], votes: fn(T) -> Int) -> List<T> {
+  most = choices.map(votes).max() else 0
+  choices.filter(choice => votes(choice) == most)
+}
+
+// Returns the item that a list consists of, if it has just one, however many times.
+fn only<T: Copy + Equal>(items: [T]) -> T? {
+  first = try items.first()
+  if items.all(item => item == first) { first } else { none }
+}
+
+fn judge(entry: Entry, convention: Convention, shown: [u8]) -> Reading {
+  numbers = convention.formats.filter_map(format => digits_in(entry.number, format))
+  signs = convention.negatives.filter_map(style => sign_in(entry.signs, style))
+  if numbers.is_empty() { return :conflict(:format) }
+  if signs.is_empty() { return :conflict(:negative) }
+  if entry.currency is some(name) and not convention.currencies.has(name) {
+    return :conflict(:currency)
+  }
+
+  if numbers.size < convention.formats.size { return :doubtful(:format) }
+  number = only(numbers) else return :doubtful(:format)
+  has_two_meanings = only(Format.all.filter_map(format => digits_in(entry.number, format))) is none
+  if has_two_meanings and shown.any(mark => mark != marks_of(convention.formats[0]).1) {
+    return :doubtful(:format)
+  }
+
+  if signs.size < convention.negatives.size { return :doubtful(:negative) }
+  sign = only(signs) else return :doubtful(:negative)
+  if entry.currency is not none and convention.currencies.size > 1 { return :doubtful(:currency) }
+  value_of(number, sign)
+}
+
+fn proves(entry: Entry, convention: Convention, part: Part) -> Bool {
+  match part {
+    :format => {
+      ruled_out = Format.all.filter(format => digits_in(entry.number, format) is none)
+      not ruled_out.is_empty() and not convention.formats.any(format => ruled_out.has(format))
+    }
+    :negative => {
+      ruled_out = Negative.all.filter(style => sign_in(entry.signs, style) is none)
+      not ruled_out.is_empty() and not convention.negatives.any(style => ruled_out.has(style))
+    }
+    :currency => entry.currency is some(name) and convention.currencies == [name]
+  }
+}
