@@ -7,9 +7,8 @@ import ./layout { Layout }
 // two values, which is 1,000 times the other.
 pub type Magnitude = Int where it >= 0
 
-pub fn magnitude(entry: [u8], layout: Layout) -> Magnitude fails Problem {
-  require layout.end <= entry.size
-
+pub fn magnitude(layout: Layout) -> Magnitude fails Problem {
+  entry = layout.entry
   fraction = entry[min(layout.decimal_at + 1, layout.end)..layout.end]
   if fraction[min(2, fraction.size)..].any(digit => digit != '0') { fail :fraction_of_cent }
 

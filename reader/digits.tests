@@ -2,8 +2,7 @@ import ./marks { Mark }
 
 fn magnitude_of(entry: Str) -> Int {
   var found = List<Mark>()
-  marks.locate(entry, edit found)
-  magnitude(entry, layout.of_entry(entry, found))
+  magnitude(layout.of_entry(entry, edit found))
 }
 
 test magnitude_of {

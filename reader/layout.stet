@@ -2,7 +2,7 @@
 
 import ./convention { Negative, Problem }
 import ./currencies { Currency }
-import ./marks { Mark }
+import ./marks { Mark, locate }
 import ./number { Fit }
 
 pub type Sign = unsigned | leading_minus | trailing_minus | parentheses | credit | debit
@@ -33,14 +33,18 @@ pub fn Clue.fits_currency(self, name: Str) -> Bool {
 
 // The number is at `start..end`. `decimal_at` is `end` if it has no decimal mark, and also if it
 // may have none, as with 1,234.
-pub data Layout { clue: Clue, start: Size, decimal_at: Size, end: Size }
-  where start <= decimal_at <= end
+pub data Layout { entry: [u8], clue: Clue, start: Size, decimal_at: Size, end: Size }
+  where start <= decimal_at <= end <= entry.size
 
 // What is written on one side of the number.
 type Affix { sign: SignMark? = none, currency: Currency? = none }
 type SignMark = minus | plus | open | close | credit | debit
 
-pub fn of_entry(entry: [u8], marks: [Mark]) -> Layout fails Problem {
+// `marks` is only scratch space, which saves an allocation for each entry.
+pub fn of_entry(entry: [u8], edit marks: List<Mark>) -> Layout fails Problem {
+  from entry
+
+  locate(entry, edit marks)
   first_digits = marks.find_where(mark => mark.kind == :digits) else {
     fail if marks.all(is_blank) { Problem.blank } else { Problem.no_digits }
   }
@@ -62,6 +66,7 @@ pub fn of_entry(entry: [u8], marks: [Mark]) -> Layout fails Problem {
 
   end = marks[last].end
   Layout {
+    entry,
     clue: Clue { fit, sign, currency: before.currency else after.currency },
     start: marks[first].start,
     decimal_at: if fit.as_whole.is_empty() { marks[last - 1].start } else { end },

@@ -1,8 +1,7 @@
 // Shows the sign, the currency, and the number with a bar before its decimal mark.
 fn describe(entry: [u8]) -> Text {
   var found = List<Mark>()
-  marks.locate(entry, edit found)
-  layout = of_entry(entry, found) catch problem { return copy problem.name }
+  layout = of_entry(entry, edit found) catch problem { return copy problem.name }
   currency = if layout.clue.currency is some(at) { " {currencies.names[at]}" } else { "" }
   whole = entry[layout.start..layout.decimal_at].utf8_lossy()
   fraction = entry[layout.decimal_at..layout.end].utf8_lossy()

@@ -22,6 +22,7 @@ pub fn Fit.is_ambiguous(self) -> Bool { not @as_whole.is_empty() and not @as_dec
 // `marks` are those of the number alone, without its sign and currency.
 pub fn fit(entry: [u8], marks: [Mark]) -> Fit {
   require marks.size > 0 and marks[marks.size - 1].kind == :digits
+  require marks[0].start <= marks[0].end <= entry.size
 
   var found = Fit {}
   for format in Format.all {

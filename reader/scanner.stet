@@ -29,13 +29,12 @@ pub fn scan_entries(entries: [Str]) -> Scan {
 }
 
 fn Scanner.add(edit self, entry: [u8]) {
-  marks.locate(entry, edit @marks)
-  found = layout.of_entry(entry, @marks) catch problem {
+  found = layout.of_entry(entry, edit @marks) catch problem {
     @record(no_clue, :unreadable(problem))
     return
   }
 
-  reading = (Reading.cents(digits.magnitude(entry, found))) catch problem { :unreadable(problem) }
+  reading = (Reading.cents(digits.magnitude(found))) catch problem { :unreadable(problem) }
   @record(@id_of(found.clue), reading)
 }
 

@@ -4,8 +4,7 @@ import ./marks { Mark }
 fn verdict(entries: [Str], known: Convention = Convention {}) -> Verdict {
   var tallies = List<Tally>(), found = List<Mark>()
   for entry in entries {
-    marks.locate(entry, edit found)
-    tallies.push(Tally { clue: layout.of_entry(entry, found).clue, count: 1 })
+    tallies.push(Tally { clue: layout.of_entry(entry, edit found).clue, count: 1 })
   }
 
   decide(tallies, known)
