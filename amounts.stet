@@ -41,6 +41,12 @@ pub fn read(entries: [Str], known: Convention = Convention {}) -> Report {
   settle(scanner.scan_entries(entries), known)
 }
 
+// Reads a source that has one entry on each line of UTF-8 text, with or without a byte-order mark.
+// A blank line is an entry too, so an entry's position is always its line number less one.
+pub fn read_lines(text: [u8], known: Convention = Convention {}) -> Report {
+  settle(scanner.scan_lines(text.strip_prefix("\u{feff}") else text), known)
+}
+
 fn settle(take scan: Scan, known: Convention) -> Report {
   verdict = vote.decide(scan.tallies, known)
   rulings = scan.tallies.map(tally => ruling.rule(tally.clue, verdict))

@@ -85,3 +85,15 @@ test "a reading explains itself" {
   expect "{Unconverted { position: 3, reading: :unreadable(:blank) }}"
     == "the entry at position 3 is unreadable: it's blank"
 }
+
+test "read_lines has one entry for each line" {
+  expect read_lines("").readings.is_empty()
+  expect read_lines("\u{feff}1,50\r\n\n2").readings
+    == [:cents(150), :unreadable(:blank), :cents(200)]
+  expect read_lines("1\n").readings == [:cents(100)]
+}
+
+test "a line that isn't UTF-8 is unreadable" {
+  expect read_lines(['1', 0xa0, '2', '3', '4', '\n', '5', 0xe2, 0x80]).readings
+    == [:unreadable(:bad_number), :unreadable(:bad_symbol)]
+}

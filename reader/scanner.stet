@@ -28,6 +28,17 @@ pub fn scan_entries(entries: [Str]) -> Scan {
   scanner.scan
 }
 
+pub fn scan_lines(text: [u8]) -> Scan {
+  var scanner = Scanner {}, at = 0
+  while at < text.size {
+    end = at + text[at..].find_or_end('\n')
+    scanner.add(text[at..end])
+    at = end + 1
+  }
+
+  scanner.scan
+}
+
 fn Scanner.add(edit self, entry: [u8]) {
   found = layout.of_entry(entry, edit @marks) catch problem {
     @record(no_clue, :unreadable(problem))

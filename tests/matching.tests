@@ -11,7 +11,12 @@ pub fn outcome_of(report: Report) -> Outcome {
 }
 
 pub fn expect_match(entries: [Str], known: Convention = Convention {}) {
-  expect outcome_of(amounts.read(entries, known)) == plain.read(entries, known)
+  expected = plain.read(entries, known)
+  expect outcome_of(amounts.read(entries, known)) == expected
+
+  // Padding is all alike, so a tab can stand in for a line break inside an entry.
+  lines = entries.map(entry => entry.replace("\n", "\t") + "\n").join("")
+  expect outcome_of(amounts.read_lines("\u{feff}{lines}", known)) == expected
 }
 
 test "every short entry matches the plain parser" {
