@@ -122,3 +122,8 @@ test "the order of the entries changes only the order of the results" (seed: Int
   expect after.conflicts.map(at => order[at]).sorted() == before.conflicts
   expect after.proofs.map(proofs => proofs.map(at => order[at]).sorted()) == before.proofs
 }
+
+test "a source of many batches matches the plain parser" {
+  var rng = random.new(each(1..4))
+  matching.expect_match(borrowed(messy_source(edit rng, 1000)))
+}
