@@ -13,7 +13,7 @@ fn Formats.add(edit self, format: Format) { @bits |= u8(1) << Int(format) }
 
 // The formats that a number fits. They can differ only over whether its last separator is a decimal
 // mark, so only a number such as 1,234 has formats in both sets.
-pub data Fit { as_whole: Formats = Formats {}, as_decimal: Formats = Formats {} }
+pub data Fit { as_whole: Formats, as_decimal: Formats } where (as_whole.bits & as_decimal.bits) == 0
 
 pub fn Fit.has(self, format: Format) -> Bool { @as_whole.has(format) or @as_decimal.has(format) }
 pub fn Fit.is_empty(self) -> Bool { @as_whole.is_empty() and @as_decimal.is_empty() }
@@ -24,17 +24,17 @@ pub fn fit(entry: [u8], marks: [Mark]) -> Fit {
   require marks.size > 0 and marks[marks.size - 1].kind == :digits
   require marks[0].start <= marks[0].end <= entry.size
 
-  var found = Fit {}
+  var as_whole = Formats {}, as_decimal = Formats {}
   for format in Format.all {
     if marks.size >= 2 and decimal_mark(marks[marks.size - 2].kind) == format.decimal_mark {
       whole = marks[..marks.size - 2]
-      if whole.is_empty() or is_whole_number(entry, whole, format) { found.as_decimal.add(format) }
+      if whole.is_empty() or is_whole_number(entry, whole, format) { as_decimal.add(format) }
     } else if is_whole_number(entry, marks, format) {
-      found.as_whole.add(format)
+      as_whole.add(format)
     }
   }
 
-  found
+  Fit { as_whole, as_decimal }
 }
 
 fn is_whole_number(entry: [u8], marks: [Mark], format: Format) -> Bool {

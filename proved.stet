@@ -1,0 +1,75 @@
+// Laws about the step that decides whether an entry is converted. They hold for any clue, any
+// digits and any surviving conventions. This file is only here for its proofs.
+
+import ./reader/convention { Format, Negative, Problem }
+import ./reader/currencies
+import ./reader/digits { Magnitude }
+import ./reader/layout { Clue, factor }
+import ./reader/ruling { rule }
+import ./reader/vote { Verdict }
+
+// Whether an entry is worth exactly this many cents in one convention.
+spec fn is_worth(clue: Clue, magnitude: Int, format: Format, style: Negative, cents: Int) -> Bool {
+  sign = factor(clue.sign, style) else return false
+  if not clue.fit.has(format) { return false }
+  scale = if clue.fit.is_ambiguous() and clue.fit.as_decimal.has(format) { 1000 } else { 1 }
+  cents * scale == sign * magnitude
+}
+
+spec fn all_agree(clue: Clue, magnitude: Int, verdict: Verdict, cents: Int) -> Bool {
+  survivors = verdict.survivors
+  not survivors.formats.is_empty()
+    and not survivors.negatives.is_empty()
+    and every format in survivors.formats {
+      every style in survivors.negatives { is_worth(clue, magnitude, format, style, cents) }
+    }
+}
+
+pub proof fn converts_only_what_all_agree_on(clue: Clue, magnitude: Magnitude, verdict: Verdict) {
+  claim if rule(clue, verdict).apply(:cents(magnitude)) is :cents(cents) {
+    all_agree(clue, magnitude, verdict, cents)
+  }
+}
+
+// Zero is left out because 0 DR stays in doubt with the other DR amounts.
+pub proof fn converts_what_all_agree_on(
+  clue: Clue,
+  magnitude: Magnitude,
+  verdict: Verdict,
+  cents: Int,
+) {
+  require magnitude > 0 and all_agree(clue, magnitude, verdict, cents)
+  require not (clue.fit.is_ambiguous() and verdict.is_decimal_mark_disputed)
+  require clue.currency is none
+    or (verdict.survivors.currencies.size == 1
+      and clue.fits_currency(verdict.survivors.currencies[0]))
+
+  claim rule(clue, verdict).apply(:cents(magnitude)) == :cents(cents)
+}
+
+pub proof fn unreadable_digits_get_no_value(clue: Clue, problem: Problem, verdict: Verdict) {
+  claim rule(clue, verdict).apply(:unreadable(problem)) is not :cents(_)
+}
+
+// The harm, from the accountant's side: a figure doesn't vanish from the books, and no total mixes
+// one currency with another.
+pub proof fn money_never_becomes_zero(clue: Clue, magnitude: Magnitude, verdict: Verdict) {
+  claim if magnitude > 0 { rule(clue, verdict).apply(:cents(magnitude)) != :cents(0) }
+}
+
+pub proof fn currencies_are_never_mixed(a: Clue, b: Clue, verdict: Verdict) {
+  require rule(a, verdict) is :convert(_) and rule(b, verdict) is :convert(_)
+
+  claim if a.currency is some(first) and b.currency is some(second) {
+    currencies.names[first] == currencies.names[second]
+  }
+}
+
+pub proof fn a_misfit_is_a_conflict(clue: Clue, magnitude: Magnitude, verdict: Verdict) {
+  spec survivors = verdict.survivors
+  claim (rule(clue, verdict).apply(:cents(magnitude)) is :conflict(_))
+    == (not survivors.formats.any(format => clue.fit.has(format))
+      or not survivors.negatives.any(style => clue.fits_negative(style))
+      or (clue.currency is not none
+        and not survivors.currencies.any(name => clue.fits_currency(name))))
+}
