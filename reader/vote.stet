@@ -58,24 +58,39 @@ fn candidates_for(tallies: [Tally], known: Convention) -> Convention {
 
 // Keeps the choices that fit the most entries. With no conflict, those are the ones that fit them
 // all.
-fn best_fitting<T: Copy + Owned>(
+fn best_fitting<T: Copy + Owned + Equal>(
   choices: [T],
   tallies: [Tally],
   fits: fn(Clue, T) -> Bool,
 ) -> List<T> {
-  var best = List<T>(), most = 0
-  for choice in choices {
-    votes = tallies.sum(tally => if fits(tally.clue, choice) { tally.count } else { 0 })
-    if votes > most { best.clear() }
-    most = max(most, votes)
-    if votes == most { best.push(choice) }
+  claim every winner in result { choices.has(winner) }
+  claim every winner in result {
+    every rival in choices {
+      support(rival, tallies, fits) <= support(winner, tallies, fits)
+    }
   }
 
-  best
+  claim every choice in choices {
+    result.has(choice) or any rival in choices {
+      support(rival, tallies, fits) > support(choice, tallies, fits)
+    }
+  }
+
+  votes = choices.map(choice => votes_for(tallies, clue => fits(clue, choice)))
+  most = votes.max() else return []
+  choices.filter(choice => votes_for(tallies, clue => fits(clue, choice)) == most)
+}
+
+fn votes_for(tallies: [Tally], fits: fn(Clue) -> Bool) -> Int {
+  tallies.sum(tally => if fits(tally.clue) { tally.count } else { 0 })
 }
 
 fn disputes(clue: Clue, candidates: [Format], survivors: [Format]) -> Bool {
   candidates.any(format => clue.fit.has(format)) and not candidates.any(format => {
     clue.fit.has(format) and survivors.any(survivor => survivor.decimal_mark == format.decimal_mark)
   })
+}
+
+spec fn support<T: Exact>(choice: T, tallies: [Tally], fits: fn(Clue, T) -> Bool) -> Int {
+  tallies.sum(tally => if fits(tally.clue, choice) { tally.count } else { 0 })
 }
