@@ -24,8 +24,6 @@ pub const names: List<Text> = "{symbols} {codes}".words().map(word => copy word)
 // A position in `names`.
 pub type Currency = Int where 0 <= it < names.size
 
-const by_name = Map.of(range_of_names(), at => (copy names[at].bytes, at))
-
-fn range_of_names() -> List<Currency> { List.filled_by(names.size, at => at) }
+const by_name = Map.of_pairs(List.filled_by(names.size, at => (copy names[at].bytes, Currency(at))))
 
 pub fn find(word: [u8]) -> Currency? { try by_name.get(word) }

@@ -12,7 +12,7 @@ pub fn Formats.is_empty(self) -> Bool { @bits == 0 }
 fn Formats.add(edit self, format: Format) { @bits |= u8(1) << Int(format) }
 
 // The formats that a number fits. They can differ only over whether its last separator is a decimal
-// mark, so only a number such as 1,234 has formats in both sets.
+// mark, so only a number such as 1,234 has some formats in each set.
 pub data Fit { as_whole: Formats, as_decimal: Formats } where (as_whole.bits & as_decimal.bits) == 0
 
 pub fn Fit.has(self, format: Format) -> Bool { @as_whole.has(format) or @as_decimal.has(format) }

@@ -1,12 +1,11 @@
 // The first pass over a source, which reads each entry's digits and collects its clue.
 
-import hint
 import masks
 import ./convention { Problem, Reading }
 import ./digits
 import ./layout { Clue }
 import ./marks { Mark }
-import ./shape { Gather, Row, Shape, row_size }
+import ./shape { Gather, Shape, row_size }
 import ./vote { Tally }
 
 // A position in `Scan.tallies`. There are only some tens of thousands of different clues.
@@ -126,7 +125,6 @@ inline fn Scanner.add_short(edit self, window: [u8], size: Size) {
 
 // Finds or makes the plan for an entry's shape. Returns none if there's no room for it.
 fn Scanner.plan_for(edit self, key: Shape, entry: [u8]) -> u16? {
-  hint.no_inline()
   if @plan_ids.get(key) is some(id) { return id }
   if @plans.size >= max_plans { return none }
 
@@ -150,7 +148,6 @@ fn Scanner.plan_for(edit self, key: Shape, entry: [u8]) -> u16? {
 }
 
 fn Scanner.add_any(edit self, entry: [u8]) {
-  hint.no_inline()
   found = layout.of_entry(entry, edit @marks) catch problem {
     @scan.record(no_clue, :unreadable(problem))
     return
