@@ -3,10 +3,9 @@
 pub module
 
 import ./reader/convention
-import ./reader/layout { Clue }
 import ./reader/ruling
-import ./reader/scanner { ClueId, Scan }
-import ./reader/vote
+import ./reader/scanner { Scan }
+import ./reader/vote { Tally }
 
 pub type Convention = convention.Convention
 pub type DecimalMark = convention.DecimalMark
@@ -24,8 +23,7 @@ pub type Report {
   // The choices that survived.
   pub readonly convention: Convention,
 
-  clue_ids: List<ClueId>,
-  clues: List<Clue>,
+  scan: Scan,
 }
 
 // The first entry that has no value. `position` counts from 0.
@@ -38,28 +36,38 @@ Unconverted is Shown {
 // Reads all the amounts from one source. `known` rules out whatever it doesn't list, in each part
 // for which it lists anything.
 pub fn read(entries: [Str], known: Convention = Convention {}) -> Report {
-  settle(scanner.scan_entries(entries), known)
+  var readings = List.filled(entries.size, Reading.cents(0))
+  scan = scanner.scan_entries(entries, edit readings)
+  settle(readings, scan, known)
 }
 
 // Reads a source that has one entry on each line of UTF-8 text, with or without a byte-order mark.
 // A blank line is an entry too, so an entry's position is always its line number less one.
 pub fn read_lines(text: [u8], known: Convention = Convention {}) -> Report {
-  settle(scanner.scan_lines(text.strip_prefix("\u{feff}") else text), known)
+  body = text.strip_prefix("\u{feff}") else text
+  var readings = List.filled(scanner.count_lines(body), Reading.cents(0))
+  scan = scanner.scan_lines(body, edit readings)
+  settle(readings, scan, known)
 }
 
-fn settle(take scan: Scan, known: Convention) -> Report {
-  verdict = vote.decide(scan.tallies, known)
-  rulings = scan.tallies.map(tally => ruling.rule(tally.clue, verdict))
-  for at, id in scan.clue_ids {
-    if id != scanner.no_clue { scan.readings[at] = rulings[id].apply(scan.readings[at]) }
+fn settle(take readings: List<Reading>, take scan: Scan, known: Convention) -> Report {
+  var counts = List<Size>.filled(scan.findings.size, 0), tallies = List<Tally>()
+  for id in scan.ids { counts[id] += 1 }
+  for id, finding in scan.findings {
+    if finding is :clue(clue) { tallies.push(Tally { clue, count: counts[id] }) }
   }
 
-  Report {
-    readings: take scan.readings,
-    convention: verdict.survivors,
-    clue_ids: take scan.clue_ids,
-    clues: scan.tallies.map(tally => tally.clue),
+  verdict = vote.decide(tallies, known)
+  rulings = scan.findings.map(finding => {
+    if finding is :clue(clue) { some(ruling.rule(clue, verdict)) } else { none }
+  })
+
+  for at, id in scan.ids {
+    if scan.findings[id] is :malformed(problem) { readings[at] = :unreadable(problem) }
+    if rulings[id] is some(decided) { readings[at] = decided.apply(readings[at]) }
   }
+
+  Report { readings, convention: verdict.survivors, scan }
 }
 
 // Returns every entry's value, or fails if even one has none.
@@ -76,8 +84,11 @@ pub fn Report.all_cents(self) -> List<Int> fails Unconverted {
 // Returns the positions of the entries that prove one part of the convention. Each fits all of that
 // part's surviving choices, and rules out another.
 pub fn Report.proofs(self, part: Part) -> List<Int> {
-  is_proof = @clues.map(clue => ruling.is_proof(clue, @convention, part))
-  positions_where(@clue_ids, id => id != scanner.no_clue and is_proof[id])
+  is_proof = @scan.findings.map(finding => {
+    finding is :clue(clue) and ruling.is_proof(clue, @convention, part)
+  })
+
+  positions_where(@scan.ids, id => is_proof[id])
 }
 
 // Returns the positions of the entries that fit none of the surviving conventions.

@@ -1,172 +1,166 @@
 // The first pass over a source, which reads each entry's digits and collects its clue.
+//
+// A batch of entries is read by guessed plans, with no branch that depends on them. The few whose
+// guesses were wrong are then read again.
 
 import masks
-import ./convention { Problem, Reading }
-import ./digits
-import ./layout { Clue }
-import ./marks { Mark }
-import ./shape { Gather, Shape, row_size }
-import ./vote { Tally }
+import ./catalog { Catalog, Finding, FindingId }
+import ./convention { Reading }
+import ./shape { Row, max_digits, row_size }
 
-// A position in `Scan.tallies`. There are only some tens of thousands of different clues.
-pub type ClueId = u32
+// `ids` has the position in `findings` of each entry's finding.
+pub data Scan { ids: List<FindingId>, findings: List<Finding> }
 
-// Stands for an entry that fits no convention, and so has no vote.
-pub const no_clue: ClueId = 0xffff_ffff
+const batch_size = 256
+const first_batch_size = 8
 
-// `readings` and `clue_ids` have an item for each entry. The readings have no signs yet, and
-// nothing has been ruled on.
-pub data Scan {
-  readings: List<Reading> = [],
-  clue_ids: List<ClueId> = [],
-  tallies: List<Tally> = [],
+type Batch {
+  digits: [u8; batch_size * max_digits] = [0; batch_size * max_digits],
+  cents: [Int; batch_size] = [0; batch_size],
+  ids: [FindingId; batch_size] = [0; batch_size],
+
+  // Nonzero for each entry that has to be read again.
+  misfits: [u64; batch_size] = [0; batch_size],
 }
 
-// How to read every entry of one shape.
-data Plan { shape: Shape, clue_id: ClueId, method: Method }
-type Method = gather(Gather) | refuse(Problem) | digit_by_digit
+// Gives each entry a reading that has no sign yet. A malformed entry's means nothing.
+pub simd fn scan_entries(entries: [Str], edit readings: [Reading]) -> Scan {
+  require readings.size == entries.size
 
-// Text that isn't amounts can have a new shape in every entry, so only this many are remembered.
-const max_plans = 2048
-const slot_bits = 12
-
-type Scanner {
-  scan: Scan = Scan {},
-  clue_ids: Map<Clue, ClueId> = Map(),
-  marks: List<Mark> = [],
-  plans: List<Plan> = [],
-  plan_ids: Map<Shape, u16> = Map(),
-
-  // A guess at each shape's plan, by its hash. The plan's own shape says whether it's right.
-  slots: [u16; 1 << slot_bits] = [0; 1 << slot_bits],
-}
-
-const batch_size = 64
-
-pub simd fn scan_entries(entries: [Str]) -> Scan {
-  var scanner = Scanner.new(entries.size)
-
-  // An entry may end where memory does, so it's copied before it's loaded as a vector. A load just
-  // after its copy would stall, so a batch is copied first.
-  var windows = [u8(0); batch_size * row_size]
-  for batch in entries.chunks(batch_size) {
-    for at, entry in batch {
-      if entry.size < row_size { windows[at * row_size..][..entry.size].copy_from(entry) }
-    }
-
-    for at, entry in batch {
+  var known = Catalog.new(), batch = Batch {}, ids = List<FindingId>()
+  ids.reserve_exact(readings.size)
+  while ids.size < readings.size {
+    done = ids.size
+    count = next_batch_size(done, readings.size)
+    group = entries[done..done + count]
+    for at, entry in group {
+      entries.prefetch(done + at + 256)
+      entry.bytes.prefetch(2048)
       if entry.size < row_size {
-        scanner.add_short(windows[at * row_size..][..row_size], entry.size)
+        batch.guess(at, shape.row_of(entry), known)
       } else {
-        scanner.add_any(entry)
-      }
-    }
-  }
-
-  scanner.scan
-}
-
-pub simd fn scan_lines(text: [u8]) -> Scan {
-  var scanner = Scanner.new(text.count(byte => byte == '\n') + 1), at: Size = 0
-  while at < text.size {
-    if at + row_size <= text.size {
-      window = text[at..at + row_size]
-      size = masks.bitmask_x32(k => window[k] == '\n').trailing_zeros()
-      if size < row_size {
-        scanner.add_short(window, size)
-        at += size + 1
-        continue
+        batch.misfits[at] = 1
       }
     }
 
-    end = at + text[at..].find_or_end('\n')
-    scanner.add_any(text[at..end])
-    at = end + 1
+    batch.finish(edit readings[done..done + count], at => known.read(group[at]))
+    ids.extend(batch.ids[..count])
   }
 
-  scanner.scan
+  Scan { ids, findings: known.findings }
 }
 
-fn Scanner.new(entry_count: Size) -> Scanner {
-  var scanner = Scanner {}
-  scanner.scan.readings.reserve(entry_count)
-  scanner.scan.clue_ids.reserve(entry_count)
-  scanner
-}
-
-// The entry is the first `size` bytes of `window`.
-inline fn Scanner.add_short(edit self, window: [u8], size: Size) {
-  require window.size == row_size and size < row_size
-
-  row = shape.row_of(window, u8(size))
-  key = shape.of_row(row)
-  slot = Int(key.hash() >> (64 - slot_bits))
-  var id = @slots[slot]
-  if id >= @plans.size or not @plans[id].shape.equals(key) {
-    id = @plan_for(key, window[..size]) else {
-      @add_any(window[..size])
-      return
+// Does the same for each line. There has to be a reading for each, as `count_lines` counts them.
+pub simd fn scan_lines(text: [u8], edit readings: [Reading]) -> Scan {
+  var known = Catalog.new(), batch = Batch {}, ids = List<FindingId>()
+  var starts = [Size(0); batch_size + 1 + 2 * block_size], next: Size = 0
+  ids.reserve_exact(readings.size)
+  while ids.size < readings.size {
+    done = ids.size
+    count = next_batch_size(done, readings.size)
+    find_starts(text, next, count, edit starts)
+    for at in 0..count {
+      start = starts[at]
+      size = starts[at + 1] - start - 1
+      if 0 <= size < row_size and start <= text.size - row_size {
+        batch.guess(at, shape.row_in(text[start..start + row_size], u8(size)), known)
+      } else {
+        batch.misfits[at] = 1
+      }
     }
 
-    @slots[slot] = id
+    batch.finish(edit readings[done..done + count], at => {
+      known.read(text[starts[at]..starts[at + 1] - 1])
+    })
+
+    ids.extend(batch.ids[..count])
+    next = starts[count]
   }
 
-  plan = @plans[id]
-  match plan.method {
-    :gather(gather) => if gather.is_whole_cents(row) {
-      @scan.record(plan.clue_id, :cents(gather.magnitude(row)))
-    } else {
-      @scan.record(plan.clue_id, :unreadable(:fraction_of_cent))
+  Scan { ids, findings: known.findings }
+}
+
+// Every guess is wrong until a shape has been seen, so the first batches are small.
+inline fn next_batch_size(done: Size, total: Size) -> Int {
+  min(done.clamp(first_batch_size, batch_size), total - done)
+}
+
+inline fn Batch.guess(edit self, at: Size, row: Row, known: Catalog) {
+  require at < batch_size
+
+  plan = known.guess(row)
+  @misfits[at] = plan.shape.misfits(row)
+  digits = plan.shape.digits(row)
+  for k in 0..max_digits { @digits[at * max_digits + k] = digits[k] }
+  @ids[at] = plan.finding
+}
+
+inline fn Batch.finish(
+  edit self,
+  edit readings: [Reading],
+  read_again: fn(Size) -> (FindingId, Reading),
+) {
+  require readings.size <= batch_size
+
+  var is_wrong = [u8(0); batch_size]
+  for group in 0..(readings.size + 7) / 8 {
+    at = group * 8
+    magnitudes = shape.eight_magnitudes(@digits[at * max_digits..(at + 8) * max_digits])
+    for k in 0..8 { @cents[at + k] = magnitudes[k] }
+    for k in 0..8 { is_wrong[at + k] = u8(min(@misfits[at + k], 1)) }
+  }
+
+  for at in 0..readings.size { readings[at] = :cents(@cents[at]) }
+
+  for start in 0..readings.size by 64 {
+    var wrong = masks.bitmask_x64(k => is_wrong[start + k] != 0)
+    while wrong != 0 {
+      at = start + masks.first_set_bit(wrong)
+      if at >= readings.size { return }
+      (@ids[at], readings[at]) = read_again(at)
+      wrong = masks.clear_first_set_bit(wrong)
     }
-    :refuse(problem) => @scan.record(no_clue, :unreadable(problem))
-    :digit_by_digit => @add_any(window[..size])
   }
 }
 
-// Finds or makes the plan for an entry's shape. Returns none if there's no room for it.
-fn Scanner.plan_for(edit self, key: Shape, entry: [u8]) -> u16? {
-  if @plan_ids.get(key) is some(id) { return id }
-  if @plans.size >= max_plans { return none }
+const block_size = 64
 
-  id = u16(@plans.size)
-  plan = {
-    found = layout.of_entry(entry, edit @marks)
-    method: Method = if shape.gather_for(found) is some(gather) {
-      :gather(gather)
-    } else {
-      :digit_by_digit
+// A final line break doesn't start a line.
+pub simd fn count_lines(text: [u8]) -> Size {
+  text.count(byte => byte == '\n') + Int(text.last() is some(last) and last != '\n')
+}
+
+inline fn find_starts(
+  text: [u8],
+  first: Size,
+  count: Size,
+  edit starts: [Size; batch_size + 1 + 2 * block_size],
+) {
+  require count <= batch_size
+
+  starts[0] = first
+  var at = first, found: Size = 0
+  while found < count and at + block_size <= text.size {
+    text.prefetch(at + 8192)
+    var breaks = masks.bitmask_x64(k => text[at + k] == '\n')
+    var to = found
+    found += breaks.count_ones()
+    loop {
+      for k in 0..4 {
+        starts[to + k + 1] = at + 1 + masks.first_set_bit(breaks)
+        breaks = masks.clear_first_set_bit(breaks)
+      }
+
+      to += 4
+      if breaks == 0 { break }
     }
 
-    Plan { shape: key, clue_id: @id_of(found.clue), method }
-  } catch problem {
-    Plan { shape: key, clue_id: no_clue, method: :refuse(problem) }
+    at += block_size
   }
 
-  @plans.push(plan)
-  @plan_ids[key] = id
-  id
-}
-
-fn Scanner.add_any(edit self, entry: [u8]) {
-  found = layout.of_entry(entry, edit @marks) catch problem {
-    @scan.record(no_clue, :unreadable(problem))
-    return
+  while found < count {
+    at += text[at..].find_or_end('\n') + 1
+    found += 1
+    starts[found] = at
   }
-
-  reading = (Reading.cents(digits.magnitude(found))) catch problem { :unreadable(problem) }
-  @scan.record(@id_of(found.clue), reading)
-}
-
-fn Scanner.id_of(edit self, clue: Clue) -> ClueId {
-  if @clue_ids.get(clue) is some(id) { return id }
-  id = ClueId.of(@scan.tallies.size) else panic("there are far fewer than 2^32 different clues")
-  @clue_ids[clue] = id
-  @scan.tallies.push(Tally { clue, count: 0 })
-  id
-}
-
-inline fn Scan.record(edit self, id: ClueId, reading: Reading) {
-  @readings.push(reading)
-  @clue_ids.push(id)
-  if id != no_clue { @tallies[id].count += 1 }
 }

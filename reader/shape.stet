@@ -4,17 +4,26 @@
 import masks
 import ./layout { Layout }
 
-pub const row_size = 32
+pub const row_size = 64
+pub const max_digits = 16
 
 // An entry with spaces after it, which don't change its meaning. There's always at least one.
 pub type Row = [u8; row_size]
 
-// An entry with every digit replaced by 0. It has all that a Layout depends on.
-pub data Shape { bytes: Row, starts_with_zero: Bool }
+// The digits of a number of cents, most significant first. The low four bits of each are its value.
+pub type Digits = [u8; max_digits]
 
-// `size` has to be less than `row_size`, and `window` may have anything after the entry.
-pub inline fn row_of(window: [u8], size: u8) -> Row {
-  require window.size >= row_size
+pub inline fn row_of(entry: [u8]) -> Row {
+  require entry.size < row_size
+
+  var row = [u8(' '); row_size]
+  row[..entry.size].copy_from(entry)
+  row
+}
+
+// The entry is the first `size` bytes of `window`. Without AVX-512, this is far faster than row_of.
+pub inline fn row_in(window: [u8], size: u8) -> Row {
+  require window.size == row_size and size < row_size
 
   var row = [u8(0); row_size]
   for k in 0..row_size { row[k] = window[k] }
@@ -25,81 +34,109 @@ pub inline fn row_of(window: [u8], size: u8) -> Row {
   row
 }
 
+// Tells apart the shapes that one client writes, by two bits for each byte. Every digit has one of
+// the bits 0x14, as do a minus and the D of DR, but a plus and the C of CR don't. The top bits of a
+// hash are the well mixed ones.
+pub inline fn quick_hash(row: Row) -> u64 {
+  masks.bitmask_x64(k => (row[k] & 0x14) != 0) *% 0x9e37_79b9_7f4a_7c15
+    +% masks.bitmask_x64(k => row[k] -% '!' > '/' - '!') *% 0xc2b2_ae3d_27d4_eb4f
+}
+
+// The rows that have one Layout, and a whole number of cents.
+pub type Shape {
+  // Each byte is from `low` to `low + span`.
+  low: Row,
+  span: Row,
+
+  // Where the Digits are. One that isn't written comes from the row's last byte, which is a space.
+  positions: [u8; max_digits] = [row_size - 1; max_digits],
+}
+
+// Any digit can stand for any other, except where a lone 0 would be the first group, as in 0,125.
 pub inline fn of_row(row: Row) -> Shape {
-  var bytes = [u8(0); row_size]
+  digits = masks.bitmask_x64(k => row[k] is '0'..='9')
+  first_digit = digits & (0 -% digits)
+  lone_digit = if digits.count_ones() > 3 { first_digit & ~(digits >> 1) } else { 0 }
+  lone_at = u8(lone_digit.trailing_zeros())
+
+  var low = [u8(0); row_size], span = [u8(0); row_size]
   for k in 0..row_size {
-    bytes[k] = if row[k] is '0'..='9' { '0' } else { row[k] }
+    is_digit = row[k] is '0'..='9'
+    lone_span: u8 = if row[k] == '0' { 0 } else { 8 }
+    low[k] = if u8(k) == lone_at { min(row[k], '1') } else if is_digit { '0' } else { row[k] }
+    span[k] = if u8(k) == lone_at { lone_span } else if is_digit { 9 } else { 0 }
   }
 
-  digits = masks.bitmask_x32(k => bytes[k] == '0')
-  first_digit = digits & (0 -% digits)
-  Shape { bytes, starts_with_zero: (first_digit & zeros_in(row)) != 0 }
+  Shape { low, span }
 }
 
-inline fn zeros_in(row: Row) -> u32 { masks.bitmask_x32(k => row[k] == '0') }
-
-pub inline fn Shape.equals(self, other: Shape) -> Bool {
-  (masks.bitmask_x32(k => @bytes[k] == other.bytes[k]) == 0xffff_ffff)
-    & (@starts_with_zero == other.starts_with_zero)
-}
-
-// The top bits are the well mixed ones.
-pub inline fn Shape.hash(self) -> u64 {
-  (@bytes.load_le64(0) +% u64(@starts_with_zero)) *% 0x9e37_79b9_7f4a_7c15
-    +% @bytes.load_le64(8) *% 0xc2b2_ae3d_27d4_eb4f
-    +% @bytes.load_le64(16) *% 0x1656_67b1_9e37_79f9
-    +% @bytes.load_le64(24) *% 0xd6e8_feb8_6659_fd93
-}
-
-const max_digits = 16
-
-// Where the digits are in every entry of one shape.
-pub data Gather {
-  // The position of each digit of the cents, most significant first. A digit that isn't written
-  // comes from the row's last byte, which is a space.
-  positions: [u8; max_digits],
-
-  // A bit for each digit that is worth less than a cent.
-  below_cent: u32,
-}
-
-// Returns none if the amount has too many digits.
-pub fn gather_for(layout: Layout) -> Gather? {
+// Notes where the digits are. Returns false if there are too many.
+pub fn Shape.place_digits(edit self, layout: Layout) -> Bool {
   require layout.end < row_size
 
-  var gather = Gather { positions: [row_size - 1; max_digits], below_cent: 0 }
   var place = max_digits - 2
   for at in reverse layout.start..layout.decimal_at {
     if not layout.entry[at].is_digit() { continue }
-    if place == 0 { return none }
+    if place == 0 { return false }
     place -= 1
-    gather.positions[place] = u8(at)
+    @positions[place] = u8(at)
   }
 
   for at in layout.decimal_at + 1..layout.end {
     fraction_place = max_digits - 2 + (at - layout.decimal_at - 1)
-    if fraction_place < max_digits {
-      gather.positions[fraction_place] = u8(at)
-    } else {
-      gather.below_cent |= u32(1) << at
-    }
+    if fraction_place < max_digits { @positions[fraction_place] = u8(at) } else { @span[at] = 0 }
   }
 
-  gather
+  true
 }
 
-pub inline fn Gather.is_whole_cents(self, row: Row) -> Bool { (@below_cent & ~zeros_in(row)) == 0 }
+// Whether the two have the same Layout, even if only one has had its digits placed.
+pub inline fn Shape.is_like(self, other: Shape) -> Bool {
+  masks.bitmask_x64(k => @low[k] != other.low[k]) == 0
+}
 
-pub inline fn Gather.magnitude(self, row: Row) -> Int {
-  // The low four bits of a digit are its value, and those of a space are 0.
+pub inline fn Shape.hash(self) -> u64 {
+  var hash: u64 = 0
+  for k in 0..8 { hash = hash +% @low.load_le64(8 * k).rotate_left(7 * k) }
+  (hash ^ (hash >> 29)) *% 0x9e37_79b9_7f4a_7c15
+}
+
+// Has a bit for each byte that keeps the row from having this shape.
+pub inline fn Shape.misfits(self, row: Row) -> u64 {
+  masks.bitmask_x64(k => row[k] -% @low[k] > @span[k])
+}
+
+pub inline fn Shape.digits(self, row: Row) -> Digits {
   var digits = [u8(0); max_digits]
-  for k in 0..max_digits { digits[k] = row[Int(@positions[k] & 31)] & 15 }
-  eight_digits(digits.load_le64(0)) * 100_000_000 + eight_digits(digits.load_le64(8))
+  for k in 0..max_digits { digits[k] = row[Int(@positions[k] & 63)] }
+  digits
 }
 
-// Joins neighboring digits, then pairs, then fours. The lowest byte is the most significant digit.
-inline fn eight_digits(digits: u64) -> Int {
-  pairs = ((digits *% (10 * 0x100 + 1)) >> 8) & 0x00ff_00ff_00ff_00ff
-  fours = ((pairs *% (100 * 0x1_0000 + 1)) >> 16) & 0x0000_ffff_0000_ffff
-  Int((fours *% (10_000 * 0x1_0000_0000 + 1)) >> 32)
+pub inline fn magnitude(digits: Digits) -> Int {
+  var cents = 0
+  for digit in digits { cents = cents * 10 + (digit & 15) }
+  cents
+}
+
+// Does that for eight amounts at once, by joining neighboring digits, then pairs, and so on.
+pub inline fn eight_magnitudes(digits: [u8]) -> [Int; 8] {
+  require digits.size == 8 * max_digits
+
+  var pairs = [i16(0); 64], sums = [i32(0); 32], fours = [i16(0); 32], eights = [u32(0); 16]
+  var magnitudes = [0; 8]
+  for k in 0..64 {
+    pairs[k] = i16(((digits.load_le16(2 * k) & 0x0f0f) *% (10 * 0x100 + 1)) >> 8)
+  }
+
+  for k in 0..32 { sums[k] = i32(pairs[2 * k]) * 100 + i32(pairs[2 * k + 1]) }
+  for k in 0..32 { fours[k] = i16(sums[k]) }
+  for k in 0..16 {
+    eights[k] = u32(i32(fours[2 * k]) * 10_000 + i32(fours[2 * k + 1]))
+  }
+
+  for k in 0..8 {
+    magnitudes[k] = Int(u64(eights[2 * k]) * 100_000_000 + u64(eights[2 * k + 1]))
+  }
+
+  magnitudes
 }

@@ -1,0 +1,112 @@
+// Remembers what has been worked out about a source's entries: each different finding, and a plan
+// for reading each shape.
+
+import ./convention { Problem, Reading }
+import ./digits
+import ./layout { Clue }
+import ./marks { Mark }
+import ./shape { Row, Shape, row_size }
+
+// A malformed entry fits no convention, and so has no vote.
+pub type Finding = clue(Clue) | malformed(Problem)
+
+// A position in `findings`. There are fewer than 30,000 different clues.
+pub type FindingId = u16
+
+pub data Plan { shape: Shape, finding: FindingId, lookups: u32 = 0 }
+
+// Text that isn't amounts can have a new shape in every entry, so the plans are forgotten when
+// there are this many.
+pub const max_plans = 1024
+const slot_bits = 12
+
+// A mistyped entry often has a common shape's quick hash, so a slot isn't given up at once.
+const lookups_to_take_slot = 8
+
+const padding = ascii_set(" \t\r\n")
+
+pub type Catalog {
+  pub readonly findings: List<Finding> = [],
+  finding_ids: Map<Finding, FindingId> = Map(),
+
+  // The first is for a blank entry, so that an empty slot leads to a plan too.
+  plans: List<Plan> = [],
+
+  // Guesses at a row's plan, by its quick hash and by its shape's hash. The plan's own shape says
+  // whether a guess is right.
+  slots: [u16; 1 << slot_bits] = [0; 1 << slot_bits],
+  marks: List<Mark> = [],
+}
+
+pub inline fn Catalog.new() -> Catalog {
+  var catalog = Catalog {}
+  catalog.plans.reserve(32)
+  blank = catalog.id_of(:malformed(:blank))
+  catalog.plans.push(Plan { shape: shape.of_row(shape.row_of("")), finding: blank })
+  catalog
+}
+
+pub inline fn Catalog.guess(self, row: Row) -> read Plan {
+  @plans[@slots[slot_of(shape.quick_hash(row))]]
+}
+
+inline fn slot_of(hash: u64) -> Int { Int(hash >> (64 - slot_bits)) }
+
+// Reads any one entry, and improves the later guesses. The reading has no sign yet.
+pub simd fn Catalog.read(edit self, padded: [u8]) -> (FindingId, Reading) {
+  entry = if padded.size < row_size { padded } else { padded.trim_chars(padding) }
+  if entry.size >= row_size { return @read_without_plan(entry) }
+
+  row = shape.row_of(entry)
+  wanted = shape.of_row(row)
+  slot = slot_of(wanted.hash())
+  if not @plans[@slots[slot]].shape.is_like(wanted) {
+    added = @add_plan(wanted, entry) else return @read_without_plan(entry)
+    @slots[slot] = added
+  }
+
+  edit plan = @plans[@slots[slot]]
+  quick_slot = slot_of(shape.quick_hash(row))
+  plan.lookups = (plan.lookups + 1) % lookups_to_take_slot
+  if @slots[quick_slot] == 0 or plan.lookups == 0 { @slots[quick_slot] = @slots[slot] }
+
+  if plan.shape.misfits(row) != 0 { return (plan.finding, :unreadable(:fraction_of_cent)) }
+  (plan.finding, :cents(shape.magnitude(plan.shape.digits(row))))
+}
+
+// Returns none if the entry has too many digits for a plan.
+fn Catalog.add_plan(edit self, take shape: Shape, entry: [u8]) -> u16? {
+  finding = {
+    found = layout.of_entry(entry, edit @marks)
+    if not shape.place_digits(found) { return none }
+    Finding.clue(found.clue)
+  } catch problem {
+    :malformed(problem)
+  }
+
+  if @plans.size >= max_plans {
+    @plans.truncate(1)
+    @slots.fill(0)
+  }
+
+  plan = Plan { shape, finding: @id_of(finding) }
+  @plans.push(plan)
+  u16(@plans.size - 1)
+}
+
+pub fn Catalog.read_without_plan(edit self, entry: [u8]) -> (FindingId, Reading) {
+  found = layout.of_entry(entry, edit @marks) catch problem {
+    return (@id_of(:malformed(problem)), :unreadable(problem))
+  }
+
+  reading = (Reading.cents(digits.magnitude(found))) catch problem { :unreadable(problem) }
+  (@id_of(:clue(found.clue)), reading)
+}
+
+fn Catalog.id_of(edit self, finding: Finding) -> FindingId {
+  if @finding_ids.get(finding) is some(id) { return id }
+  id = FindingId.of(@findings.size) else panic("there are fewer than 2^16 different findings")
+  @finding_ids[finding] = id
+  @findings.push(finding)
+  id
+}
