@@ -3,8 +3,9 @@
 pub module
 
 import ./reader/convention
-import ./reader/ruling
+import ./reader/evidence { Evidence, Role }
 import ./reader/scanner { Scan }
+import ./reader/settling
 import ./reader/vote { Tally }
 
 pub type Convention = convention.Convention
@@ -23,7 +24,7 @@ pub type Report {
   // The choices that survived.
   pub readonly convention: Convention,
 
-  scan: Scan,
+  found: Evidence,
 }
 
 // The first entry that has no value. `position` counts from 0.
@@ -50,24 +51,15 @@ pub fn read_lines(text: [u8], known: Convention = Convention {}) -> Report {
   settle(readings, scan, known)
 }
 
-fn settle(take readings: List<Reading>, take scan: Scan, known: Convention) -> Report {
-  var counts = List<Size>.filled(scan.findings.size, 0), tallies = List<Tally>()
-  for id in scan.ids { counts[id] += 1 }
+fn settle(take readings: List<Reading>, scan: Scan, known: Convention) -> Report {
+  var tallies = List<Tally>()
   for id, finding in scan.findings {
-    if finding is :clue(clue) { tallies.push(Tally { clue, count: counts[id] }) }
+    if finding is :clue(clue) { tallies.push(Tally { clue, count: scan.counts[id] }) }
   }
 
   verdict = vote.decide(tallies, known)
-  rulings = scan.findings.map(finding => {
-    if finding is :clue(clue) { some(ruling.rule(clue, verdict)) } else { none }
-  })
-
-  for at, id in scan.ids {
-    if scan.findings[id] is :malformed(problem) { readings[at] = :unreadable(problem) }
-    if rulings[id] is some(decided) { readings[at] = decided.apply(readings[at]) }
-  }
-
-  Report { readings, convention: verdict.survivors, scan }
+  found = settling.settle(scan, verdict, 0, edit readings)
+  Report { readings, convention: verdict.survivors, found }
 }
 
 // Returns every entry's value, or fails if even one has none.
@@ -83,24 +75,13 @@ pub fn Report.all_cents(self) -> List<Int> fails Unconverted {
 
 // Returns the positions of the entries that prove one part of the convention. Each fits all of that
 // part's surviving choices, and rules out another.
-pub fn Report.proofs(self, part: Part) -> List<Int> {
-  is_proof = @scan.findings.map(finding => {
-    finding is :clue(clue) and ruling.is_proof(clue, @convention, part)
-  })
-
-  positions_where(@scan.ids, id => is_proof[id])
-}
+pub fn Report.proofs(self, part: Part) -> List<Int> { @positions(evidence.proof_of(part)) }
 
 // Returns the positions of the entries that fit none of the surviving conventions.
-pub fn Report.conflicts(self) -> List<Int> {
-  positions_where(@readings, reading => reading is :conflict(_))
-}
+pub fn Report.conflicts(self) -> List<Int> { @positions(evidence.conflict) }
 
-inline fn positions_where<T>(items: [T], matches: fn(T) -> Bool) -> List<Int> {
-  var positions = List<Int>()
-  for position, item in items {
-    if matches(item) { positions.push(position) }
-  }
-
+fn Report.positions(self, role: Role) -> List<Int> {
+  var positions = List.filled(@found.counts[role], 0)
+  @found.write(role, edit positions)
   positions
 }

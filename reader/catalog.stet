@@ -3,17 +3,22 @@
 
 import ./convention { Problem, Reading }
 import ./digits
-import ./layout { Clue }
+import ./layout { Clue, Factor }
 import ./marks { Mark }
 import ./shape { Row, Shape, row_size }
 
 // A malformed entry fits no convention, and so has no vote.
 pub type Finding = clue(Clue) | malformed(Problem)
 
+fn Finding.usual_factor(self) -> Factor {
+  if self is :clue(clue) { layout.usual_factor(clue.sign) } else { 1 }
+}
+
 // A position in `findings`. There are fewer than 30,000 different clues.
 pub type FindingId = u16
 
-pub data Plan { shape: Shape, finding: FindingId, lookups: u32 = 0 }
+// `signed_id` is the finding's id times its usual factor, so that one move copies both.
+pub data Plan { shape: Shape, signed_id: i32, lookups: u32 = 0 }
 
 // Text that isn't amounts can have a new shape in every entry, so the plans are forgotten when
 // there are this many.
@@ -42,7 +47,7 @@ pub inline fn Catalog.new() -> Catalog {
   var catalog = Catalog {}
   catalog.plans.reserve(32)
   blank = catalog.id_of(:malformed(:blank))
-  catalog.plans.push(Plan { shape: shape.of_row(shape.row_of("")), finding: blank })
+  catalog.plans.push(Plan { shape: shape.of_row(shape.row_of("")), signed_id: blank })
   catalog
 }
 
@@ -52,7 +57,7 @@ pub inline fn Catalog.guess(self, row: Row) -> read Plan {
 
 inline fn slot_of(hash: u64) -> Int { Int(hash >> (64 - slot_bits)) }
 
-// Reads any one entry, and improves the later guesses. The reading has no sign yet.
+// Reads any one entry, and improves the later guesses.
 pub simd fn Catalog.read(edit self, padded: [u8]) -> (FindingId, Reading) {
   entry = if padded.size < row_size { padded } else { padded.trim_chars(padding) }
   if entry.size >= row_size { return @read_without_plan(entry) }
@@ -70,8 +75,9 @@ pub simd fn Catalog.read(edit self, padded: [u8]) -> (FindingId, Reading) {
   plan.lookups = (plan.lookups + 1) % lookups_to_take_slot
   if @slots[quick_slot] == 0 or plan.lookups == 0 { @slots[quick_slot] = @slots[slot] }
 
-  if plan.shape.misfits(row) != 0 { return (plan.finding, :unreadable(:fraction_of_cent)) }
-  (plan.finding, :cents(shape.magnitude(plan.shape.digits(row))))
+  id = FindingId(plan.signed_id.abs())
+  if plan.shape.misfits(row) != 0 { return (id, :unreadable(:fraction_of_cent)) }
+  (id, :cents(shape.magnitude(plan.shape.digits(row)) * Int(plan.signed_id).sign()))
 }
 
 // Returns none if the entry has too many digits for a plan.
@@ -89,7 +95,7 @@ fn Catalog.add_plan(edit self, take shape: Shape, entry: [u8]) -> u16? {
     @slots.fill(0)
   }
 
-  plan = Plan { shape, finding: @id_of(finding) }
+  plan = Plan { shape, signed_id: i32(@id_of(finding) * finding.usual_factor()) }
   @plans.push(plan)
   u16(@plans.size - 1)
 }
@@ -99,7 +105,8 @@ pub fn Catalog.read_without_plan(edit self, entry: [u8]) -> (FindingId, Reading)
     return (@id_of(:malformed(problem)), :unreadable(problem))
   }
 
-  reading = (Reading.cents(digits.magnitude(found))) catch problem { :unreadable(problem) }
+  factor = layout.usual_factor(found.clue.sign)
+  reading = (Reading.cents(digits.magnitude(found) * factor)) catch problem { :unreadable(problem) }
   (@id_of(:clue(found.clue)), reading)
 }
 

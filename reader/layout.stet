@@ -22,6 +22,12 @@ pub table factor(sign: Sign, style: Negative) -> Factor? {
 
 pub type Factor = Int where it == 1 or it == -1
 
+// What a sign usually turns out to mean. The scan assumes this, so that few readings are revised.
+pub table usual_factor(sign: Sign) -> Factor {
+  :unsigned or :debit => 1
+  else                => -1
+}
+
 // All that an entry says about how its client writes money.
 pub data Clue { fit: Fit, sign: Sign, currency: Currency? }
 

@@ -1,12 +1,12 @@
 // Decides whether an entry may be converted, now that its source's convention has been chosen.
 
-import ./convention { Convention, Format, Part, Reading }
+import ./convention { Convention, Format, Part, Problem, Reading }
 import ./digits { Magnitude }
-import ./layout { Clue, Factor }
+import ./layout { Clue, Factor, Sign }
 import ./vote { Verdict }
 
-// What to do with every entry that gave the same clue.
-pub type Ruling = convert(Conversion) | doubtful(Part) | conflict(Part)
+// What to do with every entry that has the same finding.
+pub type Ruling = convert(Conversion) | doubtful(Part) | conflict(Part) | malformed(Problem)
 
 // `is_thousandths` is for an entry such as 1,234 whose separator turned out to be a decimal mark.
 pub data Conversion { factor: Factor, is_thousandths: Bool }
@@ -69,11 +69,21 @@ pub fn rule(clue: Clue, verdict: Verdict) -> Ruling {
   })
 }
 
+// Whether the scan's readings can stand. They have their sign's usual meaning, and 1,234 is whole.
+pub fn Ruling.upholds(self, sign: Sign) -> Bool {
+  self == :convert(Conversion { factor: layout.usual_factor(sign), is_thousandths: false })
+}
+
+pub inline fn Ruling.revise(self, scanned: Reading) -> Reading {
+  @apply(if scanned is :cents(cents) { :cents(cents.abs()) } else { scanned })
+}
+
 // `unsigned` is the entry's magnitude in cents, or else why its digits couldn't be read.
 pub inline fn Ruling.apply(self, unsigned: Reading) -> Reading {
   match self {
     :doubtful(part) => :doubtful(part)
     :conflict(part) => :conflict(part)
+    :malformed(problem) => :unreadable(problem)
     :convert(conversion) => if unsigned is :cents(cents) {
       conversion.apply(cents)
     } else {

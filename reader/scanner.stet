@@ -6,10 +6,55 @@
 import masks
 import ./catalog { Catalog, Finding, FindingId }
 import ./convention { Reading }
+import ./evidence { block_size, take_first }
 import ./shape { Row, max_digits, row_size }
 
-// `ids` has the position in `findings` of each entry's finding.
-pub data Scan { ids: List<FindingId>, findings: List<Finding> }
+pub data Scan {
+  // Each entry's finding, and then zeros up to a whole number of blocks.
+  ids: List<FindingId>,
+  findings: List<Finding>,
+
+  // How often each id is in `ids`.
+  counts: List<Size>,
+}
+
+// The first findings are nearly always the common ones, and are counted a block at a time.
+const common_ids = 16
+
+simd fn Scan.new(take ids: List<FindingId>, take findings: List<Finding>) -> Scan {
+  ids.grow_to(ids.size.round_up(block_size), 0)
+  var scan = Scan { ids, counts: List.filled(max(findings.size, common_ids), 0), findings }
+  for first in 0..scan.ids.size by 255 * block_size {
+    var lanes = [[u8(0); block_size]; common_ids]
+    for at in first..min(first + 255 * block_size, scan.ids.size) by block_size {
+      small = scan.small_ids(at, common_ids)
+      for id in 0..common_ids {
+        for k in 0..block_size {
+          lanes[id][k] = if small[k] == u8(id) { lanes[id][k] +% 1 } else { lanes[id][k] }
+        }
+      }
+
+      var rare = masks.bitmask_x64(k => small[k] == common_ids)
+      while rare != 0 { scan.counts[scan.ids[at + take_first(edit rare)]] += 1 }
+    }
+
+    for id in 0..common_ids {
+      var count: u32 = 0
+      for k in 0..block_size { count += lanes[id][k] }
+      scan.counts[id] += count
+    }
+  }
+
+  scan
+}
+
+// The ids of a block of entries, with `limit` in place of any that's larger.
+pub inline fn Scan.small_ids(self, first: Size, limit: u8) -> [u8; block_size] {
+  ids = @ids[first..first + block_size]
+  var small = [u8(0); block_size]
+  for k in 0..block_size { small[k] = u8(min(ids[k], u16(limit))) }
+  small
+}
 
 const batch_size = 256
 const first_batch_size = 8
@@ -17,18 +62,19 @@ const first_batch_size = 8
 type Batch {
   digits: [u8; batch_size * max_digits] = [0; batch_size * max_digits],
   cents: [Int; batch_size] = [0; batch_size],
+  signed_ids: [i32; batch_size] = [0; batch_size],
   ids: [FindingId; batch_size] = [0; batch_size],
 
   // Nonzero for each entry that has to be read again.
   misfits: [u64; batch_size] = [0; batch_size],
 }
 
-// Gives each entry a reading that has no sign yet. A malformed entry's means nothing.
+// Gives each entry a reading, with its sign's usual meaning. A malformed entry's means nothing.
 pub simd fn scan_entries(entries: [Str], edit readings: [Reading]) -> Scan {
   require readings.size == entries.size
 
   var known = Catalog.new(), batch = Batch {}, ids = List<FindingId>()
-  ids.reserve_exact(readings.size)
+  ids.reserve_exact(readings.size.round_up(block_size))
   while ids.size < readings.size {
     done = ids.size
     count = next_batch_size(done, readings.size)
@@ -47,14 +93,14 @@ pub simd fn scan_entries(entries: [Str], edit readings: [Reading]) -> Scan {
     ids.extend(batch.ids[..count])
   }
 
-  Scan { ids, findings: known.findings }
+  Scan.new(ids, known.findings)
 }
 
 // Does the same for each line. There has to be a reading for each, as `count_lines` counts them.
 pub simd fn scan_lines(text: [u8], edit readings: [Reading]) -> Scan {
   var known = Catalog.new(), batch = Batch {}, ids = List<FindingId>()
   var starts = [Size(0); batch_size + 1 + 2 * block_size], next: Size = 0
-  ids.reserve_exact(readings.size)
+  ids.reserve_exact(readings.size.round_up(block_size))
   while ids.size < readings.size {
     done = ids.size
     count = next_batch_size(done, readings.size)
@@ -77,7 +123,7 @@ pub simd fn scan_lines(text: [u8], edit readings: [Reading]) -> Scan {
     next = starts[count]
   }
 
-  Scan { ids, findings: known.findings }
+  Scan.new(ids, known.findings)
 }
 
 // Every guess is wrong until a shape has been seen, so the first batches are small.
@@ -92,7 +138,7 @@ inline fn Batch.guess(edit self, at: Size, row: Row, known: Catalog) {
   @misfits[at] = plan.shape.misfits(row)
   digits = plan.shape.digits(row)
   for k in 0..max_digits { @digits[at * max_digits + k] = digits[k] }
-  @ids[at] = plan.finding
+  @signed_ids[at] = plan.signed_id
 }
 
 inline fn Batch.finish(
@@ -106,7 +152,13 @@ inline fn Batch.finish(
   for group in 0..(readings.size + 7) / 8 {
     at = group * 8
     magnitudes = shape.eight_magnitudes(@digits[at * max_digits..(at + 8) * max_digits])
-    for k in 0..8 { @cents[at + k] = magnitudes[k] }
+    var signed_ids = [0; 8]
+    for k in 0..8 { signed_ids[k] = @signed_ids[at + k] }
+    for k in 0..8 {
+      @cents[at + k] = if signed_ids[k] < 0 { -magnitudes[k] } else { magnitudes[k] }
+    }
+
+    for k in 0..8 { @ids[at + k] = FindingId(signed_ids[k].abs()) }
     for k in 0..8 { is_wrong[at + k] = u8(min(@misfits[at + k], 1)) }
   }
 
@@ -115,15 +167,12 @@ inline fn Batch.finish(
   for start in 0..readings.size by 64 {
     var wrong = masks.bitmask_x64(k => is_wrong[start + k] != 0)
     while wrong != 0 {
-      at = start + masks.first_set_bit(wrong)
+      at = start + take_first(edit wrong)
       if at >= readings.size { return }
       (@ids[at], readings[at]) = read_again(at)
-      wrong = masks.clear_first_set_bit(wrong)
     }
   }
 }
-
-const block_size = 64
 
 // A final line break doesn't start a line.
 pub simd fn count_lines(text: [u8]) -> Size {
@@ -146,10 +195,7 @@ inline fn find_starts(
     var to = found
     found += breaks.count_ones()
     loop {
-      for k in 0..4 {
-        starts[to + k + 1] = at + 1 + masks.first_set_bit(breaks)
-        breaks = masks.clear_first_set_bit(breaks)
-      }
+      for k in 0..4 { starts[to + k + 1] = at + 1 + take_first(edit breaks) }
 
       to += 4
       if breaks == 0 { break }

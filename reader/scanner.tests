@@ -85,3 +85,10 @@ test "they agree when there are more shapes than plans" {
   rng.shuffle(edit entries)
   expect_paths_agree(entries)
 }
+
+test "every id is counted, even more often than a lane can hold" {
+  (common, rare) = (FindingId(common_ids - 1), FindingId(common_ids))
+  ids = List.filled(300 * block_size, common) + [rare, 1, rare]
+  scan = Scan.new(ids, List.filled(common_ids + 1, Finding.malformed(:blank)))
+  expect [scan.counts[1], scan.counts[common], scan.counts[rare]] == [1, 300 * block_size, 2]
+}

@@ -1,4 +1,5 @@
 import amounts { Convention, Part, Report }
+import ../reader/currencies
 import ./plain { Outcome }
 
 pub fn outcome_of(report: Report) -> Outcome {
@@ -43,4 +44,10 @@ test "every source of three telling entries matches the plain parser" {
 
 test "any text matches the plain parser" (entries: List<Text>, known: Convention) {
   expect_match(entries.map(entry => entry[..]), known)
+}
+
+test "a convention that comes after a hundred other clues matches the plain parser" {
+  strays = currencies.names.first_items(100).map(name => "{name} 1.50")
+  usual: List<Str> = ["1.234,50- €", "2,500 €", "7,10", "n/a", "3.50 €"]
+  expect_match(strays.map(entry => entry[..]) + usual.repeat(50))
 }

@@ -1,0 +1,74 @@
+// The second pass over a source, once its convention has been chosen. It notes which entries prove
+// the convention or conflict with it, and revises the few readings that the scan got wrong.
+
+import masks
+import ./catalog { Finding }
+import ./convention { Part, Reading }
+import ./evidence { Evidence, block_size, role_count }
+import ./ruling { Ruling }
+import ./scanner { Scan }
+import ./vote { Verdict }
+
+// What becomes of all the entries that have one finding. `flags` has a bit for each of their roles,
+// and then one that says whether their readings have to be revised.
+data Outcome { ruling: Ruling, flags: u8 }
+
+const revise_flag: u8 = 1 << role_count
+
+fn outcome_of(finding: Finding, verdict: Verdict) -> Outcome {
+  match finding {
+    :malformed(problem) => Outcome { ruling: :malformed(problem), flags: revise_flag }
+    :clue(clue) => {
+      decided = ruling.rule(clue, verdict)
+      var flags: u8 = if decided.upholds(clue.sign) { 0 } else { revise_flag }
+      if decided is :conflict(_) { flags |= u8(1) << evidence.conflict }
+      for part in Part.all {
+        if ruling.is_proof(clue, verdict.survivors, part) {
+          flags |= u8(1) << evidence.proof_of(part)
+        }
+      }
+
+      Outcome { ruling: decided, flags }
+    }
+  }
+}
+
+// One shuffle finds a block's flags for this many findings. Entries with any later finding are
+// visited one by one, like those that are revised.
+const shuffled_ids = 63
+
+// `start` is the position in the source of the scan's first entry.
+pub simd fn settle(
+  scan: Scan,
+  verdict: Verdict,
+  start: Size,
+  edit readings: [Reading],
+) -> Evidence {
+  outcomes = scan.findings.map(finding => outcome_of(finding, verdict))
+  var flags_by_id = [revise_flag; shuffled_ids + 1]
+  for id, outcome in outcomes.first_items(shuffled_ids) { flags_by_id[id] = outcome.flags }
+
+  var blocks = List.filled(scan.ids.size / block_size, [u64(0); role_count])
+  for number, edit block in blocks {
+    first = number * block_size
+    ids = scan.small_ids(first, shuffled_ids)
+    var flags = [u8(0); block_size]
+    for k in 0..block_size { flags[k] = flags_by_id[Int(ids[k] & 63)] }
+    for role in 0..role_count {
+      block[role] = masks.bitmask_x64(k => (flags[k] & (u8(1) << role)) != 0)
+    }
+
+    var to_visit = masks.bitmask_x64(k => (flags[k] & revise_flag) != 0)
+    while to_visit != 0 {
+      k = evidence.take_first(edit to_visit)
+      if first + k >= readings.size { break }
+      id = scan.ids[first + k]
+      outcome = outcomes[id]
+      readings[first + k] = outcome.ruling.revise(readings[first + k])
+      if id < shuffled_ids { continue }
+      for role in 0..role_count { block[role] |= u64((outcome.flags >> role) & 1) << k }
+    }
+  }
+
+  Evidence.new(start, blocks)
+}
