@@ -4,9 +4,8 @@ pub module
 
 import ./reader/convention
 import ./reader/evidence { Evidence, Role }
-import ./reader/scanner { Scan }
-import ./reader/settling
-import ./reader/vote { Tally }
+import ./reader/pieces { Pieces }
+import ./reader/vote
 
 pub type Convention = convention.Convention
 pub type DecimalMark = convention.DecimalMark
@@ -24,7 +23,7 @@ pub type Report {
   // The choices that survived.
   pub readonly convention: Convention,
 
-  found: Evidence,
+  found: List<Evidence>,
 }
 
 // The first entry that has no value. `position` counts from 0.
@@ -37,29 +36,19 @@ Unconverted is Shown {
 // Reads all the amounts from one source. `known` rules out whatever it doesn't list, in each part
 // for which it lists anything.
 pub fn read(entries: [Str], known: Convention = Convention {}) -> Report {
-  var readings = List.filled(entries.size, Reading.cents(0))
-  scan = scanner.scan_entries(entries, edit readings)
-  settle(readings, scan, known)
+  settle(pieces.of_entries(entries), known)
 }
 
 // Reads a source that has one entry on each line of UTF-8 text, with or without a byte-order mark.
 // A blank line is an entry too, so an entry's position is always its line number less one.
 pub fn read_lines(text: [u8], known: Convention = Convention {}) -> Report {
-  body = text.strip_prefix("\u{feff}") else text
-  var readings = List.filled(scanner.count_lines(body), Reading.cents(0))
-  scan = scanner.scan_lines(body, edit readings)
-  settle(readings, scan, known)
+  settle(pieces.of_lines(text.strip_prefix("\u{feff}") else text), known)
 }
 
-fn settle(take readings: List<Reading>, scan: Scan, known: Convention) -> Report {
-  var tallies = List<Tally>()
-  for id, finding in scan.findings {
-    if finding is :clue(clue) { tallies.push(Tally { clue, count: scan.counts[id] }) }
-  }
-
-  verdict = vote.decide(tallies, known)
-  found = settling.settle(scan, verdict, 0, edit readings)
-  Report { readings, convention: verdict.survivors, found }
+fn settle(take source: Pieces, known: Convention) -> Report {
+  verdict = vote.decide(source.tallies(), known)
+  found = source.settle(verdict)
+  Report { readings: take source.readings, convention: verdict.survivors, found }
 }
 
 // Returns every entry's value, or fails if even one has none.
@@ -75,13 +64,9 @@ pub fn Report.all_cents(self) -> List<Int> fails Unconverted {
 
 // Returns the positions of the entries that prove one part of the convention. Each fits all of that
 // part's surviving choices, and rules out another.
-pub fn Report.proofs(self, part: Part) -> List<Int> { @positions(evidence.proof_of(part)) }
+pub fn Report.proofs(self, part: Part) -> List<Int> {
+  evidence.positions(@found, evidence.proof_of(part))
+}
 
 // Returns the positions of the entries that fit none of the surviving conventions.
-pub fn Report.conflicts(self) -> List<Int> { @positions(evidence.conflict) }
-
-fn Report.positions(self, role: Role) -> List<Int> {
-  var positions = List.filled(@found.counts[role], 0)
-  @found.write(role, edit positions)
-  positions
-}
+pub fn Report.conflicts(self) -> List<Int> { evidence.positions(@found, evidence.conflict) }

@@ -15,7 +15,7 @@ pub type Block = [u64; role_count]
 pub const block_size = 64
 
 // The roles of the entries from `start` on.
-pub type Evidence { start: Size, blocks: List<Block>, pub readonly counts: [Size; role_count] }
+pub type Evidence { start: Size, blocks: List<Block>, counts: [Size; role_count] }
 
 pub inline fn Evidence.new(start: Size, take blocks: List<Block>) -> Evidence {
   var counts = [Size(0); role_count]
@@ -27,34 +27,38 @@ pub inline fn Evidence.new(start: Size, take blocks: List<Block>) -> Evidence {
 }
 
 // Lists the positions of the entries that have a role, in order.
-pub simd fn Evidence.write(self, role: Role, edit positions: [Int]) {
-  require positions.size == @counts[role]
+pub fn positions(pieces: [Evidence], role: Role) -> List<Int> {
+  var listed = List<Int>()
+  count = pieces.sum(piece => piece.counts[role])
+  if count == 0 { return listed }
 
-  var done: Size = 0
+  listed.reserve_exact(count + 8)
+  for piece in pieces { piece.list(role, edit listed) }
+  listed
+}
+
+// Adding a fixed number of positions and dropping the spare ones needs no unpredictable branch.
+simd fn Evidence.list(self, role: Role, edit listed: List<Int>) {
   for at, block in @blocks {
     start = @start + block_size * at
-    var mask = block[role]
-    count = mask.count_ones()
-
-    // The first two cases write more positions than there are, which the next block then replaces.
-    has_room = done <= positions.size - block_size
-    if has_room and count > 4 {
-      edit to = positions[done..done + block_size]
-      var written = 0
-      for shift in 0..block_size by 8 {
-        byte = u8.wrap(mask >> shift)
-        var eight = [0; 8]
-        for k in 0..8 { eight[k] = start + shift + set_bits[byte][k] }
-        for k in 0..8 { to[written + k] = eight[k] }
-        written += byte.count_ones()
-      }
-    } else if has_room {
-      for k in 0..4 { positions[done + k] = start + take_first(edit mask) }
-    } else {
-      for k in 0..count { positions[done + k] = start + take_first(edit mask) }
+    var mask = block[role], size = listed.size
+    if mask.count_ones() <= 4 {
+      size += mask.count_ones()
+      for _ in 0..4 { listed.push(start + take_first(edit mask)) }
+      listed.truncate(size)
+      continue
     }
 
-    done += count
+    var firsts = [start; 8]
+    for shift in 0..block_size by 8 {
+      byte = u8.wrap(mask >> shift)
+      var eight = [0; 8]
+      for k in 0..8 { eight[k] = firsts[k] + set_bits[byte][k] }
+      for k in 0..8 { firsts[k] += 8 }
+      listed.extend(eight)
+      size += byte.count_ones()
+      listed.truncate(size)
+    }
   }
 }
 

@@ -3,9 +3,7 @@ test "the positions are those of the bits" (some_blocks: List<Block>, start: u32
   blocks = some_blocks + full + some_blocks
   found = Evidence.new(start, blocks)
   for role in 0..role_count {
-    var listed = List.filled(found.counts[role], 0)
-    found.write(role, edit listed)
-    expect listed
+    expect positions([found], role)
       == List
         .filled_by(block_size * blocks.size, at => at)
         .filter(at => ((blocks[at / block_size][role] >> (at % block_size)) & 1) != 0)

@@ -1,0 +1,22 @@
+import random
+import ../tests/clients
+import ./convention { Convention }
+
+fn outcome(take source: Pieces) -> (Verdict, List<Reading>, List<List<Int>>) {
+  verdict = vote.decide(source.tallies(), Convention {})
+  found = source.settle(verdict)
+  positions = List.filled_by(evidence.role_count, role => evidence.positions(found, role))
+  (verdict, source.readings, positions)
+}
+
+test "the number of pieces changes nothing, even if some are empty" (seed: Int) {
+  var rng = random.new(seed)
+  entries = clients.messy_source(edit rng, rng.below(100))
+  text = entries.map(entry => entry + "\n").join("") + (if rng.chance(0.5) { "1,5" } else { "" })
+  lines = text.lines()
+  count = rng.between(2, 12)
+
+  whole = outcome(scan_entries(lines, 1))
+  expect outcome(scan_entries(lines, count)) == whole
+  expect outcome(scan_lines(text, count)) == whole
+}
