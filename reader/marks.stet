@@ -1,6 +1,6 @@
 // Finds the marks in an entry: its digits, separators, signs and currency symbols.
 //
-// Each block of 32 bytes becomes one bit mask for each class of byte, and only the bits where a
+// Each window of 64 bytes becomes one bit mask for each class of byte, and only the bits where a
 // mark starts are visited.
 
 import masks
@@ -11,7 +11,7 @@ pub type Kind =
   | comma
   | apostrophe
   | space    // Any space that can separate groups of digits.
-  | padding  // A tab or a line break, which can't.
+  | padding  // Tabs, line breaks or several spaces, which can't.
   | minus
   | plus
   | open
@@ -22,96 +22,115 @@ pub data Mark { kind: Kind, start: Size, end: Size }
 
 pub fn Mark.size(self) -> Int { @end - @start }
 
-const block_size = 32
+const window_size = 64
 
-// A character that starts in a block's last byte may take two more.
-const window_size = block_size + 2
+// A character that starts any later in a window may not end in it, so it's left to the next one.
+const last_start = window_size - 3
 
-// Bit k describes byte k of the block. A character of several bytes has a bit only for its first,
-// and `tails` has the others, which may reach past the block.
-data Masks { digits: u64, separators: u64, signs: u64, tails: u64 }
-
-inline fn masks_of(window: [u8; window_size]) -> Masks {
-  digits = bits_where(k => window[k] is '0'..='9')
-  separators = bits_where(k => window[k] is '.' | ',' | '\'' | ' ' | '\t' | '\r' | '\n')
-  signs = bits_where(k => window[k] is '-' | '+' | '(' | ')')
-
-  no_break_spaces = bits_where(k => (window[k] == 0xc2) & (window[k + 1] == 0xa0))
-  punctuation = bits_where(k => (window[k] == 0xe2) & (window[k + 1] == 0x80))
-  operators = bits_where(k => (window[k] == 0xe2) & (window[k + 1] == 0x88))
-
-  // The thin space, the narrow no-break space and the curly apostrophe.
-  wide_separators = punctuation & bits_where(k => window[k + 2] is 0x89 | 0xaf | 0x99)
-
-  // The en dash and the minus sign.
-  wide_signs = (punctuation & bits_where(k => window[k + 2] == 0x93))
-    | (operators & bits_where(k => window[k + 2] == 0x92))
-
-  wide = wide_separators | wide_signs
-  Masks {
-    digits,
-    separators: separators | no_break_spaces | wide_separators,
-    signs: signs | wide_signs,
-    tails: ((no_break_spaces | wide) << 1) | (wide << 2),
-  }
+// The kind of a byte that isn't part of a wide separator or sign.
+table byte_kind(byte: u8) -> Kind {
+  '0'..='9'            => :digits
+  '.'                  => :point
+  ','                  => :comma
+  '\''                 => :apostrophe
+  ' '                  => :space
+  '\t' or '\r' or '\n' => :padding
+  '-'                  => :minus
+  '+'                  => :plus
+  '('                  => :open
+  ')'                  => :close
+  else                 => :symbol
 }
 
-inline fn bits_where(holds: fn(masks.Lane32) -> Bool) -> u64 { masks.bitmask_x32(holds) }
+const byte_kinds = List.filled_by(256, byte => byte_kind(u8(byte)))
 
-// Names a separator or a sign that the masks have found, by its first and third bytes.
-table punctuation_kind(first: u8, third: u8) -> Kind {
-  '.'                  | _            => :point
-  ','                  | _            => :comma
-  '\''                 | _            => :apostrophe
-  ' ' or 0xc2          | _            => :space
-  '\t' or '\r' or '\n' | _            => :padding
-  '-'                  | _            => :minus
-  '+'                  | _            => :plus
-  '('                  | _            => :open
-  ')'                  | _            => :close
-  _                    | 0x99         => :apostrophe
-  _                    | 0x92 or 0x93 => :minus
-  _                    | _            => :space
+// Names a wide separator or sign that the masks have found, by its last byte.
+table wide_kind(last: u8) -> Kind {
+  0x99         => :apostrophe
+  0x92 or 0x93 => :minus
+  else         => :space
+}
+
+// Bit k describes byte k of the window. A separator or sign of several bytes has a bit in `wide`
+// for its first, and in `tails` for the others. `gaps` has the spaces that are next to another.
+data Masks { starts: u64, wide: u64, tails: u64, gaps: u64 }
+
+inline fn masks_of(window: [u8; window_size]) -> Masks {
+  digits = bits_in(window, '0', '9')
+  spaces = bits_of(window, ' ')
+  gaps = spaces & ((spaces >> 1) | (spaces <<% 1))
+  padding = gaps | bits_in(window, '\t', '\n') | bits_of(window, '\r')
+  punctuation = spaces | bits_in(window, '\'', ')') | bits_in(window, '+', '.')
+
+  (wide, tails) = if bits_in(window, 0x80, 0xff) == 0 { (u64(0), u64(0)) } else { wide_in(window) }
+  symbols = ~(digits | padding | punctuation | wide | tails)
+  inside_runs =
+    (digits & (digits <<% 1)) | (padding & (padding <<% 1)) | (symbols & (symbols <<% 1))
+  Masks { starts: ~(inside_runs | tails), wide, tails, gaps }
+}
+
+inline fn wide_in(window: [u8; window_size]) -> (u64, u64) {
+  may_start = (u64(1) << (last_start + 1)) - 1
+  no_break_spaces = may_start & bits_of(window, 0xc2) & (bits_of(window, 0xa0) >> 1)
+
+  // The thin space, the en dash, the curly apostrophe and the narrow no-break space.
+  punctuation = (bits_of(window, 0x80) >> 1)
+    & (masks.bitmask_x64(k => window[k] is 0x89 | 0x93 | 0x99 | 0xaf) >> 2)
+  minus_signs = (bits_of(window, 0x88) >> 1) & (bits_of(window, 0x92) >> 2)
+  triples = may_start & bits_of(window, 0xe2) & (punctuation | minus_signs)
+
+  wide = no_break_spaces | triples
+  (wide, (wide << 1) | (triples << 2))
+}
+
+inline fn bits_of(window: [u8; window_size], byte: u8) -> u64 {
+  masks.bitmask_x64(k => window[k] == byte)
+}
+
+inline fn bits_in(window: [u8; window_size], low: u8, high: u8) -> u64 {
+  var above = [u8(0); window_size]
+  for k in 0..window_size { above[k] = window[k] -% low }
+  masks.bitmask_x64(k => above[k] < high - low + 1)
 }
 
 // Replaces `marks` with the entry's marks, which cover all of its bytes in order.
 pub simd fn locate(entry: [u8], edit marks: List<Mark>) {
   marks.clear()
 
-  // What the block before this one says about this one's first bytes.
-  var carried_tails: u64 = 0, after_digit: u64 = 0, after_symbol: u64 = 0
-  for at in 0..entry.size by block_size {
-    size = min(entry.size - at, window_size)
+  var at: Size = 0
+  while at < entry.size {
+    loaded = min(entry.size - at, window_size)
     var window = [u8(0); window_size]
-    window[..size].copy_from(entry[at..at + size])
+    window[..loaded].copy_from(entry[at..at + loaded])
 
-    block = masks_of(window)
-    in_entry = (u64(1) << min(size, block_size)) - 1
-    punctuation = block.separators | block.signs
-    symbols = in_entry & ~(block.digits | punctuation | block.tails | carried_tails)
-    digit_starts = block.digits & ~((block.digits << 1) | after_digit)
-    symbol_starts = symbols & ~((symbols << 1) | after_symbol)
-
-    var starts = digit_starts | symbol_starts | punctuation
-    while starts != 0 {
-      k = masks.first_set_bit(starts)
-      kind: Kind = if is_set(digit_starts, k) {
-        :digits
-      } else if is_set(symbol_starts, k) {
-        :symbol
+    found = masks_of(window)
+    size = min(loaded, last_start + 1 + (found.tails >> (last_start + 1)).count_ones())
+    last_byte = u64(1) << (size - 1)
+    var ends = ((found.starts >> 1) & (last_byte - 1)) | last_byte, start = 0
+    while ends != 0 {
+      end = masks.first_set_bit(ends) + 1
+      kind: Kind = if not is_set(found.wide | found.gaps, start) {
+        byte_kinds[entry[at + start]]
+      } else if is_set(found.wide, start) {
+        wide_kind(entry[at + end - 1])
       } else {
-        punctuation_kind(window[k], window[k + 2])
+        :padding
       }
 
-      if not marks.is_empty() { marks[marks.size - 1].end = at + k }
-      marks.push(Mark { kind, start: at + k, end: entry.size })
-      starts = masks.clear_first_set_bit(starts)
+      if at > 0 and start == 0 and is_run(kind) and marks[marks.size - 1].kind == kind {
+        marks[marks.size - 1].end = at + end
+      } else {
+        marks.push(Mark { kind, start: at + start, end: at + end })
+      }
+
+      start = end
+      ends = masks.clear_first_set_bit(ends)
     }
 
-    carried_tails = block.tails >> block_size
-    after_digit = block.digits >> (block_size - 1)
-    after_symbol = symbols >> (block_size - 1)
+    at += size
   }
 }
+
+fn is_run(kind: Kind) -> Bool { kind is :digits | :padding | :symbol }
 
 inline fn is_set(mask: u64, k: Int) -> Bool { ((mask >> k) & 1) != 0 }

@@ -9,11 +9,12 @@ test describe {
   "1.234,50"    => "digits:1 point:1 digits:3 comma:1 digits:2"
   "(€12)"       => "open:1 symbol:3 digits:2 close:1"
   "1'234 CR\t"  => "digits:1 apostrophe:1 digits:3 space:1 symbol:2 padding:1"
+  "$   1 \t\r"  => "symbol:1 padding:3 digits:1 space:1 padding:2"
   "+-"          => "plus:1 minus:1"
   "1\u{2014}\0" => "digits:1 symbol:4"
 }
 
-test "a mark is found wherever it falls in a block" {
+test "a mark is found wherever it falls in a window" {
   (text, expected) = each(
     ("\u{a0}", "space:2"),
     ("\u{2009}", "space:3"),
@@ -24,7 +25,7 @@ test "a mark is found wherever it falls in a block" {
     ("US$", "symbol:3"),
   )
 
-  for before in 1..70 {
+  for before in 1..140 {
     expect describe("{"7".repeat(before)}{text}77") == "digits:{before} {expected} digits:2"
   }
 }
