@@ -22,7 +22,10 @@ const codes = """
 pub const names: List<Text> = "{symbols} {codes}".words().map(word => copy word).sorted()
 
 // A position in `names`.
-pub type Currency = Int where 0 <= it < names.size
+pub type Currency = u8 where it < names.size
+
+// A byte that isn't any Currency.
+pub const unmarked = u8(names.size)
 
 const by_name = Map.of_pairs(List.filled_by(names.size, at => (copy names[at].bytes, Currency(at))))
 
