@@ -2,6 +2,7 @@
 // for reading each shape.
 
 import ./convention { Problem, Reading }
+import ./currencies
 import ./digits
 import ./layout { Clue, Factor }
 import ./marks { Mark }
@@ -12,6 +13,17 @@ pub type Finding = clue(Clue) | malformed(Problem)
 
 fn Finding.usual_factor(self) -> Factor {
   if self is :clue(clue) { layout.usual_factor(clue.sign) } else { 1 }
+}
+
+// Each finding has its own key. Only a clue's has any bits in its low half, for its formats.
+fn Finding.key(self) -> u32 {
+  match self {
+    :malformed(problem) => u32(Int(problem)) << 16
+    :clue(clue) => u32(clue.fit.as_whole.bits)
+      | (u32(clue.fit.as_decimal.bits) << 8)
+      | (u32(Int(clue.sign)) << 16)
+      | (u32(clue.currency else currencies.unmarked) << 24)
+  }
 }
 
 // A position in `findings`. There are fewer than 30,000 different clues.
@@ -28,11 +40,12 @@ const slot_bits = 12
 // A mistyped entry often has a common shape's quick hash, so a slot isn't given up at once.
 const lookups_to_take_slot = 8
 
+const usual_count = 48
 const padding = ascii_set(" \t\r\n")
 
 pub type Catalog {
   pub readonly findings: List<Finding> = [],
-  finding_ids: Map<Finding, FindingId> = Map(),
+  keys: List<u32> = [],
 
   // The first is for a blank entry, so that an empty slot leads to a plan too.
   plans: List<Plan> = [],
@@ -45,7 +58,10 @@ pub type Catalog {
 
 pub inline fn Catalog.new() -> Catalog {
   var catalog = Catalog {}
-  catalog.plans.reserve(32)
+  catalog.findings.reserve(usual_count)
+  catalog.keys.reserve(usual_count)
+  catalog.plans.reserve(usual_count)
+  catalog.marks.reserve(usual_count)
   blank = catalog.id_of(:malformed(:blank))
   catalog.plans.push(Plan { shape: shape.of_row(shape.row_of("")), signed_id: blank })
   catalog
@@ -58,7 +74,7 @@ pub inline fn Catalog.guess(self, row: Row) -> read Plan {
 inline fn slot_of(hash: u64) -> Int { Int(hash >> (64 - slot_bits)) }
 
 // Reads any one entry, and improves the later guesses.
-pub simd fn Catalog.read(edit self, padded: [u8]) -> (FindingId, Reading) {
+pub inline fn Catalog.read(edit self, padded: [u8]) -> (FindingId, Reading) {
   entry = if padded.size < row_size { padded } else { padded.trim_chars(padding) }
   if entry.size >= row_size { return @read_without_plan(entry) }
 
@@ -81,7 +97,7 @@ pub simd fn Catalog.read(edit self, padded: [u8]) -> (FindingId, Reading) {
 }
 
 // Returns none if the entry has too many digits for a plan.
-fn Catalog.add_plan(edit self, take shape: Shape, entry: [u8]) -> u16? {
+inline fn Catalog.add_plan(edit self, take shape: Shape, entry: [u8]) -> u16? {
   finding = {
     found = layout.of_entry(entry, edit @marks)
     if not shape.place_digits(found) { return none }
@@ -111,9 +127,10 @@ pub fn Catalog.read_without_plan(edit self, entry: [u8]) -> (FindingId, Reading)
 }
 
 fn Catalog.id_of(edit self, finding: Finding) -> FindingId {
-  if @finding_ids.get(finding) is some(id) { return id }
+  key = finding.key()
+  if @keys.find(key) is some(id) { return FindingId(id) }
   id = FindingId.of(@findings.size) else panic("there are fewer than 2^16 different findings")
-  @finding_ids[finding] = id
+  @keys.push(key)
   @findings.push(finding)
   id
 }

@@ -71,20 +71,19 @@ pub inline fn of_row(row: Row) -> Shape {
 }
 
 // Notes where the digits are. Returns false if there are too many.
-pub fn Shape.place_digits(edit self, layout: Layout) -> Bool {
+pub inline fn Shape.place_digits(edit self, layout: Layout) -> Bool {
   require layout.end < row_size
 
-  var place = max_digits - 2
-  for at in reverse layout.start..layout.decimal_at {
-    if not layout.entry[at].is_digit() { continue }
-    if place == 0 { return false }
-    place -= 1
-    @positions[place] = u8(at)
-  }
+  var digits = masks.bitmask_x64(k => @low[k] is '0'..='9')
+  whole_count = (digits & ((u64(1) << layout.decimal_at) - 1)).count_ones()
+  if whole_count > max_digits - 2 { return false }
 
-  for at in layout.decimal_at + 1..layout.end {
-    fraction_place = max_digits - 2 + (at - layout.decimal_at - 1)
-    if fraction_place < max_digits { @positions[fraction_place] = u8(at) } else { @span[at] = 0 }
+  var place = max_digits - 2 - whole_count
+  while digits != 0 {
+    at = masks.first_set_bit(digits)
+    if place < max_digits { @positions[place] = u8(at) } else { @span[at] = 0 }
+    place += 1
+    digits = masks.clear_first_set_bit(digits)
   }
 
   true
@@ -113,12 +112,17 @@ pub inline fn Shape.digits(self, row: Row) -> Digits {
 }
 
 pub inline fn magnitude(digits: Digits) -> Int {
-  var cents = 0
-  for digit in digits { cents = cents * 10 + (digit & 15) }
-  cents
+  eight_digits(digits.load_le64(0)) * 100_000_000 + eight_digits(digits.load_le64(8))
 }
 
-// Does that for eight amounts at once, by joining neighboring digits, then pairs, and so on.
+// Joins neighboring digits, then pairs, then fours. The lowest byte is the most significant digit.
+inline fn eight_digits(digits: u64) -> Int {
+  pairs = (((digits & 0x0f0f_0f0f_0f0f_0f0f) *% (10 * 0x100 + 1)) >> 8) & 0x00ff_00ff_00ff_00ff
+  fours = ((pairs *% (100 * 0x1_0000 + 1)) >> 16) & 0x0000_ffff_0000_ffff
+  Int((fours *% (10_000 * 0x1_0000_0000 + 1)) >> 32)
+}
+
+// Does the same for the Digits of eight amounts at once.
 pub inline fn eight_magnitudes(digits: [u8]) -> [Int; 8] {
   require digits.size == 8 * max_digits
 
