@@ -3,13 +3,14 @@
 
 import parallel
 import ./convention { Reading }
-import ./evidence { Evidence }
+import ./evidence { Evidence, block_size }
+import ./lines
 import ./scanner { Scan }
 import ./settling
 import ./vote { Tally, Verdict }
 
-// Piece k has the readings from `bounds[k]` to `bounds[k + 1]`.
-pub data Pieces { readings: List<Reading>, bounds: List<Int>, scans: List<Scan> }
+// There's a scan for each `piece_size` readings.
+pub data Pieces { readings: List<Reading>, piece_size: Size, scans: List<Scan> }
 
 // Handing work to other cores takes a few microseconds, which fewer entries than these don't repay.
 const fewest_to_scan_apart = 1500
@@ -24,46 +25,31 @@ fn piece_count(entry_count: Size) -> Int {
   entry_count.ceil_div(largest_piece).round_up(4)
 }
 
-fn even_cuts(size: Size, count: Int) -> List<Int> {
-  List.filled_by(count + 1, k => min(k * size.ceil_div(count), size))
-}
-
 pub fn of_entries(entries: [Str]) -> Pieces { scan_entries(entries, piece_count(entries.size)) }
 pub fn of_lines(text: [u8]) -> Pieces { scan_lines(text, piece_count(text.size / usual_line_size)) }
 
 fn scan_entries(entries: [Str], count: Int) -> Pieces {
-  bounds = even_cuts(entries.size, count)
-  var readings = List.filled(entries.size, Reading.cents(0))
-  scans = map_parts(edit readings, bounds, count > 1, (k, edit part) => {
-    scanner.scan_entries(entries[bounds[k]..bounds[k + 1]], edit part)
+  scan_each(entries.size, count, (first, edit readings) => {
+    scanner.scan_entries(entries[first..first + readings.size], edit readings)
   })
-
-  Pieces { readings, bounds, scans }
 }
 
 fn scan_lines(text: [u8], count: Int) -> Pieces {
-  // Each cut moves on to the start of a line.
-  var cuts = even_cuts(text.size, count)
-  for k in 1..count {
-    from = max(cuts[k], cuts[k - 1])
-    cuts[k] = if text[from..].find('\n') is some(end) { from + end + 1 } else { text.size }
-  }
-
-  texts = List.filled_by(count, k => text[cuts[k]..cuts[k + 1]])
-  line_counts = if count > 1 {
-    parallel.map(texts, scanner.count_lines)
-  } else {
-    texts.map(scanner.count_lines)
-  }
-
-  var bounds = List.filled(count + 1, 0)
-  for k, line_count in line_counts { bounds[k + 1] = bounds[k] + line_count }
-  var readings = List.filled(bounds[count], Reading.cents(0))
-  scans = map_parts(edit readings, bounds, count > 1, (k, edit part) => {
-    scanner.scan_lines(texts[k], edit part)
+  index = lines.Index.new(text, count)
+  scan_each(index.line_count(), count, (first, edit readings) => {
+    scanner.scan_lines(text[index.start_of(first)..], edit readings)
   })
+}
 
-  Pieces { readings, bounds, scans }
+inline fn scan_each(
+  entry_count: Size,
+  count: Int,
+  scan: pure fn(Size, edit [Reading]) -> Scan,
+) -> Pieces {
+  piece_size = entry_count / count + 1
+  var readings = List.filled(entry_count, Reading.cents(0))
+  scans = map_pieces(edit readings, piece_size, count > 1, Scan {}, scan)
+  Pieces { readings, piece_size, scans }
 }
 
 // A clue has a tally for each piece that it's in.
@@ -80,19 +66,31 @@ pub fn Pieces.tallies(self) -> List<Tally> {
 }
 
 pub fn Pieces.settle(edit self, verdict: Verdict) -> List<Evidence> {
-  (bounds, scans) = (@bounds[..], @scans[..])
+  (piece_size, scans) = (@piece_size, @scans[..])
   is_large = @readings.size >= fewest_to_settle_apart
-  map_parts(edit @readings, bounds, is_large, (k, edit part) => {
-    settling.settle(scans[k], verdict, bounds[k], edit part)
+  map_pieces(edit @readings, piece_size, is_large, Evidence.new(0, []), (first, edit readings) => {
+    settling.settle(scans[first / piece_size], verdict, first, edit readings)
   })
 }
 
-inline fn map_parts<T: Owned>(
+// parallel.map_parts would do, but it takes twice as long when each part takes 10 microseconds.
+inline fn map_pieces<T: Owned + Copy>(
   edit readings: [Reading],
-  bounds: [Int],
+  piece_size: Size,
   is_parallel: Bool,
-  work: pure fn(Int, edit [Reading]) -> T,
+  placeholder: T,
+  work: pure fn(Size, edit [Reading]) -> T,
 ) -> List<T> {
-  if is_parallel { return parallel.map_parts(edit readings, bounds, work) }
-  List.filled_by(bounds.size - 1, k => work(k, edit readings[bounds[k]..bounds[k + 1]]))
+  var results = List.filled(readings.size.ceil_div(piece_size), placeholder)
+  if is_parallel {
+    parallel.each_index(results.size, k => {
+      results[k] = work(k * piece_size, edit readings.chunk_up_to(k, piece_size))
+    })
+  } else {
+    for k in 0..results.size {
+      results[k] = work(k * piece_size, edit readings.chunk_up_to(k, piece_size))
+    }
+  }
+
+  results
 }

@@ -13,10 +13,10 @@ test "the number of pieces changes nothing, even if some are empty" (seed: Int) 
   var rng = random.new(seed)
   entries = clients.messy_source(edit rng, rng.below(100))
   text = entries.map(entry => entry + "\n").join("") + (if rng.chance(0.5) { "1,5" } else { "" })
-  lines = text.lines()
+  texts = text.lines()
   count = rng.between(2, 12)
 
-  whole = outcome(scan_entries(lines, 1))
-  expect outcome(scan_entries(lines, count)) == whole
+  whole = outcome(scan_entries(texts, 1))
+  expect outcome(scan_entries(texts, count)) == whole
   expect outcome(scan_lines(text, count)) == whole
 }

@@ -7,15 +7,16 @@ import masks
 import ./catalog { Catalog, Finding, FindingId }
 import ./convention { Reading }
 import ./evidence { block_size, take_first }
+import ./lines { Starts }
 import ./shape { Row, max_digits, row_size }
 
 pub data Scan {
   // Each entry's finding, and then zeros up to a whole number of blocks.
-  ids: List<FindingId>,
-  findings: List<Finding>,
+  ids: List<FindingId> = [],
+  findings: List<Finding> = [],
 
   // How often each id is in `ids`.
-  counts: List<Size>,
+  counts: List<Size> = [],
 }
 
 // The first findings are nearly always the common ones, and are counted a block at a time.
@@ -56,7 +57,7 @@ pub inline fn Scan.small_ids(self, first: Size, limit: u8) -> [u8; block_size] {
   small
 }
 
-const batch_size = 256
+const batch_size = lines.max_starts
 const first_batch_size = 8
 
 type Batch {
@@ -96,15 +97,15 @@ pub simd fn scan_entries(entries: [Str], edit readings: [Reading]) -> Scan {
   Scan.new(ids, known.findings)
 }
 
-// Does the same for each line. There has to be a reading for each, as `count_lines` counts them.
+// Does the same for as many of the text's first lines as there are readings.
 pub simd fn scan_lines(text: [u8], edit readings: [Reading]) -> Scan {
   var known = Catalog.new(), batch = Batch {}, ids = List<FindingId>()
-  var starts = [Size(0); batch_size + 1 + 2 * block_size], next: Size = 0
+  var starts: Starts = [0; batch_size + 2 * block_size], next: Size = 0
   ids.reserve_exact(readings.size.round_up(block_size))
   while ids.size < readings.size {
     done = ids.size
     count = next_batch_size(done, readings.size)
-    find_starts(text, next, count, edit starts)
+    lines.find_starts(text, next, count, edit starts)
     for at in 0..count {
       start = starts[at]
       size = starts[at + 1] - start - 1
@@ -171,42 +172,5 @@ inline fn Batch.finish(
       if at >= readings.size { return }
       (@ids[at], readings[at]) = read_again(at)
     }
-  }
-}
-
-// A final line break doesn't start a line.
-pub simd fn count_lines(text: [u8]) -> Size {
-  text.count(byte => byte == '\n') + Int(text.last() is some(last) and last != '\n')
-}
-
-inline fn find_starts(
-  text: [u8],
-  first: Size,
-  count: Size,
-  edit starts: [Size; batch_size + 1 + 2 * block_size],
-) {
-  require count <= batch_size
-
-  starts[0] = first
-  var at = first, found: Size = 0
-  while found < count and at + block_size <= text.size {
-    text.prefetch(at + 8192)
-    var breaks = masks.bitmask_x64(k => text[at + k] == '\n')
-    var to = found
-    found += breaks.count_ones()
-    loop {
-      for k in 0..4 { starts[to + k + 1] = at + 1 + take_first(edit breaks) }
-
-      to += 4
-      if breaks == 0 { break }
-    }
-
-    at += block_size
-  }
-
-  while found < count {
-    at += text[at..].find_or_end('\n') + 1
-    found += 1
-    starts[found] = at
   }
 }

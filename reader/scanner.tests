@@ -18,12 +18,12 @@ fn expect_paths_agree(entries: [List<u8>]) {
     outcome(general.findings[id], reading)
   })
 
-  var readings = List.filled(count_lines(text), Reading.cents(0))
+  var readings = List.filled(expected.size, Reading.cents(0))
   expect scan_lines(text, edit readings).outcomes(readings) == expected
 
-  lines = (text.utf8() else return).split('\n').list()
+  texts = (text.utf8() else return).split('\n').list()
   readings.fill(:cents(0))
-  expect scan_entries(lines, edit readings).outcomes(readings) == expected
+  expect scan_entries(texts, edit readings).outcomes(readings) == expected
 }
 
 test "the fast path agrees with the general one on any bytes" (entries: List<List<u8>>) {
