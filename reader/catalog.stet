@@ -29,8 +29,12 @@ fn Finding.key(self) -> u32 {
 // A position in `findings`. There are fewer than 30,000 different clues.
 pub type FindingId = u16
 
-// `signed_id` is the finding's id times its usual factor, so that one move copies both.
-pub data Plan { shape: Shape, signed_id: i32, lookups: u32 = 0 }
+pub data Plan {
+  shape: Shape,
+  signed_id: i32,  // The finding's id times its usual factor, so that one move copies both.
+  lookups: u32 = 0,
+  filler: [u8; 40] = [0; 40],  // This rounds a plan up to three cache lines.
+}
 
 // Text that isn't amounts can have a new shape in every entry, so the plans are forgotten when
 // there are this many.

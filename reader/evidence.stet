@@ -32,33 +32,61 @@ pub fn positions(pieces: [Evidence], role: Role) -> List<Int> {
   count = pieces.sum(piece => piece.counts[role])
   if count == 0 { return listed }
 
-  listed.reserve_exact(count + 8)
-  for piece in pieces { piece.list(role, edit listed) }
+  listed.reserve_exact(count)
+  for piece in pieces {
+    if piece.counts[role] > 0 { piece.list(role, edit listed) }
+  }
+
   listed
 }
 
-// Adding a fixed number of positions and dropping the spare ones needs no unpredictable branch.
+const group_size = 16
+
+// Narrow offsets are collected for a group of blocks, and then widened together.
 simd fn Evidence.list(self, role: Role, edit listed: List<Int>) {
-  for at, block in @blocks {
-    start = @start + block_size * at
-    var mask = block[role], size = listed.size
-    if mask.count_ones() <= 4 {
-      size += mask.count_ones()
-      for _ in 0..4 { listed.push(start + take_first(edit mask)) }
-      listed.truncate(size)
-      continue
+  var offsets = [u16(0); group_size * block_size]
+  for first in 0..@blocks.size by group_size {
+    var count: Size = 0
+    for at, block in @blocks[first..].first_items(group_size) {
+      write_offsets(block[role], u16(at * block_size), edit offsets[count..count + block_size])
+      count += block[role].count_ones()
     }
 
-    var firsts = [start; 8]
-    for shift in 0..block_size by 8 {
-      byte = u8.wrap(mask >> shift)
-      var eight = [0; 8]
-      for k in 0..8 { eight[k] = firsts[k] + set_bits[byte][k] }
-      for k in 0..8 { firsts[k] += 8 }
-      listed.extend(eight)
-      size += byte.count_ones()
-      listed.truncate(size)
+    start = @start + block_size * first
+    for offset in offsets[..count] { listed.push(start + offset) }
+  }
+}
+
+// Writes `start` plus the position of each bit. Spare ones may follow, which saves many branches.
+inline fn write_offsets(mask: u64, start: u16, edit offsets: [u16]) {
+  require offsets.size == block_size and start < group_size * block_size
+
+  if mask.count_ones() <= 2 {
+    var rest = mask
+    for k in 0..2 { offsets[k] = start + u16(take_first(edit rest)) }
+    return
+  }
+
+  // Nearly every entry proves the format.
+  if mask.count_ones() >= block_size - 3 {
+    var missing = ~mask, kept = [u8(0); block_size]
+    for k in 0..block_size { kept[k] = u8(k) }
+    for _ in 0..3 {
+      skipped = u8(take_first(edit missing))
+      for k in 0..block_size { kept[k] += u8(kept[k] >= skipped) }
     }
+
+    for k in 0..block_size { offsets[k] = start + kept[k] }
+    return
+  }
+
+  var count = 0
+  for shift in 0..block_size by 8 {
+    byte = u8.wrap(mask >> shift)
+    var eight = [u16(0); 8]
+    for k in 0..8 { eight[k] = start + set_bits[byte][k] }
+    for k in 0..8 { offsets[count + k] = eight[k] + u16(shift) }
+    count += byte.count_ones()
   }
 }
 

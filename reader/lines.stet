@@ -86,10 +86,10 @@ pub inline fn find_starts(text: [u8], first: Size, count: Size, edit starts: Sta
     in_block = breaks.count_ones()
 
     // Writing some spare starts, which the next block replaces, saves unpredictable branches.
-    for k in 0..6 { starts[found + 1 + k] = at + 1 + take_first(edit breaks) }
-    if in_block > 6 {
-      for k in 6..10 { starts[found + 1 + k] = at + 1 + take_first(edit breaks) }
-      for k in 10..in_block { starts[found + 1 + k] = at + 1 + take_first(edit breaks) }
+    for k in 0..2 { starts[found + 1 + k] = at + 1 + take_first(edit breaks) }
+    if in_block > 2 {
+      for k in 2..8 { starts[found + 1 + k] = at + 1 + take_first(edit breaks) }
+      for k in 8..in_block { starts[found + 1 + k] = at + 1 + take_first(edit breaks) }
     }
 
     found += in_block

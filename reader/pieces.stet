@@ -14,7 +14,7 @@ pub data Pieces { readings: List<Reading>, piece_size: Size, scans: List<Scan> }
 
 // Handing work to other cores takes a few microseconds, which fewer entries than these don't repay.
 const fewest_to_scan_apart = 1500
-const fewest_to_settle_apart = 8000
+const fewest_to_settle_apart = 5000
 
 const largest_piece = 16_384
 const usual_line_size = 16

@@ -74,8 +74,13 @@ pub fn Ruling.upholds(self, sign: Sign) -> Bool {
   self == :convert(Conversion { factor: layout.usual_factor(sign), is_thousandths: false })
 }
 
-pub inline fn Ruling.revise(self, scanned: Reading) -> Reading {
-  @apply(if scanned is :cents(cents) { :cents(cents.abs()) } else { scanned })
+// Only a conversion looks at the scan's reading, which may have left the cache by now.
+pub inline fn Ruling.revise(self, edit reading: Reading) {
+  if self is not :convert(_) {
+    reading = @apply(:cents(0))
+  } else if reading is :cents(cents) {
+    reading = @apply(:cents(cents.abs()))
+  }
 }
 
 // `unsigned` is the entry's magnitude in cents, or else why its digits couldn't be read.

@@ -83,6 +83,7 @@ pub simd fn scan_entries(entries: [Str], edit readings: [Reading]) -> Scan {
     for at, entry in group {
       entries.prefetch(done + at + 256)
       entry.bytes.prefetch(2048)
+      readings.prefetch(done + at)
       if entry.size < row_size {
         batch.guess(at, shape.row_of(entry), known)
       } else {
@@ -107,6 +108,7 @@ pub simd fn scan_lines(text: [u8], edit readings: [Reading]) -> Scan {
     count = next_batch_size(done, readings.size)
     lines.find_starts(text, next, count, edit starts)
     for at in 0..count {
+      readings.prefetch(done + at)
       start = starts[at]
       size = starts[at + 1] - start - 1
       if 0 <= size < row_size and start <= text.size - row_size {

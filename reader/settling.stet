@@ -49,26 +49,30 @@ pub simd fn settle(
   for id, outcome in outcomes.first_items(shuffled_ids) { flags_by_id[id] = outcome.flags }
 
   var blocks = List.filled(scan.ids.size / block_size, [u64(0); role_count])
-  for number, edit block in blocks {
+  for number in 0..blocks.size {
     first = number * block_size
     ids = scan.small_ids(first, shuffled_ids)
     var flags = [u8(0); block_size]
     for k in 0..block_size { flags[k] = flags_by_id[Int(ids[k] & 63)] }
-    for role in 0..role_count {
-      block[role] = masks.bitmask_x64(k => (flags[k] & (u8(1) << role)) != 0)
-    }
+    blocks[number] = [having(flags, 1), having(flags, 2), having(flags, 4), having(flags, 8)]
 
-    var to_visit = masks.bitmask_x64(k => (flags[k] & revise_flag) != 0)
+    var to_visit = having(flags, revise_flag)
     while to_visit != 0 {
       k = evidence.take_first(edit to_visit)
       if first + k >= readings.size { break }
       id = scan.ids[first + k]
       outcome = outcomes[id]
-      readings[first + k] = outcome.ruling.revise(readings[first + k])
+      outcome.ruling.revise(edit readings[first + k])
       if id < shuffled_ids { continue }
-      for role in 0..role_count { block[role] |= u64((outcome.flags >> role) & 1) << k }
+      for role in 0..role_count {
+        blocks[number][role] |= u64((outcome.flags >> role) & 1) << k
+      }
     }
   }
 
   Evidence.new(start, blocks)
+}
+
+inline fn having(flags: [u8; block_size], flag: u8) -> u64 {
+  masks.bitmask_x64(k => (flags[k] & flag) != 0)
 }
