@@ -54,6 +54,7 @@ fn settle(take source: Pieces, known: Convention) -> Report {
 // Returns every entry's value, or fails if even one has none.
 pub fn Report.all_cents(self) -> List<Int> fails Unconverted {
   var values = List<Int>()
+  values.reserve_exact(@readings.size)
   for position, reading in @readings {
     :cents(value) = reading else fail Unconverted { position, reading }
     values.push(value)

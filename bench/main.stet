@@ -1,4 +1,4 @@
-// Times the package on a million entries from each of several kinds of source.
+// Times the package on a million entries from each of several kinds of source, and on tiny ones.
 
 import amounts { Report }
 import random { Rng }
@@ -6,7 +6,7 @@ import random { Rng }
 const entry_count = 1_000_000
 const rounds = 7
 
-type Source = bare | german | french | padded | junk
+type Source = bare | german | french | padded | ragged | wide | rates | huge | junk
 
 fn main() {
   for source in Source.all {
@@ -16,6 +16,18 @@ fn main() {
     lines_time = best_time(() => amounts.read_lines(text))
     entries_time = best_time(() => amounts.read(entries))
     Console.print("{source.name.pad_end(7)} read_lines {lines_time}, read {entries_time}")
+  }
+
+  tiny: List<Str> = ["1.234,50", "2.500", "87,10-"]
+  for size in [0, 1, 3] {
+    start = Clock.monotonic()
+    var proof_count = 0
+    for _ in 0..100_000 {
+      proof_count += amounts.read(tiny[..size]).proofs(:format).size
+    }
+
+    nanoseconds = (Clock.monotonic() - start).micros() / 100
+    Console.print("{size} entries: {nanoseconds} ns a source, {proof_count} proofs in all")
   }
 }
 
@@ -29,6 +41,10 @@ fn entry(edit rng: Rng, source: Source) -> Text {
     :french =>
       "{whole.replace(",", "\u{202f}")},{cents}\u{a0}€{if is_negative { " CR" } else { "" }}"
     :padded => "${"{whole}.{cents}".pad_start(40)}"
+    :ragged => "{" ".repeat(rng.below(50))}{whole}.{cents}{if is_negative { "-" } else { "" }}"
+    :wide => "${"{whole}.{cents}".pad_start(80)}"
+    :rates => "{whole}.{cents}{rng.below(100).zero_pad(2)}"
+    :huge => "{(10.pow(15) + rng.below(10.pow(15))).with_commas()}.{cents}"
     :junk => "invoice {rng.next().hex(16)}"
   }
 }

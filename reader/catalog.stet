@@ -4,7 +4,7 @@
 import ./convention { Problem, Reading }
 import ./currencies
 import ./digits
-import ./layout { Clue, Factor }
+import ./layout { Clue, Factor, Layout }
 import ./marks { Mark }
 import ./shape { Row, Shape, row_size }
 
@@ -33,7 +33,7 @@ pub data Plan {
   shape: Shape,
   signed_id: i32,  // The finding's id times its usual factor, so that one move copies both.
   lookups: u32 = 0,
-  filler: [u8; 40] = [0; 40],  // This rounds a plan up to three cache lines.
+  filler: [u8; 32] = [0; 32],  // This rounds a plan up to three cache lines.
 }
 
 // Text that isn't amounts can have a new shape in every entry, so the plans are forgotten when
@@ -44,7 +44,9 @@ const slot_bits = 12
 // A mistyped entry often has a common shape's quick hash, so a slot isn't given up at once.
 const lookups_to_take_slot = 8
 
+// Few sources outgrow lists of this size.
 const usual_count = 48
+
 const padding = ascii_set(" \t\r\n")
 
 pub type Catalog {
@@ -66,8 +68,7 @@ pub inline fn Catalog.new() -> Catalog {
   catalog.keys.reserve(usual_count)
   catalog.plans.reserve(usual_count)
   catalog.marks.reserve(usual_count)
-  blank = catalog.id_of(:malformed(:blank))
-  catalog.plans.push(Plan { shape: shape.of_row(shape.row_of("")), signed_id: blank })
+  catalog.add_plan(0, shape.of_row(shape.row_of("")), :malformed(:blank))
   catalog
 }
 
@@ -83,41 +84,50 @@ pub inline fn Catalog.read(edit self, padded: [u8]) -> (FindingId, Reading) {
   if entry.size >= row_size { return @read_without_plan(entry) }
 
   row = shape.row_of(entry)
-  wanted = shape.of_row(row)
-  slot = slot_of(wanted.hash())
-  if not @plans[@slots[slot]].shape.is_like(wanted) {
-    added = @add_plan(wanted, entry) else return @read_without_plan(entry)
-    @slots[slot] = added
-  }
-
-  edit plan = @plans[@slots[slot]]
-  quick_slot = slot_of(shape.quick_hash(row))
-  plan.lookups = (plan.lookups + 1) % lookups_to_take_slot
-  if @slots[quick_slot] == 0 or plan.lookups == 0 { @slots[quick_slot] = @slots[slot] }
-
-  id = FindingId(plan.signed_id.abs())
-  if plan.shape.misfits(row) != 0 { return (id, :unreadable(:fraction_of_cent)) }
-  (id, :cents(shape.magnitude(plan.shape.digits(row)) * Int(plan.signed_id).sign()))
+  plan = @guess(row)
+  if plan.shape.has_layout_of(row) { return plan.read(row) }
+  @read_by_shape(row, entry)
 }
 
-// Returns none if the entry has too many digits for a plan.
-inline fn Catalog.add_plan(edit self, take shape: Shape, entry: [u8]) -> u16? {
-  finding = {
-    found = layout.of_entry(entry, edit @marks)
-    if not shape.place_digits(found) { return none }
-    Finding.clue(found.clue)
-  } catch problem {
-    :malformed(problem)
+simd fn Catalog.read_by_shape(edit self, row: Row, entry: [u8]) -> (FindingId, Reading) {
+  var wanted = shape.of_row(row)
+  slot = slot_of(wanted.hash())
+  if not @plans[@slots[slot]].shape.has_layout_of(row) {
+    finding = {
+      found = layout.of_entry(entry, edit @marks)
+      if not wanted.place_digits(found) { return @read_digits(found) }
+      Finding.clue(found.clue)
+    } catch problem {
+      :malformed(problem)
+    }
+
+    @add_plan(slot, wanted, finding)
   }
 
+  number = @slots[slot]
+  edit plan = @plans[number]
+  edit guess = @slots[slot_of(shape.quick_hash(row))]
+  plan.lookups = (plan.lookups + 1) % lookups_to_take_slot
+  if guess == 0 or plan.lookups == 0 { guess = number }
+  plan.read(row)
+}
+
+inline fn Plan.read(self, row: Row) -> (FindingId, Reading) {
+  id = FindingId(@signed_id.abs())
+  if @shape.misfits(row) != 0 { return (id, :unreadable(:fraction_of_cent)) }
+  magnitude = shape.magnitude(@shape.digits(row))
+  (id, :cents(if @signed_id < 0 { -magnitude } else { magnitude }))
+}
+
+inline fn Catalog.add_plan(edit self, slot: Size, wanted: Shape, finding: Finding) {
   if @plans.size >= max_plans {
     @plans.truncate(1)
     @slots.fill(0)
   }
 
-  plan = Plan { shape, signed_id: i32(@id_of(finding) * finding.usual_factor()) }
-  @plans.push(plan)
-  u16(@plans.size - 1)
+  signed_id = i32(@id_of(finding) * finding.usual_factor())
+  @slots[slot] = u16(@plans.size)
+  @plans.push(Plan { shape: wanted, signed_id })
 }
 
 pub fn Catalog.read_without_plan(edit self, entry: [u8]) -> (FindingId, Reading) {
@@ -125,6 +135,10 @@ pub fn Catalog.read_without_plan(edit self, entry: [u8]) -> (FindingId, Reading)
     return (@id_of(:malformed(problem)), :unreadable(problem))
   }
 
+  @read_digits(found)
+}
+
+fn Catalog.read_digits(edit self, found: Layout) -> (FindingId, Reading) {
   factor = layout.usual_factor(found.clue.sign)
   reading = (Reading.cents(digits.magnitude(found) * factor)) catch problem { :unreadable(problem) }
   (@id_of(:clue(found.clue)), reading)

@@ -69,7 +69,7 @@ pub simd fn Index.start_of(self, line: Size) -> Size {
 // The last line is taken to have a line break, even if the text ends without one.
 inline fn next_start(text: [u8], at: Size) -> Size { at + text[at..].find_or_end('\n') + 1 }
 
-pub const max_starts = 256
+pub const max_starts = 128
 
 // There's room for the rest of a block after the last line that was asked for.
 pub type Starts = [Size; max_starts + 2 * block_size]

@@ -34,6 +34,8 @@ pub inline fn row_in(window: [u8], size: u8) -> Row {
   row
 }
 
+inline fn digits_in(row: Row) -> u64 { masks.bitmask_x64(k => row[k] is '0'..='9') }
+
 // Tells apart the shapes that one client writes, by two bits for each byte. Every digit has one of
 // the bits 0x14, as do a minus and the D of DR, but a plus and the C of CR don't. The top bits of a
 // hash are the well mixed ones.
@@ -50,11 +52,14 @@ pub type Shape {
 
   // Where the Digits are. One that isn't written comes from the row's last byte, which is a space.
   positions: [u8; max_digits] = [row_size - 1; max_digits],
+
+  // A bit for each digit that's worth less than a cent, and so has to be 0.
+  below_cent: u64 = 0,
 }
 
 // Any digit can stand for any other, except where a lone 0 would be the first group, as in 0,125.
 pub inline fn of_row(row: Row) -> Shape {
-  digits = masks.bitmask_x64(k => row[k] is '0'..='9')
+  digits = digits_in(row)
   first_digit = digits & (0 -% digits)
   lone_digit = if digits.count_ones() > 3 { first_digit & ~(digits >> 1) } else { 0 }
   lone_at = u8(lone_digit.trailing_zeros())
@@ -74,24 +79,25 @@ pub inline fn of_row(row: Row) -> Shape {
 pub inline fn Shape.place_digits(edit self, layout: Layout) -> Bool {
   require layout.end < row_size
 
-  var digits = masks.bitmask_x64(k => @low[k] is '0'..='9')
+  var digits = digits_in(@low)
   whole_count = (digits & ((u64(1) << layout.decimal_at) - 1)).count_ones()
   if whole_count > max_digits - 2 { return false }
 
   var place = max_digits - 2 - whole_count
   while digits != 0 {
     at = masks.first_set_bit(digits)
-    if place < max_digits { @positions[place] = u8(at) } else { @span[at] = 0 }
+    if place < max_digits {
+      @positions[place] = u8(at)
+    } else {
+      @span[at] = 0
+      @below_cent |= u64(1) << at
+    }
+
     place += 1
     digits = masks.clear_first_set_bit(digits)
   }
 
   true
-}
-
-// Whether the two have the same Layout, even if only one has had its digits placed.
-pub inline fn Shape.is_like(self, other: Shape) -> Bool {
-  masks.bitmask_x64(k => @low[k] != other.low[k]) == 0
 }
 
 pub inline fn Shape.hash(self) -> u64 {
@@ -103,6 +109,11 @@ pub inline fn Shape.hash(self) -> u64 {
 // Has a bit for each byte that keeps the row from having this shape.
 pub inline fn Shape.misfits(self, row: Row) -> u64 {
   masks.bitmask_x64(k => row[k] -% @low[k] > @span[k])
+}
+
+// Whether the row has this shape, or would have but for a fraction of a cent.
+pub inline fn Shape.has_layout_of(self, row: Row) -> Bool {
+  (@misfits(row) & ~(@below_cent & digits_in(row))) == 0
 }
 
 pub inline fn Shape.digits(self, row: Row) -> Digits {
