@@ -1,6 +1,6 @@
 // Which entries prove a convention or conflict with it, in four bits for each entry.
 
-import masks
+import ./bits { block_size, take_first }
 import ./convention { Part }
 
 // An entry can prove any Part, whose position is then its role, and can be a conflict.
@@ -12,7 +12,6 @@ pub fn proof_of(part: Part) -> Role { Int(part) }
 
 // A mask for each role, with a bit for each of 64 entries.
 pub type Block = [u64; role_count]
-pub const block_size = 64
 
 // The roles of the entries from `start` on.
 pub type Evidence { start: Size, blocks: List<Block>, counts: [Size; role_count] }
@@ -88,12 +87,6 @@ inline fn write_offsets(mask: u64, start: u16, edit offsets: [u16]) {
     for k in 0..8 { offsets[count + k] = eight[k] + u16(shift) }
     count += byte.count_ones()
   }
-}
-
-pub inline fn take_first(edit mask: u64) -> Int {
-  first = masks.first_set_bit(mask)
-  mask = masks.clear_first_set_bit(mask)
-  first
 }
 
 // Which bits are set in each byte, lowest first.

@@ -1,7 +1,7 @@
 // Counts a text's lines and finds where they start, from a mask of the line breaks in each block.
 
 import masks
-import ./evidence { block_size, take_first }
+import ./bits { block_size, take_first }
 
 inline fn breaks_at(text: [u8], at: Size) -> u64 {
   require at + block_size <= text.size

@@ -4,6 +4,7 @@
 // mark starts are visited.
 
 import masks
+import ./bits { take_first }
 
 pub type Kind =
   | digits  // A whole run of them.
@@ -108,7 +109,7 @@ pub simd fn locate(entry: [u8], edit marks: List<Mark>) {
     last_byte = u64(1) << (size - 1)
     var ends = ((found.starts >> 1) & (last_byte - 1)) | last_byte, start = 0
     while ends != 0 {
-      end = masks.first_set_bit(ends) + 1
+      end = take_first(edit ends) + 1
       kind: Kind = if not is_set(found.wide | found.gaps, start) {
         byte_kinds[entry[at + start]]
       } else if is_set(found.wide, start) {
@@ -124,7 +125,6 @@ pub simd fn locate(entry: [u8], edit marks: List<Mark>) {
       }
 
       start = end
-      ends = masks.clear_first_set_bit(ends)
     }
 
     at += size

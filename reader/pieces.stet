@@ -3,7 +3,7 @@
 
 import parallel
 import ./convention { Reading }
-import ./evidence { Evidence, block_size }
+import ./evidence { Evidence }
 import ./lines
 import ./scanner { Scan }
 import ./settling

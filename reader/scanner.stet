@@ -2,11 +2,14 @@
 //
 // A batch of entries is read by guessed plans, with no branch that depends on them. The few whose
 // guesses were wrong are then read again.
+//
+// The compiler chooses which functions get a version for AVX-512, and scan_entries is six times as
+// slow without one. It has lost it before, when more was inlined, so check with `stet build -v`.
 
 import masks
+import ./bits { block_size, take_first }
 import ./catalog { Catalog, Finding, FindingId }
 import ./convention { Reading }
-import ./evidence { block_size, take_first }
 import ./lines { Starts }
 import ./shape { Row, max_digits, row_size }
 
@@ -25,25 +28,14 @@ const common_ids = 16
 simd fn Scan.new(take ids: List<FindingId>, take findings: List<Finding>) -> Scan {
   ids.grow_to(ids.size.round_up(block_size), 0)
   var scan = Scan { ids, counts: List.filled(max(findings.size, common_ids), 0), findings }
-  for first in 0..scan.ids.size by 255 * block_size {
-    var lanes = [[u8(0); block_size]; common_ids]
-    for at in first..min(first + 255 * block_size, scan.ids.size) by block_size {
-      small = scan.small_ids(at, common_ids)
-      for id in 0..common_ids {
-        for k in 0..block_size {
-          lanes[id][k] = if small[k] == u8(id) { lanes[id][k] +% 1 } else { lanes[id][k] }
-        }
-      }
-
-      var rare = masks.bitmask_x64(k => small[k] == common_ids)
-      while rare != 0 { scan.counts[scan.ids[at + take_first(edit rare)]] += 1 }
-    }
-
+  for first in 0..scan.ids.size by block_size {
+    small = scan.small_ids(first, common_ids)
     for id in 0..common_ids {
-      var count: u32 = 0
-      for k in 0..block_size { count += lanes[id][k] }
-      scan.counts[id] += count
+      scan.counts[id] += masks.bitmask_x64(k => small[k] == u8(id)).count_ones()
     }
+
+    var rare = masks.bitmask_x64(k => small[k] == common_ids)
+    while rare != 0 { scan.counts[scan.ids[first + take_first(edit rare)]] += 1 }
   }
 
   scan
@@ -74,33 +66,34 @@ type Batch {
 pub simd fn scan_entries(entries: [Str], edit readings: [Reading]) -> Scan {
   require readings.size == entries.size
 
-  var known = Catalog.new(), batch = Batch {}, ids = List<FindingId>()
+  var seen = Catalog.new(), batch = Batch {}, ids = List<FindingId>()
   ids.reserve_exact(readings.size.round_up(block_size))
   while ids.size < readings.size {
     done = ids.size
     count = next_batch_size(done, readings.size)
     group = entries[done..done + count]
     for at, entry in group {
+      // Later entries usually lie just after this one in memory.
       entries.prefetch(done + at + 256)
       entry.bytes.prefetch(2048)
       readings.prefetch(done + at)
       if entry.size < row_size {
-        batch.guess(at, shape.row_of(entry), known)
+        batch.guess(at, shape.row_of(entry), seen)
       } else {
         batch.misfits[at] = 1
       }
     }
 
-    batch.finish(edit readings[done..done + count], at => known.read(group[at]))
+    batch.finish(edit readings[done..done + count], at => seen.read(group[at]))
     ids.extend(batch.ids[..count])
   }
 
-  Scan.new(ids, known.findings)
+  Scan.new(ids, seen.findings)
 }
 
 // Does the same for as many of the text's first lines as there are readings.
 pub simd fn scan_lines(text: [u8], edit readings: [Reading]) -> Scan {
-  var known = Catalog.new(), batch = Batch {}, ids = List<FindingId>()
+  var seen = Catalog.new(), batch = Batch {}, ids = List<FindingId>()
   var starts: Starts = [0; batch_size + 2 * block_size], next: Size = 0
   ids.reserve_exact(readings.size.round_up(block_size))
   while ids.size < readings.size {
@@ -112,21 +105,21 @@ pub simd fn scan_lines(text: [u8], edit readings: [Reading]) -> Scan {
       start = starts[at]
       size = starts[at + 1] - start - 1
       if 0 <= size < row_size and start <= text.size - row_size {
-        batch.guess(at, shape.row_in(text[start..start + row_size], u8(size)), known)
+        batch.guess(at, shape.row_in(text[start..start + row_size], u8(size)), seen)
       } else {
         batch.misfits[at] = 1
       }
     }
 
     batch.finish(edit readings[done..done + count], at => {
-      known.read(text[starts[at]..starts[at + 1] - 1])
+      seen.read(text[starts[at]..starts[at + 1] - 1])
     })
 
     ids.extend(batch.ids[..count])
     next = starts[count]
   }
 
-  Scan.new(ids, known.findings)
+  Scan.new(ids, seen.findings)
 }
 
 // Every guess is wrong until a shape has been seen, so the first batches are small.
@@ -134,10 +127,10 @@ inline fn next_batch_size(done: Size, total: Size) -> Int {
   min(done.clamp(first_batch_size, batch_size), total - done)
 }
 
-inline fn Batch.guess(edit self, at: Size, row: Row, known: Catalog) {
+inline fn Batch.guess(edit self, at: Size, row: Row, seen: Catalog) {
   require at < batch_size
 
-  plan = known.guess(row)
+  plan = seen.guess(row)
   @misfits[at] = plan.shape.misfits(row)
   digits = plan.shape.digits(row)
   for k in 0..max_digits { @digits[at * max_digits + k] = digits[k] }

@@ -86,7 +86,7 @@ test "they agree when there are more shapes than plans" {
   expect_paths_agree(entries)
 }
 
-test "every id is counted, even more often than a lane can hold" {
+test "every id is counted, whether it's common or rare" {
   (common, rare) = (FindingId(common_ids - 1), FindingId(common_ids))
   ids = List.filled(300 * block_size, common) + [rare, 1, rare]
   scan = Scan.new(ids, List.filled(common_ids + 1, Finding.malformed(:blank)))

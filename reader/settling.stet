@@ -2,9 +2,10 @@
 // the convention or conflict with it, and revises the few readings that the scan got wrong.
 
 import masks
+import ./bits { block_size, take_first }
 import ./catalog { Finding }
 import ./convention { Part, Reading }
-import ./evidence { Evidence, block_size, role_count }
+import ./evidence { Evidence, role_count }
 import ./ruling { Ruling }
 import ./scanner { Scan }
 import ./vote { Verdict }
@@ -58,7 +59,7 @@ pub simd fn settle(
 
     var to_visit = having(flags, revise_flag)
     while to_visit != 0 {
-      k = evidence.take_first(edit to_visit)
+      k = take_first(edit to_visit)
       if first + k >= readings.size { break }
       id = scan.ids[first + k]
       outcome = outcomes[id]

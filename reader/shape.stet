@@ -2,6 +2,7 @@
 // is worked out once, and every later entry of that shape takes a few vector instructions.
 
 import masks
+import ./bits { take_first }
 import ./layout { Layout }
 
 pub const row_size = 64
@@ -85,7 +86,7 @@ pub inline fn Shape.place_digits(edit self, layout: Layout) -> Bool {
 
   var place = max_digits - 2 - whole_count
   while digits != 0 {
-    at = masks.first_set_bit(digits)
+    at = take_first(edit digits)
     if place < max_digits {
       @positions[place] = u8(at)
     } else {
@@ -94,7 +95,6 @@ pub inline fn Shape.place_digits(edit self, layout: Layout) -> Bool {
     }
 
     place += 1
-    digits = masks.clear_first_set_bit(digits)
   }
 
   true
