@@ -77,15 +77,27 @@ Line 2 is in doubt because line 4 has a decimal point. Without line 4, it's 2500
 ## Speed
 SIMD masks find an entry's marks, and the distances between them say which formats it fits. That's done once for each shape, such as `0.000,00-`. Later entries of that shape take one vector comparison, and one shuffle to gather their digits.
 
-On one core of a Xeon, with a million entries, an ordinary amount takes 20 to 35 ns. An entry of 32 bytes or more, or text that isn't an amount, takes 150 to 350 ns. To time it, run `stet build bench/main.stet -o tmp/bench && tmp/bench`.
+A source of more than about 1,500 entries is read on several cores, with the same results. `STET_CORES` limits how many.
+
+A year-end import of 2,000 sources and 10 million amounts, with every proof and conflict listed, takes about 32 ms on four cores of an AMD EPYC, or 62 ms on one. Without AVX-512 it takes two to three times as long, and `read_lines` is then much faster than `read`. A report takes 9.5 bytes an entry.
+
+| On one core | Time |
+|-|-|
+| An ordinary amount, even in a padded column | 3 to 6 ns |
+| An amount with ragged padding, or with a fraction of a cent | 15 to 25 ns |
+| One of 64 bytes or more after trimming, one of over 16 digits, or text that never repeats | 65 to 80 ns |
+| A whole source of three entries | 0.9 µs |
+
+To time the import, run `stet build bench/year_end.stet -o tmp/bench && tmp/bench`. bench/main.stet times what's in the table.
 
 ## What's proved, and what's tested
 The proofs start from what was found in each entry: the formats that it fits, its sign, its currency and its digits.
 - An entry is converted only if every surviving format and sign style gives it the same value, to the exact cent.
 - A nonzero amount that they all agree on is converted, unless its currency is unsettled, or it's like `1,234` and the decimal mark is disputed.
+- Each entry is first read with its sign's usual meaning, and revised if the vote overturns that. The final reading is the same as if the vote had come first.
 - Digits that couldn't be read get no value, and a nonzero amount never becomes zero.
 - Entries with two different currency marks are never both converted.
 - A well-formed entry is a conflict exactly when it fits none of the survivors in some part.
 - Of the candidates for each part, the survivors are exactly those with the most votes.
 
-The rest is only tested: finding the marks and digits, on both the fast path and the general one, refusing malformed entries, what each sign means, listing the candidates, counting the votes, noticing a dispute, building the report, and that order doesn't matter. The tests compare whole reports with a [plain parser](tests/plain.tests), on exhaustive, generated and mistyped entries. They also shuffle sources, read back known amounts from made-up clients, and read amounts that the C library wrote. Some indexes and ranges are checked at run time.
+The rest is only tested: finding the marks and digits, on both the fast path and the general one, refusing malformed entries, what each sign means, listing the candidates, counting the votes, noticing a dispute, finding the entries to revise, building the report, and that neither order nor the number of cores matters. The tests compare whole reports with a [plain parser](tests/plain.tests), on exhaustive, generated and mistyped entries. They also shuffle sources, read back known amounts from made-up clients, and read amounts that the C library wrote. A script checks the built year-end import on one core and on several. Some indexes and ranges are checked at run time.
