@@ -1,21 +1,25 @@
 #!/bin/sh
 # Only a built program uses vector instructions and threads, so this reads the whole year-end import
-# with each. The digest is of every result, as the package gave them before it was tuned.
+# with each, and compares every source's results with the plain parser's.
 set -eu
 
-expected="10186193 amounts, 28711143 results, digest 3422b0ac5c317e48"
 folder=$(mktemp -d)
 trap 'rm -rf "$folder"' EXIT
 
-stet build bench/year_end.stet -o "$folder/wide"
-stet build bench/year_end.stet --no-avx512 -o "$folder/narrow"
+stet build tests/digests.stet -o "$folder/wide"
+stet build tests/digests.stet --no-avx512 -o "$folder/narrow"
+
+"$folder/wide" plain > "$folder/expected"
+test "$(wc -l < "$folder/expected")" -gt 2000
 
 check() {
-  found=$(STET_CORES=$2 "$folder/$1" 1)
-  if [ "$found" != "$expected" ]; then
-    echo "the $1 build on $2 cores gave: $found" >&2
-    exit 1
-  fi
+  for reader in read read_lines; do
+    STET_CORES=$2 "$folder/$1" $reader > "$folder/found"
+    if ! diff "$folder/expected" "$folder/found" >&2; then
+      echo "in the $1 build on $2 cores, $reader doesn't match the plain parser" >&2
+      exit 1
+    fi
+  done
 }
 
 check wide 1

@@ -3,6 +3,7 @@
 import amounts { Convention, Format, Negative, Reading }
 import random { Rng }
 import ./matching
+import ./outcome { outcome_of }
 
 data Client { format: Format, negative: Negative, currency: Text, space: Text }
 
@@ -115,8 +116,8 @@ test "the order of the entries changes only the order of the results" (seed: Int
   var order = List.filled_by(entries.size, at => at)
   rng.shuffle(edit order)
 
-  before = matching.outcome_of(amounts.read(borrowed(entries)))
-  after = matching.outcome_of(amounts.read(order.map(at => entries[at][..])))
+  before = outcome_of(amounts.read(borrowed(entries)))
+  after = outcome_of(amounts.read(order.map(at => entries[at][..])))
   expect after.convention == before.convention
   expect after.readings == order.map(at => before.readings[at])
   expect after.conflicts.map(at => order[at]).sorted() == before.conflicts
@@ -126,4 +127,23 @@ test "the order of the entries changes only the order of the results" (seed: Int
 test "a source of many batches matches the plain parser" {
   var rng = random.new(each(1..4))
   matching.expect_match(borrowed(messy_source(edit rng, 1000)))
+}
+
+// From 1,500 entries on, a source is scanned in pieces, and from 5,000 they're settled in parallel.
+test "a source that's cut into pieces matches the plain parser" {
+  set_time_limit(120s)
+  size = each(1499, 1500, 1501, 4999, 5000)
+  var rng = random.new(size)
+  matching.expect_match(borrowed(messy_source(edit rng, size)))
+}
+
+test "one entry in any piece settles, disputes or contradicts the whole source" {
+  set_time_limit(120s)
+  var entries = List<Str>.filled(1600, "1,230-")
+  entries[each(0, 400, 401, 1599)] = "0,50 €"
+  matching.expect_match(entries)
+
+  entries[700] = "7,5"
+  entries[1100] = "2.50"
+  matching.expect_match(entries)
 }

@@ -1,15 +1,7 @@
-import amounts { Convention, Part, Report }
+import amounts { Convention }
 import ../reader/currencies
-import ./plain { Outcome }
-
-pub fn outcome_of(report: Report) -> Outcome {
-  Outcome {
-    readings: report.readings,
-    convention: report.convention,
-    proofs: Part.all.map(part => report.proofs(part)),
-    conflicts: report.conflicts(),
-  }
-}
+import ./outcome { outcome_of }
+import ./plain
 
 pub fn expect_match(entries: [Str], known: Convention = Convention {}) {
   expected = plain.read(entries, known)

@@ -3,13 +3,7 @@
 
 import amounts { Convention, Format, Negative, Part, Problem, Reading }
 import ../reader/currencies
-
-pub data Outcome {
-  readings: List<Reading>,
-  convention: Convention,
-  proofs: List<List<Int>>,  // One list for each Part.
-  conflicts: List<Int>,
-}
+import ./outcome { Outcome }
 
 // `signs` has the signs as they're written, with N for the number, as in "(N)".
 data Entry { number: Text, signs: Text, currency: Text? }

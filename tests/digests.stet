@@ -1,0 +1,55 @@
+// Prints a digest of the results for each source of the year-end import, and for some that are cut
+// into pieces in unusual ways. The argument says who reads them: `plain`, `read` or `read_lines`.
+
+import amounts { Convention }
+import parallel
+import ../bench/practice
+import ./outcome { Outcome, outcome_of }
+import ./plain
+
+type Reader = plain | read | read_lines
+
+fn main() {
+  reader = Reader.from_name(Env.args().first()?.utf8() else "") else panic("name a reader")
+  texts = practice.year_end().flat_map(of_kind => of_kind) + unusual_sources()
+  digests = match reader {
+    :plain => parallel.map(texts, text => digest(plain.read(text.lines(), Convention {})))
+    :read => texts.map(text => digest(outcome_of(amounts.read(text.lines()))))
+    :read_lines => texts.map(text => digest(outcome_of(amounts.read_lines(text))))
+  }
+
+  for at, line in digests { Console.print("source {at}: {line}") }
+}
+
+fn unusual_sources() -> List<Text> {
+  // Only the last piece knows the decimal mark, and every other reading has to be revised.
+  late = [1499, 1500, 5000, 65_536, 65_537].map(size => "1,230\n".repeat(size - 1) + "0,5")
+
+  // `read_lines` chooses its cuts by the text's size, so these have huge pieces, or empty ones.
+  short_lines = ["\n".repeat(300_000), "7\n\n-\n1,5\n".repeat(100_000)]
+  long_lines = ["{" ".repeat(200_000)}1,50\n".repeat(3), "1{",234".repeat(50_000)}"]
+  late + short_lines + long_lines
+}
+
+fn digest(outcome: Outcome) -> Text {
+  var hash: u64 = 0
+  for reading in outcome.readings {
+    mix(edit hash, match reading {
+      :cents(cents) => cents * 4
+      :doubtful(part) => Int(part) * 4 + 1
+      :conflict(part) => Int(part) * 4 + 2
+      :unreadable(problem) => Int(problem) * 4 + 3
+    })
+  }
+
+  for positions in outcome.proofs + [outcome.conflicts] {
+    mix(edit hash, positions.size)
+    for position in positions { mix(edit hash, position) }
+  }
+
+  "{outcome.readings.size} readings, digest {hash.hex(16)}, {outcome.convention}"
+}
+
+fn mix(edit hash: u64, number: Int) {
+  hash = (hash.rotate_left(5) ^ u64.wrap(number)) *% 0x9e37_79b9_7f4a_7c15
+}
