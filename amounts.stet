@@ -53,6 +53,16 @@ fn settle(take source: Pieces, known: Convention) -> Report {
 
 // Returns every entry's value, or fails if even one has none.
 pub fn Report.all_cents(self) -> List<Int> fails Unconverted {
+  claim succeeds == @readings.all(reading => reading is :cents(_))
+  claim if succeeds {
+    result.size == @readings.size and every at, value in result { @readings[at] == :cents(value) }
+  }
+
+  claim if fails Unconverted { position, reading } {
+    @readings.find_where(each => each is not :cents(_)) == position
+      and @readings.get(position) == reading
+  }
+
   var values = List<Int>()
   values.reserve_exact(@readings.size)
   for position, reading in @readings {

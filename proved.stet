@@ -8,9 +8,27 @@ import ./reader/layout { Clue, Sign, factor, usual_factor }
 import ./reader/ruling { Ruling, rule }
 import ./reader/vote { Verdict }
 
+// What a sign means, from NOTES.md. The code has its own table, so a slip in one shows.
+spec fn meaning(sign: Sign, style: Negative) -> Int? {
+  is_ledger = style is :credit | :debit
+  match sign {
+    :unsigned => 1
+    :leading_minus if style == :leading_minus => -1
+    :trailing_minus if style == :trailing_minus => -1
+    :parentheses if style == :parentheses => -1
+    :credit if is_ledger => if style == :credit { -1 } else { 1 }
+    :debit if is_ledger => if style == :debit { -1 } else { 1 }
+    else => none
+  }
+}
+
+pub proof fn signs_have_their_meanings(sign: Sign, style: Negative) {
+  claim factor(sign, style) == meaning(sign, style)
+}
+
 // Whether an entry is worth exactly this many cents in one convention.
 spec fn is_worth(clue: Clue, magnitude: Int, format: Format, style: Negative, cents: Int) -> Bool {
-  sign = factor(clue.sign, style) else return false
+  sign = meaning(clue.sign, style) else return false
   if not clue.fit.has(format) { return false }
   scale = if clue.fit.is_ambiguous() and clue.fit.as_decimal.has(format) { 1000 } else { 1 }
   cents * scale == sign * magnitude
@@ -78,6 +96,16 @@ pub fn revising_gives_no_value(decided: Ruling, problem: Problem) -> Reading {
 // one currency with another.
 pub proof fn money_never_becomes_zero(clue: Clue, magnitude: Magnitude, verdict: Verdict) {
   claim if magnitude > 0 { rule(clue, verdict).apply(:cents(magnitude)) != :cents(0) }
+}
+
+pub proof fn a_debt_never_becomes_an_asset(clue: Clue, magnitude: Magnitude, verdict: Verdict) {
+  claim if rule(clue, verdict).apply(:cents(magnitude)) is :cents(cents) {
+    if clue.sign is :leading_minus | :trailing_minus | :parentheses { cents <= 0 }
+  }
+
+  claim if rule(clue, verdict).apply(:cents(magnitude)) is :cents(cents) {
+    if clue.sign == :unsigned { cents >= 0 }
+  }
 }
 
 pub proof fn currencies_are_never_mixed(a: Clue, b: Clue, verdict: Verdict) {
