@@ -3,6 +3,8 @@
 // Each window of 64 bytes becomes one bit mask for each class of byte, and only the bits where a
 // mark starts are visited.
 
+must not panic
+
 import masks
 import ./bits { take_first }
 
@@ -22,6 +24,40 @@ pub type Kind =
 pub data Mark { kind: Kind, start: Size, end: Size }
 
 pub fn Mark.size(self) -> Int { @end - @start }
+
+// Whether a byte can be part of a mark of this kind.
+pub spec fn belongs(byte: u8, kind: Kind) -> Bool {
+  match kind {
+    :digits => '0' <= byte <= '9'
+    :point => byte == '.'
+    :comma => byte == ','
+    :apostrophe => byte == '\'' or byte >= 0x80
+    :space => byte == ' ' or byte >= 0x80
+    :padding => byte is ' ' | '\t' | '\r' | '\n'
+    :minus => byte == '-' or byte >= 0x80
+    :plus => byte == '+'
+    :open => byte == '('
+    :close => byte == ')'
+    :symbol => byte is not '0'..='9' | '+'..='.' | '\''..=')' | ' ' | '\t' | '\r' | '\n'
+  }
+}
+
+pub spec fn is_mark_of(entry: [u8], mark: Mark) -> Bool {
+  mark.start < mark.end <= entry.size
+    and (mark.kind is not :point | :comma or mark.end == mark.start + 1)
+    and every at in mark.start..mark.end { belongs(entry[at], mark.kind) }
+}
+
+// Whether these are the marks of the entry's first `size` bytes, in order and with no gaps.
+pub spec fn cover(marks: [Mark], entry: [u8], size: Int) -> Bool {
+  (if marks.is_empty() {
+    size == 0
+  } else {
+    marks[0].start == 0 and marks[marks.size - 1].end == size
+  })
+    and (every at in 0..marks.size { is_mark_of(entry, marks[at]) })
+    and every at in 1..marks.size { marks[at - 1].end == marks[at].start }
+}
 
 const window_size = 64
 
@@ -45,6 +81,10 @@ table byte_kind(byte: u8) -> Kind {
 
 const byte_kinds = List.filled_by(256, byte => byte_kind(u8(byte)))
 
+proof fn table_has_kinds() {
+  claim every byte: u8 { byte_kinds[byte] == byte_kind(byte) }
+}
+
 // Names a wide separator or sign that the masks have found, by its last byte.
 table wide_kind(last: u8) -> Kind {
   0x99         => :apostrophe
@@ -56,7 +96,30 @@ table wide_kind(last: u8) -> Kind {
 // for its first, and in `tails` for the others. `gaps` has the spaces that are next to another.
 data Masks { starts: u64, wide: u64, tails: u64, gaps: u64 }
 
+// The kind of a byte of the window, or none if it's part of a wide mark.
+spec fn kind_at(window: [u8; window_size], found: Masks, k: Int) -> Kind? {
+  require 0 <= k < window_size
+
+  if has_bit(found.wide, k) or has_bit(found.tails, k) { return none }
+  if has_bit(found.gaps, k) { :padding } else { byte_kind(window[k]) }
+}
+
+spec fn describes(found: Masks, window: [u8; window_size], k: Int) -> Bool {
+  require 0 <= k < window_size
+
+  kind = kind_at(window, found, k)
+  (kind is not none or window[k] >= 0x80)
+    and (not has_bit(found.gaps, k) or window[k] == ' ')
+    and if has_bit(found.starts, k) {
+      not has_bit(found.tails, k)
+    } else {
+      k > 0 and kind == kind_at(window, found, k - 1) and kind is not some(:point | :comma)
+    }
+}
+
 inline fn masks_of(window: [u8; window_size]) -> Masks {
+  claim every k in 0..window_size { describes(result, window, k) }
+
   digits = bits_in(window, '0', '9')
   spaces = bits_of(window, ' ')
   gaps = spaces & ((spaces >> 1) | (spaces <<% 1))
@@ -67,10 +130,47 @@ inline fn masks_of(window: [u8; window_size]) -> Masks {
   symbols = ~(digits | padding | punctuation | wide | tails)
   inside_runs =
     (digits & (digits <<% 1)) | (padding & (padding <<% 1)) | (symbols & (symbols <<% 1))
-  Masks { starts: ~(inside_runs | tails), wide, tails, gaps }
+  found = Masks { starts: ~(inside_runs | tails), wide, tails, gaps }
+  prove every k in 0..window_size { not has_bit(gaps, k) or window[k] == ' ' }
+  prove every k in 0..window_size {
+    if has_bit(digits, k) { kind_at(window, found, k) == :digits }
+  }
+
+  prove every k in 0..window_size {
+    if has_bit(padding, k) { kind_at(window, found, k) == :padding }
+  }
+
+  prove every k in 0..window_size {
+    if has_bit(symbols, k) { kind_at(window, found, k) == :symbol }
+  }
+
+  prove every k in 0..window_size {
+    if has_bit(inside_runs, k) {
+      k > 0
+        and ((has_bit(digits, k) and has_bit(digits, k - 1))
+          or (has_bit(padding, k) and has_bit(padding, k - 1))
+          or (has_bit(symbols, k) and has_bit(symbols, k - 1)))
+    }
+  }
+
+  prove every k in 0..window_size {
+    has_bit(found.starts, k) == not (has_bit(inside_runs, k) or has_bit(tails, k))
+  }
+
+  found
 }
 
 inline fn wide_in(window: [u8; window_size]) -> (u64, u64) {
+  claim every k in 0..window_size {
+    if has_bit(result.0, k) or has_bit(result.1, k) { window[k] >= 0x80 }
+  }
+
+  claim every k in 0..window_size {
+    if has_bit(result.1, k) {
+      k > 0 and (has_bit(result.0, k - 1) or has_bit(result.1, k - 1))
+    }
+  }
+
   may_start = (u64(1) << (last_start + 1)) - 1
   no_break_spaces = may_start & bits_of(window, 0xc2) & (bits_of(window, 0xa0) >> 1)
 
@@ -85,10 +185,15 @@ inline fn wide_in(window: [u8; window_size]) -> (u64, u64) {
 }
 
 inline fn bits_of(window: [u8; window_size], byte: u8) -> u64 {
+  claim every k in 0..window_size { has_bit(result, k) == (window[k] == byte) }
+
   masks.bitmask_x64(k => window[k] == byte)
 }
 
 inline fn bits_in(window: [u8; window_size], low: u8, high: u8) -> u64 {
+  require low <= high and high - low < 0xff
+  claim every k in 0..window_size { has_bit(result, k) == (low <= window[k] <= high) }
+
   var above = [u8(0); window_size]
   for k in 0..window_size { above[k] = window[k] -% low }
   masks.bitmask_x64(k => above[k] < high - low + 1)
@@ -96,10 +201,14 @@ inline fn bits_in(window: [u8; window_size], low: u8, high: u8) -> u64 {
 
 // Replaces `marks` with the entry's marks, which cover all of its bytes in order.
 pub simd fn locate(entry: [u8], edit marks: List<Mark>) {
+  claim cover(marks, entry, entry.size)
+
   marks.clear()
 
   var at: Size = 0
   while at < entry.size {
+    invariant at <= entry.size and cover(marks, entry, at)
+
     loaded = min(entry.size - at, window_size)
     var window = [u8(0); window_size]
     window[..loaded].copy_from(entry[at..at + loaded])
@@ -109,6 +218,12 @@ pub simd fn locate(entry: [u8], edit marks: List<Mark>) {
     last_byte = u64(1) << (size - 1)
     var ends = ((found.starts >> 1) & (last_byte - 1)) | last_byte, start = 0
     while ends != 0 {
+      invariant 0 <= start <= size and cover(marks, entry, at + start)
+      invariant start == size or has_bit(found.starts, start)
+      invariant every k in 0..window_size {
+        has_bit(ends, k) == (start <= k < size and (k == size - 1 or has_bit(found.starts, k + 1)))
+      }
+
       end = take_first(edit ends) + 1
       kind: Kind = if not is_set(found.wide | found.gaps, start) {
         byte_kinds[entry[at + start]]
@@ -116,6 +231,27 @@ pub simd fn locate(entry: [u8], edit marks: List<Mark>) {
         wide_kind(entry[at + end - 1])
       } else {
         :padding
+      }
+
+      prove start < end <= size
+      prove every k in start..end { kind_at(window, found, k) == kind_at(window, found, start) }
+      proof table_has_kinds()
+      prove window[start] == entry[at + start]
+      prove is_set(found.wide | found.gaps, start)
+        == (has_bit(found.wide, start) or has_bit(found.gaps, start))
+      prove if kind_at(window, found, start) is some(own) {
+        own == kind
+      } else {
+        kind is :apostrophe | :minus | :space
+      }
+
+      prove every k in start..end { belongs(window[k], kind) } by {
+        prove describes(found, window, k)
+      }
+
+      prove every i in at + start..at + end { belongs(entry[i], kind) } by {
+        prove entry[i] == window[i - at]
+        prove belongs(window[i - at], kind)
       }
 
       if at > 0 and start == 0 and is_run(kind) and marks[marks.size - 1].kind == kind {
