@@ -1,5 +1,7 @@
 // Rules out formats by the distances between a number's separators.
 
+must not panic
+
 import ./convention { DecimalMark, Format, GroupMark }
 import ./marks { Kind, Mark }
 
@@ -39,10 +41,59 @@ pub fn Fit.has(self, format: Format) -> Bool { @as_whole.has(format) or @as_deci
 pub fn Fit.is_empty(self) -> Bool { @as_whole.is_empty() and @as_decimal.is_empty() }
 pub fn Fit.is_ambiguous(self) -> Bool { not @as_whole.is_empty() and not @as_decimal.is_empty() }
 
+pub spec fn is_group_mark(kind: Kind, format: Format) -> Bool {
+  match format.group_mark {
+    :comma => kind == :comma
+    :point => kind == :point
+    :space => kind == :space
+    :apostrophe => kind == :apostrophe
+  }
+}
+
+pub spec fn is_decimal_mark(kind: Kind, format: Format) -> Bool {
+  kind == if format.decimal_mark == :point { Kind.point } else { Kind.comma }
+}
+
+// Whether a format writes a whole number this way: as one run of digits, or in groups.
+pub spec fn is_whole(entry: [u8], marks: [Mark], format: Format) -> Bool {
+  if marks.size % 2 == 0 or marks[0].kind != :digits { return false }
+  if marks.size == 1 { return true }
+
+  (first, last) = (marks[0], marks[marks.size - 1])
+  0 < first.size() <= format.group_size
+    and not (first.size() == 1 and entry.get(first.start) == '0')
+    and (last.kind == :digits and last.size() == 3)
+    and every at in 1..marks.size - 1 { is_between_groups(marks, at, format) }
+}
+
+pub spec fn is_between_groups(marks: [Mark], at: Int, format: Format) -> Bool {
+  require 0 <= at < marks.size
+
+  mark = marks[at]
+  if at % 2 == 1 { return is_group_mark(mark.kind, format) }
+  mark.kind == :digits and mark.size() == format.group_size
+}
+
+// Whether a format writes a number this way, if the last of the marks are its fraction's digits.
+pub spec fn is_decimal(entry: [u8], marks: [Mark], format: Format) -> Bool {
+  marks.size >= 2
+    and is_decimal_mark(marks[marks.size - 2].kind, format)
+    and (marks.size == 2 or is_whole(entry, marks[..marks.size - 2], format))
+}
+
 // `marks` are those of the number alone, without its sign and currency.
 pub fn fit(entry: [u8], marks: [Mark]) -> Fit {
   require marks.size > 0 and marks[marks.size - 1].kind == :digits
-  require marks[0].start <= marks[0].end <= entry.size
+  proved require every mark in marks { mark.start < mark.end <= entry.size }
+  claim every format: Format {
+    result.as_whole.has(format) == is_whole(entry, marks, format)
+  }
+
+  claim every format: Format {
+    result.as_decimal.has(format) == is_decimal(entry, marks, format)
+  }
+
+  claim if result.is_ambiguous() { marks[marks.size - 1].size() == 3 }
 
   whole = whole_number_formats(entry, marks)
   if marks.size == 1 {
@@ -65,6 +116,12 @@ pub fn fit(entry: [u8], marks: [Mark]) -> Fit {
 
 inline fn whole_number_formats(entry: [u8], marks: [Mark]) -> u8 {
   require marks.size > 0
+  proved require every mark in marks { mark.start < mark.end <= entry.size }
+  claim every format: Format {
+    Formats { bits: result }.has(format) == is_whole(entry, marks, format)
+  }
+
+  claim result == 0 or marks.size == 1 or marks[marks.size - 1].size() == 3
 
   first = marks[0]
   if first.kind != :digits or marks.size % 2 == 0 { return 0 }
@@ -76,7 +133,29 @@ inline fn whole_number_formats(entry: [u8], marks: [Mark]) -> u8 {
 
   var formats = as_first_group[digit_count(first)] & as_group_mark[Int(marks[1].kind)]
   for at in 2..marks.size - 1 by 2 {
+    invariant every format: Format {
+      Formats { bits: formats }.has(format)
+        == (first.size() <= format.group_size
+          and every k in 1..at { is_between_groups(marks, k, format) })
+    }
+
+    prove at % 2 == 0
+    prove every format: Format {
+      Formats { bits: as_middle_group[digit_count(marks[at])] }.has(format)
+        == is_between_groups(marks, at, format)
+    }
+
+    prove every format: Format {
+      Formats { bits: as_group_mark[Int(marks[at + 1].kind)] }.has(format)
+        == is_between_groups(marks, at + 1, format)
+    }
+
     formats &= as_middle_group[digit_count(marks[at])] & as_group_mark[Int(marks[at + 1].kind)]
+    prove every format: Format {
+      Formats { bits: formats }.has(format)
+        == (first.size() <= format.group_size
+          and every k in 1..at + 2 { is_between_groups(marks, k, format) })
+    }
   }
 
   formats
