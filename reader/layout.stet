@@ -1,8 +1,10 @@
 // Works out what an entry's marks say about its convention, and where its digits are.
 
-import ./convention { Negative, Problem }
+must not panic
+
+import ./convention { Format, Negative, Problem }
 import ./currencies { Currency }
-import ./marks { Mark, locate }
+import ./marks { Mark, cover, each_byte_has_its_mark, locate, mark_at, marks_are_in_order }
 import ./number { Fit }
 
 pub type Sign = unsigned | leading_minus | trailing_minus | parentheses | credit | debit
@@ -42,6 +44,54 @@ pub fn Clue.fits_currency(self, name: Str) -> Bool {
 pub data Layout { entry: [u8], clue: Clue, start: Size, decimal_at: Size, end: Size }
   where start <= decimal_at <= end <= entry.size
 
+// Whether the layout is true of its entry's bytes.
+pub spec fn Layout.is_true(self) -> Bool {
+  not @clue.fit.is_empty()
+    and has_all_digits(@entry, @start, @end)
+    and (@decimal_at == @end or is_before_fraction(@entry, @decimal_at, @end))
+    and (every format: Format { @has_decimal_mark_of(format) })
+    and keeps_sign(@entry, @clue.sign)
+}
+
+// Whether every digit is at `start..end`, and the last byte there is one.
+pub spec fn has_all_digits(entry: [u8], start: Int, end: Int) -> Bool {
+  0 <= start < end <= entry.size and entry[end - 1].is_digit() and every at in 0..entry.size {
+    if entry[at].is_digit() { start <= at < end }
+  }
+}
+
+pub spec fn is_before_fraction(entry: [u8], mark_at: Int, end: Int) -> Bool {
+  0 <= mark_at < end - 1 < entry.size
+    and entry[mark_at] is '.' | ','
+    and every at in mark_at + 1..end { entry[at].is_digit() }
+}
+
+// A format that reads the number as a whole one finds no decimal mark of its own there. One that
+// sees a fraction has its own mark before it.
+pub spec fn Layout.has_decimal_mark_of(self, format: Format) -> Bool {
+  own = decimal_byte(format)
+  if @clue.fit.as_whole.has(format) {
+    return @decimal_at == @end and every at in @start..@end { @entry[at] != own }
+  }
+
+  if not @clue.fit.as_decimal.has(format) { return true }
+  at = if @clue.fit.is_ambiguous() { @end - 4 } else { @decimal_at }
+  is_before_fraction(@entry, at, @end)
+    and @entry[at] == own
+    and (@decimal_at == @end) == @clue.fit.is_ambiguous()
+}
+
+pub spec fn decimal_byte(format: Format) -> u8 {
+  if format.decimal_mark == :point { '.' } else { ',' }
+}
+
+pub spec fn keeps_sign(entry: [u8], sign: Sign) -> Bool {
+  every at in 0..entry.size {
+    (entry[at] != '-' or sign is :leading_minus | :trailing_minus)
+      and (entry[at] is not '(' | ')' or sign == :parentheses)
+  }
+}
+
 // What is written on one side of the number.
 type Affix { sign: SignMark? = none, currency: Currency? = none }
 type SignMark = minus | plus | open | close | credit | debit
@@ -49,8 +99,17 @@ type SignMark = minus | plus | open | close | credit | debit
 // `marks` is only scratch space, which saves an allocation for each entry.
 pub fn of_entry(entry: [u8], edit marks: List<Mark>) -> Layout fails Problem {
   from entry
+  claim if succeeds { result.entry == entry and result.is_true() }
 
   locate(entry, edit marks)
+  of_marks(entry, marks)
+}
+
+inline fn of_marks(entry: [u8], marks: [Mark]) -> Layout fails Problem {
+  from entry
+  proved require cover(marks, entry, entry.size)
+  claim if succeeds { result.entry == entry and result.is_true() }
+
   first_digits = marks.find_where(mark => mark.kind == :digits) else {
     fail if marks.all(is_blank) { Problem.blank } else { Problem.no_digits }
   }
@@ -71,6 +130,48 @@ pub fn of_entry(entry: [u8], edit marks: List<Mark>) -> Layout fails Problem {
   sign = sign_of(before.sign, after.sign) else fail Problem.bad_sign
 
   end = marks[last].end
+  proof marks_are_in_order(marks, entry, first)
+  spec number_marks = marks[first..last + 1]
+  prove every at in 0..entry.size {
+    if entry[at].is_digit() { marks[first].start <= at < end }
+  } by {
+    each_byte_has_its_mark(marks, entry, at)
+  }
+
+  prove any format: Format { fit.has(format) }
+  prove every format: Format {
+    if fit.as_whole.has(format) {
+      every k in first..last + 1 {
+        marks[k].kind == :digits or number.is_group_mark(marks[k].kind, format)
+      }
+    }
+  } by {
+    prove every k in first..last + 1 { marks[k] == number_marks[k - first] }
+  }
+
+  prove every format: Format {
+    if fit.as_whole.has(format) {
+      every at in marks[first].start..end { entry[at] != decimal_byte(format) }
+    }
+  } by {
+    prove every at in marks[first].start..end { entry[at] != decimal_byte(format) } by {
+      each_byte_has_its_mark(marks, entry, at)
+    }
+  }
+
+  prove every k in first..last + 1 { marks[k].kind is not :minus | :open | :close }
+  prove every k in 0..first { before.has_noted(marks[k]) }
+  prove every k in last + 1..marks.size { after.has_noted(marks[k]) } by {
+    prove marks[k] == marks[last + 1..][k - last - 1]
+  }
+
+  prove every at in 0..entry.size {
+    (entry[at] != '-' or sign is :leading_minus | :trailing_minus)
+      and (entry[at] is not '(' | ')' or sign == :parentheses)
+  } by {
+    each_byte_has_its_mark(marks, entry, at)
+  }
+
   Layout {
     entry,
     clue: Clue { fit, sign, currency: before.currency else after.currency },
@@ -85,6 +186,9 @@ fn is_blank(mark: Mark) -> Bool { mark.kind is :space | :padding }
 // Whether the number starts like .50. A point after a letter ends an abbreviation instead, since
 // Rs.50 is fifty rupees.
 fn has_bare_decimal_mark(entry: [u8], marks: [Mark], first_digits: Size) -> Bool {
+  require first_digits < marks.size
+  proved require cover(marks, entry, entry.size)
+
   if first_digits == 0 { return false }
   mark = marks[first_digits - 1]
   number.decimal_mark(mark.kind) is not none and not ends_in_letter(entry[..mark.start])
@@ -96,9 +200,26 @@ fn ends_in_letter(text: [u8]) -> Bool {
     or (text.get(text.size - 2) is some(lead) and 0xc3 <= lead <= 0xdf)
 }
 
+spec fn Affix.has_noted(self, mark: Mark) -> Bool {
+  match mark.kind {
+    :minus => @sign == :minus
+    :open => @sign == :open
+    :close => @sign == :close
+    else => true
+  }
+}
+
 fn affix(entry: [u8], marks: [Mark]) -> Affix fails Problem {
+  proved require every mark in marks { mark.start < mark.end <= entry.size }
+  proved require every at in 1..marks.size { marks[at - 1].end == marks[at].start }
+  claim if succeeds {
+    every mark in marks { result.has_noted(mark) }
+  }
+
   var found = Affix {}, at = 0
   while at < marks.size {
+    invariant 0 <= at <= marks.size and every k in 0..at { found.has_noted(marks[k]) }
+
     mark = marks[at]
     at += 1
     match mark.kind {
@@ -108,7 +229,13 @@ fn affix(entry: [u8], marks: [Mark]) -> Affix fails Problem {
       :open => found.add_sign(:open)
       :close => found.add_sign(:close)
       :symbol => {
-        while at < marks.size and marks[at].kind is :symbol | :point { at += 1 }
+        while at < marks.size and marks[at].kind is :symbol | :point {
+          invariant 0 < at <= marks.size and mark.start < marks[at - 1].end
+          invariant every k in 0..at { found.has_noted(marks[k]) }
+
+          at += 1
+        }
+
         found.add_word(entry[mark.start..marks[at - 1].end])
       }
 

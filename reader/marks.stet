@@ -59,6 +59,30 @@ pub spec fn cover(marks: [Mark], entry: [u8], size: Int) -> Bool {
     and every at in 1..marks.size { marks[at - 1].end == marks[at].start }
 }
 
+// Which of the marks has the byte at this position.
+pub spec fn mark_at(marks: [Mark], position: Int) -> Int {
+  marks.find_where(mark => position < mark.end) else 0
+}
+
+pub proof fn each_byte_has_its_mark(marks: [Mark], entry: [u8], position: Int) {
+  require cover(marks, entry, entry.size) and 0 <= position < entry.size
+
+  spec own = mark_at(marks, position)
+  claim 0 <= own < marks.size and belongs(entry[position], marks[own].kind)
+  claim every at in 0..marks.size {
+    (position < marks[at].start) == (own < at) and (position < marks[at].end) == (own <= at)
+  }
+
+  prove position < marks[marks.size - 1].end
+  prove marks[own].start <= position < marks[own].end
+  prove every at in own + 1..marks.size { position < marks[at].start }
+}
+
+pub proof fn marks_are_in_order(marks: [Mark], entry: [u8], first: Int) {
+  require cover(marks, entry, entry.size) and 0 <= first < marks.size
+  claim every at in first + 1..marks.size { marks[first].end <= marks[at].start }
+}
+
 const window_size = 64
 
 // A character that starts any later in a window may not end in it, so it's left to the next one.

@@ -93,6 +93,7 @@ pub fn fit(entry: [u8], marks: [Mark]) -> Fit {
     result.as_decimal.has(format) == is_decimal(entry, marks, format)
   }
 
+  claim result.as_whole.bits <= all_formats and result.as_decimal.bits <= all_formats
   claim if result.is_ambiguous() { marks[marks.size - 1].size() == 3 }
 
   whole = whole_number_formats(entry, marks)
@@ -121,6 +122,7 @@ inline fn whole_number_formats(entry: [u8], marks: [Mark]) -> u8 {
     Formats { bits: result }.has(format) == is_whole(entry, marks, format)
   }
 
+  claim result <= all_formats
   claim result == 0 or marks.size == 1 or marks[marks.size - 1].size() == 3
 
   first = marks[0]
