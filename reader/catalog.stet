@@ -139,6 +139,8 @@ pub fn Catalog.read_without_plan(edit self, entry: [u8]) -> (FindingId, Reading)
 }
 
 fn Catalog.read_digits(edit self, found: Layout) -> (FindingId, Reading) {
+  proved require found.is_true()
+
   factor = layout.usual_factor(found.clue.sign)
   reading = (Reading.cents(digits.magnitude(found) * factor)) catch problem { :unreadable(problem) }
   (@id_of(:clue(found.clue)), reading)

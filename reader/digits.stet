@@ -1,27 +1,118 @@
 // Turns an entry's digits into cents.
 
-import ./convention { Problem }
+must not panic
+
+import ./convention { Problem, Reading }
 import ./layout { Layout }
 
 // A number of cents, before its sign is known. For an entry such as 1,234, it's the larger of the
 // two values, which is 1,000 times the other.
 pub type Magnitude = Int where it >= 0
 
-pub fn magnitude(layout: Layout) -> Magnitude fails Problem {
-  entry = layout.entry
-  fraction = entry[min(layout.decimal_at + 1, layout.end)..layout.end]
-  if fraction[min(2, fraction.size)..].any(digit => digit != '0') { fail :fraction_of_cent }
+pub spec fn digits_of(entry: [u8]) -> [u8] { entry.filter(byte => byte.is_digit()) }
 
-  var cents: Magnitude = 0
-  for byte in entry[layout.start..layout.decimal_at] {
-    if byte.is_digit() { cents = append_digit(cents, byte) }
+// How many digits come before a position.
+pub spec fn rank(entry: [u8], position: Int) -> Int {
+  require 0 <= position <= entry.size
+
+  entry[..position].count(byte => byte.is_digit())
+}
+
+// The number that the first `count` digits spell, with zeros in place of any that are missing.
+pub spec fn leading(digits: [u8], count: Int) -> Int {
+  claim result >= 0
+
+  if count <= 0 { return 0 }
+  10 * leading(digits, count - 1) + value_at(digits, count - 1)
+}
+
+pub spec fn value_at(digits: [u8], at: Int) -> Int {
+  if 0 <= at < digits.size and digits[at].is_digit() { Int(digits[at]) - '0' } else { 0 }
+}
+
+// What some digits are worth, if `whole_count` of them come before the decimal mark.
+pub spec fn worth(digits: [u8], whole_count: Int) -> Reading {
+  require whole_count >= 0
+
+  if any at in whole_count + 2..digits.size { digits[at] != '0' } {
+    return :unreadable(:fraction_of_cent)
   }
 
-  for place in 0..2 { cents = append_digit(cents, fraction.get(place) else '0') }
+  cents = leading(digits, whole_count + 2)
+  if cents > Int.max_value() { :unreadable(:too_large) } else { :cents(cents) }
+}
+
+pub proof fn digit_is_at_its_rank(entry: [u8], position: Int) {
+  require 0 <= position < entry.size
+
+  spec digits = digits_of(entry)
+  claim rank(entry, position + 1) == rank(entry, position) + Int(entry[position].is_digit())
+  claim 0 <= rank(entry, position) and rank(entry, position + 1) <= digits.size
+  claim if entry[position].is_digit() { digits[rank(entry, position)] == entry[position] }
+
+  prove entry == entry[..position] + [entry[position]] + entry[position + 1..]
+  prove digits
+    == digits_of(entry[..position])
+      + digits_of([entry[position]])
+      + digits_of(entry[position + 1..])
+}
+
+proof fn more_digits_are_worth_more(digits: [u8], fewer: Int, more: Int) {
+  require fewer <= more
+  claim leading(digits, fewer) <= leading(digits, more)
+  decreases more - fewer
+
+  if fewer < more { more_digits_are_worth_more(digits, fewer, more - 1) }
+}
+
+pub fn magnitude(layout: Layout) -> Magnitude fails Problem {
+  proved require layout.is_true()
+  spec digits = digits_of(layout.entry)
+  spec whole_count = rank(layout.entry, layout.decimal_at)
+  claim if succeeds { worth(digits, whole_count) == :cents(result) }
+  claim if fails problem { worth(digits, whole_count) == :unreadable(problem) }
+
+  entry = layout.entry
+  fraction = entry[min(layout.decimal_at + 1, layout.end)..layout.end]
+  prove every byte in fraction { byte.is_digit() }
+  prove digits_of(fraction) == fraction
+  prove digits_of(entry[layout.end..]) == []
+  prove digits_of(entry[layout.decimal_at..min(layout.decimal_at + 1, layout.end)]) == []
+  prove entry
+    == entry[..layout.decimal_at]
+      + entry[layout.decimal_at..min(layout.decimal_at + 1, layout.end)]
+      + fraction
+      + entry[layout.end..]
+  prove digits == digits_of(entry[..layout.decimal_at]) + fraction
+  prove digits.size == whole_count + fraction.size
+  prove every at in 0..fraction.size { fraction[at] == digits[whole_count + at] }
+  prove every at in whole_count..digits.size { digits[at] == fraction[at - whole_count] }
+  if fraction[min(2, fraction.size)..].any(digit => digit != '0') { fail :fraction_of_cent }
+
+  prove every at in whole_count + 2..digits.size { digits[at] == '0' }
+  prove rank(entry, layout.start) == 0
+  var cents: Magnitude = 0
+  for at in layout.start..layout.decimal_at {
+    invariant cents == leading(digits, rank(entry, at))
+
+    proof digit_is_at_its_rank(entry, at)
+    prove rank(entry, at + 1) <= whole_count
+    proof more_digits_are_worth_more(digits, rank(entry, at + 1), whole_count + 2)
+    if entry[at].is_digit() { cents = append_digit(cents, entry[at]) }
+  }
+
+  for place in 0..2 {
+    invariant cents == leading(digits, whole_count + place)
+
+    proof more_digits_are_worth_more(digits, whole_count + place + 1, whole_count + 2)
+    cents = append_digit(cents, fraction.get(place) else '0')
+  }
+
   cents
 }
 
 fn append_digit(number: Magnitude, digit: u8) -> Magnitude fails Problem {
-  value = digit.to_digit(10) else panic("a fraction has only digits")
-  number.checked_mul(10)?.checked_add(value) else fail :too_large
+  require digit.is_digit()
+
+  number.checked_mul(10)?.checked_add(digit - '0') else fail :too_large
 }
