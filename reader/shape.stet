@@ -1,6 +1,8 @@
 // The fast way to read a short entry. A source has few shapes, such as 0.000,00- and 00,00, so each
 // is worked out once, and every later entry of that shape takes a few vector instructions.
 
+part proofs/shape
+
 import masks
 import ./bits { take_first }
 import ./layout { Layout }
@@ -122,12 +124,34 @@ pub inline fn Shape.digits(self, row: Row) -> Digits {
   digits
 }
 
+// The number that the `count` digits from `start` on spell.
+pub spec fn spelled(digits: [u8], start: Int, count: Int) -> Int {
+  require 0 <= start and start + count <= digits.size
+
+  if count <= 0 { return 0 }
+  10 * spelled(digits, start, count - 1) + (digits[start + count - 1] & 0x0f)
+}
+
 pub inline fn magnitude(digits: Digits) -> Int {
+  claim result == spelled(digits, 0, max_digits) and 0 <= result < 2 * 10.power(16)
+
+  proof halves_make_the_number(digits, 0)
+  prove eight_digits(digits.load_le64(0)) == spelled_8(digits, 0)
+  prove eight_digits(digits.load_le64(8)) == spelled_8(digits, 8)
   eight_digits(digits.load_le64(0)) * 100_000_000 + eight_digits(digits.load_le64(8))
 }
 
 // Joins neighboring digits, then pairs, then fours. The lowest byte is the most significant digit.
 inline fn eight_digits(digits: u64) -> Int {
+  claim result
+    == 10_000 * (
+      100 * (10 * nibble(digits, 0) + nibble(digits, 1)) + 10 * nibble(digits, 2)
+        + nibble(digits, 3)
+    )
+      + 100 * (10 * nibble(digits, 4) + nibble(digits, 5))
+      + 10 * nibble(digits, 6)
+      + nibble(digits, 7)
+
   pairs = (((digits & 0x0f0f_0f0f_0f0f_0f0f) *% (10 * 0x100 + 1)) >> 8) & 0x00ff_00ff_00ff_00ff
   fours = ((pairs *% (100 * 0x1_0000 + 1)) >> 16) & 0x0000_ffff_0000_ffff
   Int((fours *% (10_000 * 0x1_0000_0000 + 1)) >> 32)
@@ -136,6 +160,8 @@ inline fn eight_digits(digits: u64) -> Int {
 // Does the same for the Digits of eight amounts at once.
 pub inline fn eight_magnitudes(digits: [u8]) -> [Int; 8] {
   require digits.size == 8 * max_digits
+  claim every k in 0..8 { result[k] == spelled(digits, k * max_digits, max_digits) }
+  claim every k in 0..8 { 0 <= result[k] < 2 * 10.power(16) }
 
   var pairs = [i16(0); 64], sums = [i32(0); 32], fours = [i16(0); 32], eights = [u32(0); 16]
   var magnitudes = [0; 8]
@@ -143,14 +169,21 @@ pub inline fn eight_magnitudes(digits: [u8]) -> [Int; 8] {
     pairs[k] = i16(((digits.load_le16(2 * k) & 0x0f0f) *% (10 * 0x100 + 1)) >> 8)
   }
 
+  prove every k in 0..64 { pairs[k] == spelled_2(digits, 2 * k) }
   for k in 0..32 { sums[k] = i32(pairs[2 * k]) * 100 + i32(pairs[2 * k + 1]) }
   for k in 0..32 { fours[k] = i16(sums[k]) }
+  prove every k in 0..32 { fours[k] == spelled_4(digits, 4 * k) }
   for k in 0..16 {
     eights[k] = u32(i32(fours[2 * k]) * 10_000 + i32(fours[2 * k + 1]))
   }
 
+  prove every k in 0..16 { eights[k] == spelled_8(digits, 8 * k) }
   for k in 0..8 {
     magnitudes[k] = Int(u64(eights[2 * k]) * 100_000_000 + u64(eights[2 * k + 1]))
+  }
+
+  prove every k in 0..8 { magnitudes[k] == spelled(digits, k * max_digits, max_digits) } by {
+    halves_make_the_number(digits, k * max_digits)
   }
 
   magnitudes
