@@ -15,3 +15,15 @@ pub inline fn take_first(edit mask: u64) -> Int {
   mask = masks.clear_first_set_bit(mask)
   first
 }
+
+pub proof fn equal_if_same_bits(a: u64, b: u64) {
+  require every k in 0..64 { has_bit(a, k) == has_bit(b, k) }
+  claim a == b
+}
+
+// How many of a mask's lowest `count` bits are set.
+pub spec fn ones_below(mask: u64, count: Int) -> Int {
+  require 0 <= count < block_size
+
+  (mask & ((u64(1) << count) - 1)).count_ones()
+}

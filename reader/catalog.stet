@@ -95,7 +95,7 @@ simd fn Catalog.read_by_shape(edit self, row: Row, entry: [u8]) -> (FindingId, R
   if not @plans[@slots[slot]].shape.has_layout_of(row) {
     finding = {
       found = layout.of_entry(entry, edit @marks)
-      if not wanted.place_digits(found) { return @read_digits(found) }
+      if not wanted.place_digits(found.decimal_at) { return @read_digits(found) }
       Finding.clue(found.clue)
     } catch problem {
       :malformed(problem)

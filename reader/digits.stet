@@ -1,5 +1,7 @@
 // Turns an entry's digits into cents.
 
+part proofs/digits
+
 must not panic
 
 import ./convention { Problem, Reading }
@@ -40,29 +42,6 @@ pub spec fn worth(digits: [u8], whole_count: Int) -> Reading {
 
   cents = leading(digits, whole_count + 2)
   if cents > Int.max_value() { :unreadable(:too_large) } else { :cents(cents) }
-}
-
-pub proof fn digit_is_at_its_rank(entry: [u8], position: Int) {
-  require 0 <= position < entry.size
-
-  spec digits = digits_of(entry)
-  claim rank(entry, position + 1) == rank(entry, position) + Int(entry[position].is_digit())
-  claim 0 <= rank(entry, position) and rank(entry, position + 1) <= digits.size
-  claim if entry[position].is_digit() { digits[rank(entry, position)] == entry[position] }
-
-  prove entry == entry[..position] + [entry[position]] + entry[position + 1..]
-  prove digits
-    == digits_of(entry[..position])
-      + digits_of([entry[position]])
-      + digits_of(entry[position + 1..])
-}
-
-proof fn more_digits_are_worth_more(digits: [u8], fewer: Int, more: Int) {
-  require fewer <= more
-  claim leading(digits, fewer) <= leading(digits, more)
-  decreases more - fewer
-
-  if fewer < more { more_digits_are_worth_more(digits, fewer, more - 1) }
 }
 
 pub fn magnitude(layout: Layout) -> Magnitude fails Problem {

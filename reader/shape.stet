@@ -3,9 +3,11 @@
 
 part proofs/shape
 
+must not panic
+
 import masks
-import ./bits { take_first }
-import ./layout { Layout }
+import ./bits { equal_if_same_bits, ones_below, take_first }
+import ./digits { digit_is_at_its_rank, digits_of, leading, rank, same_rank, value_at, worth }
 
 pub const row_size = 64
 pub const max_digits = 16
@@ -16,8 +18,13 @@ pub type Row = [u8; row_size]
 // The digits of a number of cents, most significant first. The low four bits of each are its value.
 pub type Digits = [u8; max_digits]
 
+pub spec fn is_row_of(entry: [u8], row: Row) -> Bool {
+  entry.size < row_size and every k in 0..row_size { row[k] == (entry.get(k) else ' ') }
+}
+
 pub inline fn row_of(entry: [u8]) -> Row {
   require entry.size < row_size
+  claim is_row_of(entry, result)
 
   var row = [u8(' '); row_size]
   row[..entry.size].copy_from(entry)
@@ -27,6 +34,7 @@ pub inline fn row_of(entry: [u8]) -> Row {
 // The entry is the first `size` bytes of `window`. Without AVX-512, this is far faster than row_of.
 pub inline fn row_in(window: [u8], size: u8) -> Row {
   require window.size == row_size and size < row_size
+  claim is_row_of(window[..size], result)
 
   var row = [u8(0); row_size]
   for k in 0..row_size { row[k] = window[k] }
@@ -37,7 +45,11 @@ pub inline fn row_in(window: [u8], size: u8) -> Row {
   row
 }
 
-inline fn digits_in(row: Row) -> u64 { masks.bitmask_x64(k => row[k] is '0'..='9') }
+inline fn digits_in(row: Row) -> u64 {
+  claim every k in 0..row_size { has_bit(result, k) == row[k].is_digit() }
+
+  masks.bitmask_x64(k => row[k] is '0'..='9')
+}
 
 // Tells apart the shapes that one client writes, by two bits for each byte. Every digit has one of
 // the bits 0x14, as do a minus and the D of DR, but a plus and the C of CR don't. The top bits of a
@@ -50,7 +62,7 @@ pub inline fn quick_hash(row: Row) -> u64 {
 // The rows that have one Layout, and a whole number of cents.
 pub type Shape {
   // Each byte is from `low` to `low + span`.
-  low: Row,
+  pub readonly low: Row,
   span: Row,
 
   // Where the Digits are. One that isn't written comes from the row's last byte, which is a space.
@@ -60,13 +72,75 @@ pub type Shape {
   below_cent: u64 = 0,
 }
 
-// Any digit can stand for any other, except where a lone 0 would be the first group, as in 0,125.
-pub inline fn of_row(row: Row) -> Shape {
-  digits = digits_in(row)
+// Whether a row's bytes are the lowest of their shape, and the spans let in no other shape's.
+pub spec fn Shape.is_tight(self) -> Bool {
+  opaque
+  lone = lone_digit_at(digits_in(@low))
+  every k in 0..row_size {
+    (low, span, is_below_cent) = (@low[k], @span[k], has_bit(@below_cent, k))
+    if not low.is_digit() {
+      span == 0 and not is_below_cent
+    } else if k == lone {
+      ((low == '0' and span == 0) or (low == '1' and span == 8)) and not is_below_cent
+    } else {
+      low == '0' and span == if is_below_cent { 0 } else { 9 }
+    }
+  }
+}
+
+// Whether `low` is the row with zeros for its digits, but with a 1 for a lone one that isn't 0.
+pub spec fn is_outline_of(row: Row, low: Row) -> Bool {
+  lone = lone_digit_at(digits_in(row))
+  every k in 0..row_size {
+    low[k]
+      == if not row[k].is_digit() { row[k] } else if k == lone { min(row[k], '1') } else { '0' }
+  }
+}
+
+// Whether the shape knows where its digits are, if `whole_count` are before the decimal mark.
+pub spec fn Shape.is_placed(self, whole_count: Int) -> Bool {
+  opaque
+  0 <= whole_count <= max_digits - 2 and @is_placed_up_to(row_size, whole_count)
+}
+
+spec fn Shape.is_placed_up_to(self, end: Int, whole_count: Int) -> Bool {
+  require 0 <= end <= row_size
+
+  first_place = max_digits - 2 - whole_count
+  (every place in 0..max_digits {
+    at = Int(@positions[place])
+    if 0 <= place - first_place < rank(@low, end) {
+      at < row_size and @low[at].is_digit() and rank(@low, at) == place - first_place
+    } else {
+      at == row_size - 1
+    }
+  })
+    and every k in 0..row_size {
+      has_bit(@below_cent, k)
+        == (k < end and @low[k].is_digit() and rank(@low, k) >= whole_count + 2)
+    }
+}
+
+pub spec fn Shape.has_no_places(self) -> Bool {
+  @below_cent == 0 and every place in 0..max_digits { @positions[place] == row_size - 1 }
+}
+
+// Where a digit stands alone before three or more others, or 64 if the first one doesn't.
+inline fn lone_digit_at(digits: u64) -> u8 {
+  claim result <= row_size
+  claim result == row_size
+    or (has_bit(digits, result) and every k in 0..Int(result) { not has_bit(digits, k) })
+
   first_digit = digits & (0 -% digits)
   lone_digit = if digits.count_ones() > 3 { first_digit & ~(digits >> 1) } else { 0 }
-  lone_at = u8(lone_digit.trailing_zeros())
+  u8(lone_digit.trailing_zeros())
+}
 
+// Any digit can stand for any other, except where a lone 0 would be the first group, as in 0,125.
+pub inline fn of_row(row: Row) -> Shape {
+  claim is_outline_of(row, result.low) and result.is_tight() and result.has_no_places()
+
+  lone_at = lone_digit_at(digits_in(row))
   var low = [u8(0); row_size], span = [u8(0); row_size]
   for k in 0..row_size {
     is_digit = row[k] is '0'..='9'
@@ -75,30 +149,47 @@ pub inline fn of_row(row: Row) -> Shape {
     span[k] = if u8(k) == lone_at { lone_span } else if is_digit { 9 } else { 0 }
   }
 
+  prove is_outline_of(row, low)
+  proof equal_if_same_bits(digits_in(row), digits_in(low))
   Shape { low, span }
 }
 
 // Notes where the digits are. Returns false if there are too many.
-pub inline fn Shape.place_digits(edit self, layout: Layout) -> Bool {
-  require layout.end < row_size
+pub inline fn Shape.place_digits(edit self, decimal_at: Size) -> Bool {
+  require decimal_at < row_size
+  proved require @is_tight() and @has_no_places()
+  claim @low == old @low
+  claim if result { @is_tight() and @is_placed(rank(@low, decimal_at)) }
 
   var digits = digits_in(@low)
-  whole_count = (digits & ((u64(1) << layout.decimal_at) - 1)).count_ones()
+  whole_count = (digits & ((u64(1) << decimal_at) - 1)).count_ones()
+  proof ones_are_digits(@low, decimal_at)
   if whole_count > max_digits - 2 { return false }
 
   var place = max_digits - 2 - whole_count
+  spec var from = 0
   while digits != 0 {
+    invariant 0 <= from <= row_size and @low == old @low
+    invariant every k in 0..row_size { has_bit(digits, k) == (k >= from and @low[k].is_digit()) }
+    invariant place == max_digits - 2 - whole_count + rank(@low, from)
+    invariant @is_tight() and @is_placed_up_to(from, whole_count)
+
     at = take_first(edit digits)
+    proof same_rank(@low, from, at)
+    proof digit_is_at_its_rank(@low, at)
     if place < max_digits {
       @positions[place] = u8(at)
     } else {
+      prove at != lone_digit_at(digits_in(@low))
       @span[at] = 0
       @below_cent |= u64(1) << at
     }
 
     place += 1
+    spec from = at + 1
   }
 
+  proof same_rank(@low, from, row_size)
   true
 }
 
@@ -110,6 +201,8 @@ pub inline fn Shape.hash(self) -> u64 {
 
 // Has a bit for each byte that keeps the row from having this shape.
 pub inline fn Shape.misfits(self, row: Row) -> u64 {
+  claim every k in 0..row_size { has_bit(result, k) == (row[k] -% @low[k] > @span[k]) }
+
   masks.bitmask_x64(k => row[k] -% @low[k] > @span[k])
 }
 
@@ -119,6 +212,8 @@ pub inline fn Shape.has_layout_of(self, row: Row) -> Bool {
 }
 
 pub inline fn Shape.digits(self, row: Row) -> Digits {
+  claim every k in 0..max_digits { result[k] == row[Int(@positions[k] & 63)] }
+
   var digits = [u8(0); max_digits]
   for k in 0..max_digits { digits[k] = row[Int(@positions[k] & 63)] }
   digits

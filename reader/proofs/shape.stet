@@ -31,3 +31,121 @@ spec fn nibble(word: u64, k: Int) -> Int {
 
   Int((word >> (8 * k)) & 0x0f)
 }
+
+proof fn ones_are_digits(row: Row, end: Int) {
+  require 0 <= end < row_size
+  claim ones_below(digits_in(row), end) == rank(row, end)
+  decreases end
+
+  if end > 0 {
+    ones_are_digits(row, end - 1)
+    one_more_bit(digits_in(row), end - 1)
+  }
+}
+
+proof fn one_more_bit(mask: u64, k: Int) {
+  require 0 <= k < 63
+  claim ones_below(mask, k + 1) == ones_below(mask, k) + Int(has_bit(mask, k))
+}
+
+// A shape accepts exactly the rows that have its outline.
+pub proof fn accepts_its_own_rows(shape: Shape, row: Row) {
+  require shape.is_tight()
+  claim shape.has_layout_of(row) == is_outline_of(row, shape.low)
+
+  spec strays = shape.misfits(row) & ~(shape.below_cent & digits_in(row))
+  prove every k in 0..row_size {
+    has_bit(strays, k)
+      == (has_bit(shape.misfits(row), k)
+        and not (has_bit(shape.below_cent, k) and row[k].is_digit()))
+  }
+
+  unfold shape.is_tight()
+  if shape.has_layout_of(row) {
+    prove every k in 0..row_size { not has_bit(strays, k) }
+    prove every k in 0..row_size { row[k].is_digit() == shape.low[k].is_digit() } by {
+      prove not has_bit(strays, k)
+    }
+
+    equal_if_same_bits(digits_in(row), digits_in(shape.low))
+    prove is_outline_of(row, shape.low)
+  }
+
+  if is_outline_of(row, shape.low) {
+    equal_if_same_bits(digits_in(row), digits_in(shape.low))
+    equal_if_same_bits(strays, 0)
+  }
+}
+
+pub proof fn same_ranks(a: [u8], b: [u8], end: Int) {
+  require 0 <= end <= a.size and end <= b.size
+  require every k in 0..end { a[k].is_digit() == b[k].is_digit() }
+  claim rank(a, end) == rank(b, end)
+  decreases end
+
+  if end > 0 { same_ranks(a, b, end - 1) }
+}
+
+// The digits that a shape picks from a row are its cents, unless one that it leaves out isn't 0.
+pub proof fn picks_the_cents(shape: Shape, row: Row, whole_count: Int) {
+  require shape.is_tight() and shape.is_placed(whole_count) and is_outline_of(row, shape.low)
+  require row[row_size - 1] == ' '
+
+  spec value = worth(digits_of(row), whole_count)
+  claim if shape.misfits(row) == 0 {
+    value is :cents(cents) and cents == spelled(shape.digits(row), 0, max_digits)
+  } else {
+    value == :unreadable(:fraction_of_cent)
+  }
+
+  spec (digits, picked) = (digits_of(row), shape.digits(row))
+  spec first_place = max_digits - 2 - whole_count
+  unfold shape.is_placed(whole_count)
+  prove every k in 0..row_size + 1 { rank(row, k) == rank(shape.low, k) } by {
+    same_ranks(row, shape.low, k)
+  }
+
+  prove rank(row, row_size) == digits.size
+  prove every place in 0..max_digits {
+    Int(picked[place] & 0x0f) == value_at(digits, place - first_place)
+  } by {
+    digit_is_at_its_rank(row, shape.positions[place])
+  }
+
+  prove every count in 0..max_digits + 1 {
+    spelled(picked, 0, count) == leading(digits, count - first_place)
+  }
+
+  prove spelled(picked, 0, max_digits) == magnitude(picked)
+  misfits_are_below_cent(shape, row)
+  if shape.misfits(row) == 0 {
+    prove every at in whole_count + 2..digits.size { digits[at] == '0' } by {
+      spec k = position_of_digit(row, at)
+      prove not has_bit(shape.misfits(row), k)
+      digit_is_at_its_rank(row, k)
+    }
+  } else {
+    spec k = masks.first_set_bit(shape.misfits(row))
+    prove has_bit(shape.misfits(row), k)
+    digit_is_at_its_rank(row, k)
+    prove digits[rank(row, k)] != '0'
+  }
+}
+
+proof fn misfits_are_below_cent(shape: Shape, row: Row) {
+  require shape.is_tight() and is_outline_of(row, shape.low)
+  claim every k in 0..row_size {
+    has_bit(shape.misfits(row), k) == (has_bit(shape.below_cent, k) and row[k] != '0')
+  }
+
+  unfold shape.is_tight()
+  equal_if_same_bits(digits_in(row), digits_in(shape.low))
+}
+
+spec fn position_of_digit(entry: [u8], number: Int) -> Int {
+  require 0 <= number < rank(entry, entry.size)
+  claim 0 <= result < entry.size and entry[result].is_digit() and rank(entry, result) == number
+
+  last = entry.size - 1
+  if rank(entry, last) <= number { last } else { position_of_digit(entry[..last], number) }
+}
