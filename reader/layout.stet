@@ -4,7 +4,9 @@ must not panic
 
 import ./convention { Format, Negative, Problem }
 import ./currencies { Currency }
-import ./marks { Mark, cover, each_byte_has_its_mark, locate, mark_at, marks_are_in_order }
+import ./marks {
+  Mark, cover, each_byte_has_its_mark, locate, mark_at, marks_of, marks_are_in_order,
+}
 import ./number { Fit }
 
 pub type Sign = unsigned | leading_minus | trailing_minus | parentheses | credit | debit
@@ -92,14 +94,42 @@ pub spec fn keeps_sign(entry: [u8], sign: Sign) -> Bool {
   }
 }
 
+// What's true of an outline is true of any text that it stands for.
+pub proof fn digits_dont_move_marks(found: Layout, text: [u8]) {
+  require found.is_true() and found.entry.size <= text.size <= 1 << 48
+  require every at in 0..text.size {
+    text[at] == (found.entry.get(at) else ' ')
+      or (text[at].is_digit() and found.entry.get(at) is some('0'..='9'))
+  }
+
+  claim Layout { ..found, entry: text }.is_true()
+
+  spec moved = Layout { ..found, entry: text }
+  prove every format: Format { moved.has_decimal_mark_of(format) } by {
+    prove found.has_decimal_mark_of(format)
+  }
+}
+
 // What is written on one side of the number.
 type Affix { sign: SignMark? = none, currency: Currency? = none }
 type SignMark = minus | plus | open | close | credit | debit
 
+// The layout is a function of the entry's bytes alone, whatever was left in the scratch space.
+pub spec fn layout_of(entry: [u8]) -> Layout fails Problem {
+  opaque
+
+  claim if succeeds { result.entry == entry and result.is_true() }
+  claim if entry.is_empty() { fails :blank }
+
+  if entry.size > 1 << 48 { fail :too_large }  // No program can hold such an entry.
+  of_marks(entry, marks_of(entry))
+}
+
 // `marks` is only scratch space, which saves an allocation for each entry.
 pub fn of_entry(entry: [u8], edit marks: List<Mark>) -> Layout fails Problem {
   from entry
-  claim if succeeds { result.entry == entry and result.is_true() }
+  claim if succeeds { layout_of(entry) succeeds and layout_of(entry) == result }
+  claim if fails problem { layout_of(entry) fails problem }
 
   locate(entry, edit marks)
   of_marks(entry, marks)
@@ -108,7 +138,10 @@ pub fn of_entry(entry: [u8], edit marks: List<Mark>) -> Layout fails Problem {
 inline fn of_marks(entry: [u8], marks: [Mark]) -> Layout fails Problem {
   from entry
   proved require cover(marks, entry, entry.size)
+  claim never panics
+  claim terminates
   claim if succeeds { result.entry == entry and result.is_true() }
+  claim if entry.is_empty() { fails :blank }
 
   first_digits = marks.find_where(mark => mark.kind == :digits) else {
     fail if marks.all(is_blank) { Problem.blank } else { Problem.no_digits }

@@ -224,14 +224,33 @@ inline fn bits_in(window: [u8; window_size], low: u8, high: u8) -> u64 {
 }
 
 // Replaces `marks` with the entry's marks, which cover all of its bytes in order.
-pub simd fn locate(entry: [u8], edit marks: List<Mark>) {
-  claim cover(marks, entry, entry.size)
+pub inline fn locate(entry: [u8], edit marks: List<Mark>) {
+  claim marks == marks_of(entry)
 
   marks.clear()
+  add_marks(entry, edit marks)
+}
+
+pub fn marks_of(entry: [u8]) -> List<Mark> {
+  claim cover(result, entry, entry.size)
+  claim never panics
+  claim terminates
+
+  var marks = List<Mark>()
+  add_marks(entry, edit marks)
+  marks
+}
+
+simd fn add_marks(entry: [u8], edit marks: List<Mark>) {
+  proved require marks.is_empty()
+  claim cover(marks, entry, entry.size)
+  claim never panics
+  claim terminates
 
   var at: Size = 0
   while at < entry.size {
-    invariant at <= entry.size and cover(marks, entry, at)
+    invariant at <= entry.size and cover(marks, entry, at) and marks.size <= at
+    decreases entry.size - at
 
     loaded = min(entry.size - at, window_size)
     var window = [u8(0); window_size]
@@ -242,7 +261,8 @@ pub simd fn locate(entry: [u8], edit marks: List<Mark>) {
     last_byte = u64(1) << (size - 1)
     var ends = ((found.starts >> 1) & (last_byte - 1)) | last_byte, start = 0
     while ends != 0 {
-      invariant 0 <= start <= size and cover(marks, entry, at + start)
+      invariant 0 <= start <= size and cover(marks, entry, at + start) and marks.size <= at + start
+      decreases size - start
       invariant start == size or has_bit(found.starts, start)
       invariant every k in 0..window_size {
         has_bit(ends, k) == (start <= k < size and (k == size - 1 or has_bit(found.starts, k + 1)))

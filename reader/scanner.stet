@@ -8,9 +8,10 @@
 
 import masks
 import ./bits { block_size, take_first }
-import ./catalog { Catalog, Finding, FindingId }
+import ./catalog { Catalog, FindingId }
 import ./convention { Reading }
 import ./lines { Starts }
+import ./parsing { Finding }
 import ./shape { Row, max_digits, row_size }
 
 pub data Scan {

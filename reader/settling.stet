@@ -3,9 +3,9 @@
 
 import masks
 import ./bits { block_size, take_first }
-import ./catalog { Finding }
 import ./convention { Part, Reading }
 import ./evidence { Evidence, role_count }
+import ./parsing { Finding }
 import ./ruling { Ruling }
 import ./scanner { Scan }
 import ./vote { Verdict }

@@ -193,6 +193,14 @@ pub inline fn Shape.place_digits(edit self, decimal_at: Size) -> Bool {
   true
 }
 
+// The size of the shape's entries, without any spaces at their end.
+pub inline fn written_size(low: Row) -> Size {
+  claim result <= row_size and every k in result..row_size { low[k] == ' ' }
+  claim result == 0 or low[result - 1] != ' '
+
+  row_size - masks.bitmask_x64(k => low[k] != ' ').leading_zeros()
+}
+
 pub inline fn Shape.hash(self) -> u64 {
   var hash: u64 = 0
   for k in 0..8 { hash = hash +% @low.load_le64(8 * k).rotate_left(7 * k) }

@@ -1,0 +1,43 @@
+// What one entry says, as a function of its own bytes. The scan is proved to agree with this,
+// whatever it has remembered from other entries.
+
+import ./convention { Problem, Reading }
+import ./digits { digits_of, rank, worth }
+import ./layout { Clue, layout_of, usual_factor }
+import ./shape { Row, row_size }
+
+// A malformed entry fits no convention, and so has no vote.
+pub type Finding = clue(Clue) | malformed(Problem)
+
+// `unsigned` is the entry's magnitude in cents, or else why it has none.
+pub data Parsed { finding: Finding, unsigned: Reading }
+
+pub const padding = ascii_set(" \t\r\n")
+
+pub spec fn parse(padded: [u8]) -> Parsed {
+  opaque
+  entry = if padded.size < row_size { padded } else { padded.trim_chars(padding) }
+  if entry.size < row_size { parse_row(shape.row_of(entry)) } else { parse_as(entry, entry) }
+}
+
+// A short entry's marks are looked for in its outline, which is the same for all of its shape.
+pub spec fn parse_row(row: Row) -> Parsed { parse_as(outline(shape.of_row(row).low), row) }
+
+pub spec fn outline(low: Row) -> [u8] { low[..shape.written_size(low)] }
+
+pub spec fn parse_as(pattern: [u8], text: [u8]) -> Parsed {
+  found = layout_of(pattern) catch problem {
+    return Parsed { finding: :malformed(problem), unsigned: :unreadable(problem) }
+  }
+
+  unsigned = worth(digits_of(text), rank(pattern, found.decimal_at))
+  Parsed { finding: :clue(found.clue), unsigned }
+}
+
+// The scan gives an amount its sign's usual meaning. A malformed entry's reading may be anything.
+pub spec fn Parsed.is_scanned_as(self, finding: Finding, reading: Reading) -> Bool {
+  if finding != @finding { return false }
+  :clue(clue) = finding else return true
+  :cents(magnitude) = @unsigned else return reading == @unsigned
+  magnitude >= 0 and reading is :cents(cents) and cents == magnitude * usual_factor(clue.sign)
+}
