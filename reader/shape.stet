@@ -6,7 +6,7 @@ part proofs/shape
 must not panic
 
 import masks
-import ./bits { equal_if_same_bits, ones_below, take_first }
+import ./bits { equal_if_same_bits, count_ones_counts, ones_count_items, take_first }
 import ./digits { digit_is_at_its_rank, digits_of, leading, rank, same_rank, value_at, worth }
 
 pub const row_size = 64
@@ -163,7 +163,8 @@ pub inline fn Shape.place_digits(edit self, decimal_at: Size) -> Bool {
 
   var digits = digits_in(@low)
   whole_count = (digits & ((u64(1) << decimal_at) - 1)).count_ones()
-  proof ones_are_digits(@low, decimal_at)
+  proof count_ones_counts(digits, decimal_at)
+  proof ones_count_items(digits, @low, 0, byte => byte.is_digit(), decimal_at)
   if whole_count > max_digits - 2 { return false }
 
   var place = max_digits - 2 - whole_count

@@ -32,22 +32,6 @@ spec fn nibble(word: u64, k: Int) -> Int {
   Int((word >> (8 * k)) & 0x0f)
 }
 
-proof fn ones_are_digits(row: Row, end: Int) {
-  require 0 <= end < row_size
-  claim ones_below(digits_in(row), end) == rank(row, end)
-  decreases end
-
-  if end > 0 {
-    ones_are_digits(row, end - 1)
-    one_more_bit(digits_in(row), end - 1)
-  }
-}
-
-proof fn one_more_bit(mask: u64, k: Int) {
-  require 0 <= k < 63
-  claim ones_below(mask, k + 1) == ones_below(mask, k) + Int(has_bit(mask, k))
-}
-
 // A shape accepts exactly the rows that have its outline.
 pub proof fn accepts_its_own_rows(shape: Shape, row: Row) {
   require shape.is_tight()
