@@ -37,7 +37,7 @@ fn scan_entries(entries: [Str], count: Int) -> Pieces {
 fn scan_lines(text: [u8], count: Int) -> Pieces {
   index = lines.Index.new(text, count)
   scan_each(index.line_count(), count, (first, edit readings) => {
-    scanner.scan_lines(text[index.start_of(first)..], edit readings)
+    scanner.scan_lines(index, first, edit readings)
   })
 }
 
@@ -46,9 +46,9 @@ inline fn scan_each(
   count: Int,
   scan: pure fn(Size, edit [Reading]) -> Scan,
 ) -> Pieces {
-  piece_size = entry_count / count + 1
+  piece_size = min(entry_count / count + 1, scanner.max_entries)
   var readings = List.filled(entry_count, Reading.cents(0))
-  scans = map_pieces(edit readings, piece_size, count > 1, Scan {}, scan)
+  scans = map_pieces(edit readings, piece_size, count > 1, Scan.empty(), scan)
   Pieces { readings, piece_size, scans }
 }
 

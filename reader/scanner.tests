@@ -19,7 +19,7 @@ fn expect_paths_agree(entries: [List<u8>]) {
   })
 
   var readings = List.filled(expected.size, Reading.cents(0))
-  expect scan_lines(text, edit readings).outcomes(readings) == expected
+  expect scan_lines(Index.new(text, 1), 0, edit readings).outcomes(readings) == expected
 
   texts = (text.utf8() else return).split('\n').list()
   readings.fill(:cents(0))

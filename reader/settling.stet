@@ -52,7 +52,7 @@ pub simd fn settle(
   var blocks = List.filled(scan.ids.size / block_size, [u64(0); role_count])
   for number in 0..blocks.size {
     first = number * block_size
-    ids = scan.small_ids(first, shuffled_ids)
+    ids = scanner.small_ids(scan.ids, first, shuffled_ids)
     var flags = [u8(0); block_size]
     for k in 0..block_size { flags[k] = flags_by_id[Int(ids[k] & 63)] }
     blocks[number] = [having(flags, 1), having(flags, 2), having(flags, 4), having(flags, 8)]

@@ -14,7 +14,7 @@ proof fn a_line_follows_each_break(text: [u8], at: Int, number: Int) {
   ones_count_items(breaks, text, at, byte => byte == '\n', nth_bit(breaks, number))
 }
 
-proof fn each_break_adds_a_part(text: [u8]) {
+pub proof fn each_break_adds_a_part(text: [u8]) {
   claim text.parts('\n').size == breaks_up_to(text, text.size) + 1
   decreases text.size
 

@@ -133,3 +133,14 @@ spec fn position_of_digit(entry: [u8], number: Int) -> Int {
   last = entry.size - 1
   if rank(entry, last) <= number { last } else { position_of_digit(entry[..last], number) }
 }
+
+pub proof fn same_digits_spell_the_same(a: [u8], a_start: Int, b: [u8], b_start: Int, count: Int) {
+  require 0 <= a_start and a_start + count <= a.size and 0 <= b_start and b_start + count <= b.size
+  require every k in 0..count { a[a_start + k] == b[b_start + k] }
+  claim spelled(a, a_start, count) == spelled(b, b_start, count)
+  decreases count
+
+  if count > 0 {
+    same_digits_spell_the_same(a, a_start, b, b_start, count - 1)
+  }
+}
