@@ -1,0 +1,87 @@
+part of vote
+
+spec fn is_about(question: Question, part: Part) -> Bool {
+  match question {
+    :has_a_vote => true
+    :fits_format(_) | :needs_mark(_, _) => part == :format
+    :fits_negative(_) | :is_credit => part == :negative
+    :fits_currency(_) | :names_currency(_) => part == :currency
+  }
+}
+
+proof fn alike_clues_agree(a: Clue, b: Clue, part: Part) {
+  require key_of(a, part) == key_of(b, part)
+  claim every question: Question {
+    if is_about(question, part) { says_yes(a, question) == says_yes(b, question) }
+  }
+
+  prove if part == :format {
+    every format: Format { a.fit.has(format) == b.fit.has(format) }
+  }
+
+  prove if part == :negative { a.sign == b.sign }
+  prove if part == :currency { a.currency == b.currency }
+}
+
+proof fn one_yes_is_a_vote(tallies: [Tally], question: Question) {
+  claim (yes_votes(tallies, question) > 0) == tallies.any(tally => says_yes(tally.clue, question))
+  claim yes_votes(tallies, question) >= 0
+}
+
+// Whether `part` is `whole` with some items left out.
+spec fn is_part_of<T: Exact>(part: [T], whole: [T]) -> Bool {
+  opaque
+
+  decreases whole.size
+
+  if part.is_empty() or whole.is_empty() { return part.is_empty() }
+  earlier = whole[..whole.size - 1]
+  is_part_of(part, earlier)
+    or (identical(part[part.size - 1], whole[whole.size - 1])
+      and is_part_of(part[..part.size - 1], earlier))
+}
+
+proof fn filter_gives_a_part<T: Exact>(items: [T], keeps: fn(T) -> Bool) {
+  claim is_part_of(items.filter(keeps), items)
+  decreases items.size
+
+  unfold is_part_of(items.filter(keeps), items)
+  if items.size > 0 {
+    spec (earlier, last) = (items[..items.size - 1], items[items.size - 1])
+    filter_gives_a_part(earlier, keeps)
+    prove identical(
+      items.filter(keeps),
+      earlier.filter(keeps) + if keeps(last) { [last] } else { [] },
+    )
+  }
+}
+
+proof fn a_part_keeps_order<T: Exact>(part: [T], whole: [T], is_before: fn(T, T) -> Bool) {
+  require is_part_of(part, whole) and is_increasing(whole, is_before)
+  claim is_increasing(part, is_before)
+  claim every item in part {
+    any other in whole { identical(item, other) }
+  }
+
+  decreases whole.size
+
+  unfold is_part_of(part, whole)
+  if part.size > 0 {
+    spec earlier = whole[..whole.size - 1]
+    if is_part_of(part, earlier) {
+      a_part_keeps_order(part, earlier, is_before)
+    } else {
+      a_part_keeps_order(part[..part.size - 1], earlier, is_before)
+    }
+  }
+}
+
+proof fn survivors_keep_their_order(all: Convention, kept: Convention) {
+  require is_in_order(all) and is_part_of(kept.formats, all.formats)
+  require is_part_of(kept.negatives, all.negatives) and is_part_of(kept.currencies, all.currencies)
+  claim is_in_order(kept)
+
+  a_part_keeps_order(kept.formats, all.formats, (a, b) => Int(a) < Int(b))
+  a_part_keeps_order(kept.negatives, all.negatives, (a, b) => Int(a) < Int(b))
+  a_part_keeps_order(kept.currencies, all.currencies, (a, b) => a < b)
+}
