@@ -74,10 +74,16 @@ proof fn ones_are_at_most(mask: u64, end: Int, most: Int) {
 }
 
 pub proof fn bits_are_taken_in_order(mask: u64, number: Int) {
-  require 0 <= number < ones_below(mask, block_size)
+  require 0 <= number
 
   spec at = nth_bit(mask, number)
-  claim has_bit(mask, at) and ones_below(mask, at) == number
+  claim if number < ones_below(mask, block_size) {
+    has_bit(mask, at) and ones_below(mask, at) == number
+  } else {
+    at == block_size
+  }
+
+  claim every k in 0..block_size + 1 { (at < k) == (number < ones_below(mask, k)) }
   claim every k in 0..block_size {
     has_bit(after_taking(mask, number), k) == (has_bit(mask, k) and ones_below(mask, k) >= number)
   }
@@ -87,15 +93,39 @@ pub proof fn bits_are_taken_in_order(mask: u64, number: Int) {
   spec rest = after_taking(mask, number)
   if number > 0 {
     bits_are_taken_in_order(mask, number - 1)
-    spec before = nth_bit(mask, number - 1)
     prove every k in 0..block_size {
       has_bit(rest, k) == (has_bit(mask, k) and ones_below(mask, k) >= number)
-    } by {
-      if k <= before { ones_only_grow(mask, k, before) } else { ones_only_grow(mask, before, k) }
     }
   }
 
-  if rest == 0 { ones_are_at_most(mask, block_size, number) }
-  prove has_bit(rest, at) and every k in 0..at { not has_bit(rest, k) }
+  prove (rest == 0 or has_bit(rest, at)) and every k in 0..at { not has_bit(rest, k) }
   ones_are_at_most(mask, at, number)
+  ones_only_grow(mask, at, block_size)
+  prove every k in 0..block_size + 1 { (at < k) == (number < ones_below(mask, k)) } by {
+    if k <= at { ones_only_grow(mask, k, at) } else { ones_only_grow(mask, at, k) }
+  }
+}
+
+pub proof fn ones_and_zeros_add_up(mask: u64, count: Int) {
+  require 0 <= count <= block_size
+  claim ones_below(mask, count) + ones_below(~mask, count) == count
+  decreases count
+
+  unfold ones_below(mask, count)
+  unfold ones_below(~mask, count)
+  if count > 0 { ones_and_zeros_add_up(mask, count - 1) }
+}
+
+pub proof fn ones_of_a_byte(mask: u64, shift: Int, count: Int) {
+  require 0 <= shift <= block_size - 8 and 0 <= count <= 8
+  claim ones_below(mask, shift + count)
+    == ones_below(mask, shift) + ones_below(u8.wrap(mask >> shift), count)
+  decreases count
+
+  unfold ones_below(mask, shift + count)
+  unfold ones_below(u8.wrap(mask >> shift), count)
+  if count > 0 {
+    ones_of_a_byte(mask, shift, count - 1)
+    prove has_bit(u8.wrap(mask >> shift), count - 1) == has_bit(mask, shift + count - 1)
+  }
 }
