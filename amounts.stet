@@ -4,7 +4,7 @@ pub module
 
 import ./reader/convention
 import ./reader/evidence { Evidence, Role }
-import ./reader/pieces { Pieces }
+import ./reader/pieces { Pieces, Settled }
 import ./reader/vote
 
 pub type Convention = convention.Convention
@@ -47,8 +47,8 @@ pub fn read_lines(text: [u8], known: Convention = Convention {}) -> Report {
 
 fn settle(take source: Pieces, known: Convention) -> Report {
   verdict = vote.decide(source.tallies(), known)
-  found = source.settle(verdict)
-  Report { readings: take source.readings, convention: verdict.survivors, found }
+  Settled { readings, evidence: found } = source.settle(verdict)
+  Report { readings, convention: verdict.survivors, found }
 }
 
 // Returns every entry's value, or fails if even one has none.

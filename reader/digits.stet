@@ -35,6 +35,7 @@ pub spec fn value_at(digits: [u8], at: Int) -> Int {
 // What some digits are worth, if `whole_count` of them come before the decimal mark.
 pub spec fn worth(digits: [u8], whole_count: Int) -> Reading {
   require whole_count >= 0
+  claim result is :unreadable(_) or (result is :cents(cents) and cents >= 0)
 
   if any at in whole_count + 2..digits.size { digits[at] != '0' } {
     return :unreadable(:fraction_of_cent)

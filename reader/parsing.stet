@@ -11,6 +11,7 @@ pub type Finding = clue(Clue) | malformed(Problem)
 
 // `unsigned` is the entry's magnitude in cents, or else why it has none.
 pub data Parsed { finding: Finding, unsigned: Reading }
+  where unsigned is :unreadable(_) or (unsigned is :cents(cents) and cents >= 0)
 
 pub const padding = ascii_set(" \t\r\n")
 
@@ -39,5 +40,5 @@ pub spec fn Parsed.is_scanned_as(self, finding: Finding, reading: Reading) -> Bo
   if finding != @finding { return false }
   :clue(clue) = finding else return true
   :cents(magnitude) = @unsigned else return reading == @unsigned
-  magnitude >= 0 and reading is :cents(cents) and cents == magnitude * usual_factor(clue.sign)
+  reading is :cents(cents) and cents == magnitude * usual_factor(clue.sign)
 }

@@ -1,16 +1,54 @@
 // Cuts a large source into pieces, and works on them on several cores. The votes of all the pieces
 // are counted together, so the cuts change no result.
 
+part proofs/pieces
+
+must not panic
+
 import parallel
 import ./convention { Reading }
-import ./evidence { Evidence }
-import ./lines
+import ./evidence { Evidence, Role, in_pieces, role_count }
+import ./lines { Index, lines_of }
+import ./parsing { Parsed, parse }
 import ./scanner { Scan }
-import ./settling
-import ./vote { Tally, Verdict }
+import ./settling { are_settled, final_reading, has_role }
+import ./vote { Question, Tally, Verdict, yes_votes }
 
 // There's a scan for each `piece_size` readings.
-pub data Pieces { readings: List<Reading>, piece_size: Size, scans: List<Scan> }
+pub type Pieces {
+  pub readonly entries: ProofOnly<List<Parsed>>,
+  readings: List<Reading>,
+  piece_size: PieceSize,
+  scans: List<Scan>,
+}
+  claim @entries.size == @readings.size and @scans.size == @readings.size.ceil_div(@piece_size)
+  claim are_scans_of(@scans, @entries, @readings, @piece_size)
+
+spec fn are_scans_of(
+  scans: [Scan],
+  entries: [Parsed],
+  readings: [Reading],
+  size: PieceSize,
+) -> Bool {
+  every k in 0..scans.size {
+    scans[k].is_of(piece(entries, k, size), piece(readings, k, size))
+  }
+}
+
+type PieceSize = Int where 0 < it <= scanner.max_entries
+
+pub data Settled { readings: List<Reading>, evidence: List<Evidence> }
+
+// How many of the entries say yes.
+pub spec fn answer(entries: [Parsed], question: Question) -> Int {
+  entries.count(entry => entry.finding is :clue(clue) and vote.says_yes(clue, question))
+}
+
+// The positions of the entries that have a role.
+pub spec fn with_role(entries: [Parsed], verdict: Verdict, role: Role) -> [Int] {
+  range_list(0, entries.size)
+    .filter(at => entries.get(at) is some(entry) and has_role(entry, verdict, role))
+}
 
 // Handing work to other cores takes a few microseconds, which fewer entries than these don't repay.
 const fewest_to_scan_apart = 1500
@@ -21,76 +59,200 @@ const usual_line_size = 16
 
 // Cores mostly come in fours.
 fn piece_count(entry_count: Size) -> Int {
+  claim result > 0
+
   if entry_count < fewest_to_scan_apart { return 1 }
   entry_count.ceil_div(largest_piece).round_up(4)
 }
 
-pub fn of_entries(entries: [Str]) -> Pieces { scan_entries(entries, piece_count(entries.size)) }
-pub fn of_lines(text: [u8]) -> Pieces { scan_lines(text, piece_count(text.size / usual_line_size)) }
+pub fn of_entries(entries: [Str]) -> Pieces {
+  claim result.entries == entries.map(entry => parse(entry))
+
+  scan_entries(entries, piece_count(entries.size))
+}
+
+pub fn of_lines(text: [u8]) -> Pieces {
+  claim result.entries == lines_of(text).map(line => parse(line))
+
+  scan_lines(text, piece_count(text.size / usual_line_size))
+}
 
 fn scan_entries(entries: [Str], count: Int) -> Pieces {
-  scan_each(entries.size, count, (first, edit readings) => {
-    scanner.scan_entries(entries[first..first + readings.size], edit readings)
-  })
+  require count > 0
+  claim result.entries == entries.map(entry => parse(entry))
+
+  scan_each(:entries(entries), entries.size, count)
 }
 
 fn scan_lines(text: [u8], count: Int) -> Pieces {
-  index = lines.Index.new(text, count)
-  scan_each(index.line_count(), count, (first, edit readings) => {
-    scanner.scan_lines(index, first, edit readings)
-  })
+  require count > 0
+  claim result.entries == lines_of(text).map(line => parse(line))
+
+  index = Index.new(text, count)
+  scan_each(:lines(index), index.line_count(), count)
 }
 
-inline fn scan_each(
-  entry_count: Size,
-  count: Int,
-  scan: pure fn(Size, edit [Reading]) -> Scan,
-) -> Pieces {
-  piece_size = min(entry_count / count + 1, scanner.max_entries)
+type Source = entries([Str]) | lines(read Index)
+
+spec fn Source.parsed(self) -> [Parsed] {
+  match self {
+    :entries(entries) => entries.map(entry => parse(entry))
+    :lines(index) => lines_of(index.text).map(line => parse(line))
+  }
+}
+
+inline fn Source.scan(self, first: Size, edit readings: [Reading]) -> Scan {
+  proved require 0 < readings.size <= scanner.max_entries
+    and first + readings.size <= @parsed().size
+  claim result.is_of(@parsed()[first..first + readings.size], readings)
+
+  match self {
+    :entries(entries) => scanner.scan_entries(entries[first..first + readings.size], edit readings)
+    :lines(index) => scanner.scan_lines(index, first, edit readings)
+  }
+}
+
+inline fn scan_each(source: Source, entry_count: Size, count: Int) -> Pieces {
+  require count > 0
+  spec entries = source.parsed()
+  proved require entry_count == entries.size
+  claim result.entries == entries
+
+  size: PieceSize = min(entry_count / count + 1, scanner.max_entries)
   var readings = List.filled(entry_count, Reading.cents(0))
-  scans = map_pieces(edit readings, piece_size, count > 1, Scan.empty(), scan)
-  Pieces { readings, piece_size, scans }
+  var scans = List.filled(entry_count.ceil_div(size), Scan.empty())
+  if count > 1 {
+    parallel.each_index(scans.size, k => {
+      invariant every done in 0..k {
+        scans[done].is_of(piece(entries, done, size), piece(readings, done, size))
+      }
+
+      scans[k] = source.scan(k * size, edit readings.chunk_up_to(k, size))
+    })
+  } else {
+    for k in 0..scans.size {
+      invariant every done in 0..k {
+        scans[done].is_of(piece(entries, done, size), piece(readings, done, size))
+      }
+
+      scans[k] = source.scan(k * size, edit readings.chunk_up_to(k, size))
+    }
+  }
+
+  Pieces { entries: proof_only(entries), readings, piece_size: size, scans }
 }
 
 // A clue has a tally for each piece that it's in.
 pub fn Pieces.tallies(self) -> List<Tally> {
+  claim every question: Question { yes_votes(result, question) == answer(@entries, question) }
+  claim yes_votes(result, :has_a_vote) <= 1 << 48
+
   var tallies = List<Tally>()
-  tallies.reserve_exact(@scans.sum(scan => scan.findings.size))
-  for scan in @scans {
-    for id, finding in scan.findings {
-      if finding is :clue(clue) { tallies.push(Tally { clue, count: scan.counts[id] }) }
+  for k, scan in @scans {
+    invariant every question: Question {
+      yes_votes(tallies, question)
+        == answer(@entries[..piece_start(@entries.size, k, @piece_size)], question)
     }
+
+    prove every question: Question {
+      answer(@entries[..piece_start(@entries.size, k + 1, @piece_size)], question)
+        == answer(@entries[..piece_start(@entries.size, k, @piece_size)], question)
+          + ids_that_agree(scan, scan.ids, scan.findings.size, question)
+    } by {
+      ids_answer_for_entries(
+        scan,
+        piece(@entries, k, @piece_size),
+        piece(@readings, k, @piece_size),
+        question,
+        scan.ids.size,
+      )
+    }
+
+    add_tallies(scan, edit tallies)
   }
 
   tallies
 }
 
-pub fn Pieces.settle(edit self, verdict: Verdict) -> List<Evidence> {
-  (piece_size, scans) = (@piece_size, @scans[..])
-  is_large = @readings.size >= fewest_to_settle_apart
-  map_pieces(edit @readings, piece_size, is_large, Evidence.new(0, []), (first, edit readings) => {
-    settling.settle(scans[first / piece_size], verdict, first, edit readings)
-  })
+inline fn add_tallies(scan: Scan, edit tallies: List<Tally>) {
+  claim every question: Question {
+    yes_votes(tallies, question)
+      == yes_votes(old tallies, question)
+        + ids_that_agree(scan, scan.ids, scan.findings.size, question)
+  }
+
+  tallies.reserve(scan.findings.size)
+  prove every question: Question { ids_that_agree(scan, scan.ids, 0, question) == 0 }
+  for id, finding in scan.findings {
+    invariant every question: Question {
+      yes_votes(tallies, question)
+        == yes_votes(old tallies, question) + ids_that_agree(scan, scan.ids, id, question)
+    }
+
+    prove every question: Question {
+      ids_that_agree(scan, scan.ids, id + 1, question)
+        == ids_that_agree(scan, scan.ids, id, question)
+          + if agrees(scan, id, question) { scan.counts[id] } else { 0 }
+    } by {
+      one_more_id(scan, scan.ids, id, question)
+    }
+
+    count = scan.counts[id]
+    if finding is :clue(clue) and count > 0 { tallies.push(Tally { clue, count }) }
+  }
 }
 
-// parallel.map_parts would do, but it takes twice as long when each part takes 10 microseconds.
-inline fn map_pieces<T: Owned + Copy>(
-  edit readings: [Reading],
-  piece_size: Size,
-  is_parallel: Bool,
-  placeholder: T,
-  work: pure fn(Size, edit [Reading]) -> T,
-) -> List<T> {
-  var results = List.filled(readings.size.ceil_div(piece_size), placeholder)
-  if is_parallel {
-    parallel.each_index(results.size, k => {
-      results[k] = work(k * piece_size, edit readings.chunk_up_to(k, piece_size))
+pub fn Pieces.settle(take self, verdict: Verdict) -> Settled {
+  claim result.readings == @entries.map(entry => final_reading(entry, verdict))
+  claim every role in 0..role_count {
+    in_pieces(result.evidence, role) == with_role(@entries, verdict, role)
+  }
+
+  (entries, size) = (@entries, @piece_size)
+  scans = take @scans
+  var readings = take @readings
+  scanned: ProofOnly<List<Reading>> = proof_only(readings)
+  var found = List.filled(readings.size.ceil_div(size), Evidence.new(0, []))
+  if readings.size >= fewest_to_settle_apart {
+    parallel.each_index(found.size, k => {
+      invariant are_settled_up_to(k, entries, size, verdict, readings, found)
+      invariant every at in min(k * size, readings.size)..readings.size {
+        readings[at] == scanned[at]
+      }
+
+      found[k] =
+        settle_piece(scans, k, size, verdict, edit readings.chunk_up_to(k, size), entries, scanned)
     })
   } else {
-    for k in 0..results.size {
-      results[k] = work(k * piece_size, edit readings.chunk_up_to(k, piece_size))
+    for k in 0..found.size {
+      invariant are_settled_up_to(k, entries, size, verdict, readings, found)
+      invariant every at in min(k * size, readings.size)..readings.size {
+        readings[at] == scanned[at]
+      }
+
+      found[k] =
+        settle_piece(scans, k, size, verdict, edit readings.chunk_up_to(k, size), entries, scanned)
     }
   }
 
-  results
+  proof pieces_join(entries, size, verdict, readings, found, found.size)
+  Settled { readings, evidence: found }
+}
+
+inline fn settle_piece(
+  scans: [Scan],
+  k: Size,
+  size: PieceSize,
+  verdict: Verdict,
+  edit readings: [Reading],
+  entries: ProofOnly<List<Parsed>>,
+  scanned: ProofOnly<List<Reading>>,
+) -> Evidence {
+  proved require are_scans_of(scans, entries, scanned, size)
+    and k < scans.size
+    and k * size <= 1 << 48
+  proved require readings == piece(scanned, k, size)
+  claim are_settled(piece(entries, k, size), verdict, k * size, readings, result)
+
+  settling.settle(scans[k], verdict, k * size, edit readings, proof_only(piece(entries, k, size)))
 }

@@ -4,9 +4,10 @@ import ./convention { Convention }
 
 fn outcome(take source: Pieces) -> (Verdict, List<Reading>, List<List<Int>>) {
   verdict = vote.decide(source.tallies(), Convention {})
-  found = source.settle(verdict)
-  positions = List.filled_by(evidence.role_count, role => evidence.positions(found, role))
-  (verdict, source.readings, positions)
+  settled = source.settle(verdict)
+  positions =
+    List.filled_by(evidence.role_count, role => evidence.positions(settled.evidence, role))
+  (verdict, settled.readings, positions)
 }
 
 test "the number of pieces changes nothing, even if some are empty" (seed: Int) {

@@ -76,6 +76,8 @@ pub fn Ruling.upholds(self, sign: Sign) -> Bool {
 
 // Only a conversion looks at the scan's reading, which may have left the cache by now.
 pub inline fn Ruling.revise(self, edit reading: Reading) {
+  proved require self is not :convert(_) or reading != :cents(Int.min_value())
+
   if self is not :convert(_) {
     reading = @apply(:cents(0))
   } else if reading is :cents(cents) {
@@ -85,6 +87,9 @@ pub inline fn Ruling.revise(self, edit reading: Reading) {
 
 // `unsigned` is the entry's magnitude in cents, or else why its digits couldn't be read.
 pub inline fn Ruling.apply(self, unsigned: Reading) -> Reading {
+  require unsigned is not :cents(magnitude) or magnitude >= 0
+  claim never panics
+
   match self {
     :doubtful(part) => :doubtful(part)
     :conflict(part) => :conflict(part)
