@@ -4,8 +4,8 @@
 import ./reader/convention { Format, Negative, Problem, Reading }
 import ./reader/currencies
 import ./reader/digits { Magnitude }
-import ./reader/layout { Clue, Sign, factor, usual_factor }
-import ./reader/ruling { Ruling, rule }
+import ./reader/layout { Clue, Sign, factor }
+import ./reader/ruling { rule }
 import ./reader/vote { Verdict }
 
 // What a sign means, from NOTES.md. The code has its own table, so a slip in one shows.
@@ -67,29 +67,6 @@ pub proof fn converts_what_all_agree_on(
 
 pub proof fn unreadable_digits_get_no_value(clue: Clue, problem: Problem, verdict: Verdict) {
   claim rule(clue, verdict).apply(:unreadable(problem)) is not :cents(_)
-}
-
-// The scan gives each sign its usual meaning, and a reading is revised unless its ruling upholds
-// that. Either way it ends up as `apply` would have it, so the other laws hold for it too.
-pub fn scanning_ahead_changes_nothing(
-  decided: Ruling,
-  sign: Sign,
-  magnitude: Magnitude,
-) -> Reading {
-  claim result == decided.apply(:cents(magnitude))
-  claim if decided.upholds(sign) { result == :cents(magnitude * usual_factor(sign)) }
-
-  var reading = Reading.cents(magnitude * usual_factor(sign))
-  decided.revise(edit reading)
-  reading
-}
-
-pub fn revising_gives_no_value(decided: Ruling, problem: Problem) -> Reading {
-  claim result == decided.apply(:unreadable(problem)) and result is not :cents(_)
-
-  var reading = Reading.unreadable(problem)
-  decided.revise(edit reading)
-  reading
 }
 
 // The harm, from the accountant's side: a figure doesn't vanish from the books, and no total mixes

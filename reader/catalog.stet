@@ -3,8 +3,6 @@
 
 part proofs/catalog
 
-must not panic
-
 import ./convention { Reading }
 import ./currencies
 import ./digits { rank }

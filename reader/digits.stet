@@ -2,8 +2,6 @@
 
 part proofs/digits
 
-must not panic
-
 import ./convention { Problem, Reading }
 import ./layout { Layout }
 

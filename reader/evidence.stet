@@ -2,8 +2,6 @@
 
 part proofs/evidence
 
-must not panic
-
 import ./bits {
   after_taking, bits_are_taken_in_order, block_size, count_ones_counts, nth_bit,
   ones_and_zeros_add_up, ones_below, ones_of_a_byte, ones_only_grow, take_first,

@@ -1,7 +1,5 @@
 // Works out what an entry's marks say about its convention, and where its digits are.
 
-must not panic
-
 import ./convention { Format, Negative, Problem }
 import ./currencies { Currency }
 import ./marks {

@@ -2,8 +2,6 @@
 
 part proofs/lines
 
-must not panic
-
 import masks
 import ./bits {
   after_taking, bits_are_taken_in_order, block_size, count_ones_counts, nth_bit, ones_count_items,

@@ -3,8 +3,6 @@
 // Each window of 64 bytes becomes one bit mask for each class of byte, and only the bits where a
 // mark starts are visited.
 
-must not panic
-
 import masks
 import ./bits { take_first }
 

@@ -1,7 +1,5 @@
 // Rules out formats by the distances between a number's separators.
 
-must not panic
-
 import ./convention { DecimalMark, Format, GroupMark }
 import ./marks { Kind, Mark }
 

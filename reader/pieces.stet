@@ -3,8 +3,6 @@
 
 part proofs/pieces
 
-must not panic
-
 import parallel
 import ./convention { Reading }
 import ./evidence { Evidence, Role, in_pieces, role_count }

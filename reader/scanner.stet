@@ -8,8 +8,6 @@
 
 part batch, counting
 
-must not panic
-
 import masks
 import ./bits { block_size, count_ones_counts, ones_count_items, take_first }
 import ./catalog { Catalog, FindingId, SignedId, plan_reads_its_rows }

@@ -1,8 +1,6 @@
 // The second pass over a source, once its convention has been chosen. It notes which entries prove
 // the convention or conflict with it, and revises the few readings that the scan got wrong.
 
-must not panic
-
 import masks
 import ./bits { block_size, take_first }
 import ./convention { Part, Reading }

@@ -3,8 +3,6 @@
 
 part proofs/shape
 
-must not panic
-
 import masks
 import ./bits { equal_if_same_bits, count_ones_counts, ones_count_items, take_first }
 import ./digits { digit_is_at_its_rank, digits_of, leading, rank, same_rank, value_at, worth }

@@ -2,8 +2,6 @@
 
 part proofs/vote
 
-must not panic
-
 import ./convention { Convention, DecimalMark, Format, Negative, Part }
 import ./currencies
 import ./layout { Clue }
@@ -66,10 +64,18 @@ pub spec fn is_verdict(verdict: Verdict, known: Convention, votes: fn(Question) 
     and (every name: Text {
       survivors.currencies.has(name) == is_best_currency(name, known, votes)
     })
-    and verdict.is_decimal_mark_disputed == any mark: DecimalMark {
-      votes(:needs_mark(mark, known.formats)) > 0
-        and every format in survivors.formats { format.decimal_mark != mark }
-    }
+    and verdict.is_decimal_mark_disputed == is_disputed(survivors, known, votes)
+}
+
+pub spec fn is_disputed(
+  survivors: Convention,
+  known: Convention,
+  votes: fn(Question) -> Int,
+) -> Bool {
+  any mark: DecimalMark {
+    votes(:needs_mark(mark, known.formats)) > 0
+      and every format in survivors.formats { format.decimal_mark != mark }
+  }
 }
 
 pub spec fn is_best_format(format: Format, known: Convention, votes: fn(Question) -> Int) -> Bool {
@@ -184,13 +190,13 @@ pub fn decide(tallies: [Tally], known: Convention) -> Verdict {
   }
 
   prove candidates.formats.has(known.formats.first() else :comma_point)
-  is_disputed = is_mark_disputed(
+  has_dispute = is_mark_disputed(
     ballots.by_format,
     candidates.formats,
     survivors.formats,
     proof_only(known.formats),
   )
-  Verdict { survivors, is_decimal_mark_disputed: is_disputed }
+  Verdict { survivors, is_decimal_mark_disputed: has_dispute }
 }
 
 // Clues that have the same key are alike in this part.

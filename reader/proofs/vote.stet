@@ -85,3 +85,26 @@ proof fn survivors_keep_their_order(all: Convention, kept: Convention) {
   a_part_keeps_order(kept.negatives, all.negatives, (a, b) => Int(a) < Int(b))
   a_part_keeps_order(kept.currencies, all.currencies, (a, b) => a < b)
 }
+
+pub proof fn only_the_answers_matter(
+  verdict: Verdict,
+  known: Convention,
+  a: fn(Question) -> Int,
+  b: fn(Question) -> Int,
+) {
+  require is_verdict(verdict, known, a) and every question: Question { a(question) == b(question) }
+  claim is_verdict(verdict, known, b)
+
+  prove every format: Format {
+    is_best_format(format, known, a) == is_best_format(format, known, b)
+  }
+
+  prove every style: Negative {
+    is_best_style(style, known, a) == is_best_style(style, known, b)
+  }
+
+  prove every name: Text { is_candidate(name, known, a) == is_candidate(name, known, b) }
+  prove every name: Text {
+    is_best_currency(name, known, a) == is_best_currency(name, known, b)
+  }
+}
