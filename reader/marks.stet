@@ -260,7 +260,6 @@ simd fn add_marks(entry: [u8], edit marks: List<Mark>) {
     var ends = ((found.starts >> 1) & (last_byte - 1)) | last_byte, start = 0
     while ends != 0 {
       invariant 0 <= start <= size and cover(marks, entry, at + start) and marks.size <= at + start
-      decreases size - start
       invariant start == size or has_bit(found.starts, start)
       invariant every k in 0..window_size {
         has_bit(ends, k) == (start <= k < size and (k == size - 1 or has_bit(found.starts, k + 1)))

@@ -4,7 +4,7 @@
 // guesses were wrong are then read again.
 //
 // The compiler chooses which functions get a version for AVX-512, and scan_entries is six times as
-// slow without one. It has lost it before, when more was inlined, so check with `stet build -v`.
+// slow without one. It has lost it before, when more was inlined, so test/year_end.sh checks.
 
 part batch, counting
 

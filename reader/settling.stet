@@ -145,15 +145,7 @@ pub simd fn settle(
       has_roles(blocks[done], entries, done * block_size, verdict)
     }
 
-    blocks[number] = settle_block(
-      scan,
-      verdict,
-      outcomes,
-      flags_by_id,
-      number * block_size,
-      edit readings,
-      entries,
-    )
+    settle_block(scan, verdict, outcomes, flags_by_id, number, edit blocks, edit readings, entries)
   }
 
   Evidence.new(start, blocks)
@@ -196,16 +188,19 @@ inline fn settle_block(
   verdict: Verdict,
   outcomes: [Outcome],
   flags_by_id: FlagsById,
-  first: Size,
+  number: Size,
+  edit blocks: [Block],
   edit readings: [Reading],
   entries: ProofOnly<List<Parsed>>,
-) -> Block {
-  require first + block_size <= scan.ids.size
+) {
+  require number < blocks.size and (number + 1) * block_size <= scan.ids.size
   proved require are_outcomes(outcomes, flags_by_id, scan, verdict)
-  proved require is_settled_up_to(first, entries, verdict, scan, readings)
-  claim is_settled_up_to(first + block_size, entries, verdict, scan, readings)
-  claim has_roles(result, entries, first, verdict)
+  proved require is_settled_up_to(number * block_size, entries, verdict, scan, readings)
+  claim is_settled_up_to((number + 1) * block_size, entries, verdict, scan, readings)
+  claim has_roles(blocks[number], entries, number * block_size, verdict)
+  claim every earlier in 0..number { blocks[earlier] == (old blocks)[earlier] }
 
+  first = number * block_size
   ids = scanner.small_ids(scan.ids, first, shuffled_ids)
   var flags = [u8(0); block_size]
   for k in 0..block_size { flags[k] = flags_by_id[Int(ids[k] & 63)] }
@@ -221,9 +216,9 @@ inline fn settle_block(
     prove outcomes[0].is_for(scan.findings[0], verdict)
   }
 
-  var block = [having(flags, 0), having(flags, 1), having(flags, 2), having(flags, 3)]
+  blocks[number] = [having(flags, 0), having(flags, 1), having(flags, 2), having(flags, 3)]
   prove every role in 0..role_count {
-    every k in 0..block_size { has_bit(block[role], k) == has_bit(flags[k], role) }
+    every k in 0..block_size { has_bit(blocks[number][role], k) == has_bit(flags[k], role) }
   }
 
   prove every at in first..min(first + block_size, entries.size) {
@@ -244,6 +239,7 @@ inline fn settle_block(
   spec var from = 0
   while to_visit != 0 {
     invariant 0 <= from <= block_size
+    invariant every earlier in 0..number { blocks[earlier] == (old blocks)[earlier] }
     invariant every k in 0..block_size {
       has_bit(to_visit, k) == (k >= from and has_bit(flags[k], role_count))
     }
@@ -252,7 +248,7 @@ inline fn settle_block(
     invariant every at in first + from..entries.size { readings[at] == (old readings)[at] }
     invariant every role in 0..role_count {
       every k in 0..block_size {
-        has_bit(block[role], k)
+        has_bit(blocks[number][role], k)
           == if k < from and first + k < entries.size {
             has_bit(outcomes[scan.ids[first + k]].flags, role)
           } else {
@@ -269,27 +265,31 @@ inline fn settle_block(
     id = scan.ids[first + k]
     outcome = outcomes[id]
     revise(outcome, edit readings[first + k], proof_only(entries[first + k]), verdict)
-    if id >= shuffled_ids { add_roles(edit block, k, outcome.flags) }
+    if id >= shuffled_ids {
+      // The compiler gives `settle` no version for AVX-512 if this loop edits a lone Block.
+      spec before = blocks[number]
+      for role in 0..role_count {
+        blocks[number][role] |= u64((outcome.flags >> role) & 1) << k
+      }
+
+      prove every role in 0..role_count {
+        blocks[number][role] == before[role] | (u64((outcome.flags >> role) & 1) << k)
+      }
+
+      prove every role in 0..role_count {
+        every bit in 0..block_size {
+          has_bit(blocks[number][role], bit)
+            == (has_bit(before[role], bit) or (bit == k and has_bit(outcome.flags, role)))
+        }
+      }
+    }
+
     spec from = k + 1
   }
 
   prove every at in first + from..min(first + block_size, entries.size) {
     not has_bit(flags[at - first], role_count)
   }
-
-  block
-}
-
-inline fn add_roles(edit block: Block, k: Size, flags: u8) {
-  require k < block_size
-  claim every role in 0..role_count {
-    every bit in 0..block_size {
-      has_bit(block[role], bit)
-        == (has_bit((old block)[role], bit) or (bit == k and has_bit(flags, role)))
-    }
-  }
-
-  for role in 0..role_count { block[role] |= u64((flags >> role) & 1) << k }
 }
 
 inline fn having(flags: [u8; block_size], flag_number: Size) -> u64 {

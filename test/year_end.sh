@@ -6,8 +6,18 @@ set -eu
 folder=$(mktemp -d)
 trap 'rm -rf "$folder"' EXIT
 
-stet build tests/digests.stet -o "$folder/wide"
+stet build tests/digests.stet -v -o "$folder/wide" 2>&1 | tee "$folder/notes"
 stet build tests/digests.stet --no-avx512 -o "$folder/narrow"
+
+# The compiler chooses which functions get a version for AVX-512, and a small edit can lose one.
+if [ "$(uname -m)" = x86_64 ]; then
+  for name in scan_entries scan_lines settle; do
+    if ! grep 'a version for AVX-512' "$folder/notes" | grep -q " $name ("; then
+      echo "$name has no version for AVX-512, and is slower without one" >&2
+      exit 1
+    fi
+  done
+fi
 
 "$folder/wide" plain > "$folder/expected"
 test "$(wc -l < "$folder/expected")" -gt 2000
