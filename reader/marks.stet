@@ -247,7 +247,9 @@ simd fn add_marks(entry: [u8], edit marks: List<Mark>) {
 
   var at: Size = 0
   while at < entry.size {
-    invariant at <= entry.size and cover(marks, entry, at) and marks.size <= at
+    // A caller's proof needs these bounds on a line of their own, to see that the call returns.
+    invariant at <= entry.size and min(at, 1) <= marks.size <= at
+    invariant cover(marks, entry, at)
     decreases entry.size - at
 
     loaded = min(entry.size - at, window_size)
@@ -259,7 +261,9 @@ simd fn add_marks(entry: [u8], edit marks: List<Mark>) {
     last_byte = u64(1) << (size - 1)
     var ends = ((found.starts >> 1) & (last_byte - 1)) | last_byte, start = 0
     while ends != 0 {
-      invariant 0 <= start <= size and cover(marks, entry, at + start) and marks.size <= at + start
+      // The same goes for these.
+      invariant 0 <= start <= size and min(at + start, 1) <= marks.size <= at + start
+      invariant cover(marks, entry, at + start)
       invariant start == size or has_bit(found.starts, start)
       invariant every k in 0..window_size {
         has_bit(ends, k) == (start <= k < size and (k == size - 1 or has_bit(found.starts, k + 1)))

@@ -117,7 +117,6 @@ pub spec fn is_candidate(name: Text, known: Convention, votes: fn(Question) -> I
 
 // Each list is in a fixed order with no repeats, however the caller wrote `known`.
 pub spec fn is_in_order(choices: Convention) -> Bool {
-  opaque
   is_increasing(choices.formats, (a, b) => Int(a) < Int(b))
     and is_increasing(choices.negatives, (a, b) => Int(a) < Int(b))
     and is_increasing(choices.currencies, (a, b) => a < b)
@@ -131,71 +130,53 @@ pub spec fn is_increasing<T: Exact>(items: [T], is_before: fn(T, T) -> Bool) -> 
 
 // The same votes three times over. Each list has one tally for all the clues that are alike in its
 // part, so it's short, and says nothing of the other parts.
-data Ballots { by_format: List<Tally>, by_sign: List<Tally>, by_currency: List<Tally> }
+type Ballots { by_format: List<Tally>, by_sign: List<Tally>, by_currency: List<Tally> }
+  claim yes_votes(@by_format, :has_a_vote) <= 1 << 48
+  claim yes_votes(@by_sign, :has_a_vote) <= 1 << 48
+  claim yes_votes(@by_currency, :has_a_vote) <= 1 << 48
+
+spec fn Ballots.answer(self, question: Question) -> Int {
+  if is_about(question, :format) { return yes_votes(@by_format, question) }
+  yes_votes(if is_about(question, :negative) { @by_sign } else { @by_currency }, question)
+}
 
 pub fn decide(tallies: [Tally], known: Convention) -> Verdict {
   proved require yes_votes(tallies, :has_a_vote) <= 1 << 48
   claim is_verdict(result, known, question => yes_votes(tallies, question))
 
-  ballots = Ballots {
+  ballots = ballots_of(tallies)
+  verdict = ballots.decide(known)
+  proof only_the_answers_matter(
+    verdict,
+    known,
+    question => ballots.answer(question),
+    question => yes_votes(tallies, question),
+  )
+  verdict
+}
+
+fn ballots_of(tallies: [Tally]) -> Ballots {
+  proved require yes_votes(tallies, :has_a_vote) <= 1 << 48
+  claim every question: Question { result.answer(question) == yes_votes(tallies, question) }
+
+  Ballots {
     by_format: merged(tallies, :format),
     by_sign: merged(tallies, :negative),
     by_currency: merged(tallies, :currency),
   }
+}
 
-  candidates = candidates_for(ballots, known)
+fn Ballots.decide(self, known: Convention) -> Verdict {
+  claim is_verdict(result, known, question => @answer(question))
+
+  allowed = allowed_formats(known)
   survivors = Convention {
-    formats: best_formats(candidates.formats, ballots.by_format),
-    negatives: best_styles(candidates.negatives, ballots.by_sign),
-    currencies: best_currencies(candidates.currencies, ballots.by_currency),
+    formats: @best_formats(allowed, known),
+    negatives: @best_styles(known),
+    currencies: @best_currencies(known),
   }
 
-  proof survivors_keep_their_order(candidates, survivors)
-  prove every format: Format {
-    yes_votes(ballots.by_format, :fits_format(format)) == yes_votes(tallies, :fits_format(format))
-  }
-
-  prove every style: Negative {
-    yes_votes(ballots.by_sign, :fits_negative(style)) == yes_votes(tallies, :fits_negative(style))
-  }
-
-  prove every name: Text {
-    yes_votes(ballots.by_currency, :fits_currency(name)) == yes_votes(tallies, :fits_currency(name))
-  }
-
-  prove every name: Text {
-    yes_votes(ballots.by_currency, :names_currency(name))
-      == yes_votes(tallies, :names_currency(name))
-  }
-
-  prove yes_votes(ballots.by_sign, :is_credit) == yes_votes(tallies, :is_credit)
-  prove every mark: DecimalMark {
-    yes_votes(ballots.by_format, :needs_mark(mark, known.formats))
-      == yes_votes(tallies, :needs_mark(mark, known.formats))
-  }
-
-  prove every format: Format {
-    survivors.formats.has(format)
-      == is_best_format(format, known, question => yes_votes(tallies, question))
-  }
-
-  prove every style: Negative {
-    survivors.negatives.has(style)
-      == is_best_style(style, known, question => yes_votes(tallies, question))
-  }
-
-  prove every name: Text {
-    survivors.currencies.has(name)
-      == is_best_currency(name, known, question => yes_votes(tallies, question))
-  }
-
-  prove candidates.formats.has(known.formats.first() else :comma_point)
-  has_dispute = is_mark_disputed(
-    ballots.by_format,
-    candidates.formats,
-    survivors.formats,
-    proof_only(known.formats),
-  )
+  has_dispute = @disputes_mark(allowed, survivors, known)
   Verdict { survivors, is_decimal_mark_disputed: has_dispute }
 }
 
@@ -248,95 +229,116 @@ inline fn merged(tallies: [Tally], part: Part) -> List<Tally> {
   sums
 }
 
-fn candidates_for(ballots: Ballots, known: Convention) -> Convention {
-  spec credits = yes_votes(ballots.by_sign, :is_credit)
-  claim is_in_order(result)
-  claim every format: Format { result.formats.has(format) == allows(known.formats, format) }
-  claim every style: Negative { result.negatives.has(style) == may_be(style, known, credits) }
-  claim every name: Text {
-    result.currencies.has(name)
-      == is_candidate(name, known, question => yes_votes(ballots.by_currency, question))
-  }
+spec fn are_allowed(formats: [Format], known: Convention) -> Bool {
+  not formats.is_empty()
+    and is_increasing(formats, (a, b) => Int(a) < Int(b))
+    and every format: Format { formats.has(format) == allows(known.formats, format) }
+}
+
+fn allowed_formats(known: Convention) -> List<Format> {
+  claim are_allowed(result, known)
 
   formats = Format.all.filter(format => known.formats.is_empty() or known.formats.has(format))
-  var negatives =
-    Negative.all.filter(style => known.negatives.is_empty() or known.negatives.has(style))
+  proof filter_keeps_order(
+    Format.all,
+    format => known.formats.is_empty() or known.formats.has(format),
+    (a, b) => Int(a) < Int(b),
+  )
+  prove formats.has(known.formats.first() else :comma_point)
+  formats
+}
 
-  proof one_yes_is_a_vote(ballots.by_sign, :is_credit)
-  if negatives.has(:credit) and ballots.by_sign.any(tally => tally.clue.sign == :credit) {
-    negatives.retain(style => style != :debit)
+fn Ballots.best_formats(self, allowed: [Format], _known: Convention) -> List<Format> {
+  proved require are_allowed(allowed, _known)
+  claim not result.is_empty() and is_increasing(result, (a, b) => Int(a) < Int(b))
+  claim every format: Format {
+    result.has(format) == is_best_format(format, _known, question => @answer(question))
+  }
+
+  best = best_fitting(allowed, @by_format, (clue, format) => clue.fit.has(format))
+  proof a_part_keeps_order(best, allowed, (a, b) => Int(a) < Int(b))
+  prove every format: Format {
+    support(format, @by_format, (clue, each) => clue.fit.has(each)) == @answer(:fits_format(format))
+  }
+
+  best
+}
+
+fn Ballots.allowed_styles(self, known: Convention) -> List<Negative> {
+  claim is_increasing(result, (a, b) => Int(a) < Int(b))
+  claim every style: Negative {
+    result.has(style) == may_be(style, known, @answer(:is_credit))
+  }
+
+  listed = known.negatives
+  proof one_yes_is_a_vote(@by_sign, :is_credit)
+  is_ledger =
+    (listed.is_empty() or listed.has(:credit)) and @by_sign.any(tally => tally.clue.sign == :credit)
+  proof filter_keeps_order(
+    Negative.all,
+    style => (listed.is_empty() or listed.has(style)) and not (is_ledger and style == :debit),
+    (a, b) => Int(a) < Int(b),
+  )
+  Negative.all.filter(
+    style => (listed.is_empty() or listed.has(style)) and not (is_ledger and style == :debit)
+  )
+}
+
+fn Ballots.best_styles(self, known: Convention) -> List<Negative> {
+  claim is_increasing(result, (a, b) => Int(a) < Int(b))
+  claim every style: Negative {
+    result.has(style) == is_best_style(style, known, question => @answer(question))
+  }
+
+  allowed = @allowed_styles(known)
+  best = best_fitting(allowed, @by_sign, (clue, style) => clue.fits_negative(style))
+  proof a_part_keeps_order(best, allowed, (a, b) => Int(a) < Int(b))
+  prove every style: Negative {
+    support(style, @by_sign, (clue, each) => clue.fits_negative(each))
+      == @answer(:fits_negative(style))
+  }
+
+  best
+}
+
+fn Ballots.allowed_currencies(self, known: Convention) -> List<Text> {
+  claim is_increasing(result, (a, b) => a < b)
+  claim every name: Text {
+    result.has(name) == is_candidate(name, known, question => @answer(question))
   }
 
   var names = if known.currencies.is_empty() {
-    ballots.by_currency.filter_map(tally => currencies.names[try tally.clue.currency])
+    @by_currency.filter_map(tally => currencies.names[try tally.clue.currency])
   } else {
     known.currencies
   }
 
   prove every name: Text {
-    names.has(name)
-      == is_candidate(name, known, question => yes_votes(ballots.by_currency, question))
+    names.has(name) == is_candidate(name, known, question => @answer(question))
   } by {
-    one_yes_is_a_vote(ballots.by_currency, :names_currency(name))
+    one_yes_is_a_vote(@by_currency, :names_currency(name))
   }
 
   names.sort()
   names.dedup()
-  Convention { formats, negatives, currencies: names }
+  names
 }
 
-inline fn best_formats(choices: [Format], tallies: [Tally]) -> List<Format> {
-  proved require yes_votes(tallies, :has_a_vote) <= 1 << 48
-  claim is_part_of(result, choices) and result.is_empty() == choices.is_empty()
-  claim every format: Format {
-    result.has(format)
-      == (choices.has(format) and every rival in choices {
-        yes_votes(tallies, :fits_format(rival)) <= yes_votes(tallies, :fits_format(format))
-      })
-  }
-
-  prove every format: Format {
-    support(format, tallies, (clue, each) => clue.fit.has(each))
-      == yes_votes(tallies, :fits_format(format))
-  }
-
-  best_fitting(choices, tallies, (clue, each) => clue.fit.has(each))
-}
-
-inline fn best_styles(choices: [Negative], tallies: [Tally]) -> List<Negative> {
-  proved require yes_votes(tallies, :has_a_vote) <= 1 << 48
-  claim is_part_of(result, choices) and result.is_empty() == choices.is_empty()
-  claim every style: Negative {
-    result.has(style)
-      == (choices.has(style) and every rival in choices {
-        yes_votes(tallies, :fits_negative(rival)) <= yes_votes(tallies, :fits_negative(style))
-      })
-  }
-
-  prove every style: Negative {
-    support(style, tallies, (clue, each) => clue.fits_negative(each))
-      == yes_votes(tallies, :fits_negative(style))
-  }
-
-  best_fitting(choices, tallies, (clue, each) => clue.fits_negative(each))
-}
-
-inline fn best_currencies(choices: [Text], tallies: [Tally]) -> List<Text> {
-  proved require yes_votes(tallies, :has_a_vote) <= 1 << 48
-  claim is_part_of(result, choices) and result.is_empty() == choices.is_empty()
+fn Ballots.best_currencies(self, known: Convention) -> List<Text> {
+  claim is_increasing(result, (a, b) => a < b)
   claim every name: Text {
-    result.has(name)
-      == (choices.has(name) and every rival in choices {
-        yes_votes(tallies, :fits_currency(rival)) <= yes_votes(tallies, :fits_currency(name))
-      })
+    result.has(name) == is_best_currency(name, known, question => @answer(question))
   }
 
+  allowed = @allowed_currencies(known)
+  best = best_fitting(allowed, @by_currency, (clue, name) => clue.fits_currency(name))
+  proof a_part_keeps_order(best, allowed, (a, b) => a < b)
   prove every name: Text {
-    support(name, tallies, (clue, each) => clue.fits_currency(each))
-      == yes_votes(tallies, :fits_currency(name))
+    support(name, @by_currency, (clue, each) => clue.fits_currency(each))
+      == @answer(:fits_currency(name))
   }
 
-  best_fitting(choices, tallies, (clue, each) => clue.fits_currency(each))
+  best
 }
 
 // Keeps the choices that fit the most entries. With no conflict, those are the ones that fit them
@@ -362,51 +364,71 @@ fn best_fitting<T: Copy + Owned + Equal>(
     }
   }
 
-  votes = choices.map(choice => votes_for(tallies, clue => fits(clue, choice)))
-  most = votes.max() else return []
-  proof filter_gives_a_part(choices, choice => support(choice, tallies, fits) == most)
-  choices.filter(choice => votes_for(tallies, clue => fits(clue, choice)) == most)
+  var best = List<T>(), most = -1
+  for at, choice in choices {
+    invariant is_part_of(best, choices[..at])
+      and best.is_empty() == (at == 0)
+      and (at > 0 or most == -1)
+    invariant every winner in best {
+      choices.has(winner) and support(winner, tallies, fits) == most
+    }
+
+    invariant every k in 0..at {
+      support(choices[k], tallies, fits) < most
+        or (support(choices[k], tallies, fits) == most and best.has(choices[k]))
+    }
+
+    votes = votes_for(choice, tallies, fits)
+    if votes > most {
+      best.clear()
+      most = votes
+    }
+
+    spec before = best
+    prove is_part_of(before, choices[..at])
+    if votes == most { best.push(choice) }
+    proof unfold is_part_of(best, choices[..at + 1])
+  }
+
+  prove best.is_empty() or (choices.has(best[0]) and support(best[0], tallies, fits) == most)
+  best
 }
 
-fn votes_for(tallies: [Tally], fits: fn(Clue) -> Bool) -> Int {
+fn votes_for<T>(choice: T, tallies: [Tally], fits: fn(Clue, T) -> Bool) -> Int {
   proved require yes_votes(tallies, :has_a_vote) <= 1 << 48
-  claim result == tallies.sum(each => if fits(each.clue) { each.count } else { 0 })
+  claim result == support(choice, tallies, fits) and result >= 0
 
   var votes = 0
   for at, tally in tallies {
-    invariant votes == tallies[..at].sum(each => if fits(each.clue) { each.count } else { 0 })
+    invariant votes == support(choice, tallies[..at], fits)
     invariant 0 <= votes <= yes_votes(tallies[..at], :has_a_vote)
 
     prove yes_votes(tallies[..at + 1], :has_a_vote) <= yes_votes(tallies, :has_a_vote)
-    votes += if fits(tally.clue) { tally.count } else { 0 }
+    votes += if fits(tally.clue, choice) { tally.count } else { 0 }
   }
 
   votes
 }
 
-fn is_mark_disputed(
-  tallies: [Tally],
-  candidates: [Format],
-  survivors: [Format],
-  known: ProofOnly<List<Format>>,
+fn Ballots.disputes_mark(
+  self,
+  allowed: [Format],
+  survivors: Convention,
+  _known: Convention,
 ) -> Bool {
-  proved require survivors.size > 0
-    and every format: Format { candidates.has(format) == allows(known, format) }
-  proved require known.size <= 1 << 48
-  claim result == any mark: DecimalMark {
-    yes_votes(tallies, :needs_mark(mark, known)) > 0
-      and every format in survivors { format.decimal_mark != mark }
-  }
+  proved require not survivors.formats.is_empty() and are_allowed(allowed, _known)
+  claim result == is_disputed(survivors, _known, question => @answer(question))
 
-  spec other: DecimalMark = if survivors[0].decimal_mark == :point { :comma } else { :point }
-  proof one_yes_is_a_vote(tallies, :needs_mark(other, known))
+  formats = survivors.formats
+  spec other: DecimalMark = if formats[0].decimal_mark == :point { :comma } else { :point }
+  proof one_yes_is_a_vote(@by_format, :needs_mark(other, _known.formats))
   prove every clue: Clue {
-    disputes(clue, candidates, survivors)
-      == (says_yes(clue, :needs_mark(other, known))
-        and every format in survivors { format.decimal_mark != other })
+    disputes(clue, allowed, formats)
+      == (says_yes(clue, :needs_mark(other, _known.formats))
+        and every format in formats { format.decimal_mark != other })
   }
 
-  tallies.any(tally => disputes(tally.clue, candidates, survivors))
+  @by_format.any(tally => disputes(tally.clue, allowed, formats))
 }
 
 fn disputes(clue: Clue, candidates: [Format], survivors: [Format]) -> Bool {

@@ -76,14 +76,16 @@ proof fn a_part_keeps_order<T: Exact>(part: [T], whole: [T], is_before: fn(T, T)
   }
 }
 
-proof fn survivors_keep_their_order(all: Convention, kept: Convention) {
-  require is_in_order(all) and is_part_of(kept.formats, all.formats)
-  require is_part_of(kept.negatives, all.negatives) and is_part_of(kept.currencies, all.currencies)
-  claim is_in_order(kept)
+proof fn filter_keeps_order<T: Exact>(
+  items: [T],
+  keeps: fn(T) -> Bool,
+  is_before: fn(T, T) -> Bool,
+) {
+  require is_increasing(items, is_before)
+  claim is_increasing(items.filter(keeps), is_before)
 
-  a_part_keeps_order(kept.formats, all.formats, (a, b) => Int(a) < Int(b))
-  a_part_keeps_order(kept.negatives, all.negatives, (a, b) => Int(a) < Int(b))
-  a_part_keeps_order(kept.currencies, all.currencies, (a, b) => a < b)
+  filter_gives_a_part(items, keeps)
+  a_part_keeps_order(items.filter(keeps), items, is_before)
 }
 
 pub proof fn only_the_answers_matter(

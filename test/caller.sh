@@ -1,0 +1,27 @@
+#!/bin/sh
+# A caller proves `must not panic` again, and may assume less than this project does. So this adds
+# the package to a new program, which mustn't be told of any panic or unproved guard.
+set -eu
+
+package=$PWD
+folder=$(mktemp -d)
+trap 'rm -rf "$folder"' EXIT
+
+stet new "$folder/caller" tool empty > /dev/null
+cd "$folder/caller"
+stet add "$package" books/amounts > added 2>&1 || { cat added >&2; exit 1; }
+if grep -i -e panic -e unproved -e 'not proved' added >&2; then exit 1; fi
+
+cat > src/main.stet <<'END'
+import books/amounts
+
+fn main() {
+  Console.print("{amounts.read(["1.234,50", "2.500", "87,10-"]).all_cents()}")
+  report = amounts.read_lines("1,5\n2,5\n3.5\n", amounts.Convention { negatives: [:debit] })
+  Console.print("{report.proofs(:format)} {report.conflicts()}")
+}
+END
+
+stet prove src/main.stet
+test "$(stet run src/main.stet)" = "[123450, 250000, -8710]
+[0, 1] [2]"
