@@ -1,11 +1,14 @@
-// Laws about the step that decides whether an entry is converted. They hold for any clue, any
-// digits and any surviving conventions. This file is only here for its proofs.
+// Laws about `read`, in terms of the entries as they were written, and about the step that decides
+// whether one is converted. This file is only here for its proofs.
 
-import ./reader/convention { Format, Negative, Problem, Reading }
+import ./amounts { read }
+import ./reader/convention { Convention, Format, Negative, Problem, Reading }
 import ./reader/currencies
-import ./reader/digits { Magnitude }
-import ./reader/layout { Clue, Sign, factor }
+import ./reader/digits { Magnitude, digits_of, leading, rank }
+import ./reader/layout { Clue, Layout, Sign, factor }
+import ./reader/parsing { Parsed, parse }
 import ./reader/ruling { rule }
+import ./reader/settling
 import ./reader/vote { Verdict }
 
 // What a sign means, from NOTES.md. The code has its own table, so a slip in one shows.
@@ -100,4 +103,143 @@ pub proof fn a_misfit_is_a_conflict(clue: Clue, magnitude: Magnitude, verdict: V
       or not survivors.negatives.any(style => clue.fits_negative(style))
       or (clue.currency is not none
         and not survivors.currencies.any(name => clue.fits_currency(name))))
+}
+
+// Whether the entry's last `places` digits come after this format's decimal mark, and no other two
+// have that mark between them.
+spec fn has_places(entry: [u8], format: Format, places: Int) -> Bool {
+  mark: u8 = if format.decimal_mark == :point { '.' } else { ',' }
+  count = digits_of(entry).size
+  0 <= places <= count
+    and (places == 0
+      or any at in 0..entry.size { entry[at] == mark and rank(entry, at) == count - places })
+    and every at in 0..entry.size {
+      entry[at] != mark
+        or rank(entry, at) == 0
+        or rank(entry, at) == count
+        or rank(entry, at) == count - places
+    }
+}
+
+// Whether an entry's digits say exactly this many cents in a format, leaving its sign aside.
+spec fn says(entry: [u8], format: Format, cents: Int) -> Bool {
+  digits = digits_of(entry)
+  digits.size > 0 and any places in 0..digits.size + 1 {
+    has_places(entry, format, places)
+      and cents * 10.power(places) == 100 * leading(digits, digits.size)
+  }
+}
+
+pub proof fn nothing_is_rounded_or_guessed(entries: [Str], known: Convention, at: Size) {
+  require at < entries.size
+
+  spec report = read(entries, known)
+  claim report.readings.size == entries.size
+  claim if report.readings[at] is :cents(cents) {
+    not report.convention.formats.is_empty()
+      and every format in report.convention.formats { says(entries[at], format, cents.abs()) }
+  }
+
+  if report.readings[at] is :cents(cents) {
+    spec (entry, verdict) =
+      (parse(entries[at]), report.verdict(entries.map(each => parse(each)), known))
+    prove report.readings[at] == settling.final_reading(entry, verdict)
+    spec found = parsing.written_layout(entries[at])
+    prove every format in report.convention.formats { says(entries[at], format, cents.abs()) } by {
+      a_layout_says_its_cents(entry, found, verdict, format, cents)
+    }
+  }
+}
+
+proof fn a_layout_says_its_cents(
+  entry: Parsed,
+  found: Layout,
+  verdict: Verdict,
+  format: Format,
+  cents: Int,
+) {
+  require entry.comes_from(found) and verdict.survivors.formats.has(format)
+  require rule(found.clue, verdict).apply(entry.unsigned) is :cents(value) and value == cents
+  claim says(found.entry, format, cents.abs())
+
+  spec (text, fit) = (found.entry, found.clue.fit)
+  spec count = digits_of(text).size
+  spec mark_at = if fit.is_ambiguous() and fit.as_decimal.has(format) {
+    found.end - 4
+  } else {
+    found.decimal_at
+  }
+
+  spec places = count - rank(text, mark_at)
+  a_layout_has_its_places(found, format, mark_at)
+  digits.worth_is_exact(digits_of(text), rank(text, found.decimal_at))
+  if entry.unsigned is :cents(magnitude) {
+    converts_only_what_all_agree_on(found.clue, magnitude, verdict)
+    prove is_worth(found.clue, magnitude, format, verdict.survivors.negatives[0], cents)
+    prove cents.abs() * 10.power(places) == 100 * leading(digits_of(text), count)
+  }
+}
+
+proof fn a_layout_has_its_places(found: Layout, format: Format, mark_at: Int) {
+  spec (text, fit) = (found.entry, found.clue.fit)
+  spec count = digits_of(text).size
+  spec is_thousandths = fit.is_ambiguous() and fit.as_decimal.has(format)
+
+  require found.is_true() and fit.has(format)
+  require mark_at == if is_thousandths { found.end - 4 } else { found.decimal_at }
+
+  claim count > 0
+    and 0 <= mark_at <= text.size
+    and has_places(text, format, count - rank(text, mark_at))
+  claim if is_thousandths {
+    rank(text, found.decimal_at) == count and rank(text, mark_at) == count - 3
+  }
+
+  prove found.has_decimal_mark_of(format)
+  digits.same_rank(text, found.end, text.size)
+  prove rank(text, found.end) == count
+  digits.digit_is_at_its_rank(text, found.end - 1)
+  if mark_at < found.end {
+    digits.rank_only_grows(text, mark_at + 1, found.end)
+    digits.digit_is_at_its_rank(text, mark_at)
+  }
+
+  prove every at in 0..found.start { rank(text, at) == 0 } by { digits.same_rank(text, 0, at) }
+  prove every at in found.end..text.size { rank(text, at) == count } by {
+    digits.same_rank(text, found.end, at)
+  }
+}
+
+// The harms, of the entries as they were written.
+pub proof fn only_zero_becomes_zero(entries: [Str], known: Convention, at: Size) {
+  require at < entries.size and read(entries, known).readings.get(at) == :cents(0)
+  claim entries[at].bytes.has('0') and not entries[at].bytes.any(byte => byte is '1'..='9')
+
+  spec all = digits_of(entries[at])
+  nothing_is_rounded_or_guessed(entries, known, at)
+  prove says(entries[at], read(entries, known).convention.formats[0], 0)
+  prove leading(all, all.size) == 0
+  prove every k in 0..all.size { all[k] == '0' } by {
+    digits.more_digits_are_worth_more(all, k + 1, all.size)
+  }
+
+  filter_is(entries[at].bytes, byte => byte.is_digit())
+  prove all[0] == '0'
+}
+
+pub proof fn a_minus_or_a_parenthesis_is_never_lost(entries: [Str], known: Convention, at: Size) {
+  require at < entries.size and entries[at].bytes.any(byte => byte is '-' | '(' | ')')
+
+  spec report = read(entries, known)
+  claim if report.readings.get(at) is some(:cents(cents)) { cents <= 0 }
+
+  if report.readings[at] is :cents(_) {
+    spec (entry, verdict) =
+      (parse(entries[at]), report.verdict(entries.map(each => parse(each)), known))
+    prove report.readings[at] == settling.final_reading(entry, verdict)
+    spec found = parsing.written_layout(entries[at])
+    if entry.unsigned is :cents(magnitude) {
+      a_debt_never_becomes_an_asset(found.clue, magnitude, verdict)
+    }
+  }
 }

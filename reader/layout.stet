@@ -78,6 +78,7 @@ pub spec fn Layout.has_decimal_mark_of(self, format: Format) -> Bool {
   at = if @clue.fit.is_ambiguous() { @end - 4 } else { @decimal_at }
   is_before_fraction(@entry, at, @end)
     and @entry[at] == own
+    and (every before in @start..at { @entry[before] != own })
     and (@decimal_at == @end) == @clue.fit.is_ambiguous()
 }
 
@@ -103,6 +104,36 @@ pub proof fn digits_dont_move_marks(found: Layout, text: [u8]) {
   claim Layout { ..found, entry: text }.is_true()
 
   spec moved = Layout { ..found, entry: text }
+  prove every format: Format { moved.has_decimal_mark_of(format) } by {
+    prove found.has_decimal_mark_of(format)
+  }
+}
+
+pub spec fn Layout.moved(self, text: [u8], offset: Int) -> Layout {
+  require 0 <= offset and offset + @entry.size <= text.size <= 1 << 48
+
+  Layout {
+    entry: text,
+    clue: @clue,
+    start: @start + offset,
+    decimal_at: @decimal_at + offset,
+    end: @end + offset,
+  }
+}
+
+pub proof fn padding_doesnt_move_marks(found: Layout, text: [u8], offset: Int) {
+  require found.is_true() and 0 <= offset and offset + found.entry.size <= text.size <= 1 << 48
+  require every at in 0..text.size {
+    if found.entry.get(at - offset) is some(byte) {
+      text[at] == byte
+    } else {
+      text[at] is ' ' | '\t' | '\r' | '\n'
+    }
+  }
+
+  claim found.moved(text, offset).is_true()
+
+  spec moved = found.moved(text, offset)
   prove every format: Format { moved.has_decimal_mark_of(format) } by {
     prove found.has_decimal_mark_of(format)
   }
@@ -186,6 +217,30 @@ inline fn of_marks(entry: [u8], marks: [Mark]) -> Layout fails Problem {
     }
   } by {
     prove every at in marks[first].start..end { entry[at] != decimal_byte(format) } by {
+      each_byte_has_its_mark(marks, entry, at)
+    }
+  }
+
+  prove every format: Format {
+    if fit.as_decimal.has(format) {
+      every k in first..last - 1 {
+        marks[k].kind == :digits or number.is_group_mark(marks[k].kind, format)
+      }
+    }
+  } by {
+    prove every k in first..last - 1 {
+      marks[k] == number_marks[..number_marks.size - 2][k - first]
+    }
+  }
+
+  prove every format: Format {
+    if fit.as_decimal.has(format) {
+      every at in marks[first].start..marks[last - 1].start { entry[at] != decimal_byte(format) }
+    }
+  } by {
+    prove every at in marks[first].start..marks[last - 1].start {
+      entry[at] != decimal_byte(format)
+    } by {
       each_byte_has_its_mark(marks, entry, at)
     }
   }

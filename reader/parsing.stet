@@ -1,9 +1,11 @@
 // What one entry says, as a function of its own bytes. The scan is proved to agree with this,
 // whatever it has remembered from other entries.
 
+part proofs/parsing
+
 import ./convention { Problem, Reading }
 import ./digits { digits_of, rank, worth }
-import ./layout { Clue, layout_of, usual_factor }
+import ./layout { Clue, Layout, layout_of, usual_factor }
 import ./shape { Row, row_size }
 
 // A malformed entry fits no convention, and so has no vote.

@@ -23,10 +23,50 @@ pub proof fn same_rank(entry: [u8], from: Int, to: Int) {
   if from < to { same_rank(entry, from, to - 1) }
 }
 
-proof fn more_digits_are_worth_more(digits: [u8], fewer: Int, more: Int) {
+pub proof fn more_digits_are_worth_more(digits: [u8], fewer: Int, more: Int) {
   require fewer <= more
   claim leading(digits, fewer) <= leading(digits, more)
   decreases more - fewer
 
   if fewer < more { more_digits_are_worth_more(digits, fewer, more - 1) }
+}
+
+// What `worth` gives is exact: with the decimal mark moved back, it's the number that was written.
+pub proof fn worth_is_exact(digits: [u8], whole_count: Int) {
+  require 0 <= whole_count <= digits.size
+  claim if worth(digits, whole_count) is :cents(cents) {
+    cents * 10.power(digits.size - whole_count) == 100 * leading(digits, digits.size)
+  }
+
+  spec places = digits.size - whole_count
+  if worth(digits, whole_count) is :cents(_) {
+    if places >= 2 {
+      zeros_multiply(digits, whole_count + 2, places - 2)
+      prove 10.power(places) == 100 * 10.power(places - 2)
+    } else {
+      zeros_multiply(digits, digits.size, 2 - places)
+    }
+  }
+}
+
+proof fn zeros_multiply(digits: [u8], count: Int, zeros: Int) {
+  require count >= 0
+    and zeros >= 0
+    and every at in count..count + zeros { value_at(digits, at) == 0 }
+  claim leading(digits, count + zeros) == leading(digits, count) * 10.power(zeros)
+  decreases zeros
+
+  if zeros > 0 { zeros_multiply(digits, count, zeros - 1) }
+}
+
+pub proof fn rank_only_grows(entry: [u8], from: Int, to: Int) {
+  require 0 <= from <= to <= entry.size
+  claim rank(entry, from) <= rank(entry, to)
+  claim if every at in from..to { entry[at].is_digit() } {
+    rank(entry, to) == rank(entry, from) + to - from
+  }
+
+  decreases to - from
+
+  if from < to { rank_only_grows(entry, from, to - 1) }
 }

@@ -1,0 +1,54 @@
+part of parsing
+
+// Whether this is what a layout that's true of its entry says.
+pub spec fn Parsed.comes_from(self, found: Layout) -> Bool {
+  found.is_true()
+    and @finding == :clue(found.clue)
+    and @unsigned == worth(digits_of(found.entry), rank(found.entry, found.decimal_at))
+}
+
+// The layout that `parse` goes by, in the entry as it was written and not in a trimmed outline.
+pub spec fn written_layout(padded: [u8]) -> Layout {
+  opaque
+
+  require padded.size <= 1 << 48 and parse(padded).finding is :clue(_)
+  claim result.entry == padded and parse(padded).comes_from(result)
+
+  proof unfold parse(padded)
+
+  if padded.size < row_size { return short_layout(padded) }
+  entry = padded.trim_chars(padding)
+  found = if entry.size < row_size {
+    short_layout(entry)
+  } else {
+    layout_of(entry) catch _ { never }
+  }
+
+  offset = padded.size - padded.trim_start_chars(padding).size
+  (left, right) = (padded[..offset], padded[offset + entry.size..])
+  prove padded == left + entry + right
+  prove every byte in left { byte is ' ' | '\t' | '\r' | '\n' }
+  prove every byte in right { byte is ' ' | '\t' | '\r' | '\n' }
+  proof layout.padding_doesnt_move_marks(found, padded, offset)
+  prove digits_of(left) == [] and digits_of(right) == []
+  prove digits_of(padded) == digits_of(entry)
+  prove padded[..offset + found.decimal_at] == left + entry[..found.decimal_at]
+  prove left.count(byte => byte.is_digit()) == 0
+  found.moved(padded, offset)
+}
+
+spec fn short_layout(entry: [u8]) -> Layout {
+  opaque
+
+  require entry.size < row_size and parse_row(shape.row_of(entry)).finding is :clue(_)
+  claim result.entry == entry and parse_row(shape.row_of(entry)).comes_from(result)
+
+  row = shape.row_of(entry)
+  found = layout_of(outline(shape.of_row(row).low)) catch _ { never }
+  prove found.entry.size <= entry.size
+  proof layout.digits_dont_move_marks(found, entry)
+  proof shape.same_ranks(entry, found.entry, found.decimal_at)
+  prove row[..] == entry + row[entry.size..]
+  prove digits_of(row[entry.size..]) == []
+  Layout { ..found, entry }
+}
