@@ -1,15 +1,17 @@
 // Laws about `read`, in terms of the entries as they were written, and about the step that decides
 // whether one is converted. This file is only here for its proofs.
 
-import ./amounts { read }
-import ./reader/convention { Convention, Format, Negative, Problem, Reading }
+import ./amounts { Report, read, read_lines }
+import ./reader/convention { Convention, DecimalMark, Format, Negative, Part, Problem, Reading }
 import ./reader/currencies
 import ./reader/digits { Magnitude, digits_of, leading, rank }
 import ./reader/layout { Clue, Layout, Sign, factor }
+import ./reader/lines { lines_of }
 import ./reader/parsing { Parsed, parse }
+import ./reader/pieces { answer }
 import ./reader/ruling { rule }
 import ./reader/settling
-import ./reader/vote { Verdict }
+import ./reader/vote { Question, Verdict }
 
 // What a sign means, from NOTES.md. The code has its own table, so a slip in one shows.
 spec fn meaning(sign: Sign, style: Negative) -> Int? {
@@ -96,13 +98,36 @@ pub proof fn currencies_are_never_mixed(a: Clue, b: Clue, verdict: Verdict) {
   }
 }
 
+spec fn is_misfit(clue: Clue, survivors: Convention) -> Bool {
+  not survivors.formats.any(format => clue.fit.has(format))
+    or not survivors.negatives.any(style => meaning(clue.sign, style) is not none)
+    or (clue.currency is some(at)
+      and not survivors.currencies.any(name => name == currencies.names[at]))
+}
+
 pub proof fn a_misfit_is_a_conflict(clue: Clue, magnitude: Magnitude, verdict: Verdict) {
-  spec survivors = verdict.survivors
   claim (rule(clue, verdict).apply(:cents(magnitude)) is :conflict(_))
-    == (not survivors.formats.any(format => clue.fit.has(format))
-      or not survivors.negatives.any(style => clue.fits_negative(style))
-      or (clue.currency is not none
-        and not survivors.currencies.any(name => clue.fits_currency(name))))
+    == is_misfit(clue, verdict.survivors)
+}
+
+pub proof fn a_proof_fits_every_survivor(clue: Clue, survivors: Convention) {
+  spec (formats, styles) = (survivors.formats, survivors.negatives)
+  claim ruling.is_proof(clue, survivors, :format)
+    == (formats.size > 0
+      and formats.all(format => clue.fit.has(format))
+      and any format: Format { not clue.fit.has(format) })
+  claim ruling.is_proof(clue, survivors, :negative)
+    == (styles.size > 0
+      and styles.all(style => meaning(clue.sign, style) is not none)
+      and any style: Negative { meaning(clue.sign, style) is none })
+  claim ruling.is_proof(clue, survivors, :currency)
+    == (clue.currency is some(at)
+      and survivors.currencies.size > 0
+      and survivors.currencies.all(name => name == currencies.names[at]))
+
+  prove clue.sign == :unsigned
+    or meaning(clue.sign, :leading_minus) is none
+    or meaning(clue.sign, :credit) is none
 }
 
 // Whether the entry's last `places` digits come after this format's decimal mark, and no other two
@@ -242,4 +267,134 @@ pub proof fn a_minus_or_a_parenthesis_is_never_lost(entries: [Str], known: Conve
       a_debt_never_becomes_an_asset(found.clue, magnitude, verdict)
     }
   }
+}
+
+// Whether two reports say the same of one entry in each.
+spec fn agree(a: Report, a_at: Int, b: Report, b_at: Int) -> Bool {
+  a.readings.get(a_at) == b.readings.get(b_at)
+    and every part: Part { a.proving(part).has(a_at) == b.proving(part).has(b_at) }
+}
+
+pub proof fn order_changes_nothing_else(entries: [Str], shuffled: [Str], known: Convention) {
+  require is_permutation(entries, shuffled)
+
+  spec (a, b) = (read(entries, known), read(shuffled, known))
+  claim a.convention == b.convention
+  claim every from in 0..entries.size {
+    every to in 0..shuffled.size {
+      if entries[from] == shuffled[to] { agree(a, from, b, to) }
+    }
+  }
+
+  permutation_map(entries, shuffled, entry => parse(entry))
+  reports_agree(
+    a,
+    entries.map(entry => parse(entry)),
+    b,
+    shuffled.map(entry => parse(entry)),
+    known,
+  )
+}
+
+pub proof fn lines_are_read_as_entries(text: [u8], entries: [Str], known: Convention) {
+  spec written = lines_of(text.strip_prefix("\u{feff}") else text)
+
+  require written.size == entries.size
+    and every at in 0..entries.size { written[at] == entries[at].bytes }
+
+  spec (a, b) = (read_lines(text, known), read(entries, known))
+  claim a.convention == b.convention and a.readings.size == entries.size
+  claim every at in 0..entries.size { agree(a, at, b, at) }
+
+  spec parsed = entries.map(entry => parse(entry))
+  prove written.map(line => parse(line)) == parsed
+  reports_agree(a, parsed, b, parsed, known)
+}
+
+proof fn reports_agree(
+  a: Report,
+  a_entries: [Parsed],
+  b: Report,
+  b_entries: [Parsed],
+  known: Convention,
+) {
+  require a.is_of(a_entries, known)
+    and b.is_of(b_entries, known)
+    and is_permutation(a_entries, b_entries)
+  claim a.convention == b.convention
+  claim every from in 0..a_entries.size {
+    every to in 0..b_entries.size {
+      if a_entries[from] == b_entries[to] { agree(a, from, b, to) }
+    }
+  }
+
+  spec (one, other) = (a.verdict(a_entries, known), b.verdict(b_entries, known))
+  prove every question: Question { answer(a_entries, question) == answer(b_entries, question) }
+  vote.only_the_answers_matter(
+    one,
+    known,
+    question => answer(a_entries, question),
+    question => answer(b_entries, question),
+  )
+  vote.the_rules_leave_one_verdict(one, other, known, question => answer(b_entries, question))
+  prove every part: Part {
+    every at in 0..a_entries.size {
+      a.proving(part).has(at) == settling.has_role(a_entries[at], one, Int(part))
+    }
+  }
+
+  prove every part: Part {
+    every at in 0..b_entries.size {
+      b.proving(part).has(at) == settling.has_role(b_entries[at], one, Int(part))
+    }
+  }
+}
+
+pub proof fn every_misfit_is_reported(entries: [Str], known: Convention, at: Size) {
+  require at < entries.size
+
+  spec report = read(entries, known)
+  claim report.conflicts().has(at)
+    == (parse(entries[at]).finding is :clue(clue) and is_misfit(clue, report.convention))
+  claim report.conflicts().has(at) == (report.readings.get(at) is some(:conflict(_)))
+
+  spec (entry, verdict) =
+    (parse(entries[at]), report.verdict(entries.map(each => parse(each)), known))
+  prove report.readings[at] == settling.final_reading(entry, verdict)
+  conflicts_are_listed(report, at)
+  if entry.finding is :clue(clue) {
+    a_misfit_is_a_conflict(clue, 0, verdict)
+    prove (settling.final_reading(entry, verdict) is :conflict(_))
+      == (rule(clue, verdict) is :conflict(_))
+  }
+}
+
+proof fn conflicts_are_listed(report: Report, at: Size) {
+  claim report.conflicts().has(at) == (report.readings.get(at) is some(:conflict(_)))
+
+  prove at >= report.readings.size or range_list(0, report.readings.size)[at] == at
+}
+
+// One entry that needs the other decimal mark is enough to keep 1,234 from being out by 1,000.
+pub proof fn a_thousandfold_error_is_never_risked(
+  entries: [Str],
+  known: Convention,
+  at: Size,
+  other: Size,
+  mark: DecimalMark,
+) {
+  require at < entries.size and other < entries.size
+  require parse(entries[at]).finding is :clue(clue) and clue.fit.is_ambiguous()
+  require parse(entries[other]).finding is :clue(shown)
+    and vote.says_yes(shown, :needs_mark(mark, known.formats))
+
+  spec report = read(entries, known)
+  claim if report.readings.get(at) is some(:cents(_)) {
+    report.convention.formats.any(format => format.decimal_mark == mark)
+  }
+
+  spec parsed = entries.map(each => parse(each))
+  prove report.readings[at] == settling.final_reading(parsed[at], report.verdict(parsed, known))
+  prove parsed[other] == parse(entries[other])
+  prove answer(parsed, :needs_mark(mark, known.formats)) > 0
 }

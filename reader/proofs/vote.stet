@@ -110,3 +110,48 @@ pub proof fn only_the_answers_matter(
     is_best_currency(name, known, a) == is_best_currency(name, known, b)
   }
 }
+
+proof fn order_leaves_one_list<T: Exact>(a: [T], b: [T], is_before: fn(T, T) -> Bool) {
+  require is_increasing(a, is_before) and is_increasing(b, is_before)
+  require every x in a {
+    every y in a { not (is_before(x, y) and is_before(y, x)) }
+  }
+
+  require every x in a {
+    any y in b { identical(x, y) }
+  }
+
+  require every y in b {
+    any x in a { identical(x, y) }
+  }
+
+  claim identical(a, b)
+  decreases a.size
+
+  if a.size > 0 {
+    prove any y in b { identical(a[a.size - 1], y) }
+    prove any x in a { identical(x, b[b.size - 1]) }
+    prove identical(a[a.size - 1], b[b.size - 1])
+    order_leaves_one_list(a[..a.size - 1], b[..b.size - 1], is_before)
+  } else {
+    prove b.size == 0 or any x in a { identical(x, b[0]) }
+  }
+}
+
+pub proof fn the_rules_leave_one_verdict(
+  one: Verdict,
+  other: Verdict,
+  known: Convention,
+  votes: fn(Question) -> Int,
+) {
+  require is_verdict(one, known, votes) and is_verdict(other, known, votes)
+  claim one == other
+
+  spec (x, y) = (one.survivors, other.survivors)
+  prove every format: Format { x.formats.has(format) == y.formats.has(format) }
+  prove every style: Negative { x.negatives.has(style) == y.negatives.has(style) }
+  prove every name: Text { x.currencies.has(name) == y.currencies.has(name) }
+  order_leaves_one_list(x.formats, y.formats, (a, b) => Int(a) < Int(b))
+  order_leaves_one_list(x.negatives, y.negatives, (a, b) => Int(a) < Int(b))
+  order_leaves_one_list(x.currencies, y.currencies, (a, b) => a < b)
+}
