@@ -124,10 +124,6 @@ pub proof fn a_proof_fits_every_survivor(clue: Clue, survivors: Convention) {
     == (clue.currency is some(at)
       and survivors.currencies.size > 0
       and survivors.currencies.all(name => name == currencies.names[at]))
-
-  prove clue.sign == :unsigned
-    or meaning(clue.sign, :leading_minus) is none
-    or meaning(clue.sign, :credit) is none
 }
 
 // Whether the entry's last `places` digits come after this format's decimal mark, and no other two
@@ -229,10 +225,8 @@ proof fn a_layout_has_its_places(found: Layout, format: Format, mark_at: Int) {
     digits.digit_is_at_its_rank(text, mark_at)
   }
 
-  prove every at in 0..found.start { rank(text, at) == 0 } by { digits.same_rank(text, 0, at) }
-  prove every at in found.end..text.size { rank(text, at) == count } by {
-    digits.same_rank(text, found.end, at)
-  }
+  prove every at in 0..found.start { rank(text, at) == 0 }
+  prove every at in found.end..text.size { rank(text, at) == count }
 }
 
 // The harms, of the entries as they were written.
@@ -243,13 +237,9 @@ pub proof fn only_zero_becomes_zero(entries: [Str], known: Convention, at: Size)
   spec all = digits_of(entries[at])
   nothing_is_rounded_or_guessed(entries, known, at)
   prove says(entries[at], read(entries, known).convention.formats[0], 0)
-  prove leading(all, all.size) == 0
   prove every k in 0..all.size { all[k] == '0' } by {
     digits.more_digits_are_worth_more(all, k + 1, all.size)
   }
-
-  filter_is(entries[at].bytes, byte => byte.is_digit())
-  prove all[0] == '0'
 }
 
 pub proof fn a_minus_or_a_parenthesis_is_never_lost(entries: [Str], known: Convention, at: Size) {
@@ -286,7 +276,6 @@ pub proof fn order_changes_nothing_else(entries: [Str], shuffled: [Str], known: 
     }
   }
 
-  permutation_map(entries, shuffled, entry => parse(entry))
   reports_agree(
     a,
     entries.map(entry => parse(entry)),
@@ -330,12 +319,6 @@ proof fn reports_agree(
 
   spec (one, other) = (a.verdict(a_entries, known), b.verdict(b_entries, known))
   prove every question: Question { answer(a_entries, question) == answer(b_entries, question) }
-  vote.only_the_answers_matter(
-    one,
-    known,
-    question => answer(a_entries, question),
-    question => answer(b_entries, question),
-  )
   vote.the_rules_leave_one_verdict(one, other, known, question => answer(b_entries, question))
   prove every part: Part {
     every at in 0..a_entries.size {

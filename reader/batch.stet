@@ -76,15 +76,6 @@ inline fn Batch.guess(edit self, at: Size, row: Row, seen: Catalog) {
   proof {
     if @misfits[at] == 0 { plan_reads_its_rows(plan, seen.findings, row) }
     shape.same_digits_spell_the_same(@digits, at * max_digits, digits, 0, max_digits)
-    prove every k in 0..at { @magnitude(k) == (old self).magnitude(k) } by {
-      shape.same_digits_spell_the_same(
-        @digits,
-        k * max_digits,
-        old @digits,
-        k * max_digits,
-        max_digits,
-      )
-    }
   }
 }
 
@@ -112,22 +103,9 @@ inline fn Batch.finish(
   edit next = readings[done..done + count]
   is_wrong = @convert(count)
   for at in 0..count { next[at] = :cents(@cents[at]) }
-  prove every at in 0..count {
-    is_wrong[at] != 0 or is_scanned(parsed[done + at], seen.findings, @ids[at], next[at])
-  }
 
   @read_again(group, is_wrong, edit seen, edit next, proof_only(parsed[done..done + count]))
   ids.extend(@ids[..count])
-  prove every at in done..done + count {
-    is_scanned(parsed[at], seen.findings, ids[at], readings[at])
-  } by {
-    prove is_scanned(
-      parsed[done..done + count][at - done],
-      seen.findings,
-      @ids[at - done],
-      readings[done..done + count][at - done],
-    )
-  }
 }
 
 // Works out the guesses' cents and ids. Returns a 1 for each guess that's wrong.
@@ -137,19 +115,9 @@ inline fn Batch.convert(edit self, count: Size) -> [u8; batch_size] {
 
   var is_wrong = [u8(0); batch_size]
   for group in 0..(count + 7) / 8 {
-    invariant every at in 0..group * 8 { at < batch_size and @is_converted(at, old self, is_wrong) }
-
     at = group * 8
     magnitudes = shape.eight_magnitudes(@digits[at * max_digits..(at + 8) * max_digits])
-    prove every k in 0..8 { magnitudes[k] == (old self).magnitude(at + k) } by {
-      shape.same_digits_spell_the_same(
-        @digits[at * max_digits..(at + 8) * max_digits],
-        k * max_digits,
-        @digits,
-        (at + k) * max_digits,
-        max_digits,
-      )
-    }
+    prove every k in 0..8 { magnitudes[k] == (old self).magnitude(at + k) }
 
     var signed_ids = [0; 8]
     for k in 0..8 { signed_ids[k] = @signed_ids[at + k] }
@@ -159,10 +127,6 @@ inline fn Batch.convert(edit self, count: Size) -> [u8; batch_size] {
 
     for k in 0..8 { @ids[at + k] = FindingId(signed_ids[k].abs()) }
     for k in 0..8 { is_wrong[at + k] = u8(min(@misfits[at + k], 1)) }
-    prove every k in at..at + 8 { @is_converted(k, old self, is_wrong) } by {
-      prove magnitudes[k - at] == (old self).magnitude(k)
-      prove signed_ids[k - at] == @signed_ids[k]
-    }
   }
 
   is_wrong
@@ -194,9 +158,6 @@ inline fn Batch.read_again(
   claim has_grown(old seen.findings, seen.findings, readings.size)
 
   for block in 0..(readings.size + block_size - 1) / block_size {
-    invariant @are_read_up_to(block * block_size, parsed, is_wrong, seen.findings, readings)
-    invariant has_grown(old seen.findings, seen.findings, min(block * block_size, readings.size))
-
     start = block * block_size
     var wrong = masks.bitmask_x64(k => is_wrong[start + k] != 0)
     spec var from = 0
@@ -211,17 +172,11 @@ inline fn Batch.read_again(
       decreases block_size - from
 
       at = start + take_first(edit wrong)
-      prove every passed in start + from..at { is_wrong[passed] == 0 } by {
-        prove is_wrong[start + (passed - start)] == 0
-      }
+      prove every passed in start + from..at { is_wrong[passed] == 0 }
 
       if at >= readings.size { return }
       (@ids[at], readings[at]) = seen.read(group.entry(at))
       spec from = at + 1 - start
-    }
-
-    prove every passed in start + from..start + block_size { is_wrong[passed] == 0 } by {
-      prove not has_bit(wrong, passed - start)
     }
   }
 }

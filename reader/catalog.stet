@@ -104,7 +104,6 @@ pub inline fn Catalog.new() -> Catalog {
   blank = Finding.malformed(:blank)
   plan = Plan { shape: shape.of_row(shape.row_of("")), signed_id: 0 }
   prove outline(plan.shape.low).is_empty()
-  prove is_shape_of(blank, plan.shape)
   var marks = List<Mark>()
   marks.reserve(usual_count)
   Catalog { findings: list_of(blank), keys: list_of(key_of(blank)), plans: list_of(plan), marks }
@@ -128,7 +127,6 @@ pub inline fn Catalog.read(edit self, padded: [u8]) -> (FindingId, Reading) {
   require @findings.size < max_findings
   claim result.0 < @findings.size and parse(padded).is_scanned_as(@findings[result.0], result.1)
 
-  proof unfold parse(padded)
   entry = if padded.size < row_size { padded } else { padded.trim_chars(padding) }
   if entry.size >= row_size { return @read_without_plan(entry) }
 
@@ -151,7 +149,6 @@ simd fn Catalog.read_by_shape(edit self, row: Row) -> (FindingId, Reading) {
       found = layout.of_entry(low[..shape.written_size(low)], edit @marks)
       if not wanted.place_digits(found.decimal_at) {
         proof layout.digits_dont_move_marks(found, row)
-        proof shape.same_ranks(row, found.entry, found.decimal_at)
         return @read_digits(Layout {
           entry: row,
           clue: found.clue,
@@ -166,7 +163,6 @@ simd fn Catalog.read_by_shape(edit self, row: Row) -> (FindingId, Reading) {
       :malformed(problem)
     }
 
-    prove is_shape_of(finding, wanted)
     proof shape.accepts_its_own_rows(wanted, row)
     @add_plan(slot, wanted, finding)
   }
@@ -239,6 +235,7 @@ fn Catalog.id_of(edit self, finding: Finding) -> FindingId {
 
   key = key_of(finding)
   if @keys.find(key) is some(id) {
+    // If two findings shared a key, one would vote as the other.
     proof keys_differ(finding, @findings[id])
     return FindingId(id)
   }

@@ -13,12 +13,7 @@ simd fn Scan.new(take ids: List<FindingId>, take findings: List<Finding>) -> Sca
 
   ids.grow_to(ids.size.round_up(block_size), 0)
   var counts = List<Size>.filled(max(findings.size, common_ids), 0)
-  for number in 0..ids.size / block_size {
-    invariant counts.size == max(findings.size, common_ids)
-    invariant every id in 0..counts.size { counts[id] == uses_of(id, ids[..number * block_size]) }
-
-    count_block(ids, number * block_size, edit counts)
-  }
+  for number in 0..ids.size / block_size { count_block(ids, number * block_size, edit counts) }
 
   Scan { ids, findings, counts }
 }

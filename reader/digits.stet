@@ -52,29 +52,18 @@ pub fn magnitude(layout: Layout) -> Magnitude fails Problem {
 
   entry = layout.entry
   fraction = entry[min(layout.decimal_at + 1, layout.end)..layout.end]
-  prove every byte in fraction { byte.is_digit() }
   prove digits_of(fraction) == fraction
   prove digits_of(entry[layout.end..]) == []
-  prove digits_of(entry[layout.decimal_at..min(layout.decimal_at + 1, layout.end)]) == []
-  prove entry
-    == entry[..layout.decimal_at]
-      + entry[layout.decimal_at..min(layout.decimal_at + 1, layout.end)]
-      + fraction
-      + entry[layout.end..]
   prove digits == digits_of(entry[..layout.decimal_at]) + fraction
   prove digits.size == whole_count + fraction.size
-  prove every at in 0..fraction.size { fraction[at] == digits[whole_count + at] }
-  prove every at in whole_count..digits.size { digits[at] == fraction[at - whole_count] }
   if fraction[min(2, fraction.size)..].any(digit => digit != '0') { fail :fraction_of_cent }
 
   prove every at in whole_count + 2..digits.size { digits[at] == '0' }
-  prove rank(entry, layout.start) == 0
   var cents: Magnitude = 0
   for at in layout.start..layout.decimal_at {
     invariant cents == leading(digits, rank(entry, at))
 
     proof digit_is_at_its_rank(entry, at)
-    prove rank(entry, at + 1) <= whole_count
     proof more_digits_are_worth_more(digits, rank(entry, at + 1), whole_count + 2)
     if entry[at].is_digit() { cents = append_digit(cents, entry[at]) }
   }

@@ -74,7 +74,6 @@ pub fn positions(pieces: [Evidence], role: Role) -> List<Int> {
   for at, piece in pieces {
     invariant count == in_pieces(pieces[..at], role).size
 
-    proof more_pieces_have_more(pieces, at + 1, role)
     count += piece.counts[role]
   }
 
@@ -98,9 +97,6 @@ simd fn Evidence.list(self, role: Role, edit listed: List<Int>) {
 
   var offsets = [u16(0); group_size * block_size]
   for group in 0..@blocks.size.ceil_div(group_size) {
-    invariant listed
-      == old listed + in_blocks(@blocks[..min(group * group_size, @blocks.size)], role, @start)
-
     first = group * group_size
     blocks = @blocks[first..min(first + group_size, @blocks.size)]
     start = @start + block_size * first
@@ -109,15 +105,8 @@ simd fn Evidence.list(self, role: Role, edit listed: List<Int>) {
       invariant count <= at * block_size
         and are_offsets(offsets[..count], start, in_blocks(blocks[..at], role, start))
 
-      spec before = offsets
       write_offsets(block[role], u16(at * block_size), edit offsets[count..count + block_size])
       proof a_block_adds_its_bits(blocks, at, role, start)
-      prove every k in 0..count { offsets[k] == before[k] }
-      prove every k in count..count + block[role].count_ones() {
-        offsets[k] == at * block_size + nth_bit(block[role], k - count)
-      } by {
-        prove offsets[k] == offsets[count..count + block_size][k - count]
-      }
 
       count += block[role].count_ones()
     }
@@ -147,7 +136,6 @@ inline fn write_offsets(mask: u64, start: u16, edit offsets: [u16]) {
     var rest = mask
     for k in 0..2 {
       invariant rest == after_taking(mask, k)
-      invariant every done in 0..k { offsets[done] == start + nth_bit(mask, done) }
 
       offsets[k] = start + u16(take_first(edit rest))
     }
@@ -179,7 +167,6 @@ inline fn all_but_three(mask: u64) -> [u8; block_size] {
   for k in 0..block_size { kept[k] = u8(k) }
   for round in 0..3 {
     invariant missing == after_taking(~mask, round)
-    invariant every k in 0..block_size { kept[k] <= k + round }
     invariant every k in 0..block_size { has_moved(kept, mask, k, round) }
 
     skipped = u8(take_first(edit missing))
@@ -188,7 +175,6 @@ inline fn all_but_three(mask: u64) -> [u8; block_size] {
     prove every k in 0..block_size { kept[k] == before[k] + Int(before[k] >= skipped) }
     proof bits_are_taken_in_order(~mask, round)
     prove every k in 0..block_size { has_moved(kept, mask, k, round + 1) } by {
-      prove has_moved(before, mask, k, round)
       if k > 0 {
         prove has_moved(before, mask, k - 1, round)
         ones_only_grow(~mask, skipped, max(k - 1, Int(skipped)))
@@ -202,9 +188,7 @@ inline fn all_but_three(mask: u64) -> [u8; block_size] {
   prove every k in 0..block_size {
     if has_bit(mask, k) { kept[ones_below(mask, k)] == k }
   } by {
-    ones_and_zeros_add_up(mask, k)
     ones_only_grow(~mask, k, block_size)
-    prove has_moved(kept, mask, k, 3)
   }
 
   kept
@@ -234,19 +218,13 @@ inline fn write_by_bytes(mask: u64, start: u16, edit offsets: [u16]) {
     shift = 8 * number
     byte = u8.wrap(mask >> shift)
     var eight = [u16(0); 8]
-    spec before = offsets
     for k in 0..8 { eight[k] = start + set_bits[byte][k] }
     for k in 0..8 { offsets[count + k] = eight[k] + u16(shift) }
-    prove every k in 0..count { offsets[k] == before[k] }
-    prove every k in count..count + 8 { offsets[k] == start + shift + set_bits[byte][k - count] }
     prove every k in 0..shift + 8 {
       if has_bit(mask, k) { offsets[ones_below(mask, k)] == start + k }
     } by {
-      if k < shift {
-        ones_only_grow(mask, k, shift)
-      } else {
+      if k >= shift {
         ones_of_a_byte(mask, shift, k - shift)
-        prove has_bit(byte, k - shift)
         table_has_the_bits(byte, k - shift)
       }
     }

@@ -102,11 +102,6 @@ pub proof fn digits_dont_move_marks(found: Layout, text: [u8]) {
   }
 
   claim Layout { ..found, entry: text }.is_true()
-
-  spec moved = Layout { ..found, entry: text }
-  prove every format: Format { moved.has_decimal_mark_of(format) } by {
-    prove found.has_decimal_mark_of(format)
-  }
 }
 
 pub spec fn Layout.moved(self, text: [u8], offset: Int) -> Layout {
@@ -132,11 +127,6 @@ pub proof fn padding_doesnt_move_marks(found: Layout, text: [u8], offset: Int) {
   }
 
   claim found.moved(text, offset).is_true()
-
-  spec moved = found.moved(text, offset)
-  prove every format: Format { moved.has_decimal_mark_of(format) } by {
-    prove found.has_decimal_mark_of(format)
-  }
 }
 
 // What is written on one side of the number.
@@ -304,8 +294,6 @@ fn affix(entry: [u8], marks: [Mark]) -> Affix fails Problem {
 
   var found = Affix {}, at = 0
   while at < marks.size {
-    invariant 0 <= at <= marks.size and every k in 0..at { found.has_noted(marks[k]) }
-
     mark = marks[at]
     at += 1
     match mark.kind {
@@ -316,7 +304,6 @@ fn affix(entry: [u8], marks: [Mark]) -> Affix fails Problem {
       :close => found.add_sign(:close)
       :symbol => {
         while at < marks.size and marks[at].kind is :symbol | :point {
-          invariant 0 < at <= marks.size and mark.start < marks[at - 1].end
           invariant every k in 0..at { found.has_noted(marks[k]) }
 
           at += 1

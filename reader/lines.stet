@@ -52,19 +52,13 @@ pub fn Index.new(text: [u8], job_count: Int) -> Index {
   edit counts = breaks_before[1..]
   if job_count > 1 {
     counts.parallel_chunks(counts.size / job_count + 1, (first, edit part) => {
-      invariant every page in 0..min(first, counts.size) {
-        counts[page] == breaks_in_page(text, page)
-      }
-
       count_breaks(text, first, edit part)
     })
   } else {
     count_breaks(text, 0, edit counts)
   }
 
-  prove every page in 0..counts.size { counts[page] == breaks_in_page(text, page) }
   for page in 1..breaks_before.size {
-    invariant breaks_before.size == text.size.ceil_div(page_size) + 1
     invariant every done in 0..page { breaks_before[done] == breaks_up_to(text, done * page_size) }
     invariant every later in page..breaks_before.size {
       breaks_before[later] == breaks_in_page(text, later - 1)
@@ -85,13 +79,10 @@ simd fn count_breaks(text: [u8], first_page: Size, edit counts: [Size]) {
   claim every k in 0..counts.size { counts[k] == breaks_in_page(text, first_page + k) }
 
   for k in 0..counts.size {
-    invariant every done in 0..k { counts[done] == breaks_in_page(text, first_page + done) }
-
     start = (first_page + k) * page_size
     end = min(start + page_size, text.size)
     var at = start, count = 0
     while at + block_size <= end {
-      invariant start <= at <= end and 0 <= count <= at - start
       invariant count == breaks_up_to(text, at) - breaks_up_to(text, start)
 
       text.prefetch(at + page_size)
@@ -118,7 +109,6 @@ pub simd fn Index.start_of(self, line: Size) -> Size {
   if line == 0 { return 0 }
 
   page = @breaks_before.partition_point(count => count < line) - 1
-  prove @breaks_before[0] == 0 and @breaks_before[@breaks_before.size - 1] >= line
   var at = page * page_size, left = line - @breaks_before[page]
   while at + block_size <= @text.size {
     invariant 0 <= at <= @text.size and left > 0 and left == line - breaks_up_to(@text, at)
@@ -143,10 +133,7 @@ inline fn next_start(text: [u8], at: Size) -> Size {
   require at <= text.size
   claim is_start(text, breaks_up_to(text, at) + 1, result)
 
-  end = at + text[at..].find_or_end('\n')
-  prove text[at..end].count(byte => byte == '\n') == 0
-  prove breaks_up_to(text, end) == breaks_up_to(text, at)
-  end + 1
+  at + text[at..].find_or_end('\n') + 1
 }
 
 pub const max_starts = 128
@@ -192,7 +179,6 @@ pub inline fn find_starts(text: [u8], first: Size, count: Size, edit starts: Sta
   for done in found..count {
     invariant every k in 0..max(done, found) + 1 { is_start(text, line + k, starts[k]) }
 
-    prove is_start(text, line + done, starts[done])
     starts[done + 1] = next_start(text, starts[done])
   }
 }
@@ -221,14 +207,6 @@ inline fn note_starts(
 
   for number in from..to {
     invariant rest == after_taking(breaks, number)
-    invariant every k in 0..starts.size {
-      starts[k]
-        == if found + from < k <= found + number {
-          at + 1 + nth_bit(breaks, k - found - 1)
-        } else {
-          (old starts)[k]
-        }
-    }
 
     starts[found + 1 + number] = at + 1 + take_first(edit rest)
   }

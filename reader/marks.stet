@@ -70,10 +70,6 @@ pub proof fn each_byte_has_its_mark(marks: [Mark], entry: [u8], position: Int) {
   claim every at in 0..marks.size {
     (position < marks[at].start) == (own < at) and (position < marks[at].end) == (own <= at)
   }
-
-  prove position < marks[marks.size - 1].end
-  prove marks[own].start <= position < marks[own].end
-  prove every at in own + 1..marks.size { position < marks[at].start }
 }
 
 pub proof fn marks_are_in_order(marks: [Mark], entry: [u8], first: Int) {
@@ -152,19 +148,6 @@ inline fn masks_of(window: [u8; window_size]) -> Masks {
   symbols = ~(digits | padding | punctuation | wide | tails)
   inside_runs =
     (digits & (digits <<% 1)) | (padding & (padding <<% 1)) | (symbols & (symbols <<% 1))
-  found = Masks { starts: ~(inside_runs | tails), wide, tails, gaps }
-  prove every k in 0..window_size { not has_bit(gaps, k) or window[k] == ' ' }
-  prove every k in 0..window_size {
-    if has_bit(digits, k) { kind_at(window, found, k) == :digits }
-  }
-
-  prove every k in 0..window_size {
-    if has_bit(padding, k) { kind_at(window, found, k) == :padding }
-  }
-
-  prove every k in 0..window_size {
-    if has_bit(symbols, k) { kind_at(window, found, k) == :symbol }
-  }
 
   prove every k in 0..window_size {
     if has_bit(inside_runs, k) {
@@ -175,11 +158,7 @@ inline fn masks_of(window: [u8; window_size]) -> Masks {
     }
   }
 
-  prove every k in 0..window_size {
-    has_bit(found.starts, k) == not (has_bit(inside_runs, k) or has_bit(tails, k))
-  }
-
-  found
+  Masks { starts: ~(inside_runs | tails), wide, tails, gaps }
 }
 
 inline fn wide_in(window: [u8; window_size]) -> (u64, u64) {

@@ -180,19 +180,10 @@ inline fn add_tallies(scan: Scan, edit tallies: List<Tally>) {
   }
 
   tallies.reserve(scan.findings.size)
-  prove every question: Question { ids_that_agree(scan, scan.ids, 0, question) == 0 }
   for id, finding in scan.findings {
     invariant every question: Question {
       yes_votes(tallies, question)
         == yes_votes(old tallies, question) + ids_that_agree(scan, scan.ids, id, question)
-    }
-
-    prove every question: Question {
-      ids_that_agree(scan, scan.ids, id + 1, question)
-        == ids_that_agree(scan, scan.ids, id, question)
-          + if agrees(scan, id, question) { scan.counts[id] } else { 0 }
-    } by {
-      one_more_id(scan, scan.ids, id, question)
     }
 
     count = scan.counts[id]
@@ -214,20 +205,12 @@ pub fn Pieces.settle(take self, verdict: Verdict) -> Settled {
   if readings.size >= fewest_to_settle_apart {
     parallel.each_index(found.size, k => {
       invariant are_settled_up_to(k, entries, size, verdict, readings, found)
-      invariant every at in min(k * size, readings.size)..readings.size {
-        readings[at] == scanned[at]
-      }
 
       found[k] =
         settle_piece(scans, k, size, verdict, edit readings.chunk_up_to(k, size), entries, scanned)
     })
   } else {
     for k in 0..found.size {
-      invariant are_settled_up_to(k, entries, size, verdict, readings, found)
-      invariant every at in min(k * size, readings.size)..readings.size {
-        readings[at] == scanned[at]
-      }
-
       found[k] =
         settle_piece(scans, k, size, verdict, edit readings.chunk_up_to(k, size), entries, scanned)
     }

@@ -87,7 +87,6 @@ pub simd fn scan_entries(entries: [Str], edit readings: [Reading]) -> Scan {
   ids.reserve_exact(readings.size.round_up(block_size))
   while ids.size < readings.size {
     invariant are_scanned(parsed, seen.findings, ids, readings, ids.size)
-    invariant seen.findings.size <= ids.size + 1
     decreases readings.size - ids.size
 
     done = ids.size
@@ -121,13 +120,11 @@ pub simd fn scan_lines(index: Index, first: Size, edit readings: [Reading]) -> S
   claim result.is_of(parsed, readings)
 
   text = index.text
-  proof lines.each_break_adds_a_part(text)
   var seen = Catalog.new(), batch = Batch {}, ids = List<FindingId>()
   var starts: Starts = [0; batch_size + 2 * block_size], next = index.start_of(first)
   ids.reserve_exact(readings.size.round_up(block_size))
   while ids.size < readings.size {
     invariant are_scanned(parsed, seen.findings, ids, readings, ids.size)
-    invariant seen.findings.size <= ids.size + 1
     invariant is_start(text, first + ids.size, next)
     decreases readings.size - ids.size
 
@@ -149,7 +146,6 @@ pub simd fn scan_lines(index: Index, first: Size, edit readings: [Reading]) -> S
       size = starts[at + 1] - start - 1
       if 0 <= size < row_size and start <= text.size - row_size {
         row = shape.row_in(text[start..start + row_size], u8(size))
-        prove shape.is_row_of(text[start..start + size], row)
         prove row == shape.row_of(text[start..start + size])
         batch.guess(at, row, seen)
       } else {

@@ -135,16 +135,9 @@ pub simd fn settle(
   outcomes = scan.findings.map(finding => outcome_of(finding, verdict))
   var flags_by_id = [revise_flag; shuffled_ids + 1]
   for id in 0..min(outcomes.size, shuffled_ids) { flags_by_id[id] = outcomes[id].flags }
-  prove are_outcomes(outcomes, flags_by_id, scan, verdict)
 
   var blocks = List.filled(scan.ids.size / block_size, [u64(0); role_count])
   for number in 0..blocks.size {
-    invariant blocks.size == scan.ids.size / block_size
-    invariant is_settled_up_to(number * block_size, entries, verdict, scan, readings)
-    invariant every done in 0..number {
-      has_roles(blocks[done], entries, done * block_size, verdict)
-    }
-
     settle_block(scan, verdict, outcomes, flags_by_id, number, edit blocks, edit readings, entries)
   }
 
@@ -212,7 +205,6 @@ inline fn settle_block(
         revise_flag
       }
   } by {
-    prove (ids[k] & 63) == ids[k]
     prove outcomes[0].is_for(scan.findings[0], verdict)
   }
 

@@ -147,7 +147,6 @@ pub inline fn of_row(row: Row) -> Shape {
     span[k] = if u8(k) == lone_at { lone_span } else if is_digit { 9 } else { 0 }
   }
 
-  prove is_outline_of(row, low)
   proof equal_if_same_bits(digits_in(row), digits_in(low))
   Shape { low, span }
 }
@@ -168,7 +167,6 @@ pub inline fn Shape.place_digits(edit self, decimal_at: Size) -> Bool {
   var place = max_digits - 2 - whole_count
   spec var from = 0
   while digits != 0 {
-    invariant 0 <= from <= row_size and @low == old @low
     invariant every k in 0..row_size { has_bit(digits, k) == (k >= from and @low[k].is_digit()) }
     invariant place == max_digits - 2 - whole_count + rank(@low, from)
     invariant @is_tight() and @is_placed_up_to(from, whole_count)
@@ -279,7 +277,6 @@ pub inline fn eight_magnitudes(digits: [u8]) -> [Int; 8] {
     eights[k] = u32(i32(fours[2 * k]) * 10_000 + i32(fours[2 * k + 1]))
   }
 
-  prove every k in 0..16 { eights[k] == spelled_8(digits, 8 * k) }
   for k in 0..8 {
     magnitudes[k] = Int(u64(eights[2 * k]) * 100_000_000 + u64(eights[2 * k + 1]))
   }

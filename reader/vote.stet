@@ -384,13 +384,9 @@ fn best_fitting<T: Copy + Owned + Equal>(
       most = votes
     }
 
-    spec before = best
-    prove is_part_of(before, choices[..at])
     if votes == most { best.push(choice) }
-    proof unfold is_part_of(best, choices[..at + 1])
   }
 
-  prove best.is_empty() or (choices.has(best[0]) and support(best[0], tallies, fits) == most)
   best
 }
 
@@ -421,7 +417,6 @@ fn Ballots.disputes_mark(
 
   formats = survivors.formats
   spec other: DecimalMark = if formats[0].decimal_mark == :point { :comma } else { :point }
-  proof one_yes_is_a_vote(@by_format, :needs_mark(other, _known.formats))
   prove every clue: Clue {
     disputes(clue, allowed, formats)
       == (says_yes(clue, :needs_mark(other, _known.formats))

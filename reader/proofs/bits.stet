@@ -21,7 +21,6 @@ pub proof fn count_ones_counts(mask: u64, count: Int) {
   claim low_part(mask, count).count_ones() == ones_below(mask, count)
   decreases count
 
-  unfold ones_below(mask, count)
   if count > 0 {
     count_ones_counts(mask, count - 1)
     one_more_bit(mask, count - 1)
@@ -42,7 +41,6 @@ pub proof fn ones_count_items<T: Exact>(
     == items[..first].count(passes) + ones_below(mask, count)
   decreases count
 
-  unfold ones_below(mask, count)
   if count > 0 { ones_count_items(mask, items, first, passes, count - 1) }
 }
 
@@ -56,7 +54,6 @@ pub proof fn ones_only_grow(mask: u64, fewer: Int, more: Int) {
 
   decreases more - fewer
 
-  unfold ones_below(mask, more)
   if fewer < more { ones_only_grow(mask, fewer, more - 1) }
 }
 
@@ -69,7 +66,6 @@ proof fn ones_are_at_most(mask: u64, end: Int, most: Int) {
   claim ones_below(mask, end) <= most
   decreases end
 
-  unfold ones_below(mask, end)
   if end > 0 { ones_are_at_most(mask, end - 1, most) }
 }
 
@@ -90,20 +86,9 @@ pub proof fn bits_are_taken_in_order(mask: u64, number: Int) {
 
   decreases number
 
-  spec rest = after_taking(mask, number)
-  if number > 0 {
-    bits_are_taken_in_order(mask, number - 1)
-    prove every k in 0..block_size {
-      has_bit(rest, k) == (has_bit(mask, k) and ones_below(mask, k) >= number)
-    }
-  }
+  if number > 0 { bits_are_taken_in_order(mask, number - 1) }
 
-  prove (rest == 0 or has_bit(rest, at)) and every k in 0..at { not has_bit(rest, k) }
   ones_are_at_most(mask, at, number)
-  ones_only_grow(mask, at, block_size)
-  prove every k in 0..block_size + 1 { (at < k) == (number < ones_below(mask, k)) } by {
-    if k <= at { ones_only_grow(mask, k, at) } else { ones_only_grow(mask, at, k) }
-  }
 }
 
 pub proof fn ones_and_zeros_add_up(mask: u64, count: Int) {
@@ -111,8 +96,6 @@ pub proof fn ones_and_zeros_add_up(mask: u64, count: Int) {
   claim ones_below(mask, count) + ones_below(~mask, count) == count
   decreases count
 
-  unfold ones_below(mask, count)
-  unfold ones_below(~mask, count)
   if count > 0 { ones_and_zeros_add_up(mask, count - 1) }
 }
 
@@ -122,8 +105,6 @@ pub proof fn ones_of_a_byte(mask: u64, shift: Int, count: Int) {
     == ones_below(mask, shift) + ones_below(u8.wrap(mask >> shift), count)
   decreases count
 
-  unfold ones_below(mask, shift + count)
-  unfold ones_below(u8.wrap(mask >> shift), count)
   if count > 0 {
     ones_of_a_byte(mask, shift, count - 1)
     prove has_bit(u8.wrap(mask >> shift), count - 1) == has_bit(mask, shift + count - 1)

@@ -20,11 +20,9 @@ pub proof fn plan_reads_its_rows(plan: Plan, findings: [Finding], row: Row) {
   }
 
   spec low = plan.shape.low
-  unfold is_shape_of(findings[plan.signed_id.abs()], plan.shape)
   shape.accepts_its_own_rows(plan.shape, row)
   prove shape.of_row(row).low == low
   if layout_of(outline(low)) returns found {
-    prove rank(outline(low), found.decimal_at) == rank(low, found.decimal_at)
     shape.picks_the_cents(plan.shape, row, rank(low, found.decimal_at))
   }
 }

@@ -40,12 +40,7 @@ pub proof fn worth_is_exact(digits: [u8], whole_count: Int) {
 
   spec places = digits.size - whole_count
   if worth(digits, whole_count) is :cents(_) {
-    if places >= 2 {
-      zeros_multiply(digits, whole_count + 2, places - 2)
-      prove 10.power(places) == 100 * 10.power(places - 2)
-    } else {
-      zeros_multiply(digits, digits.size, 2 - places)
-    }
+    if places >= 2 { zeros_multiply(digits, whole_count + 2, places - 2) }
   }
 }
 

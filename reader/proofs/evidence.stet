@@ -6,11 +6,11 @@ proof fn table_has_the_bits(byte: u8, k: Int) {
 
   count_ones_counts(byte, k)
 
-  // `cases` takes 64 values at a time.
+  // The table is too long for the prover to go through at once.
   prove if byte < 64 { set_bits[byte][ones_below(byte, k)] == k } by { cases byte }
-  prove if 64 <= byte < 128 { set_bits[byte][ones_below(byte, k)] == k } by { cases byte }
-  prove if 128 <= byte < 192 { set_bits[byte][ones_below(byte, k)] == k } by { cases byte }
-  prove if 192 <= byte { set_bits[byte][ones_below(byte, k)] == k } by { cases byte }
+  prove if 64 <= byte < 128 { set_bits[byte][ones_below(byte, k)] == k }
+  prove if 128 <= byte < 192 { set_bits[byte][ones_below(byte, k)] == k }
+  prove if 192 <= byte { set_bits[byte][ones_below(byte, k)] == k }
 }
 
 proof fn mask_lists_its_bits(mask: u64, start: Int, count: Int) {
@@ -22,7 +22,6 @@ proof fn mask_lists_its_bits(mask: u64, start: Int, count: Int) {
 
   decreases count
 
-  unfold ones_below(mask, count)
   if count > 0 {
     mask_lists_its_bits(mask, start, count - 1)
     bits_are_taken_in_order(mask, ones_below(mask, count - 1))
@@ -47,7 +46,6 @@ proof fn a_block_adds_its_bits(blocks: [Block], at: Int, role: Role, start: Int)
 
   count_ones_counts(mask, block_size)
   mask_lists_its_bits(mask, start + block_size * at, block_size)
-  prove after == before + in_mask(mask, start + block_size * at, block_size)
 }
 
 proof fn blocks_join(blocks: [Block], from: Int, to: Int, role: Role, start: Int) {
@@ -58,12 +56,4 @@ proof fn blocks_join(blocks: [Block], from: Int, to: Int, role: Role, start: Int
   decreases to - from
 
   if from < to { blocks_join(blocks, from, to - 1, role, start) }
-}
-
-proof fn more_pieces_have_more(pieces: [Evidence], count: Int, role: Role) {
-  require 0 <= count <= pieces.size
-  claim in_pieces(pieces[..count], role).size <= in_pieces(pieces, role).size
-  decreases pieces.size - count
-
-  if count < pieces.size { more_pieces_have_more(pieces, count + 1, role) }
 }

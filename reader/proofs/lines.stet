@@ -9,7 +9,6 @@ proof fn a_line_follows_each_break(text: [u8], at: Int, number: Int) {
 
   claim is_start(text, breaks_up_to(text, at) + number + 1, at + 1 + nth_bit(breaks, number))
 
-  count_ones_counts(breaks, block_size)
   bits_are_taken_in_order(breaks, number)
   ones_count_items(breaks, text, at, byte => byte == '\n', nth_bit(breaks, number))
 }
@@ -18,14 +17,7 @@ pub proof fn each_break_adds_a_part(text: [u8]) {
   claim text.parts('\n').size == breaks_up_to(text, text.size) + 1
   decreases text.size
 
-  if text.find('\n') is some(at) {
-    prove text == text[..at] + ['\n'] + text[at + 1..]
-    parts_join(text[..at], '\n', text[at + 1..])
-    each_break_adds_a_part(text[at + 1..])
-    prove text[..at].count(byte => byte == '\n') == 0
-  } else {
-    parts_one(text, '\n')
-  }
+  if text.find('\n') is some(at) { each_break_adds_a_part(text[at + 1..]) }
 }
 
 pub proof fn a_line_lies_between_starts(text: [u8], line: Int, start: Int, next: Int) {
@@ -37,21 +29,15 @@ pub proof fn a_line_lies_between_starts(text: [u8], line: Int, start: Int, next:
     and lines_of(text)[line] == text[start..next - 1]
 
   each_break_adds_a_part(text)
-  prove start < next
   spec end = next - 1
   prove breaks_up_to(text, end) == line
   prove text[start..end].count(byte => byte == '\n') == 0
   prove not text[start..end].has('\n')
-  parts_one(text[start..end], '\n')
-  if end < text.size {
-    prove text[start..] == text[start..end] + ['\n'] + text[next..]
-    parts_join(text[start..end], '\n', text[next..])
-  }
+  if end < text.size { parts_join(text[start..end], '\n', text[next..]) }
 
   prove text[start..].parts('\n').first() == text[start..end]
   if start > 0 {
     prove text == text[..start - 1] + ['\n'] + text[start..]
     parts_join(text[..start - 1], '\n', text[start..])
-    each_break_adds_a_part(text[..start - 1])
   }
 }

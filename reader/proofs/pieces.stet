@@ -21,15 +21,6 @@ spec fn ids_that_agree(scan: Scan, ids: [u16], limit: Int, question: Question) -
   ids.count(id => id < limit and agrees(scan, id, question))
 }
 
-proof fn one_more_id(scan: Scan, ids: [u16], id: Int, question: Question) {
-  claim ids_that_agree(scan, ids, id + 1, question)
-    == ids_that_agree(scan, ids, id, question)
-      + if agrees(scan, id, question) { scanner.uses_of(id, ids) } else { 0 }
-  decreases ids.size
-
-  if ids.size > 0 { one_more_id(scan, ids[..ids.size - 1], id, question) }
-}
-
 proof fn ids_answer_for_entries(
   scan: Scan,
   entries: [Parsed],
@@ -86,7 +77,6 @@ proof fn mask_lists_its_entries(
 
   if count > 0 {
     mask_lists_its_entries(entries, verdict, role, mask, start, end, count - 1)
-    prove range_list(0, start + count) == range_list(0, start + count - 1) + [start + count - 1]
   }
 }
 
@@ -114,12 +104,6 @@ proof fn blocks_list_their_entries(
 
   if count > 0 {
     blocks_list_their_entries(entries, verdict, role, found, end, count - 1)
-    prove settling.has_roles(
-      found.blocks[count - 1],
-      entries[start..end],
-      (count - 1) * 64,
-      verdict,
-    )
     mask_lists_its_entries(
       entries,
       verdict,
@@ -157,12 +141,6 @@ proof fn pieces_join(
   if count > 0 {
     spec (last, start) = (found[count - 1], (count - 1) * size)
     pieces_join(entries, size, verdict, readings, found, count - 1)
-    prove 0 <= start < entries.size
-    prove are_settled(entries[start..end], verdict, start, readings[start..end], last)
-    prove every at in start..end { readings[at] == final_reading(entries[at], verdict) } by {
-      prove readings[start..end][at - start]
-        == final_reading(entries[start..end][at - start], verdict)
-    }
 
     prove every role in 0..role_count {
       in_pieces(found[..count], role) == with_role_in(entries, verdict, role, 0, end)

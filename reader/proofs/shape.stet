@@ -22,8 +22,6 @@ proof fn halves_make_the_number(digits: [u8], at: Int) {
   require 0 <= at <= digits.size - max_digits
   claim spelled(digits, at, max_digits)
     == 100_000_000 * spelled_8(digits, at) + spelled_8(digits, at + 8)
-
-  unfold spelled(digits, at, max_digits) 17
 }
 
 spec fn nibble(word: u64, k: Int) -> Int {
@@ -37,28 +35,9 @@ pub proof fn accepts_its_own_rows(shape: Shape, row: Row) {
   require shape.is_tight()
   claim shape.has_layout_of(row) == is_outline_of(row, shape.low)
 
-  spec strays = shape.misfits(row) & ~(shape.below_cent & digits_in(row))
-  prove every k in 0..row_size {
-    has_bit(strays, k)
-      == (has_bit(shape.misfits(row), k)
-        and not (has_bit(shape.below_cent, k) and row[k].is_digit()))
-  }
+  if shape.has_layout_of(row) { equal_if_same_bits(digits_in(row), digits_in(shape.low)) }
 
-  unfold shape.is_tight()
-  if shape.has_layout_of(row) {
-    prove every k in 0..row_size { not has_bit(strays, k) }
-    prove every k in 0..row_size { row[k].is_digit() == shape.low[k].is_digit() } by {
-      prove not has_bit(strays, k)
-    }
-
-    equal_if_same_bits(digits_in(row), digits_in(shape.low))
-    prove is_outline_of(row, shape.low)
-  }
-
-  if is_outline_of(row, shape.low) {
-    equal_if_same_bits(digits_in(row), digits_in(shape.low))
-    equal_if_same_bits(strays, 0)
-  }
+  if is_outline_of(row, shape.low) { equal_if_same_bits(digits_in(row), digits_in(shape.low)) }
 }
 
 pub proof fn same_ranks(a: [u8], b: [u8], end: Int) {
@@ -84,10 +63,7 @@ pub proof fn picks_the_cents(shape: Shape, row: Row, whole_count: Int) {
 
   spec (digits, picked) = (digits_of(row), shape.digits(row))
   spec first_place = max_digits - 2 - whole_count
-  unfold shape.is_placed(whole_count)
-  prove every k in 0..row_size + 1 { rank(row, k) == rank(shape.low, k) } by {
-    same_ranks(row, shape.low, k)
-  }
+  prove every k in 0..row_size + 1 { rank(row, k) == rank(shape.low, k) }
 
   prove rank(row, row_size) == digits.size
   prove every place in 0..max_digits {
@@ -100,19 +76,15 @@ pub proof fn picks_the_cents(shape: Shape, row: Row, whole_count: Int) {
     spelled(picked, 0, count) == leading(digits, count - first_place)
   }
 
-  prove spelled(picked, 0, max_digits) == magnitude(picked)
   misfits_are_below_cent(shape, row)
   if shape.misfits(row) == 0 {
     prove every at in whole_count + 2..digits.size { digits[at] == '0' } by {
       spec k = position_of_digit(row, at)
-      prove not has_bit(shape.misfits(row), k)
       digit_is_at_its_rank(row, k)
     }
   } else {
     spec k = masks.first_set_bit(shape.misfits(row))
-    prove has_bit(shape.misfits(row), k)
     digit_is_at_its_rank(row, k)
-    prove digits[rank(row, k)] != '0'
   }
 }
 
@@ -122,7 +94,6 @@ proof fn misfits_are_below_cent(shape: Shape, row: Row) {
     has_bit(shape.misfits(row), k) == (has_bit(shape.below_cent, k) and row[k] != '0')
   }
 
-  unfold shape.is_tight()
   equal_if_same_bits(digits_in(row), digits_in(shape.low))
 }
 

@@ -14,13 +14,6 @@ proof fn alike_clues_agree(a: Clue, b: Clue, part: Part) {
   claim every question: Question {
     if is_about(question, part) { says_yes(a, question) == says_yes(b, question) }
   }
-
-  prove if part == :format {
-    every format: Format { a.fit.has(format) == b.fit.has(format) }
-  }
-
-  prove if part == :negative { a.sign == b.sign }
-  prove if part == :currency { a.currency == b.currency }
 }
 
 proof fn one_yes_is_a_vote(tallies: [Tally], question: Question) {
@@ -41,21 +34,6 @@ spec fn is_part_of<T: Exact>(part: [T], whole: [T]) -> Bool {
       and is_part_of(part[..part.size - 1], earlier))
 }
 
-proof fn filter_gives_a_part<T: Exact>(items: [T], keeps: fn(T) -> Bool) {
-  claim is_part_of(items.filter(keeps), items)
-  decreases items.size
-
-  unfold is_part_of(items.filter(keeps), items)
-  if items.size > 0 {
-    spec (earlier, last) = (items[..items.size - 1], items[items.size - 1])
-    filter_gives_a_part(earlier, keeps)
-    prove identical(
-      items.filter(keeps),
-      earlier.filter(keeps) + if keeps(last) { [last] } else { [] },
-    )
-  }
-}
-
 proof fn a_part_keeps_order<T: Exact>(part: [T], whole: [T], is_before: fn(T, T) -> Bool) {
   require is_part_of(part, whole) and is_increasing(whole, is_before)
   claim is_increasing(part, is_before)
@@ -65,7 +43,6 @@ proof fn a_part_keeps_order<T: Exact>(part: [T], whole: [T], is_before: fn(T, T)
 
   decreases whole.size
 
-  unfold is_part_of(part, whole)
   if part.size > 0 {
     spec earlier = whole[..whole.size - 1]
     if is_part_of(part, earlier) {
@@ -83,9 +60,6 @@ proof fn filter_keeps_order<T: Exact>(
 ) {
   require is_increasing(items, is_before)
   claim is_increasing(items.filter(keeps), is_before)
-
-  filter_gives_a_part(items, keeps)
-  a_part_keeps_order(items.filter(keeps), items, is_before)
 }
 
 pub proof fn only_the_answers_matter(
@@ -103,11 +77,6 @@ pub proof fn only_the_answers_matter(
 
   prove every style: Negative {
     is_best_style(style, known, a) == is_best_style(style, known, b)
-  }
-
-  prove every name: Text { is_candidate(name, known, a) == is_candidate(name, known, b) }
-  prove every name: Text {
-    is_best_currency(name, known, a) == is_best_currency(name, known, b)
   }
 }
 
@@ -129,12 +98,7 @@ proof fn order_leaves_one_list<T: Exact>(a: [T], b: [T], is_before: fn(T, T) -> 
   decreases a.size
 
   if a.size > 0 {
-    prove any y in b { identical(a[a.size - 1], y) }
-    prove any x in a { identical(x, b[b.size - 1]) }
-    prove identical(a[a.size - 1], b[b.size - 1])
     order_leaves_one_list(a[..a.size - 1], b[..b.size - 1], is_before)
-  } else {
-    prove b.size == 0 or any x in a { identical(x, b[0]) }
   }
 }
 
@@ -148,8 +112,6 @@ pub proof fn the_rules_leave_one_verdict(
   claim one == other
 
   spec (x, y) = (one.survivors, other.survivors)
-  prove every format: Format { x.formats.has(format) == y.formats.has(format) }
-  prove every style: Negative { x.negatives.has(style) == y.negatives.has(style) }
   prove every name: Text { x.currencies.has(name) == y.currencies.has(name) }
   order_leaves_one_list(x.formats, y.formats, (a, b) => Int(a) < Int(b))
   order_leaves_one_list(x.negatives, y.negatives, (a, b) => Int(a) < Int(b))
