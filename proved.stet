@@ -1,6 +1,8 @@
 // Laws about `read`, in terms of the entries as they were written, and about the step that decides
 // whether one is converted. This file is only here for its proofs.
 
+part proofs/laws
+
 import ./amounts { Report, read, read_lines }
 import ./reader/convention { Convention, DecimalMark, Format, Negative, Part, Problem, Reading }
 import ./reader/currencies
@@ -172,63 +174,6 @@ pub proof fn nothing_is_rounded_or_guessed(entries: [Str], known: Convention, at
   }
 }
 
-proof fn a_layout_says_its_cents(
-  entry: Parsed,
-  found: Layout,
-  verdict: Verdict,
-  format: Format,
-  cents: Int,
-) {
-  require entry.comes_from(found) and verdict.survivors.formats.has(format)
-  require rule(found.clue, verdict).apply(entry.unsigned) is :cents(value) and value == cents
-  claim says(found.entry, format, cents.abs())
-
-  spec (text, fit) = (found.entry, found.clue.fit)
-  spec count = digits_of(text).size
-  spec mark_at = if fit.is_ambiguous() and fit.as_decimal.has(format) {
-    found.end - 4
-  } else {
-    found.decimal_at
-  }
-
-  spec places = count - rank(text, mark_at)
-  a_layout_has_its_places(found, format, mark_at)
-  digits.worth_is_exact(digits_of(text), rank(text, found.decimal_at))
-  if entry.unsigned is :cents(magnitude) {
-    converts_only_what_all_agree_on(found.clue, magnitude, verdict)
-    prove is_worth(found.clue, magnitude, format, verdict.survivors.negatives[0], cents)
-    prove cents.abs() * 10.power(places) == 100 * leading(digits_of(text), count)
-  }
-}
-
-proof fn a_layout_has_its_places(found: Layout, format: Format, mark_at: Int) {
-  spec (text, fit) = (found.entry, found.clue.fit)
-  spec count = digits_of(text).size
-  spec is_thousandths = fit.is_ambiguous() and fit.as_decimal.has(format)
-
-  require found.is_true() and fit.has(format)
-  require mark_at == if is_thousandths { found.end - 4 } else { found.decimal_at }
-
-  claim count > 0
-    and 0 <= mark_at <= text.size
-    and has_places(text, format, count - rank(text, mark_at))
-  claim if is_thousandths {
-    rank(text, found.decimal_at) == count and rank(text, mark_at) == count - 3
-  }
-
-  prove found.has_decimal_mark_of(format)
-  digits.same_rank(text, found.end, text.size)
-  prove rank(text, found.end) == count
-  digits.digit_is_at_its_rank(text, found.end - 1)
-  if mark_at < found.end {
-    digits.rank_only_grows(text, mark_at + 1, found.end)
-    digits.digit_is_at_its_rank(text, mark_at)
-  }
-
-  prove every at in 0..found.start { rank(text, at) == 0 }
-  prove every at in found.end..text.size { rank(text, at) == count }
-}
-
 // The harms, of the entries as they were written.
 pub proof fn only_zero_becomes_zero(entries: [Str], known: Convention, at: Size) {
   require at < entries.size and read(entries, known).readings.get(at) == :cents(0)
@@ -300,39 +245,6 @@ pub proof fn lines_are_read_as_entries(text: [u8], entries: [Str], known: Conven
   reports_agree(a, parsed, b, parsed, known)
 }
 
-proof fn reports_agree(
-  a: Report,
-  a_entries: [Parsed],
-  b: Report,
-  b_entries: [Parsed],
-  known: Convention,
-) {
-  require a.is_of(a_entries, known)
-    and b.is_of(b_entries, known)
-    and is_permutation(a_entries, b_entries)
-  claim a.convention == b.convention
-  claim every from in 0..a_entries.size {
-    every to in 0..b_entries.size {
-      if a_entries[from] == b_entries[to] { agree(a, from, b, to) }
-    }
-  }
-
-  spec (one, other) = (a.verdict(a_entries, known), b.verdict(b_entries, known))
-  prove every question: Question { answer(a_entries, question) == answer(b_entries, question) }
-  vote.the_rules_leave_one_verdict(one, other, known, question => answer(b_entries, question))
-  prove every part: Part {
-    every at in 0..a_entries.size {
-      a.proving(part).has(at) == settling.has_role(a_entries[at], one, Int(part))
-    }
-  }
-
-  prove every part: Part {
-    every at in 0..b_entries.size {
-      b.proving(part).has(at) == settling.has_role(b_entries[at], one, Int(part))
-    }
-  }
-}
-
 pub proof fn every_misfit_is_reported(entries: [Str], known: Convention, at: Size) {
   require at < entries.size
 
@@ -350,12 +262,6 @@ pub proof fn every_misfit_is_reported(entries: [Str], known: Convention, at: Siz
     prove (settling.final_reading(entry, verdict) is :conflict(_))
       == (rule(clue, verdict) is :conflict(_))
   }
-}
-
-proof fn conflicts_are_listed(report: Report, at: Size) {
-  claim report.conflicts().has(at) == (report.readings.get(at) is some(:conflict(_)))
-
-  prove at >= report.readings.size or range_list(0, report.readings.size)[at] == at
 }
 
 // One entry that needs the other decimal mark is enough to keep 1,234 from being out by 1,000.

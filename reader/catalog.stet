@@ -149,13 +149,7 @@ simd fn Catalog.read_by_shape(edit self, row: Row) -> (FindingId, Reading) {
       found = layout.of_entry(low[..shape.written_size(low)], edit @marks)
       if not wanted.place_digits(found.decimal_at) {
         proof layout.digits_dont_move_marks(found, row)
-        return @read_digits(Layout {
-          entry: row,
-          clue: found.clue,
-          start: found.start,
-          decimal_at: found.decimal_at,
-          end: found.end,
-        })
+        return @read_digits(Layout { ..found, entry: row })
       }
 
       Finding.clue(found.clue)

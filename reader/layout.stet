@@ -1,5 +1,7 @@
 // Works out what an entry's marks say about its convention, and where its digits are.
 
+part proofs/layout
+
 import ./convention { Format, Negative, Problem }
 import ./currencies { Currency }
 import ./marks {
@@ -93,42 +95,6 @@ pub spec fn keeps_sign(entry: [u8], sign: Sign) -> Bool {
   }
 }
 
-// What's true of an outline is true of any text that it stands for.
-pub proof fn digits_dont_move_marks(found: Layout, text: [u8]) {
-  require found.is_true() and found.entry.size <= text.size <= 1 << 48
-  require every at in 0..text.size {
-    text[at] == (found.entry.get(at) else ' ')
-      or (text[at].is_digit() and found.entry.get(at) is some('0'..='9'))
-  }
-
-  claim Layout { ..found, entry: text }.is_true()
-}
-
-pub spec fn Layout.moved(self, text: [u8], offset: Int) -> Layout {
-  require 0 <= offset and offset + @entry.size <= text.size <= 1 << 48
-
-  Layout {
-    entry: text,
-    clue: @clue,
-    start: @start + offset,
-    decimal_at: @decimal_at + offset,
-    end: @end + offset,
-  }
-}
-
-pub proof fn padding_doesnt_move_marks(found: Layout, text: [u8], offset: Int) {
-  require found.is_true() and 0 <= offset and offset + found.entry.size <= text.size <= 1 << 48
-  require every at in 0..text.size {
-    if found.entry.get(at - offset) is some(byte) {
-      text[at] == byte
-    } else {
-      text[at] is ' ' | '\t' | '\r' | '\n'
-    }
-  }
-
-  claim found.moved(text, offset).is_true()
-}
-
 // What is written on one side of the number.
 type Affix { sign: SignMark? = none, currency: Currency? = none }
 type SignMark = minus | plus | open | close | credit | debit
@@ -183,71 +149,9 @@ inline fn of_marks(entry: [u8], marks: [Mark]) -> Layout fails Problem {
 
   end = marks[last].end
   proof marks_are_in_order(marks, entry, first)
-  spec number_marks = marks[first..last + 1]
-  prove every at in 0..entry.size {
-    if entry[at].is_digit() { marks[first].start <= at < end }
-  } by {
-    each_byte_has_its_mark(marks, entry, at)
-  }
-
-  prove any format: Format { fit.has(format) }
-  prove every format: Format {
-    if fit.as_whole.has(format) {
-      every k in first..last + 1 {
-        marks[k].kind == :digits or number.is_group_mark(marks[k].kind, format)
-      }
-    }
-  } by {
-    prove every k in first..last + 1 { marks[k] == number_marks[k - first] }
-  }
-
-  prove every format: Format {
-    if fit.as_whole.has(format) {
-      every at in marks[first].start..end { entry[at] != decimal_byte(format) }
-    }
-  } by {
-    prove every at in marks[first].start..end { entry[at] != decimal_byte(format) } by {
-      each_byte_has_its_mark(marks, entry, at)
-    }
-  }
-
-  prove every format: Format {
-    if fit.as_decimal.has(format) {
-      every k in first..last - 1 {
-        marks[k].kind == :digits or number.is_group_mark(marks[k].kind, format)
-      }
-    }
-  } by {
-    prove every k in first..last - 1 {
-      marks[k] == number_marks[..number_marks.size - 2][k - first]
-    }
-  }
-
-  prove every format: Format {
-    if fit.as_decimal.has(format) {
-      every at in marks[first].start..marks[last - 1].start { entry[at] != decimal_byte(format) }
-    }
-  } by {
-    prove every at in marks[first].start..marks[last - 1].start {
-      entry[at] != decimal_byte(format)
-    } by {
-      each_byte_has_its_mark(marks, entry, at)
-    }
-  }
-
-  prove every k in first..last + 1 { marks[k].kind is not :minus | :open | :close }
-  prove every k in 0..first { before.has_noted(marks[k]) }
-  prove every k in last + 1..marks.size { after.has_noted(marks[k]) } by {
-    prove marks[k] == marks[last + 1..][k - last - 1]
-  }
-
-  prove every at in 0..entry.size {
-    (entry[at] != '-' or sign is :leading_minus | :trailing_minus)
-      and (entry[at] is not '(' | ')' or sign == :parentheses)
-  } by {
-    each_byte_has_its_mark(marks, entry, at)
-  }
-
+  proof number_has_all_digits(entry, marks, first, last)
+  proof number_has_only_group_marks(entry, marks, first, last, fit)
+  proof affixes_have_every_sign(entry, marks, first, last, before, after, sign)
   Layout {
     entry,
     clue: Clue { fit, sign, currency: before.currency else after.currency },

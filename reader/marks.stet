@@ -3,6 +3,8 @@
 // Each window of 64 bytes becomes one bit mask for each class of byte, and only the bits where a
 // mark starts are visited.
 
+part proofs/marks
+
 import masks
 import ./bits { take_first }
 
@@ -48,33 +50,11 @@ pub spec fn is_mark_of(entry: [u8], mark: Mark) -> Bool {
 
 // Whether these are the marks of the entry's first `size` bytes, in order and with no gaps.
 pub spec fn cover(marks: [Mark], entry: [u8], size: Int) -> Bool {
-  (if marks.is_empty() {
-    size == 0
-  } else {
-    marks[0].start == 0 and marks[marks.size - 1].end == size
-  })
+  if marks.is_empty() { return size == 0 }
+  marks[0].start == 0
+    and marks[marks.size - 1].end == size
     and (every at in 0..marks.size { is_mark_of(entry, marks[at]) })
     and every at in 1..marks.size { marks[at - 1].end == marks[at].start }
-}
-
-// Which of the marks has the byte at this position.
-pub spec fn mark_at(marks: [Mark], position: Int) -> Int {
-  marks.find_where(mark => position < mark.end) else 0
-}
-
-pub proof fn each_byte_has_its_mark(marks: [Mark], entry: [u8], position: Int) {
-  require cover(marks, entry, entry.size) and 0 <= position < entry.size
-
-  spec own = mark_at(marks, position)
-  claim 0 <= own < marks.size and belongs(entry[position], marks[own].kind)
-  claim every at in 0..marks.size {
-    (position < marks[at].start) == (own < at) and (position < marks[at].end) == (own <= at)
-  }
-}
-
-pub proof fn marks_are_in_order(marks: [Mark], entry: [u8], first: Int) {
-  require cover(marks, entry, entry.size) and 0 <= first < marks.size
-  claim every at in first + 1..marks.size { marks[first].end <= marks[at].start }
 }
 
 const window_size = 64
@@ -98,10 +78,6 @@ table byte_kind(byte: u8) -> Kind {
 }
 
 const byte_kinds = List.filled_by(256, byte => byte_kind(u8(byte)))
-
-proof fn table_has_kinds() {
-  claim every byte: u8 { byte_kinds[byte] == byte_kind(byte) }
-}
 
 // Names a wide separator or sign that the masks have found, by its last byte.
 table wide_kind(last: u8) -> Kind {

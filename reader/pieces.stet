@@ -33,6 +33,7 @@ spec fn are_scans_of(
   }
 }
 
+// Short lines could make a piece too large for its findings to have ids, but for this limit.
 type PieceSize = Int where 0 < it <= scanner.max_entries
 
 pub data Settled { readings: List<Reading>, evidence: List<Evidence> }
@@ -119,6 +120,8 @@ inline fn scan_each(source: Source, entry_count: Size, count: Int) -> Pieces {
   size: PieceSize = min(entry_count / count + 1, scanner.max_entries)
   var readings = List.filled(entry_count, Reading.cents(0))
   var scans = List.filled(entry_count.ceil_div(size), Scan.empty())
+
+  // parallel.map_parts would do, but it takes twice as long when each part takes 10 microseconds.
   if count > 1 {
     parallel.each_index(scans.size, k => {
       invariant every done in 0..k {
@@ -220,6 +223,7 @@ pub fn Pieces.settle(take self, verdict: Verdict) -> Settled {
   Settled { readings, evidence: found }
 }
 
+// Its preconditions are simple, since a parallel pass has to meet them without any proof steps.
 inline fn settle_piece(
   scans: [Scan],
   k: Size,

@@ -243,14 +243,7 @@ pub inline fn magnitude(digits: Digits) -> Int {
 
 // Joins neighboring digits, then pairs, then fours. The lowest byte is the most significant digit.
 inline fn eight_digits(digits: u64) -> Int {
-  claim result
-    == 10_000 * (
-      100 * (10 * nibble(digits, 0) + nibble(digits, 1)) + 10 * nibble(digits, 2)
-        + nibble(digits, 3)
-    )
-      + 100 * (10 * nibble(digits, 4) + nibble(digits, 5))
-      + 10 * nibble(digits, 6)
-      + nibble(digits, 7)
+  claim result == 10_000 * four_nibbles(digits, 0) + four_nibbles(digits, 4)
 
   pairs = (((digits & 0x0f0f_0f0f_0f0f_0f0f) *% (10 * 0x100 + 1)) >> 8) & 0x00ff_00ff_00ff_00ff
   fours = ((pairs *% (100 * 0x1_0000 + 1)) >> 16) & 0x0000_ffff_0000_ffff

@@ -24,6 +24,14 @@ proof fn halves_make_the_number(digits: [u8], at: Int) {
     == 100_000_000 * spelled_8(digits, at) + spelled_8(digits, at + 8)
 }
 
+spec fn four_nibbles(word: u64, k: Int) -> Int {
+  require 0 <= k <= 4
+
+  100 * (10 * nibble(word, k) + nibble(word, k + 1))
+    + 10 * nibble(word, k + 2)
+    + nibble(word, k + 3)
+}
+
 spec fn nibble(word: u64, k: Int) -> Int {
   require 0 <= k < 8
 
