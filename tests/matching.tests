@@ -43,3 +43,26 @@ test "a convention that comes after a hundred other clues matches the plain pars
   usual: List<Str> = ["1.234,50- €", "2,500 €", "7,10", "n/a", "3.50 €"]
   expect_match(strays.map(entry => entry[..]) + usual.repeat(50))
 }
+
+// No claim says which entries are refused, or what a mark of several bytes means.
+test "one stray character anywhere in an amount matches the plain parser" {
+  set_time_limit(120s)
+  usual = each("1,234.50", "(€0,120)", "Rs.50 CR").char_list()
+  (first, end) = each((0, 0x80), (0x9f, 0xa4), (0x2008, 0x2031), (0x2211, 0x2214))
+  for code in first..end {
+    stray = Char.of(u32(code)) else never
+    for at in 0..=usual.size {
+      chars = usual[..at] + [stray] + usual[at..]
+      expect_match([chars.map(char => "{char}").join("")])
+    }
+  }
+}
+
+test "an amount matches the plain parser wherever it crosses from one window to the next" {
+  amount =
+    each("\u{2212}1\u{202f}234,50\u{a0}zł", "(1\u{2019}234.500)", "1  234", "0,120 Dr.", ".5-")
+  for width in 40..135 {
+    gap = " ".repeat(width)
+    expect_match(["${gap}{amount}", "{gap}{amount}", "{amount}{gap}"])
+  }
+}
