@@ -136,7 +136,8 @@ pub inline fn Catalog.read(edit self, padded: [u8]) -> (FindingId, Reading) {
   @read_by_shape(row)
 }
 
-simd fn Catalog.read_by_shape(edit self, row: Row) -> (FindingId, Reading) {
+// By itself this gets no version for AVX-512, and text that never repeats is then 15% slower.
+inline fn Catalog.read_by_shape(edit self, row: Row) -> (FindingId, Reading) {
   proved require @findings.size < max_findings and row[row_size - 1] == ' '
   claim result.0 < @findings.size and parse_row(row).is_scanned_as(@findings[result.0], result.1)
 
