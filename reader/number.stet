@@ -82,6 +82,7 @@ pub spec fn is_decimal(entry: [u8], marks: [Mark], format: Format) -> Bool {
 // `marks` are those of the number alone, without its sign and currency.
 pub fn fit(entry: [u8], marks: [Mark]) -> Fit {
   require marks.size > 0 and marks[marks.size - 1].kind == :digits
+  require marks[0].start <= marks[0].end <= entry.size
   proved require every mark in marks { mark.start < mark.end <= entry.size }
   claim every format: Format {
     result.as_whole.has(format) == is_whole(entry, marks, format)

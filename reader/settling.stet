@@ -79,7 +79,14 @@ fn outcome_of(finding: Finding, verdict: Verdict) -> Outcome {
       decided = ruling.rule(clue, verdict)
       var flags: u8 = if decided.upholds(clue.sign) { 0 } else { revise_flag }
       if decided is :conflict(_) { flags |= u8(1) << evidence.conflict }
-      for part in Part.all {
+      for done, part in Part.all {
+        invariant has_bit(flags, role_count) != decided.upholds(clue.sign)
+        invariant has_bit(flags, evidence.conflict) == (decided is :conflict(_))
+        invariant every other: Part {
+          has_bit(flags, Int(other))
+            == (Int(other) < done and ruling.is_proof(clue, verdict.survivors, other))
+        }
+
         if ruling.is_proof(clue, verdict.survivors, part) {
           flags |= u8(1) << evidence.proof_of(part)
         }

@@ -5,7 +5,10 @@ part proofs/shape
 
 import masks
 import ./bits { equal_if_same_bits, count_ones_counts, ones_count_items, take_first }
-import ./digits { digit_is_at_its_rank, digits_of, leading, rank, same_rank, value_at, worth }
+import ./digits {
+  digit_is_at_its_rank, digits_of, every_digit_has_a_rank, leading, rank, same_rank, value_at,
+  worth,
+}
 
 pub const row_size = 64
 pub const max_digits = 16
@@ -131,6 +134,10 @@ inline fn lone_digit_at(digits: u64) -> u8 {
 
   first_digit = digits & (0 -% digits)
   lone_digit = if digits.count_ones() > 3 { first_digit & ~(digits >> 1) } else { 0 }
+
+  // Without this step, the search is too long for a caller's proof.
+  prove lone_digit == 0
+    or (digits != 0 and lone_digit.trailing_zeros() == masks.first_set_bit(digits)) by bits
   u8(lone_digit.trailing_zeros())
 }
 
@@ -177,7 +184,10 @@ pub inline fn Shape.place_digits(edit self, decimal_at: Size) -> Bool {
     if place < max_digits {
       @positions[place] = u8(at)
     } else {
-      prove at != lone_digit_at(digits_in(@low))
+      prove at != lone_digit_at(digits_in(@low)) by {
+        if at == lone_digit_at(digits_in(@low)) { same_rank(@low, 0, at) }
+      }
+
       @span[at] = 0
       @below_cent |= u64(1) << at
     }

@@ -22,6 +22,7 @@ fn main() {
 }
 END
 
-stet prove src/main.stet
+# A caller has neither this machine's cache nor proofs/found, and doesn't search as long.
+stet prove --fresh src/main.stet
 test "$(stet run src/main.stet)" = "[123450, 250000, -8710]
 [0, 1] [2]"

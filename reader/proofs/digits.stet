@@ -1,5 +1,11 @@
 part of digits
 
+pub proof fn every_digit_has_a_rank(entry: [u8], end: Int) {
+  require 0 <= end <= entry.size
+  claim rank(entry, end) == digits_of(entry[..end]).size
+  claim if end == entry.size { rank(entry, end) == digits_of(entry).size }
+}
+
 pub proof fn digit_is_at_its_rank(entry: [u8], position: Int) {
   require 0 <= position < entry.size
 
@@ -8,6 +14,7 @@ pub proof fn digit_is_at_its_rank(entry: [u8], position: Int) {
   claim 0 <= rank(entry, position) and rank(entry, position + 1) <= digits.size
   claim if entry[position].is_digit() { digits[rank(entry, position)] == entry[position] }
 
+  every_digit_has_a_rank(entry, position)
   prove entry == entry[..position] + [entry[position]] + entry[position + 1..]
   prove digits
     == digits_of(entry[..position])

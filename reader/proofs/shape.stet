@@ -73,7 +73,7 @@ pub proof fn picks_the_cents(shape: Shape, row: Row, whole_count: Int) {
   spec first_place = max_digits - 2 - whole_count
   prove every k in 0..row_size + 1 { rank(row, k) == rank(shape.low, k) }
 
-  prove rank(row, row_size) == digits.size
+  every_digit_has_a_rank(row, row_size)
   prove every place in 0..max_digits {
     Int(picked[place] & 0x0f) == value_at(digits, place - first_place)
   } by {
