@@ -86,18 +86,37 @@ A year-end import of 2,000 sources and 10 million amounts, with every proof and 
 | An ordinary amount, even in a padded column | 3 to 6 ns |
 | An amount with ragged padding, or with a fraction of a cent | 15 to 25 ns |
 | One of 64 bytes or more after trimming, one of over 16 digits, or text that never repeats | 65 to 80 ns |
-| A whole source of three entries | 0.9 µs |
+| A whole source of three entries | 0.8 µs |
 
 To time the import, run `stet build bench/year_end.stet -o tmp/bench && tmp/bench`. bench/main.stet times what's in the table.
 
 ## What's proved, and what's tested
-The proofs start from what was found in each entry: the formats that it fits, its sign, its currency and its digits.
-- An entry is converted only if every surviving format and sign style gives it the same value, to the exact cent.
-- A nonzero amount that they all agree on is converted, unless its currency is unsettled, or it's like `1,234` and the decimal mark is disputed.
-- Each entry is first read with its sign's usual meaning, and revised if the vote overturns that. The final reading is the same as if the vote had come first.
-- Digits that couldn't be read get no value, and a nonzero amount never becomes zero.
-- Entries with two different currency marks are never both converted.
-- A well-formed entry is a conflict exactly when it fits none of the survivors in some part.
-- Of the candidates for each part, the survivors are exactly those with the most votes.
+**Proved, of `read` and `read_lines` on any input.** The claims are in [amounts.stet](amounts.stet) and [proved.stet](proved.stet).
+- They always end, and nothing in the package panics, unless memory runs out.
+- Each entry or line gets one reading, in its own place. The report is the one that you'd get by parsing each entry alone, counting the votes, and then ruling on each entry. The guesses, the batches and the cuts between pieces change nothing.
+- Shuffling the entries changes only the order of the results, and `read_lines` agrees with `read`.
+- A value is exactly what the entry's digits say, with the decimal mark of every surviving format. So nothing is rounded, an entry with no digits gets no value, and only one whose digits are all 0 becomes zero.
+- An entry with a `-` or a parenthesis never gets a positive value.
+- `conflicts()` lists, in order, exactly the entries whose reading is a conflict.
+- `all_cents()` gives every value in order if there's one for each entry, and otherwise names the first that has none.
 
-The rest is only tested: finding the marks and digits, on both the fast path and the general one, refusing malformed entries, what each sign means, listing the candidates, counting the votes, noticing a dispute, finding the entries to revise, building the report, and that neither order nor the number of cores matters. The tests compare whole reports with a [plain parser](tests/plain.tests), on exhaustive, generated and mistyped entries. They also shuffle sources, read back known amounts from made-up clients, and read amounts that the C library wrote. A script checks the built year-end import on one core and on several. Some indexes and ranges are checked at run time.
+**Proved, from what the parser found in each entry:** that it's malformed, or else the formats that it fits, its sign and its currency.
+- A malformed entry is unreadable and has no vote. Every other entry votes once.
+- In each part, the survivors are exactly the candidates that fit the most entries. The candidates follow `known`, and NOTES.md's rule on CR.
+- An entry is converted only if every surviving format and sign style gives it the same value. The claims have their own statement of what each sign means.
+- A nonzero amount that they all agree on is converted, unless its currency is unsettled, or it's like `1,234` and the decimal mark is disputed.
+- An entry like `1,234` isn't converted while another needs a decimal mark that no survivor has.
+- Entries with two different currency marks are never both converted.
+- An entry is a conflict exactly when it fits none of the survivors in some part, and `proofs(part)` lists exactly those that fit them all and rule out another choice.
+
+**Only tested:** the rest of what the parser finds in one entry. A parser that refused every entry would meet the claims above.
+- Which entries are malformed, and why. The rules for groups are proved only from the marks that were found, which are proved to cover the entry, but not to take in each whole run of digits.
+- The currencies, CR and DR, whether a minus leads or trails, the spaces and signs of several bytes, and that an entry with no sign isn't given one.
+- Whether a mark before the first digit is a decimal mark, as in `.50` and not `Rs.50`.
+- That a short entry's marks are those of its outline, which has zeros for its digits, and that trimming an entry changes nothing.
+
+The tests compare whole reports with a [plain parser](tests/plain.stet), on exhaustive, generated and mistyped entries, and on sources large enough to be cut into pieces. They also read back known amounts from made-up clients, and read amounts that the C library wrote.
+
+The proofs are about the source code, and take std's claims and the compiler's vectors and threads on trust. So test/year_end.sh compares the built program with the plain parser on the whole year-end import, on one core and several, with and without AVX-512.
+
+Some indexes and ranges are still checked at run time, though they're proved never to fail. A program that adds the package proves that again for itself, which takes up to a minute the first time, and test/caller.sh checks that it can.
