@@ -20,6 +20,8 @@ test describe {
   "+5EUR"         => "unsigned EUR 5|"
   "Dr. 5"         => "debit 5|"
   "-$.50"         => "leading_minus $ |.50"
+  "֏.50"          => "unsigned ֏ |.50"
+  "֏,50"          => "unsigned ֏ |,50"
   "Rs.50"         => "unsigned Rs. 50|"
   "руб.50"        => "unsigned руб. 50|"
   "S/.50"         => "unsigned S/. 50|"
