@@ -1,3 +1,6 @@
+import unicode
+import ./reader/currencies
+
 test "the three clients of SPEC.md" {
   expect read(["1.234,50"]).readings == [:cents(123_450)]
   expect read(["(1,234.50)"]).readings == [:cents(-123_450)]
@@ -44,6 +47,26 @@ test "CR and DR" {
 
   bank = Convention { negatives: [:debit] }
   expect read(["1 CR", "2 DR"], bank).readings == [:cents(100), :cents(-200)]
+}
+
+// Unicode counts 元 and 円 as letters, but they're used as symbols, and are never abbreviations.
+fn is_word(currency: Str) -> Bool {
+  last = currency.char_list().last() else never
+  last == '/' or (unicode.is_letter(last) and unicode.script(last) != :han)
+}
+
+// Taking one of these for the other would be out by a factor of 100.
+test "a mark before the first digit is a decimal mark after any symbol, and after no word" {
+  name = each(currencies.names)
+  mark = each(".", ",")
+  reading = read(["{name}{mark}50"]).readings[0]
+  if not is_word(name) {
+    expect reading == :cents(50)
+  } else if currencies.names.has("{name}{mark}") {
+    expect reading == :cents(5000)
+  } else {
+    expect reading == :unreadable(if mark == "." { :bad_symbol } else { :bad_number })
+  }
 }
 
 test "an unreadable entry isn't zero, and has no vote" {
