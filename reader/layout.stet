@@ -174,10 +174,11 @@ fn has_bare_decimal_mark(entry: [u8], marks: [Mark], first_digits: Size) -> Bool
   number.decimal_mark(mark.kind) is not none and not ends_in_letter(entry[..mark.start])
 }
 
-// Two-byte characters from 0xc3 on are the letters of zł and руб. The slash is that of S/.
+// Characters that start with 0xc3 to 0xd3 include the Latin and Cyrillic letters of zł and руб, and
+// no listed symbol. The slash is that of S/.
 fn ends_in_letter(text: [u8]) -> Bool {
   (text.last() is some(last) and (last.is_letter() or last == '/'))
-    or (text.get(text.size - 2) is some(lead) and 0xc3 <= lead <= 0xdf)
+    or (text.get(text.size - 2) is some(lead) and 0xc3 <= lead <= 0xd3)
 }
 
 spec fn Affix.has_noted(self, mark: Mark) -> Bool {

@@ -24,7 +24,7 @@ fn parse(written: Str) -> Entry fails Problem {
   end = 1 + (text.bytes.find_last_where(byte => byte.is_digit()) else never)
   if start > 0 and text[start - 1] is '.' | ',' {
     if text[..start - 1].char_list().last()
-        is not some('a'..='z' | 'A'..='Z' | '/' | '\u{c0}'..='\u{7ff}') {
+        is not some('a'..='z' | 'A'..='Z' | '/' | '\u{c0}'..='\u{4ff}') {
       start -= 1
     }
   }
