@@ -49,6 +49,30 @@ test "CR and DR" {
   expect read(["1 CR", "2 DR"], bank).readings == [:cents(100), :cents(-200)]
 }
 
+// No claim says which sign an entry has, unless it's an ASCII minus or a parenthesis.
+test "every sign has its meaning on either side, in any spelling" {
+  (sign, cents) = each(
+    ("", 150),
+    ("+", 150),
+    ("-", -150),
+    ("\u{2013}", -150),
+    ("\u{2212}", -150),
+    ("CR", -150),
+    ("Cr", -150),
+    ("cr.", -150),
+    ("DR", 150),
+    ("Dr", 150),
+    ("dr.", 150),
+  )
+  amount = each("1.50", "$1.50", "1,50 kr")
+  gap = each(" ", "\u{a0}", " ".repeat(70))
+  entry = each("{sign}{gap}{amount}", "{amount}{gap}{sign}")
+
+  // This leaves DR no doubt, and still lets each entry choose its own style.
+  ledger = Convention { negatives: [:leading_minus, :trailing_minus, :credit] }
+  expect read([entry], ledger).readings == [:cents(cents)]
+}
+
 // Unicode counts 元 and 円 as letters, but they're used as symbols, and are never abbreviations.
 fn is_word(currency: Str) -> Bool {
   last = currency.char_list().last() else never
