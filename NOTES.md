@@ -1,8 +1,11 @@
 # Notes
 
 ## Open questions
-- **Is CR negative?** SPEC.md doesn't say. It's read as in a ledger: CR is negative and DR is positive. A bank statement means the opposite, so its caller has to pass `negatives: [:debit]`. A source with DR and no CR could be either kind, so its DR amounts stay in doubt. `Cr` always means credit, and never crore.
-- **What if no convention fits every entry?** Those that fit the most entries survive, and an entry that fits none of them is a conflict, which isn't converted. A majority isn't enough for an amount such as 1,234, where a wrong guess is out by a factor of 1,000. That stays in doubt while any entry shows the other decimal mark.
+- **Should one entry be enough to make 1,000 mean 1.00?** It is today, if it leaves only formats with a decimal comma. Beside `1,000` and `25,000`, a stray `3 000` or `12,50` makes them 1.00 and 25.00, and `all_cents()` succeeds. So does the typo `12,3456`, which is itself unreadable. The other way is to keep them in doubt until `known` gives the format, which would also hold up clients who really write three places.
+- **Is `-,50` negative?** It is today, as `-.50` is. But Swiss and German books write `Fr. –.50` and `-,50 €` for plus fifty cents, and those get the wrong sign with no warning. The other way is to refuse a dash straight before the decimal mark, as `12,-` is refused.
+- **Whose is the point in `₹.500` and `CR.50`?** After a symbol it's a decimal mark, so `₹.500` is fifty paise, though some clients write 500 rupees that way. After CR or DR it ends the word, so `CR.50` is minus fifty, even beside `CR12.50`. Neither gives a warning. The other way is to refuse both.
+- **Is CR negative?** SPEC.md doesn't say. It's read as in a ledger: CR is negative and DR is positive. A bank statement means the opposite, so its caller has to pass `negatives: [:debit]`. Otherwise its CR and DR amounts get the wrong signs, with no warning. A source with DR and no CR could be either kind, so its DR amounts stay in doubt. `Cr` always means credit, and never crore, so `₹1.50 Cr` is minus 1.50. The other way is to keep CR in doubt too, until `known` says which it is.
+- **What if no convention fits every entry?** Those that fit the most entries survive, and an entry that fits none of them is a conflict, which isn't converted. A majority isn't enough for an amount such as 1,234, where a wrong guess is out by a factor of 1,000. That stays in doubt while any entry shows the other decimal mark. An entry that's malformed, or could go either way like `1.000`, doesn't show one.
 - **Does 1,234 rule out a decimal comma, since it would be a fraction of a cent?** No, or SPEC.md's own example would never be in doubt.
 
 ## Rules that must always hold
@@ -21,8 +24,8 @@
 - A currency is told by its spelling, so `$` and `USD` conflict. Which side it's on doesn't matter, and an entry with no currency fits any.
 - A word or symbol that isn't a listed currency, CR or DR makes an entry unreadable, as in `12k` or `20%`. CR and DR may be in either case, on either side, and may end in a point.
 - A blank entry, a lone dash, `12.`, `12,-` and an entry with two signs are unreadable. A plus sign fits every sign style.
-- `.50` is fifty cents, but a point straight after a letter belongs to the word, so `Rs.50` is fifty rupees.
-- A lone 0 can't be the first group, so the comma in `0,125` is a decimal mark.
+- `.50` is fifty cents, but a point straight after a letter belongs to the word, so `Rs.50` is fifty rupees. `USD.50` and `R,50` are unreadable. 元 and 円 count as symbols, and not as letters.
+- A lone 0 can't be the first group, so the comma in `0,125` is a decimal mark. Two or three zeros can be, so `00,125` and even `00,000` are like 1,234.
 - A no-break, narrow or thin space counts as a space, a curly apostrophe as an apostrophe, and an en dash or U+2212 as a minus. A tab can pad an amount, but can't group its digits. Digits are ASCII.
 - `read_lines` skips a byte-order mark and accepts CR LF. A blank line is an entry, but a final line break doesn't start one.
 - In `known`, an empty list allows anything. An entry that fits nothing that's allowed is a conflict, and doesn't dispute the decimal mark.

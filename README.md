@@ -47,7 +47,7 @@ A convention has three parts. In each, the choices that fit the most entries sur
 | Negative | `-5`, `5-`, `(5)`, `5 CR` and `5 DR` |
 | Currency | An ISO code or a [listed symbol](reader/currencies.stet), on either side of the number |
 
-**CR is read as negative and DR as positive,** as in a ledger. For a bank statement, pass `amounts.Convention { negatives: [:debit] }`. [NOTES.md](NOTES.md) has the finer rules.
+**CR is read as negative and DR as positive,** as in a ledger. For a bank statement, pass `amounts.Convention { negatives: [:debit] }`. [NOTES.md](NOTES.md) has the finer rules, and begins with the cases that can be misread with no warning.
 
 ## Demo
 ```text
@@ -95,8 +95,8 @@ To time the import, run `stet build bench/year_end.stet -o tmp/bench && tmp/benc
 - They always end, and nothing in the package panics, unless memory runs out.
 - Each entry or line gets one reading, in its own place. The report is the one that you'd get by parsing each entry alone, counting the votes, and then ruling on each entry. The guesses, the batches and the cuts between pieces change nothing.
 - Shuffling the entries changes only the order of the results, and `read_lines` agrees with `read`.
-- A value is exactly what the entry's digits say, with the decimal mark of every surviving format. So nothing is rounded, an entry with no digits gets no value, and only one whose digits are all 0 becomes zero.
-- An entry with a `-` or a parenthesis never gets a positive value.
+- Apart from its sign, a value is exactly what the entry's digits say, with the decimal mark of every surviving format. So nothing is rounded, an entry with no digits gets no value, and only one whose digits are all 0 becomes zero.
+- An entry with an ASCII `-` or a parenthesis never gets a positive value.
 - `conflicts()` lists, in order, exactly the entries whose reading is a conflict.
 - `all_cents()` gives every value in order if there's one for each entry, and otherwise names the first that has none.
 
@@ -105,12 +105,13 @@ To time the import, run `stet build bench/year_end.stet -o tmp/bench && tmp/benc
 - In each part, the survivors are exactly the candidates that fit the most entries. The candidates follow `known`, and NOTES.md's rule on CR.
 - An entry is converted only if every surviving format and sign style gives it the same value. The claims have their own statement of what each sign means.
 - A nonzero amount that they all agree on is converted, unless its currency is unsettled, or it's like `1,234` and the decimal mark is disputed.
-- An entry like `1,234` isn't converted while another needs a decimal mark that no survivor has.
+- An entry like `1,234` isn't converted while another needs a decimal mark that no survivor has. That other entry only counts if it fits a format that `known` allows.
 - Entries with two different currency marks are never both converted.
 - An entry is a conflict exactly when it fits none of the survivors in some part, and `proofs(part)` lists exactly those that fit them all and rule out another choice.
 
 **Only tested:** the rest of what the parser finds in one entry. A parser that refused every entry would meet the claims above.
 - Which entries are malformed, and why. The rules for groups are proved only from the marks that were found, which are proved to cover the entry, but not to take in each whole run of digits.
+- Which marks and group sizes each format has, since the claims and the code share that table.
 - The currencies, CR and DR, whether a minus leads or trails, the spaces and signs of several bytes, and that an entry with no sign isn't given one.
 - Whether a mark before the first digit is a decimal mark, as in `.50` and not `Rs.50`.
 - That a short entry's marks are those of its outline, which has zeros for its digits, and that trimming an entry changes nothing.
