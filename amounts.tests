@@ -29,6 +29,38 @@ test "one entry with the other decimal mark keeps 1.234 in doubt" {
   expect read(entries, Convention { formats: [:point_comma] }).readings[3] == :cents(123_400)
 }
 
+test "a stray entry doesn't give 1,000 three places" {
+  report = read(["1,000", "25,000", "3 000"])
+  expect report.readings == [:doubtful(:format), :doubtful(:format), :cents(300_000)]
+  expect report.all_cents() fails Unconverted { position: 0, reading: :doubtful(:format) }
+  expect report.convention.formats == [:space_comma]
+  expect report.proofs(:format) == [0, 1, 2] and report.conflicts().is_empty()
+
+  expect read(["1,250", "2,500", "12,3456"]).readings
+    == [:doubtful(:format), :doubtful(:format), :unreadable(:fraction_of_cent)]
+}
+
+test "1,250 has three places only if no known format reads it as thousands" {
+  entries: List<Str> = ["1,250", "12,50"]
+  either_mark = Convention { formats: [:point_comma, :comma_point] }
+  decimal_comma = Convention { formats: [:point_comma, :space_comma] }
+  expect read(entries).readings == [:doubtful(:format), :cents(1250)]
+  expect read(entries, either_mark).readings == [:doubtful(:format), :cents(1250)]
+  expect read(entries, decimal_comma).readings == [:cents(125), :cents(1250)]
+
+  // The Indian format would write the second as 1,00,250.
+  expect read(["1,250", "100,250"], Convention { formats: [:point_comma, :indian] }).readings
+    == [:doubtful(:format), :cents(10_025)]
+}
+
+test "an entry that can't be thousands needs no known format to have three places" {
+  entries: List<Str> = ["2.500", "1.234", "1,250.750", "0.750"]
+  expect read(entries).readings
+    == [:doubtful(:format), :doubtful(:format), :cents(125_075), :cents(75)]
+  expect read(entries, Convention { formats: [:comma_point] }).readings
+    == [:cents(250), :unreadable(:fraction_of_cent), :cents(125_075), :cents(75)]
+}
+
 test "a tie converts only what both sides agree on" {
   expect read(["1,50", "2.50", "3"]).readings
     == [:doubtful(:format), :doubtful(:format), :cents(300)]
