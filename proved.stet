@@ -287,3 +287,26 @@ pub proof fn a_thousandfold_error_is_never_risked(
   prove parsed[other] == parse(entries[other])
   prove answer(parsed, :needs_mark(mark, known.formats)) > 0
 }
+
+// Whatever the other entries are, 1,000 is worth all its digits in whole units, or has no value,
+// until the caller rules out every format that reads it so.
+pub proof fn thousands_never_shrink(entries: [Str], known: Convention, at: Size, format: Format) {
+  require at < entries.size and (known.formats.is_empty() or known.formats.has(format))
+  require parse(entries[at]).finding is :clue(clue) and clue.fit.as_whole.has(format)
+
+  spec (report, all) = (read(entries, known), digits_of(entries[at]))
+  claim if report.readings.get(at) is some(:cents(cents)) {
+    cents.abs() == 100 * leading(all, all.size)
+  }
+
+  if report.readings[at] is :cents(cents) {
+    spec (entry, verdict) =
+      (parse(entries[at]), report.verdict(entries.map(each => parse(each)), known))
+    prove report.readings[at] == settling.final_reading(entry, verdict)
+    spec found = parsing.written_layout(entries[at])
+    prove found.has_decimal_mark_of(format)
+    digits.same_rank(found.entry, found.end, found.entry.size)
+    prove rank(found.entry, found.decimal_at) == all.size
+    prove entry.unsigned is :cents(magnitude) and magnitude == cents.abs()
+  }
+}

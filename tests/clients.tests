@@ -103,6 +103,18 @@ test "a client's amounts are read as they were meant, or left in doubt" (seed: I
   expect amounts.read(borrowed(entries), known).all_cents() == meant
 }
 
+// A single stray entry is likelier to go undisputed than many different ones are.
+test "no other entries shrink an amount like 1,000" (seed: Int) {
+  var rng = random.new(seed)
+  whole = rng.between(100, 10.pow(rng.between(3, 5)) - 1) * 10
+  entry = whole.with_commas().replace(",", pick<Text>(edit rng, [",", "."]))
+  strays = messy_source(edit rng, 10)
+  for others in strays.map(stray => List.filled(rng.between(1, 4), stray)) + [strays] {
+    reading = amounts.read(borrowed([entry] + others)).readings[0]
+    expect reading == :cents(whole * 100) or reading is :doubtful(:format) | :conflict(:format)
+  }
+}
+
 test "a messy source matches the plain parser" (seed: Int, known: Convention) {
   var rng = random.new(seed)
   entries = messy_source(edit rng, rng.below(40))
