@@ -1,7 +1,6 @@
 # Notes
 
 ## Open questions
-- **Should one entry be enough to make 1,000 mean 1.00?** It is today, if it leaves only formats with a decimal comma. Beside `1,000` and `25,000`, a stray `3 000` or `12,50` makes them 1.00 and 25.00, and `all_cents()` succeeds. So does the typo `12,3456`, which is itself unreadable. The other way is to keep them in doubt until `known` gives the format, which would also hold up clients who really write three places.
 - **Is `-,50` negative?** It is today, as `-.50` is. But Swiss and German books write `Fr. –.50` and `-,50 €` for plus fifty cents, and those get the wrong sign with no warning. The other way is to refuse a dash straight before the decimal mark, as `12,-` is refused.
 - **Whose is the point in `₹.500` and `CR.50`?** After a symbol it's a decimal mark, so `₹.500` is fifty paise, though some clients write 500 rupees that way. After CR or DR it ends the word, so `CR.50` is minus fifty, even beside `CR12.50`. Neither gives a warning. The other way is to refuse both.
 - **Is CR negative?** SPEC.md doesn't say. It's read as in a ledger: CR is negative and DR is positive. A bank statement means the opposite, so its caller has to pass `negatives: [:debit]`. Otherwise its CR and DR amounts get the wrong signs, with no warning. A source with DR and no CR could be either kind, so its DR amounts stay in doubt. `Cr` always means credit, and never crore, so `₹1.50 Cr` is minus 1.50. The other way is to keep CR in doubt too, until `known` says which it is.
@@ -15,10 +14,12 @@
 4. The order of the entries changes nothing but the order of the results.
 5. The results are the same as a plain parser's.
 6. Every entry that contradicts the chosen convention is reported, and isn't converted.
+7. With nothing in `known`, no other entries, however many, can make an amount like `1,000` or `1.000` come out as 1.00.
 
 ## Other rules
 - A cent is a hundredth in every currency, including the yen and the dinar. An amount can be up to 92,233,720,368,547,758.07 either way.
 - Zeros after the cents are fine. Any other digit there makes the entry unreadable, but its marks still count as evidence, as do those of an amount that's too large. No other unreadable entry has a vote.
+- An entry like `1,000` or `2.500` is read with three places only if no format that `known` allows reads it as thousands. Otherwise, if the surviving formats give it three places, it's in doubt about the format, even where it would be a fraction of a cent. A doubt about its sign or its currency comes first. It votes, and counts as a proof or a conflict, like any other entry.
 - When conventions tie, an entry that fits only some of them is in doubt. It's neither a proof nor a conflict.
 - An entry that conflicts in one part still votes in the others.
 - A currency is told by its spelling, so `$` and `USD` conflict. Which side it's on doesn't matter, and an entry with no currency fits any.

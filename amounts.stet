@@ -50,7 +50,7 @@ internal spec fn Report.is_of(self, entries: [Parsed], known: Convention) -> Boo
 
 internal spec fn Report.verdict(self, entries: [Parsed], known: Convention) -> Verdict {
   is_disputed = vote.is_disputed(@convention, known, question => answer(entries, question))
-  Verdict { survivors: @convention, is_decimal_mark_disputed: is_disputed }
+  Verdict { known, survivors: @convention, is_decimal_mark_disputed: is_disputed }
 }
 
 internal spec fn Report.proving(self, part: Part) -> [Int] {

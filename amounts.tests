@@ -14,12 +14,14 @@ test "1,234 is in doubt until something settles the decimal mark" {
   expect read(["1,234", "1,000", "7"]).readings
     == [:doubtful(:format), :doubtful(:format), :cents(700)]
   expect read(["1,234", "0.50"]).readings == [:cents(123_400), :cents(50)]
-  expect read(["1,230-", "0,50"]).readings == [:cents(-123), :cents(50)]
+  expect read(["1.234,50", "2.500", "87,10-"]).all_cents() == [123_450, 250_000, -8710]
+  expect read(["1,230-", "0,50"], Convention { formats: [:point_comma] }).all_cents() == [-123, 50]
   expect read(["1,234"], Convention { formats: [:comma_point] }).readings == [:cents(123_400)]
 }
 
 test "1,234 isn't rounded when the comma is a decimal mark" {
-  expect read(["1,234", "0,50"]).readings == [:unreadable(:fraction_of_cent), :cents(50)]
+  expect read(["1,234", "0,50"], Convention { formats: [:point_comma] }).readings
+    == [:unreadable(:fraction_of_cent), :cents(50)]
 }
 
 test "one entry with the other decimal mark keeps 1.234 in doubt" {
@@ -59,6 +61,11 @@ test "an entry that can't be thousands needs no known format to have three place
     == [:doubtful(:format), :doubtful(:format), :cents(125_075), :cents(75)]
   expect read(entries, Convention { formats: [:comma_point] }).readings
     == [:cents(250), :unreadable(:fraction_of_cent), :cents(125_075), :cents(75)]
+}
+
+test "1,250 keeps a doubt about its sign or its currency" {
+  expect read(["1,250 DR", "12,50"]).readings[0] == :doubtful(:negative)
+  expect read(["$1,250", "€12,50"]).readings[0] == :doubtful(:currency)
 }
 
 test "a tie converts only what both sides agree on" {

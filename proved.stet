@@ -56,6 +56,14 @@ pub proof fn converts_only_what_all_agree_on(clue: Clue, magnitude: Magnitude, v
   }
 }
 
+// Whether the survivors give an entry three places, though `known` allows it to be thousands.
+spec fn may_be_shrunk(clue: Clue, verdict: Verdict) -> Bool {
+  (every format in verdict.survivors.formats { clue.fit.as_decimal.has(format) })
+    and any format: Format {
+      vote.allows(verdict.known.formats, format) and clue.fit.as_whole.has(format)
+    }
+}
+
 // Zero is left out because 0 DR stays in doubt with the other DR amounts.
 pub proof fn converts_what_all_agree_on(
   clue: Clue,
@@ -65,6 +73,7 @@ pub proof fn converts_what_all_agree_on(
 ) {
   require magnitude > 0 and all_agree(clue, magnitude, verdict, cents)
   require not (clue.fit.is_ambiguous() and verdict.is_decimal_mark_disputed)
+  require not may_be_shrunk(clue, verdict)
   require clue.currency is none
     or (verdict.survivors.currencies.size == 1
       and clue.fits_currency(verdict.survivors.currencies[0]))
@@ -291,7 +300,7 @@ pub proof fn a_thousandfold_error_is_never_risked(
 // Whatever the other entries are, 1,000 is worth all its digits in whole units, or has no value,
 // until the caller rules out every format that reads it so.
 pub proof fn thousands_never_shrink(entries: [Str], known: Convention, at: Size, format: Format) {
-  require at < entries.size and (known.formats.is_empty() or known.formats.has(format))
+  require at < entries.size and vote.allows(known.formats, format)
   require parse(entries[at]).finding is :clue(clue) and clue.fit.as_whole.has(format)
 
   spec (report, all) = (read(entries, known), digits_of(entries[at]))
@@ -303,10 +312,8 @@ pub proof fn thousands_never_shrink(entries: [Str], known: Convention, at: Size,
     spec (entry, verdict) =
       (parse(entries[at]), report.verdict(entries.map(each => parse(each)), known))
     prove report.readings[at] == settling.final_reading(entry, verdict)
-    spec found = parsing.written_layout(entries[at])
-    prove found.has_decimal_mark_of(format)
-    digits.same_rank(found.entry, found.end, found.entry.size)
-    prove rank(found.entry, found.decimal_at) == all.size
+    a_whole_number_has_no_places(parsing.written_layout(entries[at]), format)
+    digits.worth_is_exact(all, all.size)
     prove entry.unsigned is :cents(magnitude) and magnitude == cents.abs()
   }
 }

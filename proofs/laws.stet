@@ -57,6 +57,15 @@ proof fn a_layout_has_its_places(found: Layout, format: Format, mark_at: Int) {
   prove every at in found.end..text.size { rank(text, at) == count }
 }
 
+proof fn a_whole_number_has_no_places(found: Layout, format: Format) {
+  require found.is_true() and found.clue.fit.as_whole.has(format)
+  claim rank(found.entry, found.decimal_at) == digits_of(found.entry).size
+
+  prove found.has_decimal_mark_of(format)
+
+  digits.same_rank(found.entry, found.end, found.entry.size)
+}
+
 proof fn reports_agree(
   a: Report,
   a_entries: [Parsed],

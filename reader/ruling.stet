@@ -63,10 +63,17 @@ pub fn rule(clue: Clue, verdict: Verdict) -> Ruling {
   if is_positive == is_negative { return :doubtful(:negative) }
   if standing(clue, survivors, :currency) == :fits_some { return :doubtful(:currency) }
 
-  :convert(Conversion {
-    factor: if is_negative { -1 } else { 1 },
-    is_thousandths: is_decimal and clue.fit.is_ambiguous(),
-  })
+  // One stray entry can leave only formats in which 1,000 is 1.00, so the vote isn't enough.
+  is_thousandths = is_decimal and clue.fit.is_ambiguous()
+  if is_thousandths and may_be_thousands(clue, verdict.known.formats) { return :doubtful(:format) }
+
+  :convert(Conversion { factor: if is_negative { -1 } else { 1 }, is_thousandths })
+}
+
+fn may_be_thousands(clue: Clue, known: [Format]) -> Bool {
+  Format.all.any(
+    format => clue.fit.as_whole.has(format) and (known.is_empty() or known.has(format))
+  )
 }
 
 // Whether the scan's readings can stand. They have their sign's usual meaning, and 1,234 is whole.

@@ -10,6 +10,8 @@ import ./layout { Clue }
 pub data Tally { clue: Clue, count: Size } where count > 0
 
 pub data Verdict {
+  // What the caller said, which settles the cases that the entries can't.
+  known: Convention,
   survivors: Convention,
 
   // Some entry that was outvoted shows a decimal mark that no surviving format has.
@@ -54,7 +56,8 @@ pub spec fn allows<T: Exact>(known: [T], choice: T) -> Bool {
 // The rules of the vote, for a source that gives these answers.
 pub spec fn is_verdict(verdict: Verdict, known: Convention, votes: fn(Question) -> Int) -> Bool {
   survivors = verdict.survivors
-  is_in_order(survivors)
+  verdict.known == known
+    and is_in_order(survivors)
     and (every format: Format {
       survivors.formats.has(format) == is_best_format(format, known, votes)
     })
@@ -177,7 +180,7 @@ fn Ballots.decide(self, known: Convention) -> Verdict {
   }
 
   has_dispute = @disputes_mark(allowed, survivors, known)
-  Verdict { survivors, is_decimal_mark_disputed: has_dispute }
+  Verdict { known, survivors, is_decimal_mark_disputed: has_dispute }
 }
 
 // Clues that have the same key are alike in this part.

@@ -151,9 +151,10 @@ test "a source that's cut into pieces matches the plain parser" {
 
 test "one entry in any piece settles, disputes or contradicts the whole source" {
   set_time_limit(120s)
-  var entries = List<Str>.filled(1600, "1,230-")
+  var entries = List<Str>.filled_by(1600, at => if at % 2 == 0 { "1,230-" } else { "1.230-" })
   entries[each(0, 400, 401, 1599)] = "0,50 €"
   matching.expect_match(entries)
+  matching.expect_match(entries, Convention { formats: [:point_comma] })
 
   entries[700] = "7,5"
   entries[1100] = "2.50"

@@ -12,18 +12,26 @@ type Reader = plain | read | read_lines
 fn main() {
   reader = Reader.from_name(Env.args().first()?.utf8() else "") else panic("name a reader")
   texts = practice.year_end().flat_map(of_kind => of_kind) + unusual_sources()
-  digests = match reader {
-    :plain => parallel.map(texts, text => digest(plain.read(text.lines(), Convention {})))
-    :read => texts.map(text => digest(outcome_of(amounts.read(text.lines()))))
-    :read_lines => texts.map(text => digest(outcome_of(amounts.read_lines(text))))
-  }
 
-  for at, line in digests { Console.print("source {at}: {line}") }
+  // This gives 1,230 three places, so that every such reading has to be revised.
+  decimal_comma = Convention { formats: [:point_comma] }
+  lines = digests(reader, texts, Convention {}) + digests(reader, unusual_sources(), decimal_comma)
+  for at, line in lines { Console.print("source {at}: {line}") }
+}
+
+fn digests(reader: Reader, texts: [Text], known: Convention) -> List<Text> {
+  match reader {
+    :plain => parallel.map(texts, text => digest(plain.read(text.lines(), known)))
+    :read => texts.map(text => digest(outcome_of(amounts.read(text.lines(), known))))
+    :read_lines => texts.map(text => digest(outcome_of(amounts.read_lines(text, known))))
+  }
 }
 
 fn unusual_sources() -> List<Text> {
-  // Only the last piece knows the decimal mark, and every other reading has to be revised.
-  late = [1499, 1500, 5000, 65_536, 65_537].map(size => "1,230\n".repeat(size - 1) + "0,5")
+  // Only the last piece knows the decimal mark, on which every other reading depends.
+  late = [1499, 1500, 5000, 65_536, 65_537].flat_map(size => {
+    ["0,5", "0.5"].map(last => "1,230\n".repeat(size - 1) + last)
+  })
 
   // `read_lines` chooses its cuts by the text's size, so these have huge pieces, or empty ones.
   short_lines = ["\n".repeat(300_000), "7\n\n-\n1,5\n".repeat(100_000)]

@@ -1,4 +1,4 @@
-import amounts { Convention }
+import amounts { Convention, Format }
 import ../reader/currencies
 import ./outcome { outcome_of }
 import ./plain
@@ -31,6 +31,13 @@ test "every source of three telling entries matches the plain parser" {
   first = each(entries)
   for second in entries {
     for third in entries { expect_match([first, second, third]) }
+  }
+}
+
+test "three places match the plain parser, with any two known formats" {
+  known = Convention { formats: [each(Format.all), each(Format.all)] }
+  for entry in ["1,250", "1.234", "100,250", "00,000", "0.750", "1,250.750", "1,250 DR"] {
+    for stray in ["7", "12,50", "12.50", "3 000"] { expect_match([entry, stray], known) }
   }
 }
 

@@ -148,7 +148,7 @@ pub fn read(texts: [Str], known: Convention) -> Outcome {
     match one {
       :malformed(problem) => outcome.readings.push(:unreadable(problem))
       :entry(entry) => {
-        reading = judge(entry, convention, shown)
+        reading = judge(entry, known, convention, shown)
         outcome.readings.push(reading)
         if reading is :conflict(_) { outcome.conflicts.push(position) }
         for part in Part.all {
@@ -172,7 +172,7 @@ fn only<T: Copy + Equal>(items: [T]) -> T? {
   if items.all(item => item == first) { first } else { none }
 }
 
-fn judge(entry: Entry, convention: Convention, shown: [u8]) -> Reading {
+fn judge(entry: Entry, known: Convention, convention: Convention, shown: [u8]) -> Reading {
   numbers = convention.formats.filter_map(format => digits_in(entry.number, format))
   signs = convention.negatives.filter_map(style => sign_in(entry.signs, style))
   if numbers.is_empty() { return :conflict(:format) }
@@ -191,6 +191,14 @@ fn judge(entry: Entry, convention: Convention, shown: [u8]) -> Reading {
   if signs.size < convention.negatives.size { return :doubtful(:negative) }
   sign = only(signs) else return :doubtful(:negative)
   if entry.currency is not none and convention.currencies.size > 1 { return :doubtful(:currency) }
+
+  allowed = Format.all.filter(format => known.formats.is_empty() or known.formats.has(format))
+  as_thousands = Digits { whole: number.whole + number.fraction, fraction: "" }
+  if number.fraction.size == 3
+      and allowed.any(format => digits_in(entry.number, format) == as_thousands) {
+    return :doubtful(:format)
+  }
+
   value_of(number, sign)
 }
 
