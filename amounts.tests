@@ -112,6 +112,29 @@ test "every sign has its meaning on either side, in any spelling" {
   expect read([entry], ledger).readings == [:cents(cents)]
 }
 
+test "a dash for no francs isn't taken for a debt" {
+  report = read(["Fr. –.50", "Fr. 12.80", "Fr. -3.20"])
+  expect report.readings == [:doubtful(:negative), :cents(1280), :cents(-320)]
+  expect report.proofs(:negative) == [0, 2] and report.conflicts().is_empty()
+  expect read(["-,50 €", "12,80 €"]).readings == [:doubtful(:negative), :cents(1280)]
+}
+
+test "-.50 is negative only if the leading minus is known" {
+  entries: List<Str> = ["-.50", "-0.50", "-$.50", ".50"]
+  expect read(entries).readings == [:doubtful(:negative), :cents(-50), :cents(-50), :cents(50)]
+  expect read(entries, Convention { negatives: [:leading_minus] }).all_cents()
+    == [-50, -50, -50, 50]
+}
+
+test "only a conflict or a doubt about the format comes before the doubt about -.50" {
+  expect read(["-.50"], Convention { negatives: [:trailing_minus] }).readings
+    == [:conflict(:negative)]
+  expect read(["-.50 $", "1 €", "2 €"]).readings[0] == :conflict(:currency)
+  expect read(["-.50", "1,50"]).readings[0] == :doubtful(:format)
+  expect read(["-.50 $", "1 €"]).readings[0] == :doubtful(:negative)
+  expect read(["-.505", "-.00"]).readings == [:doubtful(:negative), :doubtful(:negative)]
+}
+
 // Unicode counts 元 and 円 as letters, but they're used as symbols, and are never abbreviations.
 fn is_word(currency: Str) -> Bool {
   last = currency.char_list().last() else never
