@@ -115,6 +115,33 @@ test "no other entries shrink an amount like 1,000" (seed: Int) {
   }
 }
 
+// The entry is compared with one that has its 0 written out, and so has only one meaning.
+test "a dash that may stand for 0 votes as a minus, but only a known style gives it a value" (
+  seed: Int,
+) {
+  var rng = random.new(seed)
+  start = pick<Text>(edit rng, ["", "", "Fr. ", "Fr.", "€", "CHF{" ".repeat(rng.below(130))}"])
+  dash = pick<Text>(edit rng, ["-", "\u{2013}", "\u{2212}"])
+  fraction = "{pick<Text>(edit rng, [".", ","])}{rng.below(100)}{"0".repeat(rng.below(3))}"
+  end = if start.is_empty() { pick<Text>(edit rng, ["", " €"]) } else { "" }
+  others = messy_source(edit rng, rng.below(4))
+  known_styles: List<List<Negative>> =
+    [[]] + Negative.all.map(style => [style]) + Negative.all.map(style => [:leading_minus, style])
+
+  for negatives in known_styles {
+    known = Convention { negatives }
+    spelled_out = ["{start}{dash}0{fraction}{end}"] + others
+    var expected = outcome_of(amounts.read(borrowed(spelled_out), known))
+    is_minus = Set.of(negatives).keys() == [:leading_minus]
+    if not is_minus and expected.readings[0] is not :conflict(_) | :doubtful(:format) {
+      expected.readings[0] = :doubtful(:negative)
+    }
+
+    entries = ["{start}{dash}{fraction}{end}"] + others
+    expect outcome_of(amounts.read(borrowed(entries), known)) == expected
+  }
+}
+
 test "a messy source matches the plain parser" (seed: Int, known: Convention) {
   var rng = random.new(seed)
   entries = messy_source(edit rng, rng.below(40))
