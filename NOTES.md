@@ -1,7 +1,6 @@
 # Notes
 
 ## Open questions
-- **Is `-,50` negative?** It is today, as `-.50` is. But Swiss and German books write `Fr. –.50` and `-,50 €` for plus fifty cents, and those get the wrong sign with no warning. The other way is to refuse a dash straight before the decimal mark, as `12,-` is refused.
 - **Whose is the point in `₹.500` and `CR.50`?** After a symbol it's a decimal mark, so `₹.500` is fifty paise, though some clients write 500 rupees that way. After CR or DR it ends the word, so `CR.50` is minus fifty, even beside `CR12.50`. Neither gives a warning. The other way is to refuse both.
 - **Is CR negative?** SPEC.md doesn't say. It's read as in a ledger: CR is negative and DR is positive. A bank statement means the opposite, so its caller has to pass `negatives: [:debit]`. Otherwise its CR and DR amounts get the wrong signs, with no warning. A source with DR and no CR could be either kind, so its DR amounts stay in doubt. `Cr` always means credit, and never crore, so `₹1.50 Cr` is minus 1.50. The other way is to keep CR in doubt too, until `known` says which it is.
 - **What if no convention fits every entry?** Those that fit the most entries survive, and an entry that fits none of them is a conflict, which isn't converted. A majority isn't enough for an amount such as 1,234, where a wrong guess is out by a factor of 1,000. That stays in doubt while any entry shows the other decimal mark. An entry that's malformed, or could go either way like `1.000`, doesn't show one.
@@ -15,6 +14,7 @@
 5. The results are the same as a plain parser's.
 6. Every entry that contradicts the chosen convention is reported, and isn't converted.
 7. With nothing in `known`, no other entries, however many, can make an amount like `1,000` or `1.000` come out as 1.00.
+8. An amount like `–.50` never gets a value unless `known` gives the leading minus as the only negative style.
 
 ## Other rules
 - A cent is a hundredth in every currency, including the yen and the dinar. An amount can be up to 92,233,720,368,547,758.07 either way.
@@ -26,6 +26,7 @@
 - A word or symbol that isn't a listed currency, CR or DR makes an entry unreadable, as in `12k` or `20%`. CR and DR may be in either case, on either side, and may end in a point.
 - A blank entry, a lone dash, `12.`, `12,-` and an entry with two signs are unreadable. A plus sign fits every sign style.
 - `.50` is fifty cents, but a point straight after a letter belongs to the word, so `Rs.50` is fifty rupees. `USD.50` and `R,50` are unreadable. 元 and 円 count as symbols, and not as letters.
+- An entry with any kind of minus straight before its decimal mark, like `Fr. –.50` or `-,50 €`, is in doubt about its sign. If `known` gives the leading minus as the only negative style, it's negative. A conflict or a doubt about the format comes first, but a doubt about the currency or a fraction of a cent doesn't. It votes, and counts as a proof or a conflict, as a leading minus does. `-0.50`, `-$.50` and `- .50` have an ordinary leading minus.
 - A lone 0 can't be the first group, so the comma in `0,125` is a decimal mark. Two or three zeros can be, so `00,125` and even `00,000` are like 1,234.
 - A no-break, narrow or thin space counts as a space, a curly apostrophe as an apostrophe, and an en dash or U+2212 as a minus. A tab can pad an amount, but can't group its digits. Digits are ASCII.
 - `read_lines` skips a byte-order mark and accepts CR LF. A blank line is an entry, but a final line break doesn't start one.

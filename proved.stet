@@ -20,7 +20,7 @@ spec fn meaning(sign: Sign, style: Negative) -> Int? {
   is_ledger = style is :credit | :debit
   match sign {
     :unsigned => 1
-    :leading_minus if style == :leading_minus => -1
+    :leading_minus | :minus_or_zero if style == :leading_minus => -1
     :trailing_minus if style == :trailing_minus => -1
     :parentheses if style == :parentheses => -1
     :credit if is_ledger => if style == :credit { -1 } else { 1 }
@@ -64,6 +64,13 @@ spec fn may_be_shrunk(clue: Clue, verdict: Verdict) -> Bool {
     }
 }
 
+// Whether an entry is like –.50, and `known` allows a style in which that dash is no minus.
+spec fn may_be_no_debt(clue: Clue, known: Convention) -> Bool {
+  clue.sign == :minus_or_zero and any style: Negative {
+    vote.allows(known.negatives, style) and style != :leading_minus
+  }
+}
+
 // Zero is left out because 0 DR stays in doubt with the other DR amounts.
 pub proof fn converts_what_all_agree_on(
   clue: Clue,
@@ -73,7 +80,7 @@ pub proof fn converts_what_all_agree_on(
 ) {
   require magnitude > 0 and all_agree(clue, magnitude, verdict, cents)
   require not (clue.fit.is_ambiguous() and verdict.is_decimal_mark_disputed)
-  require not may_be_shrunk(clue, verdict)
+  require not may_be_shrunk(clue, verdict) and not may_be_no_debt(clue, verdict.known)
   require clue.currency is none
     or (verdict.survivors.currencies.size == 1
       and clue.fits_currency(verdict.survivors.currencies[0]))
@@ -93,7 +100,7 @@ pub proof fn money_never_becomes_zero(clue: Clue, magnitude: Magnitude, verdict:
 
 pub proof fn a_debt_never_becomes_an_asset(clue: Clue, magnitude: Magnitude, verdict: Verdict) {
   claim if rule(clue, verdict).apply(:cents(magnitude)) is :cents(cents) {
-    if clue.sign is :leading_minus | :trailing_minus | :parentheses { cents <= 0 }
+    if clue.sign is :leading_minus | :minus_or_zero | :trailing_minus | :parentheses { cents <= 0 }
   }
 
   claim if rule(clue, verdict).apply(:cents(magnitude)) is :cents(cents) {
@@ -316,4 +323,19 @@ pub proof fn thousands_never_shrink(entries: [Str], known: Convention, at: Size,
     digits.worth_is_exact(all, all.size)
     prove entry.unsigned is :cents(magnitude) and magnitude == cents.abs()
   }
+}
+
+// Whatever the other entries are, –.50 has no value until the caller rules out every other style.
+pub proof fn a_dash_is_never_guessed_at(entries: [Str], known: Convention, at: Size) {
+  require at < entries.size
+  require parse(entries[at]).finding is :clue(clue) and clue.sign == :minus_or_zero
+
+  spec report = read(entries, known)
+  claim if report.readings.get(at) is some(:cents(cents)) {
+    cents <= 0 and every style: Negative { known.negatives.has(style) == (style == :leading_minus) }
+  }
+
+  spec (entry, verdict) =
+    (parse(entries[at]), report.verdict(entries.map(each => parse(each)), known))
+  prove report.readings[at] == settling.final_reading(entry, verdict)
 }

@@ -9,12 +9,22 @@ import ./marks {
 }
 import ./number { Fit }
 
-pub type Sign = unsigned | leading_minus | trailing_minus | parentheses | credit | debit
+// `minus_or_zero` is a minus straight before the decimal mark. It votes as a leading minus, but
+// Swiss and German books write Fr. –.50 and -,50 € for plus fifty cents.
+pub type Sign =
+  | unsigned
+  | leading_minus
+  | minus_or_zero
+  | trailing_minus
+  | parentheses
+  | credit
+  | debit
 
 // What a sign multiplies an amount by in each style, or none if it doesn't belong to that style.
 pub table factor(sign: Sign, style: Negative) -> Factor? {
   :unsigned       | _               => 1
   :leading_minus  | :leading_minus  => -1
+  :minus_or_zero  | :leading_minus  => -1
   :trailing_minus | :trailing_minus => -1
   :parentheses    | :parentheses    => -1
   :credit         | :credit         => -1
@@ -90,7 +100,7 @@ pub spec fn decimal_byte(format: Format) -> u8 {
 
 pub spec fn keeps_sign(entry: [u8], sign: Sign) -> Bool {
   every at in 0..entry.size {
-    (entry[at] != '-' or sign is :leading_minus | :trailing_minus)
+    (entry[at] != '-' or sign is :leading_minus | :minus_or_zero | :trailing_minus)
       and (entry[at] is not '(' | ')' or sign == :parentheses)
   }
 }
@@ -146,6 +156,7 @@ inline fn of_marks(entry: [u8], marks: [Mark]) -> Layout fails Problem {
   after = affix(entry, marks[last + 1..])
   if before.currency is not none and after.currency is not none { fail Problem.bad_symbol }
   sign = sign_of(before.sign, after.sign) else fail Problem.bad_sign
+  is_minus_or_zero = 0 < first < first_digits and marks[first - 1].kind == :minus
 
   end = marks[last].end
   proof marks_are_in_order(marks, entry, first)
@@ -154,7 +165,11 @@ inline fn of_marks(entry: [u8], marks: [Mark]) -> Layout fails Problem {
   proof affixes_have_every_sign(entry, marks, first, last, before, after, sign)
   Layout {
     entry,
-    clue: Clue { fit, sign, currency: before.currency else after.currency },
+    clue: Clue {
+      fit,
+      sign: if is_minus_or_zero { :minus_or_zero } else { sign },
+      currency: before.currency else after.currency,
+    },
     start: marks[first].start,
     decimal_at: if fit.as_whole.is_empty() { marks[last - 1].start } else { end },
     end,

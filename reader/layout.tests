@@ -20,6 +20,9 @@ test describe {
   "+5EUR"         => "unsigned EUR 5|"
   "Dr. 5"         => "debit 5|"
   "-$.50"         => "leading_minus $ |.50"
+  "- .50"         => "leading_minus |.50"
+  "$-.50"         => "minus_or_zero $ |.50"
+  "Fr.–,50"       => "minus_or_zero Fr. |,50"
   "֏.50"          => "unsigned ֏ |.50"
   "֏,50"          => "unsigned ֏ |,50"
   "Rs.50"         => "unsigned Rs. 50|"
@@ -42,6 +45,7 @@ test describe {
   "(5"            => "bad_sign"
   ")5("           => "bad_sign"
   "(-5)"          => "bad_sign"
+  "(-.50)"        => "bad_sign"
   "-5 CR"         => "bad_sign"
 }
 

@@ -61,6 +61,10 @@ pub fn rule(clue: Clue, verdict: Verdict) -> Ruling {
   is_positive = survivors.negatives.all(style => layout.factor(clue.sign, style) == 1)
   is_negative = survivors.negatives.all(style => layout.factor(clue.sign, style) == -1)
   if is_positive == is_negative { return :doubtful(:negative) }
+  if clue.sign == :minus_or_zero and not gives_only_leading_minus(verdict.known) {
+    return :doubtful(:negative)
+  }
+
   if standing(clue, survivors, :currency) == :fits_some { return :doubtful(:currency) }
 
   // One stray entry can leave only formats in which 1,000 is 1.00, so the vote isn't enough.
@@ -74,6 +78,10 @@ fn may_be_thousands(clue: Clue, known: [Format]) -> Bool {
   Format.all.any(
     format => clue.fit.as_whole.has(format) and (known.is_empty() or known.has(format))
   )
+}
+
+fn gives_only_leading_minus(known: Convention) -> Bool {
+  not known.negatives.is_empty() and known.negatives.all(style => style == :leading_minus)
 }
 
 // Whether the scan's readings can stand. They have their sign's usual meaning, and 1,234 is whole.

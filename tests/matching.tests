@@ -66,8 +66,14 @@ test "one stray character anywhere in an amount matches the plain parser" {
 }
 
 test "an amount matches the plain parser wherever it crosses from one window to the next" {
-  amount =
-    each("\u{2212}1\u{202f}234,50\u{a0}zł", "(1\u{2019}234.500)", "1  234", "0,120 Dr.", ".5-")
+  amount = each(
+    "\u{2212}1\u{202f}234,50\u{a0}zł",
+    "(1\u{2019}234.500)",
+    "1  234",
+    "0,120 Dr.",
+    ".5-",
+    "\u{2013}.50",
+  )
   for width in 40..135 {
     gap = " ".repeat(width)
     expect_match(["${gap}{amount}", "{gap}{amount}", "{amount}{gap}"])

@@ -6,7 +6,7 @@ import ../reader/currencies
 import ./outcome { Outcome }
 
 // `signs` has the signs as they're written, with N for the number, as in "(N)".
-data Entry { number: Text, signs: Text, currency: Text? }
+data Entry { number: Text, signs: Text, currency: Text?, has_minus_before_mark: Bool }
 type Parsed = entry(Entry) | malformed(Problem)
 
 // A number's digits, on each side of its decimal mark.
@@ -37,7 +37,8 @@ fn parse(written: Str) -> Entry fails Problem {
   if currency_before is not none and currency_after is not none { fail :bad_symbol }
   signs = "{sign_before}N{sign_after}"
   if Negative.all.all(style => sign_in(signs, style) is none) { fail :bad_sign }
-  Entry { number, signs, currency: currency_before else currency_after }
+  has_minus_before_mark = text.contains("-.") or text.contains("-,")
+  Entry { number, signs, currency: currency_before else currency_after, has_minus_before_mark }
 }
 
 fn parse_side(text: Str) -> (Text, Text?) fails Problem {
@@ -190,6 +191,10 @@ fn judge(entry: Entry, known: Convention, convention: Convention, shown: [u8]) -
 
   if signs.size < convention.negatives.size { return :doubtful(:negative) }
   sign = only(signs) else return :doubtful(:negative)
+  if entry.has_minus_before_mark and only(known.negatives) != :leading_minus {
+    return :doubtful(:negative)
+  }
+
   if entry.currency is not none and convention.currencies.size > 1 { return :doubtful(:currency) }
 
   allowed = Format.all.filter(format => known.formats.is_empty() or known.formats.has(format))
