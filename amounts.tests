@@ -135,6 +135,20 @@ test "only a conflict or a doubt about the format comes before the doubt about -
   expect read(["-.505", "-.00"]).readings == [:doubtful(:negative), :doubtful(:negative)]
 }
 
+test "five hundred rupees with a point aren't fifty paise, and have no vote" {
+  report = read(["₹.500", "₨.500", "₹0.50", "₹500"])
+  expect report.readings
+    == [:unreadable(:bad_symbol), :unreadable(:bad_symbol), :cents(50), :cents(50_000)]
+  expect report.convention.currencies == ["₹"]
+  expect report.proofs(:currency) == [2, 3] and report.conflicts().is_empty()
+}
+
+test "other marks before the first digit are read" {
+  (entry, cents) =
+    each(("Rs.50", 5000), ("$.50", 50), ("CR.50", -5000), ("₹,50", 50), ("₹ .50", 50))
+  expect read([entry]).all_cents() == [cents]
+}
+
 // Unicode counts 元 and 円 as letters, but they're used as symbols, and are never abbreviations.
 fn is_word(currency: Str) -> Bool {
   last = currency.char_list().last() else never
