@@ -155,17 +155,35 @@ fn is_word(currency: Str) -> Bool {
   last == '/' or (unicode.is_letter(last) and unicode.script(last) != :han)
 }
 
+// These took the place of Rs., and some clients still write its point.
+const rupee_signs: List<Text> = ["₹", "₨"]
+
 // Taking one of these for the other would be out by a factor of 100.
-test "a mark before the first digit is a decimal mark after any symbol, and after no word" {
+test "a mark before the first digit is a decimal mark only where it can't belong to the currency" {
   name = each(currencies.names)
   mark = each(".", ",")
   reading = read(["{name}{mark}50"]).readings[0]
-  if not is_word(name) {
+  if not is_word(name) and not (mark == "." and rupee_signs.has(name)) {
     expect reading == :cents(50)
   } else if currencies.names.has("{name}{mark}") {
     expect reading == :cents(5000)
   } else {
     expect reading == :unreadable(if mark == "." { :bad_symbol } else { :bad_number })
+  }
+}
+
+test "a point after a rupee sign is refused as one after USD is, whatever is around it" {
+  name = each(rupee_signs)
+  (start, end) = each(("", ""), ("-", ""), ("(", ")"), ("", " CR"), ("5 ", ""))
+  number = each("", "5", "500", " 500", ",50", "500.00", "1,00,000")
+
+  // The wider gaps put the sign and its point on each side of a window's end.
+  for width in [0, 1, 58, 59, 60, 61, 62, 63] {
+    lead = "{start}{" ".repeat(width)}"
+    report = read(["{lead}{name}.{number}{end}", "1,234", "€7"])
+    refused = read(["{lead}USD.{number}{end}", "1,234", "€7"])
+    expect report.readings[0] is :unreadable(_) and report.readings == refused.readings
+    expect report.convention == read(["1,234", "€7"]).convention
   }
 }
 
