@@ -26,6 +26,7 @@
 - A word or symbol that isn't a listed currency, CR or DR makes an entry unreadable, as in `12k` or `20%`. CR and DR may be in either case, on either side, and may end in a point.
 - A blank entry, a lone dash, `12.`, `12,-` and an entry with two signs are unreadable. A plus sign fits every sign style.
 - `.50` is fifty cents, but a point straight after a letter belongs to the word, so `Rs.50` is fifty rupees. `USD.50` and `R,50` are unreadable. 元 and 円 count as symbols, and not as letters.
+- An entry with a point straight after `₹` or `₨` is unreadable and has no vote, as `USD.50` is. `₹,50` and `₹ .50` are fifty paise.
 - An entry with any kind of minus straight before its decimal mark, like `Fr. –.50` or `-,50 €`, is in doubt about its sign. If `known` gives the leading minus as the only negative style, it's negative. A conflict or a doubt about the format comes first, but a doubt about the currency or a fraction of a cent doesn't. It votes, and counts as a proof or a conflict, as a leading minus does. `-0.50`, `-$.50` and `- .50` have an ordinary leading minus.
 - A lone 0 can't be the first group, so the comma in `0,125` is a decimal mark. Two or three zeros can be, so `00,125` and even `00,000` are like 1,234.
 - A no-break, narrow or thin space counts as a space, a curly apostrophe as an apostrophe, and an en dash or U+2212 as a minus. A tab can pad an amount, but can't group its digits. Digits are ASCII.

@@ -179,14 +179,17 @@ inline fn of_marks(entry: [u8], marks: [Mark]) -> Layout fails Problem {
 fn is_blank(mark: Mark) -> Bool { mark.kind is :space | :padding }
 
 // Whether the number starts like .50. A point after a letter ends an abbreviation instead, since
-// Rs.50 is fifty rupees.
+// Rs.50 is fifty rupees. One after a rupee sign could be either, so it's left with the sign, and
+// together they're no listed currency.
 fn has_bare_decimal_mark(entry: [u8], marks: [Mark], first_digits: Size) -> Bool {
   require first_digits < marks.size
   proved require cover(marks, entry, entry.size)
 
   if first_digits == 0 { return false }
   mark = marks[first_digits - 1]
-  number.decimal_mark(mark.kind) is not none and not ends_in_letter(entry[..mark.start])
+  before = entry[..mark.start]
+  if mark.kind == :point and (before.ends_with("₹") or before.ends_with("₨")) { return false }
+  number.decimal_mark(mark.kind) is not none and not ends_in_letter(before)
 }
 
 // Characters that start with 0xc3 to 0xd3 include the Latin and Cyrillic letters of zł and руб, and

@@ -39,6 +39,7 @@ test describe {
   "12k"           => "bad_symbol"
   "20%"           => "bad_symbol"
   "USD.50"        => "bad_symbol"
+  "₹.500"         => "bad_symbol"
   "zł.50"         => "bad_symbol"
   "$5 €"          => "bad_symbol"
   "$ € 5"         => "bad_symbol"

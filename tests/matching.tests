@@ -13,7 +13,7 @@ pub fn expect_match(entries: [Str], known: Convention = Convention {}) {
 }
 
 test "every short entry matches the plain parser" {
-  pieces = ["", "0", "1", "230", ".", ",", " ", "-", "$", "kr"]
+  pieces = ["", "0", "1", "230", ".", ",", " ", "-", "$", "kr", "₹"]
   first = each(pieces)
   for second in pieces {
     for third in pieces {

@@ -22,7 +22,8 @@ fn parse(written: Str) -> Entry fails Problem {
 
   var start = text.find_in(digit) else fail :no_digits
   end = 1 + (text.bytes.find_last_where(byte => byte.is_digit()) else never)
-  if start > 0 and text[start - 1] is '.' | ',' {
+  follows_rupee_point = ["₹.", "₨."].any(sign => text[..start].ends_with(sign))
+  if start > 0 and text[start - 1] is '.' | ',' and not follows_rupee_point {
     if text[..start - 1].char_list().last()
         is not some('a'..='z' | 'A'..='Z' | '/' | '\u{c0}'..='\u{4ff}') {
       start -= 1
