@@ -1,10 +1,7 @@
 # Notes
 
 ## Open questions
-- **Whose is the point in `₹.500` and `CR.50`?** After a symbol it's a decimal mark, so `₹.500` is fifty paise, though some clients write 500 rupees that way. After CR or DR it ends the word, so `CR.50` is minus fifty, even beside `CR12.50`. Neither gives a warning. The other way is to refuse both.
-- **Is CR negative?** SPEC.md doesn't say. It's read as in a ledger: CR is negative and DR is positive. A bank statement means the opposite, so its caller has to pass `negatives: [:debit]`. Otherwise its CR and DR amounts get the wrong signs, with no warning. A source with DR and no CR could be either kind, so its DR amounts stay in doubt. `Cr` always means credit, and never crore, so `₹1.50 Cr` is minus 1.50. The other way is to keep CR in doubt too, until `known` says which it is.
-- **What if no convention fits every entry?** Those that fit the most entries survive, and an entry that fits none of them is a conflict, which isn't converted. A majority isn't enough for an amount such as 1,234, where a wrong guess is out by a factor of 1,000. That stays in doubt while any entry shows the other decimal mark. An entry that's malformed, or could go either way like `1.000`, doesn't show one.
-- **Does 1,234 rule out a decimal comma, since it would be a fraction of a cent?** No, or SPEC.md's own example would never be in doubt.
+None.
 
 ## Rules that must always hold
 1. An amount is never converted while the surviving conventions disagree about its value.
@@ -19,11 +16,16 @@
 ## Other rules
 - A cent is a hundredth in every currency, including the yen and the dinar. An amount can be up to 92,233,720,368,547,758.07 either way.
 - Zeros after the cents are fine. Any other digit there makes the entry unreadable, but its marks still count as evidence, as do those of an amount that's too large. No other unreadable entry has a vote.
+- The conventions that fit the most entries survive, and an entry that fits none of them is a conflict. A majority isn't enough for an amount such as `1,234`, which stays in doubt while any entry shows the other decimal mark. An entry that's malformed, or could go either way like `1.000`, doesn't show one.
+- `1,234` doesn't rule out a decimal comma, though it would then be a fraction of a cent.
 - An entry like `1,000` or `2.500` is read with three places only if no format that `known` allows reads it as thousands. Otherwise, if the surviving formats give it three places, it's in doubt about the format, even where it would be a fraction of a cent. A doubt about its sign or its currency comes first. It votes, and counts as a proof or a conflict, like any other entry.
 - When conventions tie, an entry that fits only some of them is in doubt. It's neither a proof nor a conflict.
 - An entry that conflicts in one part still votes in the others.
 - A currency is told by its spelling, so `$` and `USD` conflict. Which side it's on doesn't matter, and an entry with no currency fits any.
 - A word or symbol that isn't a listed currency, CR or DR makes an entry unreadable, as in `12k` or `20%`. CR and DR may be in either case, on either side, and may end in a point.
+- CR is negative and DR is positive, unless `known` says otherwise. In a source with DR and no CR, the DR amounts stay in doubt until `known` settles them.
+- `Cr` always means credit, and never crore, so `₹1.50 Cr` is minus 1.50.
+- The point in `CR.50` or `DR.50` ends the word, so `CR.50` is minus fifty, even beside `CR12.50`.
 - A blank entry, a lone dash, `12.`, `12,-` and an entry with two signs are unreadable. A plus sign fits every sign style.
 - `.50` is fifty cents, but a point straight after a letter belongs to the word, so `Rs.50` is fifty rupees. `USD.50` and `R,50` are unreadable. 元 and 円 count as symbols, and not as letters.
 - An entry with a point straight after `₹` or `₨` is unreadable and has no vote, as `USD.50` is. `₹,50` and `₹ .50` are fifty paise.

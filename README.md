@@ -47,7 +47,24 @@ A convention has three parts. In each, the choices that fit the most entries sur
 | Negative | `-5`, `5-`, `(5)`, `5 CR` and `5 DR` |
 | Currency | An ISO code or a [listed symbol](reader/currencies.stet), on either side of the number |
 
-**CR is read as negative and DR as positive,** as in a ledger. For a bank statement, pass `amounts.Convention { negatives: [:debit] }`. [NOTES.md](NOTES.md) has the finer rules, and begins with the cases that can be misread with no warning.
+Other entries can't settle these three cases:
+- **`1,000` or `2.500` has three decimal places only if no format that `known` allows reads it as thousands.** Other entries can show that it's thousands, but if they point to three places, it stays in doubt.
+- **`Fr. –.50` or `-,50 €` is in doubt about its sign,** since the dash may stand for 0. It's negative if `known` has `negatives: [:leading_minus]`.
+- **`₹.500` or `₨.500` is unreadable,** since it may be 500 rupees or fifty paise.
+
+[NOTES.md](NOTES.md) has the finer rules.
+
+## Limits
+**These can give a wrong figure with no warning,** so look for them in a new client's books.
+
+| The client writes | It's read as | What you can do |
+|-|-|-|
+| A bank statement's CR and DR | CR negative and DR positive, as in a ledger, which is the reverse of what a bank means | Pass `amounts.Convention { negatives: [:debit] }`. |
+| `₹1.50 Cr`, for 1.50 crore | A credit of 1.50, so minus 1.50 | Write it out as `₹1,50,00,000` before you read it. Nothing in `known` makes `Cr` mean crore. |
+| `CR.50`, for a credit of fifty cents | Minus 50.00, since the point ends the word | Rewrite it as `CR 0.50` before you read it. The same goes for `DR.50`. |
+| A Swiss `–.50`, for plus fifty centimes | Minus 0.50, if `known` gives the leading minus as the only style | Leave `negatives` empty, so that it's in doubt, or rewrite it as `0.50`. |
+| `1.250` with three places, beside a stray `12,50` | 1250.00, if no other entry shows a decimal point | Give the format, as in `amounts.Convention { formats: [:comma_point] }`. Then it's 1.25, and the stray is a conflict. |
+| `Fr. – .50` or `₹ .500`, with a space before the point | Minus 0.50, and 0.50 | Rewrite them as `Fr. 0.50` and `₹500`. |
 
 ## Demo
 ```text
@@ -104,7 +121,9 @@ To time the import, run `stet build bench/year_end.stet -o tmp/bench && tmp/benc
 - A malformed entry is unreadable and has no vote. Every other entry votes once.
 - In each part, the survivors are exactly the candidates that fit the most entries. The candidates follow `known`, and NOTES.md's rule on CR.
 - An entry is converted only if every surviving format and sign style gives it the same value. The claims have their own statement of what each sign means.
-- A nonzero amount that they all agree on is converted, unless its currency is unsettled, or it's like `1,234` and the decimal mark is disputed.
+- A nonzero amount that they all agree on is converted, unless its currency is unsettled, it's like `1,234` and the decimal mark is disputed, or one of the next two rules keeps it in doubt.
+- While `known` allows a format that reads an entry like `1,000` as thousands, as an empty one does, no other entries can give it any other value, apart from its sign.
+- An entry in which the parser found a minus straight before the decimal mark has no value, unless `known` gives the leading minus as the only style.
 - An entry like `1,234` isn't converted while another needs a decimal mark that no survivor has. That other entry only counts if it fits a format that `known` allows.
 - Entries with two different currency marks are never both converted.
 - An entry is a conflict exactly when it fits none of the survivors in some part, and `proofs(part)` lists exactly those that fit them all and rule out another choice.
@@ -112,11 +131,11 @@ To time the import, run `stet build bench/year_end.stet -o tmp/bench && tmp/benc
 **Only tested:** the rest of what the parser finds in one entry. A parser that refused every entry would meet the claims above.
 - Which entries are malformed, and why. The rules for groups are proved only from the marks that were found, which are proved to cover the entry, but not to take in each whole run of digits.
 - Which marks and group sizes each format has, since the claims and the code share that table.
-- The currencies, CR and DR, whether a minus leads or trails, the spaces and signs of several bytes, and that an entry with no sign isn't given one.
-- Whether a mark before the first digit is a decimal mark, as in `.50` and not `Rs.50`.
+- The currencies, CR and DR, whether a minus leads, trails or is straight before the decimal mark, the spaces and signs of several bytes, and that an entry with no sign isn't given one.
+- Whether a mark before the first digit is a decimal mark, as in `.50` and not `Rs.50` or `₹.500`.
 - That a short entry's marks are those of its outline, which has zeros for its digits, and that trimming an entry changes nothing.
 
-The tests compare whole reports with a [plain parser](tests/plain.stet), on exhaustive, generated and mistyped entries, and on sources large enough to be cut into pieces. They also read back known amounts from made-up clients, and read amounts that the C library wrote.
+Which part a doubt names is only tested too. The tests compare whole reports with a [plain parser](tests/plain.stet), on exhaustive, generated and mistyped entries, and on sources large enough to be cut into pieces. They also read back known amounts from made-up clients, and read amounts that the C library wrote.
 
 The proofs are about the source code, and take std's claims and the compiler's vectors and threads on trust. So test/year_end.sh compares the built program with the plain parser on the whole year-end import, on one core and several, with and without AVX-512.
 
