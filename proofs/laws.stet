@@ -60,10 +60,6 @@ proof fn a_layout_has_its_places(found: Layout, format: Format, mark_at: Int) {
 proof fn a_whole_number_has_no_places(found: Layout, format: Format) {
   require found.is_true() and found.clue.fit.as_whole.has(format)
   claim rank(found.entry, found.decimal_at) == digits_of(found.entry).size
-
-  prove found.has_decimal_mark_of(format)
-
-  digits.same_rank(found.entry, found.end, found.entry.size)
 }
 
 proof fn reports_agree(
