@@ -1,17 +1,21 @@
 # Notes
 
 ## Open questions
-None.
+- Should `12,—` and `12,--` be in doubt beside a trailing minus, as `12,-` is? An em dash is never a minus, nor are two dashes, but the ticket puts every such entry in doubt. For now they're in doubt, which can't book a wrong figure.
+- Is `5,000/--` an amount? For now the slash takes exactly one dash, so it's unreadable. Taking the second dash for a sign would book it as a debt.
 
 ## Rules that must always hold
 1. An amount is never converted while the surviving conventions disagree about its value.
 2. Nothing is rounded: an amount is read to the exact cent, with its sign, or not at all.
 3. An unreadable entry never becomes zero or any other number, and no entry is dropped.
-4. The order of the entries changes nothing but the order of the results.
+4. The order of the entries changes nothing but the order of the results, so long as the same entries are skipped, and the same one is the total.
 5. The results are the same as a plain parser's.
 6. Every entry that contradicts the chosen convention is reported, and isn't converted.
 7. With nothing in `known`, no other entries, however many, can make an amount like `1,000` or `1.000` come out as 1.00.
 8. An amount like `–.50` never gets a value unless `known` gives the leading minus as the only negative style.
+9. A column agrees only if every item has a value and they add up to the stated total, to the cent.
+10. Only what the caller asked to skip is skipped, and what it holds changes no other answer.
+11. Reordering the items changes neither the sum nor whether the column agrees.
 
 ## Other rules
 - A cent is a hundredth in every currency, including the yen and the dinar. An amount can be up to 92,233,720,368,547,758.07 either way.
@@ -26,7 +30,7 @@ None.
 - CR is negative and DR is positive, unless `known` says otherwise. In a source with DR and no CR, the DR amounts stay in doubt until `known` settles them.
 - `Cr` always means credit, and never crore, so `₹1.50 Cr` is minus 1.50.
 - The point in `CR.50` or `DR.50` ends the word, so `CR.50` is minus fifty, even beside `CR12.50`.
-- A blank entry, a lone dash, `12.`, `12,-` and an entry with two signs are unreadable. A plus sign fits every sign style.
+- `12.` and an entry with two signs are unreadable. So are a blank entry, a lone dash and `12,-`, unless a setting says otherwise. A plus sign fits every sign style.
 - `.50` is fifty cents, but a point straight after a letter belongs to the word, so `Rs.50` is fifty rupees. `USD.50` and `R,50` are unreadable. 元 and 円 count as symbols, and not as letters.
 - An entry with a point straight after `₹` or `₨` is unreadable and has no vote, as `USD.50` is. `₹,50` and `₹ .50` are fifty paise.
 - An entry with any kind of minus straight before its decimal mark, like `Fr. –.50` or `-,50 €`, is in doubt about its sign. If `known` gives the leading minus as the only negative style, it's negative. A conflict or a doubt about the format comes first, but a doubt about the currency or a fraction of a cent doesn't. It votes, and counts as a proof or a conflict, as a leading minus does. `-0.50`, `-$.50` and `- .50` have an ordinary leading minus.
@@ -34,3 +38,18 @@ None.
 - A no-break, narrow or thin space counts as a space, a curly apostrophe as an apostrophe, and an en dash or U+2212 as a minus. A tab can pad an amount, but can't group its digits. Digits are ASCII.
 - `read_lines` skips a byte-order mark and accepts CR LF. A blank line is an entry, but a final line break doesn't start one.
 - In `known`, an empty list allows anything. An entry that fits nothing that's allowed is a conflict, and doesn't dispute the decimal mark.
+
+### Columns
+- A skipped entry keeps its place. It has no value or vote, and is never a proof or a conflict. A position that's repeated, negative or past the end is ignored.
+- Skipping blanks skips just the entries that would be reported as blank, which includes those of only no-break spaces.
+- A total in the column is the last entry that isn't skipped, even if it's unreadable. It's read and votes like any other. Whether the column adds up never changes a reading.
+- The items are the entries that are neither skipped nor the total. The values and the sum are theirs, and fail at the first that has no value. Positions are always those of the whole source.
+- The sum of no items is 0. A sum beyond the largest amount either way is too large, but a running sum doesn't matter.
+- A column that can't be checked gives the first reason that applies: there's no total, an item or the total has no value, or the sum is too large.
+
+### When dashes stand for zeros
+- A dash is any minus, or an em dash, which is still never a minus. The two dashes in an entry needn't be alike.
+- One dash, `–.–` or `–,–`, with only padding and at most one currency, reads and votes as `0`, so it shows no decimal mark. With anything else, even a plus, it's unreadable for having no digits.
+- Exactly one or two dashes after a point or comma that's straight after the last digit read and vote as `00`. If the entry is then unreadable, it's for the reason that it would have with `00`.
+- Such an entry is in doubt about its sign if it has no other, and `known` lists the trailing minus, or lists no style and any voting entry has one, even one that's outvoted. A plus counts as a sign. Only a conflict or a doubt about the format comes first.
+- A slash and exactly one dash straight after the last digit stand for `.00`, without that doubt. So `1.234/-` and `12.50/-` are unreadable.
