@@ -8,7 +8,7 @@ must not panic
 import ./reader/convention
 import ./reader/evidence { Evidence, in_pieces, role_count }
 import ./reader/lines { lines_of }
-import ./reader/parsing { Parsed, parse }
+import ./reader/parsing { Parsed, parse, skipping }
 import ./reader/pieces { Pieces, Settled, answer, with_role }
 import ./reader/settling { final_reading }
 import ./reader/vote { Verdict }
@@ -21,6 +21,17 @@ pub type Negative = convention.Negative
 pub type Part = convention.Part
 pub type Problem = convention.Problem
 pub type Reading = convention.Reading
+
+// How to read a column that holds more than amounts. Each setting is off by default.
+pub data Settings {
+  // They count from 0. Repeats and positions outside the source are ignored.
+  skip_positions: List<Int> = [],
+}
+
+// The entries, once those that these settings name have been skipped.
+internal spec fn Settings.applied_to(self, entries: [Parsed]) -> [Parsed] {
+  skipping(entries, @skip_positions)
+}
 
 pub type Report {
   // One for each entry, in the entries' order.
@@ -36,6 +47,10 @@ pub type Report {
 
 internal spec fn conflicts_in(readings: [Reading]) -> [Int] {
   range_list(0, readings.size).filter(at => readings.get(at) is some(:conflict(_)))
+}
+
+internal spec fn values_in(readings: [Reading]) -> [Int] {
+  readings.filter_map(reading => if reading is :cents(cents) { cents } else { none })
 }
 
 // Whether the report is what comes of voting first, and then reading each entry by itself.
@@ -66,25 +81,35 @@ Unconverted is Shown {
 
 // Reads all the amounts from one source. `known` rules out whatever it doesn't list, in each part
 // for which it lists anything.
-pub fn read(entries: [Str], known: Convention = Convention {}) -> Report {
-  claim result.is_of(entries.map(entry => parse(entry)), known)
+pub fn read(
+  entries: [Str],
+  known: Convention = Convention {},
+  settings: Settings = Settings {},
+) -> Report {
+  claim result.is_of(settings.applied_to(entries.map(entry => parse(entry))), known)
   claim terminates
 
-  settle(pieces.of_entries(entries), known)
+  settle(pieces.of_entries(entries), known, settings)
 }
 
 // Reads a source that has one entry on each line of UTF-8 text, with or without a byte-order mark.
 // A blank line is an entry too, so an entry's position is always its line number less one.
-pub fn read_lines(text: [u8], known: Convention = Convention {}) -> Report {
+pub fn read_lines(
+  text: [u8],
+  known: Convention = Convention {},
+  settings: Settings = Settings {},
+) -> Report {
   spec body = text.strip_prefix("\u{feff}") else text
-  claim result.is_of(lines_of(body).map(line => parse(line)), known)
+  claim result.is_of(settings.applied_to(lines_of(body).map(line => parse(line))), known)
   claim terminates
 
-  settle(pieces.of_lines(text.strip_prefix("\u{feff}") else text), known)
+  settle(pieces.of_lines(text.strip_prefix("\u{feff}") else text), known, settings)
 }
 
-fn settle(take source: Pieces, known: Convention) -> Report {
-  claim result.is_of(source.entries, known)
+fn settle(take source: Pieces, known: Convention, settings: Settings) -> Report {
+  claim result.is_of(settings.applied_to(old source.entries), known)
+
+  source.skip(settings.skip_positions)
 
   spec entries = source.entries
   tallies = source.tallies()
@@ -104,21 +129,19 @@ fn settle(take source: Pieces, known: Convention) -> Report {
   Report { readings, convention: verdict.survivors, found }
 }
 
-// Returns every entry's value, or fails if even one has none.
+// Returns the value of every entry that isn't skipped, or fails if even one has none.
 pub fn Report.all_cents(self) -> List<Int> fails Unconverted {
-  claim succeeds == @readings.all(reading => reading is :cents(_))
-  claim if succeeds {
-    result.size == @readings.size and every at, value in result { @readings[at] == :cents(value) }
-  }
-
+  claim succeeds == @readings.all(reading => reading is :cents(_) | :skipped)
+  claim if succeeds { result == values_in(@readings) }
   claim if fails Unconverted { position, reading } {
-    @readings.find_where(each => each is not :cents(_)) == position
+    @readings.find_where(each => each is not :cents(_) | :skipped) == position
       and @readings.get(position) == reading
   }
 
   var values = List<Int>()
   values.reserve_exact(@readings.size)
   for position, reading in @readings {
+    if reading == :skipped { continue }
     :cents(value) = reading else fail Unconverted { position, reading }
     values.push(value)
   }

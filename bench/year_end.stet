@@ -56,6 +56,7 @@ fn add_to_digest(edit digest: u64, report: Report) {
       :doubtful(part) => Int(part) * 4 + 1
       :conflict(part) => Int(part) * 4 + 2
       :unreadable(problem) => Int(problem) * 4 + 3
+      :skipped => -1
     })
   }
 

@@ -93,10 +93,10 @@ inline fn Batch.finish(
 ) {
   require count <= batch_size and ids.size + count <= readings.size <= max_entries
   proved require are_scanned(parsed, seen.findings, ids, readings, ids.size)
-  proved require seen.findings.size <= ids.size + 1
+  proved require seen.findings.size <= ids.size + 2
     and group.has(parsed[ids.size..ids.size + count])
   proved require every k in 0..count { @is_safe(k, parsed[ids.size + k], seen.findings) }
-  claim ids.size == old ids.size + count and seen.findings.size <= ids.size + 1
+  claim ids.size == old ids.size + count and seen.findings.size <= ids.size + 2
   claim are_scanned(parsed, seen.findings, ids, readings, ids.size)
 
   done = ids.size

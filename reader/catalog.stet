@@ -19,6 +19,7 @@ fn usual_factor(finding: Finding) -> Factor {
 fn key_of(finding: Finding) -> u32 {
   match finding {
     :malformed(problem) => u32(Int(problem)) << 16
+    :skipped => 1 << 24
     :clue(clue) => u32(clue.fit.as_whole.bits)
       | (u32(clue.fit.as_decimal.bits) << 8)
       | (u32(Int(clue.sign)) << 16)
@@ -78,7 +79,7 @@ pub type Catalog {
   slots: [u16; 1 << slot_bits] = [0; 1 << slot_bits],
   marks: List<Mark>,
 }
-  claim @findings.first() == :malformed(:blank) and @findings.size <= max_findings
+  claim @findings.first() == :skipped and @findings.size <= max_findings
   claim are_keys_of(@findings, @keys)
   claim 0 < @plans.size <= max_plans and every slot in 0..@slots.size { @slots[slot] < @plans.size }
   claim every number in 0..@plans.size { @plans[number].is_right(@findings) }
@@ -99,14 +100,17 @@ spec fn is_possible(finding: Finding) -> Bool {
 }
 
 pub inline fn Catalog.new() -> Catalog {
-  claim result.findings.size == 1
+  claim result.findings.size == 2
 
   blank = Finding.malformed(:blank)
-  plan = Plan { shape: shape.of_row(shape.row_of("")), signed_id: 0 }
+  plan = Plan { shape: shape.of_row(shape.row_of("")), signed_id: 1 }
   prove outline(plan.shape.low).is_empty()
   var marks = List<Mark>()
   marks.reserve(usual_count)
-  Catalog { findings: list_of(blank), keys: list_of(key_of(blank)), plans: list_of(plan), marks }
+  var findings = list_of(Finding.skipped), keys = list_of(key_of(:skipped))
+  findings.push(blank)
+  keys.push(key_of(blank))
+  Catalog { findings, keys, plans: list_of(plan), marks }
 }
 
 inline fn list_of<T: Owned>(take first: T) -> List<T> {

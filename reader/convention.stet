@@ -47,6 +47,7 @@ pub type Reading =
   | doubtful(Part)  // The source doesn't settle a part that this entry's value depends on.
   | conflict(Part)  // The entry fits none of the surviving conventions.
   | unreadable(Problem)
+  | skipped  // The caller asked to leave it out.
 
 // Why an entry can't be read.
 pub table Problem  | message: Str {
@@ -66,6 +67,7 @@ pub Reading is Shown {
       :doubtful(part) => "in doubt: the source doesn't settle its {noun(part)}"
       :conflict(part) => "in conflict: its {noun(part)} isn't the source's"
       :unreadable(problem) => "unreadable: {problem.message}"
+      :skipped => "skipped"
     }
   }
 }

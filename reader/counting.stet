@@ -6,7 +6,7 @@ part of scanner
 const common_ids = 16
 
 simd fn Scan.new(take ids: List<FindingId>, take findings: List<Finding>) -> Scan {
-  proved require findings.first() == :malformed(:blank) and ids.size <= max_entries
+  proved require findings.first() == :skipped and ids.size <= max_entries
   proved require every at in 0..ids.size { ids[at] < findings.size }
   claim result.findings == findings and result.has_ids(ids.size)
   claim every at in 0..ids.size { result.ids[at] == ids[at] }

@@ -8,12 +8,26 @@ import ./digits { digits_of, rank, worth }
 import ./layout { Clue, Layout, layout_of, usual_factor }
 import ./shape { Row, row_size }
 
-// A malformed entry fits no convention, and so has no vote.
-pub type Finding = clue(Clue) | malformed(Problem)
+// A malformed entry fits no convention, and so has no vote. Nor has one that the caller skips.
+pub type Finding = clue(Clue) | malformed(Problem) | skipped
 
 // `unsigned` is the entry's magnitude in cents, or else why it has none.
 pub data Parsed { finding: Finding, unsigned: Reading }
-  where unsigned is :unreadable(_) or (unsigned is :cents(cents) and cents >= 0)
+  where unsigned is :unreadable(_) | :skipped or (unsigned is :cents(cents) and cents >= 0)
+
+// Nothing is left of what a skipped entry held.
+pub const skipped = Parsed { finding: :skipped, unsigned: :skipped }
+
+pub spec fn skipping(entries: [Parsed], positions: [Int]) -> [Parsed] {
+  claim result.size == entries.size
+  claim every at in 0..entries.size {
+    result[at] == if positions.has(at) { skipped } else { entries[at] }
+  }
+
+  last = positions.last() else return entries
+  earlier = skipping(entries, positions[..positions.size - 1])
+  if 0 <= last < entries.size { earlier.with_item_at(last, skipped) } else { earlier }
+}
 
 pub const padding = ascii_set(" \t\r\n")
 

@@ -7,7 +7,7 @@ import parallel
 import ./convention { Reading }
 import ./evidence { Evidence, Role, in_pieces, role_count }
 import ./lines { Index, lines_of }
-import ./parsing { Parsed, parse }
+import ./parsing { Parsed, parse, skipping }
 import ./scanner { Scan }
 import ./settling { are_settled, final_reading, has_role }
 import ./vote { Question, Tally, Verdict, yes_votes }
@@ -141,6 +141,25 @@ inline fn scan_each(source: Source, entry_count: Size, count: Int) -> Pieces {
   }
 
   Pieces { entries: proof_only(entries), readings, piece_size: size, scans }
+}
+
+// Takes back the entries at these positions, which is cheaper than a test of each in the scan.
+pub fn Pieces.skip(edit self, positions: [Int]) {
+  claim @entries == skipping(old @entries, positions)
+
+  for done, position in positions {
+    invariant @entries == skipping(old @entries, positions[..done])
+
+    if 0 <= position < @readings.size { @skip_one(position) }
+  }
+}
+
+fn Pieces.skip_one(edit self, position: Size) {
+  proved require position < @readings.size
+  claim @entries == (old @entries).with_item_at(position, parsing.skipped)
+
+  @scans[position / @piece_size].skip(position % @piece_size)
+  @entries = proof_only(@entries.with_item_at(position, parsing.skipped))
 }
 
 // A clue has a tally for each piece that it's in.

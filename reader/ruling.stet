@@ -6,7 +6,12 @@ import ./layout { Clue, Factor, Sign }
 import ./vote { Verdict }
 
 // What to do with every entry that has the same finding.
-pub type Ruling = convert(Conversion) | doubtful(Part) | conflict(Part) | malformed(Problem)
+pub type Ruling =
+  | convert(Conversion)
+  | doubtful(Part)
+  | conflict(Part)
+  | malformed(Problem)
+  | skipped
 
 // `is_thousandths` is for an entry such as 1,234 whose separator turned out to be a decimal mark.
 pub data Conversion { factor: Factor, is_thousandths: Bool }
@@ -109,6 +114,7 @@ pub inline fn Ruling.apply(self, unsigned: Reading) -> Reading {
     :doubtful(part) => :doubtful(part)
     :conflict(part) => :conflict(part)
     :malformed(problem) => :unreadable(problem)
+    :skipped => :skipped
     :convert(conversion) => if unsigned is :cents(cents) {
       conversion.apply(cents)
     } else {

@@ -17,8 +17,8 @@ import ./lines { Index, Starts, is_start, lines_of }
 import ./parsing { Finding, Parsed, parse }
 import ./shape { Row, max_digits, row_size, spelled }
 
-// Each entry may have a new finding, and a catalog starts with one.
-pub const max_entries = catalog.max_findings - 1
+// Each entry may have a new finding, and a catalog starts with two.
+pub const max_entries = catalog.max_findings - 2
 
 pub type Scan {
   // Each entry's finding, and then zeros up to a whole number of blocks.
@@ -33,7 +33,7 @@ pub type Scan {
     and every id in 0..@findings.size { @counts[id] == uses_of(id, @ids) }
 
   // So the zeros at the end have no vote, and no role.
-  claim @findings.first() is not some(:clue(_))
+  claim @findings.first() is none | some(:skipped)
 
 pub spec fn uses_of(id: Int, ids: [FindingId]) -> Int { ids.count(each => each == id) }
 
@@ -65,6 +65,15 @@ pub spec fn is_scanned(entry: Parsed, findings: [Finding], id: Int, reading: Rea
 }
 
 pub fn Scan.empty() -> Scan { Scan { ids: [], findings: [], counts: [] } }
+
+pub fn Scan.skip(edit self, at: Size) {
+  proved require at < @ids.size
+  claim @ids == (old @ids).with_item_at(at, 0) and @findings == old @findings
+
+  @counts[@ids[at]] -= 1
+  @ids[at] = 0
+  @counts[0] += 1
+}
 
 // The ids of a block of entries, with `limit` in place of any that's larger.
 pub inline fn small_ids(ids: [FindingId], first: Size, limit: u8) -> [u8; block_size] {

@@ -89,6 +89,6 @@ test "they agree when there are more shapes than plans" {
 test "every id is counted, whether it's common or rare" {
   (common, rare) = (FindingId(common_ids - 1), FindingId(common_ids))
   ids = List.filled(300 * block_size, common) + [rare, 1, rare]
-  scan = Scan.new(ids, List.filled(common_ids + 1, Finding.malformed(:blank)))
+  scan = Scan.new(ids, List.filled(common_ids + 1, Finding.skipped))
   expect [scan.counts[1], scan.counts[common], scan.counts[rare]] == [1, 300 * block_size, 2]
 }

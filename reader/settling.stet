@@ -16,6 +16,7 @@ import ./vote { Verdict }
 pub spec fn final_reading(entry: Parsed, verdict: Verdict) -> Reading {
   match entry.finding {
     :malformed(problem) => :unreadable(problem)
+    :skipped => :skipped
     :clue(clue) => ruling.rule(clue, verdict).apply(entry.unsigned)
   }
 }
@@ -75,6 +76,7 @@ fn outcome_of(finding: Finding, verdict: Verdict) -> Outcome {
 
   match finding {
     :malformed(problem) => Outcome { ruling: :malformed(problem), flags: revise_flag }
+    :skipped => Outcome { ruling: :skipped, flags: revise_flag }
     :clue(clue) => {
       decided = ruling.rule(clue, verdict)
       var flags: u8 = if decided.upholds(clue.sign) { 0 } else { revise_flag }

@@ -47,6 +47,7 @@ fn digest(outcome: Outcome) -> Text {
       :doubtful(part) => Int(part) * 4 + 1
       :conflict(part) => Int(part) * 4 + 2
       :unreadable(problem) => Int(problem) * 4 + 3
+      :skipped => -1
     })
   }
 

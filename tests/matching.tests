@@ -1,15 +1,19 @@
-import amounts { Convention, Format }
+import amounts { Convention, Format, Settings }
 import ../reader/currencies
 import ./outcome { outcome_of }
 import ./plain
 
-pub fn expect_match(entries: [Str], known: Convention = Convention {}) {
-  expected = plain.read(entries, known)
-  expect outcome_of(amounts.read(entries, known)) == expected
+pub fn expect_match(
+  entries: [Str],
+  known: Convention = Convention {},
+  settings: Settings = Settings {},
+) {
+  expected = plain.read(entries, known, settings)
+  expect outcome_of(amounts.read(entries, known, settings)) == expected
 
   // Padding is all alike, so a tab can stand in for a line break inside an entry.
   lines = entries.map(entry => entry.replace("\n", "\t") + "\n").join("")
-  expect outcome_of(amounts.read_lines("\u{feff}{lines}", known)) == expected
+  expect outcome_of(amounts.read_lines("\u{feff}{lines}", known, settings)) == expected
 }
 
 test "every short entry matches the plain parser" {

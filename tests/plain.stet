@@ -1,13 +1,13 @@
 // The plain parser that the package has to match. It tries each convention on each entry's text,
 // and shares no code with the package, only its public types and its list of currencies.
 
-import amounts { Convention, Format, Negative, Part, Problem, Reading }
+import amounts { Convention, Format, Negative, Part, Problem, Reading, Settings }
 import ../reader/currencies
 import ./outcome { Outcome }
 
 // `signs` has the signs as they're written, with N for the number, as in "(N)".
 data Entry { number: Text, signs: Text, currency: Text?, has_minus_before_mark: Bool }
-type Parsed = entry(Entry) | malformed(Problem)
+type Parsed = entry(Entry) | malformed(Problem) | skipped
 
 // A number's digits, on each side of its decimal mark.
 data Digits { whole: Text, fraction: Text }
@@ -114,8 +114,13 @@ fn value_of(digits: Digits, sign: Int) -> Reading {
   :cents(sign * cents)
 }
 
-pub fn read(texts: [Str], known: Convention) -> Outcome {
-  parsed = texts.map(text => (Parsed.entry(parse(text))) catch problem { :malformed(problem) })
+fn parse_at(position: Int, text: Str, settings: Settings) -> Parsed {
+  if settings.skip_positions.has(position) { return :skipped }
+  (Parsed.entry(parse(text))) catch problem { :malformed(problem) }
+}
+
+pub fn read(texts: [Str], known: Convention, settings: Settings = Settings {}) -> Outcome {
+  parsed = List.filled_by(texts.size, at => parse_at(at, texts[at], settings))
   entries = parsed.filter_map(one => if one is :entry(entry) { entry } else { none })
 
   formats = Format.all.filter(format => known.formats.is_empty() or known.formats.has(format))
@@ -149,6 +154,7 @@ pub fn read(texts: [Str], known: Convention) -> Outcome {
   for position, one in parsed {
     match one {
       :malformed(problem) => outcome.readings.push(:unreadable(problem))
+      :skipped => outcome.readings.push(:skipped)
       :entry(entry) => {
         reading = judge(entry, known, convention, shown)
         outcome.readings.push(reading)

@@ -4,6 +4,7 @@ spec fn Outcome.is_for(self, finding: Finding, verdict: Verdict) -> Bool {
   opaque
   match finding {
     :malformed(problem) => @ruling == :malformed(problem) and @flags == revise_flag
+    :skipped => @ruling == :skipped and @flags == revise_flag
     :clue(clue) => @ruling == ruling.rule(clue, verdict)
       and has_bit(@flags, role_count) != @ruling.upholds(clue.sign)
       and has_bit(@flags, evidence.conflict) == (@ruling is :conflict(_))
