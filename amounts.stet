@@ -8,7 +8,7 @@ must not panic
 import ./reader/convention
 import ./reader/evidence { Evidence, in_pieces, role_count }
 import ./reader/lines { lines_of }
-import ./reader/parsing { Parsed, parse, skipping }
+import ./reader/parsing { Parsed, parse, skipping, skipping_blanks }
 import ./reader/pieces { Pieces, Settled, answer, with_role }
 import ./reader/settling { final_reading }
 import ./reader/vote { Verdict }
@@ -26,11 +26,12 @@ pub type Reading = convention.Reading
 pub data Settings {
   // They count from 0. Repeats and positions outside the source are ignored.
   skip_positions: List<Int> = [],
+  skip_blanks: Bool = false,
 }
 
 // The entries, once those that these settings name have been skipped.
 internal spec fn Settings.applied_to(self, entries: [Parsed]) -> [Parsed] {
-  skipping(entries, @skip_positions)
+  skipping(if @skip_blanks { skipping_blanks(entries) } else { entries }, @skip_positions)
 }
 
 pub type Report {
@@ -109,6 +110,7 @@ pub fn read_lines(
 fn settle(take source: Pieces, known: Convention, settings: Settings) -> Report {
   claim result.is_of(settings.applied_to(old source.entries), known)
 
+  if settings.skip_blanks { source.skip_blanks() }
   source.skip(settings.skip_positions)
 
   spec entries = source.entries

@@ -11,6 +11,10 @@ import ./shape { Row, row_size }
 // A malformed entry fits no convention, and so has no vote. Nor has one that the caller skips.
 pub type Finding = clue(Clue) | malformed(Problem) | skipped
 
+pub fn Finding.unless_blank(self) -> Finding {
+  if self == :malformed(:blank) { :skipped } else { self }
+}
+
 // `unsigned` is the entry's magnitude in cents, or else why it has none.
 pub data Parsed { finding: Finding, unsigned: Reading }
   where unsigned is :unreadable(_) | :skipped or (unsigned is :cents(cents) and cents >= 0)
@@ -27,6 +31,10 @@ pub spec fn skipping(entries: [Parsed], positions: [Int]) -> [Parsed] {
   last = positions.last() else return entries
   earlier = skipping(entries, positions[..positions.size - 1])
   if 0 <= last < entries.size { earlier.with_item_at(last, skipped) } else { earlier }
+}
+
+pub spec fn skipping_blanks(entries: [Parsed]) -> [Parsed] {
+  entries.map(entry => if entry.finding == :malformed(:blank) { skipped } else { entry })
 }
 
 pub const padding = ascii_set(" \t\r\n")

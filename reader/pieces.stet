@@ -7,7 +7,7 @@ import parallel
 import ./convention { Reading }
 import ./evidence { Evidence, Role, in_pieces, role_count }
 import ./lines { Index, lines_of }
-import ./parsing { Parsed, parse, skipping }
+import ./parsing { Parsed, parse, skipping, skipping_blanks }
 import ./scanner { Scan }
 import ./settling { are_settled, final_reading, has_role }
 import ./vote { Question, Tally, Verdict, yes_votes }
@@ -160,6 +160,13 @@ fn Pieces.skip_one(edit self, position: Size) {
 
   @scans[position / @piece_size].skip(position % @piece_size)
   @entries = proof_only(@entries.with_item_at(position, parsing.skipped))
+}
+
+pub fn Pieces.skip_blanks(edit self) {
+  claim @entries == skipping_blanks(old @entries)
+
+  for edit scan in @scans { scan.skip_blanks() }
+  @entries = proof_only(skipping_blanks(@entries))
 }
 
 // A clue has a tally for each piece that it's in.

@@ -75,6 +75,12 @@ pub fn Scan.skip(edit self, at: Size) {
   @counts[0] += 1
 }
 
+pub fn Scan.skip_blanks(edit self) {
+  claim @ids == old @ids and @findings == (old @findings).map(finding => finding.unless_blank())
+
+  for edit finding in @findings { finding = finding.unless_blank() }
+}
+
 // The ids of a block of entries, with `limit` in place of any that's larger.
 pub inline fn small_ids(ids: [FindingId], first: Size, limit: u8) -> [u8; block_size] {
   require first + block_size <= ids.size

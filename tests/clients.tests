@@ -7,7 +7,7 @@ import ./outcome { outcome_of }
 
 data Client { format: Format, negative: Negative, currency: Text, space: Text }
 
-fn pick<T: Copy + Owned>(edit rng: Rng, choices: [T]) -> T { choices[rng.below(choices.size)] }
+pub fn pick<T: Copy + Owned>(edit rng: Rng, choices: [T]) -> T { choices[rng.below(choices.size)] }
 
 fn any_client(edit rng: Rng) -> Client {
   Client {

@@ -2,12 +2,24 @@
 
 import amounts { Convention, Settings, Unconverted, read }
 import random { Rng }
-import ./clients { borrowed, messy_source }
+import ./clients { borrowed, messy_source, pick }
 import ./matching { expect_match }
 import ./outcome { outcome_of }
 
 fn any_settings(edit rng: Rng, size: Size) -> Settings {
-  Settings { skip_positions: List.filled_by(rng.below(size / 2 + 2), _ => rng.between(-1, size)) }
+  Settings {
+    skip_positions: List.filled_by(rng.below(size / 2 + 2), _ => rng.between(-1, size)),
+    skip_blanks: rng.chance(0.5),
+  }
+}
+
+fn any_blank(edit rng: Rng) -> Text {
+  pick<Text>(edit rng, ["", "", " ", "\t", "\u{a0}", " ".repeat(rng.below(80))])
+}
+
+fn messy_column(edit rng: Rng, size: Size) -> List<Text> {
+  messy_source(edit rng, size)
+    .map(entry => if rng.chance(0.2) { any_blank(edit rng) } else { entry })
 }
 
 test "a skipped entry keeps its place, and odd positions are ignored" {
@@ -28,12 +40,21 @@ test "a skipped entry has no vote, and is no proof or conflict" {
   expect report.conflicts().is_empty()
 }
 
+test "only blank entries are skipped as blanks" {
+  settings = Settings { skip_blanks: true }
+  blank = each("", " \t\r", "\u{a0}\u{202f}", " ".repeat(200), "\u{a0}".repeat(200))
+  expect read([blank, "5", "$", "\0", blank], settings: settings).readings
+    == [:skipped, :cents(500), :unreadable(:no_digits), :unreadable(:no_digits), :skipped]
+  expect amounts.read_lines("\r\n5\r\n{blank}\r\n", settings: settings).readings
+    == [:skipped, :cents(500), :skipped]
+}
+
 test "what a skipped entry holds changes no answer" (seed: Int, known: Convention) {
   var rng = random.new(seed)
-  var entries = messy_source(edit rng, rng.below(10))
+  var entries = messy_column(edit rng, rng.below(10))
   settings = any_settings(edit rng, entries.size)
   before = outcome_of(read(borrowed(entries), known, settings))
-  for at, other in messy_source(edit rng, entries.size) {
+  for at, other in messy_column(edit rng, entries.size) {
     if settings.skip_positions.has(at) { entries[at] = other }
   }
 
@@ -42,7 +63,7 @@ test "what a skipped entry holds changes no answer" (seed: Int, known: Conventio
 
 test "a messy column matches the plain parser" (seed: Int, known: Convention) {
   var rng = random.new(seed)
-  entries = messy_source(edit rng, rng.below(20))
+  entries = messy_column(edit rng, rng.below(20))
   settings = any_settings(edit rng, entries.size)
   expect_match(borrowed(entries), Convention {}, settings)
   expect_match(borrowed(entries), known, settings)
@@ -52,7 +73,7 @@ test "a column that's cut into pieces matches the plain parser" {
   set_time_limit(120s)
   size = each(1500, 1501, 5000)
   var rng = random.new(size)
-  entries = messy_source(edit rng, size)
+  entries = messy_column(edit rng, size)
   expect_match(borrowed(entries), Convention {}, any_settings(edit rng, size))
 }
 

@@ -116,7 +116,9 @@ fn value_of(digits: Digits, sign: Int) -> Reading {
 
 fn parse_at(position: Int, text: Str, settings: Settings) -> Parsed {
   if settings.skip_positions.has(position) { return :skipped }
-  (Parsed.entry(parse(text))) catch problem { :malformed(problem) }
+  (Parsed.entry(parse(text))) catch problem {
+    if problem == :blank and settings.skip_blanks { :skipped } else { :malformed(problem) }
+  }
 }
 
 pub fn read(texts: [Str], known: Convention, settings: Settings = Settings {}) -> Outcome {
