@@ -27,7 +27,11 @@ pub data Settings {
   // They count from 0. Repeats and positions outside the source are ignored.
   skip_positions: List<Int> = [],
   skip_blanks: Bool = false,
+  total: StatedTotal? = none,
 }
+
+// `last_entry` is the last that isn't skipped. It's read, and votes, like any other.
+pub type StatedTotal = cents(Int) | last_entry
 
 // The entries, once those that these settings name have been skipped.
 internal spec fn Settings.applied_to(self, entries: [Parsed]) -> [Parsed] {
@@ -42,12 +46,17 @@ pub type Report {
   pub readonly convention: Convention,
 
   found: List<Evidence>,
+  internal total: StatedTotal?,
 }
   claim in_pieces(@found, evidence.conflict) == conflicts_in(@readings)
   claim every role in 0..role_count { in_pieces(@found, role).size <= @readings.size }
 
 internal spec fn conflicts_in(readings: [Reading]) -> [Int] {
   range_list(0, readings.size).filter(at => readings.get(at) is some(:conflict(_)))
+}
+
+internal spec fn are_converted(readings: [Reading]) -> Bool {
+  readings.all(reading => reading is :cents(_) | :skipped)
 }
 
 internal spec fn values_in(readings: [Reading]) -> [Int] {
@@ -80,6 +89,26 @@ Unconverted is Shown {
   fn text(self) -> Text { "the entry at position {@position} is {@reading}" }
 }
 
+internal spec fn Unconverted.is_first_in(self, readings: [Reading]) -> Bool {
+  readings.find_where(each => each is not :cents(_) | :skipped) == @position
+    and readings.get(@position) == @reading
+}
+
+pub data SumTooLarge {}
+
+SumTooLarge is Shown {
+  fn text(self) -> Text { "the sum is beyond the largest amount" }
+}
+
+pub type Check = agrees | differs(Difference) | unchecked(Obstacle)
+pub data Difference { sum: Int, total: Int }
+
+// Why a column can't be checked. The first of these that applies is given.
+pub type Obstacle =
+  | no_total
+  | no_value(Int)  // The first position at which an item or the total has none.
+  | sum_too_large
+
 // Reads all the amounts from one source. `known` rules out whatever it doesn't list, in each part
 // for which it lists anything.
 pub fn read(
@@ -88,6 +117,7 @@ pub fn read(
   settings: Settings = Settings {},
 ) -> Report {
   claim result.is_of(settings.applied_to(entries.map(entry => parse(entry))), known)
+  claim result.total == settings.total
   claim terminates
 
   settle(pieces.of_entries(entries), known, settings)
@@ -102,6 +132,7 @@ pub fn read_lines(
 ) -> Report {
   spec body = text.strip_prefix("\u{feff}") else text
   claim result.is_of(settings.applied_to(lines_of(body).map(line => parse(line))), known)
+  claim result.total == settings.total
   claim terminates
 
   settle(pieces.of_lines(text.strip_prefix("\u{feff}") else text), known, settings)
@@ -109,6 +140,7 @@ pub fn read_lines(
 
 fn settle(take source: Pieces, known: Convention, settings: Settings) -> Report {
   claim result.is_of(settings.applied_to(old source.entries), known)
+  claim result.total == settings.total
 
   if settings.skip_blanks { source.skip_blanks() }
   source.skip(settings.skip_positions)
@@ -128,27 +160,91 @@ fn settle(take source: Pieces, known: Convention, settings: Settings) -> Report 
     at => entries.get(at) is some(entry) and settling.has_role(entry, verdict, evidence.conflict),
     at => readings.get(at) is some(:conflict(_)),
   )
-  Report { readings, convention: verdict.survivors, found }
+  Report { readings, convention: verdict.survivors, found, total: settings.total }
 }
 
-// Returns the value of every entry that isn't skipped, or fails if even one has none.
-pub fn Report.all_cents(self) -> List<Int> fails Unconverted {
-  claim succeeds == @readings.all(reading => reading is :cents(_) | :skipped)
-  claim if succeeds { result == values_in(@readings) }
-  claim if fails Unconverted { position, reading } {
-    @readings.find_where(each => each is not :cents(_) | :skipped) == position
-      and @readings.get(position) == reading
-  }
+// Returns none unless one of the entries is the total.
+internal fn Report.total_position(self) -> Size? {
+  if @total != :last_entry { return none }
+  @readings.find_last_where(reading => reading != :skipped)
+}
 
+internal fn Report.total_reading(self) -> Reading? {
+  match try @total {
+    :cents(given) => :cents(given)
+    :last_entry => @readings[try @total_position()]
+  }
+}
+
+// The items are those of these readings that aren't skipped.
+internal fn Report.above_total(self) -> [Reading] {
+  @readings[..@total_position() else @readings.size]
+}
+
+// Returns every item's value, or fails if even one has none. The items are the entries that are
+// neither skipped nor the total.
+pub fn Report.all_cents(self) -> List<Int> fails Unconverted {
+  claim succeeds == are_converted(@above_total())
+  claim if succeeds { result == values_in(@above_total()) }
+  claim if fails entry { entry.is_first_in(@above_total()) }
+
+  readings = @above_total()
   var values = List<Int>()
-  values.reserve_exact(@readings.size)
-  for position, reading in @readings {
+  values.reserve_exact(readings.size)
+  for position, reading in readings {
     if reading == :skipped { continue }
     :cents(value) = reading else fail Unconverted { position, reading }
     values.push(value)
   }
 
   values
+}
+
+// Returns the exact sum of the items. It fails as `all_cents` does, or if the sum is beyond the
+// largest amount either way.
+pub fn Report.sum(self) -> Int fails Unconverted | SumTooLarge {
+  spec exact = values_in(@above_total()).sum()
+  claim succeeds == (are_converted(@above_total()) and exact.abs() <= Int.max_value())
+  claim if succeeds { result == exact }
+  claim if fails Unconverted(entry) { entry.is_first_in(@above_total()) }
+  claim if fails SumTooLarge(_) { are_converted(@above_total()) }
+
+  var sum: i128 = 0
+  for position, reading in @above_total() {
+    if reading == :skipped { continue }
+    :cents(value) = reading else fail Unconverted { position, reading }
+    sum += value
+  }
+
+  if not (-Int.max_value() <= sum <= Int.max_value()) { fail SumTooLarge {} }
+  Int(sum)
+}
+
+// Compares the sum of the items with the stated total.
+pub fn Report.check(self) -> Check {
+  spec exact = values_in(@above_total()).sum()
+  spec can_add = are_converted(@readings) and exact.abs() <= Int.max_value()
+  claim match result {
+    :agrees => can_add and @total_reading() is some(:cents(cents)) and cents == exact
+    :differs(found) => can_add
+      and found.sum == exact
+      and found.total != exact
+      and @total_reading() == :cents(found.total)
+    :unchecked(:no_total) => @total_reading() is none
+    :unchecked(:no_value(at)) => @total_reading() is not none
+      and @readings.find_where(each => each is not :cents(_) | :skipped) == at
+    :unchecked(:sum_too_large) =>
+      @total_reading() is not none and are_converted(@readings) and not can_add
+  }
+
+  stated = @total_reading() else return :unchecked(:no_total)
+  if @readings.find_where(reading => reading is not :cents(_) | :skipped) is some(position) {
+    return :unchecked(:no_value(position))
+  }
+
+  :cents(total) = stated else never
+  sum = @sum() catch _ { return :unchecked(:sum_too_large) }
+  if sum == total { :agrees } else { :differs(Difference { sum, total }) }
 }
 
 // Returns the positions of the entries that prove one part of the convention. Each fits all of that

@@ -4,6 +4,7 @@ import amounts { Convention, Format, Negative, Reading }
 import random { Rng }
 import ./matching
 import ./outcome { outcome_of }
+import ./plain
 
 data Client { format: Format, negative: Negative, currency: Text, space: Text }
 
@@ -138,6 +139,7 @@ test "a dash that may stand for 0 votes as a minus, but only a known style gives
     }
 
     entries = ["{start}{dash}{fraction}{end}"] + others
+    expected.column = plain.add_up(expected.readings, none)
     expect outcome_of(amounts.read(borrowed(entries), known)) == expected
   }
 }

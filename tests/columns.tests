@@ -1,15 +1,19 @@
 // Whole columns, with their headings, blank rows and totals.
 
-import amounts { Convention, Settings, Unconverted, read }
+import amounts { Convention, Difference, Settings, SumTooLarge, Unconverted, read }
 import random { Rng }
 import ./clients { borrowed, messy_source, pick }
 import ./matching { expect_match }
 import ./outcome { outcome_of }
 
+const with_total = Settings { total: :last_entry }
+const largest = "92233720368547758.07"
+
 fn any_settings(edit rng: Rng, size: Size) -> Settings {
   Settings {
     skip_positions: List.filled_by(rng.below(size / 2 + 2), _ => rng.between(-1, size)),
     skip_blanks: rng.chance(0.5),
+    total: pick<amounts.StatedTotal?>(edit rng, [none, :last_entry, :cents(0)]),
   }
 }
 
@@ -47,6 +51,61 @@ test "only blank entries are skipped as blanks" {
     == [:skipped, :cents(500), :unreadable(:no_digits), :unreadable(:no_digits), :skipped]
   expect amounts.read_lines("\r\n5\r\n{blank}\r\n", settings: settings).readings
     == [:skipped, :cents(500), :skipped]
+}
+
+test "the total votes, and isn't an item" {
+  report = read(["$1,250", "$300", "$1,550.00"], settings: with_total)
+  expect report.readings == [:cents(125_000), :cents(30_000), :cents(155_000)]
+  expect report.all_cents() == [125_000, 30_000] and report.check() == :agrees
+
+  given = read(["$1,250", "$300"], settings: Settings { total: :cents(155_000) })
+  expect given.readings == [:doubtful(:format), :cents(30_000)]
+  expect given.check() == :unchecked(:no_value(0))
+}
+
+test "a column that's out by a cent differs" {
+  expect read(["1.00", "2.00", "3.01"], settings: with_total).check()
+    == :differs(Difference { sum: 300, total: 301 })
+  expect read(["-{largest}"], settings: Settings { total: :cents(Int.min_value()) }).check()
+    == :differs(Difference { sum: -Int.max_value(), total: Int.min_value() })
+}
+
+test "a running sum may go beyond the largest amount" {
+  var entries: List<Str> = [largest, "0.01", "-0.02"]
+  entries.swap(0, each(0..3))
+  entries.swap(1, each(1..3))
+  expect read(entries).sum() == 9_223_372_036_854_775_806
+  expect read(entries).check() == :unchecked(:no_total)
+}
+
+test "the final sum may not, either way" {
+  sign = each("", "-")
+  report = read(["{sign}{largest}", "{sign}0.01"], settings: Settings { total: :cents(0) })
+  expect report.all_cents().size == 2
+  expect report.sum() fails SumTooLarge {}
+  expect report.check() == :unchecked(:sum_too_large)
+  expect read(["{sign}{largest}", "{sign}{largest}"], settings: with_total).check() == :agrees
+}
+
+test "a total with no value stops the check, but not the sum" {
+  report = read(["5.00", "n/a"], settings: with_total)
+  expect report.all_cents() == [500] and report.sum() == 500
+  expect report.check() == :unchecked(:no_value(1))
+}
+
+test "a column with no items adds up to 0" {
+  report = read(["5.00", "n/a"], settings: Settings { ..with_total, skip_positions: [0, 1] })
+  expect report.all_cents().is_empty() and report.sum() == 0
+  expect report.check() == :unchecked(:no_total)
+  expect read(["0"], settings: with_total).check() == :agrees
+  expect read([], settings: Settings { total: :cents(0) }).check() == :agrees
+}
+
+test "the check gives the first reason that applies" {
+  expect read(["n/a"]).check() == :unchecked(:no_total)
+  expect read(["5", "?", "n/a"], settings: with_total).check() == :unchecked(:no_value(1))
+  expect read([largest, "1", "n/a"], settings: with_total).check() == :unchecked(:no_value(2))
+  expect read([largest, "1", "n/a"]).sum() fails Unconverted { position: 2, .. }
 }
 
 test "what a skipped entry holds changes no answer" (seed: Int, known: Convention) {

@@ -1,13 +1,18 @@
 // All that a report says, in a form that the plain parser can give too.
 
-import amounts { Convention, Part, Reading, Report }
+import amounts { Check, Convention, Part, Reading, Report, SumTooLarge, Unconverted }
 
 pub data Outcome {
   readings: List<Reading>,
   convention: Convention,
   proofs: List<List<Int>>,  // One list for each Part.
   conflicts: List<Int>,
+  column: Column,
 }
+
+pub data Column { values: Values, sum: Sum, check: Check }
+pub type Values = all(List<Int>) | stopped(Unconverted)
+pub type Sum = cents(Int) | stopped(Unconverted) | too_large
 
 pub fn outcome_of(report: Report) -> Outcome {
   Outcome {
@@ -15,5 +20,18 @@ pub fn outcome_of(report: Report) -> Outcome {
     convention: report.convention,
     proofs: Part.all.map(part => report.proofs(part)),
     conflicts: report.conflicts(),
+    column: column_of(report),
   }
+}
+
+fn column_of(report: Report) -> Column {
+  values = (Values.all(report.all_cents())) catch entry { :stopped(entry) }
+  sum = (Sum.cents(report.sum())) catch failure {
+    match failure {
+      Unconverted(entry) => :stopped(entry)
+      SumTooLarge(_) => :too_large
+    }
+  }
+
+  Column { values, sum, check: report.check() }
 }

@@ -1,9 +1,12 @@
 // The plain parser that the package has to match. It tries each convention on each entry's text,
 // and shares no code with the package, only its public types and its list of currencies.
 
-import amounts { Convention, Format, Negative, Part, Problem, Reading, Settings }
+import amounts {
+  Check, Convention, Difference, Format, Negative, Part, Problem, Reading, Settings, StatedTotal,
+  Unconverted,
+}
 import ../reader/currencies
-import ./outcome { Outcome }
+import ./outcome { Column, Outcome, Sum }
 
 // `signs` has the signs as they're written, with N for the number, as in "(N)".
 data Entry { number: Text, signs: Text, currency: Text?, has_minus_before_mark: Bool }
@@ -152,23 +155,57 @@ pub fn read(texts: [Str], known: Convention, settings: Settings = Settings {}) -
     only(fitting.map(format => marks_of(format).1))
   })
 
-  var outcome = Outcome { readings: [], convention, proofs: [[], [], []], conflicts: [] }
+  var readings = List<Reading>(), proofs = List.filled(3, List<Int>()), conflicts = List<Int>()
   for position, one in parsed {
     match one {
-      :malformed(problem) => outcome.readings.push(:unreadable(problem))
-      :skipped => outcome.readings.push(:skipped)
+      :malformed(problem) => readings.push(:unreadable(problem))
+      :skipped => readings.push(:skipped)
       :entry(entry) => {
         reading = judge(entry, known, convention, shown)
-        outcome.readings.push(reading)
-        if reading is :conflict(_) { outcome.conflicts.push(position) }
+        readings.push(reading)
+        if reading is :conflict(_) { conflicts.push(position) }
         for part in Part.all {
-          if proves(entry, convention, part) { outcome.proofs[Int(part)].push(position) }
+          if proves(entry, convention, part) { proofs[Int(part)].push(position) }
         }
       }
     }
   }
 
-  outcome
+  Outcome { readings, convention, proofs, conflicts, column: add_up(readings, settings.total) }
+}
+
+pub fn add_up(readings: [Reading], stated: StatedTotal?) -> Column {
+  kept = List.filled_by(readings.size, at => at).filter(at => readings[at] != :skipped)
+  var items = copy kept
+  total: Reading? = match stated {
+    none => none
+    some(:cents(cents)) => :cents(cents)
+    some(:last_entry) => items.pop().map(at => readings[at])
+  }
+
+  values = items.filter_map(at => if readings[at] is :cents(cents) { cents } else { none })
+  sum = sum_of(values)
+  check: Check = if total is none {
+    :unchecked(:no_total)
+  } else if kept.first_where(at => readings[at] is not :cents(_)) is some(position) {
+    :unchecked(:no_value(position))
+  } else if sum is :cents(found) and total is some(:cents(wanted)) {
+    if found == wanted { :agrees } else { :differs(Difference { sum: found, total: wanted }) }
+  } else {
+    :unchecked(:sum_too_large)
+  }
+
+  if items.first_where(at => readings[at] is not :cents(_)) is some(position) {
+    entry = Unconverted { position, reading: readings[position] }
+    return Column { values: :stopped(entry), sum: :stopped(entry), check }
+  }
+
+  Column { values: :all(values), sum, check }
+}
+
+fn sum_of(values: [Int]) -> Sum {
+  exact = values.sum(value => i128(value))
+  if "{exact}".trim_prefix("-").to_int() is none { :too_large } else { :cents(Int(exact)) }
 }
 
 fn winners<T: Copy + Owned>(choices: [T], votes: fn(T) -> Int) -> List<T> {
