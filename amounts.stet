@@ -6,6 +6,7 @@ pub module
 must not panic
 
 import ./reader/convention
+import ./reader/dashes { Dashes }
 import ./reader/evidence { Evidence, in_pieces, role_count }
 import ./reader/lines { lines_of }
 import ./reader/parsing { Parsed, parse, skipping, skipping_blanks }
@@ -27,11 +28,18 @@ pub data Settings {
   // They count from 0. Repeats and positions outside the source are ignored.
   skip_positions: List<Int> = [],
   skip_blanks: Bool = false,
+
+  // Reads `-` as 0, and `12,-` or `12/-` as twelve.
+  dashes_are_zeros: Bool = false,
   total: StatedTotal? = none,
 }
 
 // `last_entry` is the last that isn't skipped. It's read, and votes, like any other.
 pub type StatedTotal = cents(Int) | last_entry
+
+internal fn Settings.dashes(self) -> Dashes {
+  if @dashes_are_zeros { :may_be_zeros } else { :never_zeros }
+}
 
 // The entries, once those that these settings name have been skipped.
 internal spec fn Settings.applied_to(self, entries: [Parsed]) -> [Parsed] {
@@ -116,11 +124,14 @@ pub fn read(
   known: Convention = Convention {},
   settings: Settings = Settings {},
 ) -> Report {
-  claim result.is_of(settings.applied_to(entries.map(entry => parse(entry))), known)
+  claim result.is_of(
+    settings.applied_to(entries.map(entry => parse(entry, settings.dashes()))),
+    known,
+  )
   claim result.total == settings.total
   claim terminates
 
-  settle(pieces.of_entries(entries), known, settings)
+  settle(pieces.of_entries(entries, settings.dashes()), known, settings)
 }
 
 // Reads a source that has one entry on each line of UTF-8 text, with or without a byte-order mark.
@@ -131,11 +142,18 @@ pub fn read_lines(
   settings: Settings = Settings {},
 ) -> Report {
   spec body = text.strip_prefix("\u{feff}") else text
-  claim result.is_of(settings.applied_to(lines_of(body).map(line => parse(line))), known)
+  claim result.is_of(
+    settings.applied_to(lines_of(body).map(line => parse(line, settings.dashes()))),
+    known,
+  )
   claim result.total == settings.total
   claim terminates
 
-  settle(pieces.of_lines(text.strip_prefix("\u{feff}") else text), known, settings)
+  settle(
+    pieces.of_lines(text.strip_prefix("\u{feff}") else text, settings.dashes()),
+    known,
+    settings,
+  )
 }
 
 fn settle(take source: Pieces, known: Convention, settings: Settings) -> Report {

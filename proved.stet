@@ -180,10 +180,12 @@ pub proof fn nothing_is_rounded_or_guessed(entries: [Str], known: Convention, at
   }
 
   if report.readings[at] is :cents(cents) {
-    spec (entry, verdict) =
-      (parse(entries[at]), report.verdict(entries.map(each => parse(each)), known))
+    spec (entry, verdict) = (
+      parse(entries[at], :never_zeros),
+      report.verdict(entries.map(each => parse(each, :never_zeros)), known),
+    )
     prove report.readings[at] == settling.final_reading(entry, verdict)
-    spec found = parsing.written_layout(entries[at])
+    spec found = parsing.written_layout(entries[at], :never_zeros)
     prove every format in report.convention.formats { says(entries[at], format, cents.abs()) } by {
       a_layout_says_its_cents(entry, found, verdict, format, cents)
     }
@@ -210,10 +212,12 @@ pub proof fn a_minus_or_a_parenthesis_is_never_lost(entries: [Str], known: Conve
   claim if report.readings.get(at) is some(:cents(cents)) { cents <= 0 }
 
   if report.readings[at] is :cents(_) {
-    spec (entry, verdict) =
-      (parse(entries[at]), report.verdict(entries.map(each => parse(each)), known))
+    spec (entry, verdict) = (
+      parse(entries[at], :never_zeros),
+      report.verdict(entries.map(each => parse(each, :never_zeros)), known),
+    )
     prove report.readings[at] == settling.final_reading(entry, verdict)
-    spec found = parsing.written_layout(entries[at])
+    spec found = parsing.written_layout(entries[at], :never_zeros)
     if entry.unsigned is :cents(magnitude) {
       a_debt_never_becomes_an_asset(found.clue, magnitude, verdict)
     }
@@ -239,9 +243,9 @@ pub proof fn order_changes_nothing_else(entries: [Str], shuffled: [Str], known: 
 
   reports_agree(
     a,
-    entries.map(entry => parse(entry)),
+    entries.map(entry => parse(entry, :never_zeros)),
     b,
-    shuffled.map(entry => parse(entry)),
+    shuffled.map(entry => parse(entry, :never_zeros)),
     known,
   )
 }
@@ -256,8 +260,8 @@ pub proof fn lines_are_read_as_entries(text: [u8], entries: [Str], known: Conven
   claim a.convention == b.convention and a.readings.size == entries.size
   claim every at in 0..entries.size { agree(a, at, b, at) }
 
-  spec parsed = entries.map(entry => parse(entry))
-  prove written.map(line => parse(line)) == parsed
+  spec parsed = entries.map(entry => parse(entry, :never_zeros))
+  prove written.map(line => parse(line, :never_zeros)) == parsed
   reports_agree(a, parsed, b, parsed, known)
 }
 
@@ -266,11 +270,14 @@ pub proof fn every_misfit_is_reported(entries: [Str], known: Convention, at: Siz
 
   spec report = read(entries, known)
   claim report.conflicts().has(at)
-    == (parse(entries[at]).finding is :clue(clue) and is_misfit(clue, report.convention))
+    == (parse(entries[at], :never_zeros).finding is :clue(clue)
+      and is_misfit(clue, report.convention))
   claim report.conflicts().has(at) == (report.readings.get(at) is some(:conflict(_)))
 
-  spec (entry, verdict) =
-    (parse(entries[at]), report.verdict(entries.map(each => parse(each)), known))
+  spec (entry, verdict) = (
+    parse(entries[at], :never_zeros),
+    report.verdict(entries.map(each => parse(each, :never_zeros)), known),
+  )
   prove report.readings[at] == settling.final_reading(entry, verdict)
   conflicts_are_listed(report, at)
   if entry.finding is :clue(clue) {
@@ -289,8 +296,8 @@ pub proof fn a_thousandfold_error_is_never_risked(
   mark: DecimalMark,
 ) {
   require at < entries.size and other < entries.size
-  require parse(entries[at]).finding is :clue(clue) and clue.fit.is_ambiguous()
-  require parse(entries[other]).finding is :clue(shown)
+  require parse(entries[at], :never_zeros).finding is :clue(clue) and clue.fit.is_ambiguous()
+  require parse(entries[other], :never_zeros).finding is :clue(shown)
     and vote.says_yes(shown, :needs_mark(mark, known.formats))
 
   spec report = read(entries, known)
@@ -298,9 +305,9 @@ pub proof fn a_thousandfold_error_is_never_risked(
     report.convention.formats.any(format => format.decimal_mark == mark)
   }
 
-  spec parsed = entries.map(each => parse(each))
+  spec parsed = entries.map(each => parse(each, :never_zeros))
   prove report.readings[at] == settling.final_reading(parsed[at], report.verdict(parsed, known))
-  prove parsed[other] == parse(entries[other])
+  prove parsed[other] == parse(entries[other], :never_zeros)
   prove answer(parsed, :needs_mark(mark, known.formats)) > 0
 }
 
@@ -308,7 +315,7 @@ pub proof fn a_thousandfold_error_is_never_risked(
 // until the caller rules out every format that reads it so.
 pub proof fn thousands_never_shrink(entries: [Str], known: Convention, at: Size, format: Format) {
   require at < entries.size and vote.allows(known.formats, format)
-  require parse(entries[at]).finding is :clue(clue) and clue.fit.as_whole.has(format)
+  require parse(entries[at], :never_zeros).finding is :clue(clue) and clue.fit.as_whole.has(format)
 
   spec (report, all) = (read(entries, known), digits_of(entries[at]))
   claim if report.readings.get(at) is some(:cents(cents)) {
@@ -316,10 +323,12 @@ pub proof fn thousands_never_shrink(entries: [Str], known: Convention, at: Size,
   }
 
   if report.readings[at] is :cents(cents) {
-    spec (entry, verdict) =
-      (parse(entries[at]), report.verdict(entries.map(each => parse(each)), known))
+    spec (entry, verdict) = (
+      parse(entries[at], :never_zeros),
+      report.verdict(entries.map(each => parse(each, :never_zeros)), known),
+    )
     prove report.readings[at] == settling.final_reading(entry, verdict)
-    a_whole_number_has_no_places(parsing.written_layout(entries[at]), format)
+    a_whole_number_has_no_places(parsing.written_layout(entries[at], :never_zeros), format)
     digits.worth_is_exact(all, all.size)
     prove entry.unsigned is :cents(magnitude) and magnitude == cents.abs()
   }
@@ -328,14 +337,16 @@ pub proof fn thousands_never_shrink(entries: [Str], known: Convention, at: Size,
 // Whatever the other entries are, –.50 has no value until the caller rules out every other style.
 pub proof fn a_dash_is_never_guessed_at(entries: [Str], known: Convention, at: Size) {
   require at < entries.size
-  require parse(entries[at]).finding is :clue(clue) and clue.sign == :minus_or_zero
+  require parse(entries[at], :never_zeros).finding is :clue(clue) and clue.sign == :minus_or_zero
 
   spec report = read(entries, known)
   claim if report.readings.get(at) is some(:cents(cents)) {
     cents <= 0 and every style: Negative { known.negatives.has(style) == (style == :leading_minus) }
   }
 
-  spec (entry, verdict) =
-    (parse(entries[at]), report.verdict(entries.map(each => parse(each)), known))
+  spec (entry, verdict) = (
+    parse(entries[at], :never_zeros),
+    report.verdict(entries.map(each => parse(each, :never_zeros)), known),
+  )
   prove report.readings[at] == settling.final_reading(entry, verdict)
 }

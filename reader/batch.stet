@@ -36,13 +36,13 @@ spec fn Batch.is_safe(self, at: Int, entry: Parsed, findings: [Finding]) -> Bool
 // Where a batch's entries are.
 type Group = entries([Str]) | lines([u8], [Size])
 
-spec fn Group.has(self, entries: [Parsed]) -> Bool {
+spec fn Group.has(self, entries: [Parsed], dashes: Dashes) -> Bool {
   match self {
     :entries(texts) => texts.size == entries.size
-      and every at in 0..entries.size { entries[at] == parse(texts[at]) }
+      and every at in 0..entries.size { entries[at] == parse(texts[at], dashes) }
     :lines(text, starts) => starts.size > entries.size and every at in 0..entries.size {
       starts[at] < starts[at + 1] <= text.size + 1
-        and entries[at] == parse(text[starts[at]..starts[at + 1] - 1])
+        and entries[at] == parse(text[starts[at]..starts[at + 1] - 1], dashes)
     }
   }
 }
@@ -66,7 +66,8 @@ spec fn Batch.agrees_before(self, other: Batch, end: Int) -> Bool {
 
 inline fn Batch.guess(edit self, at: Size, row: Row, seen: Catalog) {
   require at < batch_size
-  claim @is_safe(at, parsing.parse_row(row), seen.findings) and @agrees_before(old self, at)
+  claim @is_safe(at, parsing.parse_row(row, seen.dashes), seen.findings)
+    and @agrees_before(old self, at)
 
   plan = seen.guess(row)
   @misfits[at] = plan.shape.misfits(row)
@@ -74,7 +75,7 @@ inline fn Batch.guess(edit self, at: Size, row: Row, seen: Catalog) {
   for k in 0..max_digits { @digits[at * max_digits + k] = digits[k] }
   @signed_ids[at] = plan.signed_id
   proof {
-    if @misfits[at] == 0 { plan_reads_its_rows(plan, seen.findings, row) }
+    if @misfits[at] == 0 { plan_reads_its_rows(plan, seen.findings, row, seen.dashes) }
     shape.same_digits_spell_the_same(@digits, at * max_digits, digits, 0, max_digits)
   }
 }
@@ -94,10 +95,11 @@ inline fn Batch.finish(
   require count <= batch_size and ids.size + count <= readings.size <= max_entries
   proved require are_scanned(parsed, seen.findings, ids, readings, ids.size)
   proved require seen.findings.size <= ids.size + 2
-    and group.has(parsed[ids.size..ids.size + count])
+    and group.has(parsed[ids.size..ids.size + count], seen.dashes)
   proved require every k in 0..count { @is_safe(k, parsed[ids.size + k], seen.findings) }
   claim ids.size == old ids.size + count and seen.findings.size <= ids.size + 2
   claim are_scanned(parsed, seen.findings, ids, readings, ids.size)
+  claim seen.dashes == old seen.dashes
 
   done = ids.size
   edit next = readings[done..done + count]
@@ -151,11 +153,12 @@ inline fn Batch.read_again(
   parsed: ProofOnly<List<Parsed>>,
 ) {
   require readings.size <= batch_size
-  proved require parsed.size == readings.size and group.has(parsed)
+  proved require parsed.size == readings.size and group.has(parsed, seen.dashes)
   proved require seen.findings.size + readings.size <= catalog.max_findings
   proved require @are_read_up_to(0, parsed, is_wrong, seen.findings, readings)
   claim are_scanned(parsed, seen.findings, @ids, readings, readings.size)
   claim has_grown(old seen.findings, seen.findings, readings.size)
+  claim seen.dashes == old seen.dashes
 
   for block in 0..(readings.size + block_size - 1) / block_size {
     start = block * block_size

@@ -5,6 +5,7 @@ part proofs/catalog
 
 import ./convention { Reading }
 import ./currencies
+import ./dashes { Dashes }
 import ./digits { rank }
 import ./layout { Factor, Layout, layout_of }
 import ./marks { Mark }
@@ -41,17 +42,20 @@ pub data Plan {
   filler: [u8; 32] = [0; 32],  // This rounds a plan up to three cache lines.
 }
 
-pub spec fn Plan.is_right(self, findings: [Finding]) -> Bool {
+pub spec fn Plan.is_right(self, findings: [Finding], dashes: Dashes) -> Bool {
   findings.get(@signed_id.abs()) is some(finding)
     and (@signed_id < 0) == (usual_factor(finding) < 0)
-    and is_shape_of(finding, @shape)
+    and is_shape_of(finding, @shape, dashes)
 }
 
 // Whether the shape's outline has this finding, and the shape knows where its digits are.
-spec fn is_shape_of(finding: Finding, shape: Shape) -> Bool {
+spec fn is_shape_of(finding: Finding, shape: Shape, dashes: Dashes) -> Bool {
   opaque
   if not shape.is_tight() or shape.low[row_size - 1] != ' ' { return false }
-  found = layout_of(outline(shape.low)) catch problem { return finding == :malformed(problem) }
+  found = layout_of(outline(shape.low), dashes) catch problem {
+    return finding == :malformed(problem)
+  }
+
   finding == :clue(found.clue) and shape.is_placed(rank(shape.low, found.decimal_at))
 }
 
@@ -68,6 +72,7 @@ type Lookups = u32 where it < lookups_to_take_slot
 const usual_count = 48
 
 pub type Catalog {
+  pub readonly dashes: Dashes,
   pub readonly findings: List<Finding>,
   keys: List<u32>,
 
@@ -82,12 +87,13 @@ pub type Catalog {
   claim @findings.first() == :skipped and @findings.size <= max_findings
   claim are_keys_of(@findings, @keys)
   claim 0 < @plans.size <= max_plans and every slot in 0..@slots.size { @slots[slot] < @plans.size }
-  claim every number in 0..@plans.size { @plans[number].is_right(@findings) }
+  claim every number in 0..@plans.size { @plans[number].is_right(@findings, @dashes) }
 
   // An id keeps its meaning, and an entry adds at most one.
   claim every method {
     (old @findings).is_prefix_of(@findings) and @findings.size <= old @findings.size + 1
   }
+  claim every method { @dashes == old @dashes }
 
 spec fn are_keys_of(findings: [Finding], keys: [u32]) -> Bool {
   keys.size == findings.size and every id in 0..keys.size {
@@ -99,8 +105,8 @@ spec fn is_possible(finding: Finding) -> Bool {
   finding is not :clue(clue) or not clue.fit.is_empty()
 }
 
-pub inline fn Catalog.new() -> Catalog {
-  claim result.findings.size == 2
+pub inline fn Catalog.new(dashes: Dashes) -> Catalog {
+  claim result.findings.size == 2 and result.dashes == dashes
 
   blank = Finding.malformed(:blank)
   plan = Plan { shape: shape.of_row(shape.row_of("")), signed_id: 1 }
@@ -110,7 +116,7 @@ pub inline fn Catalog.new() -> Catalog {
   var findings = list_of(Finding.skipped), keys = list_of(key_of(:skipped))
   findings.push(blank)
   keys.push(key_of(blank))
-  Catalog { findings, keys, plans: list_of(plan), marks }
+  Catalog { dashes, findings, keys, plans: list_of(plan), marks }
 }
 
 inline fn list_of<T: Owned>(take first: T) -> List<T> {
@@ -129,21 +135,26 @@ inline fn slot_of(hash: u64) -> Int { Int(hash >> (64 - slot_bits)) }
 // Reads any one entry, and improves the later guesses.
 pub inline fn Catalog.read(edit self, padded: [u8]) -> (FindingId, Reading) {
   require @findings.size < max_findings
-  claim result.0 < @findings.size and parse(padded).is_scanned_as(@findings[result.0], result.1)
+  claim result.0 < @findings.size
+    and parse(padded, @dashes).is_scanned_as(@findings[result.0], result.1)
 
   entry = if padded.size < row_size { padded } else { padded.trim_chars(padding) }
   if entry.size >= row_size { return @read_without_plan(entry) }
 
   row = shape.row_of(entry)
   plan = @guess(row)
-  if plan.shape.has_layout_of(row) { return plan.read(row, proof_only(@findings)) }
+  if plan.shape.has_layout_of(row) {
+    return plan.read(row, proof_only(@findings), proof_only(@dashes))
+  }
+
   @read_by_shape(row)
 }
 
 // By itself this gets no version for AVX-512, and text that never repeats is then 15% slower.
 inline fn Catalog.read_by_shape(edit self, row: Row) -> (FindingId, Reading) {
   proved require @findings.size < max_findings and row[row_size - 1] == ' '
-  claim result.0 < @findings.size and parse_row(row).is_scanned_as(@findings[result.0], result.1)
+  claim result.0 < @findings.size
+    and parse_row(row, @dashes).is_scanned_as(@findings[result.0], result.1)
 
   var wanted = shape.of_row(row)
   slot = slot_of(wanted.hash())
@@ -151,7 +162,7 @@ inline fn Catalog.read_by_shape(edit self, row: Row) -> (FindingId, Reading) {
     // A plan comes from the shape alone, so it can't matter which entry was the first to have it.
     low = copy wanted.low
     finding = {
-      found = layout.of_entry(low[..shape.written_size(low)], edit @marks)
+      found = layout.of_entry(low[..shape.written_size(low)], edit @marks, @dashes)
       if not wanted.place_digits(found.decimal_at) {
         proof layout.digits_dont_move_marks(found, row)
         return @read_digits(Layout { ..found, entry: row })
@@ -171,14 +182,20 @@ inline fn Catalog.read_by_shape(edit self, row: Row) -> (FindingId, Reading) {
   edit guess = @slots[slot_of(shape.quick_hash(row))]
   plan.lookups = (plan.lookups + 1) % lookups_to_take_slot
   if guess == 0 or plan.lookups == 0 { guess = number }
-  plan.read(row, proof_only(@findings))
+  plan.read(row, proof_only(@findings), proof_only(@dashes))
 }
 
-inline fn Plan.read(self, row: Row, findings: ProofOnly<List<Finding>>) -> (FindingId, Reading) {
-  proved require @is_right(findings) and @shape.has_layout_of(row)
-  claim result.0 < findings.size and parse_row(row).is_scanned_as(findings[result.0], result.1)
+inline fn Plan.read(
+  self,
+  row: Row,
+  findings: ProofOnly<List<Finding>>,
+  dashes: ProofOnly<Dashes>,
+) -> (FindingId, Reading) {
+  proved require @is_right(findings, dashes) and @shape.has_layout_of(row)
+  claim result.0 < findings.size
+    and parse_row(row, dashes).is_scanned_as(findings[result.0], result.1)
 
-  proof plan_reads_its_rows(self, findings, row)
+  proof plan_reads_its_rows(self, findings, row, dashes)
   id = FindingId(@signed_id.abs())
   if @shape.misfits(row) != 0 { return (id, :unreadable(:fraction_of_cent)) }
   magnitude = shape.magnitude(@shape.digits(row))
@@ -188,7 +205,7 @@ inline fn Plan.read(self, row: Row, findings: ProofOnly<List<Finding>>) -> (Find
 inline fn Catalog.add_plan(edit self, slot: Size, wanted: Shape, finding: Finding) {
   require slot < @slots.size
   proved require @findings.size < max_findings
-    and is_shape_of(finding, wanted)
+    and is_shape_of(finding, wanted, @dashes)
     and is_possible(finding)
   claim @plans[@slots[slot]].shape == wanted
 
@@ -205,9 +222,9 @@ inline fn Catalog.add_plan(edit self, slot: Size, wanted: Shape, finding: Findin
 pub fn Catalog.read_without_plan(edit self, entry: [u8]) -> (FindingId, Reading) {
   proved require @findings.size < max_findings
   claim result.0 < @findings.size
-    and parse_as(entry, entry).is_scanned_as(@findings[result.0], result.1)
+    and parse_as(entry, entry, @dashes).is_scanned_as(@findings[result.0], result.1)
 
-  found = layout.of_entry(entry, edit @marks) catch problem {
+  found = layout.of_entry(entry, edit @marks, @dashes) catch problem {
     return (@id_of(:malformed(problem)), :unreadable(problem))
   }
 

@@ -4,6 +4,7 @@ part proofs/layout
 
 import ./convention { Format, Negative, Problem }
 import ./currencies { Currency }
+import ./dashes { Dashes, Filler, for_zero, is_for_zero }
 import ./marks {
   Mark, cover, each_byte_has_its_mark, locate, mark_at, marks_of, marks_are_in_order,
 }
@@ -52,17 +53,36 @@ pub fn Clue.fits_currency(self, name: Str) -> Bool {
 }
 
 // The number is at `start..end`. `decimal_at` is `end` if it has no decimal mark, and also if it
-// may have none, as with 1,234.
-pub data Layout { entry: [u8], clue: Clue, start: Size, decimal_at: Size, end: Size }
-  where start <= decimal_at <= end <= entry.size
+// may have none, as with 1,234. Any dashes that stand for zeros are in the next `filler_size`
+// bytes.
+pub data Layout {
+  entry: [u8],
+  clue: Clue,
+  start: Size,
+  decimal_at: Size,
+  end: Size,
+  filler_size: Size = 0,
+} where start <= decimal_at <= end <= entry.size
 
 // Whether the layout is true of its entry's bytes.
 pub spec fn Layout.is_true(self) -> Bool {
   not @clue.fit.is_empty()
-    and has_all_digits(@entry, @start, @end)
+    and @has_number()
     and (@decimal_at == @end or is_before_fraction(@entry, @decimal_at, @end))
     and (every format: Format { @has_decimal_mark_of(format) })
-    and keeps_sign(@entry, @clue.sign)
+    and keeps_sign(@entry, @clue.sign, @end, @end + @filler_size)
+}
+
+pub spec fn Layout.has_number(self) -> Bool {
+  if @start == @end {
+    return is_for_zero(@entry, @end, @end + @filler_size) and has_no_digits(@entry)
+  }
+
+  has_all_digits(@entry, @start, @end) and @filler_size == 0
+}
+
+pub spec fn has_no_digits(entry: [u8]) -> Bool {
+  every at in 0..entry.size { not entry[at].is_digit() }
 }
 
 // Whether every digit is at `start..end`, and the last byte there is one.
@@ -98,9 +118,11 @@ pub spec fn decimal_byte(format: Format) -> u8 {
   if format.decimal_mark == :point { '.' } else { ',' }
 }
 
-pub spec fn keeps_sign(entry: [u8], sign: Sign) -> Bool {
+pub spec fn keeps_sign(entry: [u8], sign: Sign, filler_start: Int, filler_end: Int) -> Bool {
   every at in 0..entry.size {
-    (entry[at] != '-' or sign is :leading_minus | :minus_or_zero | :trailing_minus)
+    (entry[at] != '-'
+        or filler_start <= at < filler_end
+        or sign is :leading_minus | :minus_or_zero | :trailing_minus)
       and (entry[at] is not '(' | ')' or sign == :parentheses)
   }
 }
@@ -110,32 +132,70 @@ type Affix { sign: SignMark? = none, currency: Currency? = none }
 type SignMark = minus | plus | open | close | credit | debit
 
 // The layout is a function of the entry's bytes alone, whatever was left in the scratch space.
-pub spec fn layout_of(entry: [u8]) -> Layout fails Problem {
+pub spec fn layout_of(entry: [u8], dashes: Dashes) -> Layout fails Problem {
   opaque
 
   claim if succeeds { result.entry == entry and result.is_true() }
+  claim if succeeds and dashes == :never_zeros { result.filler_size == 0 }
   claim if entry.is_empty() { fails :blank }
 
   if entry.size > 1 << 48 { fail :too_large }  // No program can hold such an entry.
-  of_marks(entry, marks_of(entry))
+  of_marks(entry, marks_of(entry)) catch problem { of_dashes(entry, dashes, problem) }
 }
 
 // `marks` is only scratch space, which saves an allocation for each entry.
-pub fn of_entry(entry: [u8], edit marks: List<Mark>) -> Layout fails Problem {
+pub fn of_entry(entry: [u8], edit marks: List<Mark>, dashes: Dashes = :never_zeros) -> Layout
+    fails Problem {
   from entry
-  claim if succeeds { layout_of(entry) succeeds and layout_of(entry) == result }
-  claim if fails problem { layout_of(entry) fails problem }
+  claim if succeeds {
+    layout_of(entry, dashes) succeeds and layout_of(entry, dashes) == result
+  }
+
+  claim if fails problem { layout_of(entry, dashes) fails problem }
 
   locate(entry, edit marks)
-  of_marks(entry, marks)
+  of_marks(entry, marks) catch problem { of_dashes(entry, dashes, problem) }
 }
+
+// An entry with dashes for zeros is always malformed as it stands, so only one that has a problem
+// is read again, with its zeros written out.
+fn of_dashes(entry: [u8], dashes: Dashes, problem: Problem) -> Layout fails Problem {
+  from entry
+  claim if succeeds { result.entry == entry and result.is_true() }
+
+  if dashes == :never_zeros or problem != :no_digits { fail problem }
+  of_dash_for_zero(entry) else fail problem
+}
+
+fn of_dash_for_zero(entry: [u8]) -> Layout? {
+  filler = try for_zero(entry)
+  written = filler.written_out(entry, "0")
+  found = of_marks(written, marks_of(written)) catch _ { return none }
+
+  // A number that starts any earlier has taken a stray mark for its own, as in $.-
+  start = filler.start
+  if found.start != start or found.has_sign() { return none }
+  Layout {
+    entry,
+    clue: found.clue,
+    start,
+    decimal_at: start,
+    end: start,
+    filler_size: filler.end - start,
+  }
+}
+
+fn Layout.has_sign(self) -> Bool { @clue.sign != :unsigned or @entry.has('+') }
 
 inline fn of_marks(entry: [u8], marks: [Mark]) -> Layout fails Problem {
   from entry
   proved require cover(marks, entry, entry.size)
   claim never panics
   claim terminates
-  claim if succeeds { result.entry == entry and result.is_true() }
+  claim if succeeds {
+    result.entry == entry and result.is_true() and result.filler_size == 0
+  }
+
   claim if entry.is_empty() { fails :blank }
 
   first_digits = marks.find_where(mark => mark.kind == :digits) else {

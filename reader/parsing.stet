@@ -4,6 +4,7 @@
 part proofs/parsing
 
 import ./convention { Problem, Reading }
+import ./dashes { Dashes }
 import ./digits { digits_of, rank, worth }
 import ./layout { Clue, Layout, layout_of, usual_factor }
 import ./shape { Row, row_size }
@@ -39,19 +40,25 @@ pub spec fn skipping_blanks(entries: [Parsed]) -> [Parsed] {
 
 pub const padding = ascii_set(" \t\r\n")
 
-pub spec fn parse(padded: [u8]) -> Parsed {
+pub spec fn parse(padded: [u8], dashes: Dashes) -> Parsed {
   opaque
   entry = if padded.size < row_size { padded } else { padded.trim_chars(padding) }
-  if entry.size < row_size { parse_row(shape.row_of(entry)) } else { parse_as(entry, entry) }
+  if entry.size < row_size {
+    parse_row(shape.row_of(entry), dashes)
+  } else {
+    parse_as(entry, entry, dashes)
+  }
 }
 
 // A short entry's marks are looked for in its outline, which is the same for all of its shape.
-pub spec fn parse_row(row: Row) -> Parsed { parse_as(outline(shape.of_row(row).low), row) }
+pub spec fn parse_row(row: Row, dashes: Dashes) -> Parsed {
+  parse_as(outline(shape.of_row(row).low), row, dashes)
+}
 
 pub spec fn outline(low: Row) -> [u8] { low[..shape.written_size(low)] }
 
-pub spec fn parse_as(pattern: [u8], text: [u8]) -> Parsed {
-  found = layout_of(pattern) catch problem {
+pub spec fn parse_as(pattern: [u8], text: [u8], dashes: Dashes) -> Parsed {
+  found = layout_of(pattern, dashes) catch problem {
     return Parsed { finding: :malformed(problem), unsigned: :unreadable(problem) }
   }
 

@@ -5,6 +5,7 @@ part proofs/pieces
 
 import parallel
 import ./convention { Reading }
+import ./dashes { Dashes }
 import ./evidence { Evidence, Role, in_pieces, role_count }
 import ./lines { Index, lines_of }
 import ./parsing { Parsed, parse, skipping, skipping_blanks }
@@ -64,56 +65,57 @@ fn piece_count(entry_count: Size) -> Int {
   entry_count.ceil_div(largest_piece).round_up(4)
 }
 
-pub fn of_entries(entries: [Str]) -> Pieces {
-  claim result.entries == entries.map(entry => parse(entry))
+pub fn of_entries(entries: [Str], dashes: Dashes) -> Pieces {
+  claim result.entries == entries.map(entry => parse(entry, dashes))
 
-  scan_entries(entries, piece_count(entries.size))
+  scan_entries(entries, dashes, piece_count(entries.size))
 }
 
-pub fn of_lines(text: [u8]) -> Pieces {
-  claim result.entries == lines_of(text).map(line => parse(line))
+pub fn of_lines(text: [u8], dashes: Dashes) -> Pieces {
+  claim result.entries == lines_of(text).map(line => parse(line, dashes))
 
-  scan_lines(text, piece_count(text.size / usual_line_size))
+  scan_lines(text, dashes, piece_count(text.size / usual_line_size))
 }
 
-fn scan_entries(entries: [Str], count: Int) -> Pieces {
+fn scan_entries(entries: [Str], dashes: Dashes, count: Int) -> Pieces {
   require count > 0
-  claim result.entries == entries.map(entry => parse(entry))
+  claim result.entries == entries.map(entry => parse(entry, dashes))
 
-  scan_each(:entries(entries), entries.size, count)
+  scan_each(:entries(entries), dashes, entries.size, count)
 }
 
-fn scan_lines(text: [u8], count: Int) -> Pieces {
+fn scan_lines(text: [u8], dashes: Dashes, count: Int) -> Pieces {
   require count > 0
-  claim result.entries == lines_of(text).map(line => parse(line))
+  claim result.entries == lines_of(text).map(line => parse(line, dashes))
 
   index = Index.new(text, count)
-  scan_each(:lines(index), index.line_count(), count)
+  scan_each(:lines(index), dashes, index.line_count(), count)
 }
 
 type Source = entries([Str]) | lines(read Index)
 
-spec fn Source.parsed(self) -> [Parsed] {
+spec fn Source.parsed(self, dashes: Dashes) -> [Parsed] {
   match self {
-    :entries(entries) => entries.map(entry => parse(entry))
-    :lines(index) => lines_of(index.text).map(line => parse(line))
+    :entries(entries) => entries.map(entry => parse(entry, dashes))
+    :lines(index) => lines_of(index.text).map(line => parse(line, dashes))
   }
 }
 
-inline fn Source.scan(self, first: Size, edit readings: [Reading]) -> Scan {
+inline fn Source.scan(self, first: Size, dashes: Dashes, edit readings: [Reading]) -> Scan {
   proved require 0 < readings.size <= scanner.max_entries
-    and first + readings.size <= @parsed().size
-  claim result.is_of(@parsed()[first..first + readings.size], readings)
+    and first + readings.size <= @parsed(dashes).size
+  claim result.is_of(@parsed(dashes)[first..first + readings.size], readings)
 
   match self {
-    :entries(entries) => scanner.scan_entries(entries[first..first + readings.size], edit readings)
-    :lines(index) => scanner.scan_lines(index, first, edit readings)
+    :entries(entries) =>
+      scanner.scan_entries(entries[first..first + readings.size], dashes, edit readings)
+    :lines(index) => scanner.scan_lines(index, first, dashes, edit readings)
   }
 }
 
-inline fn scan_each(source: Source, entry_count: Size, count: Int) -> Pieces {
+inline fn scan_each(source: Source, dashes: Dashes, entry_count: Size, count: Int) -> Pieces {
   require count > 0
-  spec entries = source.parsed()
+  spec entries = source.parsed(dashes)
   proved require entry_count == entries.size
   claim result.entries == entries
 
@@ -128,7 +130,7 @@ inline fn scan_each(source: Source, entry_count: Size, count: Int) -> Pieces {
         scans[done].is_of(piece(entries, done, size), piece(readings, done, size))
       }
 
-      scans[k] = source.scan(k * size, edit readings.chunk_up_to(k, size))
+      scans[k] = source.scan(k * size, dashes, edit readings.chunk_up_to(k, size))
     })
   } else {
     for k in 0..scans.size {
@@ -136,7 +138,7 @@ inline fn scan_each(source: Source, entry_count: Size, count: Int) -> Pieces {
         scans[done].is_of(piece(entries, done, size), piece(readings, done, size))
       }
 
-      scans[k] = source.scan(k * size, edit readings.chunk_up_to(k, size))
+      scans[k] = source.scan(k * size, dashes, edit readings.chunk_up_to(k, size))
     }
   }
 

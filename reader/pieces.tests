@@ -17,7 +17,7 @@ test "the number of pieces changes nothing, even if some are empty" (seed: Int) 
   texts = text.lines()
   count = rng.between(2, 12)
 
-  whole = outcome(scan_entries(texts, 1))
-  expect outcome(scan_entries(texts, count)) == whole
-  expect outcome(scan_lines(text, count)) == whole
+  whole = outcome(scan_entries(texts, :never_zeros, 1))
+  expect outcome(scan_entries(texts, :never_zeros, count)) == whole
+  expect outcome(scan_lines(text, :never_zeros, count)) == whole
 }

@@ -12,6 +12,7 @@ import masks
 import ./bits { block_size, count_ones_counts, ones_count_items, take_first }
 import ./catalog { Catalog, FindingId, SignedId, plan_reads_its_rows }
 import ./convention { Reading }
+import ./dashes { Dashes }
 import ./layout
 import ./lines { Index, Starts, is_start, lines_of }
 import ./parsing { Finding, Parsed, parse }
@@ -93,15 +94,16 @@ pub inline fn small_ids(ids: [FindingId], first: Size, limit: u8) -> [u8; block_
 }
 
 // Gives each entry a reading, with its sign's usual meaning. A malformed entry's means nothing.
-pub simd fn scan_entries(entries: [Str], edit readings: [Reading]) -> Scan {
+pub simd fn scan_entries(entries: [Str], dashes: Dashes, edit readings: [Reading]) -> Scan {
   require readings.size == entries.size and readings.size <= max_entries
-  spec parsed = entries.map(entry => parse(entry))
+  spec parsed = entries.map(entry => parse(entry, dashes))
   claim result.is_of(parsed, readings)
 
-  var seen = Catalog.new(), batch = Batch {}, ids = List<FindingId>()
+  var seen = Catalog.new(dashes), batch = Batch {}, ids = List<FindingId>()
   ids.reserve_exact(readings.size.round_up(block_size))
   while ids.size < readings.size {
     invariant are_scanned(parsed, seen.findings, ids, readings, ids.size)
+    invariant seen.dashes == dashes
     decreases readings.size - ids.size
 
     done = ids.size
@@ -128,19 +130,25 @@ pub simd fn scan_entries(entries: [Str], edit readings: [Reading]) -> Scan {
 }
 
 // Does the same for as many lines as there are readings, from line `first` on.
-pub simd fn scan_lines(index: Index, first: Size, edit readings: [Reading]) -> Scan {
+pub simd fn scan_lines(
+  index: Index,
+  first: Size,
+  dashes: Dashes,
+  edit readings: [Reading],
+) -> Scan {
   require readings.size <= max_entries
   proved require first < first + readings.size <= lines_of(index.text).size
-  spec parsed = lines_of(index.text)[first..first + readings.size].map(line => parse(line))
+  spec parsed = lines_of(index.text)[first..first + readings.size].map(line => parse(line, dashes))
   claim result.is_of(parsed, readings)
 
   text = index.text
-  var seen = Catalog.new(), batch = Batch {}, ids = List<FindingId>()
+  var seen = Catalog.new(dashes), batch = Batch {}, ids = List<FindingId>()
   var starts: Starts = [0; batch_size + 2 * block_size], next = index.start_of(first)
   ids.reserve_exact(readings.size.round_up(block_size))
   while ids.size < readings.size {
     invariant are_scanned(parsed, seen.findings, ids, readings, ids.size)
     invariant is_start(text, first + ids.size, next)
+    invariant seen.dashes == dashes
     decreases readings.size - ids.size
 
     done = ids.size
@@ -148,7 +156,7 @@ pub simd fn scan_lines(index: Index, first: Size, edit readings: [Reading]) -> S
     lines.find_starts(text, next, count, edit starts)
     prove every k in 0..count {
       starts[k] < starts[k + 1] <= text.size + 1
-        and parsed[done + k] == parse(text[starts[k]..starts[k + 1] - 1])
+        and parsed[done + k] == parse(text[starts[k]..starts[k + 1] - 1], dashes)
     } by {
       lines.a_line_lies_between_starts(text, first + done + k, starts[k], starts[k + 1])
     }

@@ -10,24 +10,24 @@ fn Scan.outcomes(self, readings: [Reading]) -> List<(Finding, Reading?)> {
   List.filled_by(readings.size, at => outcome(@findings[@ids[at]], readings[at]))
 }
 
-fn expect_paths_agree(entries: [List<u8>]) {
+fn expect_paths_agree(entries: [List<u8>], dashes: Dashes = :never_zeros) {
   text = concat([entries.join("\n"), "\n", " ".repeat(row_size)])
-  var general = Catalog.new()
+  var general = Catalog.new(dashes)
   expected = text.split('\n').map(line => {
     (id, reading) = general.read_without_plan(line)
     outcome(general.findings[id], reading)
   })
 
   var readings = List.filled(expected.size, Reading.cents(0))
-  expect scan_lines(Index.new(text, 1), 0, edit readings).outcomes(readings) == expected
+  expect scan_lines(Index.new(text, 1), 0, dashes, edit readings).outcomes(readings) == expected
 
   texts = (text.utf8() else return).split('\n').list()
   readings.fill(:cents(0))
-  expect scan_entries(texts, edit readings).outcomes(readings) == expected
+  expect scan_entries(texts, dashes, edit readings).outcomes(readings) == expected
 }
 
 test "the fast path agrees with the general one on any bytes" (entries: List<List<u8>>) {
-  expect_paths_agree(entries)
+  for dashes in Dashes.all { expect_paths_agree(entries, dashes) }
 }
 
 test "they agree at every length, on each side of the fast path's limits" {

@@ -13,6 +13,7 @@ fn any_settings(edit rng: Rng, size: Size) -> Settings {
   Settings {
     skip_positions: List.filled_by(rng.below(size / 2 + 2), _ => rng.between(-1, size)),
     skip_blanks: rng.chance(0.5),
+    dashes_are_zeros: rng.chance(0.7),
     total: pick<amounts.StatedTotal?>(edit rng, [none, :last_entry, :cents(0)]),
   }
 }
@@ -21,9 +22,66 @@ fn any_blank(edit rng: Rng) -> Text {
   pick<Text>(edit rng, ["", "", " ", "\t", "\u{a0}", " ".repeat(rng.below(80))])
 }
 
+fn any_dash(edit rng: Rng) -> Text { pick<Text>(edit rng, ["-", "-", "–", "\u{2212}", "—"]) }
+
+fn any_zero(edit rng: Rng) -> Text {
+  currency = pick<Text>(edit rng, ["", "$", "€", "kr."])
+  zero = pick<Text>(edit rng, ["-", "-.-", "-,-"]).replace("-", any_dash(edit rng))
+  gap = any_blank(edit rng)
+  if rng.chance(0.5) { "{currency}{gap}{zero}" } else { "{zero}{gap}{currency}" }
+}
+
 fn messy_column(edit rng: Rng, size: Size) -> List<Text> {
-  messy_source(edit rng, size)
-    .map(entry => if rng.chance(0.2) { any_blank(edit rng) } else { entry })
+  messy_source(edit rng, size).map(entry => match rng.below(6) {
+    0 => any_blank(edit rng)
+    1 => any_zero(edit rng)
+    else => entry
+  })
+}
+
+const spreadsheet: List<Text> = [
+  "Amount", "2026", " $ 1,250.00 ", " $ (310.40)", " $ -   ", "", " $ 939.60 ", "",
+]
+
+const all_four = Settings {
+  skip_positions: [1, 0, 1, 99],
+  skip_blanks: true,
+  dashes_are_zeros: true,
+  total: :last_entry,
+}
+
+test "a spreadsheet's column agrees with its total" {
+  report = read(borrowed(spreadsheet), settings: all_four)
+  expect report.readings == [
+    :skipped,
+    :skipped,
+    :cents(125_000),
+    :cents(-31_040),
+    :cents(0),
+    :skipped,
+    :cents(93_960),
+    :skipped,
+  ]
+  expect report.all_cents() == [125_000, -31_040, 0]
+  expect report.sum() == 93_960 and report.check() == :agrees
+  expect report.proofs(:currency) == [2, 3, 4, 6]
+  expect_match(borrowed(spreadsheet), settings: all_four)
+}
+
+test "it can't be checked while its dash or its blank is unreadable" {
+  (settings, first) = each(
+    (
+      Settings { ..all_four, dashes_are_zeros: false },
+      Unconverted { position: 4, reading: :unreadable(:no_digits) },
+    ),
+    (
+      Settings { ..all_four, skip_blanks: false },
+      Unconverted { position: 5, reading: :unreadable(:blank) },
+    ),
+  )
+  column = outcome_of(read(borrowed(spreadsheet), settings: settings)).column
+  expect column.values == :stopped(first) and column.sum == :stopped(first)
+  expect column.check == :unchecked(:no_value(first.position))
 }
 
 test "a skipped entry keeps its place, and odd positions are ignored" {

@@ -17,11 +17,12 @@ data Digits { whole: Text, fraction: Text }
 
 const digit = ascii_set("0123456789")
 
-fn parse(written: Str) -> Entry fails Problem {
+fn parse(written: Str, dashes_are_zeros: Bool) -> Entry fails Problem {
   var text = copy written
   for space in ["\u{a0}", "\u{2009}", "\u{202f}"] { text = text.replace(space, " ") }
   text = text.replace("\u{2019}", "'").replace("\u{2013}", "-").replace("\u{2212}", "-")
   if text.trim_chars(ascii_set(" \t\r\n")).is_empty() { fail :blank }
+  if dashes_are_zeros { text = with_zeros(text) }
 
   var start = text.find_in(digit) else fail :no_digits
   end = 1 + (text.bytes.find_last_where(byte => byte.is_digit()) else never)
@@ -43,6 +44,22 @@ fn parse(written: Str) -> Entry fails Problem {
   if Negative.all.all(style => sign_in(signs, style) is none) { fail :bad_sign }
   has_minus_before_mark = text.contains("-.") or text.contains("-,")
   Entry { number, signs, currency: currency_before else currency_after, has_minus_before_mark }
+}
+
+// An em dash that's left in the text is an unknown symbol.
+fn with_zeros(text: Str) -> Text {
+  if text.find_in(digit) is none {
+    all_alike = text.replace("—", "-")
+    for filler in ["-.-", "-,-", "-"] {
+      (before, rest) = all_alike.cut_text(filler)
+      after = rest else continue
+      around = "{before} {after}"
+      name = around.trim_chars(ascii_set(" \t\r\n"))
+      if name.is_empty() or currencies.names.has(name) { return "{before}0{after}" }
+    }
+  }
+
+  text
 }
 
 fn parse_side(text: Str) -> (Text, Text?) fails Problem {
@@ -119,7 +136,7 @@ fn value_of(digits: Digits, sign: Int) -> Reading {
 
 fn parse_at(position: Int, text: Str, settings: Settings) -> Parsed {
   if settings.skip_positions.has(position) { return :skipped }
-  (Parsed.entry(parse(text))) catch problem {
+  (Parsed.entry(parse(text, settings.dashes_are_zeros))) catch problem {
     if problem == :blank and settings.skip_blanks { :skipped } else { :malformed(problem) }
   }
 }

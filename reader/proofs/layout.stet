@@ -20,6 +20,7 @@ pub spec fn Layout.moved(self, text: [u8], offset: Int) -> Layout {
     start: @start + offset,
     decimal_at: @decimal_at + offset,
     end: @end + offset,
+    filler_size: @filler_size,
   }
 }
 
@@ -144,7 +145,7 @@ proof fn affixes_have_every_sign(
   require every mark in marks[..first] { before.has_noted(mark) }
   require every mark in marks[last + 1..] { after.has_noted(mark) }
   require sign_of(before.sign, after.sign) == sign
-  claim keeps_sign(entry, sign)
+  claim keeps_sign(entry, sign, 0, 0)
 
   prove every k in 0..first { before.has_noted(marks[k]) }
   prove every k in last + 1..marks.size { after.has_noted(marks[k]) } by {

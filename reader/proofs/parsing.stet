@@ -8,20 +8,21 @@ pub spec fn Parsed.comes_from(self, found: Layout) -> Bool {
 }
 
 // The layout that `parse` goes by, in the entry as it was written and not in a trimmed outline.
-pub spec fn written_layout(padded: [u8]) -> Layout {
+pub spec fn written_layout(padded: [u8], dashes: Dashes) -> Layout {
   opaque
 
-  require padded.size <= 1 << 48 and parse(padded).finding is :clue(_)
-  claim result.entry == padded and parse(padded).comes_from(result)
+  require padded.size <= 1 << 48 and parse(padded, dashes).finding is :clue(_)
+  claim result.entry == padded and parse(padded, dashes).comes_from(result)
+  claim if dashes == :never_zeros { result.filler_size == 0 }
 
-  proof unfold parse(padded)
+  proof unfold parse(padded, dashes)
 
-  if padded.size < row_size { return short_layout(padded) }
+  if padded.size < row_size { return short_layout(padded, dashes) }
   entry = padded.trim_chars(padding)
   found = if entry.size < row_size {
-    short_layout(entry)
+    short_layout(entry, dashes)
   } else {
-    layout_of(entry) catch _ { never }
+    layout_of(entry, dashes) catch _ { never }
   }
 
   offset = padded.size - padded.trim_start_chars(padding).size
@@ -37,14 +38,15 @@ pub spec fn written_layout(padded: [u8]) -> Layout {
   found.moved(padded, offset)
 }
 
-spec fn short_layout(entry: [u8]) -> Layout {
+spec fn short_layout(entry: [u8], dashes: Dashes) -> Layout {
   opaque
 
-  require entry.size < row_size and parse_row(shape.row_of(entry)).finding is :clue(_)
-  claim result.entry == entry and parse_row(shape.row_of(entry)).comes_from(result)
+  require entry.size < row_size and parse_row(shape.row_of(entry), dashes).finding is :clue(_)
+  claim result.entry == entry and parse_row(shape.row_of(entry), dashes).comes_from(result)
+  claim if dashes == :never_zeros { result.filler_size == 0 }
 
   row = shape.row_of(entry)
-  found = layout_of(outline(shape.of_row(row).low)) catch _ { never }
+  found = layout_of(outline(shape.of_row(row).low), dashes) catch _ { never }
   prove found.entry.size <= entry.size
   proof layout.digits_dont_move_marks(found, entry)
   proof shape.same_ranks(entry, found.entry, found.decimal_at)
