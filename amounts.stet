@@ -83,7 +83,8 @@ internal spec fn Report.is_of(self, entries: [Parsed], known: Convention) -> Boo
 
 internal spec fn Report.verdict(self, entries: [Parsed], known: Convention) -> Verdict {
   is_disputed = vote.is_disputed(@convention, known, question => answer(entries, question))
-  Verdict { known, survivors: @convention, is_decimal_mark_disputed: is_disputed }
+  may_minus_trail = vote.may_trail(known, answer(entries, :has_trailing_minus))
+  Verdict { known, survivors: @convention, is_decimal_mark_disputed: is_disputed, may_minus_trail }
 }
 
 internal spec fn Report.proving(self, part: Part) -> [Int] {

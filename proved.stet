@@ -19,7 +19,7 @@ import ./reader/vote { Question, Verdict }
 spec fn meaning(sign: Sign, style: Negative) -> Int? {
   is_ledger = style is :credit | :debit
   match sign {
-    :unsigned => 1
+    :unsigned | :zeros_or_minus => 1
     :leading_minus | :minus_or_zero if style == :leading_minus => -1
     :trailing_minus if style == :trailing_minus => -1
     :parentheses if style == :parentheses => -1
@@ -81,6 +81,7 @@ pub proof fn converts_what_all_agree_on(
   require magnitude > 0 and all_agree(clue, magnitude, verdict, cents)
   require not (clue.fit.is_ambiguous() and verdict.is_decimal_mark_disputed)
   require not may_be_shrunk(clue, verdict) and not may_be_no_debt(clue, verdict.known)
+  require not (clue.sign == :zeros_or_minus and verdict.may_minus_trail)
   require clue.currency is none
     or (verdict.survivors.currencies.size == 1
       and clue.fits_currency(verdict.survivors.currencies[0]))
@@ -104,7 +105,7 @@ pub proof fn a_debt_never_becomes_an_asset(clue: Clue, magnitude: Magnitude, ver
   }
 
   claim if rule(clue, verdict).apply(:cents(magnitude)) is :cents(cents) {
-    if clue.sign == :unsigned { cents >= 0 }
+    if clue.sign is :unsigned | :zeros_or_minus { cents >= 0 }
   }
 }
 

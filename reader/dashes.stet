@@ -49,6 +49,33 @@ pub fn for_zero(entry: [u8]) -> Filler? {
   none
 }
 
+// A point or a comma and one or two dashes, or a slash and one.
+pub spec fn is_for_cents(text: [u8], start: Int, end: Int) -> Bool {
+  second_at = start + if text.get(start + 1) == '-' { 2 } else { 4 }
+  text.get(start) is some('.' | ',' | '/')
+    and is_dash(text, start + 1, second_at)
+    and (end == second_at or (text[start] != '/' and is_dash(text, second_at, end)))
+}
+
+// Finds a filler straight after the last digit, as in 12,- or 12/-.
+pub fn for_cents(entry: [u8]) -> Filler? {
+  claim if result is some(filler) {
+    is_for_cents(entry, filler.start, filler.end)
+      and entry.find_last_where(byte => byte.is_digit()) == filler.start - 1
+  }
+
+  start = (try entry.find_last_where(byte => byte.is_digit())) + 1
+  mark = try entry.get(start)
+  if mark is not '.' | ',' | '/' { return none }
+
+  var end = try dash_end(entry, start + 1)
+  if mark != '/' and dash_end(entry, end) is some(second_end) { end = second_end }
+
+  // One dash more would be taken for a trailing minus.
+  if dash_end(entry, end) is not none { return none }
+  Filler { start, end }
+}
+
 // Writes `zeros` over the filler, and spaces over the rest of it, so that no other byte moves.
 pub fn Filler.written_out(self, entry: [u8], zeros: [u8]) -> List<u8> {
   proved require @start + zeros.size <= @end <= entry.size

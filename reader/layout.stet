@@ -4,16 +4,18 @@ part proofs/layout
 
 import ./convention { Format, Negative, Problem }
 import ./currencies { Currency }
-import ./dashes { Dashes, Filler, for_zero, is_for_zero }
+import ./dashes { Dashes, Filler, for_cents, for_zero, is_for_cents, is_for_zero }
 import ./marks {
   Mark, cover, each_byte_has_its_mark, locate, mark_at, marks_of, marks_are_in_order,
 }
-import ./number { Fit }
+import ./number { Fit, Formats }
 
 // `minus_or_zero` is a minus straight before the decimal mark. It votes as a leading minus, but
-// Swiss and German books write Fr. –.50 and -,50 € for plus fifty cents.
+// Swiss and German books write Fr. –.50 and -,50 € for plus fifty cents. `zeros_or_minus` is for
+// 12,- with no other sign. It votes as unsigned, but its dash could be a trailing minus.
 pub type Sign =
   | unsigned
+  | zeros_or_minus
   | leading_minus
   | minus_or_zero
   | trailing_minus
@@ -24,6 +26,7 @@ pub type Sign =
 // What a sign multiplies an amount by in each style, or none if it doesn't belong to that style.
 pub table factor(sign: Sign, style: Negative) -> Factor? {
   :unsigned       | _               => 1
+  :zeros_or_minus | _               => 1
   :leading_minus  | :leading_minus  => -1
   :minus_or_zero  | :leading_minus  => -1
   :trailing_minus | :trailing_minus => -1
@@ -39,8 +42,8 @@ pub type Factor = Int where it == 1 or it == -1
 
 // What a sign usually turns out to mean. The scan assumes this, so that few readings are revised.
 pub table usual_factor(sign: Sign) -> Factor {
-  :unsigned or :debit => 1
-  else                => -1
+  :unsigned or :zeros_or_minus or :debit => 1
+  else                                   => -1
 }
 
 // All that an entry says about how its client writes money.
@@ -78,7 +81,8 @@ pub spec fn Layout.has_number(self) -> Bool {
     return is_for_zero(@entry, @end, @end + @filler_size) and has_no_digits(@entry)
   }
 
-  has_all_digits(@entry, @start, @end) and @filler_size == 0
+  has_all_digits(@entry, @start, @end)
+    and (@filler_size == 0 or is_for_cents(@entry, @end, @end + @filler_size))
 }
 
 pub spec fn has_no_digits(entry: [u8]) -> Bool {
@@ -163,8 +167,9 @@ fn of_dashes(entry: [u8], dashes: Dashes, problem: Problem) -> Layout fails Prob
   from entry
   claim if succeeds { result.entry == entry and result.is_true() }
 
-  if dashes == :never_zeros or problem != :no_digits { fail problem }
-  of_dash_for_zero(entry) else fail problem
+  if dashes == :never_zeros or problem == :blank { fail problem }
+  if problem == :no_digits { return of_dash_for_zero(entry) else fail problem }
+  of_dashes_for_cents(entry, for_cents(entry) else fail problem)
 }
 
 fn of_dash_for_zero(entry: [u8]) -> Layout? {
@@ -183,6 +188,24 @@ fn of_dash_for_zero(entry: [u8]) -> Layout? {
     end: start,
     filler_size: filler.end - start,
   }
+}
+
+fn of_dashes_for_cents(entry: [u8], filler: Filler) -> Layout fails Problem {
+  proved require is_for_cents(entry, filler.start, filler.end)
+  proved require entry.find_last_where(byte => byte.is_digit()) == filler.start - 1
+
+  end = filler.start
+  written = filler.written_out(entry, if entry[end] == ',' { ",0" } else { ".0" })
+  found = of_marks(written, marks_of(written))
+
+  // What's left before the filler is a whole number, in the formats that have that decimal mark.
+  clue = Clue {
+    fit: Fit { as_whole: found.clue.fit.as_decimal, as_decimal: Formats {} },
+    sign: if entry[end] == '/' or found.has_sign() { found.clue.sign } else { :zeros_or_minus },
+    currency: found.clue.currency,
+  }
+
+  Layout { entry, clue, start: found.start, decimal_at: end, end, filler_size: filler.end - end }
 }
 
 fn Layout.has_sign(self) -> Bool { @clue.sign != :unsigned or @entry.has('+') }

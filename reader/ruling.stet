@@ -43,7 +43,7 @@ inline fn standing_among<T>(choices: [T], fits: fn(T) -> Bool) -> Standing {
 pub fn is_proof(clue: Clue, survivors: Convention, part: Part) -> Bool {
   rules_something_out = match part {
     :format => Format.all.any(format => not clue.fit.has(format))
-    :negative => clue.sign != :unsigned
+    :negative => clue.sign is not :unsigned | :zeros_or_minus
     :currency => clue.currency is not none
   }
 
@@ -70,6 +70,7 @@ pub fn rule(clue: Clue, verdict: Verdict) -> Ruling {
     return :doubtful(:negative)
   }
 
+  if clue.sign == :zeros_or_minus and verdict.may_minus_trail { return :doubtful(:negative) }
   if standing(clue, survivors, :currency) == :fits_some { return :doubtful(:currency) }
 
   // One stray entry can leave only formats in which 1,000 is 1.00, so the vote isn't enough.

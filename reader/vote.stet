@@ -16,6 +16,9 @@ pub data Verdict {
 
   // Some entry that was outvoted shows a decimal mark that no surviving format has.
   is_decimal_mark_disputed: Bool,
+
+  // The caller lists the trailing minus, or lists no style while some entry has one.
+  may_minus_trail: Bool,
 }
 
 // What the vote may ask of a source. The answer is how many of its entries say yes.
@@ -26,6 +29,7 @@ pub type Question =
   | fits_currency(Text)
   | names_currency(Text)
   | is_credit
+  | has_trailing_minus
   | needs_mark(DecimalMark, List<Format>)  // It does in each known format that it fits.
 
 pub spec fn says_yes(clue: Clue, question: Question) -> Bool {
@@ -36,6 +40,7 @@ pub spec fn says_yes(clue: Clue, question: Question) -> Bool {
     :fits_currency(name) => clue.currency is not some(at) or currencies.names[at] == name
     :names_currency(name) => clue.currency is some(at) and currencies.names[at] == name
     :is_credit => clue.sign == :credit
+    :has_trailing_minus => clue.sign == :trailing_minus
     :needs_mark(mark, known) => (any format: Format {
       allows(known, format) and clue.fit.has(format)
     })
@@ -68,6 +73,11 @@ pub spec fn is_verdict(verdict: Verdict, known: Convention, votes: fn(Question) 
       survivors.currencies.has(name) == is_best_currency(name, known, votes)
     })
     and verdict.is_decimal_mark_disputed == is_disputed(survivors, known, votes)
+    and verdict.may_minus_trail == may_trail(known, votes(:has_trailing_minus))
+}
+
+pub spec fn may_trail(known: Convention, trailing_count: Int) -> Bool {
+  known.negatives.has(:trailing_minus) or (known.negatives.is_empty() and trailing_count > 0)
 }
 
 pub spec fn is_disputed(
@@ -180,7 +190,20 @@ fn Ballots.decide(self, known: Convention) -> Verdict {
   }
 
   has_dispute = @disputes_mark(allowed, survivors, known)
-  Verdict { known, survivors, is_decimal_mark_disputed: has_dispute }
+  Verdict {
+    known,
+    survivors,
+    is_decimal_mark_disputed: has_dispute,
+    may_minus_trail: @may_minus_trail(known),
+  }
+}
+
+fn Ballots.may_minus_trail(self, known: Convention) -> Bool {
+  claim result == may_trail(known, @answer(:has_trailing_minus))
+
+  if not known.negatives.is_empty() { return known.negatives.has(:trailing_minus) }
+  proof one_yes_is_a_vote(@by_sign, :has_trailing_minus)
+  @by_sign.any(tally => tally.clue.sign == :trailing_minus)
 }
 
 // Clues that have the same key are alike in this part.

@@ -31,10 +31,19 @@ fn any_zero(edit rng: Rng) -> Text {
   if rng.chance(0.5) { "{currency}{gap}{zero}" } else { "{zero}{gap}{currency}" }
 }
 
+// Puts dashes after the last digit, or in place of the cents.
+fn with_dashes(edit rng: Rng, entry: Str) -> Text {
+  end = 1 + (entry.bytes.find_last_where(byte => byte.is_digit()) else return entry)
+  dashes = any_dash(edit rng).repeat(pick(edit rng, [1, 1, 1, 2, 3]))
+  if entry.get(end - 3) is some('.' | ',') { return "{entry[..end - 2]}{dashes}{entry[end..]}" }
+  "{entry[..end]}{pick<Text>(edit rng, [".", ",", "/"])}{dashes}{entry[end..]}"
+}
+
 fn messy_column(edit rng: Rng, size: Size) -> List<Text> {
   messy_source(edit rng, size).map(entry => match rng.below(6) {
     0 => any_blank(edit rng)
     1 => any_zero(edit rng)
+    2 => with_dashes(edit rng, entry)
     else => entry
   })
 }

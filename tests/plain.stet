@@ -9,7 +9,14 @@ import ../reader/currencies
 import ./outcome { Column, Outcome, Sum }
 
 // `signs` has the signs as they're written, with N for the number, as in "(N)".
-data Entry { number: Text, signs: Text, currency: Text?, has_minus_before_mark: Bool }
+data Entry {
+  number: Text,
+  signs: Text,
+  currency: Text?,
+  has_minus_before_mark: Bool,
+  has_dash_after_mark: Bool,
+}
+
 type Parsed = entry(Entry) | malformed(Problem) | skipped
 
 // A number's digits, on each side of its decimal mark.
@@ -22,6 +29,7 @@ fn parse(written: Str, dashes_are_zeros: Bool) -> Entry fails Problem {
   for space in ["\u{a0}", "\u{2009}", "\u{202f}"] { text = text.replace(space, " ") }
   text = text.replace("\u{2019}", "'").replace("\u{2013}", "-").replace("\u{2212}", "-")
   if text.trim_chars(ascii_set(" \t\r\n")).is_empty() { fail :blank }
+  as_written = copy text
   if dashes_are_zeros { text = with_zeros(text) }
 
   var start = text.find_in(digit) else fail :no_digits
@@ -43,12 +51,31 @@ fn parse(written: Str, dashes_are_zeros: Bool) -> Entry fails Problem {
   signs = "{sign_before}N{sign_after}"
   if Negative.all.all(style => sign_in(signs, style) is none) { fail :bad_sign }
   has_minus_before_mark = text.contains("-.") or text.contains("-,")
-  Entry { number, signs, currency: currency_before else currency_after, has_minus_before_mark }
+  has_dash_after_mark = as_written.bytes.find_last_where(byte => byte.is_digit()) is some(last)
+    and as_written.get(last + 1) is some('.' | ',')
+  Entry {
+    number,
+    signs,
+    currency: currency_before else currency_after,
+    has_minus_before_mark,
+    has_dash_after_mark,
+  }
 }
 
 // An em dash that's left in the text is an unknown symbol.
 fn with_zeros(text: Str) -> Text {
-  if text.find_in(digit) is none {
+  if text.bytes.find_last_where(byte => byte.is_digit()) is some(last) {
+    [mark, ..] = text[last + 1..].bytes else return text
+    if mark is not '.' | ',' | '/' { return text }
+    var rest = text[last + 2..], count = 0
+    while (rest.strip_prefix("-") else rest.strip_prefix("—")) is some(shorter) {
+      rest = shorter
+      count += 1
+    }
+
+    if mark == '/' and count == 1 { return "{text[..last + 1]}.00{rest}" }
+    if mark != '/' and count is 1 | 2 { return "{text[..last + 2]}00{rest}" }
+  } else {
     all_alike = text.replace("—", "-")
     for filler in ["-.-", "-,-", "-"] {
       (before, rest) = all_alike.cut_text(filler)
@@ -172,13 +199,16 @@ pub fn read(texts: [Str], known: Convention, settings: Settings = Settings {}) -
     only(fitting.map(format => marks_of(format).1))
   })
 
+  may_minus_trail = known.negatives.has(:trailing_minus)
+    or (known.negatives.is_empty() and entries.any(entry => entry.signs == "N-"))
+
   var readings = List<Reading>(), proofs = List.filled(3, List<Int>()), conflicts = List<Int>()
   for position, one in parsed {
     match one {
       :malformed(problem) => readings.push(:unreadable(problem))
       :skipped => readings.push(:skipped)
       :entry(entry) => {
-        reading = judge(entry, known, convention, shown)
+        reading = judge(entry, known, convention, shown, may_minus_trail)
         readings.push(reading)
         if reading is :conflict(_) { conflicts.push(position) }
         for part in Part.all {
@@ -236,7 +266,13 @@ fn only<T: Copy + Equal>(items: [T]) -> T? {
   if items.all(item => item == first) { first } else { none }
 }
 
-fn judge(entry: Entry, known: Convention, convention: Convention, shown: [u8]) -> Reading {
+fn judge(
+  entry: Entry,
+  known: Convention,
+  convention: Convention,
+  shown: [u8],
+  may_minus_trail: Bool,
+) -> Reading {
   numbers = convention.formats.filter_map(format => digits_in(entry.number, format))
   signs = convention.negatives.filter_map(style => sign_in(entry.signs, style))
   if numbers.is_empty() { return :conflict(:format) }
@@ -250,6 +286,10 @@ fn judge(entry: Entry, known: Convention, convention: Convention, shown: [u8]) -
   has_two_meanings = only(Format.all.filter_map(format => digits_in(entry.number, format))) is none
   if has_two_meanings and shown.any(mark => mark != marks_of(convention.formats[0]).1) {
     return :doubtful(:format)
+  }
+
+  if entry.has_dash_after_mark and entry.signs == "N" and may_minus_trail {
+    return :doubtful(:negative)
   }
 
   if signs.size < convention.negatives.size { return :doubtful(:negative) }

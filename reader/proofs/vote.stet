@@ -4,7 +4,7 @@ spec fn is_about(question: Question, part: Part) -> Bool {
   match question {
     :has_a_vote => true
     :fits_format(_) | :needs_mark(_, _) => part == :format
-    :fits_negative(_) | :is_credit => part == :negative
+    :fits_negative(_) | :is_credit | :has_trailing_minus => part == :negative
     :fits_currency(_) | :names_currency(_) => part == :currency
   }
 }
