@@ -1,20 +1,32 @@
 // Times the package on a million entries from each of several kinds of source, and on tiny ones.
 
-import amounts { Report }
+import amounts { Report, Settings }
 import random { Rng }
 
 const entry_count = 1_000_000
 const rounds = 7
 
-type Source = bare | german | french | padded | ragged | wide | rates | huge | junk
+type Source =
+  | bare
+  | german
+  | french
+  | padded
+  | ragged
+  | wide
+  | rates
+  | huge
+  | junk
+  | sparse
+  | dashed
 
 fn main() {
   for source in Source.all {
     var rng = random.new(1), text = ""
     for _ in 0..entry_count { text.add("{entry(edit rng, source)}\n") }
     entries = text.lines()
-    lines_time = best_time(() => amounts.read_lines(text))
-    entries_time = best_time(() => amounts.read(entries))
+    settings = if source is :sparse | :dashed { column_settings() } else { Settings {} }
+    lines_time = best_time(() => amounts.read_lines(text, settings: settings))
+    entries_time = best_time(() => amounts.read(entries, settings: settings))
     Console.print("{source.name.pad_end(7)} read_lines {lines_time}, read {entries_time}")
   }
 
@@ -28,6 +40,16 @@ fn main() {
 
     nanoseconds = (Clock.monotonic() - start).micros() / 100
     Console.print("{size} entries: {nanoseconds} ns a source, {proof_count} proofs in all")
+  }
+}
+
+fn column_settings() -> Settings {
+  subtotals = List.filled_by(entry_count / 50, at => at * 50)
+  Settings {
+    skip_positions: subtotals,
+    skip_blanks: true,
+    dashes_are_zeros: true,
+    total: :last_entry,
   }
 }
 
@@ -46,6 +68,12 @@ fn entry(edit rng: Rng, source: Source) -> Text {
     :rates => "{whole}.{cents}{rng.below(100).zero_pad(2)}"
     :huge => "{(10.pow(15) + rng.below(10.pow(15))).with_commas()}.{cents}"
     :junk => "invoice {rng.next().hex(16)}"
+    :sparse => match rng.below(3) {
+      0 => ""
+      1 => " $ -   "
+      else => " $ {whole}.{cents} "
+    }
+    :dashed => if rng.chance(0.3) { "Fr. –.–" } else { "Fr. {whole.replace(",", "'")}.–" }
   }
 }
 
@@ -56,6 +84,7 @@ fn best_time(read: fn() -> Report) -> Text {
     report = read()
     best = min(best, Clock.monotonic() - start)
     if report.readings.size != entry_count { panic("every entry has a reading") }
+    if report.check() is :unchecked(:no_value(_)) { panic("every item of a column has a value") }
   }
 
   "{(F64(best.micros()) * 1000.0 / F64(entry_count)).to_fixed(1).pad_start(5)} ns an entry"
