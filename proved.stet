@@ -3,9 +3,10 @@
 
 part proofs/laws
 
-import ./amounts { Report, read, read_lines }
+import ./amounts { Report, Settings, read, read_lines }
 import ./reader/convention { Convention, DecimalMark, Format, Negative, Part, Problem, Reading }
 import ./reader/currencies
+import ./reader/dashes { is_for_cents, is_for_zero }
 import ./reader/digits { Magnitude, digits_of, leading, rank }
 import ./reader/layout { Clue, Layout, Sign, factor }
 import ./reader/lines { lines_of }
@@ -145,6 +146,13 @@ pub proof fn a_proof_fits_every_survivor(clue: Clue, survivors: Convention) {
       and survivors.currencies.all(name => name == currencies.names[at]))
 }
 
+// What the parser finds in each entry, or else that it's skipped.
+spec fn column(entries: [Str], settings: Settings) -> [Parsed] {
+  claim result.size == entries.size
+
+  settings.applied_to(entries.map(entry => parse(entry, settings.dashes())))
+}
+
 // Whether the entry's last `places` digits come after this format's decimal mark, and no other two
 // have that mark between them.
 spec fn has_places(entry: [u8], format: Format, places: Int) -> Bool {
@@ -170,56 +178,98 @@ spec fn says(entry: [u8], format: Format, cents: Int) -> Bool {
   }
 }
 
-pub proof fn nothing_is_rounded_or_guessed(entries: [Str], known: Convention, at: Size) {
+// Whether an entry has no digits, and has a dash or –.– but no other hyphen or parenthesis.
+spec fn is_dash_for_zero(entry: [u8]) -> Bool {
+  layout.has_no_digits(entry) and any start in 0..entry.size {
+    any end in 0..entry.size + 1 {
+      is_for_zero(entry, start, end) and layout.keeps_sign(entry, :unsigned, start, end)
+    }
+  }
+}
+
+// Whether this byte is part of an ending like ,- or /- that's straight after the last digit.
+spec fn is_dash_for_cents(entry: [u8], at: Int) -> Bool {
+  last = entry.find_last_where(byte => byte.is_digit()) else return false
+  any end in 0..entry.size + 1 { is_for_cents(entry, last + 1, end) and last < at < end }
+}
+
+pub proof fn nothing_is_rounded_or_guessed(
+  entries: [Str],
+  known: Convention,
+  settings: Settings,
+  at: Size,
+) {
   require at < entries.size
 
-  spec report = read(entries, known)
+  spec report = read(entries, known, settings)
   claim report.readings.size == entries.size
   claim if report.readings[at] is :cents(cents) {
     not report.convention.formats.is_empty()
-      and every format in report.convention.formats { says(entries[at], format, cents.abs()) }
+      and ((every format in report.convention.formats { says(entries[at], format, cents.abs()) })
+        or (settings.dashes_are_zeros and is_dash_for_zero(entries[at]) and cents == 0))
   }
 
   if report.readings[at] is :cents(cents) {
-    spec (entry, verdict) = (
-      parse(entries[at], :never_zeros),
-      report.verdict(entries.map(each => parse(each, :never_zeros)), known),
-    )
-    prove report.readings[at] == settling.final_reading(entry, verdict)
-    spec found = parsing.written_layout(entries[at], :never_zeros)
-    prove every format in report.convention.formats { says(entries[at], format, cents.abs()) } by {
-      a_layout_says_its_cents(entry, found, verdict, format, cents)
+    spec (entry, verdict) =
+      (parse(entries[at], settings.dashes()), report.verdict(column(entries, settings), known))
+    is_read_alone(report, entries, known, settings, at)
+    spec found = parsing.written_layout(entries[at], settings.dashes())
+    if found.start == found.end {
+      a_dash_is_worth_nothing(entry, found)
+    } else {
+      prove every format in report.convention.formats {
+        says(entries[at], format, cents.abs())
+      } by {
+        a_layout_says_its_cents(entry, found, verdict, format, cents)
+      }
     }
   }
 }
 
 // The harms, of the entries as they were written.
-pub proof fn only_zero_becomes_zero(entries: [Str], known: Convention, at: Size) {
-  require at < entries.size and read(entries, known).readings.get(at) == :cents(0)
-  claim entries[at].bytes.has('0') and not entries[at].bytes.any(byte => byte is '1'..='9')
+pub proof fn only_zero_becomes_zero(
+  entries: [Str],
+  known: Convention,
+  settings: Settings,
+  at: Size,
+) {
+  require at < entries.size and read(entries, known, settings).readings.get(at) == :cents(0)
+  claim entries[at].bytes.has('0') or (settings.dashes_are_zeros and is_dash_for_zero(entries[at]))
+  claim not entries[at].bytes.any(byte => byte is '1'..='9')
 
   spec all = digits_of(entries[at])
-  nothing_is_rounded_or_guessed(entries, known, at)
-  prove says(entries[at], read(entries, known).convention.formats[0], 0)
-  prove every k in 0..all.size { all[k] == '0' } by {
-    digits.more_digits_are_worth_more(all, k + 1, all.size)
+  nothing_is_rounded_or_guessed(entries, known, settings, at)
+  if not (settings.dashes_are_zeros and is_dash_for_zero(entries[at])) {
+    prove says(entries[at], read(entries, known, settings).convention.formats[0], 0)
+    prove every k in 0..all.size { all[k] == '0' } by {
+      digits.more_digits_are_worth_more(all, k + 1, all.size)
+    }
   }
 }
 
-pub proof fn a_minus_or_a_parenthesis_is_never_lost(entries: [Str], known: Convention, at: Size) {
-  require at < entries.size and entries[at].bytes.any(byte => byte is '-' | '(' | ')')
+pub proof fn a_minus_or_a_parenthesis_is_never_lost(
+  entries: [Str],
+  known: Convention,
+  settings: Settings,
+  at: Size,
+  sign_at: Size,
+) {
+  require at < entries.size and entries[at].bytes.get(sign_at) is some('-' | '(' | ')')
+  require not (settings.dashes_are_zeros and is_dash_for_cents(entries[at], sign_at))
 
-  spec report = read(entries, known)
+  spec report = read(entries, known, settings)
   claim if report.readings.get(at) is some(:cents(cents)) { cents <= 0 }
 
   if report.readings[at] is :cents(_) {
-    spec (entry, verdict) = (
-      parse(entries[at], :never_zeros),
-      report.verdict(entries.map(each => parse(each, :never_zeros)), known),
-    )
-    prove report.readings[at] == settling.final_reading(entry, verdict)
-    spec found = parsing.written_layout(entries[at], :never_zeros)
-    if entry.unsigned is :cents(magnitude) {
+    spec (entry, verdict) =
+      (parse(entries[at], settings.dashes()), report.verdict(column(entries, settings), known))
+    is_read_alone(report, entries, known, settings, at)
+    spec found = parsing.written_layout(entries[at], settings.dashes())
+    if found.start == found.end {
+      a_dash_is_worth_nothing(entry, found)
+    } else if entry.unsigned is :cents(magnitude) {
+      prove found.entry.find_last_where(byte => byte.is_digit()) == found.end - 1
+      prove not (found.end <= sign_at < found.end + found.filler_size)
       a_debt_never_becomes_an_asset(found.clue, magnitude, verdict)
     }
   }
@@ -231,54 +281,70 @@ spec fn agree(a: Report, a_at: Int, b: Report, b_at: Int) -> Bool {
     and every part: Part { a.proving(part).has(a_at) == b.proving(part).has(b_at) }
 }
 
-pub proof fn order_changes_nothing_else(entries: [Str], shuffled: [Str], known: Convention) {
-  require is_permutation(entries, shuffled)
+// Whether these are the same entries, and those at the positions to skip haven't moved.
+spec fn is_reordering(entries: [Str], shuffled: [Str], settings: Settings) -> Bool {
+  is_permutation(entries, shuffled)
+    and every at in settings.skip_positions { entries.get(at) == shuffled.get(at) }
+}
 
-  spec (a, b) = (read(entries, known), read(shuffled, known))
+pub proof fn order_changes_nothing_else(
+  entries: [Str],
+  shuffled: [Str],
+  known: Convention,
+  settings: Settings,
+) {
+  require is_reordering(entries, shuffled, settings)
+
+  spec (a, b) = (read(entries, known, settings), read(shuffled, known, settings))
+  spec skips = settings.skip_positions
   claim a.convention == b.convention
   claim every from in 0..entries.size {
     every to in 0..shuffled.size {
-      if entries[from] == shuffled[to] { agree(a, from, b, to) }
+      if entries[from] == shuffled[to] and skips.has(from) == skips.has(to) {
+        agree(a, from, b, to)
+      }
     }
   }
 
-  reports_agree(
-    a,
-    entries.map(entry => parse(entry, :never_zeros)),
-    b,
-    shuffled.map(entry => parse(entry, :never_zeros)),
-    known,
-  )
+  columns_are_reordered(entries, shuffled, settings)
+  reports_agree(a, column(entries, settings), b, column(shuffled, settings), known)
 }
 
-pub proof fn lines_are_read_as_entries(text: [u8], entries: [Str], known: Convention) {
+pub proof fn lines_are_read_as_entries(
+  text: [u8],
+  entries: [Str],
+  known: Convention,
+  settings: Settings,
+) {
   spec written = lines_of(text.strip_prefix("\u{feff}") else text)
 
   require written.size == entries.size
     and every at in 0..entries.size { written[at] == entries[at].bytes }
 
-  spec (a, b) = (read_lines(text, known), read(entries, known))
-  claim a.convention == b.convention and a.readings.size == entries.size
+  spec (a, b) = (read_lines(text, known, settings), read(entries, known, settings))
+  claim a.convention == b.convention and a.readings.size == entries.size and a.total == b.total
   claim every at in 0..entries.size { agree(a, at, b, at) }
 
-  spec parsed = entries.map(entry => parse(entry, :never_zeros))
-  prove written.map(line => parse(line, :never_zeros)) == parsed
+  spec parsed = column(entries, settings)
+  prove written.map(line => parse(line, settings.dashes()))
+    == entries.map(entry => parse(entry, settings.dashes()))
   reports_agree(a, parsed, b, parsed, known)
 }
 
-pub proof fn every_misfit_is_reported(entries: [Str], known: Convention, at: Size) {
+pub proof fn every_misfit_is_reported(
+  entries: [Str],
+  known: Convention,
+  settings: Settings,
+  at: Size,
+) {
   require at < entries.size
 
-  spec report = read(entries, known)
+  spec (report, entry) = (read(entries, known, settings), column(entries, settings)[at])
   claim report.conflicts().has(at)
-    == (parse(entries[at], :never_zeros).finding is :clue(clue)
-      and is_misfit(clue, report.convention))
+    == (entry.finding is :clue(clue) and is_misfit(clue, report.convention))
   claim report.conflicts().has(at) == (report.readings.get(at) is some(:conflict(_)))
 
-  spec (entry, verdict) = (
-    parse(entries[at], :never_zeros),
-    report.verdict(entries.map(each => parse(each, :never_zeros)), known),
-  )
+  spec verdict = report.verdict(column(entries, settings), known)
   prove report.readings[at] == settling.final_reading(entry, verdict)
   conflicts_are_listed(report, at)
   if entry.finding is :clue(clue) {
@@ -292,62 +358,69 @@ pub proof fn every_misfit_is_reported(entries: [Str], known: Convention, at: Siz
 pub proof fn a_thousandfold_error_is_never_risked(
   entries: [Str],
   known: Convention,
+  settings: Settings,
   at: Size,
   other: Size,
   mark: DecimalMark,
 ) {
+  spec parsed = column(entries, settings)
+
   require at < entries.size and other < entries.size
-  require parse(entries[at], :never_zeros).finding is :clue(clue) and clue.fit.is_ambiguous()
-  require parse(entries[other], :never_zeros).finding is :clue(shown)
+  require parsed[at].finding is :clue(clue) and clue.fit.is_ambiguous()
+  require parsed[other].finding is :clue(shown)
     and vote.says_yes(shown, :needs_mark(mark, known.formats))
 
-  spec report = read(entries, known)
+  spec report = read(entries, known, settings)
   claim if report.readings.get(at) is some(:cents(_)) {
     report.convention.formats.any(format => format.decimal_mark == mark)
   }
 
-  spec parsed = entries.map(each => parse(each, :never_zeros))
   prove report.readings[at] == settling.final_reading(parsed[at], report.verdict(parsed, known))
-  prove parsed[other] == parse(entries[other], :never_zeros)
   prove answer(parsed, :needs_mark(mark, known.formats)) > 0
 }
 
 // Whatever the other entries are, 1,000 is worth all its digits in whole units, or has no value,
 // until the caller rules out every format that reads it so.
-pub proof fn thousands_never_shrink(entries: [Str], known: Convention, at: Size, format: Format) {
+pub proof fn thousands_never_shrink(
+  entries: [Str],
+  known: Convention,
+  settings: Settings,
+  at: Size,
+  format: Format,
+) {
   require at < entries.size and vote.allows(known.formats, format)
-  require parse(entries[at], :never_zeros).finding is :clue(clue) and clue.fit.as_whole.has(format)
+  require parse(entries[at], settings.dashes()).finding is :clue(clue)
+    and clue.fit.as_whole.has(format)
 
-  spec (report, all) = (read(entries, known), digits_of(entries[at]))
+  spec (report, all) = (read(entries, known, settings), digits_of(entries[at]))
   claim if report.readings.get(at) is some(:cents(cents)) {
     cents.abs() == 100 * leading(all, all.size)
   }
 
   if report.readings[at] is :cents(cents) {
-    spec (entry, verdict) = (
-      parse(entries[at], :never_zeros),
-      report.verdict(entries.map(each => parse(each, :never_zeros)), known),
-    )
-    prove report.readings[at] == settling.final_reading(entry, verdict)
-    a_whole_number_has_no_places(parsing.written_layout(entries[at], :never_zeros), format)
+    spec entry = parse(entries[at], settings.dashes())
+    is_read_alone(report, entries, known, settings, at)
+    a_whole_number_has_no_places(parsing.written_layout(entries[at], settings.dashes()), format)
     digits.worth_is_exact(all, all.size)
     prove entry.unsigned is :cents(magnitude) and magnitude == cents.abs()
   }
 }
 
 // Whatever the other entries are, –.50 has no value until the caller rules out every other style.
-pub proof fn a_dash_is_never_guessed_at(entries: [Str], known: Convention, at: Size) {
+pub proof fn a_dash_is_never_guessed_at(
+  entries: [Str],
+  known: Convention,
+  settings: Settings,
+  at: Size,
+) {
   require at < entries.size
-  require parse(entries[at], :never_zeros).finding is :clue(clue) and clue.sign == :minus_or_zero
+  require parse(entries[at], settings.dashes()).finding is :clue(clue)
+    and clue.sign == :minus_or_zero
 
-  spec report = read(entries, known)
+  spec report = read(entries, known, settings)
   claim if report.readings.get(at) is some(:cents(cents)) {
     cents <= 0 and every style: Negative { known.negatives.has(style) == (style == :leading_minus) }
   }
 
-  spec (entry, verdict) = (
-    parse(entries[at], :never_zeros),
-    report.verdict(entries.map(each => parse(each, :never_zeros)), known),
-  )
-  prove report.readings[at] == settling.final_reading(entry, verdict)
+  is_read_alone(report, entries, known, settings, at)
 }

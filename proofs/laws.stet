@@ -1,5 +1,54 @@
 part of proved
 
+proof fn is_read_alone(
+  report: Report,
+  entries: [Str],
+  known: Convention,
+  settings: Settings,
+  at: Size,
+) {
+  require at < entries.size and report.is_of(column(entries, settings), known)
+
+  spec entry = parse(entries[at], settings.dashes())
+  claim report.readings[at]
+    == if settings.skip_positions.has(at)
+        or (settings.skip_blanks and entry.finding == :malformed(:blank)) {
+          Reading.skipped
+        } else {
+          settling.final_reading(entry, report.verdict(column(entries, settings), known))
+        }
+}
+
+proof fn a_dash_is_worth_nothing(entry: Parsed, found: Layout) {
+  require entry.comes_from(found) and found.start == found.end
+  claim entry.unsigned == :cents(0) and found.filler_size > 0 and is_dash_for_zero(found.entry)
+
+  prove digits_of(found.entry) == []
+  prove rank(found.entry, found.decimal_at) == 0
+}
+
+proof fn columns_are_reordered(entries: [Str], shuffled: [Str], settings: Settings) {
+  require is_reordering(entries, shuffled, settings)
+  claim is_permutation(column(entries, settings), column(shuffled, settings))
+
+  spec unskipped = Settings { ..settings, skip_positions: [] }
+  skipping_keeps_a_permutation(
+    column(entries, unskipped),
+    column(shuffled, unskipped),
+    settings.skip_positions,
+  )
+}
+
+proof fn skipping_keeps_a_permutation(a: [Parsed], b: [Parsed], positions: [Int]) {
+  require is_permutation(a, b) and every at in positions { a.get(at) == b.get(at) }
+  claim is_permutation(parsing.skipping(a, positions), parsing.skipping(b, positions))
+  decreases positions.size
+
+  if positions.size > 0 {
+    skipping_keeps_a_permutation(a, b, positions[..positions.size - 1])
+  }
+}
+
 proof fn a_layout_says_its_cents(
   entry: Parsed,
   found: Layout,
@@ -7,7 +56,9 @@ proof fn a_layout_says_its_cents(
   format: Format,
   cents: Int,
 ) {
-  require entry.comes_from(found) and verdict.survivors.formats.has(format)
+  require entry.comes_from(found)
+    and found.start < found.end
+    and verdict.survivors.formats.has(format)
   require rule(found.clue, verdict).apply(entry.unsigned) is :cents(value) and value == cents
   claim says(found.entry, format, cents.abs())
 
@@ -34,7 +85,7 @@ proof fn a_layout_has_its_places(found: Layout, format: Format, mark_at: Int) {
   spec count = digits_of(text).size
   spec is_thousandths = fit.is_ambiguous() and fit.as_decimal.has(format)
 
-  require found.is_true() and fit.has(format)
+  require found.is_true() and found.start < found.end and fit.has(format)
   require mark_at == if is_thousandths { found.end - 4 } else { found.decimal_at }
 
   claim count > 0

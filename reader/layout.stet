@@ -78,7 +78,9 @@ pub spec fn Layout.is_true(self) -> Bool {
 
 pub spec fn Layout.has_number(self) -> Bool {
   if @start == @end {
-    return is_for_zero(@entry, @end, @end + @filler_size) and has_no_digits(@entry)
+    return is_for_zero(@entry, @end, @end + @filler_size)
+      and has_no_digits(@entry)
+      and @clue.sign == :unsigned
   }
 
   has_all_digits(@entry, @start, @end)
@@ -165,7 +167,12 @@ pub fn of_entry(entry: [u8], edit marks: List<Mark>, dashes: Dashes = :never_zer
 // is read again, with its zeros written out.
 fn of_dashes(entry: [u8], dashes: Dashes, problem: Problem) -> Layout fails Problem {
   from entry
+  proved require problem != :no_digits or has_no_digits(entry)
+  claim never panics
+  claim terminates
   claim if succeeds { result.entry == entry and result.is_true() }
+  claim if dashes == :never_zeros or problem == :blank { fails }
+  claim if fails later { (later == :blank) == (problem == :blank) }
 
   if dashes == :never_zeros or problem == :blank { fail problem }
   if problem == :no_digits { return of_dash_for_zero(entry) else fail problem }
@@ -173,6 +180,11 @@ fn of_dashes(entry: [u8], dashes: Dashes, problem: Problem) -> Layout fails Prob
 }
 
 fn of_dash_for_zero(entry: [u8]) -> Layout? {
+  proved require has_no_digits(entry)
+  claim never panics
+  claim terminates
+  claim if result is some(found) { found.entry == entry and found.is_true() }
+
   filler = try for_zero(entry)
   written = filler.written_out(entry, "0")
   found = of_marks(written, marks_of(written)) catch _ { return none }
@@ -193,6 +205,10 @@ fn of_dash_for_zero(entry: [u8]) -> Layout? {
 fn of_dashes_for_cents(entry: [u8], filler: Filler) -> Layout fails Problem {
   proved require is_for_cents(entry, filler.start, filler.end)
   proved require entry.find_last_where(byte => byte.is_digit()) == filler.start - 1
+  claim never panics
+  claim terminates
+  claim if succeeds { result.entry == entry and result.is_true() }
+  claim if fails problem { problem != :blank }
 
   end = filler.start
   written = filler.written_out(entry, if entry[end] == ',' { ",0" } else { ".0" })
@@ -220,8 +236,10 @@ inline fn of_marks(entry: [u8], marks: [Mark]) -> Layout fails Problem {
   }
 
   claim if entry.is_empty() { fails :blank }
+  claim if fails :blank | :no_digits { has_no_digits(entry) }
 
   first_digits = marks.find_where(mark => mark.kind == :digits) else {
+    proof every_digit_is_marked(entry, marks)
     fail if marks.all(is_blank) { Problem.blank } else { Problem.no_digits }
   }
 

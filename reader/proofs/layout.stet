@@ -37,6 +37,15 @@ pub proof fn padding_doesnt_move_marks(found: Layout, text: [u8], offset: Int) {
   claim found.moved(text, offset).is_true()
 }
 
+proof fn every_digit_is_marked(entry: [u8], marks: [Mark]) {
+  require cover(marks, entry, entry.size) and every mark in marks { mark.kind != :digits }
+  claim has_no_digits(entry)
+
+  prove every at in 0..entry.size { not entry[at].is_digit() } by {
+    each_byte_has_its_mark(marks, entry, at)
+  }
+}
+
 proof fn number_has_all_digits(entry: [u8], marks: [Mark], first: Int, last: Int) {
   require cover(marks, entry, entry.size) and 0 <= first <= last < marks.size
   require every k in 0..marks.size {
