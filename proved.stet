@@ -1,9 +1,9 @@
 // Laws about `read`, in terms of the entries as they were written, and about the step that decides
 // whether one is converted. This file is only here for its proofs.
 
-part proofs/laws
+part proofs/columns, proofs/laws
 
-import ./amounts { Report, Settings, read, read_lines }
+import ./amounts { Report, Settings, StatedTotal, read, read_lines }
 import ./reader/convention { Convention, DecimalMark, Format, Negative, Part, Problem, Reading }
 import ./reader/currencies
 import ./reader/dashes { is_for_cents, is_for_zero }
@@ -423,4 +423,146 @@ pub proof fn a_dash_is_never_guessed_at(
   }
 
   is_read_alone(report, entries, known, settings, at)
+}
+
+// 12,- has no value if the caller lists the trailing minus, or lists no style and an entry has one.
+pub proof fn a_trailing_minus_is_never_taken_for_zeros(
+  entries: [Str],
+  known: Convention,
+  settings: Settings,
+  at: Size,
+  other: Size,
+) {
+  spec parsed = column(entries, settings)
+
+  require at < entries.size and other < entries.size
+  require parsed[at].finding is :clue(clue) and clue.sign == :zeros_or_minus
+  require known.negatives.has(:trailing_minus)
+    or (known.negatives.is_empty()
+      and parsed[other].finding is :clue(shown)
+      and shown.sign == :trailing_minus)
+
+  spec report = read(entries, known, settings)
+  claim report.readings.get(at) is some(:conflict(_) | :doubtful(:format | :negative))
+
+  prove report.readings[at] == settling.final_reading(parsed[at], report.verdict(parsed, known))
+  prove report.verdict(parsed, known).may_minus_trail
+}
+
+pub proof fn only_what_was_asked_is_skipped(
+  entries: [Str],
+  known: Convention,
+  settings: Settings,
+  at: Size,
+) {
+  require at < entries.size
+
+  spec (report, usual) = (read(entries, known, settings), read(entries, known))
+  spec is_skipped = report.readings.get(at) == :skipped
+  claim is_skipped
+    == (settings.skip_positions.has(at)
+      or (settings.skip_blanks and usual.readings.get(at) == :unreadable(:blank)))
+  claim if is_skipped {
+    every part: Part { not report.proving(part).has(at) }
+  }
+
+  is_read_alone(report, entries, known, settings, at)
+  is_read_alone(usual, entries, known, Settings {}, at)
+  leaves_nothing_if_skipped(report, entries, known, settings, at)
+  parsing.dashes_make_no_blanks(entries[at], settings.dashes())
+}
+
+pub proof fn what_is_skipped_changes_nothing(
+  entries: [Str],
+  others: [Str],
+  known: Convention,
+  settings: Settings,
+) {
+  spec (a, b) = (read(entries, known, settings), read(others, known, settings))
+
+  require entries.size == others.size and every at in 0..entries.size {
+    entries[at] == others[at] or (a.readings.get(at) == :skipped and b.readings.get(at) == :skipped)
+  }
+
+  // Every other answer is worked out from these.
+  claim a.readings == b.readings and a.convention == b.convention and a.total == b.total
+  claim every part: Part { a.proving(part) == b.proving(part) }
+
+  columns_are_alike(a, entries, b, others, known, settings)
+  one_column_has_one_report(a, b, column(entries, settings), known)
+}
+
+pub proof fn the_total_changes_no_reading(entries: [Str], known: Convention, settings: Settings) {
+  spec (a, b) =
+    (read(entries, known, settings), read(entries, known, Settings { ..settings, total: none }))
+  claim a.readings == b.readings and a.convention == b.convention
+
+  one_column_has_one_report(a, b, column(entries, settings), known)
+}
+
+// The total and the items, from NOTES.md. The code finds them its own way, so a slip in one shows.
+spec fn is_total(readings: [Reading], total: StatedTotal?, at: Int) -> Bool {
+  total == :last_entry
+    and 0 <= at < readings.size
+    and readings[at] != :skipped
+    and every later in at + 1..readings.size { readings[later] == :skipped }
+}
+
+spec fn is_item(readings: [Reading], total: StatedTotal?, at: Int) -> Bool {
+  0 <= at < readings.size and readings[at] != :skipped and not is_total(readings, total, at)
+}
+
+spec fn item_value(readings: [Reading], total: StatedTotal?, at: Int) -> Int {
+  if is_item(readings, total, at) and readings[at] is :cents(cents) { cents } else { 0 }
+}
+
+spec fn adds_up(readings: [Reading], total: StatedTotal?) -> Bool {
+  sum = range_list(0, readings.size).sum(at => item_value(readings, total, at))
+  (every at in 0..readings.size {
+    if is_item(readings, total, at) { readings[at] is :cents(_) }
+  })
+    and sum.abs() <= Int.max_value()
+    and ((total is some(:cents(given)) and given == sum) or any at in 0..readings.size {
+      is_total(readings, total, at) and readings[at] is :cents(written) and written == sum
+    })
+}
+
+pub proof fn a_column_agrees_only_if_it_adds_up(
+  entries: [Str],
+  known: Convention,
+  settings: Settings,
+) {
+  spec report = read(entries, known, settings)
+  claim (report.check() == :agrees) == adds_up(report.readings, settings.total)
+
+  agrees_if_it_adds_up(report)
+}
+
+pub proof fn order_changes_no_sum(
+  entries: [Str],
+  shuffled: [Str],
+  known: Convention,
+  settings: Settings,
+) {
+  spec (a, b) = (read(entries, known, settings), read(shuffled, known, settings))
+
+  require is_reordering(entries, shuffled, settings)
+  require every at in 0..entries.size {
+    is_item(a.readings, settings.total, at) or entries.get(at) == shuffled.get(at)
+  }
+
+  claim (a.sum() succeeds) == (b.sum() succeeds)
+  claim if a.sum() returns sum { b.sum() == sum }
+  claim (a.check() == :agrees) == (b.check() == :agrees)
+
+  spec (one, other) = (column(entries, settings), column(shuffled, settings))
+  columns_are_reordered(entries, shuffled, settings)
+  reports_agree(a, one, b, other, known)
+  prove every at in 0..entries.size {
+    is_item(a.readings, a.total, at) or a.readings[at] == b.readings[at]
+  } by {
+    prove is_item(a.readings, a.total, at) or one[at] == other[at]
+  }
+
+  reordered_items_add_up_alike(a, b)
 }

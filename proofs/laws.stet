@@ -123,7 +123,8 @@ proof fn reports_agree(
   require a.is_of(a_entries, known)
     and b.is_of(b_entries, known)
     and is_permutation(a_entries, b_entries)
-  claim a.convention == b.convention
+  claim a.convention == b.convention and a.verdict(a_entries, known) == b.verdict(b_entries, known)
+  claim is_permutation(a.readings, b.readings)
   claim every from in 0..a_entries.size {
     every to in 0..b_entries.size {
       if a_entries[from] == b_entries[to] { agree(a, from, b, to) }

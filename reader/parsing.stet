@@ -42,6 +42,10 @@ pub const padding = ascii_set(" \t\r\n")
 
 pub spec fn parse(padded: [u8], dashes: Dashes) -> Parsed {
   opaque
+
+  claim result.finding != :skipped and result.unsigned != :skipped
+  claim (result.unsigned == :unreadable(:blank)) == (result.finding == :malformed(:blank))
+
   entry = if padded.size < row_size { padded } else { padded.trim_chars(padding) }
   if entry.size < row_size {
     parse_row(shape.row_of(entry), dashes)

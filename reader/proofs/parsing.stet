@@ -54,3 +54,8 @@ spec fn short_layout(entry: [u8], dashes: Dashes) -> Layout {
   prove digits_of(row[entry.size..]) == []
   Layout { ..found, entry }
 }
+
+pub proof fn dashes_make_no_blanks(entry: [u8], dashes: Dashes) {
+  claim (parse(entry, dashes).finding == :malformed(:blank))
+    == (parse(entry, :never_zeros).finding == :malformed(:blank))
+}

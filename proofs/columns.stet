@@ -1,0 +1,111 @@
+part of proved
+
+proof fn leaves_nothing_if_skipped(
+  report: Report,
+  entries: [Str],
+  known: Convention,
+  settings: Settings,
+  at: Int,
+) {
+  require 0 <= at < entries.size and report.is_of(column(entries, settings), known)
+  claim if report.readings[at] == :skipped { column(entries, settings)[at] == parsing.skipped }
+  claim if report.readings[at] == :skipped {
+    every part: Part { not report.proving(part).has(at) }
+  }
+
+  is_read_alone(report, entries, known, settings, at)
+}
+
+proof fn columns_are_alike(
+  a: Report,
+  entries: [Str],
+  b: Report,
+  others: [Str],
+  known: Convention,
+  settings: Settings,
+) {
+  spec (one, other) = (column(entries, settings), column(others, settings))
+
+  require a.is_of(one, known) and b.is_of(other, known)
+  require entries.size == others.size and every at in 0..entries.size {
+    entries[at] == others[at] or (a.readings.get(at) == :skipped and b.readings.get(at) == :skipped)
+  }
+
+  claim one == other
+
+  prove every at in 0..entries.size { one[at] == other[at] } by {
+    leaves_nothing_if_skipped(a, entries, known, settings, at)
+    leaves_nothing_if_skipped(b, others, known, settings, at)
+  }
+}
+
+proof fn one_column_has_one_report(a: Report, b: Report, entries: [Parsed], known: Convention) {
+  require a.is_of(entries, known) and b.is_of(entries, known)
+  claim a.readings == b.readings and a.convention == b.convention
+  claim every part: Part { a.proving(part) == b.proving(part) }
+
+  reports_agree(a, entries, b, entries, known)
+}
+
+proof fn items_are_above_the_total(report: Report) {
+  spec (readings, end) = (report.readings, report.above_total().size)
+  claim every at in 0..readings.size { is_total(readings, report.total, at) == (at == end) }
+  claim every at in 0..readings.size {
+    is_item(readings, report.total, at) == (at < end and readings[at] != :skipped)
+  }
+}
+
+proof fn values_are_the_items(readings: [Reading], total: StatedTotal?, end: Int, count: Int) {
+  require 0 <= end <= readings.size and 0 <= count <= readings.size
+  require every at in 0..readings.size {
+    is_item(readings, total, at) == (at < end and readings[at] != :skipped)
+  }
+
+  claim range_list(0, count).sum(at => item_value(readings, total, at))
+    == amounts.values_in(readings[..min(count, end)]).sum()
+  decreases count
+
+  if count > 0 { values_are_the_items(readings, total, end, count - 1) }
+}
+
+proof fn agrees_if_it_adds_up(report: Report) {
+  claim (report.check() == :agrees) == adds_up(report.readings, report.total)
+
+  items_are_above_the_total(report)
+  values_are_the_items(
+    report.readings,
+    report.total,
+    report.above_total().size,
+    report.readings.size,
+  )
+}
+
+proof fn reordered_items_add_up_alike(a: Report, b: Report) {
+  require a.total == b.total and is_permutation(a.readings, b.readings)
+  require every at in 0..a.readings.size {
+    is_item(a.readings, a.total, at) or a.readings.get(at) == b.readings.get(at)
+  }
+
+  claim a.total_reading() == b.total_reading()
+  claim amounts.are_converted(a.readings) == amounts.are_converted(b.readings)
+  claim amounts.are_converted(a.above_total()) == amounts.are_converted(b.above_total())
+  claim amounts.values_in(a.above_total()).sum() == amounts.values_in(b.above_total()).sum()
+
+  spec end = a.above_total().size
+  items_are_above_the_total(a)
+  prove a.readings[end..] == b.readings[end..]
+  prove a.total_position() == b.total_position()
+  prove a.readings == a.readings[..end] + a.readings[end..]
+  prove b.readings == b.readings[..end] + b.readings[end..]
+  prove is_permutation(a.readings[..end], b.readings[..end])
+  values_are_summed_one_by_one(a.above_total())
+  values_are_summed_one_by_one(b.above_total())
+}
+
+proof fn values_are_summed_one_by_one(readings: [Reading]) {
+  claim amounts.values_in(readings).sum()
+    == readings.sum(reading => if reading is :cents(cents) { cents } else { 0 })
+  decreases readings.size
+
+  if readings.size > 0 { values_are_summed_one_by_one(readings[..readings.size - 1]) }
+}
