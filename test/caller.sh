@@ -19,10 +19,21 @@ fn main() {
   Console.print("{amounts.read(["1.234,50", "2.500", "87,10-"]).all_cents()}")
   report = amounts.read_lines("1,5\n2,5\n3.5\n", amounts.Convention { negatives: [:debit] })
   Console.print("{report.proofs(:format)} {report.conflicts()}")
+
+  settings = amounts.Settings {
+    skip_positions: [0],
+    skip_blanks: true,
+    dashes_are_zeros: true,
+    total: :last_entry,
+  }
+
+  column = amounts.read_lines("2026\n12,-\n\n-\n0,50\n12,50\n", settings: settings)
+  Console.print("{column.sum()} {column.check()}")
 }
 END
 
 # A caller has neither this machine's cache nor proofs/found, and doesn't search as long.
 stet prove --fresh src/main.stet
 test "$(stet run src/main.stet)" = "[123450, 250000, -8710]
-[0, 1] [2]"
+[0, 1] [2]
+1250 agrees"

@@ -1,6 +1,6 @@
 // Makes up clients who write known amounts, so that the right answers don't come from any parser.
 
-import amounts { Convention, Format, Negative, Reading }
+import amounts { Convention, Difference, Format, Negative, Reading, Settings }
 import random { Rng }
 import ./matching
 import ./outcome { outcome_of }
@@ -102,6 +102,29 @@ test "a client's amounts are read as they were meant, or left in doubt" (seed: I
 
   known = Convention { formats: [client.format], negatives: [client.negative] }
   expect amounts.read(borrowed(entries), known).all_cents() == meant
+}
+
+test "a client's column agrees in any order, unless its total is out" (seed: Int) {
+  var rng = random.new(seed)
+  client = any_client(edit rng)
+  known = Convention { formats: [client.format], negatives: [client.negative] }
+  settings = Settings {
+    skip_positions: [0],
+    skip_blanks: true,
+    dashes_are_zeros: true,
+    total: :last_entry,
+  }
+
+  meant = List.filled_by(rng.below(12), _ => any_cents(edit rng, 17))
+  sum = meant.sum()
+  var items = meant.map(cents => client.write(edit rng, cents)) + ["", "{client.currency} -"]
+
+  for total in [sum - 1, sum, sum + 1] {
+    rng.shuffle(edit items)
+    entries = ["2026"] + items + [client.write(edit rng, total), ""]
+    check = amounts.read(borrowed(entries), known, settings).check()
+    expect check == if total == sum { :agrees } else { :differs(Difference { sum, total }) }
+  }
 }
 
 // A single stray entry is likelier to go undisputed than many different ones are.

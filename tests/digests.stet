@@ -1,7 +1,7 @@
 // Prints a digest of the results for each source of the year-end import, and for some that are cut
 // into pieces in unusual ways. The argument says who reads them: `plain`, `read` or `read_lines`.
 
-import amounts { Convention }
+import amounts { Convention, Settings }
 import parallel
 import ../bench/practice
 import ./outcome { Outcome, outcome_of }
@@ -15,15 +15,29 @@ fn main() {
 
   // This gives 1,230 three places, so that every such reading has to be revised.
   decimal_comma = Convention { formats: [:point_comma] }
-  lines = digests(reader, texts, Convention {}) + digests(reader, unusual_sources(), decimal_comma)
+  var lines =
+    digests(reader, texts, Convention {}) + digests(reader, unusual_sources(), decimal_comma)
+  column = Settings {
+    skip_positions: [0, 1498, 4999, 8192, 8193, 65_533, 65_534, 65_536],
+    skip_blanks: true,
+    dashes_are_zeros: true,
+    total: :last_entry,
+  }
+
+  lines += digests(reader, unusual_sources() + long_columns(), Convention {}, column)
   for at, line in lines { Console.print("source {at}: {line}") }
 }
 
-fn digests(reader: Reader, texts: [Text], known: Convention) -> List<Text> {
+fn digests(
+  reader: Reader,
+  texts: [Text],
+  known: Convention,
+  settings: Settings = Settings {},
+) -> List<Text> {
   match reader {
-    :plain => parallel.map(texts, text => digest(plain.read(text.lines(), known)))
-    :read => texts.map(text => digest(outcome_of(amounts.read(text.lines(), known))))
-    :read_lines => texts.map(text => digest(outcome_of(amounts.read_lines(text, known))))
+    :plain => parallel.map(texts, text => digest(plain.read(text.lines(), known, settings)))
+    :read => texts.map(text => digest(outcome_of(amounts.read(text.lines(), known, settings))))
+    :read_lines => texts.map(text => digest(outcome_of(amounts.read_lines(text, known, settings))))
   }
 }
 
@@ -37,6 +51,12 @@ fn unusual_sources() -> List<Text> {
   short_lines = ["\n".repeat(300_000), "7\n\n-\n1,5\n".repeat(100_000)]
   long_lines = ["{" ".repeat(200_000)}1,50\n".repeat(3), "1{",234".repeat(50_000)}"]
   late + short_lines + long_lines
+}
+
+// Only the total can have the trailing minus that puts every dash for cents in doubt.
+fn long_columns() -> List<Text> {
+  items = "1.234,-\n\n € -   \n-45,–– €\n—,—\n2.500\n\n".repeat(20_000)
+  ["87,10", "87,10-"].map(total => "Amount\n{items}{total}{"\n".repeat(40_000)}")
 }
 
 fn digest(outcome: Outcome) -> Text {
@@ -56,7 +76,13 @@ fn digest(outcome: Outcome) -> Text {
     for position in positions { mix(edit hash, position) }
   }
 
+  column = outcome.column
+  if column.values is :all(values) {
+    for value in values { mix(edit hash, value) }
+  }
+
   "{outcome.readings.size} readings, digest {hash.hex(16)}, {outcome.convention}"
+    + ", sum {column.sum}, {column.check}"
 }
 
 fn mix(edit hash: u64, number: Int) {
