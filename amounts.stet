@@ -230,9 +230,7 @@ pub fn Report.sum(self) -> Int fails Unconverted | SumTooLarge {
 
   var sum: i128 = 0
   for position, reading in @above_total() {
-    invariant are_converted(@above_total()[..position])
     invariant sum == values_in(@above_total()[..position]).sum()
-    invariant position * Int.min_value() <= sum <= position * Int.max_value()
 
     if reading == :skipped { continue }
     :cents(value) = reading else fail Unconverted { position, reading }

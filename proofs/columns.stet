@@ -71,6 +71,7 @@ proof fn values_are_the_items(readings: [Reading], total: StatedTotal?, end: Int
 proof fn agrees_if_it_adds_up(report: Report) {
   claim (report.check() == :agrees) == adds_up(report.readings, report.total)
 
+  // This ties the laws' own statement of the items to the one in the code.
   items_are_above_the_total(report)
   values_are_the_items(
     report.readings,
@@ -92,12 +93,13 @@ proof fn reordered_items_add_up_alike(a: Report, b: Report) {
   claim amounts.values_in(a.above_total()).sum() == amounts.values_in(b.above_total()).sum()
 
   spec end = a.above_total().size
-  items_are_above_the_total(a)
   prove a.readings[end..] == b.readings[end..]
   prove a.total_position() == b.total_position()
   prove a.readings == a.readings[..end] + a.readings[end..]
   prove b.readings == b.readings[..end] + b.readings[end..]
   prove is_permutation(a.readings[..end], b.readings[..end])
+
+  // A plain sum over each list is known not to depend on its order.
   values_are_summed_one_by_one(a.above_total())
   values_are_summed_one_by_one(b.above_total())
 }

@@ -22,9 +22,6 @@ proof fn is_read_alone(
 proof fn a_dash_is_worth_nothing(entry: Parsed, found: Layout) {
   require entry.comes_from(found) and found.start == found.end
   claim entry.unsigned == :cents(0) and found.filler_size > 0 and is_dash_for_zero(found.entry)
-
-  prove digits_of(found.entry) == []
-  prove rank(found.entry, found.decimal_at) == 0
 }
 
 proof fn columns_are_reordered(entries: [Str], shuffled: [Str], settings: Settings) {

@@ -149,9 +149,7 @@ inline fn scan_each(source: Source, dashes: Dashes, entry_count: Size, count: In
 pub fn Pieces.skip(edit self, positions: [Int]) {
   claim @entries == skipping(old @entries, positions)
 
-  for done, position in positions {
-    invariant @entries == skipping(old @entries, positions[..done])
-
+  for position in positions {
     if 0 <= position < @readings.size { @skip_one(position) }
   }
 }

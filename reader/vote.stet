@@ -202,7 +202,6 @@ fn Ballots.may_minus_trail(self, known: Convention) -> Bool {
   claim result == may_trail(known, @answer(:has_trailing_minus))
 
   if not known.negatives.is_empty() { return known.negatives.has(:trailing_minus) }
-  proof one_yes_is_a_vote(@by_sign, :has_trailing_minus)
   @by_sign.any(tally => tally.clue.sign == :trailing_minus)
 }
 
