@@ -211,9 +211,11 @@ pub fn Report.all_cents(self) -> List<Int> fails Unconverted {
   var values = List<Int>()
   values.reserve_exact(readings.size)
   for position, reading in readings {
-    if reading == :skipped { continue }
-    :cents(value) = reading else fail Unconverted { position, reading }
-    values.push(value)
+    if reading is :cents(value) {
+      values.push(value)
+    } else if reading != :skipped {
+      fail Unconverted { position, reading }
+    }
   }
 
   values
@@ -232,9 +234,11 @@ pub fn Report.sum(self) -> Int fails Unconverted | SumTooLarge {
   for position, reading in @above_total() {
     invariant sum == values_in(@above_total()[..position]).sum()
 
-    if reading == :skipped { continue }
-    :cents(value) = reading else fail Unconverted { position, reading }
-    sum += value
+    if reading is :cents(value) {
+      sum += value
+    } else if reading != :skipped {
+      fail Unconverted { position, reading }
+    }
   }
 
   if not (-Int.max_value() <= sum <= Int.max_value()) { fail SumTooLarge {} }

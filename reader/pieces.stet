@@ -146,7 +146,7 @@ inline fn scan_each(source: Source, dashes: Dashes, entry_count: Size, count: In
 }
 
 // Takes back the entries at these positions, which is cheaper than a test of each in the scan.
-pub fn Pieces.skip(edit self, positions: [Int]) {
+pub inline fn Pieces.skip(edit self, positions: [Int]) {
   claim @entries == skipping(old @entries, positions)
 
   for position in positions {
