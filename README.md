@@ -20,6 +20,7 @@ fn main() {
     :doubtful(part) => Console.print("ask the client about the {part.name}")
     :conflict(part) => Console.print("this entry has the wrong {part.name}")
     :unreadable(problem) => Console.print(problem.message)
+    :skipped => {}
   }
 
   // Once the client has answered, say what you know.
@@ -30,13 +31,46 @@ fn main() {
 
 | Call | What it gives |
 |-|-|
-| `read(entries, known)` | A report on a list of entries. `known` is optional. |
-| `read_lines(text, known)` | The same for UTF-8 text with one entry on each line. |
-| `report.readings` | For each entry, `:cents`, `:doubtful`, `:conflict` or `:unreadable`. |
-| `report.all_cents()` | Every value, or a failure that names the first entry without one. |
+| `read(entries, known, settings)` | A report on a list of entries. `known` and `settings` are optional. |
+| `read_lines(text, known, settings)` | The same for UTF-8 text with one entry on each line. |
+| `report.readings` | For each entry, `:cents`, `:doubtful`, `:conflict`, `:unreadable` or `:skipped`. |
+| `report.all_cents()` | Every item's value, or a failure that names the first without one. The *items* are the entries that are neither skipped nor the total. |
+| `report.sum()` | The items' exact sum. It fails in the same way, or with `SumTooLarge`. |
+| `report.check()` | `:agrees`, `:differs` with the sum and the total, or `:unchecked` with `:no_total`, `:no_value(position)` or `:sum_too_large`. |
 | `report.convention` | The surviving `formats`, `negatives` and `currencies`, and `decimal_mark()` if they agree on it. |
 | `report.proofs(part)` | The positions of the entries that fit every surviving `:format`, `:negative` or `:currency`, and rule out another. |
 | `report.conflicts()` | The positions of the entries that fit no surviving convention. |
+
+## Checking a column
+```stet
+import books/amounts
+
+fn main() {
+  column: List<Str> = ["Amount", "2026", "$ 1,250.00", "$ (310.40)", "$ -", "", "$ 939.60"]
+  settings = amounts.Settings {
+    skip_positions: [0, 1],
+    skip_blanks: true,
+    dashes_are_zeros: true,
+    total: :last_entry,
+  }
+
+  report = amounts.read(column, settings: settings)
+  match report.check() {
+    :agrees => Console.print("book {report.all_cents()}")  // book [125000, -31040, 0]
+    :differs(found) => Console.print("it adds up to {found.sum}, and not {found.total}")
+    :unchecked(obstacle) => Console.print("it can't be checked: {obstacle}")
+  }
+}
+```
+
+| Setting | What it does |
+|-|-|
+| `skip_positions` | Skips headings and subtotals. A skipped entry keeps its place, and has no value or vote. |
+| `skip_blanks` | Skips blank entries. |
+| `dashes_are_zeros` | Reads `-`, `$ -` and `–.–` as 0, and `12,-`, `12.--` and `12/-` as twelve. `12,-` and `12.--` are in doubt about their sign if `known` lists the trailing minus, or lists no style and another entry has one. |
+| `total` | `:cents(93_960)` for a figure that you give, or `:last_entry` for the last entry that isn't skipped. |
+
+Each is off by default. Positions count from 0, and are always those of the whole source.
 
 ## Conventions
 A convention has three parts. In each, the choices that fit the most entries survive.
@@ -65,6 +99,7 @@ Other entries can't settle these three cases:
 | A Swiss `–.50`, for plus fifty centimes | Minus 0.50, if `known` gives the leading minus as the only style | Leave `negatives` empty, so that it's in doubt, or rewrite it as `0.50`. |
 | `1.250` with three places, beside a stray `12,50` | 1250.00, if no other entry shows a decimal point | Give the format, as in `amounts.Convention { formats: [:comma_point] }`. Then it's 1.25, and the stray is a conflict. |
 | `Fr. – .50` or `₹ .500`, with a space before the point | Minus 0.50, and 0.50 | Rewrite them as `Fr. 0.50` and `₹500`. |
+| `12.-` for minus twelve, under `dashes_are_zeros` | Plus 12.00, if nothing else shows a trailing minus | Pass `amounts.Convention { negatives: [:trailing_minus] }`, so that it's in doubt, or rewrite it as `12.00-`. |
 
 ## Demo
 ```text
@@ -101,6 +136,7 @@ A year-end import of 2,000 sources and 10 million amounts, with every proof and 
 | On one core | Time |
 |-|-|
 | An ordinary amount, even in a padded column | 3 to 6 ns |
+| An entry in a column with many blanks and dashes, with all four settings | 6 to 10 ns |
 | An amount with ragged padding, or with a fraction of a cent | 15 to 25 ns |
 | One of 64 bytes or more after trimming, one of over 16 digits, or text that never repeats | 65 to 80 ns |
 | A whole source of three entries | 0.8 µs |
@@ -108,35 +144,40 @@ A year-end import of 2,000 sources and 10 million amounts, with every proof and 
 To time the import, run `stet build bench/year_end.stet -o tmp/bench && tmp/bench`. bench/main.stet times what's in the table.
 
 ## What's proved, and what's tested
-**Proved, of `read` and `read_lines` on any input.** The claims are in [amounts.stet](amounts.stet) and [proved.stet](proved.stet).
+**Proved, of `read` and `read_lines` on any input, with any settings.** The claims are in [amounts.stet](amounts.stet) and [proved.stet](proved.stet).
 - They always end, and nothing in the package panics, unless memory runs out.
 - Each entry or line gets one reading, in its own place. The report is the one that you'd get by parsing each entry alone, counting the votes, and then ruling on each entry. The guesses, the batches and the cuts between pieces change nothing.
-- Shuffling the entries changes only the order of the results, and `read_lines` agrees with `read`.
-- Apart from its sign, a value is exactly what the entry's digits say, with the decimal mark of every surviving format. So nothing is rounded, an entry with no digits gets no value, and only one whose digits are all 0 becomes zero.
-- An entry with an ASCII `-` or a parenthesis never gets a positive value.
+- Shuffling the entries changes only the order of the results, so long as those at the positions to skip stay there, and `read_lines` agrees with `read`.
+- Apart from its sign, a value is exactly what the entry's digits say, with the decimal mark of every surviving format. So nothing is rounded, an entry with no digits gets no value, and only one whose digits are all 0 becomes zero. But under `dashes_are_zeros`, an entry with no digits may be zero if it has a dash or `–.–`, and no other `-` or parenthesis.
+- An entry with an ASCII `-` or a parenthesis never gets a positive value. Under `dashes_are_zeros`, that leaves out the dashes of an ending like `,-`, `.--` or `/-` straight after the last digit.
 - `conflicts()` lists, in order, exactly the entries whose reading is a conflict.
-- `all_cents()` gives every value in order if there's one for each entry, and otherwise names the first that has none.
+- `all_cents()` gives the items' values in order if each has one, and otherwise names the first that has none. `sum()` is their exact sum, and fails only then, or if that's too large.
+- A column agrees exactly when every item has a value, and their sum is the stated total and isn't too large. Otherwise `check()` gives the sum and the total, or the first reason that applies. Stating a total changes no reading.
+- An entry is skipped exactly when its position is listed, or `skip_blanks` is on and it's reported as blank with no settings. It's never a proof or a conflict, and what it holds changes no answer.
+- Reordering the items changes neither the sum nor whether the column agrees.
 
 **Proved, from what the parser found in each entry:** that it's malformed, or else the formats that it fits, its sign and its currency.
-- A malformed entry is unreadable and has no vote. Every other entry votes once.
+- A malformed entry is unreadable and has no vote. Every other entry that isn't skipped votes once. The rest of this list leaves out skipped entries.
 - In each part, the survivors are exactly the candidates that fit the most entries. The candidates follow `known`, and NOTES.md's rule on CR.
 - An entry is converted only if every surviving format and sign style gives it the same value. The claims have their own statement of what each sign means.
-- A nonzero amount that they all agree on is converted, unless its currency is unsettled, it's like `1,234` and the decimal mark is disputed, or one of the next two rules keeps it in doubt.
+- A nonzero amount that they all agree on is converted, unless its currency is unsettled, it's like `1,234` and the decimal mark is disputed, or one of the next three rules keeps it in doubt.
 - While `known` allows a format that reads an entry like `1,000` as thousands, as an empty one does, no other entries can give it any other value, apart from its sign.
 - An entry in which the parser found a minus straight before the decimal mark has no value, unless `known` gives the leading minus as the only style.
+- An entry in which it found dashes after the decimal mark, and no other sign, has no value if `known` lists the trailing minus, or lists no style and an entry has one.
 - An entry like `1,234` isn't converted while another needs a decimal mark that no survivor has. That other entry only counts if it fits a format that `known` allows.
 - Entries with two different currency marks are never both converted.
 - An entry is a conflict exactly when it fits none of the survivors in some part, and `proofs(part)` lists exactly those that fit them all and rule out another choice.
 
 **Only tested:** the rest of what the parser finds in one entry. A parser that refused every entry would meet the claims above.
-- Which entries are malformed, and why. The rules for groups are proved only from the marks that were found, which are proved to cover the entry, but not to take in each whole run of digits.
+- Which entries are malformed or blank, and why. The rules for groups are proved only from the marks that were found, which are proved to cover the entry, but not to take in each whole run of digits.
 - Which marks and group sizes each format has, since the claims and the code share that table.
 - The currencies, CR and DR, whether a minus leads, trails or is straight before the decimal mark, the spaces and signs of several bytes, and that an entry with no sign isn't given one.
 - Whether a mark before the first digit is a decimal mark, as in `.50` and not `Rs.50` or `₹.500`.
+- That an entry with dashes for zeros reads and votes as if they were written out, and that a dash is zero only with padding and at most one currency.
 - That a short entry's marks are those of its outline, which has zeros for its digits, and that trimming an entry changes nothing.
 
 Which part a doubt names is only tested too. The tests compare whole reports with a [plain parser](tests/plain.stet), on exhaustive, generated and mistyped entries, and on sources large enough to be cut into pieces. They also read back known amounts from made-up clients, and read amounts that the C library wrote.
 
-The proofs are about the source code, and take std's claims and the compiler's vectors and threads on trust. So test/year_end.sh compares the built program with the plain parser on the whole year-end import, on one core and several, with and without AVX-512.
+The proofs are about the source code, and take std's claims and the compiler's vectors and threads on trust. So test/year_end.sh compares the built program with the plain parser on the whole year-end import and some long columns, on one core and several, with and without AVX-512.
 
 Some indexes and ranges are still checked at run time, though they're proved never to fail. A program that adds the package proves that again for itself, which takes up to a minute the first time, and test/caller.sh checks that it can.

@@ -76,6 +76,12 @@ test "any trailing minus that votes raises that doubt, and no other" {
     == [1200]
 }
 
+test "the limit in README.md, and what a caller can do about it" {
+  expect read(["12.-"]).all_cents() == [1200]
+  expect read(["12.-", "12.00-"], Convention { negatives: [:trailing_minus] }).readings
+    == [:doubtful(:negative), :cents(-1200)]
+}
+
 test "another sign or a slash leaves no such doubt" {
   expect read(["+12.-", "12.- -", "12/-", "3-"]).all_cents() == [1200, -1200, 1200, -300]
   expect read(["(12.-)", "(1)", "3-"]).readings[0] == :cents(-1200)
