@@ -1,8 +1,7 @@
 # Notes
 
 ## Open questions
-- Should `12,—` and `12,--` be in doubt beside a trailing minus, as `12,-` is? An em dash is never a minus, nor are two dashes, but the ticket puts every such entry in doubt. For now they're in doubt, which can't book a wrong figure.
-- Is `5,000/--` an amount? For now the slash takes exactly one dash, so it's unreadable. Taking the second dash for a sign would book it as a debt.
+- When figures are in cents, what is `12.50`? A hundredth of its usual value is twelve and a half cents, and rule 2 forbids rounding. For now it's unreadable, as a fraction of a cent, while `12.00` is twelve cents.
 
 ## Rules that must always hold
 1. An amount is never converted while the surviving conventions disagree about its value.
@@ -16,6 +15,7 @@
 9. A column agrees only if every item has a value and they add up to the stated total, to the cent.
 10. Only what the caller asked to skip is skipped, and what it holds changes no other answer.
 11. Reordering the items changes neither the sum nor whether the column agrees.
+12. Saying that figures are in cents never changes the convention, or which entries prove it or conflict with it.
 
 ## Other rules
 - A cent is a hundredth in every currency, including the yen and the dinar. An amount can be up to 92,233,720,368,547,758.07 either way.
@@ -51,5 +51,11 @@
 - A dash is any minus, or an em dash, which is still never a minus. The two dashes in an entry needn't be alike.
 - One dash, `–.–` or `–,–`, with only padding and at most one currency, reads and votes as `0`, so it shows no decimal mark. With anything else, even a plus, it's unreadable for having no digits.
 - Exactly one or two dashes after a point or comma that's straight after the last digit read and vote as `00`. If the entry is then unreadable, it's for the reason that it would have with `00`.
-- Such an entry is in doubt about its sign if it has no other, and `known` lists the trailing minus, or lists no style and any voting entry has one, even one that's outvoted. A plus counts as a sign. Only a conflict or a doubt about the format comes first.
-- A slash and exactly one dash straight after the last digit stand for `.00`, without that doubt. So `1.234/-` and `12.50/-` are unreadable.
+- Such an entry is in doubt about its sign if it has no other, and `known` lists the trailing minus, or lists no style and any voting entry has one, even one that's outvoted. That goes for `12,—` and `12,--` just as for `12,-`. A plus counts as a sign. Only a conflict or a doubt about the format comes first.
+- A slash and exactly one dash straight after the last digit stand for `.00`, without that doubt. So `1.234/-`, `12.50/-` and `5,000/--` are unreadable.
+
+### When figures are in cents
+- Only the caller can say so. It's never guessed from the entries.
+- An entry's value is a hundredth of what it would be otherwise, with the same sign. If that isn't a whole number of cents, the entry is unreadable, and still votes. So `12.00` and `12,-` are twelve cents, and `12.50` has no value.
+- An entry that would otherwise be skipped, in doubt, in conflict or unreadable is just the same. So a figure above 92,233,720,368,547,758 is still too large, though a sum may be as large as ever.
+- The values, the sum and the check use the new values. A total in the column is in cents, like its items, and one that the caller gives is taken as it is.
