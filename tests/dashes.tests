@@ -67,6 +67,11 @@ test "a dash for cents is in doubt where a minus may trail" {
   expect read(entries).proofs(:negative) == [1]
 }
 
+test "so are an em dash and two dashes, and a slash takes only one" {
+  expect read(["12,—", "12,--", "87,10-", "5,000/--"]).readings
+    == [:doubtful(:negative), :doubtful(:negative), :cents(-8710), :unreadable(:bad_symbol)]
+}
+
 test "any trailing minus that votes raises that doubt, and no other" {
   expect read(["12,-", "(1)", "(2)", each("3-", "0,125-", "3,- -")]).readings[0]
     == :doubtful(:negative)
