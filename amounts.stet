@@ -12,6 +12,7 @@ import ./reader/lines { lines_of }
 import ./reader/parsing { Parsed, parse, skipping, skipping_blanks }
 import ./reader/pieces { Pieces, Settled, answer, with_role }
 import ./reader/settling { final_reading }
+import ./reader/units { Unit }
 import ./reader/vote { Verdict }
 
 pub type Convention = convention.Convention
@@ -32,6 +33,9 @@ pub data Settings {
   // Reads `-` as 0, and `12,-` or `12/-` as twelve.
   dashes_are_zeros: Bool = false,
   total: StatedTotal? = none,
+
+  // Reads `123450` as 1,234.50. A total that's given as `:cents` is taken as it is.
+  figures_are_in_cents: Bool = false,
 }
 
 // `last_entry` is the last that isn't skipped. It's read, and votes, like any other.
@@ -39,6 +43,10 @@ pub type StatedTotal = cents(Int) | last_entry
 
 internal fn Settings.dashes(self) -> Dashes {
   if @dashes_are_zeros { :may_be_zeros } else { :never_zeros }
+}
+
+internal fn Settings.unit(self) -> Unit {
+  if @figures_are_in_cents { :cent } else { :whole }
 }
 
 // The entries, once those that these settings name have been skipped.
@@ -72,10 +80,10 @@ internal spec fn values_in(readings: [Reading]) -> [Int] {
 }
 
 // Whether the report is what comes of voting first, and then reading each entry by itself.
-internal spec fn Report.is_of(self, entries: [Parsed], known: Convention) -> Bool {
+internal spec fn Report.is_of(self, entries: [Parsed], known: Convention, unit: Unit) -> Bool {
   verdict = @verdict(entries, known)
   vote.is_verdict(verdict, known, question => answer(entries, question))
-    and @readings == entries.map(entry => final_reading(entry, verdict))
+    and @readings == entries.map(entry => unit.applied_to(final_reading(entry, verdict)))
     and every part: Part {
       @proving(part) == with_role(entries, verdict, evidence.proof_of(part))
     }
@@ -128,6 +136,7 @@ pub fn read(
   claim result.is_of(
     settings.applied_to(entries.map(entry => parse(entry, settings.dashes()))),
     known,
+    settings.unit(),
   )
   claim result.total == settings.total
   claim terminates
@@ -146,6 +155,7 @@ pub fn read_lines(
   claim result.is_of(
     settings.applied_to(lines_of(body).map(line => parse(line, settings.dashes()))),
     known,
+    settings.unit(),
   )
   claim result.total == settings.total
   claim terminates
@@ -158,7 +168,7 @@ pub fn read_lines(
 }
 
 fn settle(take source: Pieces, known: Convention, settings: Settings) -> Report {
-  claim result.is_of(settings.applied_to(old source.entries), known)
+  claim result.is_of(settings.applied_to(old source.entries), known, settings.unit())
   claim result.total == settings.total
 
   if settings.skip_blanks { source.skip_blanks() }
@@ -173,7 +183,9 @@ fn settle(take source: Pieces, known: Convention, settings: Settings) -> Report 
     question => vote.yes_votes(tallies, question),
     question => answer(entries, question),
   )
-  Settled { readings, evidence: found } = source.settle(verdict)
+  var settled = source.settle(verdict)
+  settings.unit().apply(edit settled.readings)
+  Settled { readings, evidence: found } = take settled
   proof filter_same(
     range_list(0, readings.size),
     at => entries.get(at) is some(entry) and settling.has_role(entry, verdict, evidence.conflict),

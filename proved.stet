@@ -14,6 +14,7 @@ import ./reader/parsing { Parsed, parse }
 import ./reader/pieces { answer }
 import ./reader/ruling { rule }
 import ./reader/settling
+import ./reader/units { Unit }
 import ./reader/vote { Question, Verdict }
 
 // What a sign means, from NOTES.md. The code has its own table, so a slip in one shows.
@@ -307,7 +308,7 @@ pub proof fn order_changes_nothing_else(
   }
 
   columns_are_reordered(entries, shuffled, settings)
-  reports_agree(a, column(entries, settings), b, column(shuffled, settings), known)
+  reports_agree(a, column(entries, settings), b, column(shuffled, settings), known, settings.unit())
 }
 
 pub proof fn lines_are_read_as_entries(
@@ -328,7 +329,7 @@ pub proof fn lines_are_read_as_entries(
   spec parsed = column(entries, settings)
   prove written.map(line => parse(line, settings.dashes()))
     == entries.map(entry => parse(entry, settings.dashes()))
-  reports_agree(a, parsed, b, parsed, known)
+  reports_agree(a, parsed, b, parsed, known, settings.unit())
 }
 
 pub proof fn every_misfit_is_reported(
@@ -489,7 +490,7 @@ pub proof fn what_is_skipped_changes_nothing(
   claim every part: Part { a.proving(part) == b.proving(part) }
 
   columns_are_alike(a, entries, b, others, known, settings)
-  one_column_has_one_report(a, b, column(entries, settings), known)
+  one_column_has_one_report(a, b, column(entries, settings), known, settings.unit())
 }
 
 pub proof fn the_total_changes_no_reading(entries: [Str], known: Convention, settings: Settings) {
@@ -497,7 +498,7 @@ pub proof fn the_total_changes_no_reading(entries: [Str], known: Convention, set
     (read(entries, known, settings), read(entries, known, Settings { ..settings, total: none }))
   claim a.readings == b.readings and a.convention == b.convention
 
-  one_column_has_one_report(a, b, column(entries, settings), known)
+  one_column_has_one_report(a, b, column(entries, settings), known, settings.unit())
 }
 
 // The total and the items, from NOTES.md. The code finds them its own way, so a slip in one shows.
@@ -557,7 +558,7 @@ pub proof fn order_changes_no_sum(
 
   spec (one, other) = (column(entries, settings), column(shuffled, settings))
   columns_are_reordered(entries, shuffled, settings)
-  reports_agree(a, one, b, other, known)
+  reports_agree(a, one, b, other, known, settings.unit())
   prove every at in 0..entries.size {
     is_item(a.readings, a.total, at) or a.readings[at] == b.readings[at]
   } by {

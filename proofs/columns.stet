@@ -7,7 +7,7 @@ proof fn leaves_nothing_if_skipped(
   settings: Settings,
   at: Int,
 ) {
-  require 0 <= at < entries.size and report.is_of(column(entries, settings), known)
+  require 0 <= at < entries.size and report.is_of(column(entries, settings), known, settings.unit())
   claim if report.readings[at] == :skipped { column(entries, settings)[at] == parsing.skipped }
   claim if report.readings[at] == :skipped {
     every part: Part { not report.proving(part).has(at) }
@@ -26,7 +26,7 @@ proof fn columns_are_alike(
 ) {
   spec (one, other) = (column(entries, settings), column(others, settings))
 
-  require a.is_of(one, known) and b.is_of(other, known)
+  require a.is_of(one, known, settings.unit()) and b.is_of(other, known, settings.unit())
   require entries.size == others.size and every at in 0..entries.size {
     entries[at] == others[at] or (a.readings.get(at) == :skipped and b.readings.get(at) == :skipped)
   }
@@ -39,12 +39,18 @@ proof fn columns_are_alike(
   }
 }
 
-proof fn one_column_has_one_report(a: Report, b: Report, entries: [Parsed], known: Convention) {
-  require a.is_of(entries, known) and b.is_of(entries, known)
+proof fn one_column_has_one_report(
+  a: Report,
+  b: Report,
+  entries: [Parsed],
+  known: Convention,
+  unit: Unit,
+) {
+  require a.is_of(entries, known, unit) and b.is_of(entries, known, unit)
   claim a.readings == b.readings and a.convention == b.convention
   claim every part: Part { a.proving(part) == b.proving(part) }
 
-  reports_agree(a, entries, b, entries, known)
+  reports_agree(a, entries, b, entries, known, unit)
 }
 
 proof fn items_are_above_the_total(report: Report) {

@@ -7,7 +7,7 @@ proof fn is_read_alone(
   settings: Settings,
   at: Size,
 ) {
-  require at < entries.size and report.is_of(column(entries, settings), known)
+  require at < entries.size and report.is_of(column(entries, settings), known, settings.unit())
 
   spec entry = parse(entries[at], settings.dashes())
   claim report.readings[at]
@@ -15,7 +15,9 @@ proof fn is_read_alone(
         or (settings.skip_blanks and entry.finding == :malformed(:blank)) {
           Reading.skipped
         } else {
-          settling.final_reading(entry, report.verdict(column(entries, settings), known))
+          settings.unit().applied_to(
+            settling.final_reading(entry, report.verdict(column(entries, settings), known))
+          )
         }
 }
 
@@ -116,9 +118,10 @@ proof fn reports_agree(
   b: Report,
   b_entries: [Parsed],
   known: Convention,
+  unit: Unit,
 ) {
-  require a.is_of(a_entries, known)
-    and b.is_of(b_entries, known)
+  require a.is_of(a_entries, known, unit)
+    and b.is_of(b_entries, known, unit)
     and is_permutation(a_entries, b_entries)
   claim a.convention == b.convention and a.verdict(a_entries, known) == b.verdict(b_entries, known)
   claim is_permutation(a.readings, b.readings)

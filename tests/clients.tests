@@ -127,6 +127,20 @@ test "a client's column agrees in any order, unless its total is out" (seed: Int
   }
 }
 
+test "a till's cents are read as they were meant, or left in doubt" (seed: Int) {
+  var rng = random.new(seed)
+  client = any_client(edit rng)
+  settings = Settings { figures_are_in_cents: true }
+  meant = List.filled_by(rng.below(12), _ => any_cents(edit rng, 16))
+  entries = meant.map(cents => client.write(edit rng, cents * 100))
+  for at, reading in amounts.read(borrowed(entries), settings: settings).readings {
+    expect reading == :cents(meant[at]) or reading is :doubtful(:format | :negative)
+  }
+
+  known = Convention { formats: [client.format], negatives: [client.negative] }
+  expect amounts.read(borrowed(entries), known, settings).all_cents() == meant
+}
+
 // A single stray entry is likelier to go undisputed than many different ones are.
 test "no other entries shrink an amount like 1,000" (seed: Int) {
   var rng = random.new(seed)

@@ -15,6 +15,7 @@ fn any_settings(edit rng: Rng, size: Size) -> Settings {
     skip_blanks: rng.chance(0.5),
     dashes_are_zeros: rng.chance(0.7),
     total: pick<amounts.StatedTotal?>(edit rng, [none, :last_entry, :cents(0)]),
+    figures_are_in_cents: rng.chance(0.5),
   }
 }
 
@@ -200,7 +201,8 @@ test "a column that's cut into pieces matches the plain parser" {
   size = each(1500, 1501, 5000)
   var rng = random.new(size)
   entries = messy_column(edit rng, size)
-  expect_match(borrowed(entries), Convention {}, any_settings(edit rng, size))
+  settings = Settings { ..any_settings(edit rng, size), figures_are_in_cents: each(false, true) }
+  expect_match(borrowed(entries), Convention {}, settings)
 }
 
 test "the one entry that would settle a source can be skipped in any piece" {

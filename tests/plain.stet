@@ -154,11 +154,15 @@ fn sign_in(signs: Str, style: Negative) -> Int? {
   }
 }
 
-fn value_of(digits: Digits, sign: Int) -> Reading {
+fn value_of(digits: Digits, sign: Int, is_in_cents: Bool) -> Reading {
   fraction = digits.fraction.trim_end_chars("0").pad_end(2, '0')
   if fraction.size > 2 { return :unreadable(:fraction_of_cent) }
   cents = "{digits.whole}{fraction}".to_int() else return :unreadable(:too_large)
-  :cents(sign * cents)
+  if not is_in_cents { return :cents(sign * cents) }
+
+  // The figure itself counts the cents.
+  if fraction != "00" { return :unreadable(:fraction_of_cent) }
+  :cents(sign * ("0{digits.whole}".to_int() else never))
 }
 
 fn parse_at(position: Int, text: Str, settings: Settings) -> Parsed {
@@ -208,7 +212,8 @@ pub fn read(texts: [Str], known: Convention, settings: Settings = Settings {}) -
       :malformed(problem) => readings.push(:unreadable(problem))
       :skipped => readings.push(:skipped)
       :entry(entry) => {
-        reading = judge(entry, known, convention, shown, may_minus_trail)
+        reading =
+          judge(entry, known, convention, shown, may_minus_trail, settings.figures_are_in_cents)
         readings.push(reading)
         if reading is :conflict(_) { conflicts.push(position) }
         for part in Part.all {
@@ -272,6 +277,7 @@ fn judge(
   convention: Convention,
   shown: [u8],
   may_minus_trail: Bool,
+  is_in_cents: Bool,
 ) -> Reading {
   numbers = convention.formats.filter_map(format => digits_in(entry.number, format))
   signs = convention.negatives.filter_map(style => sign_in(entry.signs, style))
@@ -307,7 +313,7 @@ fn judge(
     return :doubtful(:format)
   }
 
-  value_of(number, sign)
+  value_of(number, sign, is_in_cents)
 }
 
 fn proves(entry: Entry, convention: Convention, part: Part) -> Bool {
