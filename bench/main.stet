@@ -18,13 +18,15 @@ type Source =
   | junk
   | sparse
   | dashed
+  | till
+  | cents
 
 fn main() {
   for source in Source.all {
     var rng = random.new(1), text = ""
     for _ in 0..entry_count { text.add("{entry(edit rng, source)}\n") }
     entries = text.lines()
-    settings = if source is :sparse | :dashed { column_settings() } else { Settings {} }
+    settings = settings_for(source)
     lines_time = best_time(() => amounts.read_lines(text, settings: settings))
     entries_time = best_time(() => amounts.read(entries, settings: settings))
     Console.print("{source.name.pad_end(7)} read_lines {lines_time}, read {entries_time}")
@@ -40,6 +42,15 @@ fn main() {
 
     nanoseconds = (Clock.monotonic() - start).micros() / 100
     Console.print("{size} entries: {nanoseconds} ns a source, {proof_count} proofs in all")
+  }
+}
+
+fn settings_for(source: Source) -> Settings {
+  match source {
+    :sparse | :dashed => column_settings()
+    :till => Settings { figures_are_in_cents: true }
+    :cents => Settings { ..column_settings(), figures_are_in_cents: true }
+    else => Settings {}
   }
 }
 
@@ -74,6 +85,12 @@ fn entry(edit rng: Rng, source: Source) -> Text {
       else => " $ {whole}.{cents} "
     }
     :dashed => if rng.chance(0.3) { "Fr. –.–" } else { "Fr. {whole.replace(",", "'")}.–" }
+    :till => "{rng.below(10.pow(8)).zero_pad(10)}{if is_negative { "-" } else { "" }}"
+    :cents => match rng.below(3) {
+      0 => ""
+      1 => "-"
+      else => "{whole.replace(",", "")} EUR"
+    }
   }
 }
 

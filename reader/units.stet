@@ -16,10 +16,15 @@ pub inline fn Unit.apply(self, edit readings: [Reading]) {
   if self == :cent { scale_down(edit readings) }
 }
 
+// Fewer readings than these don't repay handing work to another core.
+const chunk_size = 4096
+
 fn scale_down(edit readings: [Reading]) {
   claim readings == (old readings).map(usual => hundredth(usual))
 
-  for edit reading in readings { reading = hundredth(reading) }
+  readings.parallel_chunks(chunk_size, (_, edit chunk) => {
+    for edit reading in chunk { reading = hundredth(reading) }
+  })
 }
 
 inline fn hundredth(usual: Reading) -> Reading {

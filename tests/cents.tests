@@ -92,3 +92,11 @@ test "a sum is too large only if that of the new values is" {
   expect read(List<Str>.filled(100, largest)).sum() == 9_223_372_036_854_775_800
   expect read(List<Str>.filled(101, largest)).sum() fails SumTooLarge {}
 }
+
+// The readings are scaled down 4,096 at a time.
+test "every entry of a long source is scaled down once" {
+  size = each(4095, 4096, 4097, 8193)
+  text = List.filled_by(size, at => "{(at + 1) * 100}\n").join("")
+  expect amounts.read_lines(text, settings: in_cents).all_cents()
+    == List.filled_by(size, at => (at + 1) * 100)
+}
