@@ -170,12 +170,17 @@ spec fn has_places(entry: [u8], format: Format, places: Int) -> Bool {
     }
 }
 
+// How many cents a figure of 1 is worth.
+spec fn cents_in_one(settings: Settings) -> Int {
+  if settings.figures_are_in_cents { 1 } else { 100 }
+}
+
 // Whether an entry's digits say exactly this many cents in a format, leaving its sign aside.
-spec fn says(entry: [u8], format: Format, cents: Int) -> Bool {
+spec fn says(entry: [u8], format: Format, settings: Settings, cents: Int) -> Bool {
   digits = digits_of(entry)
   digits.size > 0 and any places in 0..digits.size + 1 {
     has_places(entry, format, places)
-      and cents * 10.power(places) == 100 * leading(digits, digits.size)
+      and cents * 10.power(places) == cents_in_one(settings) * leading(digits, digits.size)
   }
 }
 
@@ -206,8 +211,9 @@ pub proof fn nothing_is_rounded_or_guessed(
   claim report.readings.size == entries.size
   claim if report.readings[at] is :cents(cents) {
     not report.convention.formats.is_empty()
-      and ((every format in report.convention.formats { says(entries[at], format, cents.abs()) })
-        or (settings.dashes_are_zeros and is_dash_for_zero(entries[at]) and cents == 0))
+      and ((every format in report.convention.formats {
+        says(entries[at], format, settings, cents.abs())
+      }) or (settings.dashes_are_zeros and is_dash_for_zero(entries[at]) and cents == 0))
   }
 
   if report.readings[at] is :cents(cents) {
@@ -219,9 +225,9 @@ pub proof fn nothing_is_rounded_or_guessed(
       a_dash_is_worth_nothing(entry, found)
     } else {
       prove every format in report.convention.formats {
-        says(entries[at], format, cents.abs())
+        says(entries[at], format, settings, cents.abs())
       } by {
-        a_layout_says_its_cents(entry, found, verdict, format, cents)
+        a_layout_says_its_cents(entry, found, verdict, format, settings, cents)
       }
     }
   }
@@ -241,7 +247,7 @@ pub proof fn only_zero_becomes_zero(
   spec all = digits_of(entries[at])
   nothing_is_rounded_or_guessed(entries, known, settings, at)
   if not (settings.dashes_are_zeros and is_dash_for_zero(entries[at])) {
-    prove says(entries[at], read(entries, known, settings).convention.formats[0], 0)
+    prove says(entries[at], read(entries, known, settings).convention.formats[0], settings, 0)
     prove every k in 0..all.size { all[k] == '0' } by {
       digits.more_digits_are_worth_more(all, k + 1, all.size)
     }
@@ -346,7 +352,7 @@ pub proof fn every_misfit_is_reported(
   claim report.conflicts().has(at) == (report.readings.get(at) is some(:conflict(_)))
 
   spec verdict = report.verdict(column(entries, settings), known)
-  prove report.readings[at] == settling.final_reading(entry, verdict)
+  prove report.readings[at] == settings.unit().applied_to(settling.final_reading(entry, verdict))
   conflicts_are_listed(report, at)
   if entry.finding is :clue(clue) {
     a_misfit_is_a_conflict(clue, 0, verdict)
@@ -376,11 +382,12 @@ pub proof fn a_thousandfold_error_is_never_risked(
     report.convention.formats.any(format => format.decimal_mark == mark)
   }
 
-  prove report.readings[at] == settling.final_reading(parsed[at], report.verdict(parsed, known))
+  prove report.readings[at]
+    == settings.unit().applied_to(settling.final_reading(parsed[at], report.verdict(parsed, known)))
   prove answer(parsed, :needs_mark(mark, known.formats)) > 0
 }
 
-// Whatever the other entries are, 1,000 is worth all its digits in whole units, or has no value,
+// Whatever the other entries are, 1,000 is worth all its digits, with no places, or has no value,
 // until the caller rules out every format that reads it so.
 pub proof fn thousands_never_shrink(
   entries: [Str],
@@ -395,7 +402,7 @@ pub proof fn thousands_never_shrink(
 
   spec (report, all) = (read(entries, known, settings), digits_of(entries[at]))
   claim if report.readings.get(at) is some(:cents(cents)) {
-    cents.abs() == 100 * leading(all, all.size)
+    cents.abs() == cents_in_one(settings) * leading(all, all.size)
   }
 
   if report.readings[at] is :cents(cents) {
@@ -403,7 +410,8 @@ pub proof fn thousands_never_shrink(
     is_read_alone(report, entries, known, settings, at)
     a_whole_number_has_no_places(parsing.written_layout(entries[at], settings.dashes()), format)
     digits.worth_is_exact(all, all.size)
-    prove entry.unsigned is :cents(magnitude) and magnitude == cents.abs()
+    prove entry.unsigned is :cents(magnitude)
+      and magnitude * cents_in_one(settings) == 100 * cents.abs()
   }
 }
 
@@ -446,7 +454,8 @@ pub proof fn a_trailing_minus_is_never_taken_for_zeros(
   spec report = read(entries, known, settings)
   claim report.readings.get(at) is some(:conflict(_) | :doubtful(:format | :negative))
 
-  prove report.readings[at] == settling.final_reading(parsed[at], report.verdict(parsed, known))
+  prove report.readings[at]
+    == settings.unit().applied_to(settling.final_reading(parsed[at], report.verdict(parsed, known)))
   prove report.verdict(parsed, known).may_minus_trail
 }
 

@@ -53,13 +53,18 @@ proof fn a_layout_says_its_cents(
   found: Layout,
   verdict: Verdict,
   format: Format,
+  settings: Settings,
   cents: Int,
 ) {
   require entry.comes_from(found)
     and found.start < found.end
     and verdict.survivors.formats.has(format)
-  require rule(found.clue, verdict).apply(entry.unsigned) is :cents(value) and value == cents
-  claim says(found.entry, format, cents.abs())
+
+  spec usual = rule(found.clue, verdict).apply(entry.unsigned)
+
+  require settings.unit().applied_to(usual) is :cents(value) and value == cents
+
+  claim says(found.entry, format, settings, cents.abs())
 
   spec (text, fit) = (found.entry, found.clue.fit)
   spec count = digits_of(text).size
@@ -72,10 +77,11 @@ proof fn a_layout_says_its_cents(
   spec places = count - rank(text, mark_at)
   a_layout_has_its_places(found, format, mark_at)
   digits.worth_is_exact(digits_of(text), rank(text, found.decimal_at))
-  if entry.unsigned is :cents(magnitude) {
+  if entry.unsigned is :cents(magnitude) and usual is :cents(unscaled) {
     converts_only_what_all_agree_on(found.clue, magnitude, verdict)
-    prove is_worth(found.clue, magnitude, format, verdict.survivors.negatives[0], cents)
-    prove cents.abs() * 10.power(places) == 100 * leading(digits_of(text), count)
+    prove is_worth(found.clue, magnitude, format, verdict.survivors.negatives[0], unscaled)
+    prove unscaled.abs() * 10.power(places) == 100 * leading(digits_of(text), count)
+    prove cents.abs() * 10.power(places) == cents_in_one(settings) * leading(digits_of(text), count)
   }
 }
 
