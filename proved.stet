@@ -510,6 +510,28 @@ pub proof fn the_total_changes_no_reading(entries: [Str], known: Convention, set
   one_column_has_one_report(a, b, column(entries, settings), known, settings.unit())
 }
 
+// A value that has no exact hundredth is refused, since nothing may be rounded.
+spec fn is_scaled_down(reading: Reading, usual: Reading) -> Bool {
+  :cents(whole) = usual else return reading == usual
+  if whole % 100 != 0 { return reading == :unreadable(:fraction_of_cent) }
+  reading is :cents(cents) and cents * 100 == whole
+}
+
+pub proof fn cents_change_only_the_values(entries: [Str], known: Convention, settings: Settings) {
+  require settings.figures_are_in_cents
+
+  spec without = Settings { ..settings, figures_are_in_cents: false }
+  spec (report, usual) = (read(entries, known, settings), read(entries, known, without))
+  claim report.convention == usual.convention and report.total == usual.total
+  claim every part: Part { report.proving(part) == usual.proving(part) }
+  claim report.conflicts() == usual.conflicts()
+  claim report.readings.size == usual.readings.size
+    and every at in 0..entries.size { is_scaled_down(report.readings[at], usual.readings[at]) }
+
+  prove column(entries, settings) == column(entries, without)
+  units_share_a_verdict(report, usual, column(entries, settings), known)
+}
+
 // The total and the items, from NOTES.md. The code finds them its own way, so a slip in one shows.
 spec fn is_total(readings: [Reading], total: StatedTotal?, at: Int) -> Bool {
   total == :last_entry

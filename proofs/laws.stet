@@ -158,3 +158,17 @@ proof fn conflicts_are_listed(report: Report, at: Size) {
 
   prove at >= report.readings.size or range_list(0, report.readings.size)[at] == at
 }
+
+proof fn units_share_a_verdict(a: Report, b: Report, entries: [Parsed], known: Convention) {
+  require a.is_of(entries, known, :cent) and b.is_of(entries, known, :whole)
+  claim a.verdict(entries, known) == b.verdict(entries, known)
+  claim amounts.conflicts_in(a.readings) == amounts.conflicts_in(b.readings)
+
+  spec (one, other) = (a.verdict(entries, known), b.verdict(entries, known))
+  vote.the_rules_leave_one_verdict(one, other, known, question => answer(entries, question))
+  filter_same(
+    range_list(0, entries.size),
+    at => a.readings.get(at) is some(:conflict(_)),
+    at => b.readings.get(at) is some(:conflict(_)),
+  )
+}
