@@ -29,6 +29,9 @@ fn main() {
 
   column = amounts.read_lines("2026\n12,-\n\n-\n0,50\n12,50\n", settings: settings)
   Console.print("{column.sum()} {column.check()}")
+
+  till = amounts.read(["123450", "-8710"], settings: amounts.Settings { figures_are_in_cents: true })
+  Console.print("{till.all_cents()}")
 }
 END
 
@@ -36,4 +39,5 @@ END
 stet prove --fresh src/main.stet
 test "$(stet run src/main.stet)" = "[123450, 250000, -8710]
 [0, 1] [2]
-1250 agrees"
+1250 agrees
+[123450, -8710]"

@@ -25,6 +25,8 @@ fn main() {
   }
 
   lines += digests(reader, unusual_sources() + long_columns(), Convention {}, column)
+  in_cents = Settings { ..column, figures_are_in_cents: true }
+  lines += digests(reader, unusual_sources() + long_columns() + [till()], Convention {}, in_cents)
   for at, line in lines { Console.print("source {at}: {line}") }
 }
 
@@ -57,6 +59,11 @@ fn unusual_sources() -> List<Text> {
 fn long_columns() -> List<Text> {
   items = "1.234,-\n\n € -   \n-45,–– €\n—,—\n2.500\n\n".repeat(20_000)
   ["87,10", "87,10-"].map(total => "Amount\n{items}{total}{"\n".repeat(40_000)}")
+}
+
+// Every entry has a value when figures are in cents, so the whole column is added up.
+fn till() -> Text {
+  List.filled_by(200_000, at => "{(at * 7919).zero_pad(10)}{"-".repeat(at % 2)}\n").join("")
 }
 
 fn digest(outcome: Outcome) -> Text {
