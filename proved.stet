@@ -528,7 +528,6 @@ pub proof fn cents_change_only_the_values(entries: [Str], known: Convention, set
   claim report.readings.size == usual.readings.size
     and every at in 0..entries.size { is_scaled_down(report.readings[at], usual.readings[at]) }
 
-  prove column(entries, settings) == column(entries, without)
   units_share_a_verdict(report, usual, column(entries, settings), known)
 }
 
