@@ -69,6 +69,7 @@ fn main() {
 | `skip_blanks` | Skips blank entries. |
 | `dashes_are_zeros` | Reads `-`, `$ -` and `–.–` as 0, and `12,-`, `12.--` and `12/-` as twelve. `12,-` and `12.--` are in doubt about their sign if `known` lists the trailing minus, or lists no style and another entry has one. |
 | `total` | `:cents(93_960)` for a figure that you give, or `:last_entry` for the last entry that isn't skipped. |
+| `figures_are_in_cents` | Reads `123450` as 1,234.50: each value is a hundredth of what it would be, and so is a total in the column. A total that you give is taken as it is. `12.50` is then unreadable, as a fraction of a cent, and an entry that had no value is just the same. |
 
 Each is off by default. Positions count from 0, and are always those of the whole source.
 
@@ -100,6 +101,8 @@ Other entries can't settle these three cases:
 | `1.250` with three places, beside a stray `12,50` | 1250.00, if no other entry shows a decimal point | Give the format, as in `amounts.Convention { formats: [:comma_point] }`. Then it's 1.25, and the stray is a conflict. |
 | `Fr. – .50` or `₹ .500`, with a space before the point | Minus 0.50, and 0.50 | Rewrite them as `Fr. 0.50` and `₹500`. |
 | `12.-` for minus twelve, under `dashes_are_zeros` | Plus 12.00, if nothing else shows a trailing minus | Pass `amounts.Convention { negatives: [:trailing_minus] }`, so that it's in doubt, or rewrite it as `12.00-`. |
+| `123450` for 1,234.50, as some tills do | 123,450.00, and the column still agrees with its own total | Set `figures_are_in_cents`. It's never guessed. |
+| `12.00` or `12,-` for twelve euros, under `figures_are_in_cents` | Twelve cents | Rewrite it as `1200`. |
 
 ## Demo
 ```text
@@ -136,7 +139,8 @@ A year-end import of 2,000 sources and 10 million amounts, with every proof and 
 | On one core | Time |
 |-|-|
 | An ordinary amount, even in a padded column | 3 to 6 ns |
-| An entry in a column with many blanks and dashes, with all four settings | 6 to 10 ns |
+| An entry in a column with many blanks and dashes, with the settings that skip or read them | 6 to 10 ns |
+| Under `figures_are_in_cents` | 1 ns more, or up to 4 among many blanks |
 | An amount with ragged padding, or with a fraction of a cent | 15 to 25 ns |
 | One of 64 bytes or more after trimming, one of over 16 digits, or text that never repeats | 65 to 80 ns |
 | A whole source of three entries | 0.8 µs |
@@ -148,19 +152,20 @@ To time the import, run `stet build bench/year_end.stet -o tmp/bench && tmp/benc
 - They always end, and nothing in the package panics, unless memory runs out.
 - Each entry or line gets one reading, in its own place. The report is the one that you'd get by parsing each entry alone, counting the votes, and then ruling on each entry. The guesses, the batches and the cuts between pieces change nothing.
 - Shuffling the entries changes only the order of the results, so long as those at the positions to skip stay there, and `read_lines` agrees with `read`.
-- Apart from its sign, a value is exactly what the entry's digits say, with the decimal mark of every surviving format. So nothing is rounded, an entry with no digits gets no value, and only one whose digits are all 0 becomes zero. But under `dashes_are_zeros`, an entry with no digits may be zero if it has a dash or `–.–`, and no other `-` or parenthesis.
+- Apart from its sign, a value is exactly what the entry's digits say, with the decimal mark of every surviving format, and counting cents under `figures_are_in_cents`. So nothing is rounded, an entry with no digits gets no value, and only one whose digits are all 0 becomes zero. But under `dashes_are_zeros`, an entry with no digits may be zero if it has a dash or `–.–`, and no other `-` or parenthesis.
 - An entry with an ASCII `-` or a parenthesis never gets a positive value. Under `dashes_are_zeros`, that leaves out the dashes of an ending like `,-`, `.--` or `/-` straight after the last digit.
 - `conflicts()` lists, in order, exactly the entries whose reading is a conflict.
 - `all_cents()` gives the items' values in order if each has one, and otherwise names the first that has none. `sum()` is their exact sum, and fails only then, or if that's too large.
 - A column agrees exactly when every item has a value, and their sum is the stated total and isn't too large. Otherwise `check()` gives the sum and the total, or the first reason that applies. Stating a total changes no reading.
 - An entry is skipped exactly when its position is listed, or `skip_blanks` is on and it's reported as blank with no settings. It's never a proof or a conflict, and what it holds changes no answer.
 - Reordering the items changes neither the sum nor whether the column agrees.
+- `figures_are_in_cents` changes neither the convention nor which entries prove it or conflict with it. Each value becomes exactly a hundredth of what it was, or else unreadable if that's a fraction of a cent. No other reading changes, and nor does a total that you give.
 
 **Proved, from what the parser found in each entry:** that it's malformed, or else the formats that it fits, its sign and its currency.
 - A malformed entry is unreadable and has no vote. Every other entry that isn't skipped votes once. The rest of this list leaves out skipped entries.
 - In each part, the survivors are exactly the candidates that fit the most entries. The candidates follow `known`, and NOTES.md's rule on CR.
 - An entry is converted only if every surviving format and sign style gives it the same value. The claims have their own statement of what each sign means.
-- A nonzero amount that they all agree on is converted, unless its currency is unsettled, it's like `1,234` and the decimal mark is disputed, or one of the next three rules keeps it in doubt.
+- A nonzero amount that they all agree on is converted, unless its currency is unsettled, it's like `1,234` and the decimal mark is disputed, or one of the next three rules keeps it in doubt. Under `figures_are_in_cents`, it also has to be a whole number of cents.
 - While `known` allows a format that reads an entry like `1,000` as thousands, as an empty one does, no other entries can give it any other value, apart from its sign.
 - An entry in which the parser found a minus straight before the decimal mark has no value, unless `known` gives the leading minus as the only style.
 - An entry in which it found dashes after the decimal mark, and no other sign, has no value if `known` lists the trailing minus, or lists no style and an entry has one.
