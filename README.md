@@ -150,36 +150,36 @@ To time the import, run `stet build bench/year_end.stet -o tmp/bench && tmp/benc
 ## What's proved, and what's tested
 **Proved, of `read` and `read_lines` on any input, with any settings.** The claims are in [amounts.stet](amounts.stet) and [proved.stet](proved.stet).
 - They always end, and nothing in the package panics, unless memory runs out.
-- Each entry or line gets one reading, in its own place. The report is the one that you'd get by parsing each entry alone, counting the votes, and then ruling on each entry. The guesses, the batches and the cuts between pieces change nothing.
-- Shuffling the entries changes only the order of the results, so long as those at the positions to skip stay there, and `read_lines` agrees with `read`.
-- Apart from its sign, a value is exactly what the entry's digits say, with the decimal mark of every surviving format, and counting cents under `figures_are_in_cents`. So nothing is rounded, an entry with no digits gets no value, and only one whose digits are all 0 becomes zero. But under `dashes_are_zeros`, an entry with no digits may be zero if it has a dash or `–.–`, and no other `-` or parenthesis.
+- Each entry or line gets one reading, in its own place. The report is the one that you'd get by parsing each entry alone, counting the votes, and then ruling on each entry. Reading in batches or on several cores changes no answer, and `read_lines` agrees with `read`.
+- Shuffling the entries changes neither the convention nor what's reported of each entry, so long as those at the positions to skip stay there. If only the items move, and not the total, it changes neither the sum nor whether the column agrees.
+- Apart from its sign, a value is exactly what the entry's digits say, with the decimal mark of every surviving format, and counting cents under `figures_are_in_cents`. So nothing is rounded. But whether a mark before the first digit is a decimal mark, as in `.50` and not `Rs.50`, is only tested.
+- An entry with no digits gets no value, and only one whose digits are all 0 becomes zero. The exception is under `dashes_are_zeros`, where an entry with no digits may be zero if it has a dash or `–.–`, and no other `-` or parenthesis.
 - An entry with an ASCII `-` or a parenthesis never gets a positive value. Under `dashes_are_zeros`, that leaves out the dashes of an ending like `,-`, `.--` or `/-` straight after the last digit.
 - `conflicts()` lists, in order, exactly the entries whose reading is a conflict.
 - `all_cents()` gives the items' values in order if each has one, and otherwise names the first that has none. `sum()` is their exact sum, and fails only then, or if that's too large.
 - A column agrees exactly when every item has a value, and their sum is the stated total and isn't too large. Otherwise `check()` gives the sum and the total, or the first reason that applies. Stating a total changes no reading.
 - An entry is skipped exactly when its position is listed, or `skip_blanks` is on and it's reported as blank with no settings. It's never a proof or a conflict, and what it holds changes no answer.
-- Reordering the items changes neither the sum nor whether the column agrees.
 - `figures_are_in_cents` changes neither the convention nor which entries prove it or conflict with it. Each value becomes exactly a hundredth of what it was, or else unreadable if that's a fraction of a cent. No other reading changes, and nor does a total that you give.
 
-**Proved, from what the parser found in each entry:** that it's malformed, or else the formats that it fits, its sign and its currency.
+**Proved, provided that each entry was parsed correctly.** The parser looks at one entry, and finds that it's malformed, or else which formats it fits, its sign and its currency.
 - A malformed entry is unreadable and has no vote. Every other entry that isn't skipped votes once. The rest of this list leaves out skipped entries.
-- In each part, the survivors are exactly the candidates that fit the most entries. The candidates follow `known`, and NOTES.md's rule on CR.
-- An entry is converted only if every surviving format and sign style gives it the same value. The claims have their own statement of what each sign means.
-- A nonzero amount that they all agree on is converted, unless its currency is unsettled, it's like `1,234` and the decimal mark is disputed, or one of the next three rules keeps it in doubt. Under `figures_are_in_cents`, it also has to be a whole number of cents.
-- While `known` allows a format that reads an entry like `1,000` as thousands, as an empty one does, no other entries can give it any other value, apart from its sign.
-- An entry in which the parser found a minus straight before the decimal mark has no value, unless `known` gives the leading minus as the only style.
-- An entry in which it found dashes after the decimal mark, and no other sign, has no value if `known` lists the trailing minus, or lists no style and an entry has one.
+- In each part, the survivors are exactly the candidates that fit the most entries. The candidates are the choices that `known` allows, except that DR can't be the negative if an entry has CR and `known` allows CR to be.
+- An entry is converted only if every surviving format and sign style gives it the same value.
+- A nonzero amount that they all agree on is converted, unless it's too large, it has a fraction of a cent, its currency isn't the only survivor, or one of the next four rules keeps it in doubt.
+- While `known` allows a format that reads an entry like `1,000` as thousands, as an empty one does, no other entries can give it any other value, apart from its sign. No format reads `0001,000`, `1500,000` or `1'500.000` as thousands, so those can still be read with three decimal places.
+- An entry like `–.50`, with a minus straight before the decimal mark, has no value unless `known` gives the leading minus as the only style.
+- An entry like `12,-`, with dashes after the decimal mark and no other sign, has no value if `known` lists the trailing minus, or lists no style and an entry has one.
 - An entry like `1,234` isn't converted while another needs a decimal mark that no survivor has. That other entry only counts if it fits a format that `known` allows.
 - Entries with two different currency marks are never both converted.
 - An entry is a conflict exactly when it fits none of the survivors in some part, and `proofs(part)` lists exactly those that fit them all and rule out another choice.
 
 **Only tested:** the rest of what the parser finds in one entry. A parser that refused every entry would meet the claims above.
-- Which entries are malformed or blank, and why. The rules for groups are proved only from the marks that were found, which are proved to cover the entry, but not to take in each whole run of digits.
-- Which marks and group sizes each format has, since the claims and the code share that table.
-- The currencies, CR and DR, whether a minus leads, trails or is straight before the decimal mark, the spaces and signs of several bytes, and that an entry with no sign isn't given one.
-- Whether a mark before the first digit is a decimal mark, as in `.50` and not `Rs.50` or `₹.500`.
+- Which entries are blank or malformed, such as `12k`, and why.
+- Which formats an entry fits. The rules for groups are proved, but finding each whole run of digits isn't, and nor is the table of each format's marks and group sizes.
+- Which sign an entry has: CR and DR, a minus that isn't ASCII, where a minus stands, and that an entry with no sign isn't given one.
+- Recognizing currencies, and spaces and apostrophes that aren't ASCII.
 - That an entry with dashes for zeros reads and votes as if they were written out, and that a dash is zero only with padding and at most one currency.
-- That a short entry's marks are those of its outline, which has zeros for its digits, and that trimming an entry changes nothing.
+- That two shortcuts are safe: parsing entries of the same shape alike, and trimming the padding from a long one.
 
 Which part a doubt names is only tested too. The tests compare whole reports with a [plain parser](tests/plain.stet), on exhaustive, generated and mistyped entries, and on sources large enough to be cut into pieces. They also read back known amounts from made-up clients, and read amounts that the C library wrote.
 
