@@ -30,3 +30,30 @@ Each of these gives a figure with no warning. Nothing is known and the settings 
 - `₹1.50 Cr` is minus 1.50, `CR.50` is minus 50.00, `₹ .500` is 0.50, and a till's `123450` is 123,450.00 without the setting.
 
 One slip in README.md's table of speeds: the slow path starts at 15 digits before the decimal mark, and not at "over 16 digits". Ten million figures took 0.22 s when padded to 15 digits, and 0.04 s at 14.
+
+## 2027-01-08, a second look, at 67c5a42
+**No bug found.** This looked where the review above didn't. It found more readings that follow the rules and could still hurt a user.
+
+### What was tried
+All of it went through a program that adds the package, or the benchmarks.
+- 1.3 million short entries, with and without `dashes_are_zeros`, made from every sequence of up to four pieces such as digits, marks, signs and currencies, and up to six of the commonest. A rough check found no reason for being unreadable that was untrue of its entry, and no sign lost or invented. Dashes for cents read and voted as `00`.
+- The two shortcuts that are only tested. Those entries read the same when padded past 64 bytes, and 780,000 of them read the same after nine others that differed only in their digits.
+- Other builds, on 1,500 sources with 2.4 million entries, half of the sources written from known values and half mistyped. Release, development, `--min`, `--no-avx512`, JavaScript and Wasm builds all gave the plain build's reports. Node's own WASI crashed on the Wasm run, for a cause that wasn't found, so that ran under a small stand-in. ARM, Mac and Windows builds couldn't be made here. `stet release` of the package passes.
+- The last ticket's rule that nothing changes with the setting off. Against db7d5ad, 1,500 sources gave the same reports, and the year-end import took as long, within this machine's noise.
+- A million entries with all 232 currencies tied, a `known` with thousands of repeats, entries of 20 MB, and positions to skip at both ends of an Int. None panicked, and the slowest took 2 s on one core.
+- By hand: a report's convention passed back as `known`, a `known` that's out of date, a missing total, a last line cut short, and two columns pasted as one.
+
+### For the owner to decide
+Each of these gives a figure with no warning, and none is among README.md's limits. Should each be in doubt, or be listed there? The worst come first.
+
+| Input | Meaning | What happens |
+|-|-|-|
+| `1,000`, `2,500`, `12,50`, read again with the first report's `convention` as `known`, as a caller that remembers each client's convention would | The two doubts are still unanswered | They become 1.00 and 2.50. In the same way, `Fr. –.50` goes from in doubt to minus 0.50. Rules 7 and 8 trust `known`, and nothing says not to pass the package's own guess there. |
+| `1.000`, `2.500`, `1.234,50`, `9.876,50`, with `comma_point` known | The client has changed format, and the first two are thousands | The last two are conflicts, but the first two are 1.00 and 2.50. With only round figures, as in `1.000`, `2.500`, `3.500`, nothing conflicts, and the column agrees. |
+| `120.00`, `45.50`, `100.00 CR`, with `negatives: [:debit]`, as README.md advises for a bank | A card statement, with two charges and a payment | All three are positive, and sum to 265.50. The payment should offset the charges, leaving 65.50 owed. |
+| `50 Fr.–`, `20 Fr.–`, `70 Fr.–`, even under `dashes_are_zeros` | Whole francs, with the dash after the currency | All are negative, and the column agrees. |
+| `100.00`, `250.00`, `350.00` and a blank, with `skip_blanks` and the total as the last entry | Three items, and a total that was left empty | The last item becomes the total, so `sum()` is 350.00 and not 700.00. `check()` usually says that it differs, but here it agrees. |
+| Lines such as `-`, a tab and `500.00`, or `120.00`, a tab and `-` | Debit and credit columns pasted together, with a dash in the empty one | The dash is a minus, even under `dashes_are_zeros`. If only one of the columns is used, nothing is in doubt, and the column agrees. |
+| `0000123450`, `000000871R`, under `figures_are_in_cents` | A mainframe's export, in which a final `R` is a 9 with a minus, so minus 87.19 | Plus 8.71, in rand. Endings such as `J` and `}` are unreadable. |
+| `+500.00`, `12.50`, `4.20` | A bank's app that marks only money coming in | All three are positive. |
+| `KWD 1250`, under `figures_are_in_cents` | 1,250 fils, so 1.25 dinars | 12.50 dinars, since a cent is a hundredth in every currency. `JPY 500` is likewise 5.00 yen. |
