@@ -68,6 +68,36 @@ test "1,250 keeps a doubt about its sign or its currency" {
   expect read(["$1,250", "€12,50"]).readings[0] == :doubtful(:currency)
 }
 
+test "millions with an apostrophe are in doubt until a format is known, and still vote" {
+  entries: List<Str> = ["$ 1'500.000", "$ 2’300.000", "$ 12'345.678"]
+  report = read(entries)
+  expect report.readings == [:doubtful(:format), :doubtful(:format), :doubtful(:format)]
+  expect report.convention.formats == [:apostrophe_point]
+  expect report.proofs(:format) == [0, 1, 2] and report.conflicts().is_empty()
+  expect read(entries, Convention { formats: [:apostrophe_point] }).readings
+    == [:cents(150_000), :cents(230_000), :unreadable(:fraction_of_cent)]
+}
+
+test "so are those with a comma, in cents, or too large" {
+  entry = each("1'500,000", "1'500'000.000", "100'000'000'000'000'000.000")
+  settings = Settings { figures_are_in_cents: each(false, true) }
+  expect read([entry], settings: settings).readings == [:doubtful(:format)]
+}
+
+test "only an apostrophe with three places raises that doubt, and any listed format ends it" {
+  expect read(["1'500.00", "1'500", "1'500.0000", "0.750"]).all_cents()
+    == [150_000, 150_000, 150_000, 75]
+  expect read(["1 500.000"]).all_cents() == [150_000]
+  expect read(["1'500.000"], Convention { formats: Format.all }).all_cents() == [150_000]
+}
+
+test "1'500.000 keeps a conflict, or a doubt about its sign or its currency" {
+  expect read(["1,250.750", "2,000.00", "1'500.000"]).readings
+    == [:cents(125_075), :cents(200_000), :conflict(:format)]
+  expect read(["1'500.000 DR"]).readings == [:doubtful(:negative)]
+  expect read(["$1'500.000", "€5"]).readings[0] == :doubtful(:currency)
+}
+
 test "a tie converts only what both sides agree on" {
   expect read(["1,50", "2.50", "3"]).readings
     == [:doubtful(:format), :doubtful(:format), :cents(300)]
