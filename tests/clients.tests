@@ -51,9 +51,13 @@ fn Client.write_number(self, edit rng: Rng, cents: Int) -> Text {
 
 fn Client.write(self, edit rng: Rng, cents: Int) -> Text {
   number = @write_number(edit rng, cents.abs())
+  @with_marks(edit rng, number, is_negative: cents < 0)
+}
+
+fn Client.with_marks(self, edit rng: Rng, number: Str, is_negative: Bool) -> Text {
   gap = pick<Text>(edit rng, ["", @space, " ".repeat(rng.below(30))])
   amount = if rng.chance(0.5) { "{@currency}{gap}{number}" } else { "{number}{gap}{@currency}" }
-  if cents >= 0 { return amount }
+  if not is_negative { return amount }
   match @negative {
     :leading_minus => "{pick<Text>(edit rng, ["-", "\u{2212}"])}{amount}"
     :trailing_minus => "{amount}-"
@@ -151,6 +155,31 @@ test "no other entries shrink an amount like 1,000" (seed: Int) {
     reading = amounts.read(borrowed([entry] + others)).readings[0]
     expect reading == :cents(whole * 100) or reading is :doubtful(:format) | :conflict(:format)
   }
+}
+
+// This client's last group mark is a point or a comma, and any of the others may be an apostrophe.
+test "no whole amount shrinks, whichever of its groups have an apostrophe" (seed: Int) {
+  var rng = random.new(seed)
+  client = any_client(edit rng)
+  whole = (1_000_000 + any_cents(edit rng, 16).abs()) / 10 * 10
+  mark = pick<Text>(edit rng, [".", ","])
+  groups = whole.with_commas().split(',').list()
+  var number = copy groups[0]
+  for group in groups[1..groups.size - 1] {
+    number.add("{pick<Text>(edit rng, ["'", "\u{2019}", mark])}{group}")
+  }
+
+  is_negative = rng.chance(0.3)
+  entry = client.with_marks(edit rng, "{number}{mark}{groups[groups.size - 1]}", is_negative)
+  entries = [entry] + messy_source(edit rng, rng.below(4))
+  known = Convention { negatives: [client.negative] }
+  settings = Settings { dashes_are_zeros: rng.chance(0.5), figures_are_in_cents: rng.chance(0.5) }
+  meant = whole * (if settings.figures_are_in_cents { 1 } else { 100 })
+  if amounts.read(borrowed(entries), known, settings).readings[0] is :cents(cents) {
+    expect cents == if is_negative { -meant } else { meant }
+  }
+
+  matching.expect_match(borrowed(entries), known, settings)
 }
 
 // The entry is compared with one that has its 0 written out, and so has only one meaning.

@@ -40,7 +40,9 @@ test "every source of three telling entries matches the plain parser" {
 
 test "three places match the plain parser, with any two known formats" {
   known = Convention { formats: [each(Format.all), each(Format.all)] }
-  for entry in ["1,250", "1.234", "100,250", "00,000", "0.750", "1,250.750", "1,250 DR"] {
+  for entry in [
+    "1,250", "1.234", "100,250", "00,000", "0.750", "1,250.750", "1,250 DR", "1'250.750",
+  ] {
     for stray in ["7", "12,50", "12.50", "3 000"] { expect_match([entry, stray], known) }
   }
 }

@@ -313,6 +313,10 @@ fn judge(
     return :doubtful(:format)
   }
 
+  if known.formats.is_empty() and entry.number.has('\'') and number.fraction.size == 3 {
+    return :doubtful(:format)
+  }
+
   value_of(number, sign, is_in_cents)
 }
 
