@@ -16,6 +16,7 @@
 10. Only what the caller asked to skip is skipped, and what it holds changes no other answer.
 11. Reordering the items changes neither the sum nor whether the column agrees.
 12. Saying that figures are in cents never changes the convention, or which entries prove it or conflict with it.
+13. With no format in `known`, an amount like `1'500.000` never gets a value.
 
 ## Other rules
 - A cent is a hundredth in every currency, including the yen and the dinar. An amount can be up to 92,233,720,368,547,758.07 either way.
@@ -23,6 +24,7 @@
 - The conventions that fit the most entries survive, and an entry that fits none of them is a conflict. A majority isn't enough for an amount such as `1,234`, which stays in doubt while any entry shows the other decimal mark. An entry that's malformed, or could go either way like `1.000`, doesn't show one.
 - `1,234` doesn't rule out a decimal comma, though it would then be a fraction of a cent.
 - An entry like `1,000` or `2.500` is read with three places only if no format that `known` allows reads it as thousands. Otherwise, if the surviving formats give it three places, it's in doubt about the format, even where it would be a fraction of a cent. A doubt about its sign or its currency comes first. It votes, and counts as a proof or a conflict, like any other entry.
+- While `known` lists no format, an entry with an apostrophe between its digits and exactly three digits after its decimal mark, like `1'500.000` or `1'500,000`, is in doubt about the format, even where it would be a fraction of a cent or too large. A conflict, or a doubt that the vote leaves about its sign or its currency, comes first. It votes, and counts as a proof or a conflict, like any other entry. Listing any format ends this doubt.
 - When conventions tie, an entry that fits only some of them is in doubt. It's neither a proof nor a conflict.
 - An entry that conflicts in one part still votes in the others.
 - A currency is told by its spelling, so `$` and `USD` conflict. Which side it's on doesn't matter, and an entry with no currency fits any.

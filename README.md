@@ -82,8 +82,9 @@ A convention has three parts. In each, the choices that fit the most entries sur
 | Negative | `-5`, `5-`, `(5)`, `5 CR` and `5 DR` |
 | Currency | An ISO code or a [listed symbol](reader/currencies.stet), on either side of the number |
 
-Other entries can't settle these three cases:
+Other entries can't settle these cases:
 - **`1,000` or `2.500` has three decimal places only if no format that `known` allows reads it as thousands.** Other entries can show that it's thousands, but if they point to three places, it stays in doubt.
+- **`1'500.000` or `1'500,000` is in doubt about the format while `known` lists none,** since an apostrophe may mark millions. That's any entry with an apostrophe between its digits, and exactly three digits after its decimal mark. Once you list a format, it's 1,500.00 if it fits. No format reads it as millions, so for those, rewrite it as `1.500.000`.
 - **`Fr. –.50` or `-,50 €` is in doubt about its sign,** since the dash may stand for 0. It's negative if `known` has `negatives: [:leading_minus]`.
 - **`₹.500` or `₨.500` is unreadable,** since it may be 500 rupees or fifty paise.
 

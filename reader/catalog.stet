@@ -24,6 +24,7 @@ fn key_of(finding: Finding) -> u32 {
     :clue(clue) => u32(clue.fit.as_whole.bits)
       | (u32(clue.fit.as_decimal.bits) << 8)
       | (u32(Int(clue.sign)) << 16)
+      | (u32(clue.may_be_millions) << 23)
       | (u32(clue.currency else currencies.unmarked) << 24)
   }
 }

@@ -47,7 +47,14 @@ pub table usual_factor(sign: Sign) -> Factor {
 }
 
 // All that an entry says about how its client writes money.
-pub data Clue { fit: Fit, sign: Sign, currency: Currency? }
+pub data Clue {
+  fit: Fit,
+  sign: Sign,
+  currency: Currency?,
+
+  // It's like 1'500.000, which is a million and a half in Colombia. This has no part in the vote.
+  may_be_millions: Bool,
+}
 
 pub fn Clue.fits_negative(self, style: Negative) -> Bool { factor(@sign, style) is not none }
 
@@ -219,6 +226,7 @@ fn of_dashes_for_cents(entry: [u8], filler: Filler) -> Layout fails Problem {
     fit: Fit { as_whole: found.clue.fit.as_decimal, as_decimal: Formats {} },
     sign: if entry[end] == '/' or found.has_sign() { found.clue.sign } else { :zeros_or_minus },
     currency: found.clue.currency,
+    may_be_millions: false,
   }
 
   Layout { entry, clue, start: found.start, decimal_at: end, end, filler_size: filler.end - end }
@@ -258,6 +266,7 @@ inline fn of_marks(entry: [u8], marks: [Mark]) -> Layout fails Problem {
   if before.currency is not none and after.currency is not none { fail Problem.bad_symbol }
   sign = sign_of(before.sign, after.sign) else fail Problem.bad_sign
   is_minus_or_zero = 0 < first < first_digits and marks[first - 1].kind == :minus
+  has_three_places = fit.as_whole.is_empty() and marks[last].size() == 3
 
   end = marks[last].end
   proof marks_are_in_order(marks, entry, first)
@@ -270,6 +279,7 @@ inline fn of_marks(entry: [u8], marks: [Mark]) -> Layout fails Problem {
       fit,
       sign: if is_minus_or_zero { :minus_or_zero } else { sign },
       currency: before.currency else after.currency,
+      may_be_millions: has_three_places and marks.any(mark => mark.kind == :apostrophe),
     },
     start: marks[first].start,
     decimal_at: if fit.as_whole.is_empty() { marks[last - 1].start } else { end },

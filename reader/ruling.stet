@@ -77,6 +77,9 @@ pub fn rule(clue: Clue, verdict: Verdict) -> Ruling {
   is_thousandths = is_decimal and clue.fit.is_ambiguous()
   if is_thousandths and may_be_thousands(clue, verdict.known.formats) { return :doubtful(:format) }
 
+  // No format reads 1'500.000 as millions, so no vote can show that it isn't.
+  if clue.may_be_millions and verdict.known.formats.is_empty() { return :doubtful(:format) }
+
   :convert(Conversion { factor: if is_negative { -1 } else { 1 }, is_thousandths })
 }
 

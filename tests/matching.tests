@@ -75,6 +75,7 @@ test "an amount matches the plain parser wherever it crosses from one window to 
   amount = each(
     "\u{2212}1\u{202f}234,50\u{a0}zł",
     "(1\u{2019}234.500)",
+    "(1\u{2019}234.50)",
     "1  234",
     "0,120 Dr.",
     ".5-",
