@@ -23,11 +23,13 @@ fn main() {
     :skipped => {}
   }
 
-  // Once the client has answered, say what you know.
+  // Once the client has answered, say what they confirmed.
   known = amounts.Convention { formats: [:point_comma] }
   Console.print("{amounts.read(["2.500"], known).all_cents()}")  // [250000]
 }
 ```
+
+**A report's convention is a guess, so don't give it back as `known`.** `known` is trusted, and should hold only what the client has confirmed. `1,000`, `2,500`, `12,50` leaves the first two in doubt, but with that report's convention as `known`, they become 1.00 and 2.50. `Fr. –.50` becomes minus 0.50 in the same way.
 
 | Call | What it gives |
 |-|-|
@@ -37,7 +39,7 @@ fn main() {
 | `report.all_cents()` | Every item's value, or a failure that names the first without one. The *items* are the entries that are neither skipped nor the total. |
 | `report.sum()` | The items' exact sum. It fails in the same way, or with `SumTooLarge`. |
 | `report.check()` | `:agrees`, `:differs` with the sum and the total, or `:unchecked` with `:no_total`, `:no_value(position)` or `:sum_too_large`. |
-| `report.convention` | The surviving `formats`, `negatives` and `currencies`, and `decimal_mark()` if they agree on it. |
+| `report.convention` | The surviving `formats`, `negatives` and `currencies`, and `decimal_mark()` if they agree on it. It's a guess. |
 | `report.proofs(part)` | The positions of the entries that fit every surviving `:format`, `:negative` or `:currency`, and rule out another. |
 | `report.conflicts()` | The positions of the entries that fit no surviving convention. |
 

@@ -58,7 +58,8 @@ pub type Report {
   // One for each entry, in the entries' order.
   pub readonly readings: List<Reading>,
 
-  // The choices that survived.
+  // The choices that survived, which are only a guess. Don't give it back as `known`, or it will
+  // answer its own doubts, and may turn a doubtful 1,000 into 1.00.
   pub readonly convention: Convention,
 
   found: List<Evidence>,
@@ -127,7 +128,8 @@ pub type Obstacle =
   | sum_too_large
 
 // Reads all the amounts from one source. `known` rules out whatever it doesn't list, in each part
-// for which it lists anything.
+// for which it lists anything. It's trusted, so give only what the client has confirmed, and never
+// a report's convention, which is a guess.
 pub fn read(
   entries: [Str],
   known: Convention = Convention {},
@@ -145,7 +147,8 @@ pub fn read(
 }
 
 // Reads a source that has one entry on each line of UTF-8 text, with or without a byte-order mark.
-// A blank line is an entry too, so an entry's position is always its line number less one.
+// A blank line is an entry too, so an entry's position is always its line number less one. As
+// with `read`, give as `known` only what the client has confirmed, and never a report's guess.
 pub fn read_lines(
   text: [u8],
   known: Convention = Convention {},

@@ -234,6 +234,14 @@ test "the limits in README.md, and what a caller can do about each" {
     == [:cents(125), :conflict(:format)]
 }
 
+test "a report's convention is trusted if it's given as known, as README.md warns" {
+  entries: List<Str> = ["1,000", "2,500", "12,50"]
+  report = read(entries)
+  expect report.readings == [:doubtful(:format), :doubtful(:format), :cents(1250)]
+  expect read(entries, report.convention).all_cents() == [100, 250, 1250]
+  expect read(["Fr. –.50"], read(["Fr. –.50"]).convention).all_cents() == [-50]
+}
+
 test "a source with no entries rules nothing out" {
   report = read([])
   expect report.readings.is_empty()

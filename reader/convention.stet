@@ -26,7 +26,8 @@ pub table Negative | example: Str {
 }
 
 // The choices that remain for each part of a convention. A list with one item is settled, and an
-// empty one means that nothing is known.
+// empty one means that nothing is known. A report's convention is a guess, but one that's given as
+// `known` is trusted, so that should hold only what the client has confirmed.
 pub data Convention {
   formats: List<Format> = [],
   negatives: List<Negative> = [],
