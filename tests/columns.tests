@@ -7,6 +7,7 @@ import ./matching { expect_match }
 import ./outcome { outcome_of }
 
 const with_total = Settings { total: :last_entry }
+const with_blanks = Settings { ..with_total, skip_blanks: true }
 const largest = "92233720368547758.07"
 
 fn any_settings(edit rng: Rng, size: Size) -> Settings {
@@ -159,6 +160,41 @@ test "a total with no value stops the check, but not the sum" {
   report = read(["5.00", "n/a"], settings: with_total)
   expect report.all_cents() == [500] and report.sum() == 500
   expect report.check() == :unchecked(:no_value(1))
+}
+
+test "an empty total stops the values and the sum, but not the readings or the check" {
+  report = read(["100.00", "250.00", "75.00", ""], settings: with_blanks)
+  expect report.readings == [:cents(10_000), :cents(25_000), :cents(7500), :skipped]
+  expect report.check() == :differs(Difference { sum: 35_000, total: 7500 })
+  expect report.all_cents() fails _
+  expect report.sum() fails _
+}
+
+test "so does one below an entry with no value" {
+  report = read(["100.00", "250.00", "n/a", ""], settings: with_blanks)
+  expect report.check() == :unchecked(:no_value(2))
+  expect report.all_cents() fails _
+  expect report.sum() fails _
+}
+
+test "an item with no value comes before an empty total" {
+  report = read(["n/a", "250.00", "75.00", ""], settings: with_blanks)
+  expect report.all_cents() fails Unconverted { position: 0, .. }
+  expect report.sum() fails Unconverted { position: 0, .. }
+}
+
+test "a blank is no empty total if the column agrees, or it's above the total, or it's listed" {
+  agreeing = read(["100.00", "250.00", "350.00", "", ""], settings: with_blanks)
+  above = read(["100.00", "", "250.00", "75.00"], settings: with_blanks)
+  listed = read(["100.00", "250.00", "75.00", ""], settings: Settings {
+    ..with_blanks,
+    skip_positions: [3],
+  })
+
+  expect agreeing.check() == :agrees and above.check() is :differs(_)
+  for report in [agreeing, above, listed] {
+    expect report.all_cents() == [10_000, 25_000] and report.sum() == 35_000
+  }
 }
 
 test "a column with no items adds up to 0" {
