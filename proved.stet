@@ -569,6 +569,23 @@ pub proof fn a_column_agrees_only_if_it_adds_up(
   agrees_if_it_adds_up(report)
 }
 
+// A blank below the total may be the total's own cell, and then an item has been taken for it.
+pub proof fn an_empty_total_never_goes_unchecked(
+  entries: [Str],
+  known: Convention,
+  settings: Settings,
+  total_at: Size,
+  blank_at: Size,
+) {
+  spec report = read(entries, known, settings)
+
+  require is_total(report.readings, settings.total, total_at)
+  require total_at < blank_at < entries.size and not settings.skip_positions.has(blank_at)
+
+  claim (report.all_cents() succeeds) == (report.check() == :agrees)
+  claim (report.sum() succeeds) == (report.check() == :agrees)
+}
+
 pub proof fn order_changes_no_sum(
   entries: [Str],
   shuffled: [Str],

@@ -131,6 +131,36 @@ test "a client's column agrees in any order, unless its total is out" (seed: Int
   }
 }
 
+test "a client who leaves the total empty loses no item" (seed: Int) {
+  var rng = random.new(seed)
+  client = any_client(edit rng)
+  known = Convention { formats: [client.format], negatives: [client.negative] }
+  meant = List.filled_by(rng.between(1, 6), _ => any_cents(edit rng, 17))
+  var entries = meant.map(cents => client.write(edit rng, cents))
+  var settings = Settings { skip_blanks: true, total: :last_entry }
+
+  // The empty cell is among other blanks, and footnotes that the caller skips.
+  var footer: List<Text> = [""]
+  for _ in 0..rng.below(4) {
+    footer.push(pick<Text>(edit rng, ["", "\u{a0}", "Page 1", "2026"]))
+  }
+
+  rng.shuffle(edit footer)
+  for row in footer {
+    if row.bytes.any(byte => byte.is_digit()) { settings.skip_positions.push(entries.size) }
+    entries.push(row)
+  }
+
+  // Nothing can tell a last item that's the sum of the others from a total.
+  last = meant.size - 1
+  if meant[..last].sum() != meant[last] {
+    column = outcome_of(amounts.read(borrowed(entries), known, settings)).column
+    expect column.values == :unsure_of_total(last) and column.sum == :unsure_of_total(last)
+  }
+
+  matching.expect_match(borrowed(entries), known, settings)
+}
+
 test "a till's cents are read as they were meant, or left in doubt" (seed: Int) {
   var rng = random.new(seed)
   client = any_client(edit rng)
@@ -205,7 +235,7 @@ test "a dash that may stand for 0 votes as a minus, but only a known style gives
     }
 
     entries = ["{start}{dash}{fraction}{end}"] + others
-    expected.column = plain.add_up(expected.readings, none)
+    expected.column = plain.add_up(expected.readings, Settings {})
     expect outcome_of(amounts.read(borrowed(entries), known)) == expected
   }
 }

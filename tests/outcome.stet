@@ -11,8 +11,8 @@ pub data Outcome {
 }
 
 pub data Column { values: Values, sum: Sum, check: Check }
-pub type Values = all(List<Int>) | stopped(Unconverted)
-pub type Sum = cents(Int) | stopped(Unconverted) | too_large
+pub type Values = all(List<Int>) | stopped(Unconverted) | unsure_of_total(Int)
+pub type Sum = cents(Int) | stopped(Unconverted) | too_large | unsure_of_total(Int)
 
 pub fn outcome_of(report: Report) -> Outcome {
   Outcome {

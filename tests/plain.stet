@@ -2,8 +2,7 @@
 // and shares no code with the package, only its public types and its list of currencies.
 
 import amounts {
-  Check, Convention, Difference, Format, Negative, Part, Problem, Reading, Settings, StatedTotal,
-  Unconverted,
+  Check, Convention, Difference, Format, Negative, Part, Problem, Reading, Settings, Unconverted,
 }
 import ../reader/currencies
 import ./outcome { Column, Outcome, Sum }
@@ -223,13 +222,13 @@ pub fn read(texts: [Str], known: Convention, settings: Settings = Settings {}) -
     }
   }
 
-  Outcome { readings, convention, proofs, conflicts, column: add_up(readings, settings.total) }
+  Outcome { readings, convention, proofs, conflicts, column: add_up(readings, settings) }
 }
 
-pub fn add_up(readings: [Reading], stated: StatedTotal?) -> Column {
+pub fn add_up(readings: [Reading], settings: Settings) -> Column {
   kept = List.filled_by(readings.size, at => at).filter(at => readings[at] != :skipped)
   var items = copy kept
-  total: Reading? = match stated {
+  total: Reading? = match settings.total {
     none => none
     some(:cents(cents)) => :cents(cents)
     some(:last_entry) => items.pop().map(at => readings[at])
@@ -250,6 +249,17 @@ pub fn add_up(readings: [Reading], stated: StatedTotal?) -> Column {
   if items.first_where(at => readings[at] is not :cents(_)) is some(position) {
     entry = Unconverted { position, reading: readings[position] }
     return Column { values: :stopped(entry), sum: :stopped(entry), check }
+  }
+
+  if settings.total == :last_entry and check != :agrees and kept.last() is some(position) {
+    for later in position + 1..readings.size {
+      if settings.skip_positions.has(later) { continue }
+      return Column {
+        values: :unsure_of_total(position),
+        sum: if sum == :too_large { sum } else { :unsure_of_total(position) },
+        check,
+      }
+    }
   }
 
   Column { values: :all(values), sum, check }
