@@ -7,7 +7,7 @@
 1. An amount is never converted while the surviving conventions disagree about its value.
 2. Nothing is rounded: an amount is read to the exact cent, with its sign, or not at all.
 3. An unreadable entry never becomes zero or any other number, and no entry is dropped.
-4. The order of the entries changes nothing but the order of the results, so long as the same entries are skipped, and the same one is the total.
+4. The order of the entries changes nothing but the order of the results, so long as the same entries are skipped, and the same one is the total. The one exception is rule 14, for which it matters whether a blank is above or below the total.
 5. The results are the same as a plain parser's.
 6. Every entry that contradicts the chosen convention is reported, and isn't converted.
 7. With nothing in `known`, no other entries, however many, can make an amount like `1,000` or `1.000` come out as 1.00.
@@ -17,6 +17,7 @@
 11. Reordering the items changes neither the sum nor whether the column agrees.
 12. Saying that figures are in cents never changes the convention, or which entries prove it or conflict with it.
 13. With no format in `known`, an amount like `1'500.000` never gets a value.
+14. If an entry after the total was skipped only for being blank, the values and the sum are given only when the column agrees.
 
 ## Other rules
 - A cent is a hundredth in every currency, including the yen and the dinar. An amount can be up to 92,233,720,368,547,758.07 either way.
@@ -46,6 +47,7 @@
 - Skipping blanks skips just the entries that would be reported as blank, which includes those of only no-break spaces.
 - A total in the column is the last entry that isn't skipped, even if it's unreadable. It's read and votes like any other. Whether the column adds up never changes a reading.
 - The items are the entries that are neither skipped nor the total. The values and the sum are theirs, and fail at the first that has no value. Positions are always those of the whole source.
+- If the total is the last entry, a later one was skipped only for being blank, and the column doesn't agree, the values and the sum fail because the total may be missing, and name the entry that was taken for it. An item with no value comes first, and for the sum, so does being too large. A blank whose position is listed doesn't count, and nor do blanks in a column where everything is skipped. The readings and the check aren't affected.
 - The sum of no items is 0. A sum beyond the largest amount either way is too large, but a running sum doesn't matter.
 - A column that can't be checked gives the first reason that applies: there's no total, an item or the total has no value, or the sum is too large.
 

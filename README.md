@@ -36,7 +36,7 @@ fn main() {
 | `read(entries, known, settings)` | A report on a list of entries. `known` and `settings` are optional. |
 | `read_lines(text, known, settings)` | The same for UTF-8 text with one entry on each line. |
 | `report.readings` | For each entry, `:cents`, `:doubtful`, `:conflict`, `:unreadable` or `:skipped`. |
-| `report.all_cents()` | Every item's value, or a failure that names the first without one. The *items* are the entries that are neither skipped nor the total. |
+| `report.all_cents()` | Every item's value, or a failure that names the first without one. It also fails if the total may be missing. The *items* are the entries that are neither skipped nor the total. |
 | `report.sum()` | The items' exact sum. It fails in the same way, or with `SumTooLarge`. |
 | `report.check()` | `:agrees`, `:differs` with the sum and the total, or `:unchecked` with `:no_total`, `:no_value(position)` or `:sum_too_large`. |
 | `report.convention` | The surviving `formats`, `negatives` and `currencies`, and `decimal_mark()` if they agree on it. It's a guess. |
@@ -75,6 +75,8 @@ fn main() {
 
 Each is off by default. Positions count from 0, and are always those of the whole source.
 
+**A blank below the total may be the total's own cell, left empty.** So with `skip_blanks` and `:last_entry`, such a column gives its values and its sum only if it agrees. Otherwise they fail with `TotalMayBeMissing`, which has the position of the entry that was taken for the total. An item with no value is reported first, and so is a sum that's too large. If you know that the blank isn't the total, list it in `skip_positions`.
+
 ## Conventions
 A convention has three parts. In each, the choices that fit the most entries survive.
 
@@ -104,6 +106,8 @@ Other entries can't settle these cases:
 | `1.250` with three places, beside a stray `12,50` | 1250.00, if no other entry shows a decimal point | Give the format, as in `amounts.Convention { formats: [:comma_point] }`. Then it's 1.25, and the stray is a conflict. |
 | `Fr. – .50` or `₹ .500`, with a space before the point | Minus 0.50, and 0.50 | Rewrite them as `Fr. 0.50` and `₹500`. |
 | `12.-` for minus twelve, under `dashes_are_zeros` | Plus 12.00, if nothing else shows a trailing minus | Pass `amounts.Convention { negatives: [:trailing_minus] }`, so that it's in doubt, or rewrite it as `12.00-`. |
+| An empty total below `100.00`, `250.00`, `350.00`, where the last item happens to equal the sum of the others | Two items and a total that agrees, under `skip_blanks` and `:last_entry` | Get the total from the client, and give it as `:cents`. Or leave `skip_blanks` off and list the blank rows other than the total's, so that an empty total can't be checked. |
+| No row for the total, or an empty last line with no line break of its own | The last item is the total, under `:last_entry`, so the values and the sum leave it out | Book a column only if `check()` agrees. |
 | `123450` for 1,234.50, as some tills do | 123,450.00, and the column still agrees with its own total | Set `figures_are_in_cents`. It's never guessed. |
 | `12.00` or `12,-` for twelve euros, under `figures_are_in_cents` | Twelve cents | Rewrite it as `1200`. |
 

@@ -38,7 +38,8 @@ pub data Settings {
   figures_are_in_cents: Bool = false,
 }
 
-// `last_entry` is the last that isn't skipped. It's read, and votes, like any other.
+// `last_entry` is the last that isn't skipped. It's read, and votes, like any other. If a blank
+// is skipped below it, the total may be missing, so only a column that agrees has values or a sum.
 pub type StatedTotal = cents(Int) | last_entry
 
 internal fn Settings.dashes(self) -> Dashes {
@@ -54,6 +55,15 @@ internal spec fn Settings.applied_to(self, entries: [Parsed]) -> [Parsed] {
   skipping(if @skip_blanks { skipping_blanks(entries) } else { entries }, @skip_positions)
 }
 
+// Whether the last entry whose position isn't listed was skipped, which takes a blank.
+internal spec fn Settings.skips_last_blank(self, readings: [Reading]) -> Bool {
+  any at in 0..readings.size {
+    readings[at] == :skipped
+      and not @skip_positions.has(at)
+      and every later in at + 1..readings.size { @skip_positions.has(later) }
+  }
+}
+
 pub type Report {
   // One for each entry, in the entries' order.
   pub readonly readings: List<Reading>,
@@ -64,6 +74,9 @@ pub type Report {
 
   found: List<Evidence>,
   internal total: StatedTotal?,
+
+  // The last entry was skipped for being blank, leaving aside those whose positions are listed.
+  internal ends_in_blank: Bool,
 }
   claim in_pieces(@found, evidence.conflict) == conflicts_in(@readings)
   claim every role in 0..role_count { in_pieces(@found, role).size <= @readings.size }
@@ -118,6 +131,16 @@ SumTooLarge is Shown {
   fn text(self) -> Text { "the sum is beyond the largest amount" }
 }
 
+// A blank was skipped below the entry that was taken for the total, and the column doesn't agree.
+// So that entry, which is at `position`, may be an item.
+pub data TotalMayBeMissing { position: Int }
+
+TotalMayBeMissing is Shown {
+  fn text(self) -> Text {
+    "the total may be missing: the entry at position {@position} was taken for it"
+  }
+}
+
 pub type Check = agrees | differs(Difference) | unchecked(Obstacle)
 pub data Difference { sum: Int, total: Int }
 
@@ -141,6 +164,7 @@ pub fn read(
     settings.unit(),
   )
   claim result.total == settings.total
+  claim result.ends_in_blank == settings.skips_last_blank(result.readings)
   claim terminates
 
   settle(pieces.of_entries(entries, settings.dashes()), known, settings)
@@ -161,6 +185,7 @@ pub fn read_lines(
     settings.unit(),
   )
   claim result.total == settings.total
+  claim result.ends_in_blank == settings.skips_last_blank(result.readings)
   claim terminates
 
   settle(
@@ -173,9 +198,11 @@ pub fn read_lines(
 fn settle(take source: Pieces, known: Convention, settings: Settings) -> Report {
   claim result.is_of(settings.applied_to(old source.entries), known, settings.unit())
   claim result.total == settings.total
+  claim result.ends_in_blank == settings.skips_last_blank(result.readings)
 
-  if settings.skip_blanks { source.skip_blanks() }
   source.skip(settings.skip_positions)
+  ends_in_blank = settings.skip_blanks and source.ends_in_blank()
+  if settings.skip_blanks { source.skip_blanks() }
 
   spec entries = source.entries
   tallies = source.tallies()
@@ -194,7 +221,7 @@ fn settle(take source: Pieces, known: Convention, settings: Settings) -> Report 
     at => entries.get(at) is some(entry) and settling.has_role(entry, verdict, evidence.conflict),
     at => readings.get(at) is some(:conflict(_)),
   )
-  Report { readings, convention: verdict.survivors, found, total: settings.total }
+  Report { readings, convention: verdict.survivors, found, total: settings.total, ends_in_blank }
 }
 
 // Returns none unless one of the entries is the total.
@@ -215,39 +242,75 @@ internal fn Report.above_total(self) -> [Reading] {
   @readings[..@total_position() else @readings.size]
 }
 
-// Returns every item's value, or fails if even one has none. The items are the entries that are
-// neither skipped nor the total.
-pub fn Report.all_cents(self) -> List<Int> fails Unconverted {
-  claim succeeds == are_converted(@above_total())
+// Whether a blank lies below the total, and the column doesn't agree.
+internal spec fn Report.may_lack_total(self) -> Bool {
+  @ends_in_blank and @total_position() is not none and @check() != :agrees
+}
+
+// Fails if a blank lies below the total, unless the items add up to it.
+fn Report.confirm_total(self, items_end: Size, sum: i128) fails TotalMayBeMissing {
+  if not @ends_in_blank { return }
+  total = @readings.get(items_end) else return
+  if not (is_amount(sum) and total == :cents(Int(sum))) {
+    fail TotalMayBeMissing { position: items_end }
+  }
+}
+
+fn is_amount(sum: i128) -> Bool { -Int.max_value() <= sum <= Int.max_value() }
+
+// Returns every item's value, or fails if even one has none, or else if the total may be missing.
+// The items are the entries that are neither skipped nor the total.
+pub fn Report.all_cents(self) -> List<Int> fails Unconverted | TotalMayBeMissing {
+  claim succeeds == (are_converted(@above_total()) and not @may_lack_total())
   claim if succeeds { result == values_in(@above_total()) }
-  claim if fails entry { entry.is_first_in(@above_total()) }
+  claim if fails Unconverted(entry) { entry.is_first_in(@above_total()) }
+  claim if fails TotalMayBeMissing(taken) {
+    are_converted(@above_total()) and @total_position() == taken.position
+  }
 
   readings = @above_total()
-  var values = List<Int>()
+  var values = List<Int>(), sum: i128 = 0
   values.reserve_exact(readings.size)
   for position, reading in readings {
     if reading is :cents(value) {
       values.push(value)
+      sum += value
     } else if reading != :skipped {
       fail Unconverted { position, reading }
     }
   }
 
+  @confirm_total(readings.size, sum)
   values
 }
 
-// Returns the exact sum of the items. It fails as `all_cents` does, or if the sum is beyond the
-// largest amount either way.
-pub fn Report.sum(self) -> Int fails Unconverted | SumTooLarge {
+// Returns the exact sum of the items. It fails if one has no value, or else if the sum is beyond
+// the largest amount either way, or else if the total may be missing.
+pub fn Report.sum(self) -> Int fails Unconverted | SumTooLarge | TotalMayBeMissing {
   spec exact = values_in(@above_total()).sum()
-  claim succeeds == (are_converted(@above_total()) and exact.abs() <= Int.max_value())
+  spec can_add = are_converted(@above_total()) and exact.abs() <= Int.max_value()
+  claim succeeds == (can_add and not @may_lack_total())
   claim if succeeds { result == exact }
   claim if fails Unconverted(entry) { entry.is_first_in(@above_total()) }
-  claim if fails SumTooLarge(_) { are_converted(@above_total()) }
+  claim if fails SumTooLarge(_) { are_converted(@above_total()) and not can_add }
+  claim if fails TotalMayBeMissing(taken) { can_add and @total_position() == taken.position }
+
+  readings = @above_total()
+  sum = sum_of(readings)
+  @confirm_total(readings.size, sum)
+  sum
+}
+
+fn sum_of(readings: [Reading]) -> Int fails Unconverted | SumTooLarge {
+  spec exact = values_in(readings).sum()
+  claim succeeds == (are_converted(readings) and exact.abs() <= Int.max_value())
+  claim if succeeds { result == exact }
+  claim if fails Unconverted(entry) { entry.is_first_in(readings) }
+  claim if fails SumTooLarge(_) { are_converted(readings) }
 
   var sum: i128 = 0
-  for position, reading in @above_total() {
-    invariant sum == values_in(@above_total()[..position]).sum()
+  for position, reading in readings {
+    invariant sum == values_in(readings[..position]).sum()
 
     if reading is :cents(value) {
       sum += value
@@ -256,7 +319,7 @@ pub fn Report.sum(self) -> Int fails Unconverted | SumTooLarge {
     }
   }
 
-  if not (-Int.max_value() <= sum <= Int.max_value()) { fail SumTooLarge {} }
+  if not is_amount(sum) { fail SumTooLarge {} }
   Int(sum)
 }
 
@@ -283,7 +346,7 @@ pub fn Report.check(self) -> Check {
   }
 
   :cents(total) = stated else never
-  sum = @sum() catch _ { return :unchecked(:sum_too_large) }
+  sum = sum_of(@above_total()) catch _ { return :unchecked(:sum_too_large) }
   if sum == total { :agrees } else { :differs(Difference { sum, total }) }
 }
 

@@ -162,6 +162,17 @@ fn Pieces.skip_one(edit self, position: Size) {
   @entries = proof_only(@entries.with_item_at(position, parsing.skipped))
 }
 
+// Whether the last entry that hasn't been skipped is blank.
+pub fn Pieces.ends_in_blank(self) -> Bool {
+  for at in reverse 0..@readings.size {
+    scan = @scans[at / @piece_size]
+    finding = scan.findings[scan.ids[at % @piece_size]]
+    if finding != :skipped { return finding == :malformed(:blank) }
+  }
+
+  false
+}
+
 pub fn Pieces.skip_blanks(edit self) {
   claim @entries == skipping_blanks(old @entries)
 

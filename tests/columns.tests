@@ -1,6 +1,8 @@
 // Whole columns, with their headings, blank rows and totals.
 
-import amounts { Convention, Difference, Settings, SumTooLarge, Unconverted, read }
+import amounts {
+  Convention, Difference, Settings, SumTooLarge, TotalMayBeMissing, Unconverted, read,
+}
 import random { Rng }
 import ./clients { borrowed, messy_source, pick }
 import ./matching { expect_match }
@@ -166,21 +168,67 @@ test "an empty total stops the values and the sum, but not the readings or the c
   report = read(["100.00", "250.00", "75.00", ""], settings: with_blanks)
   expect report.readings == [:cents(10_000), :cents(25_000), :cents(7500), :skipped]
   expect report.check() == :differs(Difference { sum: 35_000, total: 7500 })
-  expect report.all_cents() fails _
-  expect report.sum() fails _
+  expect report.all_cents() fails TotalMayBeMissing { position: 2 }
+  expect report.sum() fails TotalMayBeMissing { position: 2 }
 }
 
 test "so does one below an entry with no value" {
   report = read(["100.00", "250.00", "n/a", ""], settings: with_blanks)
   expect report.check() == :unchecked(:no_value(2))
-  expect report.all_cents() fails _
-  expect report.sum() fails _
+  expect report.all_cents() fails TotalMayBeMissing { position: 2 }
+  expect report.sum() fails TotalMayBeMissing { position: 2 }
 }
 
 test "an item with no value comes before an empty total" {
   report = read(["n/a", "250.00", "75.00", ""], settings: with_blanks)
   expect report.all_cents() fails Unconverted { position: 0, .. }
   expect report.sum() fails Unconverted { position: 0, .. }
+}
+
+test "so does a sum that's too large, though the values still fail for the total" {
+  report = read([largest, "1", "5", ""], settings: with_blanks)
+  expect report.sum() fails SumTooLarge {}
+  expect report.all_cents() fails TotalMayBeMissing { position: 2 }
+}
+
+test "the failure says that the total may be missing" {
+  expect "{TotalMayBeMissing { position: 2 }}"
+    == "the total may be missing: the entry at position 2 was taken for it"
+}
+
+test "every short column with blanks and listed positions matches the plain parser" {
+  cells = ["5", "10", "n/a", ""]
+  entries: List<Str> = [each(cells), each(cells), each(cells), each(cells)]
+  skips: List<List<Int>> = [[], [3], [2], [3, 2, 3], [1, 4]]
+  for skip_positions in skips {
+    expect_match(entries, settings: Settings { ..with_blanks, skip_positions })
+  }
+}
+
+test "a blank is no empty total unless an entry was taken for the total" {
+  given = Settings { skip_blanks: true, total: each<amounts.StatedTotal?>(none, :cents(1)) }
+  expect read(["5", ""], settings: given).all_cents() == [500]
+  expect read(["", ""], settings: with_blanks).sum() == 0
+}
+
+test "an empty total is found in any piece, however many listed rows follow it" {
+  position = each(1, 400, 401, 1599)
+  var entries = List<Str>.filled(1600, "7")
+  entries[position] = ""
+  skip_positions = List.filled_by(1599 - position, at => position + 1 + at)
+  expect read(entries, settings: Settings { ..with_blanks, skip_positions })
+    .sum() fails TotalMayBeMissing { position: position - 1 }
+}
+
+test "the limits in README.md on an empty total, and what a caller can do about each" {
+  entries: List<Str> = ["100.00", "250.00", "350.00", ""]
+  expect read(entries, settings: with_blanks).sum() == 35_000
+  expect read(entries, settings: with_total).check() == :unchecked(:no_value(3))
+  expect read(entries, settings: Settings { skip_blanks: true, total: :cents(70_000) }).check()
+    == :agrees
+
+  report = amounts.read_lines("100.00\n250.00\n75.00\n", settings: with_blanks)
+  expect report.sum() == 35_000 and report.check() is :differs(_)
 }
 
 test "a blank is no empty total if the column agrees, or it's above the total, or it's listed" {

@@ -1,6 +1,8 @@
 // All that a report says, in a form that the plain parser can give too.
 
-import amounts { Check, Convention, Part, Reading, Report, SumTooLarge, Unconverted }
+import amounts {
+  Check, Convention, Part, Reading, Report, SumTooLarge, TotalMayBeMissing, Unconverted,
+}
 
 pub data Outcome {
   readings: List<Reading>,
@@ -25,11 +27,18 @@ pub fn outcome_of(report: Report) -> Outcome {
 }
 
 fn column_of(report: Report) -> Column {
-  values = (Values.all(report.all_cents())) catch entry { :stopped(entry) }
+  values = (Values.all(report.all_cents())) catch failure {
+    match failure {
+      Unconverted(entry) => :stopped(entry)
+      TotalMayBeMissing(taken) => :unsure_of_total(taken.position)
+    }
+  }
+
   sum = (Sum.cents(report.sum())) catch failure {
     match failure {
       Unconverted(entry) => :stopped(entry)
       SumTooLarge(_) => :too_large
+      TotalMayBeMissing(taken) => :unsure_of_total(taken.position)
     }
   }
 
