@@ -165,6 +165,35 @@ test "only a conflict or a doubt about the format comes before the doubt about -
   expect read(["-.505", "-.00"]).readings == [:doubtful(:negative), :doubtful(:negative)]
 }
 
+test "a dash for no centimes after the currency isn't taken for a debt, and still votes" {
+  entries: List<Str> = ["50 Fr.–", "20 Fr.-", "12.80 Fr."]
+  settings = Settings { dashes_are_zeros: each(false, true) }
+  report = read(entries, settings: settings)
+  expect report.readings == [:doubtful(:negative), :doubtful(:negative), :cents(1280)]
+  expect report.convention.negatives == [:trailing_minus] and report.proofs(:negative) == [0, 1]
+  expect read(["12,50 kr.\u{2212}"], settings: settings).readings == [:doubtful(:negative)]
+
+  expect read(entries, Convention { negatives: [:trailing_minus] }, settings).all_cents()
+    == [-5000, -2000, 1280]
+  expect read(entries, Convention { negatives: [:leading_minus] }, settings).readings
+    == [:conflict(:negative), :conflict(:negative), :cents(1280)]
+}
+
+test "only a minus straight after the point of a currency that follows raises that doubt" {
+  expect read([each("50 Fr. –", "50 Fr–", "50 €-", "Fr.-50")]).all_cents() == [-5000]
+  expect read(["Fr. 50.–", "Fr.–"], settings: Settings { dashes_are_zeros: true }).all_cents()
+    == [5000, 0]
+}
+
+test "only a conflict or a doubt about the format comes before the doubt about 50 Fr.–" {
+  expect read(["50 Fr.–", "1 €", "2 €"]).readings[0] == :conflict(:currency)
+  expect read(["1,000 Fr.–"]).readings[0] == :doubtful(:format)
+  expect read(["1,000 Fr.–", "12,50"]).readings[0] == :doubtful(:format)
+  expect read(["1'500.000 Fr.–"]).readings[0] == :doubtful(:format)
+  expect read(["50 Fr.–", "1 €"]).readings[0] == :doubtful(:negative)
+  expect read(["0.505 Fr.–", "0 Fr.–"]).readings == [:doubtful(:negative), :doubtful(:negative)]
+}
+
 test "five hundred rupees with a point aren't fifty paise, and have no vote" {
   report = read(["₹.500", "₨.500", "₹0.50", "₹500"])
   expect report.readings

@@ -81,6 +81,11 @@ test "any trailing minus that votes raises that doubt, and no other" {
     == [1200]
 }
 
+test "50 Fr.– raises that doubt too, and a dash for cents doesn't end its own" {
+  expect read(["12.-", "50 Fr.–", "50.– Fr.–"]).readings
+    == [:doubtful(:negative), :doubtful(:negative), :doubtful(:negative)]
+}
+
 test "the limit in README.md, and what a caller can do about it" {
   expect read(["12.-"]).all_cents() == [1200]
   expect read(["12.-", "12.00-"], Convention { negatives: [:trailing_minus] }).readings
