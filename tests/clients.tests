@@ -2,6 +2,7 @@
 
 import amounts { Convention, Difference, Format, Negative, Reading, Settings }
 import random { Rng }
+import ../reader/currencies
 import ./matching
 import ./outcome { outcome_of }
 import ./plain
@@ -237,6 +238,40 @@ test "a dash that may stand for 0 votes as a minus, but only a known style gives
     entries = ["{start}{dash}{fraction}{end}"] + others
     expected.column = plain.add_up(expected.readings, Settings {})
     expect outcome_of(amounts.read(borrowed(entries), known)) == expected
+  }
+}
+
+// The entry is compared with one that has a space before its dash, and so is taken for a minus.
+test "a dash that closes a currency votes as a minus, but only a known style gives it a value" (
+  seed: Int,
+) {
+  var rng = random.new(seed)
+  name = pick(edit rng, currencies.names.filter(name => name.ends_with(".")))
+  number = any_client(edit rng).write_number(edit rng, any_cents(edit rng, 19).abs())
+  no_cents = pick<Text>(edit rng, ["", "", "", "", ".–", ",--", "/-"])
+  gap = pick<Text>(edit rng, ["", " ", "\u{a0}", " ".repeat(rng.below(130))])
+  amount = "{number}{no_cents}{gap}{name}"
+  dash = pick<Text>(edit rng, ["-", "\u{2013}", "\u{2212}"])
+  others = messy_source(edit rng, rng.below(4)) + [pick<Text>(edit rng, ["12", "12,-"])]
+  settings = Settings { dashes_are_zeros: rng.chance(0.5), figures_are_in_cents: rng.chance(0.5) }
+  known_styles: List<List<Negative>> =
+    [[]] + Negative.all.map(style => [style]) + Negative.all.map(style => [:trailing_minus, style])
+
+  for negatives in known_styles {
+    known = Convention { negatives }
+    var expected = outcome_of(amounts.read(borrowed(["{amount} {dash}"] + others), known, settings))
+    is_minus = Set.of(negatives).keys() == [:trailing_minus]
+    if not is_minus
+        and expected.readings[0] is not :conflict(_)
+          | :doubtful(:format)
+          | :unreadable(:bad_number | :bad_symbol) {
+      expected.readings[0] = :doubtful(:negative)
+    }
+
+    entries = ["{amount}{dash}"] + others
+    expected.column = plain.add_up(expected.readings, settings)
+    expect outcome_of(amounts.read(borrowed(entries), known, settings)) == expected
+    matching.expect_match(borrowed(entries), known, settings)
   }
 }
 

@@ -14,6 +14,7 @@ data Entry {
   currency: Text?,
   has_minus_before_mark: Bool,
   has_dash_after_mark: Bool,
+  has_minus_after_point: Bool,
 }
 
 type Parsed = entry(Entry) | malformed(Problem) | skipped
@@ -58,6 +59,9 @@ fn parse(written: Str, dashes_are_zeros: Bool) -> Entry fails Problem {
     currency: currency_before else currency_after,
     has_minus_before_mark,
     has_dash_after_mark,
+    has_minus_after_point: currency_after is some(name)
+      and name.ends_with(".")
+      and text[end..].contains("{name}-"),
   }
 }
 
@@ -211,8 +215,12 @@ pub fn read(texts: [Str], known: Convention, settings: Settings = Settings {}) -
       :malformed(problem) => readings.push(:unreadable(problem))
       :skipped => readings.push(:skipped)
       :entry(entry) => {
-        reading =
+        var reading =
           judge(entry, known, convention, shown, may_minus_trail, settings.figures_are_in_cents)
+        if entry.has_minus_after_point and only(known.negatives) != :trailing_minus {
+          if reading is not :conflict(_) | :doubtful(:format) { reading = :doubtful(:negative) }
+        }
+
         readings.push(reading)
         if reading is :conflict(_) { conflicts.push(position) }
         for part in Part.all {
