@@ -18,13 +18,14 @@
 12. Saying that figures are in cents never changes the convention, or which entries prove it or conflict with it.
 13. With no format in `known`, an amount like `1'500.000` never gets a value.
 14. If an entry after the total was skipped only for being blank, the values and the sum are given only when the column agrees.
+15. An amount like `50 Fr.–` never gets a value unless `known` gives the trailing minus as the only negative style.
 
 ## Other rules
 - A cent is a hundredth in every currency, including the yen and the dinar. An amount can be up to 92,233,720,368,547,758.07 either way.
 - Zeros after the cents are fine. Any other digit there makes the entry unreadable, but its marks still count as evidence, as do those of an amount that's too large. No other unreadable entry has a vote.
 - The conventions that fit the most entries survive, and an entry that fits none of them is a conflict. A majority isn't enough for an amount such as `1,234`, which stays in doubt while any entry shows the other decimal mark. An entry that's malformed, or could go either way like `1.000`, doesn't show one.
 - `1,234` doesn't rule out a decimal comma, though it would then be a fraction of a cent.
-- An entry like `1,000` or `2.500` is read with three places only if no format that `known` allows reads it as thousands. Otherwise, if the surviving formats give it three places, it's in doubt about the format, even where it would be a fraction of a cent. A doubt about its sign or its currency comes first. It votes, and counts as a proof or a conflict, like any other entry.
+- An entry like `1,000` or `2.500` is read with three places only if no format that `known` allows reads it as thousands. Otherwise, if the surviving formats give it three places, it's in doubt about the format, even where it would be a fraction of a cent. A doubt that the vote leaves about its sign or its currency comes first. It votes, and counts as a proof or a conflict, like any other entry.
 - While `known` lists no format, an entry with an apostrophe between its digits and exactly three digits after its decimal mark, like `1'500.000` or `1'500,000`, is in doubt about the format, even where it would be a fraction of a cent or too large. A conflict, or a doubt that the vote leaves about its sign or its currency, comes first. It votes, and counts as a proof or a conflict, like any other entry. Listing any format ends this doubt.
 - When conventions tie, an entry that fits only some of them is in doubt. It's neither a proof nor a conflict.
 - An entry that conflicts in one part still votes in the others.
@@ -37,6 +38,7 @@
 - `.50` is fifty cents, but a point straight after a letter belongs to the word, so `Rs.50` is fifty rupees. `USD.50` and `R,50` are unreadable. 元 and 円 count as symbols, and not as letters.
 - An entry with a point straight after `₹` or `₨` is unreadable and has no vote, as `USD.50` is. `₹,50` and `₹ .50` are fifty paise.
 - An entry with any kind of minus straight before its decimal mark, like `Fr. –.50` or `-,50 €`, is in doubt about its sign. If `known` gives the leading minus as the only negative style, it's negative. A conflict or a doubt about the format comes first, but a doubt about the currency or a fraction of a cent doesn't. It votes, and counts as a proof or a conflict, as a leading minus does. `-0.50`, `-$.50` and `- .50` have an ordinary leading minus.
+- An entry whose currency follows the number and ends in a point, with any kind of minus straight after that point, like `50 Fr.–` or `12,50 kr.-`, is in doubt about its sign, whatever the settings. If `known` gives the trailing minus as the only negative style, it's negative. This doubt ranks as the one for `–.50` does, so any doubt about the format that the entry would otherwise have comes first, as in `1'500.000 Fr.–`. It votes, and counts as a proof or a conflict, as a trailing minus does. `50 Fr. –`, `50 Fr–` and `50 €-` have an ordinary trailing minus.
 - A lone 0 can't be the first group, so the comma in `0,125` is a decimal mark. Two or three zeros can be, so `00,125` and even `00,000` are like 1,234.
 - A no-break, narrow or thin space counts as a space, a curly apostrophe as an apostrophe, and an en dash or U+2212 as a minus. A tab can pad an amount, but can't group its digits. Digits are ASCII.
 - `read_lines` skips a byte-order mark and accepts CR LF. A blank line is an entry, but a final line break doesn't start one.

@@ -90,6 +90,7 @@ Other entries can't settle these cases:
 - **`1,000` or `2.500` has three decimal places only if no format that `known` allows reads it as thousands.** Other entries can show that it's thousands, but if they point to three places, it stays in doubt.
 - **`1'500.000` or `1'500,000` is in doubt about the format while `known` lists none,** since an apostrophe may mark millions. That's any entry with an apostrophe between its digits, and exactly three digits after its decimal mark. Once you list a format, it's 1,500.00 if it fits. No format reads it as millions, so for those, rewrite it as `1.500.000`.
 - **`Fr. –.50` or `-,50 €` is in doubt about its sign,** since the dash may stand for 0. It's negative if `known` has `negatives: [:leading_minus]`.
+- **`50 Fr.–` or `12,50 kr.-` is in doubt about its sign,** whatever the settings, since the dash may stand for no cents. That's any minus straight after the point of a currency that follows the number. It's negative if `known` has `negatives: [:trailing_minus]`. If it's positive, rewrite it as `50 Fr.`
 - **`₹.500` or `₨.500` is unreadable,** since it may be 500 rupees or fifty paise.
 
 [NOTES.md](NOTES.md) has the finer rules.
@@ -105,6 +106,7 @@ Other entries can't settle these cases:
 | A Swiss `–.50`, for plus fifty centimes | Minus 0.50, if `known` gives the leading minus as the only style | Leave `negatives` empty, so that it's in doubt, or rewrite it as `0.50`. |
 | `1.250` with three places, beside a stray `12,50` | 1250.00, if no other entry shows a decimal point | Give the format, as in `amounts.Convention { formats: [:comma_point] }`. Then it's 1.25, and the stray is a conflict. |
 | `Fr. – .50` or `₹ .500`, with a space before the point | Minus 0.50, and 0.50 | Rewrite them as `Fr. 0.50` and `₹500`. |
+| `50 Fr. –`, with a space, or `50 Fr–`, with no point, for plus fifty | Minus 50.00 | Rewrite it as `50 Fr.` To find them, give the client's real style in `negatives`: unless that's the trailing minus, they're conflicts. |
 | `12.-` for minus twelve, under `dashes_are_zeros` | Plus 12.00, if nothing else shows a trailing minus | Pass `amounts.Convention { negatives: [:trailing_minus] }`, so that it's in doubt, or rewrite it as `12.00-`. |
 | An empty total below `100.00`, `250.00`, `350.00`, where the last item happens to equal the sum of the others | Two items and a total that agrees, under `skip_blanks` and `:last_entry` | Get the total from the client, and give it as `:cents`. Or leave `skip_blanks` off and list the blank rows other than the total's, so that an empty total can't be checked. |
 | No row for the total, or an empty last line with no line break of its own | The last item is the total, under `:last_entry`, so the values and the sum leave it out | Book a column only if `check()` agrees. |

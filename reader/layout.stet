@@ -13,29 +13,33 @@ import ./number { Fit, Formats }
 // `minus_or_zero` is a minus straight before the decimal mark. It votes as a leading minus, but
 // Swiss and German books write Fr. –.50 and -,50 € for plus fifty cents. `zeros_or_minus` is for
 // 12,- with no other sign. It votes as unsigned, but its dash could be a trailing minus.
+// `minus_or_no_cents` is a minus straight after a currency's point. It votes as a trailing minus,
+// but 50 Fr.– is often plus fifty.
 pub type Sign =
   | unsigned
   | zeros_or_minus
   | leading_minus
   | minus_or_zero
   | trailing_minus
+  | minus_or_no_cents
   | parentheses
   | credit
   | debit
 
 // What a sign multiplies an amount by in each style, or none if it doesn't belong to that style.
 pub table factor(sign: Sign, style: Negative) -> Factor? {
-  :unsigned       | _               => 1
-  :zeros_or_minus | _               => 1
-  :leading_minus  | :leading_minus  => -1
-  :minus_or_zero  | :leading_minus  => -1
-  :trailing_minus | :trailing_minus => -1
-  :parentheses    | :parentheses    => -1
-  :credit         | :credit         => -1
-  :credit         | :debit          => 1
-  :debit          | :credit         => 1
-  :debit          | :debit          => -1
-  _               | _               => none
+  :unsigned          | _               => 1
+  :zeros_or_minus    | _               => 1
+  :leading_minus     | :leading_minus  => -1
+  :minus_or_zero     | :leading_minus  => -1
+  :trailing_minus    | :trailing_minus => -1
+  :minus_or_no_cents | :trailing_minus => -1
+  :parentheses       | :parentheses    => -1
+  :credit            | :credit         => -1
+  :credit            | :debit          => 1
+  :debit             | :credit         => 1
+  :debit             | :debit          => -1
+  _                  | _               => none
 }
 
 pub type Factor = Int where it == 1 or it == -1
@@ -57,6 +61,8 @@ pub data Clue {
 }
 
 pub fn Clue.fits_negative(self, style: Negative) -> Bool { factor(@sign, style) is not none }
+
+pub fn Clue.has_trailing_minus(self) -> Bool { @sign is :trailing_minus | :minus_or_no_cents }
 
 pub fn Clue.fits_currency(self, name: Str) -> Bool {
   if @currency is some(at) { currencies.names[at] == name } else { true }
@@ -135,7 +141,7 @@ pub spec fn keeps_sign(entry: [u8], sign: Sign, filler_start: Int, filler_end: I
   every at in 0..entry.size {
     (entry[at] != '-'
         or filler_start <= at < filler_end
-        or sign is :leading_minus | :minus_or_zero | :trailing_minus)
+        or sign is :leading_minus | :minus_or_zero | :trailing_minus | :minus_or_no_cents)
       and (entry[at] is not '(' | ')' or sign == :parentheses)
   }
 }
@@ -277,7 +283,13 @@ inline fn of_marks(entry: [u8], marks: [Mark]) -> Layout fails Problem {
     entry,
     clue: Clue {
       fit,
-      sign: if is_minus_or_zero { :minus_or_zero } else { sign },
+      sign: if is_minus_or_zero {
+        :minus_or_zero
+      } else if sign == :trailing_minus and has_minus_after_point(marks[last + 1..]) {
+        :minus_or_no_cents
+      } else {
+        sign
+      },
       currency: before.currency else after.currency,
       may_be_millions: has_three_places and marks.any(mark => mark.kind == :apostrophe),
     },
@@ -288,6 +300,12 @@ inline fn of_marks(entry: [u8], marks: [Mark]) -> Layout fails Problem {
 }
 
 fn is_blank(mark: Mark) -> Bool { mark.kind is :space | :padding }
+
+// A point in an affix that has a minus can only be the end of its currency.
+fn has_minus_after_point(marks: [Mark]) -> Bool {
+  minus_at = marks.find_where(mark => mark.kind == :minus) else return false
+  marks.get(minus_at - 1)?.kind == :point
+}
 
 // Whether the number starts like .50. A point after a letter ends an abbreviation instead, since
 // Rs.50 is fifty rupees. One after a rupee sign could be either, so it's left with the sign, and

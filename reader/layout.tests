@@ -23,6 +23,8 @@ test describe {
   "- .50"         => "leading_minus |.50"
   "$-.50"         => "minus_or_zero $ |.50"
   "Fr.–,50"       => "minus_or_zero Fr. |,50"
+  "50 Fr.–"       => "minus_or_no_cents Fr. 50|"
+  "Fr. 50–"       => "trailing_minus Fr. 50|"
   "֏.50"          => "unsigned ֏ |.50"
   "֏,50"          => "unsigned ֏ |,50"
   "Rs.50"         => "unsigned Rs. 50|"
@@ -48,6 +50,7 @@ test describe {
   "(-5)"          => "bad_sign"
   "(-.50)"        => "bad_sign"
   "-5 CR"         => "bad_sign"
+  "5 CR.-"        => "bad_sign"
 }
 
 test "every listed currency is found on either side of a number" {

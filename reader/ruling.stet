@@ -1,6 +1,6 @@
 // Decides whether an entry may be converted, now that its source's convention has been chosen.
 
-import ./convention { Convention, Format, Part, Problem, Reading }
+import ./convention { Convention, Format, Negative, Part, Problem, Reading }
 import ./digits { Magnitude }
 import ./layout { Clue, Factor, Sign }
 import ./vote { Verdict }
@@ -51,6 +51,13 @@ pub fn is_proof(clue: Clue, survivors: Convention, part: Part) -> Bool {
 }
 
 pub fn rule(clue: Clue, verdict: Verdict) -> Ruling {
+  as_voted = rule_by_voted_sign(clue, verdict)
+  if as_voted is :conflict(_) | :doubtful(:format) { return as_voted }
+  if may_be_no_minus(clue.sign, verdict.known) { :doubtful(:negative) } else { as_voted }
+}
+
+// Takes the dash in –.50 or 50 Fr.– for the minus that it voted as.
+fn rule_by_voted_sign(clue: Clue, verdict: Verdict) -> Ruling {
   survivors = verdict.survivors
   for part in Part.all {
     if standing(clue, survivors, part) == :fits_none { return :conflict(part) }
@@ -66,10 +73,6 @@ pub fn rule(clue: Clue, verdict: Verdict) -> Ruling {
   is_positive = survivors.negatives.all(style => layout.factor(clue.sign, style) == 1)
   is_negative = survivors.negatives.all(style => layout.factor(clue.sign, style) == -1)
   if is_positive == is_negative { return :doubtful(:negative) }
-  if clue.sign == :minus_or_zero and not gives_only_leading_minus(verdict.known) {
-    return :doubtful(:negative)
-  }
-
   if clue.sign == :zeros_or_minus and verdict.may_minus_trail { return :doubtful(:negative) }
   if standing(clue, survivors, :currency) == :fits_some { return :doubtful(:currency) }
 
@@ -89,8 +92,16 @@ fn may_be_thousands(clue: Clue, known: [Format]) -> Bool {
   )
 }
 
-fn gives_only_leading_minus(known: Convention) -> Bool {
-  not known.negatives.is_empty() and known.negatives.all(style => style == :leading_minus)
+fn may_be_no_minus(sign: Sign, known: Convention) -> Bool {
+  match sign {
+    :minus_or_zero => not gives_only(known, :leading_minus)
+    :minus_or_no_cents => not gives_only(known, :trailing_minus)
+    else => false
+  }
+}
+
+fn gives_only(known: Convention, style: Negative) -> Bool {
+  not known.negatives.is_empty() and known.negatives.all(listed => listed == style)
 }
 
 // Whether the scan's readings can stand. They have their sign's usual meaning, and 1,234 is whole.

@@ -40,7 +40,7 @@ pub spec fn says_yes(clue: Clue, question: Question) -> Bool {
     :fits_currency(name) => clue.currency is not some(at) or currencies.names[at] == name
     :names_currency(name) => clue.currency is some(at) and currencies.names[at] == name
     :is_credit => clue.sign == :credit
-    :has_trailing_minus => clue.sign == :trailing_minus
+    :has_trailing_minus => clue.sign is :trailing_minus | :minus_or_no_cents
     :needs_mark(mark, known) => (any format: Format {
       allows(known, format) and clue.fit.has(format)
     })
@@ -202,7 +202,7 @@ fn Ballots.may_minus_trail(self, known: Convention) -> Bool {
   claim result == may_trail(known, @answer(:has_trailing_minus))
 
   if not known.negatives.is_empty() { return known.negatives.has(:trailing_minus) }
-  @by_sign.any(tally => tally.clue.sign == :trailing_minus)
+  @by_sign.any(tally => tally.clue.has_trailing_minus())
 }
 
 // Clues that have the same key are alike in this part.
