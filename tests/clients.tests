@@ -275,6 +275,32 @@ test "a dash that closes a currency votes as a minus, but only a known style giv
   }
 }
 
+test "an amount that's pasted beside an empty cell's dash changes no answer" (
+  seed: Int,
+  known: Convention,
+) {
+  var rng = random.new(seed)
+  amount = any_client(edit rng).write(edit rng, any_cents(edit rng, 19))
+  empty = pick<Text>(edit rng, ["-", "-", "\u{2013}", "\u{2212}", "$ -", "- €", "kr.-", "–.–"])
+  gaps =
+    List.filled_by(2, _ => pick<Text>(edit rng, ["", "\t", "\u{a0}", " ".repeat(rng.below(130))]))
+  between = gaps.join("\t")
+  others = messy_source(edit rng, rng.below(4))
+  settings = Settings { dashes_are_zeros: rng.chance(0.5), figures_are_in_cents: rng.chance(0.5) }
+
+  for row in ["{amount}{between}{empty}", "{empty}{between}{amount}"] {
+    entries = [row] + others
+    found = outcome_of(amounts.read(borrowed(entries), known, settings))
+    expect found.readings[0] is :unreadable(_)
+
+    var expected = outcome_of(amounts.read(["n/a"] + borrowed(others), known, settings))
+    expected.readings[0] = found.readings[0]
+    expected.column = plain.add_up(expected.readings, settings)
+    expect found == expected
+    matching.expect_match(borrowed(entries), known, settings)
+  }
+}
+
 test "a messy source matches the plain parser" (seed: Int, known: Convention) {
   var rng = random.new(seed)
   entries = messy_source(edit rng, rng.below(40))
