@@ -40,7 +40,8 @@
 - An entry with any kind of minus straight before its decimal mark, like `Fr. –.50` or `-,50 €`, is in doubt about its sign. If `known` gives the leading minus as the only negative style, it's negative. A conflict or a doubt about the format comes first, but a doubt about the currency or a fraction of a cent doesn't. It votes, and counts as a proof or a conflict, as a leading minus does. `-0.50`, `-$.50` and `- .50` have an ordinary leading minus.
 - An entry whose currency follows the number and ends in a point, with any kind of minus straight after that point, like `50 Fr.–` or `12,50 kr.-`, is in doubt about its sign, whatever the settings. If `known` gives the trailing minus as the only negative style, it's negative. This doubt ranks as the one for `–.50` does, so any doubt about the format that the entry would otherwise have comes first, as in `1'500.000 Fr.–`. It votes, and counts as a proof or a conflict, as a trailing minus does. `50 Fr. –`, `50 Fr–` and `50 €-` have an ordinary trailing minus.
 - A lone 0 can't be the first group, so the comma in `0,125` is a decimal mark. Two or three zeros can be, so `00,125` and even `00,000` are like 1,234.
-- A no-break, narrow or thin space counts as a space, a curly apostrophe as an apostrophe, and an en dash or U+2212 as a minus. A tab can pad an amount, but can't group its digits. Digits are ASCII.
+- A no-break, narrow or thin space counts as a space, a curly apostrophe as an apostrophe, and an en dash or U+2212 as a minus. A tab can pad an amount, but can't group its digits, or part them from a minus. Digits are ASCII.
+- An entry with a tab anywhere between any kind of minus and its digits is unreadable and has no vote, whatever the settings. If it's malformed in another way too, that's the reason given. A tab beside any other sign is padding.
 - `read_lines` skips a byte-order mark and accepts CR LF. A blank line is an entry, but a final line break doesn't start one.
 - In `known`, an empty list allows anything. An entry that fits nothing that's allowed is a conflict, and doesn't dispute the decimal mark.
 

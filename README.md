@@ -92,6 +92,7 @@ Other entries can't settle these cases:
 - **`Fr. –.50` or `-,50 €` is in doubt about its sign,** since the dash may stand for 0. It's negative if `known` has `negatives: [:leading_minus]`.
 - **`50 Fr.–` or `12,50 kr.-` is in doubt about its sign,** whatever the settings, since the dash may stand for no cents. That's any minus straight after the point of a currency that follows the number. It's negative if `known` has `negatives: [:trailing_minus]`. If it's positive, rewrite it as `50 Fr.`
 - **`₹.500` or `₨.500` is unreadable,** since it may be 500 rupees or fifty paise.
+- **An entry with a tab anywhere between a minus and its digits is unreadable,** and has no vote, whatever the settings. The dash may be an empty cell's, as when debit and credit columns are pasted together, so read each column by itself. Tabs elsewhere are padding.
 
 [NOTES.md](NOTES.md) has the finer rules.
 

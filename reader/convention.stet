@@ -59,6 +59,7 @@ pub table Problem  | message: Str {
   bad_sign         | "it has two signs, or an unmatched parenthesis"
   fraction_of_cent | "it isn't a whole number of cents"
   too_large        | "it has more cents than an Int can hold"
+  minus_past_tab   | "a tab separates its minus from its digits"
 }
 
 pub Reading is Shown {

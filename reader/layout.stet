@@ -271,6 +271,10 @@ inline fn of_marks(entry: [u8], marks: [Mark]) -> Layout fails Problem {
   after = affix(entry, marks[last + 1..])
   if before.currency is not none and after.currency is not none { fail Problem.bad_symbol }
   sign = sign_of(before.sign, after.sign) else fail Problem.bad_sign
+  if sign is :leading_minus | :trailing_minus and is_minus_past_tab(entry, marks, marks[last]) {
+    fail Problem.minus_past_tab
+  }
+
   is_minus_or_zero = 0 < first < first_digits and marks[first - 1].kind == :minus
   has_three_places = fit.as_whole.is_empty() and marks[last].size() == 3
 
@@ -300,6 +304,14 @@ inline fn of_marks(entry: [u8], marks: [Mark]) -> Layout fails Problem {
 }
 
 fn is_blank(mark: Mark) -> Bool { mark.kind is :space | :padding }
+
+// A tab separates cells, so such a minus may be the dash of an empty one.
+fn is_minus_past_tab(entry: [u8], marks: [Mark], digits: Mark) -> Bool {
+  proved require digits.start <= entry.size and every mark in marks { mark.start <= entry.size }
+
+  minus = marks.first_where(mark => mark.kind == :minus) else return false
+  entry[min(minus.start, digits.start)..max(minus.start, digits.start)].has('\t')
+}
 
 // A point in an affix that has a minus can only be the end of its currency.
 fn has_minus_after_point(marks: [Mark]) -> Bool {

@@ -11,8 +11,8 @@ pub fn expect_match(
   expected = plain.read(entries, known, settings)
   expect outcome_of(amounts.read(entries, known, settings)) == expected
 
-  // Padding is all alike, so a tab can stand in for a line break inside an entry.
-  lines = entries.map(entry => entry.replace("\n", "\t") + "\n").join("")
+  // A CR is padding just as a line break is, so it can stand in for one inside an entry.
+  lines = entries.map(entry => entry.replace("\n", "\r") + "\n").join("")
   expect outcome_of(amounts.read_lines("\u{feff}{lines}", known, settings)) == expected
 }
 

@@ -50,6 +50,12 @@ fn parse(written: Str, dashes_are_zeros: Bool) -> Entry fails Problem {
   if currency_before is not none and currency_after is not none { fail :bad_symbol }
   signs = "{sign_before}N{sign_after}"
   if Negative.all.all(style => sign_in(signs, style) is none) { fail :bad_sign }
+  before_digits = text[..start].cut('-').1 else ""
+  (after_digits, after_minus) = text[end..].cut('-')
+  if before_digits.has('\t') or (after_minus is not none and after_digits.has('\t')) {
+    fail :minus_past_tab
+  }
+
   has_minus_before_mark = text.contains("-.") or text.contains("-,")
   has_dash_after_mark = as_written.bytes.find_last_where(byte => byte.is_digit()) is some(last)
     and as_written.get(last + 1) is some('.' | ',')
