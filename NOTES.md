@@ -1,7 +1,7 @@
 # Notes
 
 ## Open questions
-- When figures are in cents, what is `12.50`? A hundredth of its usual value is twelve and a half cents, and rule 2 forbids rounding. For now it's unreadable, as a fraction of a cent, while `12.00` is twelve cents.
+None.
 
 ## Rules that must always hold
 1. An amount is never converted while the surviving conventions disagree about its value.
@@ -63,6 +63,6 @@
 
 ### When figures are in cents
 - Only the caller can say so. It's never guessed from the entries.
-- An entry's value is a hundredth of what it would be otherwise, with the same sign. If that isn't a whole number of cents, the entry is unreadable, and still votes. So `12.00` and `12,-` are twelve cents, and `12.50` has no value.
+- An entry's value is a hundredth of what it would be otherwise, with the same sign. If that isn't a whole number of cents, the entry is unreadable, and still votes. So `12.00` and `12,-` are twelve cents, and `12.50` is unreadable, as a fraction of a cent.
 - An entry that would otherwise be skipped, in doubt, in conflict or unreadable is just the same. So a figure above 92,233,720,368,547,758 is still too large, though a sum may be as large as ever.
 - The values, the sum and the check use the new values. A total in the column is in cents, like its items, and one that the caller gives is taken as it is.
