@@ -247,9 +247,8 @@ internal spec fn Report.may_lack_total(self) -> Bool {
   @ends_in_blank and @total_position() is not none and @check() != :agrees
 }
 
-// Fails if a blank lies below the total, unless the items add up to it.
+// Fails if an entry after the items was taken for the total, unless it's their sum.
 fn Report.confirm_total(self, items_end: Size, sum: i128) fails TotalMayBeMissing {
-  if not @ends_in_blank { return }
   total = @readings.get(items_end) else return
   if not (is_amount(sum) and total == :cents(Int(sum))) {
     fail TotalMayBeMissing { position: items_end }
@@ -269,18 +268,21 @@ pub fn Report.all_cents(self) -> List<Int> fails Unconverted | TotalMayBeMissing
   }
 
   readings = @above_total()
-  var values = List<Int>(), sum: i128 = 0
+  var values = List<Int>()
   values.reserve_exact(readings.size)
   for position, reading in readings {
     if reading is :cents(value) {
       values.push(value)
-      sum += value
     } else if reading != :skipped {
       fail Unconverted { position, reading }
     }
   }
 
-  @confirm_total(readings.size, sum)
+  // Adding up in the loop above would slow every column down.
+  if @ends_in_blank {
+    @confirm_total(readings.size, values.sum(value => i128(value)))
+  }
+
   values
 }
 
@@ -297,7 +299,7 @@ pub fn Report.sum(self) -> Int fails Unconverted | SumTooLarge | TotalMayBeMissi
 
   readings = @above_total()
   sum = sum_of(readings)
-  @confirm_total(readings.size, sum)
+  if @ends_in_blank { @confirm_total(readings.size, sum) }
   sum
 }
 

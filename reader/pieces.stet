@@ -164,10 +164,9 @@ fn Pieces.skip_one(edit self, position: Size) {
 
 // Whether the last entry that hasn't been skipped is blank.
 pub fn Pieces.ends_in_blank(self) -> Bool {
-  for at in reverse 0..@readings.size {
-    scan = @scans[at / @piece_size]
-    finding = scan.findings[scan.ids[at % @piece_size]]
-    if finding != :skipped { return finding == :malformed(:blank) }
+  for scan in reverse @scans {
+    at = scan.ids.find_last_where(id => scan.findings[id] != :skipped) else continue
+    return scan.findings[scan.ids[at]] == :malformed(:blank)
   }
 
   false
