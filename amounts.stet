@@ -196,6 +196,10 @@ pub fn read_lines(
 }
 
 fn settle(take source: Pieces, known: Convention, settings: Settings) -> Report {
+  proved require every entry in source.entries {
+    entry.finding != :skipped and entry.unsigned != :skipped
+  }
+
   claim result.is_of(settings.applied_to(old source.entries), known, settings.unit())
   claim result.total == settings.total
   claim result.ends_in_blank == settings.skips_last_blank(result.readings)
@@ -205,6 +209,7 @@ fn settle(take source: Pieces, known: Convention, settings: Settings) -> Report 
   if settings.skip_blanks { source.skip_blanks() }
 
   spec entries = source.entries
+  prove entries == settings.applied_to(old source.entries)
   tallies = source.tallies()
   verdict = vote.decide(tallies, known)
   proof vote.only_the_answers_matter(
@@ -221,7 +226,30 @@ fn settle(take source: Pieces, known: Convention, settings: Settings) -> Report 
     at => entries.get(at) is some(entry) and settling.has_role(entry, verdict, evidence.conflict),
     at => readings.get(at) is some(:conflict(_)),
   )
+  proof only_a_blank_is_skipped_unlisted(old source.entries, settings, verdict, readings)
   Report { readings, convention: verdict.survivors, found, total: settings.total, ends_in_blank }
+}
+
+proof fn only_a_blank_is_skipped_unlisted(
+  parsed: [Parsed],
+  settings: Settings,
+  verdict: Verdict,
+  readings: [Reading],
+) {
+  require every entry in parsed { entry.finding != :skipped and entry.unsigned != :skipped }
+  require readings == settings.applied_to(parsed)
+    .map(entry => settings.unit().applied_to(final_reading(entry, verdict)))
+
+  spec listed = settings.skip_positions
+  spec left = skipping(parsed, listed)
+  claim settings.skips_last_blank(readings)
+    == (settings.skip_blanks and parsing.ends_in_blank(left))
+
+  prove every at in 0..parsed.size { (left[at].finding == :skipped) == listed.has(at) }
+  prove every at in 0..parsed.size {
+    (readings[at] == :skipped and not listed.has(at))
+      == (settings.skip_blanks and left[at].finding == :malformed(:blank))
+  }
 }
 
 // Returns none unless one of the entries is the total.

@@ -3,7 +3,7 @@
 
 part proofs/columns, proofs/laws
 
-import ./amounts { Report, Settings, StatedTotal, read, read_lines }
+import ./amounts { Report, Settings, StatedTotal, TotalMayBeMissing, read, read_lines }
 import ./reader/convention { Convention, DecimalMark, Format, Negative, Part, Problem, Reading }
 import ./reader/currencies
 import ./reader/dashes { is_for_cents, is_for_zero }
@@ -23,7 +23,7 @@ spec fn meaning(sign: Sign, style: Negative) -> Int? {
   match sign {
     :unsigned | :zeros_or_minus => 1
     :leading_minus | :minus_or_zero if style == :leading_minus => -1
-    :trailing_minus if style == :trailing_minus => -1
+    :trailing_minus | :minus_or_no_cents if style == :trailing_minus => -1
     :parentheses if style == :parentheses => -1
     :credit if is_ledger => if style == :credit { -1 } else { 1 }
     :debit if is_ledger => if style == :debit { -1 } else { 1 }
@@ -66,10 +66,10 @@ spec fn may_be_shrunk(clue: Clue, verdict: Verdict) -> Bool {
     }
 }
 
-// Whether an entry is like –.50, and `known` allows a style in which that dash is no minus.
+// Whether an entry is like –.50 or 50 Fr.–, and `known` allows a style in which that's no minus.
 spec fn may_be_no_debt(clue: Clue, known: Convention) -> Bool {
-  clue.sign == :minus_or_zero and any style: Negative {
-    vote.allows(known.negatives, style) and style != :leading_minus
+  clue.sign is :minus_or_zero | :minus_or_no_cents and any style: Negative {
+    vote.allows(known.negatives, style) and meaning(clue.sign, style) is none
   }
 }
 
@@ -83,6 +83,7 @@ pub proof fn converts_what_all_agree_on(
   require magnitude > 0 and all_agree(clue, magnitude, verdict, cents)
   require not (clue.fit.is_ambiguous() and verdict.is_decimal_mark_disputed)
   require not may_be_shrunk(clue, verdict) and not may_be_no_debt(clue, verdict.known)
+  require not (clue.may_be_millions and verdict.known.formats.is_empty())
   require not (clue.sign == :zeros_or_minus and verdict.may_minus_trail)
   require clue.currency is none
     or (verdict.survivors.currencies.size == 1
@@ -103,7 +104,10 @@ pub proof fn money_never_becomes_zero(clue: Clue, magnitude: Magnitude, verdict:
 
 pub proof fn a_debt_never_becomes_an_asset(clue: Clue, magnitude: Magnitude, verdict: Verdict) {
   claim if rule(clue, verdict).apply(:cents(magnitude)) is :cents(cents) {
-    if clue.sign is :leading_minus | :minus_or_zero | :trailing_minus | :parentheses { cents <= 0 }
+    if clue.sign is :leading_minus | :minus_or_zero | :trailing_minus | :minus_or_no_cents
+        | :parentheses {
+      cents <= 0
+    }
   }
 
   claim if rule(clue, verdict).apply(:cents(magnitude)) is :cents(cents) {
@@ -145,6 +149,25 @@ pub proof fn a_proof_fits_every_survivor(clue: Clue, survivors: Convention) {
     == (clue.currency is some(at)
       and survivors.currencies.size > 0
       and survivors.currencies.all(name => name == currencies.names[at]))
+}
+
+// 1'500.000 and 50 Fr.– are evidence just as 1'500.00 and 50 Fr. – are.
+pub proof fn millions_and_closing_dashes_vote_as_usual(clue: Clue, verdict: Verdict) {
+  spec usual = Clue {
+    ..clue,
+    sign: if clue.sign == :minus_or_no_cents { :trailing_minus } else { clue.sign },
+    may_be_millions: false,
+  }
+
+  spec survivors = verdict.survivors
+  claim every question: Question {
+    vote.says_yes(clue, question) == vote.says_yes(usual, question)
+  }
+
+  claim every part: Part {
+    ruling.is_proof(clue, survivors, part) == ruling.is_proof(usual, survivors, part)
+      and (rule(clue, verdict) == :conflict(part)) == (rule(usual, verdict) == :conflict(part))
+  }
 }
 
 // What the parser finds in each entry, or else that it's skipped.
@@ -330,6 +353,7 @@ pub proof fn lines_are_read_as_entries(
 
   spec (a, b) = (read_lines(text, known, settings), read(entries, known, settings))
   claim a.convention == b.convention and a.readings.size == entries.size and a.total == b.total
+  claim a.ends_in_blank == b.ends_in_blank
   claim every at in 0..entries.size { agree(a, at, b, at) }
 
   spec parsed = column(entries, settings)
@@ -415,6 +439,22 @@ pub proof fn thousands_never_shrink(
   }
 }
 
+// Whatever the other entries are, 1'500.000 has no value until the caller lists a format.
+pub proof fn millions_never_shrink(
+  entries: [Str],
+  known: Convention,
+  settings: Settings,
+  at: Size,
+) {
+  require at < entries.size and known.formats.is_empty()
+  require parse(entries[at], settings.dashes()).finding is :clue(clue) and clue.may_be_millions
+
+  spec report = read(entries, known, settings)
+  claim report.readings.get(at) is some(:doubtful(_) | :conflict(_) | :skipped)
+
+  is_read_alone(report, entries, known, settings, at)
+}
+
 // Whatever the other entries are, –.50 has no value until the caller rules out every other style.
 pub proof fn a_dash_is_never_guessed_at(
   entries: [Str],
@@ -429,6 +469,26 @@ pub proof fn a_dash_is_never_guessed_at(
   spec report = read(entries, known, settings)
   claim if report.readings.get(at) is some(:cents(cents)) {
     cents <= 0 and every style: Negative { known.negatives.has(style) == (style == :leading_minus) }
+  }
+
+  is_read_alone(report, entries, known, settings, at)
+}
+
+// Nor has 50 Fr.–, unless the trailing minus is the only style that's left.
+pub proof fn whole_francs_never_become_debts(
+  entries: [Str],
+  known: Convention,
+  settings: Settings,
+  at: Size,
+) {
+  require at < entries.size
+  require parse(entries[at], settings.dashes()).finding is :clue(clue)
+    and clue.sign == :minus_or_no_cents
+
+  spec report = read(entries, known, settings)
+  claim if report.readings.get(at) is some(:cents(cents)) {
+    cents <= 0
+      and every style: Negative { known.negatives.has(style) == (style == :trailing_minus) }
   }
 
   is_read_alone(report, entries, known, settings, at)
@@ -449,7 +509,7 @@ pub proof fn a_trailing_minus_is_never_taken_for_zeros(
   require known.negatives.has(:trailing_minus)
     or (known.negatives.is_empty()
       and parsed[other].finding is :clue(shown)
-      and shown.sign == :trailing_minus)
+      and shown.sign is :trailing_minus | :minus_or_no_cents)
 
   spec report = read(entries, known, settings)
   claim report.readings.get(at) is some(:conflict(_) | :doubtful(:format | :negative))
@@ -496,6 +556,7 @@ pub proof fn what_is_skipped_changes_nothing(
 
   // Every other answer is worked out from these.
   claim a.readings == b.readings and a.convention == b.convention and a.total == b.total
+  claim a.ends_in_blank == b.ends_in_blank
   claim every part: Part { a.proving(part) == b.proving(part) }
 
   columns_are_alike(a, entries, b, others, known, settings)
@@ -569,21 +630,29 @@ pub proof fn a_column_agrees_only_if_it_adds_up(
   agrees_if_it_adds_up(report)
 }
 
-// A blank below the total may be the total's own cell, and then an item has been taken for it.
+// Every entry below the total is skipped, so one that isn't listed was skipped for being blank.
+spec fn has_blank_below_total(readings: [Reading], settings: Settings) -> Bool {
+  any total_at in 0..readings.size {
+    is_total(readings, settings.total, total_at)
+      and any at in total_at + 1..readings.size { not settings.skip_positions.has(at) }
+  }
+}
+
+// Such a blank may be the total's own cell, and then an item has been taken for it.
 pub proof fn an_empty_total_never_goes_unchecked(
   entries: [Str],
   known: Convention,
   settings: Settings,
-  total_at: Size,
-  blank_at: Size,
 ) {
   spec report = read(entries, known, settings)
+  spec may_be_empty = has_blank_below_total(report.readings, settings)
+  claim if may_be_empty { (report.all_cents() succeeds) == (report.check() == :agrees) }
+  claim if may_be_empty { (report.sum() succeeds) == (report.check() == :agrees) }
+  claim if report.all_cents() fails TotalMayBeMissing(_) { may_be_empty }
+  claim if report.sum() fails TotalMayBeMissing(_) { may_be_empty }
 
-  require is_total(report.readings, settings.total, total_at)
-  require total_at < blank_at < entries.size and not settings.skip_positions.has(blank_at)
-
-  claim (report.all_cents() succeeds) == (report.check() == :agrees)
-  claim (report.sum() succeeds) == (report.check() == :agrees)
+  a_last_blank_is_below_the_total(report, entries, known, settings)
+  a_column_that_agrees_has_its_figures(report)
 }
 
 pub proof fn order_changes_no_sum(
@@ -613,4 +682,6 @@ pub proof fn order_changes_no_sum(
   }
 
   reordered_items_add_up_alike(a, b)
+  a_last_blank_is_below_the_total(a, entries, known, settings)
+  a_last_blank_is_below_the_total(b, shuffled, known, settings)
 }

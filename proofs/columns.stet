@@ -87,13 +87,54 @@ proof fn agrees_if_it_adds_up(report: Report) {
   )
 }
 
+proof fn a_last_blank_is_below_the_total(
+  report: Report,
+  entries: [Str],
+  known: Convention,
+  settings: Settings,
+) {
+  require report.is_of(column(entries, settings), known, settings.unit())
+  require report.total == settings.total
+    and report.ends_in_blank == settings.skips_last_blank(report.readings)
+
+  spec (listed, end, size) =
+    (settings.skip_positions, report.above_total().size, report.readings.size)
+  spec has_unlisted = any at in end + 1..size { not listed.has(at) }
+  claim has_unlisted == (report.ends_in_blank and report.total_position() is not none)
+  claim has_unlisted == has_blank_below_total(report.readings, settings)
+
+  prove every at in 0..size {
+    if listed.has(at) { report.readings[at] == :skipped }
+  } by {
+    is_read_alone(report, entries, known, settings, at)
+  }
+
+  items_are_above_the_total(report)
+  prove if end < size { is_total(report.readings, settings.total, end) }
+  one_unlisted_is_the_last(listed, end + 1, size)
+}
+
+proof fn one_unlisted_is_the_last(listed: [Int], start: Int, end: Int) {
+  claim (every at in start..end { listed.has(at) }) or any at in start..end {
+    not listed.has(at) and every later in at + 1..end { listed.has(later) }
+  }
+
+  decreases end - start
+
+  if start < end { one_unlisted_is_the_last(listed, start + 1, end) }
+}
+
+proof fn a_column_that_agrees_has_its_figures(report: Report) {
+  claim if report.check() == :agrees { report.all_cents() succeeds and report.sum() succeeds }
+}
+
 proof fn reordered_items_add_up_alike(a: Report, b: Report) {
   require a.total == b.total and is_permutation(a.readings, b.readings)
   require every at in 0..a.readings.size {
     is_item(a.readings, a.total, at) or a.readings.get(at) == b.readings.get(at)
   }
 
-  claim a.total_reading() == b.total_reading()
+  claim a.total_position() == b.total_position() and a.total_reading() == b.total_reading()
   claim amounts.are_converted(a.readings) == amounts.are_converted(b.readings)
   claim amounts.are_converted(a.above_total()) == amounts.are_converted(b.above_total())
   claim amounts.values_in(a.above_total()).sum() == amounts.values_in(b.above_total()).sum()

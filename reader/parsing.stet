@@ -38,6 +38,17 @@ pub spec fn skipping_blanks(entries: [Parsed]) -> [Parsed] {
   entries.map(entry => if entry.finding == :malformed(:blank) { skipped } else { entry })
 }
 
+// Whether the last entry that isn't skipped is blank.
+pub spec fn ends_in_blank(entries: [Parsed]) -> Bool {
+  any at in 0..entries.size {
+    entries[at].finding == :malformed(:blank) and are_skipped_from(entries, at + 1)
+  }
+}
+
+pub spec fn are_skipped_from(entries: [Parsed], start: Int) -> Bool {
+  every at in max(start, 0)..entries.size { entries[at].finding == :skipped }
+}
+
 pub const padding = ascii_set(" \t\r\n")
 
 pub spec fn parse(padded: [u8], dashes: Dashes) -> Parsed {

@@ -164,8 +164,15 @@ fn Pieces.skip_one(edit self, position: Size) {
 
 // Whether the last entry that hasn't been skipped is blank.
 pub fn Pieces.ends_in_blank(self) -> Bool {
-  for scan in reverse @scans {
+  claim result == parsing.ends_in_blank(@entries)
+
+  for k, scan in reverse @scans {
+    invariant parsing.are_skipped_from(@entries, piece_start(@entries.size, k, @piece_size))
+
+    proof ids_give_the_findings(@scans, @entries, @readings, @piece_size, k)
     at = scan.ids.find_last_where(id => scan.findings[id] != :skipped) else continue
+    prove parsing.are_skipped_from(@entries, k * @piece_size + at + 1)
+    prove @entries.get(k * @piece_size + at)?.finding == scan.findings[scan.ids[at]]
     return scan.findings[scan.ids[at]] == :malformed(:blank)
   }
 

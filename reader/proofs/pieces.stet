@@ -38,6 +38,23 @@ proof fn ids_answer_for_entries(
   }
 }
 
+proof fn ids_give_the_findings(
+  scans: [Scan],
+  entries: [Parsed],
+  readings: [Reading],
+  size: PieceSize,
+  k: Int,
+) {
+  require entries.size == readings.size and 0 <= k < scans.size == entries.size.ceil_div(size)
+  require are_scans_of(scans, entries, readings, size)
+
+  spec (scan, start, end) = (scans[k], k * size, piece_start(entries.size, k + 1, size))
+  claim start == piece_start(entries.size, k, size) and scan.has_ids(end - start)
+  claim every at in start..end { entries[at].finding == scan.findings[scan.ids[at - start]] }
+
+  prove scan.is_of(piece(entries, k, size), piece(readings, k, size))
+}
+
 spec fn are_settled_up_to(
   count: Int,
   entries: [Parsed],
