@@ -652,7 +652,6 @@ pub proof fn an_empty_total_never_goes_unchecked(
   claim if report.sum() fails TotalMayBeMissing(_) { may_be_empty }
 
   a_last_blank_is_below_the_total(report, entries, known, settings)
-  a_column_that_agrees_has_its_figures(report)
 }
 
 pub proof fn order_changes_no_sum(

@@ -103,14 +103,7 @@ proof fn a_last_blank_is_below_the_total(
   claim has_unlisted == (report.ends_in_blank and report.total_position() is not none)
   claim has_unlisted == has_blank_below_total(report.readings, settings)
 
-  prove every at in 0..size {
-    if listed.has(at) { report.readings[at] == :skipped }
-  } by {
-    is_read_alone(report, entries, known, settings, at)
-  }
-
-  items_are_above_the_total(report)
-  prove if end < size { is_total(report.readings, settings.total, end) }
+  // If any entry below the total isn't listed, then neither is the one that the code looks at.
   one_unlisted_is_the_last(listed, end + 1, size)
 }
 
@@ -122,10 +115,6 @@ proof fn one_unlisted_is_the_last(listed: [Int], start: Int, end: Int) {
   decreases end - start
 
   if start < end { one_unlisted_is_the_last(listed, start + 1, end) }
-}
-
-proof fn a_column_that_agrees_has_its_figures(report: Report) {
-  claim if report.check() == :agrees { report.all_cents() succeeds and report.sum() succeeds }
 }
 
 proof fn reordered_items_add_up_alike(a: Report, b: Report) {
@@ -141,8 +130,6 @@ proof fn reordered_items_add_up_alike(a: Report, b: Report) {
 
   spec end = a.above_total().size
   prove a.readings[end..] == b.readings[end..]
-  prove a.total_position() == b.total_position()
-  prove a.readings == a.readings[..end] + a.readings[end..]
   prove b.readings == b.readings[..end] + b.readings[end..]
   prove is_permutation(a.readings[..end], b.readings[..end])
 

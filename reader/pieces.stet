@@ -172,7 +172,6 @@ pub fn Pieces.ends_in_blank(self) -> Bool {
     proof ids_give_the_findings(@scans, @entries, @readings, @piece_size, k)
     at = scan.ids.find_last_where(id => scan.findings[id] != :skipped) else continue
     prove parsing.are_skipped_from(@entries, k * @piece_size + at + 1)
-    prove @entries.get(k * @piece_size + at)?.finding == scan.findings[scan.ids[at]]
     return scan.findings[scan.ids[at]] == :malformed(:blank)
   }
 

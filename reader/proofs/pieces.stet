@@ -51,8 +51,6 @@ proof fn ids_give_the_findings(
   spec (scan, start, end) = (scans[k], k * size, piece_start(entries.size, k + 1, size))
   claim start == piece_start(entries.size, k, size) and scan.has_ids(end - start)
   claim every at in start..end { entries[at].finding == scan.findings[scan.ids[at - start]] }
-
-  prove scan.is_of(piece(entries, k, size), piece(readings, k, size))
 }
 
 spec fn are_settled_up_to(
