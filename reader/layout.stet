@@ -26,6 +26,10 @@ pub type Sign =
   | credit
   | debit
 
+fn Sign.is_minus(self) -> Bool {
+  self is :leading_minus | :minus_or_zero | :trailing_minus | :minus_or_no_cents
+}
+
 // What a sign multiplies an amount by in each style, or none if it doesn't belong to that style.
 pub table factor(sign: Sign, style: Negative) -> Factor? {
   :unsigned          | _               => 1
@@ -271,12 +275,7 @@ inline fn of_marks(entry: [u8], marks: [Mark]) -> Layout fails Problem {
   after = affix(entry, marks[last + 1..])
   if before.currency is not none and after.currency is not none { fail Problem.bad_symbol }
   sign = sign_of(before.sign, after.sign) else fail Problem.bad_sign
-  if sign is :leading_minus | :trailing_minus and is_minus_past_tab(entry, marks, marks[last]) {
-    fail Problem.minus_past_tab
-  }
-
-  is_minus_or_zero = 0 < first < first_digits and marks[first - 1].kind == :minus
-  has_three_places = fit.as_whole.is_empty() and marks[last].size() == 3
+  exact_sign = place_minus(entry, marks, first, sign)
 
   end = marks[last].end
   proof marks_are_in_order(marks, entry, first)
@@ -287,15 +286,9 @@ inline fn of_marks(entry: [u8], marks: [Mark]) -> Layout fails Problem {
     entry,
     clue: Clue {
       fit,
-      sign: if is_minus_or_zero {
-        :minus_or_zero
-      } else if sign == :trailing_minus and has_minus_after_point(marks[last + 1..]) {
-        :minus_or_no_cents
-      } else {
-        sign
-      },
+      sign: exact_sign,
       currency: before.currency else after.currency,
-      may_be_millions: has_three_places and marks.any(mark => mark.kind == :apostrophe),
+      may_be_millions: may_be_millions(marks, last, fit),
     },
     start: marks[first].start,
     decimal_at: if fit.as_whole.is_empty() { marks[last - 1].start } else { end },
@@ -305,18 +298,31 @@ inline fn of_marks(entry: [u8], marks: [Mark]) -> Layout fails Problem {
 
 fn is_blank(mark: Mark) -> Bool { mark.kind is :space | :padding }
 
-// A tab separates cells, so such a minus may be the dash of an empty one.
-fn is_minus_past_tab(entry: [u8], marks: [Mark], digits: Mark) -> Bool {
-  proved require digits.start <= entry.size and every mark in marks { mark.start <= entry.size }
+// Looks at where a minus stands, since it may be a dash for nothing. The number starts at mark
+// `first`. Any other sign is returned as it is.
+fn place_minus(entry: [u8], marks: [Mark], first: Size, sign: Sign) -> Sign fails Problem {
+  proved require first < marks.size and every mark in marks { mark.start <= entry.size }
+  claim if succeeds { result == sign or (sign.is_minus() and result.is_minus()) }
+  claim if fails problem { problem == :minus_past_tab }
 
-  minus = marks.first_where(mark => mark.kind == :minus) else return false
-  entry[min(minus.start, digits.start)..max(minus.start, digits.start)].has('\t')
+  if not sign.is_minus() { return sign }
+  at = marks.find_where(mark => mark.kind == :minus) else return sign
+
+  // A tab separates cells, so the minus may be the dash of an empty one.
+  (minus_at, number_at) = (marks[at].start, marks[first].start)
+  if entry[min(minus_at, number_at)..max(minus_at, number_at)].has('\t') { fail :minus_past_tab }
+
+  if at + 1 == first and marks[first].kind != :digits { return :minus_or_zero }
+
+  // After the number, a point can only be the end of a currency.
+  if at > first and marks[at - 1].kind == :point { :minus_or_no_cents } else { sign }
 }
 
-// A point in an affix that has a minus can only be the end of its currency.
-fn has_minus_after_point(marks: [Mark]) -> Bool {
-  minus_at = marks.find_where(mark => mark.kind == :minus) else return false
-  marks.get(minus_at - 1)?.kind == :point
+fn may_be_millions(marks: [Mark], last: Size, fit: Fit) -> Bool {
+  proved require last < marks.size
+
+  has_three_places = fit.as_whole.is_empty() and marks[last].size() == 3
+  has_three_places and marks.any(mark => mark.kind == :apostrophe)
 }
 
 // Whether the number starts like .50. A point after a letter ends an abbreviation instead, since
