@@ -30,6 +30,9 @@ fn main() {
   column = amounts.read_lines("2026\n12,-\n\n-\n0,50\n12,50\n", settings: settings)
   Console.print("{column.sum()} {column.check()}")
 
+  no_total = amounts.read_lines("2026\n100\n250\n75\n\n", settings: settings)
+  _ = no_total.sum() catch amounts.TotalMayBeMissing(failure) { Console.print("{failure}") }
+
   till = amounts.read(["123450", "-8710"], settings: amounts.Settings { figures_are_in_cents: true })
   Console.print("{till.all_cents()}")
 }
@@ -40,4 +43,5 @@ stet prove --fresh src/main.stet
 test "$(stet run src/main.stet)" = "[123450, 250000, -8710]
 [0, 1] [2]
 1250 agrees
+the total may be missing: the entry at position 3 was taken for it
 [123450, -8710]"

@@ -24,7 +24,12 @@ fn main() {
     total: :last_entry,
   }
 
-  lines += digests(reader, unusual_sources() + long_columns(), Convention {}, column)
+  lines += digests(
+    reader,
+    unusual_sources() + long_columns() + empty_totals(),
+    Convention {},
+    column,
+  )
   in_cents = Settings { ..column, figures_are_in_cents: true }
   lines += digests(reader, unusual_sources() + long_columns() + [till()], Convention {}, in_cents)
   for at, line in lines { Console.print("source {at}: {line}") }
@@ -52,13 +57,21 @@ fn unusual_sources() -> List<Text> {
   // `read_lines` chooses its cuts by the text's size, so these have huge pieces, or empty ones.
   short_lines = ["\n".repeat(300_000), "7\n\n-\n1,5\n".repeat(100_000)]
   long_lines = ["{" ".repeat(200_000)}1,50\n".repeat(3), "1{",234".repeat(50_000)}"]
-  late + short_lines + long_lines
+
+  // Each entry that gets no value has a neighbor that's nearly alike, and does.
+  lookalikes = "1'500.000\n1'500.00\n50 Fr.–\n50 Fr. –\n120.00\t-\n120.00 -\n".repeat(20_000)
+  late + short_lines + long_lines + [lookalikes]
 }
 
 // Only the total can have the trailing minus that puts every dash for cents in doubt.
 fn long_columns() -> List<Text> {
   items = "1.234,-\n\n € -   \n-45,–– €\n—,—\n2.500\n\n".repeat(20_000)
   ["87,10", "87,10-"].map(total => "Amount\n{items}{total}{"\n".repeat(40_000)}")
+}
+
+// Every item has a value, so the blanks at the end decide whether the column has a sum.
+fn empty_totals() -> List<Text> {
+  ["7", "700000"].map(last => "Amount\n{"7\n".repeat(100_007)}{last}{"\n".repeat(40_000)}")
 }
 
 // Every entry has a value when figures are in cents, so the whole column is added up.
