@@ -75,7 +75,7 @@ fn main() {
 
 Each is off by default. Positions count from 0, and are always those of the whole source.
 
-**A blank below the total may be the total's own cell, left empty.** So with `skip_blanks` and `:last_entry`, such a column gives its values and its sum only if it agrees. Otherwise they fail with `TotalMayBeMissing`, which has the position of the entry that was taken for the total. An item with no value is reported first, and so is a sum that's too large. If you know that the blank isn't the total, list it in `skip_positions`.
+**A blank below the total may be the total's own cell, left empty.** So with `skip_blanks` and `:last_entry`, such a column gives its values and its sum only if it agrees. Otherwise they fail with `TotalMayBeMissing`, which has the position of the entry that was taken for the total. An item with no value is reported first, and `sum()` reports `SumTooLarge` first too. If you know that the blank isn't the total, list it in `skip_positions`.
 
 ## Conventions
 A convention has three parts. In each, the choices that fit the most entries survive.
@@ -88,7 +88,7 @@ A convention has three parts. In each, the choices that fit the most entries sur
 
 Other entries can't settle these cases:
 - **`1,000` or `2.500` has three decimal places only if no format that `known` allows reads it as thousands.** Other entries can show that it's thousands, but if they point to three places, it stays in doubt.
-- **`1'500.000` or `1'500,000` is in doubt about the format while `known` lists none,** since an apostrophe may mark millions. That's any entry with an apostrophe between its digits, and exactly three digits after its decimal mark. Once you list a format, it's 1,500.00 if it fits. No format reads it as millions, so for those, rewrite it as `1.500.000`.
+- **`1'500.000` or `1'500,000` is in doubt about the format while `known` lists none,** since an apostrophe may mark millions. That's any entry with an apostrophe between its digits, and exactly three digits after its decimal mark. Once you list a format, it's 1,500.00 if it fits. No format reads it as millions.
 - **`Fr. –.50` or `-,50 €` is in doubt about its sign,** since the dash may stand for 0. It's negative if `known` has `negatives: [:leading_minus]`.
 - **`50 Fr.–` or `12,50 kr.-` is in doubt about its sign,** whatever the settings, since the dash may stand for no cents. That's any minus straight after the point of a currency that follows the number. It's negative if `known` has `negatives: [:trailing_minus]`. If it's positive, rewrite it as `50 Fr.`
 - **`₹.500` or `₨.500` is unreadable,** since it may be 500 rupees or fifty paise.
@@ -106,6 +106,7 @@ Other entries can't settle these cases:
 | `CR.50`, for a credit of fifty cents | Minus 50.00, since the point ends the word | Rewrite it as `CR 0.50` before you read it. The same goes for `DR.50`. |
 | A Swiss `–.50`, for plus fifty centimes | Minus 0.50, if `known` gives the leading minus as the only style | Leave `negatives` empty, so that it's in doubt, or rewrite it as `0.50`. |
 | `1.250` with three places, beside a stray `12,50` | 1250.00, if no other entry shows a decimal point | Give the format, as in `amounts.Convention { formats: [:comma_point] }`. Then it's 1.25, and the stray is a conflict. |
+| `1'500.000` for a million and a half, when `known` lists a format that it fits | 1,500.00 | Leave `formats` empty, so that it's in doubt, and rewrite it as `1.500.000`. |
 | `Fr. – .50` or `₹ .500`, with a space before the point | Minus 0.50, and 0.50 | Rewrite them as `Fr. 0.50` and `₹500`. |
 | `50 Fr. –`, with a space, or `50 Fr–`, with no point, for plus fifty | Minus 50.00 | Rewrite it as `50 Fr.` To find them, give the client's real style in `negatives`: unless that's the trailing minus, they're conflicts. |
 | `12.-` for minus twelve, under `dashes_are_zeros` | Plus 12.00, if nothing else shows a trailing minus | Pass `amounts.Convention { negatives: [:trailing_minus] }`, so that it's in doubt, or rewrite it as `12.00-`. |
@@ -166,27 +167,31 @@ To time the import, run `stet build bench/year_end.stet -o tmp/bench && tmp/benc
 - An entry with no digits gets no value, and only one whose digits are all 0 becomes zero. The exception is under `dashes_are_zeros`, where an entry with no digits may be zero if it has a dash or `–.–`, and no other `-` or parenthesis.
 - An entry with an ASCII `-` or a parenthesis never gets a positive value. Under `dashes_are_zeros`, that leaves out the dashes of an ending like `,-`, `.--` or `/-` straight after the last digit.
 - `conflicts()` lists, in order, exactly the entries whose reading is a conflict.
-- `all_cents()` gives the items' values in order if each has one, and otherwise names the first that has none. `sum()` is their exact sum, and fails only then, or if that's too large.
+- `all_cents()` gives the items' values in order if each has one, and otherwise names the first that has none. `sum()` is their exact sum, and fails only then, or if that's too large. The one exception is next.
+- If an entry after the total was skipped only for being blank, both succeed exactly when the column agrees. Where nothing else stops them, they fail with `TotalMayBeMissing` and the total's position, and they do that for no other column.
 - A column agrees exactly when every item has a value, and their sum is the stated total and isn't too large. Otherwise `check()` gives the sum and the total, or the first reason that applies. Stating a total changes no reading.
 - An entry is skipped exactly when its position is listed, or `skip_blanks` is on and it's reported as blank with no settings. It's never a proof or a conflict, and what it holds changes no answer.
 - `figures_are_in_cents` changes neither the convention nor which entries prove it or conflict with it. Each value becomes exactly a hundredth of what it was, or else unreadable if that's a fraction of a cent. No other reading changes, and nor does a total that you give.
 
-**Proved, provided that each entry was parsed correctly.** The parser looks at one entry, and finds that it's malformed, or else which formats it fits, its sign and its currency.
+**Proved, provided that each entry was parsed correctly.** The parser looks at one entry, and finds that it's malformed, or else which formats it fits, its sign, its currency, and whether it's like `1'500.000`.
 - A malformed entry is unreadable and has no vote. Every other entry that isn't skipped votes once. The rest of this list leaves out skipped entries.
 - In each part, the survivors are exactly the candidates that fit the most entries. The candidates are the choices that `known` allows, except that DR can't be the negative if an entry has CR and `known` allows CR to be.
 - An entry is converted only if every surviving format and sign style gives it the same value.
-- A nonzero amount that they all agree on is converted, unless it's too large, it has a fraction of a cent, its currency isn't the only survivor, or one of the next four rules keeps it in doubt.
-- While `known` allows a format that reads an entry like `1,000` as thousands, as an empty one does, no other entries can give it any other value, apart from its sign. No format reads `0001,000`, `1500,000` or `1'500.000` as thousands, so those can still be read with three decimal places.
+- A nonzero amount that they all agree on is converted, unless it's too large, it has a fraction of a cent, its currency isn't the only survivor, or one of the next six rules keeps it in doubt.
+- While `known` allows a format that reads an entry like `1,000` as thousands, as an empty one does, no other entries can give it any other value, apart from its sign. No format reads `0001,000` or `1500,000` as thousands, so those can still be read with three decimal places.
+- An entry like `1'500.000` has no value while `known` lists no format. That doubt changes no vote, proof or conflict.
 - An entry like `–.50`, with a minus straight before the decimal mark, has no value unless `known` gives the leading minus as the only style.
+- An entry like `50 Fr.–` has no value unless `known` gives the trailing minus as the only style. It votes, proves and conflicts as any trailing minus does.
 - An entry like `12,-`, with dashes after the decimal mark and no other sign, has no value if `known` lists the trailing minus, or lists no style and an entry has one.
 - An entry like `1,234` isn't converted while another needs a decimal mark that no survivor has. That other entry only counts if it fits a format that `known` allows.
 - Entries with two different currency marks are never both converted.
 - An entry is a conflict exactly when it fits none of the survivors in some part, and `proofs(part)` lists exactly those that fit them all and rule out another choice.
 
 **Only tested:** the rest of what the parser finds in one entry. A parser that refused every entry would meet the claims above.
-- Which entries are blank or malformed, such as `12k`, and why.
+- Which entries are blank or malformed, such as `12k` or one with a tab between its minus and its digits, and why.
 - Which formats an entry fits. The rules for groups are proved, but finding each whole run of digits isn't, and nor is the table of each format's marks and group sizes.
-- Which sign an entry has: CR and DR, a minus that isn't ASCII, where a minus stands, and that an entry with no sign isn't given one.
+- Which entries are like `1'500.000`.
+- Which sign an entry has: CR and DR, a minus that isn't ASCII, where a minus stands, as in `–.50` or `50 Fr.–`, and that an entry with no sign isn't given one.
 - Recognizing currencies, and spaces and apostrophes that aren't ASCII.
 - That an entry with dashes for zeros reads and votes as if they were written out, and that a dash is zero only with padding and at most one currency.
 - That two shortcuts are safe: parsing entries of the same shape alike, and trimming the padding from a long one.

@@ -257,6 +257,7 @@ test "the limits in README.md, and what a caller can do about each" {
   expect read(["–.50", "0.50"], Convention { negatives: [:leading_minus] }).all_cents() == [-50, 50]
   expect read(["Fr. – .50", "Fr. 0.50"]).all_cents() == [-50, 50]
   expect read(["₹ .500", "₹500"]).all_cents() == [50, 50_000]
+  expect read(["1.500.000"]).all_cents() == [150_000_000]
   expect read(["50 Fr. –", "50 Fr."]).all_cents() == [-5000, 5000]
   expect read(["50 Fr. –"], Convention { negatives: [:leading_minus] }).conflicts() == [0]
 
