@@ -1,24 +1,18 @@
 # Notes
 
-## Open questions
-None.
-
 ## Rules that must always hold
 1. An amount is never converted while the surviving conventions disagree about its value.
 2. Nothing is rounded: an amount is read to the exact cent, with its sign, or not at all.
 3. An unreadable entry never becomes zero or any other number, and no entry is dropped.
-4. The order of the entries changes nothing but the order of the results, so long as the same entries are skipped, and the same one is the total. The one exception is rule 14, for which it matters whether a blank is above or below the total.
+4. The order of the entries changes nothing but the order of the results, so long as the same entries are skipped, and the same one is the total. So reordering the items changes neither the sum nor whether the column agrees. The one exception is rule 10, for which it matters whether a blank is above or below the total.
 5. The results are the same as a plain parser's.
 6. Every entry that contradicts the chosen convention is reported, and isn't converted.
-7. With nothing in `known`, no other entries, however many, can make an amount like `1,000` or `1.000` come out as 1.00.
-8. An amount like `–.50` never gets a value unless `known` gives the leading minus as the only negative style.
+7. With no format in `known`, no other entries, however many, can shrink an amount a thousandfold. One like `1,000` or `1.000` never comes out as 1.00, and one like `1'500.000` never gets a value.
+8. An amount whose minus may be only a dash never gets a value unless `known` gives that minus as the only negative style. That's the leading minus for an amount like `–.50`, and the trailing minus for one like `50 Fr.–`.
 9. A column agrees only if every item has a value and they add up to the stated total, to the cent.
-10. Only what the caller asked to skip is skipped, and what it holds changes no other answer.
-11. Reordering the items changes neither the sum nor whether the column agrees.
+10. If an entry after the total was skipped only for being blank, the values and the sum are given only when the column agrees.
+11. Only what the caller asked to skip is skipped, and what it holds changes no other answer.
 12. Saying that figures are in cents never changes the convention, or which entries prove it or conflict with it.
-13. With no format in `known`, an amount like `1'500.000` never gets a value.
-14. If an entry after the total was skipped only for being blank, the values and the sum are given only when the column agrees.
-15. An amount like `50 Fr.–` never gets a value unless `known` gives the trailing minus as the only negative style.
 
 ## Other rules
 - A cent is a hundredth in every currency, including the yen and the dinar. An amount can be up to 92,233,720,368,547,758.07 either way.
