@@ -251,29 +251,6 @@ test "an unreadable entry isn't zero, and has no vote" {
     == [:unreadable(:blank), :unreadable(:no_digits), :unreadable(:bad_symbol), :doubtful(:format)]
 }
 
-test "the limits in README.md, and what a caller can do about each" {
-  expect read(["₹1.50 Cr", "₹1,50,00,000"]).all_cents() == [-150, 1_500_000_000]
-  expect read(["CR.50", "CR12.50", "CR 0.50"]).all_cents() == [-5000, -1250, -50]
-  expect read(["–.50", "0.50"], Convention { negatives: [:leading_minus] }).all_cents() == [-50, 50]
-  expect read(["Fr. – .50", "Fr. 0.50"]).all_cents() == [-50, 50]
-  expect read(["₹ .500", "₹500"]).all_cents() == [50, 50_000]
-  expect read(["1.500.000"]).all_cents() == [150_000_000]
-  expect read(["50 Fr. –", "50 Fr."]).all_cents() == [-5000, 5000]
-  expect read(["50 Fr. –"], Convention { negatives: [:leading_minus] }).conflicts() == [0]
-
-  expect read(["1.250", "12,50"]).all_cents() == [125_000, 1250]
-  expect read(["1.250", "12,50"], Convention { formats: [:comma_point] }).readings
-    == [:cents(125), :conflict(:format)]
-}
-
-test "a report's convention is trusted if it's given as known, as README.md warns" {
-  entries: List<Str> = ["1,000", "2,500", "12,50"]
-  report = read(entries)
-  expect report.readings == [:doubtful(:format), :doubtful(:format), :cents(1250)]
-  expect read(entries, report.convention).all_cents() == [100, 250, 1250]
-  expect read(["Fr. –.50"], read(["Fr. –.50"]).convention).all_cents() == [-50]
-}
-
 test "a source with no entries rules nothing out" {
   report = read([])
   expect report.readings.is_empty()

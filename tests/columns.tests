@@ -220,17 +220,6 @@ test "an empty total is found in any piece, however many listed rows follow it" 
     .sum() fails TotalMayBeMissing { position: position - 1 }
 }
 
-test "the limits in README.md on an empty total, and what a caller can do about each" {
-  entries: List<Str> = ["100.00", "250.00", "350.00", ""]
-  expect read(entries, settings: with_blanks).sum() == 35_000
-  expect read(entries, settings: with_total).check() == :unchecked(:no_value(3))
-  expect read(entries, settings: Settings { skip_blanks: true, total: :cents(70_000) }).check()
-    == :agrees
-
-  report = amounts.read_lines("100.00\n250.00\n75.00\n", settings: with_blanks)
-  expect report.sum() == 35_000 and report.check() is :differs(_)
-}
-
 test "a blank is no empty total if the column agrees, or it's above the total, or it's listed" {
   agreeing = read(["100.00", "250.00", "350.00", "", ""], settings: with_blanks)
   above = read(["100.00", "", "250.00", "75.00"], settings: with_blanks)

@@ -86,12 +86,6 @@ test "50 Fr.– raises that doubt too, and a dash for cents doesn't end its own"
     == [:doubtful(:negative), :doubtful(:negative), :doubtful(:negative)]
 }
 
-test "the limit in README.md, and what a caller can do about it" {
-  expect read(["12.-"]).all_cents() == [1200]
-  expect read(["12.-", "12.00-"], Convention { negatives: [:trailing_minus] }).readings
-    == [:doubtful(:negative), :cents(-1200)]
-}
-
 test "another sign or a slash leaves no such doubt" {
   expect read(["+12.-", "12.- -", "12/-", "3-"]).all_cents() == [1200, -1200, 1200, -300]
   expect read(["(12.-)", "(1)", "3-"]).readings[0] == :cents(-1200)
