@@ -194,6 +194,23 @@ test "only a conflict or a doubt about the format comes before the doubt about 5
   expect read(["0.505 Fr.–", "0 Fr.–"]).readings == [:doubtful(:negative), :doubtful(:negative)]
 }
 
+test "1'500.000 Fr.– has a value only when both its format and its sign style are known" {
+  entry = "1'500.000 Fr.–"
+  format = Convention { formats: [:apostrophe_point] }
+  style = Convention { negatives: [:trailing_minus] }
+  expect read([entry], style).readings == [:doubtful(:format)]
+  expect read([entry], format).readings == [:doubtful(:negative)]
+  expect read([entry], Convention { ..format, negatives: style.negatives }).all_cents()
+    == [-150_000]
+}
+
+test "beside another currency, it's in doubt about its sign, and then about its currency" {
+  entries: List<Str> = ["1'500.000 Fr.–", "5 €"]
+  expect read(entries).readings[0] == :doubtful(:negative)
+  expect read(entries, Convention { negatives: [:trailing_minus] }).readings[0]
+    == :doubtful(:currency)
+}
+
 test "five hundred rupees with a point aren't fifty paise, and have no vote" {
   report = read(["₹.500", "₨.500", "₹0.50", "₹500"])
   expect report.readings

@@ -179,6 +179,25 @@ test "so does one below an entry with no value" {
   expect report.sum() fails TotalMayBeMissing { position: 2 }
 }
 
+test "a total above a blank may be a dash, or a fraction of a cent" {
+  settings = Settings { ..with_blanks, dashes_are_zeros: true, figures_are_in_cents: true }
+  agreeing = read(["500", "-500", "-", ""], settings: settings)
+  expect agreeing.check() == :agrees
+  expect agreeing.all_cents() == [500, -500] and agreeing.sum() == 0
+
+  differing = read(["1200", "300", "-", ""], settings: settings)
+  expect differing.check() == :differs(Difference { sum: 1500, total: 0 })
+
+  unchecked = read(["1200", "300", "1500.50", ""], settings: settings)
+  expect unchecked.readings[2] == :unreadable(:fraction_of_cent)
+  expect unchecked.check() == :unchecked(:no_value(2))
+
+  for report in [differing, unchecked] {
+    expect report.all_cents() fails TotalMayBeMissing { position: 2 }
+    expect report.sum() fails TotalMayBeMissing { position: 2 }
+  }
+}
+
 test "an item with no value comes before an empty total" {
   report = read(["n/a", "250.00", "75.00", ""], settings: with_blanks)
   expect report.all_cents() fails Unconverted { position: 0, .. }
