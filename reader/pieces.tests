@@ -1,5 +1,5 @@
 import random
-import ../tests/clients
+import ../tests/helpers/made_up
 import ./convention { Convention }
 
 fn outcome(take source: Pieces) -> (Verdict, List<Reading>, List<List<Int>>) {
@@ -12,7 +12,7 @@ fn outcome(take source: Pieces) -> (Verdict, List<Reading>, List<List<Int>>) {
 
 test "the number of pieces changes nothing, even if some are empty" (seed: Int) {
   var rng = random.new(seed)
-  entries = clients.messy_source(edit rng, rng.below(100))
+  entries = made_up.messy_source(edit rng, rng.below(100))
   text = entries.map(entry => entry + "\n").join("") + (if rng.chance(0.5) { "1,5" } else { "" })
   texts = text.lines()
   count = rng.between(2, 12)

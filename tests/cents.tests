@@ -1,7 +1,7 @@
 // Sources whose figures are in cents.
 
 import amounts { Convention, Difference, Report, Settings, SumTooLarge, Unconverted }
-import ./matching { expect_match }
+import ./helpers/compare { expect_match }
 
 const in_cents = Settings { figures_are_in_cents: true }
 const largest = "92233720368547758"

@@ -1,95 +1,12 @@
-// Makes up clients who write known amounts, so that the right answers don't come from any parser.
+// Reads what made-up clients write, so that the right answers don't come from any parser.
 
-import amounts { Convention, Difference, Format, Negative, Reading, Settings }
-import random { Rng }
+import amounts { Convention, Difference, Negative, Settings }
+import random
 import ../reader/currencies
-import ./matching
+import ./helpers/compare { expect_match }
+import ./helpers/made_up { any_cents, any_client, borrowed, messy_source, pick }
 import ./outcome { outcome_of }
 import ./plain
-
-data Client { format: Format, negative: Negative, currency: Text, space: Text }
-
-pub fn pick<T: Copy + Owned>(edit rng: Rng, choices: [T]) -> T { choices[rng.below(choices.size)] }
-
-fn any_client(edit rng: Rng) -> Client {
-  Client {
-    format: pick(edit rng, Format.all),
-    negative: pick(edit rng, Negative.all),
-    currency: pick<Text>(edit rng, ["", "", "$", "€", "CHF", "kr.", "zł"]),
-    space: pick<Text>(edit rng, [" ", "\u{a0}", "\u{202f}"]),
-  }
-}
-
-// Every length is as likely as any other, and round amounts are common, since they look like 1,000.
-fn any_cents(edit rng: Rng, max_digits: Int) -> Int {
-  digits = rng.between(1, max_digits)
-  cents = rng.below(if digits == 19 { Int.max_value() } else { 10.pow(digits) })
-  (cents - cents % pick(edit rng, [1, 10, 100, 10_000])) * pick(edit rng, [1, 1, -1])
-}
-
-fn Client.write_number(self, edit rng: Rng, cents: Int) -> Text {
-  group_mark = match @format.group_mark {
-    :comma => ","
-    :point => "."
-    :space => @space
-    :apostrophe => pick<Text>(edit rng, ["'", "\u{2019}"])
-  }
-
-  var text = "{cents / 100}"
-  if rng.chance(0.8) {
-    var at = text.size - 3
-    while at > 0 {
-      text.insert(at, group_mark)
-      at -= if @format == :indian { 2 } else { 3 }
-    }
-  }
-
-  fraction = (cents % 100).zero_pad(2)
-  places = pick<Text>(edit rng, [fraction, fraction.trim_end_chars("0"), "{fraction}0"])
-  if places.is_empty() { return text }
-  "{text}{if @format.decimal_mark == :point { "." } else { "," }}{places}"
-}
-
-fn Client.write(self, edit rng: Rng, cents: Int) -> Text {
-  number = @write_number(edit rng, cents.abs())
-  @with_marks(edit rng, number, is_negative: cents < 0)
-}
-
-fn Client.with_marks(self, edit rng: Rng, number: Str, is_negative: Bool) -> Text {
-  gap = pick<Text>(edit rng, ["", @space, " ".repeat(rng.below(30))])
-  amount = if rng.chance(0.5) { "{@currency}{gap}{number}" } else { "{number}{gap}{@currency}" }
-  if not is_negative { return amount }
-  match @negative {
-    :leading_minus => "{pick<Text>(edit rng, ["-", "\u{2212}"])}{amount}"
-    :trailing_minus => "{amount}-"
-    :parentheses => "({amount})"
-    :credit => "{amount} CR"
-    :debit => "{amount} DR"
-  }
-}
-
-// The entries of one to three clients, some with typing mistakes.
-pub fn messy_source(edit rng: Rng, size: Size) -> List<Text> {
-  clients = List.filled_by(rng.between(1, 3), _ => any_client(edit rng))
-  max_digits = pick(edit rng, [6, 8, 19])
-  List.filled_by(size, _ => {
-    entry = pick(edit rng, clients).write(edit rng, any_cents(edit rng, max_digits))
-    if rng.chance(0.3) { mistype(edit rng, entry) } else { entry }
-  })
-}
-
-fn mistype(edit rng: Rng, entry: Str) -> Text {
-  var chars = entry.char_list()
-  at = rng.below(chars.size)
-  if rng.chance(0.5) { _ = chars.remove(at) }
-  if rng.chance(0.8) {
-    chars.insert(at, pick(edit rng, "0019.,.,' \t-+()$€R/\0\u{2013}".char_list()))
-  }
-
-  chars.map(char => "{char}").join("")
-}
-
-pub fn borrowed(entries: [Text]) -> List<Str> { entries.map(entry => entry[..]) }
 
 test "a client's amounts are read as they were meant, or left in doubt" (seed: Int) {
   var rng = random.new(seed)
@@ -159,7 +76,7 @@ test "a client who leaves the total empty loses no item" (seed: Int) {
     expect column.values == :unsure_of_total(last) and column.sum == :unsure_of_total(last)
   }
 
-  matching.expect_match(borrowed(entries), known, settings)
+  expect_match(borrowed(entries), known, settings)
 }
 
 test "a till's cents are read as they were meant, or left in doubt" (seed: Int) {
@@ -210,7 +127,7 @@ test "no whole amount shrinks, whichever of its groups have an apostrophe" (seed
     expect cents == if is_negative { -meant } else { meant }
   }
 
-  matching.expect_match(borrowed(entries), known, settings)
+  expect_match(borrowed(entries), known, settings)
 }
 
 // The entry is compared with one that has its 0 written out, and so has only one meaning.
@@ -271,7 +188,7 @@ test "a dash that closes a currency votes as a minus, but only a known style giv
     entries = ["{amount}{dash}"] + others
     expected.column = plain.add_up(expected.readings, settings)
     expect outcome_of(amounts.read(borrowed(entries), known, settings)) == expected
-    matching.expect_match(borrowed(entries), known, settings)
+    expect_match(borrowed(entries), known, settings)
   }
 }
 
@@ -297,15 +214,15 @@ test "an amount that's pasted beside an empty cell's dash changes no answer" (
     expected.readings[0] = found.readings[0]
     expected.column = plain.add_up(expected.readings, settings)
     expect found == expected
-    matching.expect_match(borrowed(entries), known, settings)
+    expect_match(borrowed(entries), known, settings)
   }
 }
 
 test "a messy source matches the plain parser" (seed: Int, known: Convention) {
   var rng = random.new(seed)
   entries = messy_source(edit rng, rng.below(40))
-  matching.expect_match(borrowed(entries))
-  matching.expect_match(borrowed(entries), known)
+  expect_match(borrowed(entries))
+  expect_match(borrowed(entries), known)
 }
 
 test "the order of the entries changes only the order of the results" (seed: Int) {
@@ -324,7 +241,7 @@ test "the order of the entries changes only the order of the results" (seed: Int
 
 test "a source of many batches matches the plain parser" {
   var rng = random.new(each(1..4))
-  matching.expect_match(borrowed(messy_source(edit rng, 1000)))
+  expect_match(borrowed(messy_source(edit rng, 1000)))
 }
 
 // From 1,500 entries on, a source is scanned in pieces, and from 5,000 they're settled in parallel.
@@ -332,17 +249,17 @@ test "a source that's cut into pieces matches the plain parser" {
   set_time_limit(120s)
   size = each(1499, 1500, 1501, 4999, 5000)
   var rng = random.new(size)
-  matching.expect_match(borrowed(messy_source(edit rng, size)))
+  expect_match(borrowed(messy_source(edit rng, size)))
 }
 
 test "one entry in any piece settles, disputes or contradicts the whole source" {
   set_time_limit(120s)
   var entries = List<Str>.filled_by(1600, at => if at % 2 == 0 { "1,230-" } else { "1.230-" })
   entries[each(0, 400, 401, 1599)] = "0,50 €"
-  matching.expect_match(entries)
-  matching.expect_match(entries, Convention { formats: [:point_comma] })
+  expect_match(entries)
+  expect_match(entries, Convention { formats: [:point_comma] })
 
   entries[700] = "7,5"
   entries[1100] = "2.50"
-  matching.expect_match(entries)
+  expect_match(entries)
 }

@@ -4,8 +4,8 @@ import amounts {
   Convention, Difference, Settings, SumTooLarge, TotalMayBeMissing, Unconverted, read,
 }
 import random { Rng }
-import ./clients { borrowed, messy_source, pick }
-import ./matching { expect_match }
+import ./helpers/compare { expect_match }
+import ./helpers/made_up { borrowed, messy_source, pick }
 import ./outcome { outcome_of }
 
 const with_total = Settings { total: :last_entry }

@@ -2,7 +2,7 @@
 
 import amounts { Convention, Difference, Report, Settings }
 import ../reader/currencies
-import ./matching { expect_match }
+import ./helpers/compare { expect_match }
 import ./outcome { outcome_of }
 
 const settings = Settings { dashes_are_zeros: true }

@@ -1,20 +1,8 @@
-import amounts { Convention, Format, Settings }
+// Exhaustive and generated sources, each of which has to match the plain parser.
+
+import amounts { Convention, Format }
 import ../reader/currencies
-import ./outcome { outcome_of }
-import ./plain
-
-pub fn expect_match(
-  entries: [Str],
-  known: Convention = Convention {},
-  settings: Settings = Settings {},
-) {
-  expected = plain.read(entries, known, settings)
-  expect outcome_of(amounts.read(entries, known, settings)) == expected
-
-  // A CR is padding just as a line break is, so it can stand in for one inside an entry.
-  lines = entries.map(entry => entry.replace("\n", "\r") + "\n").join("")
-  expect outcome_of(amounts.read_lines("\u{feff}{lines}", known, settings)) == expected
-}
+import ./helpers/compare { expect_match }
 
 test "every short entry matches the plain parser" {
   pieces = ["", "0", "1", "230", ".", ",", " ", "-", "$", "kr", "₹"]

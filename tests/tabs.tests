@@ -1,7 +1,7 @@
 // Debit and credit columns that were pasted together, with a tab between their cells.
 
 import amounts { Settings, read, read_lines }
-import ./matching { expect_match }
+import ./helpers/compare { expect_match }
 
 test "an empty cell's dash isn't a minus, and has no vote" {
   settings = Settings { dashes_are_zeros: each(false, true) }
