@@ -130,6 +130,30 @@ test "no whole amount shrinks, whichever of its groups have an apostrophe" (seed
   expect_match(borrowed(entries), known, settings)
 }
 
+// `twin` is `entry` with an ordinary minus in the given style. Beside the `others`, the two have to
+// give the same report, except that `entry` is in doubt unless that's the only known style.
+fn expect_to_vote_as(entry: Str, twin: Str, minus: Negative, others: [Text], settings: Settings) {
+  entries = [entry] + borrowed(others)
+  known_styles: List<List<Negative>> =
+    [[]] + Negative.all.map(style => [style]) + Negative.all.map(style => [minus, style])
+
+  for negatives in known_styles {
+    known = Convention { negatives }
+    var expected = outcome_of(amounts.read([twin] + borrowed(others), known, settings))
+    is_minus = Set.of(negatives).keys() == [minus]
+    if not is_minus
+        and expected.readings[0] is not :conflict(_)
+          | :doubtful(:format)
+          | :unreadable(:bad_number | :bad_symbol) {
+      expected.readings[0] = :doubtful(:negative)
+    }
+
+    expected.column = plain.add_up(expected.readings, settings)
+    expect outcome_of(amounts.read(entries, known, settings)) == expected
+    expect_match(entries, known, settings)
+  }
+}
+
 // The entry is compared with one that has its 0 written out, and so has only one meaning.
 test "a dash that may stand for 0 votes as a minus, but only a known style gives it a value" (
   seed: Int,
@@ -140,22 +164,8 @@ test "a dash that may stand for 0 votes as a minus, but only a known style gives
   fraction = "{pick<Text>(edit rng, [".", ","])}{rng.below(100)}{"0".repeat(rng.below(3))}"
   end = if start.is_empty() { pick<Text>(edit rng, ["", " €"]) } else { "" }
   others = messy_source(edit rng, rng.below(4))
-  known_styles: List<List<Negative>> =
-    [[]] + Negative.all.map(style => [style]) + Negative.all.map(style => [:leading_minus, style])
-
-  for negatives in known_styles {
-    known = Convention { negatives }
-    spelled_out = ["{start}{dash}0{fraction}{end}"] + others
-    var expected = outcome_of(amounts.read(borrowed(spelled_out), known))
-    is_minus = Set.of(negatives).keys() == [:leading_minus]
-    if not is_minus and expected.readings[0] is not :conflict(_) | :doubtful(:format) {
-      expected.readings[0] = :doubtful(:negative)
-    }
-
-    entries = ["{start}{dash}{fraction}{end}"] + others
-    expected.column = plain.add_up(expected.readings, Settings {})
-    expect outcome_of(amounts.read(borrowed(entries), known)) == expected
-  }
+  entry = "{start}{dash}{fraction}{end}"
+  expect_to_vote_as(entry, "{start}{dash}0{fraction}{end}", :leading_minus, others, Settings {})
 }
 
 // The entry is compared with one that has a space before its dash, and so is taken for a minus.
@@ -171,25 +181,7 @@ test "a dash that closes a currency votes as a minus, but only a known style giv
   dash = pick<Text>(edit rng, ["-", "\u{2013}", "\u{2212}"])
   others = messy_source(edit rng, rng.below(4)) + [pick<Text>(edit rng, ["12", "12,-"])]
   settings = Settings { dashes_are_zeros: rng.chance(0.5), figures_are_in_cents: rng.chance(0.5) }
-  known_styles: List<List<Negative>> =
-    [[]] + Negative.all.map(style => [style]) + Negative.all.map(style => [:trailing_minus, style])
-
-  for negatives in known_styles {
-    known = Convention { negatives }
-    var expected = outcome_of(amounts.read(borrowed(["{amount} {dash}"] + others), known, settings))
-    is_minus = Set.of(negatives).keys() == [:trailing_minus]
-    if not is_minus
-        and expected.readings[0] is not :conflict(_)
-          | :doubtful(:format)
-          | :unreadable(:bad_number | :bad_symbol) {
-      expected.readings[0] = :doubtful(:negative)
-    }
-
-    entries = ["{amount}{dash}"] + others
-    expected.column = plain.add_up(expected.readings, settings)
-    expect outcome_of(amounts.read(borrowed(entries), known, settings)) == expected
-    expect_match(borrowed(entries), known, settings)
-  }
+  expect_to_vote_as("{amount}{dash}", "{amount} {dash}", :trailing_minus, others, settings)
 }
 
 test "an amount that's pasted beside an empty cell's dash changes no answer" (
