@@ -6,14 +6,14 @@ import ./helpers/compare { expect_match }
 const in_cents = Settings { figures_are_in_cents: true }
 const largest = "92233720368547758"
 
-fn read(entries: [Str], known: Convention = Convention {}) -> Report {
+fn read_in_cents(entries: [Str], known: Convention = Convention {}) -> Report {
   amounts.read(entries, known, in_cents)
 }
 
 test "figures count cents only on request" {
   entries: List<Str> = ["123450", "-8710", "5", "0"]
-  expect read(entries).all_cents() == [123_450, -8710, 5, 0]
-  expect read(entries).sum() == 114_745
+  expect read_in_cents(entries).all_cents() == [123_450, -8710, 5, 0]
+  expect read_in_cents(entries).sum() == 114_745
   expect amounts.read(entries).all_cents() == [12_345_000, -871_000, 500, 0]
 }
 
@@ -29,9 +29,9 @@ test "a total in the column is in cents too" {
 }
 
 test "grouping marks are read as usual" {
-  expect read(["1,234,567", "2,500", "(99)"]).all_cents() == [1_234_567, 2500, -99]
-  expect read(["2,500"]).readings == [:doubtful(:format)]
-  expect read(["2,500"], Convention { formats: [:comma_point] }).all_cents() == [2500]
+  expect read_in_cents(["1,234,567", "2,500", "(99)"]).all_cents() == [1_234_567, 2500, -99]
+  expect read_in_cents(["2,500"]).readings == [:doubtful(:format)]
+  expect read_in_cents(["2,500"], Convention { formats: [:comma_point] }).all_cents() == [2500]
 }
 
 test "it works with the other settings, and a given total is taken as it is" {
@@ -63,7 +63,7 @@ test "an entry with no value is just the same" {
 }
 
 test "a fraction of a cent isn't rounded, and still votes" {
-  report = read([each("12.50", "-12.01", "0.99", "-0.01"), "2,500"])
+  report = read_in_cents([each("12.50", "-12.01", "0.99", "-0.01"), "2,500"])
   expect report.readings == [:unreadable(:fraction_of_cent), :cents(2500)]
   expect report.proofs(:format) == [0, 1]
   expect report.sum() fails Unconverted { position: 0, .. }
@@ -73,13 +73,13 @@ test "zeros and dashes after the decimal mark are no fraction" {
   settings = Settings { ..in_cents, dashes_are_zeros: true }
   entry = each("12.00", "12,0", "12.0000", "12,-", "12/-")
   expect amounts.read([entry], settings: settings).all_cents() == [12]
-  expect read(["2,000", "2,500"], Convention { formats: [:point_comma] }).readings
+  expect read_in_cents(["2,000", "2,500"], Convention { formats: [:point_comma] }).readings
     == [:cents(2), :unreadable(:fraction_of_cent)]
 }
 
 test "a figure that's too large without the setting is too large with it" {
   entries: List<Str> = [largest, "-{largest}", "92233720368547759", "92233720368547759.50"]
-  expect read(entries).readings == [
+  expect read_in_cents(entries).readings == [
     :cents(92_233_720_368_547_758),
     :cents(-92_233_720_368_547_758),
     :unreadable(:too_large),
@@ -89,8 +89,8 @@ test "a figure that's too large without the setting is too large with it" {
 }
 
 test "a sum is too large only if that of the new values is" {
-  expect read(List<Str>.filled(100, largest)).sum() == 9_223_372_036_854_775_800
-  expect read(List<Str>.filled(101, largest)).sum() fails SumTooLarge {}
+  expect read_in_cents(List<Str>.filled(100, largest)).sum() == 9_223_372_036_854_775_800
+  expect read_in_cents(List<Str>.filled(101, largest)).sum() fails SumTooLarge {}
 }
 
 // The readings are scaled down 4,096 at a time.

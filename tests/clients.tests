@@ -73,7 +73,8 @@ test "a client who leaves the total empty loses no item" (seed: Int) {
   last = meant.size - 1
   if meant[..last].sum() != meant[last] {
     column = outcome_of(amounts.read(borrowed(entries), known, settings)).column
-    expect column.values == :unsure_of_total(last) and column.sum == :unsure_of_total(last)
+    expect column.values == :total_may_be_missing(last)
+      and column.sum == :total_may_be_missing(last)
   }
 
   expect_match(borrowed(entries), known, settings)

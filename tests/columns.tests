@@ -93,7 +93,7 @@ test "it can't be checked while its dash or its blank is unreadable" {
     ),
   )
   column = outcome_of(read(borrowed(spreadsheet), settings: settings)).column
-  expect column.values == :stopped(first) and column.sum == :stopped(first)
+  expect column.values == :unconverted(first) and column.sum == :unconverted(first)
   expect column.check == :unchecked(:no_value(first.position))
 }
 

@@ -13,8 +13,10 @@ pub data Outcome {
 }
 
 pub data Column { values: Values, sum: Sum, check: Check }
-pub type Values = all(List<Int>) | stopped(Unconverted) | unsure_of_total(Int)
-pub type Sum = cents(Int) | stopped(Unconverted) | too_large | unsure_of_total(Int)
+
+// After the first, each case is the package's failure of that name.
+pub type Values = all(List<Int>) | unconverted(Unconverted) | total_may_be_missing(Int)
+pub type Sum = cents(Int) | unconverted(Unconverted) | sum_too_large | total_may_be_missing(Int)
 
 pub fn outcome_of(report: Report) -> Outcome {
   Outcome {
@@ -29,16 +31,16 @@ pub fn outcome_of(report: Report) -> Outcome {
 fn column_of(report: Report) -> Column {
   values = (Values.all(report.all_cents())) catch failure {
     match failure {
-      Unconverted(entry) => :stopped(entry)
-      TotalMayBeMissing(taken) => :unsure_of_total(taken.position)
+      Unconverted(entry) => :unconverted(entry)
+      TotalMayBeMissing(taken) => :total_may_be_missing(taken.position)
     }
   }
 
   sum = (Sum.cents(report.sum())) catch failure {
     match failure {
-      Unconverted(entry) => :stopped(entry)
-      SumTooLarge(_) => :too_large
-      TotalMayBeMissing(taken) => :unsure_of_total(taken.position)
+      Unconverted(entry) => :unconverted(entry)
+      SumTooLarge(_) => :sum_too_large
+      TotalMayBeMissing(taken) => :total_may_be_missing(taken.position)
     }
   }
 

@@ -262,15 +262,15 @@ pub fn add_up(readings: [Reading], settings: Settings) -> Column {
 
   if items.first_where(at => readings[at] is not :cents(_)) is some(position) {
     entry = Unconverted { position, reading: readings[position] }
-    return Column { values: :stopped(entry), sum: :stopped(entry), check }
+    return Column { values: :unconverted(entry), sum: :unconverted(entry), check }
   }
 
   if settings.total == :last_entry and check != :agrees and kept.last() is some(position) {
     for later in position + 1..readings.size {
       if settings.skip_positions.has(later) { continue }
       return Column {
-        values: :unsure_of_total(position),
-        sum: if sum == :too_large { sum } else { :unsure_of_total(position) },
+        values: :total_may_be_missing(position),
+        sum: if sum == :sum_too_large { sum } else { :total_may_be_missing(position) },
         check,
       }
     }
@@ -281,7 +281,7 @@ pub fn add_up(readings: [Reading], settings: Settings) -> Column {
 
 fn sum_of(values: [Int]) -> Sum {
   exact = values.sum(value => i128(value))
-  if "{exact}".trim_prefix("-").to_int() is none { :too_large } else { :cents(Int(exact)) }
+  if "{exact}".trim_prefix("-").to_int() is none { :sum_too_large } else { :cents(Int(exact)) }
 }
 
 fn winners<T: Copy + Owned>(choices: [T], votes: fn(T) -> Int) -> List<T> {
