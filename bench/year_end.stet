@@ -2,6 +2,7 @@
 // argument is the number of rounds. The digest on standard output is for comparing two builds.
 
 import amounts { Part, Report }
+import ./hashing { mix, mix_readings }
 import ./practice { Kind, year_end }
 
 type Source = entries(List<Str>) | lines(Str)
@@ -50,26 +51,13 @@ fn take_results(report: Report) -> Int {
 }
 
 fn add_to_digest(edit digest: u64, report: Report) {
-  for reading in report.readings {
-    mix(edit digest, match reading {
-      :cents(cents) => cents * 4
-      :doubtful(part) => Int(part) * 4 + 1
-      :conflict(part) => Int(part) * 4 + 2
-      :unreadable(problem) => Int(problem) * 4 + 3
-      :skipped => -1
-    })
-  }
-
+  mix_readings(edit digest, report.readings)
   for byte in "{report.convention}".bytes { mix(edit digest, byte) }
   for part in Part.all {
     for position in report.proofs(part) { mix(edit digest, position) }
   }
 
   for position in report.conflicts() { mix(edit digest, position) }
-}
-
-fn mix(edit digest: u64, number: Int) {
-  digest = (digest.rotate_left(5) ^ u64.wrap(number)) *% 0x9e37_79b9_7f4a_7c15
 }
 
 fn log_time(name: Str, time: Duration, count: Int) {

@@ -3,6 +3,7 @@
 
 import amounts { Convention, Settings }
 import parallel
+import ../bench/hashing { mix, mix_readings }
 import ../bench/practice
 import ./outcome { Outcome, outcome_of }
 import ./plain
@@ -81,16 +82,7 @@ fn till() -> Text {
 
 fn digest(outcome: Outcome) -> Text {
   var hash: u64 = 0
-  for reading in outcome.readings {
-    mix(edit hash, match reading {
-      :cents(cents) => cents * 4
-      :doubtful(part) => Int(part) * 4 + 1
-      :conflict(part) => Int(part) * 4 + 2
-      :unreadable(problem) => Int(problem) * 4 + 3
-      :skipped => -1
-    })
-  }
-
+  mix_readings(edit hash, outcome.readings)
   for positions in outcome.proofs + [outcome.conflicts] {
     mix(edit hash, positions.size)
     for position in positions { mix(edit hash, position) }
@@ -103,8 +95,4 @@ fn digest(outcome: Outcome) -> Text {
 
   "{outcome.readings.size} readings, digest {hash.hex(16)}, {outcome.convention}"
     + ", sum {column.sum}, {column.check}"
-}
-
-fn mix(edit hash: u64, number: Int) {
-  hash = (hash.rotate_left(5) ^ u64.wrap(number)) *% 0x9e37_79b9_7f4a_7c15
 }
