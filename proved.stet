@@ -21,9 +21,9 @@ import ./reader/vote { Question, Verdict }
 spec fn meaning(sign: Sign, style: Negative) -> Int? {
   is_ledger = style is :credit | :debit
   match sign {
-    :unsigned | :zeros_or_minus => 1
-    :leading_minus | :minus_or_zero if style == :leading_minus => -1
-    :trailing_minus | :minus_or_no_cents if style == :trailing_minus => -1
+    :unsigned | :dash_for_cents => 1
+    :leading_minus | :minus_before_decimal_mark if style == :leading_minus => -1
+    :trailing_minus | :minus_after_abbreviation if style == :trailing_minus => -1
     :parentheses if style == :parentheses => -1
     :credit if is_ledger => if style == :credit { -1 } else { 1 }
     :debit if is_ledger => if style == :debit { -1 } else { 1 }
@@ -68,7 +68,7 @@ spec fn may_be_shrunk(clue: Clue, verdict: Verdict) -> Bool {
 
 // Whether an entry is like –.50 or 50 Fr.–, and `known` allows a style in which that's no minus.
 spec fn may_be_no_debt(clue: Clue, known: Convention) -> Bool {
-  clue.sign is :minus_or_zero | :minus_or_no_cents and any style: Negative {
+  clue.sign is :minus_before_decimal_mark | :minus_after_abbreviation and any style: Negative {
     vote.allows(known.negatives, style) and meaning(clue.sign, style) is none
   }
 }
@@ -84,7 +84,7 @@ pub proof fn converts_what_all_agree_on(
   require not (clue.fit.is_ambiguous() and verdict.is_decimal_mark_disputed)
   require not may_be_shrunk(clue, verdict) and not may_be_no_debt(clue, verdict.known)
   require not (clue.may_be_millions and verdict.known.formats.is_empty())
-  require not (clue.sign == :zeros_or_minus and verdict.may_minus_trail)
+  require not (clue.sign == :dash_for_cents and verdict.may_minus_trail)
   require clue.currency is none
     or (verdict.survivors.currencies.size == 1
       and clue.fits_currency(verdict.survivors.currencies[0]))
@@ -104,14 +104,14 @@ pub proof fn money_never_becomes_zero(clue: Clue, magnitude: Magnitude, verdict:
 
 pub proof fn a_debt_never_becomes_an_asset(clue: Clue, magnitude: Magnitude, verdict: Verdict) {
   claim if rule(clue, verdict).apply(:cents(magnitude)) is :cents(cents) {
-    if clue.sign is :leading_minus | :minus_or_zero | :trailing_minus | :minus_or_no_cents
-        | :parentheses {
+    if clue.sign is :leading_minus | :minus_before_decimal_mark | :trailing_minus
+        | :minus_after_abbreviation | :parentheses {
       cents <= 0
     }
   }
 
   claim if rule(clue, verdict).apply(:cents(magnitude)) is :cents(cents) {
-    if clue.sign is :unsigned | :zeros_or_minus { cents >= 0 }
+    if clue.sign is :unsigned | :dash_for_cents { cents >= 0 }
   }
 }
 
@@ -155,7 +155,7 @@ pub proof fn a_proof_fits_every_survivor(clue: Clue, survivors: Convention) {
 pub proof fn millions_and_closing_dashes_vote_as_usual(clue: Clue, verdict: Verdict) {
   spec usual = Clue {
     ..clue,
-    sign: if clue.sign == :minus_or_no_cents { :trailing_minus } else { clue.sign },
+    sign: if clue.sign == :minus_after_abbreviation { :trailing_minus } else { clue.sign },
     may_be_millions: false,
   }
 
@@ -464,7 +464,7 @@ pub proof fn a_dash_is_never_guessed_at(
 ) {
   require at < entries.size
   require parse(entries[at], settings.dashes()).finding is :clue(clue)
-    and clue.sign == :minus_or_zero
+    and clue.sign == :minus_before_decimal_mark
 
   spec report = read(entries, known, settings)
   claim if report.readings.get(at) is some(:cents(cents)) {
@@ -483,7 +483,7 @@ pub proof fn whole_francs_never_become_debts(
 ) {
   require at < entries.size
   require parse(entries[at], settings.dashes()).finding is :clue(clue)
-    and clue.sign == :minus_or_no_cents
+    and clue.sign == :minus_after_abbreviation
 
   spec report = read(entries, known, settings)
   claim if report.readings.get(at) is some(:cents(cents)) {
@@ -505,11 +505,11 @@ pub proof fn a_trailing_minus_is_never_taken_for_zeros(
   spec parsed = column(entries, settings)
 
   require at < entries.size and other < entries.size
-  require parsed[at].finding is :clue(clue) and clue.sign == :zeros_or_minus
+  require parsed[at].finding is :clue(clue) and clue.sign == :dash_for_cents
   require known.negatives.has(:trailing_minus)
     or (known.negatives.is_empty()
       and parsed[other].finding is :clue(shown)
-      and shown.sign is :trailing_minus | :minus_or_no_cents)
+      and shown.sign is :trailing_minus | :minus_after_abbreviation)
 
   spec report = read(entries, known, settings)
   claim report.readings.get(at) is some(:conflict(_) | :doubtful(:format | :negative))

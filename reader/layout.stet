@@ -10,47 +10,44 @@ import ./marks {
 }
 import ./number { Fit, Formats }
 
-// `minus_or_zero` is a minus straight before the decimal mark. It votes as a leading minus, but
-// Swiss and German books write Fr. –.50 and -,50 € for plus fifty cents. `zeros_or_minus` is for
-// 12,- with no other sign. It votes as unsigned, but its dash could be a trailing minus.
-// `minus_or_no_cents` is a minus straight after a currency's point. It votes as a trailing minus,
-// but 50 Fr.– is often plus fifty.
+// Three of these have a dash that may or may not be a minus. Each votes as the plain sign that's
+// listed before it, and ruling.stet says when it's left in doubt.
 pub type Sign =
   | unsigned
-  | zeros_or_minus
+  | dash_for_cents  // 12,- with no other sign, whose dash could be a trailing minus.
   | leading_minus
-  | minus_or_zero
+  | minus_before_decimal_mark  // Fr. –.50 or -,50 €, which is plus 0.50 in Swiss and German books.
   | trailing_minus
-  | minus_or_no_cents
+  | minus_after_abbreviation  // 50 Fr.–, straight after the point, which is often plus fifty.
   | parentheses
   | credit
   | debit
 
 fn Sign.is_minus(self) -> Bool {
-  self is :leading_minus | :minus_or_zero | :trailing_minus | :minus_or_no_cents
+  self is :leading_minus | :minus_before_decimal_mark | :trailing_minus | :minus_after_abbreviation
 }
 
 // What a sign multiplies an amount by in each style, or none if it doesn't belong to that style.
 pub table factor(sign: Sign, style: Negative) -> Factor? {
-  :unsigned          | _               => 1
-  :zeros_or_minus    | _               => 1
-  :leading_minus     | :leading_minus  => -1
-  :minus_or_zero     | :leading_minus  => -1
-  :trailing_minus    | :trailing_minus => -1
-  :minus_or_no_cents | :trailing_minus => -1
-  :parentheses       | :parentheses    => -1
-  :credit            | :credit         => -1
-  :credit            | :debit          => 1
-  :debit             | :credit         => 1
-  :debit             | :debit          => -1
-  _                  | _               => none
+  :unsigned                  | _               => 1
+  :dash_for_cents            | _               => 1
+  :leading_minus             | :leading_minus  => -1
+  :minus_before_decimal_mark | :leading_minus  => -1
+  :trailing_minus            | :trailing_minus => -1
+  :minus_after_abbreviation  | :trailing_minus => -1
+  :parentheses               | :parentheses    => -1
+  :credit                    | :credit         => -1
+  :credit                    | :debit          => 1
+  :debit                     | :credit         => 1
+  :debit                     | :debit          => -1
+  _                          | _               => none
 }
 
 pub type Factor = Int where it == 1 or it == -1
 
 // What a sign usually turns out to mean. The scan assumes this, so that few readings are revised.
 pub table usual_factor(sign: Sign) -> Factor {
-  :unsigned or :zeros_or_minus or :debit => 1
+  :unsigned or :dash_for_cents or :debit => 1
   else                                   => -1
 }
 
@@ -66,7 +63,9 @@ pub data Clue {
 
 pub fn Clue.fits_negative(self, style: Negative) -> Bool { factor(@sign, style) is not none }
 
-pub fn Clue.has_trailing_minus(self) -> Bool { @sign is :trailing_minus | :minus_or_no_cents }
+pub fn Clue.has_trailing_minus(self) -> Bool {
+  @sign is :trailing_minus | :minus_after_abbreviation
+}
 
 pub fn Clue.fits_currency(self, name: Str) -> Bool {
   if @currency is some(at) { currencies.names[at] == name } else { true }
@@ -145,7 +144,8 @@ pub spec fn keeps_sign(entry: [u8], sign: Sign, filler_start: Int, filler_end: I
   every at in 0..entry.size {
     (entry[at] != '-'
         or filler_start <= at < filler_end
-        or sign is :leading_minus | :minus_or_zero | :trailing_minus | :minus_or_no_cents)
+        or sign is :leading_minus | :minus_before_decimal_mark | :trailing_minus
+          | :minus_after_abbreviation)
       and (entry[at] is not '(' | ')' or sign == :parentheses)
   }
 }
@@ -234,7 +234,7 @@ fn of_dashes_for_cents(entry: [u8], filler: Filler) -> Layout fails Problem {
   // What's left before the filler is a whole number, in the formats that have that decimal mark.
   clue = Clue {
     fit: Fit { as_whole: found.clue.fit.as_decimal, as_decimal: Formats {} },
-    sign: if entry[end] == '/' or found.has_sign() { found.clue.sign } else { :zeros_or_minus },
+    sign: if entry[end] == '/' or found.has_sign() { found.clue.sign } else { :dash_for_cents },
     currency: found.clue.currency,
     may_be_millions: false,
   }
@@ -312,10 +312,10 @@ fn place_minus(entry: [u8], marks: [Mark], first: Size, sign: Sign) -> Sign fail
   (minus_at, number_at) = (marks[at].start, marks[first].start)
   if entry[min(minus_at, number_at)..max(minus_at, number_at)].has('\t') { fail :minus_past_tab }
 
-  if at + 1 == first and marks[first].kind != :digits { return :minus_or_zero }
+  if at + 1 == first and marks[first].kind != :digits { return :minus_before_decimal_mark }
 
   // After the number, a point can only be the end of a currency.
-  if at > first and marks[at - 1].kind == :point { :minus_or_no_cents } else { sign }
+  if at > first and marks[at - 1].kind == :point { :minus_after_abbreviation } else { sign }
 }
 
 fn may_be_millions(marks: [Mark], last: Size, fit: Fit) -> Bool {

@@ -21,9 +21,9 @@ test describe {
   "Dr. 5"         => "debit 5|"
   "-$.50"         => "leading_minus $ |.50"
   "- .50"         => "leading_minus |.50"
-  "$-.50"         => "minus_or_zero $ |.50"
-  "Fr.–,50"       => "minus_or_zero Fr. |,50"
-  "50 Fr.–"       => "minus_or_no_cents Fr. 50|"
+  "$-.50"         => "minus_before_decimal_mark $ |.50"
+  "Fr.–,50"       => "minus_before_decimal_mark Fr. |,50"
+  "50 Fr.–"       => "minus_after_abbreviation Fr. 50|"
   "Fr. 50–"       => "trailing_minus Fr. 50|"
   "֏.50"          => "unsigned ֏ |.50"
   "֏,50"          => "unsigned ֏ |,50"

@@ -43,7 +43,7 @@ inline fn standing_among<T>(choices: [T], fits: fn(T) -> Bool) -> Standing {
 pub fn is_proof(clue: Clue, survivors: Convention, part: Part) -> Bool {
   rules_something_out = match part {
     :format => Format.all.any(format => not clue.fit.has(format))
-    :negative => clue.sign is not :unsigned | :zeros_or_minus
+    :negative => clue.sign is not :unsigned | :dash_for_cents
     :currency => clue.currency is not none
   }
 
@@ -73,7 +73,7 @@ fn rule_by_voted_sign(clue: Clue, verdict: Verdict) -> Ruling {
   is_positive = survivors.negatives.all(style => layout.factor(clue.sign, style) == 1)
   is_negative = survivors.negatives.all(style => layout.factor(clue.sign, style) == -1)
   if is_positive == is_negative { return :doubtful(:negative) }
-  if clue.sign == :zeros_or_minus and verdict.may_minus_trail { return :doubtful(:negative) }
+  if clue.sign == :dash_for_cents and verdict.may_minus_trail { return :doubtful(:negative) }
   if standing(clue, survivors, :currency) == :fits_some { return :doubtful(:currency) }
 
   // One stray entry can leave only formats in which 1,000 is 1.00, so the vote isn't enough.
@@ -94,8 +94,8 @@ fn may_be_thousands(clue: Clue, known: [Format]) -> Bool {
 
 fn may_be_no_minus(sign: Sign, known: Convention) -> Bool {
   match sign {
-    :minus_or_zero => not gives_only(known, :leading_minus)
-    :minus_or_no_cents => not gives_only(known, :trailing_minus)
+    :minus_before_decimal_mark => not gives_only(known, :leading_minus)
+    :minus_after_abbreviation => not gives_only(known, :trailing_minus)
     else => false
   }
 }

@@ -40,7 +40,7 @@ pub spec fn says_yes(clue: Clue, question: Question) -> Bool {
     :fits_currency(name) => clue.currency is not some(at) or currencies.names[at] == name
     :names_currency(name) => clue.currency is some(at) and currencies.names[at] == name
     :is_credit => clue.sign == :credit
-    :has_trailing_minus => clue.sign is :trailing_minus | :minus_or_no_cents
+    :has_trailing_minus => clue.sign is :trailing_minus | :minus_after_abbreviation
     :needs_mark(mark, known) => (any format: Format {
       allows(known, format) and clue.fit.has(format)
     })

@@ -162,7 +162,7 @@ proof fn affixes_have_every_sign(
   }
 
   prove every at in 0..entry.size {
-    (entry[at] != '-' or sign is :leading_minus | :minus_or_zero | :trailing_minus)
+    (entry[at] != '-' or sign is :leading_minus | :minus_before_decimal_mark | :trailing_minus)
       and (entry[at] is not '(' | ')' or sign == :parentheses)
   } by {
     each_byte_has_its_mark(marks, entry, at)
