@@ -50,38 +50,41 @@ pub fn is_proof(clue: Clue, survivors: Convention, part: Part) -> Bool {
   rules_something_out and standing(clue, survivors, part) == :fits_all
 }
 
+// Each reason not to convert an entry is tried in turn, and the first that applies is named.
 pub fn rule(clue: Clue, verdict: Verdict) -> Ruling {
-  as_voted = rule_by_voted_sign(clue, verdict)
-  if as_voted is :conflict(_) | :doubtful(:format) { return as_voted }
-  if may_be_no_minus(clue.sign, verdict.known) { :doubtful(:negative) } else { as_voted }
-}
-
-// Takes the dash in –.50 or 50 Fr.– for the minus that it voted as.
-fn rule_by_voted_sign(clue: Clue, verdict: Verdict) -> Ruling {
+  // 1. It fits none of the survivors, in its format, or else its sign, or else its currency.
   survivors = verdict.survivors
   for part in Part.all {
     if standing(clue, survivors, part) == :fits_none { return :conflict(part) }
   }
 
+  // 2. The vote leaves its format open. A wrong guess at 1,234 would be out by a factor of 1,000,
+  // so for that a majority isn't enough.
   is_whole = survivors.formats.all(format => clue.fit.as_whole.has(format))
   is_decimal = survivors.formats.all(format => clue.fit.as_decimal.has(format))
   if is_whole == is_decimal { return :doubtful(:format) }
-
-  // A wrong guess here would be out by a factor of 1,000, so a majority isn't enough.
   if clue.fit.is_ambiguous() and verdict.is_decimal_mark_disputed { return :doubtful(:format) }
 
+  // 3. The vote leaves its sign open, or it's like 12,- in a source where a minus may trail.
   is_positive = survivors.negatives.all(style => layout.factor(clue.sign, style) == 1)
   is_negative = survivors.negatives.all(style => layout.factor(clue.sign, style) == -1)
   if is_positive == is_negative { return :doubtful(:negative) }
   if clue.sign == :dash_for_cents and verdict.may_minus_trail { return :doubtful(:negative) }
-  if standing(clue, survivors, :currency) == :fits_some { return :doubtful(:currency) }
 
-  // One stray entry can leave only formats in which 1,000 is 1.00, so the vote isn't enough.
+  // 4. The vote leaves its currency open. If reason 6 applies too, the sign is named instead.
+  is_minus_in_doubt = may_be_no_minus(clue.sign, verdict.known)
+  if standing(clue, survivors, :currency) == :fits_some {
+    return :doubtful(if is_minus_in_doubt { :negative } else { :currency })
+  }
+
+  // 5. It would have three places, which only the caller can confirm. One stray entry can leave
+  // only formats in which 1,000 is 1.00, and no vote can show that 1'500.000 isn't millions.
   is_thousandths = is_decimal and clue.fit.is_ambiguous()
   if is_thousandths and may_be_thousands(clue, verdict.known.formats) { return :doubtful(:format) }
-
-  // No format reads 1'500.000 as millions, so no vote can show that it isn't.
   if clue.may_be_millions and verdict.known.formats.is_empty() { return :doubtful(:format) }
+
+  // 6. It's like –.50 or 50 Fr.–, whose dash only the caller can confirm as a minus.
+  if is_minus_in_doubt { return :doubtful(:negative) }
 
   :convert(Conversion { factor: if is_negative { -1 } else { 1 }, is_thousandths })
 }
