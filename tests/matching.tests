@@ -1,6 +1,6 @@
 // Exhaustive and generated sources, each of which has to match the plain parser.
 
-import amounts { Convention, Format }
+import amounts { Convention, Format, Negative, Settings }
 import ../reader/currencies
 import ./helpers/compare { expect_match }
 
@@ -32,6 +32,17 @@ test "three places match the plain parser, with any two known formats" {
     "1,250", "1.234", "100,250", "00,000", "0.750", "1,250.750", "1,250 DR", "1'250.750",
   ] {
     for stray in ["7", "12,50", "12.50", "3 000"] { expect_match([entry, stray], known) }
+  }
+}
+
+test "an entry with several doubts matches the plain parser" {
+  entry = each("1'500.000 Fr.–", "1,000 Fr.–", "50 Fr.–", "Fr. –.500", "Fr. 1,000 DR", "Fr. 12,-")
+  styles: List<List<Negative>> = [[], [:leading_minus], [:trailing_minus]]
+  known = Convention { formats: each<List<Format>>([], Format.all), negatives: each(styles) }
+  for second in ["7", "12,50", "12.50"] {
+    for third in ["7", "5 €", "(5)", "5-", "(5 €)"] {
+      expect_match([entry, second, third], known, Settings { dashes_are_zeros: true })
+    }
   }
 }
 

@@ -221,12 +221,8 @@ pub fn read(texts: [Str], known: Convention, settings: Settings = Settings {}) -
       :malformed(problem) => readings.push(:unreadable(problem))
       :skipped => readings.push(:skipped)
       :entry(entry) => {
-        var reading =
+        reading =
           judge(entry, known, convention, shown, may_minus_trail, settings.figures_are_in_cents)
-        if entry.has_minus_after_point and only(known.negatives) != :trailing_minus {
-          if reading is not :conflict(_) | :doubtful(:format) { reading = :doubtful(:negative) }
-        }
-
         readings.push(reading)
         if reading is :conflict(_) { conflicts.push(position) }
         for part in Part.all {
@@ -295,6 +291,8 @@ fn only<T: Copy + Equal>(items: [T]) -> T? {
   if items.all(item => item == first) { first } else { none }
 }
 
+// A conflict is named before a doubt. Of either kind, the format comes before the sign, and the
+// sign before the currency. But three places raise a doubt only if the vote has left no other.
 fn judge(
   entry: Entry,
   known: Convention,
@@ -318,30 +316,32 @@ fn judge(
     return :doubtful(:format)
   }
 
-  if entry.has_dash_after_mark and entry.signs == "N" and may_minus_trail {
-    return :doubtful(:negative)
+  is_sign_open = signs.size < convention.negatives.size
+    or only(signs) is none
+    or (entry.has_dash_after_mark and entry.signs == "N" and may_minus_trail)
+  is_currency_open = entry.currency is not none and convention.currencies.size > 1
+  if not is_sign_open and not is_currency_open and has_unconfirmed_places(entry, number, known) {
+    return :doubtful(:format)
   }
 
-  if signs.size < convention.negatives.size { return :doubtful(:negative) }
-  sign = only(signs) else return :doubtful(:negative)
-  if entry.has_minus_before_mark and only(known.negatives) != :leading_minus {
-    return :doubtful(:negative)
-  }
+  if is_sign_open or has_unconfirmed_minus(entry, known) { return :doubtful(:negative) }
+  if is_currency_open { return :doubtful(:currency) }
+  value_of(number, signs[0], is_in_cents)
+}
 
-  if entry.currency is not none and convention.currencies.size > 1 { return :doubtful(:currency) }
-
+// Whether the three digits after the decimal mark may be a group, as in 1,000 or 1'500.000.
+fn has_unconfirmed_places(entry: Entry, number: Digits, known: Convention) -> Bool {
+  if number.fraction.size != 3 { return false }
   allowed = Format.all.filter(format => known.formats.is_empty() or known.formats.has(format))
   as_thousands = Digits { whole: number.whole + number.fraction, fraction: "" }
-  if number.fraction.size == 3
-      and allowed.any(format => digits_in(entry.number, format) == as_thousands) {
-    return :doubtful(:format)
-  }
+  allowed.any(format => digits_in(entry.number, format) == as_thousands)
+    or (known.formats.is_empty() and entry.number.has('\''))
+}
 
-  if known.formats.is_empty() and entry.number.has('\'') and number.fraction.size == 3 {
-    return :doubtful(:format)
-  }
-
-  value_of(number, sign, is_in_cents)
+// Whether the minus may be only a dash, as in –.50 or 50 Fr.–.
+fn has_unconfirmed_minus(entry: Entry, known: Convention) -> Bool {
+  (entry.has_minus_before_mark and only(known.negatives) != :leading_minus)
+    or (entry.has_minus_after_point and only(known.negatives) != :trailing_minus)
 }
 
 fn proves(entry: Entry, convention: Convention, part: Part) -> Bool {
