@@ -8,12 +8,13 @@ import ./reader/convention { Convention, DecimalMark, Format, Negative, Part, Pr
 import ./reader/currencies
 import ./reader/dashes { is_for_cents, is_for_zero }
 import ./reader/digits { Magnitude, digits_of, leading, rank }
-import ./reader/layout { Clue, Layout, Sign, factor }
+import ./reader/layout { Clue, Layout }
 import ./reader/lines { lines_of }
 import ./reader/parsing { Parsed, parse }
 import ./reader/pieces { answer }
 import ./reader/ruling { rule }
 import ./reader/settling
+import ./reader/signs { Sign, factor }
 import ./reader/units { Unit }
 import ./reader/vote { Question, Verdict }
 

@@ -30,7 +30,7 @@ spec fn Batch.is_safe(self, at: Int, entry: Parsed, findings: [Finding]) -> Bool
     and (entry.finding is not :clue(clue)
       or (entry.unsigned is :cents(cents)
         and cents == @magnitude(at)
-        and (signed_id < 0) == (layout.usual_factor(clue.sign) < 0)))
+        and (signed_id < 0) == (signs.usual_factor(clue.sign) < 0)))
 }
 
 // Where a batch's entries are.

@@ -7,13 +7,14 @@ import ./convention { Reading }
 import ./currencies
 import ./dashes { Dashes }
 import ./digits { rank }
-import ./layout { Factor, Layout, layout_of }
+import ./layout { Layout, layout_of }
 import ./marks { Mark }
 import ./parsing { Finding, outline, padding, parse, parse_as, parse_row }
 import ./shape { Row, Shape, row_size }
+import ./signs { Factor }
 
 fn usual_factor(finding: Finding) -> Factor {
-  if finding is :clue(clue) { layout.usual_factor(clue.sign) } else { 1 }
+  if finding is :clue(clue) { signs.usual_factor(clue.sign) } else { 1 }
 }
 
 // Each finding has its own key. Only a clue's has any bits in its low half, for its formats.
@@ -241,7 +242,7 @@ fn Catalog.read_digits(edit self, found: Layout) -> (FindingId, Reading) {
       result.1,
     )
 
-  factor = layout.usual_factor(found.clue.sign)
+  factor = signs.usual_factor(found.clue.sign)
   reading = (Reading.cents(digits.magnitude(found) * factor)) catch problem { :unreadable(problem) }
   (@id_of(:clue(found.clue)), reading)
 }

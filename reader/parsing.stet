@@ -6,8 +6,9 @@ part proofs/parsing
 import ./convention { Problem, Reading }
 import ./dashes { Dashes }
 import ./digits { digits_of, rank, worth }
-import ./layout { Clue, Layout, layout_of, usual_factor }
+import ./layout { Clue, Layout, layout_of }
 import ./shape { Row, row_size }
+import ./signs { usual_factor }
 
 // A malformed entry fits no convention, and so has no vote. Nor has one that the caller skips.
 pub type Finding = clue(Clue) | malformed(Problem) | skipped

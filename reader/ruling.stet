@@ -2,7 +2,8 @@
 
 import ./convention { Convention, Format, Negative, Part, Problem, Reading }
 import ./digits { Magnitude }
-import ./layout { Clue, Factor, Sign }
+import ./layout { Clue }
+import ./signs { Factor, Sign }
 import ./vote { Verdict }
 
 // What to do with every entry that has the same finding.
@@ -66,8 +67,8 @@ pub fn rule(clue: Clue, verdict: Verdict) -> Ruling {
   if clue.fit.is_ambiguous() and verdict.is_decimal_mark_disputed { return :doubtful(:format) }
 
   // 3. The vote leaves its sign open, or it's like 12,- in a source where a minus may trail.
-  is_positive = survivors.negatives.all(style => layout.factor(clue.sign, style) == 1)
-  is_negative = survivors.negatives.all(style => layout.factor(clue.sign, style) == -1)
+  is_positive = survivors.negatives.all(style => signs.factor(clue.sign, style) == 1)
+  is_negative = survivors.negatives.all(style => signs.factor(clue.sign, style) == -1)
   if is_positive == is_negative { return :doubtful(:negative) }
   if clue.sign == :dash_for_cents and verdict.may_minus_trail { return :doubtful(:negative) }
 
@@ -109,7 +110,7 @@ fn gives_only(known: Convention, style: Negative) -> Bool {
 
 // Whether the scan's readings can stand. They have their sign's usual meaning, and 1,234 is whole.
 pub fn Ruling.upholds(self, sign: Sign) -> Bool {
-  self == :convert(Conversion { factor: layout.usual_factor(sign), is_thousandths: false })
+  self == :convert(Conversion { factor: signs.usual_factor(sign), is_thousandths: false })
 }
 
 // Only a conversion looks at the scan's reading, which may have left the cache by now.

@@ -13,10 +13,10 @@ import ./bits { block_size, count_ones_counts, ones_count_items, take_first }
 import ./catalog { Catalog, FindingId, SignedId, plan_reads_its_rows }
 import ./convention { Reading }
 import ./dashes { Dashes }
-import ./layout
 import ./lines { Index, Starts, is_start, lines_of }
 import ./parsing { Finding, Parsed, parse }
 import ./shape { Row, max_digits, row_size, spelled }
+import ./signs
 
 // Each entry may have a new finding, and a catalog starts with two.
 pub const max_entries = catalog.max_findings - 2
