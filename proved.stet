@@ -212,7 +212,7 @@ spec fn says(entry: [u8], format: Format, settings: Settings, cents: Int) -> Boo
 spec fn is_dash_for_zero(entry: [u8]) -> Bool {
   layout.has_no_digits(entry) and any start in 0..entry.size {
     any end in 0..entry.size + 1 {
-      is_for_zero(entry, start, end) and layout.keeps_sign(entry, :unsigned, start, end)
+      is_for_zero(entry, start, end) and signs.keeps_sign(entry, :unsigned, start, end)
     }
   }
 }

@@ -2,6 +2,7 @@
 
 part proofs/layout, specs/layout
 
+import ./affixes { Affixes }
 import ./convention { Format, Negative, Problem }
 import ./currencies { Currency }
 import ./dashes { Dashes, Filler, for_cents, for_zero, is_for_cents, is_for_zero }
@@ -9,7 +10,7 @@ import ./marks {
   Mark, cover, each_byte_has_its_mark, locate, mark_at, marks_of, marks_are_in_order,
 }
 import ./number { Fit, Formats }
-import ./signs { Sign }
+import ./signs { Sign, keeps_sign }
 
 // All that an entry says about how its client writes money.
 pub data Clue {
@@ -42,10 +43,6 @@ pub data Layout {
   end: Size,
   filler_size: Size = 0,
 } where start <= decimal_at <= end <= entry.size
-
-// What is written on one side of the number.
-type Affix { sign: SignMark? = none, currency: Currency? = none }
-type SignMark = minus | plus | open | close | credit | debit
 
 // The layout is a function of the entry's bytes alone, whatever was left in the scratch space.
 pub spec fn layout_of(entry: [u8], dashes: Dashes) -> Layout fails Problem {
@@ -137,6 +134,9 @@ fn of_dashes_for_cents(entry: [u8], filler: Filler) -> Layout fails Problem {
 
 fn Layout.has_sign(self) -> Bool { @clue.sign != :unsigned or @entry.has('+') }
 
+// A program that adds the package proves this again, with a shorter search than ours, and one more
+// branch here has been enough to break that proof. So put a new rule in a helper that has its own
+// claims, as affixes.around does, and run test/caller.sh.
 inline fn of_marks(entry: [u8], marks: [Mark]) -> Layout fails Problem {
   from entry
   proved require cover(marks, entry, entry.size)
@@ -164,25 +164,14 @@ inline fn of_marks(entry: [u8], marks: [Mark]) -> Layout fails Problem {
   fit = number.fit(entry, marks[first..last + 1])
   if fit.is_empty() { fail Problem.bad_number }
 
-  before = affix(entry, marks[..first])
-  after = affix(entry, marks[last + 1..])
-  if before.currency is not none and after.currency is not none { fail Problem.bad_symbol }
-  sign = sign_of(before.sign, after.sign) else fail Problem.bad_sign
-  exact_sign = place_minus(entry, marks, first, sign)
-
   end = marks[last].end
   proof marks_are_in_order(marks, entry, first)
   proof number_has_all_digits(entry, marks, first, last)
   proof number_has_only_group_marks(entry, marks, first, last, fit)
-  proof affixes_have_every_sign(entry, marks, first, last, before, after, sign)
+  Affixes { sign, currency } = affixes.around(entry, marks, first, last)
   Layout {
     entry,
-    clue: Clue {
-      fit,
-      sign: exact_sign,
-      currency: before.currency else after.currency,
-      may_be_millions: may_be_millions(marks, last, fit),
-    },
+    clue: Clue { fit, sign, currency, may_be_millions: may_be_millions(marks, last, fit) },
     start: marks[first].start,
     decimal_at: if fit.as_whole.is_empty() { marks[last - 1].start } else { end },
     end,
@@ -190,26 +179,6 @@ inline fn of_marks(entry: [u8], marks: [Mark]) -> Layout fails Problem {
 }
 
 fn is_blank(mark: Mark) -> Bool { mark.kind is :space | :padding }
-
-// Looks at where a minus stands, since it may be a dash for nothing. The number starts at mark
-// `first`. Any other sign is returned as it is.
-fn place_minus(entry: [u8], marks: [Mark], first: Size, sign: Sign) -> Sign fails Problem {
-  proved require first < marks.size and every mark in marks { mark.start <= entry.size }
-  claim if succeeds { result == sign or (sign.is_minus() and result.is_minus()) }
-  claim if fails problem { problem == :minus_past_tab }
-
-  if not sign.is_minus() { return sign }
-  at = marks.find_where(mark => mark.kind == :minus) else return sign
-
-  // A tab separates cells, so the minus may be the dash of an empty one.
-  (minus_at, number_at) = (marks[at].start, marks[first].start)
-  if entry[min(minus_at, number_at)..max(minus_at, number_at)].has('\t') { fail :minus_past_tab }
-
-  if at + 1 == first and marks[first].kind != :digits { return :minus_before_decimal_mark }
-
-  // After the number, a point can only be the end of a currency.
-  if at > first and marks[at - 1].kind == :point { :minus_after_abbreviation } else { sign }
-}
 
 fn may_be_millions(marks: [Mark], last: Size, fit: Fit) -> Bool {
   proved require last < marks.size
@@ -237,79 +206,4 @@ fn has_bare_decimal_mark(entry: [u8], marks: [Mark], first_digits: Size) -> Bool
 fn ends_in_letter(text: [u8]) -> Bool {
   (text.last() is some(last) and (last.is_letter() or last == '/'))
     or (text.get(text.size - 2) is some(lead) and 0xc3 <= lead <= 0xd3)
-}
-
-spec fn Affix.has_noted(self, mark: Mark) -> Bool {
-  match mark.kind {
-    :minus => @sign == :minus
-    :open => @sign == :open
-    :close => @sign == :close
-    else => true
-  }
-}
-
-fn affix(entry: [u8], marks: [Mark]) -> Affix fails Problem {
-  proved require every mark in marks { mark.start < mark.end <= entry.size }
-  proved require every at in 1..marks.size { marks[at - 1].end == marks[at].start }
-  claim if succeeds {
-    every mark in marks { result.has_noted(mark) }
-  }
-
-  var found = Affix {}, at = 0
-  while at < marks.size {
-    mark = marks[at]
-    at += 1
-    match mark.kind {
-      :space | :padding => {}
-      :minus => found.add_sign(:minus)
-      :plus => found.add_sign(:plus)
-      :open => found.add_sign(:open)
-      :close => found.add_sign(:close)
-      :symbol => {
-        while at < marks.size and marks[at].kind is :symbol | :point {
-          invariant every k in 0..at { found.has_noted(marks[k]) }
-
-          at += 1
-        }
-
-        found.add_word(entry[mark.start..marks[at - 1].end])
-      }
-
-      // This refuses 12,- too, which is twelve in some books and minus twelve in others.
-      :digits | :point | :comma | :apostrophe => fail Problem.bad_number
-    }
-  }
-
-  found
-}
-
-fn Affix.add_sign(edit self, sign: SignMark) fails Problem {
-  if @sign is not none { fail :bad_sign }
-  @sign = sign
-}
-
-fn Affix.add_word(edit self, word: [u8]) fails Problem {
-  letters = word.strip_suffix(".") else word
-  if letters.equals_no_case_ascii("CR") {
-    @add_sign(:credit)
-  } else if letters.equals_no_case_ascii("DR") {
-    @add_sign(:debit)
-  } else {
-    if @currency is not none { fail :bad_symbol }
-    @currency = currencies.find(word) else fail :bad_symbol
-  }
-}
-
-// Two signs, as in (-5), might cancel or might repeat each other, so they're refused.
-table sign_of(before: SignMark?, after: SignMark?) -> Sign? {
-  none or :plus | none    => :unsigned
-  none          | :plus   => :unsigned
-  :minus        | none    => :leading_minus
-  none          | :minus  => :trailing_minus
-  :open         | :close  => :parentheses
-  :credit       | none    => :credit
-  none          | :credit => :credit
-  :debit        | none    => :debit
-  none          | :debit  => :debit
-  _             | _       => none
 }

@@ -42,3 +42,14 @@ pub table usual_factor(sign: Sign) -> Factor {
   :unsigned or :dash_for_cents or :debit => 1
   else                                   => -1
 }
+
+// Whether the sign accounts for every parenthesis, and for every hyphen outside the filler.
+pub spec fn keeps_sign(entry: [u8], sign: Sign, filler_start: Int, filler_end: Int) -> Bool {
+  every at in 0..entry.size {
+    (entry[at] != '-'
+        or filler_start <= at < filler_end
+        or sign is :leading_minus | :minus_before_decimal_mark | :trailing_minus
+          | :minus_after_abbreviation)
+      and (entry[at] is not '(' | ')' or sign == :parentheses)
+  }
+}

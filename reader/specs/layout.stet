@@ -58,13 +58,3 @@ pub spec fn Layout.has_decimal_mark_of(self, format: Format) -> Bool {
 pub spec fn decimal_byte(format: Format) -> u8 {
   if format.decimal_mark == :point { '.' } else { ',' }
 }
-
-pub spec fn keeps_sign(entry: [u8], sign: Sign, filler_start: Int, filler_end: Int) -> Bool {
-  every at in 0..entry.size {
-    (entry[at] != '-'
-        or filler_start <= at < filler_end
-        or sign is :leading_minus | :minus_before_decimal_mark | :trailing_minus
-          | :minus_after_abbreviation)
-      and (entry[at] is not '(' | ')' or sign == :parentheses)
-  }
-}
