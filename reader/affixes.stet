@@ -28,30 +28,34 @@ pub inline fn around(entry: [u8], marks: [Mark], first: Size, last: Size) -> Aff
   if before.currency is not none and after.currency is not none { fail :bad_symbol }
   sign = sign_of(before.sign, after.sign) else fail :bad_sign
   proof affixes_have_every_sign(entry, marks, first, last, before, after, sign)
-  Affixes {
-    sign: place_minus(entry, marks, first, sign),
-    currency: before.currency else after.currency,
+
+  currency = before.currency else after.currency
+  if sign.is_minus() and marks.find_where(mark => mark.kind == :minus) is some(minus_at) {
+    if has_tab_between(entry, marks[minus_at], marks[first]) { fail :minus_past_tab }
+    return Affixes { sign: doubtful_minus(marks, minus_at, first) else sign, currency }
   }
+
+  Affixes { sign, currency }
 }
 
-// Looks at where a minus stands, since it may be a dash for nothing. The number starts at mark
-// `first`. Any other sign is returned as it is.
-fn place_minus(entry: [u8], marks: [Mark], first: Size, sign: Sign) -> Sign fails Problem {
-  proved require first < marks.size and every mark in marks { mark.start <= entry.size }
-  claim if succeeds { result == sign or (sign.is_minus() and result.is_minus()) }
-  claim if fails problem { problem == :minus_past_tab }
+// A tab separates cells, so a minus beyond one may be the dash of an empty cell.
+fn has_tab_between(entry: [u8], a: Mark, b: Mark) -> Bool {
+  proved require a.start <= entry.size and b.start <= entry.size
 
-  if not sign.is_minus() { return sign }
-  at = marks.find_where(mark => mark.kind == :minus) else return sign
+  entry[min(a.start, b.start)..max(a.start, b.start)].has('\t')
+}
 
-  // A tab separates cells, so the minus may be the dash of an empty one.
-  (minus_at, number_at) = (marks[at].start, marks[first].start)
-  if entry[min(minus_at, number_at)..max(minus_at, number_at)].has('\t') { fail :minus_past_tab }
+// Returns none unless the minus stands where it may be only a dash, as in –.50 or 50 Fr.–. The
+// number starts at mark `first`.
+fn doubtful_minus(marks: [Mark], minus_at: Size, first: Size) -> Sign? {
+  proved require minus_at < marks.size and first < marks.size
+  claim if result is some(sign) { sign.is_minus() }
 
-  if at + 1 == first and marks[first].kind != :digits { return :minus_before_decimal_mark }
+  if minus_at + 1 == first and marks[first].kind != :digits { return :minus_before_decimal_mark }
 
   // After the number, a point can only be the end of a currency.
-  if at > first and marks[at - 1].kind == :point { :minus_after_abbreviation } else { sign }
+  if minus_at > first and marks[minus_at - 1].kind == :point { return :minus_after_abbreviation }
+  none
 }
 
 spec fn Affix.has_noted(self, mark: Mark) -> Bool {
