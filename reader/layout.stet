@@ -1,15 +1,16 @@
-// Works out what an entry's marks say about its convention, and where its digits are.
+// Works out what an entry's marks say about its convention, and where its digits are. It leaves
+// the sign and the currency to affixes.stet, and dashes for zeros to dashes.stet.
 
 part proofs/layout, specs/layout
 
 import ./affixes { Affixes }
 import ./convention { Format, Negative, Problem }
 import ./currencies { Currency }
-import ./dashes { Dashes, Filler, for_cents, for_zero, is_for_cents, is_for_zero }
+import ./dashes { Dashes, is_for_cents, is_for_zero, read_again }
 import ./marks {
   Mark, cover, each_byte_has_its_mark, locate, mark_at, marks_of, marks_are_in_order,
 }
-import ./number { Fit, Formats }
+import ./number { Fit }
 import ./signs { Sign, keeps_sign }
 
 // All that an entry says about how its client writes money.
@@ -53,7 +54,7 @@ pub spec fn layout_of(entry: [u8], dashes: Dashes) -> Layout fails Problem {
   claim if entry.is_empty() { fails :blank }
 
   if entry.size > 1 << 48 { fail :too_large }  // No program can hold such an entry.
-  of_marks(entry, marks_of(entry)) catch problem { of_dashes(entry, dashes, problem) }
+  of_marks(entry, marks_of(entry)) catch problem { read_again(entry, dashes, problem) }
 }
 
 // `marks` is only scratch space, which saves an allocation for each entry.
@@ -67,77 +68,13 @@ pub fn of_entry(entry: [u8], edit marks: List<Mark>, dashes: Dashes = :never_zer
   claim if fails problem { layout_of(entry, dashes) fails problem }
 
   locate(entry, edit marks)
-  of_marks(entry, marks) catch problem { of_dashes(entry, dashes, problem) }
+  of_marks(entry, marks) catch problem { read_again(entry, dashes, problem) }
 }
-
-// An entry with dashes for zeros is always malformed as it stands, so only one that has a problem
-// is read again, with its zeros written out.
-fn of_dashes(entry: [u8], dashes: Dashes, problem: Problem) -> Layout fails Problem {
-  from entry
-  proved require problem != :no_digits or has_no_digits(entry)
-  claim never panics
-  claim terminates
-  claim if succeeds { result.entry == entry and result.is_true() }
-  claim if dashes == :never_zeros or problem == :blank { fails }
-  claim if fails later { (later == :blank) == (problem == :blank) }
-
-  if dashes == :never_zeros or problem == :blank { fail problem }
-  if problem == :no_digits { return of_dash_for_zero(entry) else fail problem }
-  of_dashes_for_cents(entry, for_cents(entry) else fail problem)
-}
-
-fn of_dash_for_zero(entry: [u8]) -> Layout? {
-  proved require has_no_digits(entry)
-  claim never panics
-  claim terminates
-  claim if result is some(found) { found.entry == entry and found.is_true() }
-
-  filler = try for_zero(entry)
-  written = filler.written_out(entry, "0")
-  found = of_marks(written, marks_of(written)) catch _ { return none }
-
-  // A number that starts any earlier has taken a stray mark for its own, as in $.-
-  start = filler.start
-  if found.start != start or found.has_sign() { return none }
-  Layout {
-    entry,
-    clue: found.clue,
-    start,
-    decimal_at: start,
-    end: start,
-    filler_size: filler.end - start,
-  }
-}
-
-fn of_dashes_for_cents(entry: [u8], filler: Filler) -> Layout fails Problem {
-  proved require is_for_cents(entry, filler.start, filler.end)
-  proved require entry.find_last_where(byte => byte.is_digit()) == filler.start - 1
-  claim never panics
-  claim terminates
-  claim if succeeds { result.entry == entry and result.is_true() }
-  claim if fails problem { problem != :blank }
-
-  end = filler.start
-  written = filler.written_out(entry, if entry[end] == ',' { ",0" } else { ".0" })
-  found = of_marks(written, marks_of(written))
-
-  // What's left before the filler is a whole number, in the formats that have that decimal mark.
-  clue = Clue {
-    fit: Fit { as_whole: found.clue.fit.as_decimal, as_decimal: Formats {} },
-    sign: if entry[end] == '/' or found.has_sign() { found.clue.sign } else { :dash_for_cents },
-    currency: found.clue.currency,
-    may_be_millions: false,
-  }
-
-  Layout { entry, clue, start: found.start, decimal_at: end, end, filler_size: filler.end - end }
-}
-
-fn Layout.has_sign(self) -> Bool { @clue.sign != :unsigned or @entry.has('+') }
 
 // A program that adds the package proves this again, with a shorter search than ours, and one more
 // branch here has been enough to break that proof. So put a new rule in a helper that has its own
 // claims, as affixes.around does, and run test/caller.sh.
-inline fn of_marks(entry: [u8], marks: [Mark]) -> Layout fails Problem {
+pub inline fn of_marks(entry: [u8], marks: [Mark]) -> Layout fails Problem {
   from entry
   proved require cover(marks, entry, entry.size)
   claim never panics
