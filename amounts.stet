@@ -5,6 +5,8 @@ pub module
 // No entry, whatever its bytes, can stop the caller's program.
 must not panic
 
+part proofs/amounts, specs/amounts
+
 import ./reader/convention
 import ./reader/dashes { Dashes }
 import ./reader/evidence { Evidence, in_pieces, role_count }
@@ -23,132 +25,6 @@ pub type Negative = convention.Negative
 pub type Part = convention.Part
 pub type Problem = convention.Problem
 pub type Reading = convention.Reading
-
-// How to read a column that holds more than amounts. Each setting is off by default.
-pub data Settings {
-  // They count from 0. Repeats and positions outside the source are ignored.
-  skip_positions: List<Int> = [],
-  skip_blanks: Bool = false,
-
-  // Reads `-` as 0, and `12,-` or `12/-` as twelve.
-  dashes_are_zeros: Bool = false,
-  total: StatedTotal? = none,
-
-  // Reads `123450` as 1,234.50. A total that's given as `:cents` is taken as it is.
-  figures_are_in_cents: Bool = false,
-}
-
-// `last_entry` is the last that isn't skipped. It's read, and votes, like any other. If a blank
-// is skipped below it, the total may be missing, so only a column that agrees has values or a sum.
-pub type StatedTotal = cents(Int) | last_entry
-
-internal fn Settings.dashes(self) -> Dashes {
-  if @dashes_are_zeros { :may_be_zeros } else { :never_zeros }
-}
-
-internal fn Settings.unit(self) -> Unit {
-  if @figures_are_in_cents { :cent } else { :whole }
-}
-
-// The entries, once those that these settings name have been skipped.
-internal spec fn Settings.applied_to(self, entries: [Parsed]) -> [Parsed] {
-  skipping(if @skip_blanks { skipping_blanks(entries) } else { entries }, @skip_positions)
-}
-
-// Whether the last entry whose position isn't listed was skipped, which takes a blank.
-internal spec fn Settings.skips_last_blank(self, readings: [Reading]) -> Bool {
-  any at in 0..readings.size {
-    readings[at] == :skipped
-      and not @skip_positions.has(at)
-      and every later in at + 1..readings.size { @skip_positions.has(later) }
-  }
-}
-
-pub type Report {
-  // One for each entry, in the entries' order.
-  pub readonly readings: List<Reading>,
-
-  // The choices that survived, which are only a guess. Don't give it back as `known`, or it will
-  // answer its own doubts, and may turn a doubtful 1,000 into 1.00.
-  pub readonly convention: Convention,
-
-  found: List<Evidence>,
-  internal total: StatedTotal?,
-
-  // The last entry was skipped for being blank, leaving aside those whose positions are listed.
-  internal ends_in_blank: Bool,
-}
-  claim in_pieces(@found, evidence.conflict) == conflicts_in(@readings)
-  claim every role in 0..role_count { in_pieces(@found, role).size <= @readings.size }
-
-internal spec fn conflicts_in(readings: [Reading]) -> [Int] {
-  range_list(0, readings.size).filter(at => readings.get(at) is some(:conflict(_)))
-}
-
-internal spec fn are_converted(readings: [Reading]) -> Bool {
-  readings.all(reading => reading is :cents(_) | :skipped)
-}
-
-internal spec fn values_in(readings: [Reading]) -> [Int] {
-  readings.filter_map(reading => if reading is :cents(cents) { cents } else { none })
-}
-
-// Whether the report is what comes of voting first, and then reading each entry by itself.
-internal spec fn Report.is_of(self, entries: [Parsed], known: Convention, unit: Unit) -> Bool {
-  verdict = @verdict(entries, known)
-  vote.is_verdict(verdict, known, question => answer(entries, question))
-    and @readings == entries.map(entry => unit.applied_to(final_reading(entry, verdict)))
-    and every part: Part {
-      @proving(part) == with_role(entries, verdict, evidence.proof_of(part))
-    }
-}
-
-internal spec fn Report.verdict(self, entries: [Parsed], known: Convention) -> Verdict {
-  is_disputed = vote.is_disputed(@convention, known, question => answer(entries, question))
-  may_minus_trail = vote.may_trail(known, answer(entries, :has_trailing_minus))
-  Verdict { known, survivors: @convention, is_decimal_mark_disputed: is_disputed, may_minus_trail }
-}
-
-internal spec fn Report.proving(self, part: Part) -> [Int] {
-  in_pieces(@found, evidence.proof_of(part))
-}
-
-// The first entry that has no value. `position` counts from 0.
-pub data Unconverted { position: Int, reading: Reading }
-
-Unconverted is Shown {
-  fn text(self) -> Text { "the entry at position {@position} is {@reading}" }
-}
-
-internal spec fn Unconverted.is_first_in(self, readings: [Reading]) -> Bool {
-  readings.find_where(each => each is not :cents(_) | :skipped) == @position
-    and readings.get(@position) == @reading
-}
-
-pub data SumTooLarge {}
-
-SumTooLarge is Shown {
-  fn text(self) -> Text { "the sum is beyond the largest amount" }
-}
-
-// A blank was skipped below the entry that was taken for the total, and the column doesn't agree.
-// So that entry, which is at `position`, may be an item.
-pub data TotalMayBeMissing { position: Int }
-
-TotalMayBeMissing is Shown {
-  fn text(self) -> Text {
-    "the total may be missing: the entry at position {@position} was taken for it"
-  }
-}
-
-pub type Check = agrees | differs(Difference) | unchecked(Obstacle)
-pub data Difference { sum: Int, total: Int }
-
-// Why a column can't be checked. The first of these that applies is given.
-pub type Obstacle =
-  | no_total
-  | no_value(Int)  // The first position at which an item or the total has none.
-  | sum_too_large
 
 // Reads all the amounts from one source. `known` rules out whatever it doesn't list, in each part
 // for which it lists anything. It's trusted, so give only what the client has confirmed, and never
@@ -195,95 +71,40 @@ pub fn read_lines(
   )
 }
 
-fn settle(take source: Pieces, known: Convention, settings: Settings) -> Report {
-  proved require every entry in source.entries {
-    entry.finding != :skipped and entry.unsigned != :skipped
-  }
+// How to read a column that holds more than amounts. Each setting is off by default.
+pub data Settings {
+  // They count from 0. Repeats and positions outside the source are ignored.
+  skip_positions: List<Int> = [],
+  skip_blanks: Bool = false,
 
-  claim result.is_of(settings.applied_to(old source.entries), known, settings.unit())
-  claim result.total == settings.total
-  claim result.ends_in_blank == settings.skips_last_blank(result.readings)
+  // Reads `-` as 0, and `12,-` or `12/-` as twelve.
+  dashes_are_zeros: Bool = false,
+  total: StatedTotal? = none,
 
-  source.skip(settings.skip_positions)
-  ends_in_blank = settings.skip_blanks and source.ends_in_blank()
-  if settings.skip_blanks { source.skip_blanks() }
-
-  spec entries = source.entries
-  prove entries == settings.applied_to(old source.entries)
-  tallies = source.tallies()
-  verdict = vote.decide(tallies, known)
-  proof vote.only_the_answers_matter(
-    verdict,
-    known,
-    question => vote.yes_votes(tallies, question),
-    question => answer(entries, question),
-  )
-  var settled = source.settle(verdict)
-  settings.unit().apply(edit settled.readings)
-  Settled { readings, evidence: found } = take settled
-  proof filter_same(
-    range_list(0, readings.size),
-    at => entries.get(at) is some(entry) and settling.has_role(entry, verdict, evidence.conflict),
-    at => readings.get(at) is some(:conflict(_)),
-  )
-  proof only_a_blank_is_skipped_unlisted(old source.entries, settings, verdict, readings)
-  Report { readings, convention: verdict.survivors, found, total: settings.total, ends_in_blank }
+  // Reads `123450` as 1,234.50. A total that's given as `:cents` is taken as it is.
+  figures_are_in_cents: Bool = false,
 }
 
-proof fn only_a_blank_is_skipped_unlisted(
-  parsed: [Parsed],
-  settings: Settings,
-  verdict: Verdict,
-  readings: [Reading],
-) {
-  require every entry in parsed { entry.finding != :skipped and entry.unsigned != :skipped }
-  require readings == settings.applied_to(parsed)
-    .map(entry => settings.unit().applied_to(final_reading(entry, verdict)))
+// `last_entry` is the last that isn't skipped. It's read, and votes, like any other. If a blank
+// is skipped below it, the total may be missing, so only a column that agrees has values or a sum.
+pub type StatedTotal = cents(Int) | last_entry
 
-  spec listed = settings.skip_positions
-  spec left = skipping(parsed, listed)
-  claim settings.skips_last_blank(readings)
-    == (settings.skip_blanks and parsing.ends_in_blank(left))
+pub type Report {
+  // One for each entry, in the entries' order.
+  pub readonly readings: List<Reading>,
 
-  prove every at in 0..parsed.size { (left[at].finding == :skipped) == listed.has(at) }
-  prove every at in 0..parsed.size {
-    (readings[at] == :skipped and not listed.has(at))
-      == (settings.skip_blanks and left[at].finding == :malformed(:blank))
-  }
+  // The choices that survived, which are only a guess. Don't give it back as `known`, or it will
+  // answer its own doubts, and may turn a doubtful 1,000 into 1.00.
+  pub readonly convention: Convention,
+
+  found: List<Evidence>,
+  internal total: StatedTotal?,
+
+  // The last entry was skipped for being blank, leaving aside those whose positions are listed.
+  internal ends_in_blank: Bool,
 }
-
-// Returns none unless one of the entries is the total.
-internal fn Report.total_position(self) -> Size? {
-  if @total != :last_entry { return none }
-  @readings.find_last_where(reading => reading != :skipped)
-}
-
-internal fn Report.total_reading(self) -> Reading? {
-  match try @total {
-    :cents(given) => :cents(given)
-    :last_entry => @readings[try @total_position()]
-  }
-}
-
-// The items are those of these readings that aren't skipped.
-internal fn Report.above_total(self) -> [Reading] {
-  @readings[..@total_position() else @readings.size]
-}
-
-// Whether a blank lies below the total, and the column doesn't agree.
-internal spec fn Report.may_lack_total(self) -> Bool {
-  @ends_in_blank and @total_position() is not none and @check() != :agrees
-}
-
-// Fails if an entry after the items was taken for the total, unless it's their sum.
-fn Report.confirm_total(self, items_end: Size, sum: i128) fails TotalMayBeMissing {
-  total = @readings.get(items_end) else return
-  if not (is_amount(sum) and total == :cents(Int(sum))) {
-    fail TotalMayBeMissing { position: items_end }
-  }
-}
-
-fn is_amount(sum: i128) -> Bool { -Int.max_value() <= sum <= Int.max_value() }
+  claim in_pieces(@found, evidence.conflict) == conflicts_in(@readings)
+  claim every role in 0..role_count { in_pieces(@found, role).size <= @readings.size }
 
 // Returns every item's value, or fails if even one has none, or else if the total may be missing.
 // The items are the entries that are neither skipped nor the total.
@@ -331,28 +152,6 @@ pub fn Report.sum(self) -> Int fails Unconverted | SumTooLarge | TotalMayBeMissi
   sum
 }
 
-fn sum_of(readings: [Reading]) -> Int fails Unconverted | SumTooLarge {
-  spec exact = values_in(readings).sum()
-  claim succeeds == (are_converted(readings) and exact.abs() <= Int.max_value())
-  claim if succeeds { result == exact }
-  claim if fails Unconverted(entry) { entry.is_first_in(readings) }
-  claim if fails SumTooLarge(_) { are_converted(readings) }
-
-  var sum: i128 = 0
-  for position, reading in readings {
-    invariant sum == values_in(readings[..position]).sum()
-
-    if reading is :cents(value) {
-      sum += value
-    } else if reading != :skipped {
-      fail Unconverted { position, reading }
-    }
-  }
-
-  if not is_amount(sum) { fail SumTooLarge {} }
-  Int(sum)
-}
-
 // Compares the sum of the items with the stated total.
 pub fn Report.check(self) -> Check {
   spec exact = values_in(@above_total()).sum()
@@ -393,4 +192,131 @@ pub fn Report.conflicts(self) -> List<Int> {
   claim result == conflicts_in(@readings)
 
   evidence.positions(@found, evidence.conflict)
+}
+
+pub type Check = agrees | differs(Difference) | unchecked(Obstacle)
+pub data Difference { sum: Int, total: Int }
+
+// Why a column can't be checked. The first of these that applies is given.
+pub type Obstacle =
+  | no_total
+  | no_value(Int)  // The first position at which an item or the total has none.
+  | sum_too_large
+
+// The first entry that has no value. `position` counts from 0.
+pub data Unconverted { position: Int, reading: Reading }
+
+Unconverted is Shown {
+  fn text(self) -> Text { "the entry at position {@position} is {@reading}" }
+}
+
+pub data SumTooLarge {}
+
+SumTooLarge is Shown {
+  fn text(self) -> Text { "the sum is beyond the largest amount" }
+}
+
+// A blank was skipped below the entry that was taken for the total, and the column doesn't agree.
+// So that entry, which is at `position`, may be an item.
+pub data TotalMayBeMissing { position: Int }
+
+TotalMayBeMissing is Shown {
+  fn text(self) -> Text {
+    "the total may be missing: the entry at position {@position} was taken for it"
+  }
+}
+
+// The rest is private to the package.
+
+internal fn Settings.dashes(self) -> Dashes {
+  if @dashes_are_zeros { :may_be_zeros } else { :never_zeros }
+}
+
+internal fn Settings.unit(self) -> Unit {
+  if @figures_are_in_cents { :cent } else { :whole }
+}
+
+fn settle(take source: Pieces, known: Convention, settings: Settings) -> Report {
+  proved require every entry in source.entries {
+    entry.finding != :skipped and entry.unsigned != :skipped
+  }
+
+  claim result.is_of(settings.applied_to(old source.entries), known, settings.unit())
+  claim result.total == settings.total
+  claim result.ends_in_blank == settings.skips_last_blank(result.readings)
+
+  source.skip(settings.skip_positions)
+  ends_in_blank = settings.skip_blanks and source.ends_in_blank()
+  if settings.skip_blanks { source.skip_blanks() }
+
+  spec entries = source.entries
+  prove entries == settings.applied_to(old source.entries)
+  tallies = source.tallies()
+  verdict = vote.decide(tallies, known)
+  proof vote.only_the_answers_matter(
+    verdict,
+    known,
+    question => vote.yes_votes(tallies, question),
+    question => answer(entries, question),
+  )
+  var settled = source.settle(verdict)
+  settings.unit().apply(edit settled.readings)
+  Settled { readings, evidence: found } = take settled
+  proof filter_same(
+    range_list(0, readings.size),
+    at => entries.get(at) is some(entry) and settling.has_role(entry, verdict, evidence.conflict),
+    at => readings.get(at) is some(:conflict(_)),
+  )
+  proof only_a_blank_is_skipped_unlisted(old source.entries, settings, verdict, readings)
+  Report { readings, convention: verdict.survivors, found, total: settings.total, ends_in_blank }
+}
+
+// Returns none unless one of the entries is the total.
+internal fn Report.total_position(self) -> Size? {
+  if @total != :last_entry { return none }
+  @readings.find_last_where(reading => reading != :skipped)
+}
+
+internal fn Report.total_reading(self) -> Reading? {
+  match try @total {
+    :cents(given) => :cents(given)
+    :last_entry => @readings[try @total_position()]
+  }
+}
+
+// The items are those of these readings that aren't skipped.
+internal fn Report.above_total(self) -> [Reading] {
+  @readings[..@total_position() else @readings.size]
+}
+
+// Fails if an entry after the items was taken for the total, unless it's their sum.
+fn Report.confirm_total(self, items_end: Size, sum: i128) fails TotalMayBeMissing {
+  total = @readings.get(items_end) else return
+  if not (is_amount(sum) and total == :cents(Int(sum))) {
+    fail TotalMayBeMissing { position: items_end }
+  }
+}
+
+fn is_amount(sum: i128) -> Bool { -Int.max_value() <= sum <= Int.max_value() }
+
+fn sum_of(readings: [Reading]) -> Int fails Unconverted | SumTooLarge {
+  spec exact = values_in(readings).sum()
+  claim succeeds == (are_converted(readings) and exact.abs() <= Int.max_value())
+  claim if succeeds { result == exact }
+  claim if fails Unconverted(entry) { entry.is_first_in(readings) }
+  claim if fails SumTooLarge(_) { are_converted(readings) }
+
+  var sum: i128 = 0
+  for position, reading in readings {
+    invariant sum == values_in(readings[..position]).sum()
+
+    if reading is :cents(value) {
+      sum += value
+    } else if reading != :skipped {
+      fail Unconverted { position, reading }
+    }
+  }
+
+  if not is_amount(sum) { fail SumTooLarge {} }
+  Int(sum)
 }
