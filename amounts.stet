@@ -116,7 +116,8 @@ pub fn Report.all_cents(self) -> List<Int> fails Unconverted | TotalMayBeMissing
     are_converted(@above_total()) and @total_position() == taken.position
   }
 
-  readings = @above_total()
+  total_at = @total_position()
+  readings = @above(total_at)
   var values = List<Int>()
   values.reserve_exact(readings.size)
   for position, reading in readings {
@@ -128,8 +129,8 @@ pub fn Report.all_cents(self) -> List<Int> fails Unconverted | TotalMayBeMissing
   }
 
   // Adding up in the loop above would slow every column down.
-  if @ends_in_blank {
-    @confirm_total(readings.size, values.sum(value => i128(value)))
+  if @ends_in_blank and total_at is some(position) {
+    @confirm_total(position, values.sum(value => i128(value)))
   }
 
   values
@@ -146,10 +147,11 @@ pub fn Report.sum(self) -> Int fails Unconverted | SumTooLarge | TotalMayBeMissi
   claim if fails SumTooLarge(_) { are_converted(@above_total()) and not can_add }
   claim if fails TotalMayBeMissing(taken) { can_add and @total_position() == taken.position }
 
-  readings = @above_total()
-  sum = sum_of(readings)
-  if @ends_in_blank { @confirm_total(readings.size, sum) }
-  sum
+  total_at = @total_position()
+  sum = sum_of(@above(total_at))
+  if not is_amount(sum) { fail SumTooLarge {} }
+  if @ends_in_blank and total_at is some(position) { @confirm_total(position, sum) }
+  Int(sum)
 }
 
 // Compares the sum of the items with the stated total.
@@ -174,9 +176,10 @@ pub fn Report.check(self) -> Check {
     return :unchecked(:no_value(position))
   }
 
+  // By now, the total and every item have a value.
   :cents(total) = stated else never
-  sum = sum_of(@above_total()) catch _ { return :unchecked(:sum_too_large) }
-  if sum == total { :agrees } else { :differs(Difference { sum, total }) }
+  sum = sum_of(@above_total()) catch Unconverted(_) { never }
+  compare(sum, total)
 }
 
 // Returns the positions of the entries that prove one part of the convention. Each fits all of that
@@ -285,26 +288,36 @@ internal fn Report.total_reading(self) -> Reading? {
 }
 
 // The items are those of these readings that aren't skipped.
-internal fn Report.above_total(self) -> [Reading] {
-  @readings[..@total_position() else @readings.size]
+internal fn Report.above_total(self) -> [Reading] { @above(@total_position()) }
+
+// The same, for a caller that has already searched for the total.
+fn Report.above(self, total_at: Size?) -> [Reading] {
+  proved require total_at is not some(position) or position < @readings.size
+
+  @readings[..total_at else @readings.size]
 }
 
-// Fails if an entry after the items was taken for the total, unless it's their sum.
-fn Report.confirm_total(self, items_end: Size, sum: i128) fails TotalMayBeMissing {
-  total = @readings.get(items_end) else return
-  if not (is_amount(sum) and total == :cents(Int(sum))) {
-    fail TotalMayBeMissing { position: items_end }
-  }
+// Whether a column agrees is decided here alone.
+fn compare(sum: i128, total: Int) -> Check {
+  if not is_amount(sum) { return :unchecked(:sum_too_large) }
+  if sum == total { :agrees } else { :differs(Difference { sum: Int(sum), total }) }
+}
+
+// Fails unless the entry that was taken for the total agrees with the items' sum.
+fn Report.confirm_total(self, total_at: Size, sum: i128) fails TotalMayBeMissing {
+  proved require total_at < @readings.size
+
+  agrees = @readings[total_at] is :cents(total) and compare(sum, total) == :agrees
+  if not agrees { fail TotalMayBeMissing { position: total_at } }
 }
 
 fn is_amount(sum: i128) -> Bool { -Int.max_value() <= sum <= Int.max_value() }
 
-fn sum_of(readings: [Reading]) -> Int fails Unconverted | SumTooLarge {
-  spec exact = values_in(readings).sum()
-  claim succeeds == (are_converted(readings) and exact.abs() <= Int.max_value())
-  claim if succeeds { result == exact }
-  claim if fails Unconverted(entry) { entry.is_first_in(readings) }
-  claim if fails SumTooLarge(_) { are_converted(readings) }
+// The sum is exact, and may be beyond the largest amount.
+fn sum_of(readings: [Reading]) -> i128 fails Unconverted {
+  claim succeeds == are_converted(readings)
+  claim if succeeds { result == values_in(readings).sum() }
+  claim if fails entry { entry.is_first_in(readings) }
 
   var sum: i128 = 0
   for position, reading in readings {
@@ -317,6 +330,5 @@ fn sum_of(readings: [Reading]) -> Int fails Unconverted | SumTooLarge {
     }
   }
 
-  if not is_amount(sum) { fail SumTooLarge {} }
-  Int(sum)
+  sum
 }
