@@ -43,7 +43,7 @@ pub fn read(
   claim result.ends_in_blank == settings.skips_last_blank(result.readings)
   claim terminates
 
-  settle(pieces.of_entries(entries, settings.dashes()), known, settings)
+  make_report(pieces.of_entries(entries, settings.dashes()), known, settings)
 }
 
 // Reads a source that has one entry on each line of UTF-8 text, with or without a byte-order mark.
@@ -64,7 +64,7 @@ pub fn read_lines(
   claim result.ends_in_blank == settings.skips_last_blank(result.readings)
   claim terminates
 
-  settle(
+  make_report(
     pieces.of_lines(text.strip_prefix("\u{feff}") else text, settings.dashes()),
     known,
     settings,
@@ -239,7 +239,8 @@ internal fn Settings.unit(self) -> Unit {
   if @figures_are_in_cents { :cent } else { :whole }
 }
 
-fn settle(take source: Pieces, known: Convention, settings: Settings) -> Report {
+// Does all that follows the scan: it skips, votes, settles each reading, and scales it to cents.
+fn make_report(take source: Pieces, known: Convention, settings: Settings) -> Report {
   proved require every entry in source.entries {
     entry.finding != :skipped and entry.unsigned != :skipped
   }
@@ -248,20 +249,15 @@ fn settle(take source: Pieces, known: Convention, settings: Settings) -> Report 
   claim result.total == settings.total
   claim result.ends_in_blank == settings.skips_last_blank(result.readings)
 
+  // The listed positions go first, since a blank among them can't be an empty total.
   source.skip(settings.skip_positions)
   ends_in_blank = settings.skip_blanks and source.ends_in_blank()
   if settings.skip_blanks { source.skip_blanks() }
 
   spec entries = source.entries
   prove entries == settings.applied_to(old source.entries)
-  tallies = source.tallies()
-  verdict = vote.decide(tallies, known)
-  proof vote.only_the_answers_matter(
-    verdict,
-    known,
-    question => vote.yes_votes(tallies, question),
-    question => answer(entries, question),
-  )
+  verdict = vote_on(source, known)
+
   var settled = source.settle(verdict)
   settings.unit().apply(edit settled.readings)
   Settled { readings, evidence: found } = take settled
@@ -272,6 +268,20 @@ fn settle(take source: Pieces, known: Convention, settings: Settings) -> Report 
   )
   proof only_a_blank_is_skipped_unlisted(old source.entries, settings, verdict, readings)
   Report { readings, convention: verdict.survivors, found, total: settings.total, ends_in_blank }
+}
+
+fn vote_on(source: Pieces, known: Convention) -> Verdict {
+  claim vote.is_verdict(result, known, question => answer(source.entries, question))
+
+  tallies = source.tallies()
+  verdict = vote.decide(tallies, known)
+  proof vote.only_the_answers_matter(
+    verdict,
+    known,
+    question => vote.yes_votes(tallies, question),
+    question => answer(source.entries, question),
+  )
+  verdict
 }
 
 // Returns none unless one of the entries is the total.
