@@ -116,8 +116,7 @@ pub fn Report.all_cents(self) -> List<Int> fails Unconverted | TotalMayBeMissing
     are_converted(@above_total()) and @total_position() == taken.position
   }
 
-  total_at = @total_position()
-  readings = @above(total_at)
+  readings = @above_total()
   var values = List<Int>()
   values.reserve_exact(readings.size)
   for position, reading in readings {
@@ -129,8 +128,8 @@ pub fn Report.all_cents(self) -> List<Int> fails Unconverted | TotalMayBeMissing
   }
 
   // Adding up in the loop above would slow every column down.
-  if @ends_in_blank and total_at is some(position) {
-    @confirm_total(position, values.sum(value => i128(value)))
+  if @ends_in_blank {
+    @confirm_total(total_at: readings.size, sum: values.sum(value => i128(value)))
   }
 
   values
@@ -147,10 +146,10 @@ pub fn Report.sum(self) -> Int fails Unconverted | SumTooLarge | TotalMayBeMissi
   claim if fails SumTooLarge(_) { are_converted(@above_total()) and not can_add }
   claim if fails TotalMayBeMissing(taken) { can_add and @total_position() == taken.position }
 
-  total_at = @total_position()
-  sum = sum_of(@above(total_at))
+  readings = @above_total()
+  sum = sum_of(readings)
   if not is_amount(sum) { fail SumTooLarge {} }
-  if @ends_in_blank and total_at is some(position) { @confirm_total(position, sum) }
+  if @ends_in_blank { @confirm_total(total_at: readings.size, sum: sum) }
   Int(sum)
 }
 
@@ -298,13 +297,8 @@ internal fn Report.total_reading(self) -> Reading? {
 }
 
 // The items are those of these readings that aren't skipped.
-internal fn Report.above_total(self) -> [Reading] { @above(@total_position()) }
-
-// The same, for a caller that has already searched for the total.
-fn Report.above(self, total_at: Size?) -> [Reading] {
-  proved require total_at is not some(position) or position < @readings.size
-
-  @readings[..total_at else @readings.size]
+internal fn Report.above_total(self) -> [Reading] {
+  @readings[..@total_position() else @readings.size]
 }
 
 // Whether a column agrees is decided here alone.
@@ -313,11 +307,14 @@ fn compare(sum: i128, total: Int) -> Check {
   if sum == total { :agrees } else { :differs(Difference { sum: Int(sum), total }) }
 }
 
-// Fails unless the entry that was taken for the total agrees with the items' sum.
+// Fails if an entry was taken for the total, and doesn't agree with the items' sum. The total comes
+// straight after `above_total`, so callers pass that list's size as `total_at`, which saves a
+// second search. If no entry is the total, that's past the end.
 fn Report.confirm_total(self, total_at: Size, sum: i128) fails TotalMayBeMissing {
-  proved require total_at < @readings.size
+  proved require total_at == (@total_position() else @readings.size)
 
-  agrees = @readings[total_at] is :cents(total) and compare(sum, total) == :agrees
+  taken = @readings.get(total_at) else return
+  agrees = taken is :cents(total) and compare(sum, total) == :agrees
   if not agrees { fail TotalMayBeMissing { position: total_at } }
 }
 

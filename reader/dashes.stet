@@ -9,7 +9,8 @@ import ./number { Fit, Formats }
 pub type Dashes = never_zeros | may_be_zeros
 
 // An entry with dashes for zeros is always malformed as it stands, so only one that has a problem
-// is read again, with its zeros written out. As a call, this made text that never repeats 3% slower.
+// is read again, with its zeros written out. As a call, this made text that never repeats 3%
+// slower.
 pub inline fn read_again(entry: [u8], dashes: Dashes, problem: Problem) -> Layout fails Problem {
   from entry
   proved require problem != :no_digits or has_no_digits(entry)
