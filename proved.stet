@@ -435,6 +435,15 @@ pub proof fn thousands_never_shrink(
     is_read_alone(report, entries, known, settings, at)
     a_whole_number_has_no_places(parsing.written_layout(entries[at], settings.dashes()), format)
     digits.worth_is_exact(all, all.size)
+    if entry.finding is :clue(clue) and entry.unsigned is :cents(magnitude) {
+      thousands_keep_their_size(
+        clue,
+        magnitude,
+        report.verdict(column(entries, settings), known),
+        format,
+      )
+    }
+
     prove entry.unsigned is :cents(magnitude)
       and magnitude * cents_in_one(settings) == 100 * cents.abs()
   }

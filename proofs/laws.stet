@@ -118,6 +118,18 @@ proof fn a_whole_number_has_no_places(found: Layout, format: Format) {
   claim rank(found.entry, found.decimal_at) == digits_of(found.entry).size
 }
 
+proof fn thousands_keep_their_size(
+  clue: Clue,
+  magnitude: Magnitude,
+  verdict: Verdict,
+  format: Format,
+) {
+  require vote.allows(verdict.known.formats, format) and clue.fit.as_whole.has(format)
+  claim if rule(clue, verdict).apply(:cents(magnitude)) is :cents(cents) {
+    cents.abs() == magnitude
+  }
+}
+
 proof fn reports_agree(
   a: Report,
   a_entries: [Parsed],
