@@ -152,23 +152,25 @@ pub proof fn a_proof_fits_every_survivor(clue: Clue, survivors: Convention) {
       and survivors.currencies.all(name => name == currencies.names[at]))
 }
 
-// 1'500.000 and 50 Fr.– are evidence just as 1'500.00 and 50 Fr. – are.
-pub proof fn millions_and_closing_dashes_vote_as_usual(clue: Clue, verdict: Verdict) {
-  spec usual = Clue {
-    ..clue,
-    sign: if clue.sign == :minus_after_abbreviation { :trailing_minus } else { clue.sign },
-    may_be_millions: false,
-  }
+// Whether two clues vote alike, and are proofs and conflicts alike.
+spec fn are_same_evidence(a: Clue, b: Clue, verdict: Verdict) -> Bool {
+  survivors = verdict.survivors
+  (every question: Question { vote.says_yes(a, question) == vote.says_yes(b, question) })
+    and every part: Part {
+      ruling.is_proof(a, survivors, part) == ruling.is_proof(b, survivors, part)
+        and (rule(a, verdict) == :conflict(part)) == (rule(b, verdict) == :conflict(part))
+    }
+}
 
-  spec survivors = verdict.survivors
-  claim every question: Question {
-    vote.says_yes(clue, question) == vote.says_yes(usual, question)
-  }
+// 1'500.000 is evidence just as 1'500.00 is.
+pub proof fn millions_vote_as_usual(clue: Clue, verdict: Verdict) {
+  claim are_same_evidence(clue, Clue { ..clue, may_be_millions: false }, verdict)
+}
 
-  claim every part: Part {
-    ruling.is_proof(clue, survivors, part) == ruling.is_proof(usual, survivors, part)
-      and (rule(clue, verdict) == :conflict(part)) == (rule(usual, verdict) == :conflict(part))
-  }
+// 50 Fr.– is evidence just as 50 Fr. – is.
+pub proof fn a_closing_dash_votes_as_a_trailing_minus(clue: Clue, verdict: Verdict) {
+  require clue.sign == :minus_after_abbreviation
+  claim are_same_evidence(clue, Clue { ..clue, sign: :trailing_minus }, verdict)
 }
 
 // What the parser finds in each entry, or else that it's skipped.
@@ -465,40 +467,23 @@ pub proof fn millions_never_shrink(
   is_read_alone(report, entries, known, settings, at)
 }
 
-// Whatever the other entries are, –.50 has no value until the caller rules out every other style.
-pub proof fn a_dash_is_never_guessed_at(
+// Whatever the other entries are, –.50 has no value until the caller rules out every style but the
+// leading minus, and nor has 50 Fr.– until only the trailing minus is left.
+pub proof fn a_doubtful_minus_is_never_guessed_at(
   entries: [Str],
   known: Convention,
   settings: Settings,
   at: Size,
+  minus: Negative,
 ) {
   require at < entries.size
   require parse(entries[at], settings.dashes()).finding is :clue(clue)
-    and clue.sign == :minus_before_decimal_mark
+    and (clue.sign, minus) is (:minus_before_decimal_mark, :leading_minus)
+      | (:minus_after_abbreviation, :trailing_minus)
 
   spec report = read(entries, known, settings)
   claim if report.readings.get(at) is some(:cents(cents)) {
-    cents <= 0 and every style: Negative { known.negatives.has(style) == (style == :leading_minus) }
-  }
-
-  is_read_alone(report, entries, known, settings, at)
-}
-
-// Nor has 50 Fr.–, unless the trailing minus is the only style that's left.
-pub proof fn whole_francs_never_become_debts(
-  entries: [Str],
-  known: Convention,
-  settings: Settings,
-  at: Size,
-) {
-  require at < entries.size
-  require parse(entries[at], settings.dashes()).finding is :clue(clue)
-    and clue.sign == :minus_after_abbreviation
-
-  spec report = read(entries, known, settings)
-  claim if report.readings.get(at) is some(:cents(cents)) {
-    cents <= 0
-      and every style: Negative { known.negatives.has(style) == (style == :trailing_minus) }
+    cents <= 0 and every style: Negative { known.negatives.has(style) == (style == minus) }
   }
 
   is_read_alone(report, entries, known, settings, at)
