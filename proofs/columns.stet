@@ -1,3 +1,5 @@
+// Lemmas on skipping, totals and sums, for the laws on columns and on order.
+
 part of proved
 
 proof fn leaves_nothing_if_skipped(
