@@ -97,23 +97,43 @@ Other entries can't settle these cases:
 [NOTES.md](NOTES.md) has the finer rules.
 
 ## Limits
-**These can give a wrong figure with no warning,** so look for them in a new client's books.
+**These can give a wrong figure with no warning,** so look for them in a new client's books. [tests/limits.tests](tests/limits.tests) shows each one.
 
-| The client writes | It's read as | What you can do |
-|-|-|-|
-| A bank statement's CR and DR | CR negative and DR positive, as in a ledger, which is the reverse of what a bank means | Pass `amounts.Convention { negatives: [:debit] }`. |
-| `₹1.50 Cr`, for 1.50 crore | A credit of 1.50, so minus 1.50 | Write it out as `₹1,50,00,000` before you read it. Nothing in `known` makes `Cr` mean crore. |
-| `CR.50`, for a credit of fifty cents | Minus 50.00, since the point ends the word | Rewrite it as `CR 0.50` before you read it. The same goes for `DR.50`. |
-| A Swiss `–.50`, for plus fifty centimes | Minus 0.50, if `known` gives the leading minus as the only style | Leave `negatives` empty, so that it's in doubt, or rewrite it as `0.50`. |
-| `1.250` with three places, beside a stray `12,50` | 1250.00, if no other entry shows a decimal point | Give the format, as in `amounts.Convention { formats: [:comma_point] }`. Then it's 1.25, and the stray is a conflict. |
-| `1'500.000` for a million and a half, when `known` lists a format that it fits | 1,500.00 | Leave `formats` empty, so that it's in doubt, and rewrite it as `1.500.000`. |
-| `Fr. – .50` or `₹ .500`, with a space before the point | Minus 0.50, and 0.50 | Rewrite them as `Fr. 0.50` and `₹500`. |
-| `50 Fr. –`, with a space, or `50 Fr–`, with no point, for plus fifty | Minus 50.00 | Rewrite it as `50 Fr.` To find them, give the client's real style in `negatives`: unless that's the trailing minus, they're conflicts. |
-| `12.-` for minus twelve, under `dashes_are_zeros` | Plus 12.00, if nothing else shows a trailing minus | Pass `amounts.Convention { negatives: [:trailing_minus] }`, so that it's in doubt, or rewrite it as `12.00-`. |
-| An empty total below `100.00`, `250.00`, `350.00`, where the last item happens to equal the sum of the others | Two items and a total that agrees, under `skip_blanks` and `:last_entry` | Get the total from the client, and give it as `:cents`. Or leave `skip_blanks` off and list the blank rows other than the total's, so that an empty total can't be checked. |
-| No row for the total, or an empty last line with no line break of its own | The last item is the total, under `:last_entry`, so the values and the sum leave it out | Book a column only if `check()` agrees. |
-| `123450` for 1,234.50, as some tills do | 123,450.00, and the column still agrees with its own total | Set `figures_are_in_cents`. It's never guessed. |
-| `12.00` or `12,-` for twelve euros, under `figures_are_in_cents` | Twelve cents | Rewrite it as `1200`. |
+### The wrong sign
+| What happens | What you can do |
+|-|-|
+| CR is negative and DR is positive, as in a ledger. A bank statement means the reverse. | If the statement marks the money going out with DR, give `negatives: [:debit]` in `known`. |
+| A card statement may mark only its payments, with CR. With `negatives: [:debit]`, `120.00`, `45.50` and `100.00 CR` are all positive, and add up to 265.50. | Leave `negatives` empty, or give `[:credit]`. The sum is then the 65.50 that's owed. |
+| Amounts with no sign are positive, even beside `+500.00`, from an app that marks only the money coming in. | Put a minus on the unsigned amounts before you read them. No setting does that. |
+| A dash that only closes or opens a figure is a minus in `¥500-`, `50 Fr. –`, `50 Fr–` and `Fr. – .50`. Under `dashes_are_zeros`, so is the first in `Rs.-500/-`. | Rewrite them as `¥500`, `50 Fr.`, `Fr. 0.50` and `Rs.500/-`. To find them, give the client's real style in `negatives`. They're then conflicts, unless that style is a minus on the same side. |
+| A Swiss `–.50`, for plus fifty centimes, is minus 0.50 if `known` gives the leading minus as the only style. | Leave `negatives` empty, so that it's in doubt, or rewrite it as `0.50`. |
+| Under `dashes_are_zeros`, `12.-` for minus twelve is plus 12.00, if nothing else shows a trailing minus. | Give `negatives: [:trailing_minus]`, so that it's in doubt, or rewrite it as `12.00-`. |
+| A mainframe's `000000871R`, in cents, means minus 87.19, but it's read as plus 8.71 rand. | Give the client's currency in `currencies`, so that it's a conflict unless that's `R`, and rewrite it as `-8719`. |
+
+### The wrong size
+| What happens | What you can do |
+|-|-|
+| `0001,000`, `1500,000` and `1 500.000` are read with three places, as 1.00, 1,500.00 and 1,500.00, since no format groups digits that way. | Give the client's format in `formats`. With `[:comma_point]`, all three are conflicts. Then rewrite them without their marks. |
+| `1'500.000`, for a million and a half, is 1,500.00 if `known` lists a format that it fits. | Leave `formats` empty, so that it's in doubt, and rewrite it as `1.500.000`. |
+| If `known` is out of date, and still gives a decimal point, `1.000` for a thousand is 1.00. With only round figures, nothing conflicts. | Take any conflict as a reason to ask the client again. Read a new source with nothing known too, since `1.000` then never becomes 1.00. |
+| `1.250` with three places is 1,250.00 beside a stray `12,50`, if no other entry shows a decimal point. | Give `formats: [:comma_point]`. Then it's 1.25, and the stray is a conflict. |
+| `€.500`, `৳.500` and `₹ .500`, for five hundred, are 0.50, since the point is taken for a decimal mark. | Take out the point, as in `€500`. |
+| `CR.50`, for a credit of fifty cents, is minus 50.00, since the point ends the word. The point in `DR.50` does too. | Rewrite it as `CR 0.50`. |
+| `₹1.50 Cr`, for 1.50 crore, is minus 1.50, since `Cr` always means credit. | Write it out as `₹1,50,00,000`. Nothing in `known` makes `Cr` mean crore. |
+
+### The wrong unit
+| What happens | What you can do |
+|-|-|
+| A till's `123450`, for 1,234.50, is 123,450.00, and the column still agrees with its own total. | Set `figures_are_in_cents`. It's never guessed. |
+| Under `figures_are_in_cents`, `12.00` or `12,-` for twelve euros is twelve cents. | Rewrite it as `1200`. |
+| A cent is a hundredth in every currency. So under `figures_are_in_cents`, `KWD 1250` is 12.50 dinars and not 1,250 fils, and `JPY 500` is 5.00 yen. | Leave the setting off for yen. For dinars, take each value as a count of fils, and divide it by 1,000 and not 100. |
+
+### The wrong rows
+| What happens | What you can do |
+|-|-|
+| Headings like `TOP 10`, `ALL 2026` and `(1)` are amounts, since TOP and ALL are currencies, and parentheses are a sign. | List the headings in `skip_positions`. Giving the client's currency makes the first two conflicts, but not `(1)`. |
+| Under `skip_blanks` and `:last_entry`, an empty total goes unnoticed if the last item happens to be the sum of the others. So `100.00`, `250.00`, `350.00` and a blank are two items and a total that agrees. | Get the total from the client, and give it as `:cents`. Or leave `skip_blanks` off and list the blank rows other than the total's, so that an empty total can't be checked. |
+| Under `:last_entry`, if the total has no row, the last item is taken for it, and the values and the sum leave it out. An empty last line with no line break of its own isn't a row. | Book a column only if `check()` agrees. |
 
 ## Demo
 ```text
@@ -153,7 +173,7 @@ A year-end import of 2,000 sources and 10 million amounts, with every proof and 
 | An entry in a column with many blanks and dashes, with the settings that skip or read them | 6 to 10 ns |
 | Under `figures_are_in_cents` | 1 ns more, or up to 4 among many blanks |
 | An amount with ragged padding, or with a fraction of a cent | 15 to 25 ns |
-| One of 64 bytes or more after trimming, one of over 16 digits, or text that never repeats | 65 to 80 ns |
+| One of 64 bytes or more after trimming, one with 15 digits or more before the decimal mark, or text that never repeats | 65 to 80 ns |
 | A whole source of three entries | 0.8 µs |
 
 To time the import, run `stet build bench/year_end.stet -o tmp/bench && tmp/bench`. bench/main.stet times what's in the table.
