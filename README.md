@@ -1,19 +1,39 @@
 # amounts
-A Stet package that works out how one client writes money, and reads that client's amounts as exact cents. It takes all the amounts from one source, such as `1.234,50`, `(1,234.50)` or `1 234,50 CR`, and lets each rule out conventions. An amount that could still mean two things is left in doubt.
+This is a Stet package that reads an accountant's figures as exact cents. Each client writes money in their own way, such as `1.234,50`, `(1,234.50)` or `1 234,50 CR`. You give the package all the amounts from one client's source, and it works out that client's *convention* from them. It never rounds, and it leaves an amount in doubt while the conventions that fit disagree about its value.
 
-Add it to your program with `stet add PATH/TO/THIS/FOLDER books/amounts`.
+## Reading a client's column
+Add the package to your program with `stet add PATH/TO/THIS/FOLDER books/amounts`. Then pass the column to `read`, with settings that say which rows aren't items.
 
 ```stet
 import books/amounts
 
 fn main() {
-  report = amounts.read(["1.234,50", "2.500", "87,10-"])
+  column: List<Str> = ["Amount", "1.234,50", "2.500", "", "87,10-", "3.647,40"]
+  settings = amounts.Settings { skip_positions: [0], skip_blanks: true, total: :last_entry }
+  report = amounts.read(column, settings: settings)
 
-  // This fails unless every entry has a value, so a total can't silently leave one out.
-  cents = report.all_cents()
-  Console.print("{cents}")                      // [123450, 250000, -8710]
-  Console.print("{report.convention.formats}")  // [point_comma]
+  match report.check() {
+    :agrees => Console.print("book these cents: {report.all_cents()}")
+    :differs(found) => Console.print("it adds up to {found.sum}, and not {found.total}")
+    :unchecked(obstacle) => Console.print("it can't be checked: {obstacle}")
+  }
+}
+```
+It prints:
+```text
+book these cents: [123450, 250000, -8710]
+```
+The other entries show that this client has a decimal comma, so `2.500` is two and a half thousand. The heading and the blank row are skipped, and the three items add up to the total in the last row.
 
+`read_lines` does the same for UTF-8 text that has one entry on each line. Before you rely on either for a new client, look through the [limits](#limits).
+
+### When an entry has no value
+Each entry gets one reading, which is its value or the reason that it has none. If the source can't settle a doubt, ask the client, and pass their answer to `read` as `known`.
+
+```stet
+import books/amounts
+
+fn main() {
   // With no other entry to go by, 2.500 could be 2500.00 or 2.50.
   match amounts.read(["2.500"]).readings[0] {
     :cents(value) => Console.print("{value}")
@@ -23,78 +43,60 @@ fn main() {
     :skipped => {}
   }
 
-  // Once the client has answered, say what they confirmed.
+  // The client answers that they write 1.234.567,89.
   known = amounts.Convention { formats: [:point_comma] }
-  Console.print("{amounts.read(["2.500"], known).all_cents()}")  // [250000]
+  Console.print("{amounts.read(["2.500"], known).all_cents()}")
 }
 ```
-
-**A report's convention is a guess, so don't give it back as `known`.** `known` is trusted, and should hold only what the client has confirmed. `1,000`, `2,500`, `12,50` leaves the first two in doubt, but with that report's convention as `known`, they become 1.00 and 2.50. `Fr. –.50` becomes minus 0.50 in the same way.
-
-| Call | What it gives |
-|-|-|
-| `read(entries, known, settings)` | A report on a list of entries. `known` and `settings` are optional. |
-| `read_lines(text, known, settings)` | The same for UTF-8 text with one entry on each line. |
-| `report.readings` | For each entry, `:cents`, `:doubtful`, `:conflict`, `:unreadable` or `:skipped`. |
-| `report.all_cents()` | Every item's value, or a failure that names the first without one. It also fails if the total may be missing. The *items* are the entries that are neither skipped nor the total. |
-| `report.sum()` | The items' exact sum. It fails in the same way, or with `SumTooLarge`. |
-| `report.check()` | `:agrees`, `:differs` with the sum and the total, or `:unchecked` with `:no_total`, `:no_value(position)` or `:sum_too_large`. |
-| `report.convention` | The surviving `formats`, `negatives` and `currencies`, and `decimal_mark()` if they agree on it. It's a guess. |
-| `report.proofs(part)` | The positions of the entries that fit every surviving `:format`, `:negative` or `:currency`, and rule out another. |
-| `report.conflicts()` | The positions of the entries that fit no surviving convention. |
-
-## Checking a column
-```stet
-import books/amounts
-
-fn main() {
-  column: List<Str> = ["Amount", "2026", "$ 1,250.00", "$ (310.40)", "$ -", "", "$ 939.60"]
-  settings = amounts.Settings {
-    skip_positions: [0, 1],
-    skip_blanks: true,
-    dashes_are_zeros: true,
-    total: :last_entry,
-  }
-
-  report = amounts.read(column, settings: settings)
-  match report.check() {
-    :agrees => Console.print("book {report.all_cents()}")  // book [125000, -31040, 0]
-    :differs(found) => Console.print("it adds up to {found.sum}, and not {found.total}")
-    :unchecked(obstacle) => Console.print("it can't be checked: {obstacle}")
-  }
-}
+It prints:
+```text
+ask the client about the format
+[250000]
 ```
+**`known` is trusted, so give it only what the client has confirmed, and never a report's convention.** That's only a guess. In `1,000`, `2,500`, `12,50`, the first two are in doubt, but with that report's convention as `known`, they become 1.00 and 2.50. `Fr. –.50` becomes minus 0.50 in the same way.
 
-| Setting | What it does |
-|-|-|
-| `skip_positions` | Skips headings and subtotals. A skipped entry keeps its place, and has no value or vote. |
-| `skip_blanks` | Skips blank entries. |
-| `dashes_are_zeros` | Reads `-`, `$ -` and `–.–` as 0, and `12,-`, `12.--` and `12/-` as twelve. `12,-` and `12.--` are in doubt about their sign if `known` lists the trailing minus, or lists no style and another entry has one. |
-| `total` | `:cents(93_960)` for a figure that you give, or `:last_entry` for the last entry that isn't skipped. |
-| `figures_are_in_cents` | Reads `123450` as 1,234.50: each value is a hundredth of what it would be, and so is a total in the column. A total that you give is taken as it is. `12.50` is then unreadable, as a fraction of a cent, and an entry that had no value is just the same. |
+### The report
+The *items* are the entries that are neither skipped nor the total. Positions count from 0, and are always those of the whole source.
 
-Each is off by default. Positions count from 0, and are always those of the whole source.
+- `readings` has one reading for each entry, in order.
+- `all_cents()` returns every item's value. If an item has none, it fails with `Unconverted`, which names the first, so that no item is silently left out.
+- `sum()` returns the items' exact sum. It fails in the same way, or with `SumTooLarge`.
+- `check()` compares that sum with the total. It returns `:agrees`, `:differs` with the sum and the total, or `:unchecked` with the first that applies of `:no_total`, `:no_value(position)` and `:sum_too_large`.
+- `convention` has the surviving `formats`, `negatives` and `currencies`, and a `decimal_mark()` if the formats agree on it.
+- `proofs(part)` lists the positions of the entries that fit every surviving `:format`, `:negative` or `:currency`, and rule out another.
+- `conflicts()` lists the positions of the entries that fit no surviving convention.
 
-**A blank below the total may be the total's own cell, left empty.** So with `skip_blanks` and `:last_entry`, such a column gives its values and its sum only if it agrees. Otherwise they fail with `TotalMayBeMissing`, which has the position of the entry that was taken for the total. An item with no value is reported first, and `sum()` reports `SumTooLarge` first too. If you know that the blank isn't the total, list it in `skip_positions`.
+### The settings
+Each setting is off by default.
 
-## Conventions
-A convention has three parts. In each, the choices that fit the most entries survive.
+- `skip_positions` skips rows such as headings and subtotals. A skipped entry keeps its place, and has no value or vote.
+- `skip_blanks` skips blank entries.
+- `total` is either a figure that you give, such as `:cents(93_960)`, or `:last_entry`, which is the last entry that isn't skipped.
+- `dashes_are_zeros` reads `-`, `$ -` and `–.–` as 0, and `12,-`, `12.--` and `12/-` as twelve.
+- `figures_are_in_cents` reads `123450` as 1,234.50. Each value is a hundredth of what it would be, and so is a total in the column, but a total that you give is taken as it is. `12.50` is then unreadable, as a fraction of a cent.
 
-| Part | Choices |
-|-|-|
-| Format | `1,234,567.89`, `1.234.567,89`, `1 234 567.89`, `1 234 567,89`, `1'234'567.89`, `1'234'567,89` and `12,34,567.89`. Grouping is optional in each. |
-| Negative | `-5`, `5-`, `(5)`, `5 CR` and `5 DR` |
-| Currency | An ISO code or a [listed symbol](reader/currencies.stet), on either side of the number |
+A blank below the total may be the total's own cell, left empty. So with `skip_blanks` and `:last_entry`, such a column gives its values and its sum only if it agrees. Otherwise both fail with `TotalMayBeMissing`, which has the position of the entry that was taken for the total. If you know that the blank isn't the total, list it in `skip_positions`.
 
-Other entries can't settle these cases:
-- **`1,000` or `2.500` has three decimal places only if no format that `known` allows reads it as thousands.** Other entries can show that it's thousands, but if they point to three places, it stays in doubt.
-- **`1'500.000` or `1'500,000` is in doubt about the format while `known` lists none,** since an apostrophe may mark millions. That's any entry with an apostrophe between its digits, and exactly three digits after its decimal mark. Once you list a format, it's 1,500.00 if it fits. No format reads it as millions.
-- **`Fr. –.50` or `-,50 €` is in doubt about its sign,** since the dash may stand for 0. It's negative if `known` has `negatives: [:leading_minus]`.
-- **`50 Fr.–` or `12,50 kr.-` is in doubt about its sign,** whatever the settings, since the dash may stand for no cents. That's any minus straight after the point of a currency that follows the number. It's negative if `known` has `negatives: [:trailing_minus]`. If it's positive, rewrite it as `50 Fr.`
-- **`₹.500` or `₨.500` is unreadable,** since it may be 500 rupees or fifty paise.
-- **An entry with a tab anywhere between a minus and its digits is unreadable,** and has no vote, whatever the settings. The dash may be an empty cell's, as when debit and credit columns are pasted together, so read each column by itself. Tabs elsewhere are padding.
+## How the convention is chosen
+A convention has three parts. In each part, every entry votes for the choices that it fits, and those with the most votes survive. An entry that fits none of the survivors is a conflict.
 
-[NOTES.md](NOTES.md) has the finer rules.
+- The **format** is `1,234,567.89`, `1.234.567,89`, `1 234 567.89`, `1 234 567,89`, `1'234'567.89`, `1'234'567,89` or `12,34,567.89`. Grouping is optional in each.
+- The **negative** style is `-5`, `5-`, `(5)`, `5 CR` or `5 DR`.
+- The **currency** is an ISO code or a [listed symbol](reader/currencies.stet), on either side of the number.
+
+The vote alone can't give these entries a value:
+
+| Entry | Why it has no value | What you can do |
+|-|-|-|
+| `1,000` or `2.500`, where the other entries point to three decimal places | It may still be thousands, so its format is in doubt. | Give the client's format. It has three places only if no format that `known` allows reads it as thousands. |
+| `1'500.000` or `1'500,000` | The apostrophe may mark millions, so its format is in doubt while `known` lists none. | List any format, and it's 1,500.00 if it fits. No format reads it as millions. |
+| `Fr. –.50` or `-,50 €` | The dash may stand for 0, so its sign is in doubt. | If it's negative, give `negatives: [:leading_minus]`. If not, write the 0. |
+| `50 Fr.–` or `12,50 kr.-` | The dash may stand for no cents, so its sign is in doubt. | If it's negative, give `negatives: [:trailing_minus]`. If not, take out the dash. |
+| `12,-` or `12.--` under `dashes_are_zeros`, if `known` lists the trailing minus, or lists no style and another entry has one | The dash may be a minus, so its sign is in doubt. | Write out the zeros, and any minus after them. |
+| `₹.500` or `₨.500` | It may be 500 rupees or fifty paise, so it's unreadable. | Rewrite it as `₹500` or `₹0.50`. |
+| An entry with a tab anywhere between a minus and its digits | The dash may be an empty cell's, as when two columns are pasted together, so it's unreadable. | Read each column by itself. |
+
+[NOTES.md](NOTES.md) has the finer rules, such as which doubt is named when several apply.
 
 ## Limits
 **These can give a wrong figure with no warning,** so look for them in a new client's books. [tests/limits.tests](tests/limits.tests) shows each one.
@@ -105,7 +107,7 @@ Other entries can't settle these cases:
 | CR is negative and DR is positive, as in a ledger. A bank statement means the reverse. | If the statement marks the money going out with DR, give `negatives: [:debit]` in `known`. |
 | A card statement may mark only its payments, with CR. With `negatives: [:debit]`, `120.00`, `45.50` and `100.00 CR` are all positive, and add up to 265.50. | Leave `negatives` empty, or give `[:credit]`. The sum is then the 65.50 that's owed. |
 | Amounts with no sign are positive, even beside `+500.00`, from an app that marks only the money coming in. | Put a minus on the unsigned amounts before you read them. No setting does that. |
-| A dash that only closes or opens a figure is a minus in `¥500-`, `50 Fr. –`, `50 Fr–` and `Fr. – .50`. Under `dashes_are_zeros`, so is the first in `Rs.-500/-`. | Rewrite them as `¥500`, `50 Fr.`, `Fr. 0.50` and `Rs.500/-`. To find them, give the client's real style in `negatives`. They're then conflicts, unless that style is a minus on the same side. |
+| A dash that only closes or opens a figure is a minus in `¥500-`, `50 Fr. –`, `50 Fr–` and `Fr. – .50`. Under `dashes_are_zeros`, so is the first dash in `Rs.-500/-`. | Rewrite them as `¥500`, `50 Fr.`, `Fr. 0.50` and `Rs.500/-`. To find them, give the client's real style in `negatives`. They're then conflicts, unless that style is a minus on the same side. |
 | A Swiss `–.50`, for plus fifty centimes, is minus 0.50 if `known` gives the leading minus as the only style. | Leave `negatives` empty, so that it's in doubt, or rewrite it as `0.50`. |
 | Under `dashes_are_zeros`, `12.-` for minus twelve is plus 12.00, if nothing else shows a trailing minus. | Give `negatives: [:trailing_minus]`, so that it's in doubt, or rewrite it as `12.00-`. |
 | A mainframe's `000000871R`, in cents, means minus 87.19, but it's read as plus 8.71 rand. | Give the client's currency in `currencies`, so that it's a conflict unless that's `R`, and rewrite it as `-8719`. |
@@ -135,7 +137,59 @@ Other entries can't settle these cases:
 | Under `skip_blanks` and `:last_entry`, an empty total goes unnoticed if the last item happens to be the sum of the others. So `100.00`, `250.00`, `350.00` and a blank are two items and a total that agrees. | Get the total from the client, and give it as `:cents`. Or leave `skip_blanks` off and list the blank rows other than the total's, so that an empty total can't be checked. |
 | Under `:last_entry`, if the total has no row, the last item is taken for it, and the values and the sum leave it out. An empty last line with no line break of its own isn't a row. | Book a column only if `check()` agrees. |
 
+## What's proved, and what's tested
+It's proved that the package never panics, unless memory runs out. It's also proved that nothing is rounded, that the order of the entries doesn't change how they're read, and that a column agrees only if it adds up to the cent. The vote, the conflicts and the rules that keep an entry in doubt are proved too, provided that each entry was parsed correctly. Much of that parsing is only tested, such as recognizing an entry's sign, its currency and the formats that it fits, and so is which doubt is named. No proof says that a client meant what the rules say, which is why there are [limits](#limits).
+
+The claims are in [amounts.stet](amounts.stet) and in the laws, and [proved.stet](proved.stet) says where to find the law for each rule.
+
+### Proved of any input
+These hold of `read` and `read_lines`, with any settings.
+- They always end, and nothing in the package panics, unless memory runs out.
+- Each entry or line gets one reading, in its own place. The report is the one that you'd get by parsing each entry alone, counting the votes, and then ruling on each entry. Reading in batches or on several cores changes no answer, and `read_lines` agrees with `read`.
+- Shuffling the entries changes neither the convention nor what's reported of each entry, so long as those at the positions to skip stay there. If only the items move, and not the total, it changes neither the sum nor whether the column agrees.
+- Apart from its sign, a value is exactly what the entry's digits say, with the decimal mark of every surviving format, and counting cents under `figures_are_in_cents`. So nothing is rounded. But whether a mark before the first digit is a decimal mark, as in `.50` and not `Rs.50`, is only tested.
+- An entry with no digits gets no value, and only one whose digits are all 0 becomes zero. The exception is under `dashes_are_zeros`, where an entry with no digits may be zero if it has a dash or `–.–`, and no other `-` or parenthesis.
+- An entry with an ASCII `-` or a parenthesis never gets a positive value. Under `dashes_are_zeros`, that leaves out the dashes of an ending like `,-`, `.--` or `/-` straight after the last digit.
+- `conflicts()` lists, in order, exactly the entries whose reading is a conflict.
+- `all_cents()` gives the items' values in order if each has one, and otherwise names the first that has none. `sum()` is their exact sum, and fails only then, or if that's too large. The one exception is next.
+- If an entry after the total was skipped only for being blank, both succeed exactly when the column agrees. Where nothing else stops them, they fail with `TotalMayBeMissing` and the total's position, and they do that for no other column.
+- A column agrees exactly when every item has a value, and their sum is the stated total and isn't too large. Otherwise `check()` gives the sum and the total, or the first reason that applies. Stating a total changes no reading.
+- An entry is skipped exactly when its position is listed, or `skip_blanks` is on and it's reported as blank with no settings. It's never a proof or a conflict, and what it holds changes no answer.
+- `figures_are_in_cents` changes neither the convention nor which entries prove it or conflict with it. Each value becomes exactly a hundredth of what it was, or else unreadable if that's a fraction of a cent. No other reading changes, and nor does a total that you give.
+
+### Proved, if each entry was parsed correctly
+The parser looks at one entry, and finds that it's malformed, or else which formats it fits, its sign, its currency, and whether it's like `1'500.000`.
+- A malformed entry is unreadable and has no vote. Every other entry that isn't skipped votes once. The rest of this list leaves out skipped entries.
+- In each part, the survivors are exactly the candidates that fit the most entries. The candidates are the choices that `known` allows, except that DR can't be the negative if an entry has CR and `known` allows CR to be.
+- An entry is converted only if every surviving format and sign style gives it the same value.
+- A nonzero amount that they all agree on is converted, unless it's too large, it has a fraction of a cent, its currency isn't the only survivor, or one of the next six rules keeps it in doubt.
+- While `known` allows a format that reads an entry like `1,000` as thousands, as an empty one does, no other entries can give it any other value, apart from its sign. No format reads `0001,000` or `1500,000` as thousands, so those can still be read with three decimal places.
+- An entry like `1'500.000` has no value while `known` lists no format. That doubt changes no vote, proof or conflict.
+- An entry like `–.50`, with a minus straight before the decimal mark, has no value unless `known` gives the leading minus as the only style.
+- An entry like `50 Fr.–` has no value unless `known` gives the trailing minus as the only style. It votes, proves and conflicts as any trailing minus does.
+- An entry like `12,-`, with dashes after the decimal mark and no other sign, has no value if `known` lists the trailing minus, or lists no style and an entry has one.
+- An entry like `1,234` isn't converted while another needs a decimal mark that no survivor has. That other entry only counts if it fits a format that `known` allows.
+- Entries with two different currency marks are never both converted.
+- An entry is a conflict exactly when it fits none of the survivors in some part, and `proofs(part)` lists exactly those that fit them all and rule out another choice.
+
+### Only tested
+The rest of what the parser finds in one entry is only tested. A parser that refused every entry would meet the claims above. So the tests alone check these things:
+- Which entries are blank or malformed, such as `12k` or one with a tab between its minus and its digits, and why.
+- Which formats an entry fits. The rules for groups are proved, but finding each whole run of digits isn't, and nor is the table of each format's marks and group sizes.
+- Which entries are like `1'500.000`.
+- Which sign an entry has: CR and DR, a minus that isn't ASCII, where a minus stands, as in `–.50` or `50 Fr.–`, and that an entry with no sign isn't given one.
+- Recognizing currencies, and spaces and apostrophes that aren't ASCII.
+- That an entry with dashes for zeros reads and votes as if they were written out, and that a dash is zero only with padding and at most one currency.
+- That two shortcuts are safe: parsing entries of the same shape alike, and trimming the padding from a long one.
+
+Which part a doubt names is only tested too. The tests compare whole reports with a [plain parser](tests/plain.stet), on exhaustive, generated and mistyped entries, and on sources large enough to be cut into pieces. They also read back known amounts from made-up clients, and read amounts that the C library wrote.
+
+The proofs are about the source code, and take std's claims and the compiler's vectors and threads on trust. So test/year_end.sh compares the built program with the plain parser on the whole year-end import and some long columns, on one core and several, with and without AVX-512.
+
+Some indexes and ranges are still checked at run time, though they're proved never to fail. A program that adds the package proves that again for itself, which takes up to a minute the first time, and test/caller.sh checks that it can. That script also runs the examples on this page.
+
 ## Demo
+The demo reads one amount on each line, and explains what it found.
 ```text
 $ stet build demo/main.stet -o tmp/demo
 $ cat demo/client.txt
@@ -177,47 +231,3 @@ A year-end import of 2,000 sources and 10 million amounts, with every proof and 
 | A whole source of three entries | 0.8 µs |
 
 To time the import, run `stet build bench/year_end.stet -o tmp/bench && tmp/bench`. bench/main.stet times what's in the table.
-
-## What's proved, and what's tested
-**Proved, of `read` and `read_lines` on any input, with any settings.** The claims are in [amounts.stet](amounts.stet) and [proved.stet](proved.stet).
-- They always end, and nothing in the package panics, unless memory runs out.
-- Each entry or line gets one reading, in its own place. The report is the one that you'd get by parsing each entry alone, counting the votes, and then ruling on each entry. Reading in batches or on several cores changes no answer, and `read_lines` agrees with `read`.
-- Shuffling the entries changes neither the convention nor what's reported of each entry, so long as those at the positions to skip stay there. If only the items move, and not the total, it changes neither the sum nor whether the column agrees.
-- Apart from its sign, a value is exactly what the entry's digits say, with the decimal mark of every surviving format, and counting cents under `figures_are_in_cents`. So nothing is rounded. But whether a mark before the first digit is a decimal mark, as in `.50` and not `Rs.50`, is only tested.
-- An entry with no digits gets no value, and only one whose digits are all 0 becomes zero. The exception is under `dashes_are_zeros`, where an entry with no digits may be zero if it has a dash or `–.–`, and no other `-` or parenthesis.
-- An entry with an ASCII `-` or a parenthesis never gets a positive value. Under `dashes_are_zeros`, that leaves out the dashes of an ending like `,-`, `.--` or `/-` straight after the last digit.
-- `conflicts()` lists, in order, exactly the entries whose reading is a conflict.
-- `all_cents()` gives the items' values in order if each has one, and otherwise names the first that has none. `sum()` is their exact sum, and fails only then, or if that's too large. The one exception is next.
-- If an entry after the total was skipped only for being blank, both succeed exactly when the column agrees. Where nothing else stops them, they fail with `TotalMayBeMissing` and the total's position, and they do that for no other column.
-- A column agrees exactly when every item has a value, and their sum is the stated total and isn't too large. Otherwise `check()` gives the sum and the total, or the first reason that applies. Stating a total changes no reading.
-- An entry is skipped exactly when its position is listed, or `skip_blanks` is on and it's reported as blank with no settings. It's never a proof or a conflict, and what it holds changes no answer.
-- `figures_are_in_cents` changes neither the convention nor which entries prove it or conflict with it. Each value becomes exactly a hundredth of what it was, or else unreadable if that's a fraction of a cent. No other reading changes, and nor does a total that you give.
-
-**Proved, provided that each entry was parsed correctly.** The parser looks at one entry, and finds that it's malformed, or else which formats it fits, its sign, its currency, and whether it's like `1'500.000`.
-- A malformed entry is unreadable and has no vote. Every other entry that isn't skipped votes once. The rest of this list leaves out skipped entries.
-- In each part, the survivors are exactly the candidates that fit the most entries. The candidates are the choices that `known` allows, except that DR can't be the negative if an entry has CR and `known` allows CR to be.
-- An entry is converted only if every surviving format and sign style gives it the same value.
-- A nonzero amount that they all agree on is converted, unless it's too large, it has a fraction of a cent, its currency isn't the only survivor, or one of the next six rules keeps it in doubt.
-- While `known` allows a format that reads an entry like `1,000` as thousands, as an empty one does, no other entries can give it any other value, apart from its sign. No format reads `0001,000` or `1500,000` as thousands, so those can still be read with three decimal places.
-- An entry like `1'500.000` has no value while `known` lists no format. That doubt changes no vote, proof or conflict.
-- An entry like `–.50`, with a minus straight before the decimal mark, has no value unless `known` gives the leading minus as the only style.
-- An entry like `50 Fr.–` has no value unless `known` gives the trailing minus as the only style. It votes, proves and conflicts as any trailing minus does.
-- An entry like `12,-`, with dashes after the decimal mark and no other sign, has no value if `known` lists the trailing minus, or lists no style and an entry has one.
-- An entry like `1,234` isn't converted while another needs a decimal mark that no survivor has. That other entry only counts if it fits a format that `known` allows.
-- Entries with two different currency marks are never both converted.
-- An entry is a conflict exactly when it fits none of the survivors in some part, and `proofs(part)` lists exactly those that fit them all and rule out another choice.
-
-**Only tested:** the rest of what the parser finds in one entry. A parser that refused every entry would meet the claims above.
-- Which entries are blank or malformed, such as `12k` or one with a tab between its minus and its digits, and why.
-- Which formats an entry fits. The rules for groups are proved, but finding each whole run of digits isn't, and nor is the table of each format's marks and group sizes.
-- Which entries are like `1'500.000`.
-- Which sign an entry has: CR and DR, a minus that isn't ASCII, where a minus stands, as in `–.50` or `50 Fr.–`, and that an entry with no sign isn't given one.
-- Recognizing currencies, and spaces and apostrophes that aren't ASCII.
-- That an entry with dashes for zeros reads and votes as if they were written out, and that a dash is zero only with padding and at most one currency.
-- That two shortcuts are safe: parsing entries of the same shape alike, and trimming the padding from a long one.
-
-Which part a doubt names is only tested too. The tests compare whole reports with a [plain parser](tests/plain.stet), on exhaustive, generated and mistyped entries, and on sources large enough to be cut into pieces. They also read back known amounts from made-up clients, and read amounts that the C library wrote.
-
-The proofs are about the source code, and take std's claims and the compiler's vectors and threads on trust. So test/year_end.sh compares the built program with the plain parser on the whole year-end import and some long columns, on one core and several, with and without AVX-512.
-
-Some indexes and ranges are still checked at run time, though they're proved never to fail. A program that adds the package proves that again for itself, which takes up to a minute the first time, and test/caller.sh checks that it can.

@@ -45,3 +45,17 @@ test "$(stet run src/main.stet)" = "[123450, 250000, -8710]
 1250 agrees
 the total may be missing: the entry at position 3 was taken for it
 [123450, -8710]"
+
+# Each of README.md's examples has to print the block of text that comes after it.
+awk '
+  /^```stet$/ { count++; file = "example" count ".stet"; next }
+  /^It prints:$/ { is_output = 1 }
+  /^```text$/ && is_output { is_output = 0; file = "example" count ".expected"; next }
+  /^```/ { file = "" }
+  file { print > file }
+' "$package/README.md"
+
+for example in example*.stet; do
+  mv "$example" src/main.stet
+  stet run src/main.stet | diff "${example%.stet}.expected" - >&2
+done
