@@ -54,7 +54,7 @@ pub proof fn the_total_changes_no_reading(entries: [Str], known: Convention, set
   one_column_has_one_report(a, b, column(entries, settings), known, settings.unit())
 }
 
-// The total and the items, from NOTES.md. The code finds them its own way, so a slip in one shows.
+// The total and the items, from README.md. The code finds them its own way, so a slip in one shows.
 spec fn is_total(readings: [Reading], total: StatedTotal?, at: Int) -> Bool {
   total == :last_entry
     and 0 <= at < readings.size

@@ -52,6 +52,7 @@ pub fn is_proof(clue: Clue, survivors: Convention, part: Part) -> Bool {
 }
 
 // Each reason not to convert an entry is tried in turn, and the first that applies is named.
+// They have the same numbers in NOTES.md.
 pub fn rule(clue: Clue, verdict: Verdict) -> Ruling {
   // 1. It fits none of the survivors, in its format, or else its sign, or else its currency.
   survivors = verdict.survivors
